@@ -1,5 +1,56 @@
+import ./view { Status }
+
+// An order of three units, which cost 959, 960 and 480 after its discount.
+fn order_after(events: [Event]) -> Order {
+  lines = [Line { price: 1000, quantity: 2 }, Line { price: 500, quantity: 1 }]
+  var order = Order.place(lines, [101], 3)
+  for event in events { _ = order.apply(event) }
+  order
+}
+
+// That order, with all its units being packed, and then some more events.
+fn packing_then(events: [Event]) -> Order {
+  var order = order_after([:authorized, :reserved([0, 1, 2])])
+  for event in events { _ = order.apply(event) }
+  order
+}
+
+fn Order.statuses(self) -> List<Status> { @units().map(unit => unit.status) }
+
 test "an order's units are numbered line by line" {
-  order =
-    Order.place([Line { price: 1000, quantity: 2 }, Line { price: 500, quantity: 1 }], [101], 9)
-  expect order.prices().map(price => (price.line, price.net())) == [(0, 959), (0, 960), (1, 480)]
+  prices = order_after([]).units().map(unit => (unit.price.line, unit.price.net()))
+  expect prices == [(0, 959), (0, 960), (1, 480)]
+}
+
+test "nothing is reserved until a payment is authorized" {
+  var order = order_after([])
+  expect order.apply(:declined) == []
+  expect order.hold() == :declined
+  expect order.statuses() == [:awaiting_payment, :awaiting_payment, :awaiting_payment]
+  expect order.apply(:authorized) == [:reserve([0, 1, 2])]
+  expect order.apply(:declined) == []
+  expect order.hold() == :held
+}
+
+test "each unit ships as soon as it's reserved" {
+  var order = order_after([:authorized])
+  expect order.apply(:reserved([2, 0, 2])) == [:ship([0, 2])]
+  expect order.statuses() == [:packing, :reserving, :packing]
+  expect order.apply(:out_of_stock([1])) == []
+  expect order.statuses() == [:packing, :out_of_stock, :packing]
+}
+
+test "a parcel may hold any of the units that are being packed" {
+  expect packing_then([:shipped([1])]).statuses() == [:packing, :shipped, :packing]
+}
+
+test "an event that can't be true is refused whole" {
+  expect order_after([:reserved([0])]) fails Refusal.not_asked(0)
+
+  var order = order_after([:authorized, :reserved([0]), :out_of_stock([1])])
+  expect order.apply(:shipped([0, 3])) fails :no_such_unit(3)
+  expect order.apply(:shipped([0, 2])) fails :not_asked(2)
+  expect order.apply(:reserved([2, 1])) fails :contradicts_warehouse(1)
+  expect order.apply(:out_of_stock([0])) fails :contradicts_warehouse(0)
+  expect order.statuses() == [:packing, :out_of_stock, :reserving]
 }

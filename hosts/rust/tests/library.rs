@@ -4,7 +4,7 @@ use stet_orders::{stet, BadOrder, Line, Order};
 #[test]
 fn a_discount_is_spread_in_whole_cents() {
     let order = Order::place(&[Line { price: 1000, quantity: 3 }], &[100], 10).unwrap();
-    let shares: Vec<i64> = order.prices().unwrap().iter().map(|price| price.discount).collect();
+    let shares: Vec<i64> = order.units().unwrap().iter().map(|unit| unit.price.discount).collect();
     assert_eq!(shares, [34, 33, 33]);
 }
 
