@@ -1,7 +1,15 @@
 // What the backend tells an order, and what the order answers.
 
+import ./pricing { Cents }
+
 // A unit's position in its order, from 0.
 pub type UnitNumber = Size
+
+// Numbers an order's payments from 0. With the order's own id, it makes an idempotency key.
+pub type PaymentId = Int where it >= 0
+
+// Money to move for some units. `cents` is what they cost together, after discounts.
+pub data Payment { id: PaymentId, units: List<UnitNumber>, cents: Cents }
 
 // Something that happened to an order. A list of units may be any part of the order, so a reply or
 // a parcel doesn't have to match an instruction.
@@ -16,12 +24,28 @@ pub type Event =
   | out_of_stock(List<UnitNumber>)
   // A parcel with these units was scanned on its way out.
   | shipped(List<UnitNumber>)
+  // The money moved.
+  | payment_succeeded(PaymentId)
+  // The money didn't move, and never will under this id. A timeout isn't a failure: send the
+  // payment again with the same id.
+  | payment_failed(PaymentId)
+  // The shop wants another try at a failed payment. What's still owed is issued under a new id.
+  | retry_requested(PaymentId)
 
 // Returns the units that the event names.
 pub fn Event.units(self) -> [UnitNumber] {
   match self {
     :reserved(units) | :out_of_stock(units) | :shipped(units) => units
     :authorized | :declined => []
+    :payment_succeeded(_) | :payment_failed(_) | :retry_requested(_) => []
+  }
+}
+
+// Returns the payment that the event is about.
+pub fn Event.payment(self) -> PaymentId? {
+  match self {
+    :payment_succeeded(id) | :payment_failed(id) | :retry_requested(id) => id
+    else => none
   }
 }
 
@@ -31,6 +55,8 @@ pub type Instruction =
   | reserve(List<UnitNumber>)
   // Ask the warehouse to pack and send these units, and report `shipped` for each parcel.
   | ship(List<UnitNumber>)
+  // Take this money from the hold, and report `payment_succeeded` or `payment_failed`.
+  | charge(Payment)
 
 // Why an event can't be true of an order. A refused event changes nothing.
 pub type Refusal =
@@ -39,6 +65,11 @@ pub type Refusal =
   | not_asked(UnitNumber)
   // The warehouse gave the opposite answer for this unit before.
   | contradicts_warehouse(UnitNumber)
+  | no_such_payment(PaymentId)
+  // The payment service gave the opposite answer for this payment before.
+  | contradicts_payment_service(PaymentId)
+  // Only a payment that has failed can be tried again.
+  | payment_has_not_failed(PaymentId)
 
 pub Refusal is Shown {
   fn text(self) -> Text {
@@ -46,6 +77,9 @@ pub Refusal is Shown {
       :no_such_unit(unit) => "the order has no unit {unit}"
       :not_asked(unit) => "the warehouse was never asked to do that with unit {unit}"
       :contradicts_warehouse(unit) => "the warehouse gave the opposite answer for unit {unit}"
+      :no_such_payment(id) => "the order has no payment {id}"
+      :contradicts_payment_service(id) => "payment {id} had the opposite result before"
+      :payment_has_not_failed(id) => "payment {id} hasn't failed, so it can't be tried again"
     }
   }
 }

@@ -1,8 +1,9 @@
 // Follows each unit of a shop order, and says what to reserve, ship, recall, charge or refund.
 
-import ./messages { Event, Instruction, Refusal, UnitNumber }
+import ./dispatch
+import ./messages { Event, Instruction, PaymentId, Refusal }
 import ./pricing { BadOrder, Cents, Line }
-import ./unit { Task, Unit }
+import ./unit { Unit }
 import ./view { UnitView }
 
 // The payment service's hold on the order's total.
@@ -18,9 +19,12 @@ table hold_after(hold: Hold, event: Event) -> Hold {
 fn Hold.is_authorized(self) -> Bool { self == :held }
 
 // One order. Its units are numbered from 0, line by line.
-pub type Order { units: List<Unit>, discount: Cents, hold: Hold }
+pub type Order { units: List<Unit>, discount: Cents, hold: Hold, next_payment: PaymentId = 0 }
   // **Exact discount.**
   claim @units.sum(unit => unit.price.discount) == @discount
+  // No charge can overflow.
+  claim @units.sum(unit => unit.price.full) <= Int.max_value()
+  claim every unit in @units { unit.is_sound() }
 
 // Starts an order, which does nothing until its payment is `authorized`. Each unit takes memory, so
 // `max_units` is the most that the caller will accept.
@@ -40,21 +44,40 @@ export fn Order.hold(self) -> Hold { @hold }
 export fn Order.apply(edit self, event: Event) -> List<Instruction> fails Refusal {
   claim if fails { identical(self, old self) }
 
+  // **Only shipped units.** A charge is for the exact price of units that shipped, and that have no
+  // other charge that's pending or has succeeded.
+  claim if succeeds {
+    every instruction in result {
+      if instruction is :charge(payment) {
+        dispatch.is_exact(payment, @units) and every n in payment.units {
+          @units[n].parcel == :shipped
+            and (old @units)[n].charge is :unasked | :failed(_)
+            and @units[n].charge == :pending(payment.id)
+        }
+      }
+    }
+  }
+
   if @refusal(event) is some(refusal) { fail refusal }
 
   hold = hold_after(@hold, event)
   units = units_after(@units, event)
-  instructions = due_instructions(units, hold.is_authorized())
+  is_authorized = hold.is_authorized()
+  charge_id = @next_payment
+  has_charge = units.any(unit => unit.needs(:charge, is_authorized))
+  instructions = dispatch.due_instructions(units, is_authorized, charge_id)
   self = Order {
     ..self,
-    units: units.map(unit => unit.with_tasks_issued(hold.is_authorized())),
+    units: units.map(unit => unit.with_tasks_issued(is_authorized, charge_id)),
     hold,
+    next_payment: if has_charge { charge_id + 1 } else { charge_id },
   }
 
   instructions
 }
 
 fn Order.refusal(self, event: Event) -> Refusal? {
+  if event.payment() is some(id) { return @payment_refusal(id, event) }
   for number in event.units() {
     unit = @units.get(number) else return :no_such_unit(number)
     if unit.refusal(number, event) is some(refusal) { return refusal }
@@ -63,30 +86,24 @@ fn Order.refusal(self, event: Event) -> Refusal? {
   none
 }
 
+// A unit forgets a payment only when that has failed and is tried again. So a payment that was
+// issued, and isn't pending or successful on any unit, has failed.
+fn Order.payment_refusal(self, id: PaymentId, event: Event) -> Refusal? {
+  if id >= @next_payment { return :no_such_payment(id) }
+
+  has_succeeded = @units.any(unit => unit.has_transfer(:succeeded(id)))
+  has_failed = not has_succeeded and not @units.any(unit => unit.has_transfer(:pending(id)))
+  match event {
+    :payment_succeeded(_) if has_failed => :contradicts_payment_service(id)
+    :payment_failed(_) if has_succeeded => :contradicts_payment_service(id)
+    :retry_requested(_) if not has_failed => :payment_has_not_failed(id)
+    else => none
+  }
+}
+
 fn units_after(units: [Unit], event: Event) -> List<Unit> {
+  if event.payment() is not none { return units.map(unit => unit.after(event)) }
+
   named = Set.of(event.units())
   List.filled_by(units.size, n => if named.has(n) { units[n].after(event) } else { units[n] })
-}
-
-fn due_instructions(units: [Unit], is_authorized: Bool) -> List<Instruction> {
-  var instructions = List<Instruction>()
-  for task in Task.all {
-    numbers = numbers_needing(units, task, is_authorized)
-    if numbers.is_empty() { continue }
-    instructions.push(match task {
-      :reserve => :reserve(numbers)
-      :ship => :ship(numbers)
-    })
-  }
-
-  instructions
-}
-
-fn numbers_needing(units: [Unit], task: Task, is_authorized: Bool) -> List<UnitNumber> {
-  var numbers = List<UnitNumber>()
-  for number, unit in units {
-    if unit.needs(task, is_authorized) { numbers.push(number) }
-  }
-
-  numbers
 }

@@ -1,3 +1,4 @@
+import ./messages { Payment, UnitNumber }
 import ./view { Status }
 
 // An order of three units, which cost 959, 960 and 480 after its discount.
@@ -14,6 +15,12 @@ fn packing_then(events: [Event]) -> Order {
   for event in events { _ = order.apply(event) }
   order
 }
+
+fn charge(id: PaymentId, units: [UnitNumber], cents: Cents) -> Instruction {
+  :charge(Payment { id, units, cents })
+}
+
+fn Order.charged(self) -> List<Cents> { @units().map(unit => unit.charged) }
 
 fn Order.statuses(self) -> List<Status> { @units().map(unit => unit.status) }
 
@@ -53,4 +60,47 @@ test "an event that can't be true is refused whole" {
   expect order.apply(:reserved([2, 1])) fails :contradicts_warehouse(1)
   expect order.apply(:out_of_stock([0])) fails :contradicts_warehouse(0)
   expect order.statuses() == [:packing, :out_of_stock, :reserving]
+}
+
+test "each parcel is charged for the units that are in it" {
+  var order = packing_then([])
+  expect order.apply(:shipped([2, 0])) == [charge(0, [0, 2], 1439)]
+  expect order.apply(:shipped([0, 1])) == [charge(1, [1], 960)]
+  expect order.charged() == [0, 0, 0]
+  expect order.apply(:payment_succeeded(1)) == []
+  expect order.charged() == [0, 960, 0]
+}
+
+test "a free unit ships without a charge" {
+  var order = Order.place([Line { price: 0, quantity: 1 }, Line { price: 5, quantity: 1 }], [], 2)
+  for event in [Event.authorized, :reserved([0, 1])] { _ = order.apply(event) }
+  expect order.apply(:shipped([0])) == []
+  expect order.apply(:shipped([1])) == [charge(0, [1], 5)]
+}
+
+test "a failed charge is tried again only on request, under a new id" {
+  var order = packing_then([:shipped([0])])
+  expect order.apply(:payment_failed(0)) == []
+  expect order.apply(:shipped([0, 1])) == [charge(1, [1], 960)]
+  expect order.apply(:retry_requested(0)) == [charge(2, [0], 959)]
+
+  // Late copies of the first try's events don't touch the second.
+  expect order.apply(:payment_failed(0)) == []
+  expect order.apply(:retry_requested(0)) == []
+  expect order.units()[0].charge == :pending(2)
+}
+
+test "a payment has only one result" {
+  var order = packing_then([:shipped([0]), :shipped([1])])
+  expect order.apply(:payment_succeeded(2)) fails :no_such_payment(2)
+  expect order.apply(:retry_requested(0)) fails :payment_has_not_failed(0)
+
+  _ = order.apply(:payment_succeeded(0))
+  expect order.apply(:payment_failed(0)) fails :contradicts_payment_service(0)
+  expect order.apply(:retry_requested(0)) fails :payment_has_not_failed(0)
+
+  _ = order.apply(:payment_failed(1))
+  expect order.apply(:payment_succeeded(1)) fails :contradicts_payment_service(1)
+  _ = order.apply(:retry_requested(1))
+  expect order.apply(:payment_succeeded(1)) fails :contradicts_payment_service(1)
 }

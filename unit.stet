@@ -2,16 +2,40 @@
 // follows from what's known, and not from the order in which it was learned. That's why events can
 // cross and repeat.
 
-import ./messages { Event, Refusal, UnitNumber }
+import ./messages { Event, PaymentId, Refusal, UnitNumber }
 import ./pricing { Price }
 
 pub type Stock = unasked | pending | reserved | unavailable
 pub type Parcel = unasked | packing | shipped
 
-pub data Unit { price: Price, stock: Stock = :unasked, parcel: Parcel = :unasked }
+// How far a unit's charge has got, and which payment it's part of.
+pub type Transfer = unasked | pending(PaymentId) | failed(PaymentId) | succeeded(PaymentId)
+
+fn Transfer.after(self, event: Event) -> Transfer {
+  match event {
+    :payment_succeeded(id) if self == :pending(id) => :succeeded(id)
+    :payment_failed(id) if self == :pending(id) => :failed(id)
+    :retry_requested(id) if self == :failed(id) => :unasked
+    else => self
+  }
+}
+
+pub data Unit {
+  price: Price,
+  stock: Stock = :unasked,
+  parcel: Parcel = :unasked,
+  charge: Transfer = :unasked,
+}
+
+// Returns whether the unit's facts fit together.
+pub fn Unit.is_sound(self) -> Bool {
+  (@parcel == :unasked or @stock == :reserved) and (@charge == :unasked or @parcel == :shipped)
+}
+
+pub fn Unit.has_transfer(self, transfer: Transfer) -> Bool { @charge == transfer }
 
 // What can be asked of another service for a unit.
-pub type Task = reserve | ship
+pub type Task = reserve | ship | charge
 
 // Returns why the event can't be true of this unit, which has the given number.
 pub fn Unit.refusal(self, number: UnitNumber, event: Event) -> Refusal? {
@@ -19,7 +43,7 @@ pub fn Unit.refusal(self, number: UnitNumber, event: Event) -> Refusal? {
     :reserved(_) => (@stock != :unasked, @stock == :unavailable)
     :out_of_stock(_) => (@stock != :unasked, @stock == :reserved)
     :shipped(_) => (@parcel != :unasked, false)
-    :authorized | :declined => (true, false)
+    else => (true, false)
   }
 
   if not was_asked { return :not_asked(number) }
@@ -33,6 +57,9 @@ pub fn Unit.after(self, event: Event) -> Unit {
     :reserved(_) => if @stock == :pending { unit.stock = :reserved }
     :out_of_stock(_) => if @stock == :pending { unit.stock = :unavailable }
     :shipped(_) => if @parcel == :packing { unit.parcel = :shipped }
+    :payment_succeeded(_) | :payment_failed(_) | :retry_requested(_) => {
+      unit.charge = @charge.after(event)
+    }
     :authorized | :declined => {}
   }
 
@@ -44,15 +71,17 @@ pub fn Unit.needs(self, task: Task, is_authorized: Bool) -> Bool {
   match task {
     :reserve => is_authorized and @stock == :unasked
     :ship => @stock == :reserved and @parcel == :unasked
+    :charge => @parcel == :shipped and @charge == :unasked and @price.net() > 0
   }
 }
 
 // Returns the unit as it is once all that it needs has been issued.
-pub fn Unit.with_tasks_issued(self, is_authorized: Bool) -> Unit {
+pub fn Unit.with_tasks_issued(self, is_authorized: Bool, charge_id: PaymentId) -> Unit {
   claim every task: Task { not result.needs(task, is_authorized) }
 
   var unit = self
   if @needs(:reserve, is_authorized) { unit.stock = :pending }
   if @needs(:ship, is_authorized) { unit.parcel = :packing }
+  if @needs(:charge, is_authorized) { unit.charge = :pending(charge_id) }
   unit
 }

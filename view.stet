@@ -1,14 +1,27 @@
 // A unit as a customer or a support desk would see it.
 
-import ./pricing { Price }
-import ./unit { Unit }
+import ./pricing { Cents, Price }
+import ./unit { Transfer, Unit }
 
 // Where a unit is.
 pub type Status = awaiting_payment | reserving | out_of_stock | packing | shipped
 
-pub data UnitView { price: Price, status: Status }
+pub data UnitView {
+  price: Price,
+  status: Status,
+  charge: Transfer,
+  // What the payment service has confirmed that it took.
+  charged: Cents,
+}
 
-pub fn view_of(unit: Unit) -> UnitView { UnitView { price: unit.price, status: status_of(unit) } }
+pub fn view_of(unit: Unit) -> UnitView {
+  UnitView {
+    price: unit.price,
+    status: status_of(unit),
+    charge: unit.charge,
+    charged: if unit.charge is :succeeded(_) { unit.price.net() } else { 0 },
+  }
+}
 
 fn status_of(unit: Unit) -> Status {
   match unit.parcel {
