@@ -1,20 +1,21 @@
 // Gathers what an order's units need into instructions, at most one for each task.
 
 import ./messages { Instruction, Payment, PaymentId, UnitNumber }
-import ./unit { Task, Unit }
+import ./unit { Context, Task, Unit }
 
 pub spec fn task_of(instruction: Instruction) -> Task {
   match instruction {
     :reserve(_) => :reserve
     :ship(_) => :ship
     :charge(_) => :charge
+    :refund(_) => :refund
   }
 }
 
 pub spec fn units_of(instruction: Instruction) -> [UnitNumber] {
   match instruction {
     :reserve(numbers) | :ship(numbers) => numbers
-    :charge(payment) => payment.units
+    :charge(payment) | :refund(payment) => payment.units
   }
 }
 
@@ -29,37 +30,46 @@ spec fn net_price(units: [Unit], number: Int) -> Int {
   if units.get(number) is some(unit) { unit.price.full - unit.price.discount } else { 0 }
 }
 
-pub fn due_instructions(
+// Returns the context for issuing what the units need, and the first payment id that's then unused.
+pub fn context_for(
   units: [Unit],
   is_authorized: Bool,
-  charge_id: PaymentId,
-) -> List<Instruction> {
+  first_id: PaymentId,
+) -> (Context, PaymentId) {
+  has_charge = units.any(unit => unit.needs(:charge, is_authorized))
+  has_refund = units.any(unit => unit.needs(:refund, is_authorized))
+  refund_id = if has_charge { first_id + 1 } else { first_id }
+  context = Context { is_authorized, charge_id: first_id, refund_id }
+  (context, if has_refund { refund_id + 1 } else { refund_id })
+}
+
+pub fn due_instructions(units: [Unit], context: Context) -> List<Instruction> {
   claim every instruction in result {
     every n in units_of(instruction) {
-      n < units.size and units[n].needs(task_of(instruction), is_authorized)
+      n < units.size and units[n].needs(task_of(instruction), context.is_authorized)
     }
   }
 
   claim every instruction in result {
-    if instruction is :charge(payment) { payment.id == charge_id and is_exact(payment, units) }
+    match instruction {
+      :charge(payment) => payment.id == context.charge_id and is_exact(payment, units)
+      :refund(payment) => payment.id == context.refund_id and is_exact(payment, units)
+      else => true
+    }
   }
 
-  Task.all.filter_map(task => instruction_for(units, task, is_authorized, charge_id))
+  Task.all.filter_map(task => instruction_for(units, task, context))
 }
 
-fn instruction_for(
-  units: [Unit],
-  task: Task,
-  is_authorized: Bool,
-  charge_id: PaymentId,
-) -> Instruction? {
-  numbers = numbers_needing(units, task, is_authorized)
+fn instruction_for(units: [Unit], task: Task, context: Context) -> Instruction? {
+  numbers = numbers_needing(units, task, context.is_authorized)
   if numbers.is_empty() { return none }
 
   match task {
     :reserve => :reserve(numbers)
     :ship => :ship(numbers)
-    :charge => :charge(payment_for(units, numbers, charge_id))
+    :charge => :charge(payment_for(units, numbers, context.charge_id))
+    :refund => :refund(payment_for(units, numbers, context.refund_id))
   }
 }
 

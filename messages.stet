@@ -5,7 +5,8 @@ import ./pricing { Cents }
 // A unit's position in its order, from 0.
 pub type UnitNumber = Size
 
-// Numbers an order's payments from 0. With the order's own id, it makes an idempotency key.
+// Numbers an order's charges and refunds together, from 0. With the order's own id, it makes an
+// idempotency key.
 pub type PaymentId = Int where it >= 0
 
 // Money to move for some units. `cents` is what they cost together, after discounts.
@@ -24,6 +25,8 @@ pub type Event =
   | out_of_stock(List<UnitNumber>)
   // A parcel with these units was scanned on its way out.
   | shipped(List<UnitNumber>)
+  // These units came back, and the shop accepted them.
+  | returned(List<UnitNumber>)
   // The money moved.
   | payment_succeeded(PaymentId)
   // The money didn't move, and never will under this id. A timeout isn't a failure: send the
@@ -35,7 +38,7 @@ pub type Event =
 // Returns the units that the event names.
 pub fn Event.units(self) -> [UnitNumber] {
   match self {
-    :reserved(units) | :out_of_stock(units) | :shipped(units) => units
+    :reserved(units) | :out_of_stock(units) | :shipped(units) | :returned(units) => units
     :authorized | :declined => []
     :payment_succeeded(_) | :payment_failed(_) | :retry_requested(_) => []
   }
@@ -57,6 +60,8 @@ pub type Instruction =
   | ship(List<UnitNumber>)
   // Take this money from the hold, and report `payment_succeeded` or `payment_failed`.
   | charge(Payment)
+  // Pay this money back, and report `payment_succeeded` or `payment_failed`.
+  | refund(Payment)
 
 // Why an event can't be true of an order. A refused event changes nothing.
 pub type Refusal =

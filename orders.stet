@@ -22,7 +22,7 @@ fn Hold.is_authorized(self) -> Bool { self == :held }
 pub type Order { units: List<Unit>, discount: Cents, hold: Hold, next_payment: PaymentId = 0 }
   // **Exact discount.**
   claim @units.sum(unit => unit.price.discount) == @discount
-  // No charge can overflow.
+  // No payment can overflow.
   claim @units.sum(unit => unit.price.full) <= Int.max_value()
   claim every unit in @units { unit.is_sound() }
 
@@ -58,19 +58,31 @@ export fn Order.apply(edit self, event: Event) -> List<Instruction> fails Refusa
     }
   }
 
+  // **Refunds.** A refund is for the exact price of units that were charged that price, and that
+  // have no other refund that's pending or has succeeded.
+  claim if succeeds {
+    every instruction in result {
+      if instruction is :refund(payment) {
+        dispatch.is_exact(payment, @units) and every n in payment.units {
+          @units[n].charge is :succeeded(_)
+            and (old @units)[n].refund is :unasked | :failed(_)
+            and @units[n].refund == :pending(payment.id)
+        }
+      }
+    }
+  }
+
   if @refusal(event) is some(refusal) { fail refusal }
 
   hold = hold_after(@hold, event)
   units = units_after(@units, event)
-  is_authorized = hold.is_authorized()
-  charge_id = @next_payment
-  has_charge = units.any(unit => unit.needs(:charge, is_authorized))
-  instructions = dispatch.due_instructions(units, is_authorized, charge_id)
+  (context, next_payment) = dispatch.context_for(units, hold.is_authorized(), @next_payment)
+  instructions = dispatch.due_instructions(units, context)
   self = Order {
     ..self,
-    units: units.map(unit => unit.with_tasks_issued(is_authorized, charge_id)),
+    units: units.map(unit => unit.with_tasks_issued(context)),
     hold,
-    next_payment: if has_charge { charge_id + 1 } else { charge_id },
+    next_payment,
   }
 
   instructions

@@ -20,6 +20,12 @@ fn charge(id: PaymentId, units: [UnitNumber], cents: Cents) -> Instruction {
   :charge(Payment { id, units, cents })
 }
 
+fn refund(id: PaymentId, units: [UnitNumber], cents: Cents) -> Instruction {
+  :refund(Payment { id, units, cents })
+}
+
+fn Order.refunded(self) -> List<Cents> { @units().map(unit => unit.refunded) }
+
 fn Order.charged(self) -> List<Cents> { @units().map(unit => unit.charged) }
 
 fn Order.statuses(self) -> List<Status> { @units().map(unit => unit.status) }
@@ -103,4 +109,44 @@ test "a payment has only one result" {
   expect order.apply(:payment_succeeded(1)) fails :contradicts_payment_service(1)
   _ = order.apply(:retry_requested(1))
   expect order.apply(:payment_succeeded(1)) fails :contradicts_payment_service(1)
+}
+
+test "a returned unit is refunded what it was charged, and not its full price" {
+  var order = packing_then([:shipped([0, 1, 2]), :payment_succeeded(0)])
+  expect order.apply(:returned([0])) == [refund(1, [0], 959)]
+  expect order.apply(:returned([0, 1])) == [refund(2, [1], 960)]
+  expect order.apply(:payment_succeeded(2)) == []
+  expect order.refunded() == [0, 960, 0]
+  expect order.statuses() == [:returned, :returned, :shipped]
+}
+
+test "a refund waits for its charge to succeed" {
+  var order = packing_then([:shipped([0, 1])])
+  expect order.apply(:returned([1])) == []
+  expect order.apply(:payment_succeeded(0)) == [refund(1, [1], 960)]
+}
+
+test "a unit whose charge failed isn't refunded, or charged again once it's back" {
+  var order = packing_then([:shipped([0, 1]), :payment_failed(0)])
+  expect order.apply(:returned([1])) == []
+  expect order.apply(:retry_requested(0)) == [charge(1, [0], 959)]
+  expect order.apply(:payment_succeeded(1)) == []
+}
+
+test "a return that overtakes its scan moves no money" {
+  var order = packing_then([])
+  expect order.apply(:returned([0])) == []
+  expect order.apply(:shipped([0, 1])) == [charge(0, [1], 960)]
+  expect order.statuses() == [:returned, :shipped, :packing]
+}
+
+test "a failed refund can be tried again" {
+  var order = packing_then([:shipped([2]), :payment_succeeded(0), :returned([2])])
+  expect order.apply(:payment_failed(1)) == []
+  expect order.apply(:retry_requested(1)) == [refund(2, [2], 480)]
+  expect order.apply(:retry_requested(1)) == []
+}
+
+test "a unit that was never sent can't be returned" {
+  expect order_after([:authorized, :returned([0])]) fails Refusal.not_asked(0)
 }

@@ -6,9 +6,9 @@ import ./messages { Event, PaymentId, Refusal, UnitNumber }
 import ./pricing { Price }
 
 pub type Stock = unasked | pending | reserved | unavailable
-pub type Parcel = unasked | packing | shipped
+pub type Parcel = unasked | packing | shipped | returned
 
-// How far a unit's charge has got, and which payment it's part of.
+// How far a unit's charge or refund has got, and which payment it's part of.
 pub type Transfer = unasked | pending(PaymentId) | failed(PaymentId) | succeeded(PaymentId)
 
 fn Transfer.after(self, event: Event) -> Transfer {
@@ -25,24 +25,32 @@ pub data Unit {
   stock: Stock = :unasked,
   parcel: Parcel = :unasked,
   charge: Transfer = :unasked,
+  refund: Transfer = :unasked,
 }
 
 // Returns whether the unit's facts fit together.
 pub fn Unit.is_sound(self) -> Bool {
-  (@parcel == :unasked or @stock == :reserved) and (@charge == :unasked or @parcel == :shipped)
+  (@parcel == :unasked or @stock == :reserved)
+    and (@charge == :unasked or @parcel is :shipped | :returned)
+    and (@refund == :unasked or (@charge is :succeeded(_) and @parcel == :returned))
 }
 
-pub fn Unit.has_transfer(self, transfer: Transfer) -> Bool { @charge == transfer }
+pub fn Unit.has_transfer(self, transfer: Transfer) -> Bool {
+  @charge == transfer or @refund == transfer
+}
 
 // What can be asked of another service for a unit.
-pub type Task = reserve | ship | charge
+pub type Task = reserve | ship | charge | refund
+
+// What a unit has to be told about its order, to issue its tasks.
+pub data Context { is_authorized: Bool, charge_id: PaymentId, refund_id: PaymentId }
 
 // Returns why the event can't be true of this unit, which has the given number.
 pub fn Unit.refusal(self, number: UnitNumber, event: Event) -> Refusal? {
   (was_asked, is_contradicted) = match event {
     :reserved(_) => (@stock != :unasked, @stock == :unavailable)
     :out_of_stock(_) => (@stock != :unasked, @stock == :reserved)
-    :shipped(_) => (@parcel != :unasked, false)
+    :shipped(_) | :returned(_) => (@parcel != :unasked, false)
     else => (true, false)
   }
 
@@ -57,8 +65,11 @@ pub fn Unit.after(self, event: Event) -> Unit {
     :reserved(_) => if @stock == :pending { unit.stock = :reserved }
     :out_of_stock(_) => if @stock == :pending { unit.stock = :unavailable }
     :shipped(_) => if @parcel == :packing { unit.parcel = :shipped }
+    // A return may overtake the scan, and the unit is then never charged.
+    :returned(_) => if @parcel != :unasked { unit.parcel = :returned }
     :payment_succeeded(_) | :payment_failed(_) | :retry_requested(_) => {
       unit.charge = @charge.after(event)
+      unit.refund = @refund.after(event)
     }
     :authorized | :declined => {}
   }
@@ -72,16 +83,19 @@ pub fn Unit.needs(self, task: Task, is_authorized: Bool) -> Bool {
     :reserve => is_authorized and @stock == :unasked
     :ship => @stock == :reserved and @parcel == :unasked
     :charge => @parcel == :shipped and @charge == :unasked and @price.net() > 0
+    :refund => @parcel == :returned and @charge is :succeeded(_) and @refund == :unasked
   }
 }
 
 // Returns the unit as it is once all that it needs has been issued.
-pub fn Unit.with_tasks_issued(self, is_authorized: Bool, charge_id: PaymentId) -> Unit {
-  claim every task: Task { not result.needs(task, is_authorized) }
+pub fn Unit.with_tasks_issued(self, context: Context) -> Unit {
+  claim every task: Task { not result.needs(task, context.is_authorized) }
 
+  is_authorized = context.is_authorized
   var unit = self
   if @needs(:reserve, is_authorized) { unit.stock = :pending }
   if @needs(:ship, is_authorized) { unit.parcel = :packing }
-  if @needs(:charge, is_authorized) { unit.charge = :pending(charge_id) }
+  if @needs(:charge, is_authorized) { unit.charge = :pending(context.charge_id) }
+  if @needs(:refund, is_authorized) { unit.refund = :pending(context.refund_id) }
   unit
 }
