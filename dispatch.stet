@@ -7,6 +7,8 @@ pub spec fn task_of(instruction: Instruction) -> Task {
   match instruction {
     :reserve(_) => :reserve
     :ship(_) => :ship
+    :recall(_) => :recall
+    :release_stock(_) => :release_stock
     :charge(_) => :charge
     :refund(_) => :refund
   }
@@ -14,7 +16,7 @@ pub spec fn task_of(instruction: Instruction) -> Task {
 
 pub spec fn units_of(instruction: Instruction) -> [UnitNumber] {
   match instruction {
-    :reserve(numbers) | :ship(numbers) => numbers
+    :reserve(numbers) | :ship(numbers) | :recall(numbers) | :release_stock(numbers) => numbers
     :charge(payment) | :refund(payment) => payment.units
   }
 }
@@ -28,6 +30,19 @@ pub spec fn is_exact(payment: Payment, units: [Unit]) -> Bool {
 
 spec fn net_price(units: [Unit], number: Int) -> Int {
   if units.get(number) is some(unit) { unit.price.full - unit.price.discount } else { 0 }
+}
+
+// What depends only on the prices isn't affected by the rest of a unit.
+pub proof fn same_prices(a: [Unit], b: [Unit]) {
+  require a.size == b.size, every n in 0..a.size { a[n].price == b[n].price }
+
+  claim a.sum(unit => unit.price.full) == b.sum(unit => unit.price.full)
+  claim a.sum(unit => unit.price.discount) == b.sum(unit => unit.price.discount)
+  claim every payment: Payment { is_exact(payment, a) == is_exact(payment, b) }
+
+  prove every payment: Payment { is_exact(payment, a) == is_exact(payment, b) } by {
+    sum_same(payment.units, n => net_price(a, n), n => net_price(b, n))
+  }
 }
 
 // Returns the context for issuing what the units need, and the first payment id that's then unused.
@@ -68,6 +83,8 @@ fn instruction_for(units: [Unit], task: Task, context: Context) -> Instruction? 
   match task {
     :reserve => :reserve(numbers)
     :ship => :ship(numbers)
+    :recall => :recall(numbers)
+    :release_stock => :release_stock(numbers)
     :charge => :charge(payment_for(units, numbers, context.charge_id))
     :refund => :refund(payment_for(units, numbers, context.refund_id))
   }

@@ -27,6 +27,12 @@ pub type Event =
   | shipped(List<UnitNumber>)
   // These units came back, and the shop accepted them.
   | returned(List<UnitNumber>)
+  // The customer or the shop no longer wants these units.
+  | cancel_requested(List<UnitNumber>)
+  // The warehouse stopped these units, and still has them.
+  | recall_succeeded(List<UnitNumber>)
+  // The warehouse was too late to stop these units.
+  | recall_failed(List<UnitNumber>)
   // The money moved.
   | payment_succeeded(PaymentId)
   // The money didn't move, and never will under this id. A timeout isn't a failure: send the
@@ -39,6 +45,7 @@ pub type Event =
 pub fn Event.units(self) -> [UnitNumber] {
   match self {
     :reserved(units) | :out_of_stock(units) | :shipped(units) | :returned(units) => units
+    :cancel_requested(units) | :recall_succeeded(units) | :recall_failed(units) => units
     :authorized | :declined => []
     :payment_succeeded(_) | :payment_failed(_) | :retry_requested(_) => []
   }
@@ -58,6 +65,10 @@ pub type Instruction =
   | reserve(List<UnitNumber>)
   // Ask the warehouse to pack and send these units, and report `shipped` for each parcel.
   | ship(List<UnitNumber>)
+  // Ask the warehouse to stop these units, and report `recall_succeeded` or `recall_failed`.
+  | recall(List<UnitNumber>)
+  // Tell the warehouse that these units can be sold to someone else. It needs no answer.
+  | release_stock(List<UnitNumber>)
   // Take this money from the hold, and report `payment_succeeded` or `payment_failed`.
   | charge(Payment)
   // Pay this money back, and report `payment_succeeded` or `payment_failed`.

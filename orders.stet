@@ -72,18 +72,38 @@ export fn Order.apply(edit self, event: Event) -> List<Instruction> fails Refusa
     }
   }
 
+  // **Pending cancellation.** It begins when a unit is canceled during packing, and only the
+  // warehouse's answer about that unit ends it.
+  claim if succeeds and event is :cancel_requested(numbers) {
+    every n in numbers {
+      if (old @units)[n].parcel == :packing and not (old @units)[n].is_unwanted {
+        view.view_of(@units[n]).cancellation == :pending
+      }
+    }
+  }
+
+  claim if succeeds {
+    every n, unit in old @units {
+      if view.view_of(unit).cancellation == :pending {
+        view.view_of(@units[n]).cancellation == match event {
+          :recall_succeeded(numbers) if numbers.has(n) => :accepted
+          :recall_failed(numbers) if numbers.has(n) => :too_late
+          else => :pending
+        }
+      }
+    }
+  }
+
   if @refusal(event) is some(refusal) { fail refusal }
 
   hold = hold_after(@hold, event)
   units = units_after(@units, event)
   (context, next_payment) = dispatch.context_for(units, hold.is_authorized(), @next_payment)
   instructions = dispatch.due_instructions(units, context)
-  self = Order {
-    ..self,
-    units: units.map(unit => unit.with_tasks_issued(context)),
-    hold,
-    next_payment,
-  }
+  issued = units.map(unit => unit.with_tasks_issued(context))
+  proof dispatch.same_prices(@units, issued)
+  proof dispatch.same_prices(units, issued)
+  self = Order { ..self, units: issued, hold, next_payment }
 
   instructions
 }
@@ -114,6 +134,12 @@ fn Order.payment_refusal(self, id: PaymentId, event: Event) -> Refusal? {
 }
 
 fn units_after(units: [Unit], event: Event) -> List<Unit> {
+  claim result.size == units.size
+  claim every n, unit in units {
+    result[n]
+      == if event.payment() is not none or event.units().has(n) { unit.after(event) } else { unit }
+  }
+
   if event.payment() is not none { return units.map(unit => unit.after(event)) }
 
   named = Set.of(event.units())

@@ -1,5 +1,5 @@
 import ./messages { Payment, UnitNumber }
-import ./view { Status }
+import ./view { Cancellation, Status }
 
 // An order of three units, which cost 959, 960 and 480 after its discount.
 fn order_after(events: [Event]) -> Order {
@@ -27,6 +27,8 @@ fn refund(id: PaymentId, units: [UnitNumber], cents: Cents) -> Instruction {
 fn Order.refunded(self) -> List<Cents> { @units().map(unit => unit.refunded) }
 
 fn Order.charged(self) -> List<Cents> { @units().map(unit => unit.charged) }
+
+fn Order.cancellations(self) -> List<Cancellation> { @units().map(unit => unit.cancellation) }
 
 fn Order.statuses(self) -> List<Status> { @units().map(unit => unit.status) }
 
@@ -149,4 +151,67 @@ test "a failed refund can be tried again" {
 
 test "a unit that was never sent can't be returned" {
   expect order_after([:authorized, :returned([0])]) fails Refusal.not_asked(0)
+}
+
+test "a unit that's canceled before the payment is never reserved" {
+  var order = order_after([])
+  expect order.apply(:cancel_requested([1])) == []
+  expect order.cancellations() == [:not_requested, :accepted, :not_requested]
+  expect order.apply(:authorized) == [:reserve([0, 2])]
+}
+
+test "a reservation that crosses a cancellation is released" {
+  var order = order_after([:authorized])
+  expect order.apply(:cancel_requested([0, 1])) == []
+  expect order.apply(:reserved([0, 2])) == [:ship([2]), :release_stock([0])]
+  expect order.apply(:out_of_stock([1])) == []
+  expect order.apply(:out_of_stock([0])) fails :contradicts_warehouse(0)
+  expect order.statuses() == [:canceled, :canceled, :packing]
+}
+
+test "a cancellation during packing waits for the warehouse's answer on each unit" {
+  var order = packing_then([])
+  expect order.apply(:cancel_requested([0, 1, 2])) == [:recall([0, 1, 2])]
+  expect order.apply(:recall_succeeded([0])) == [:release_stock([0])]
+  expect order.apply(:recall_failed([1])) == []
+  expect order.cancellations() == [:accepted, :too_late, :pending]
+  expect order.statuses() == [:canceled, :packing, :packing]
+
+  expect order.apply(:cancel_requested([0, 1, 2])) == []
+  expect order.apply(:shipped([1])) == [charge(0, [1], 960)]
+}
+
+test "a scan doesn't answer a recall" {
+  var order = packing_then([:cancel_requested([0])])
+  expect order.apply(:shipped([0])) == [charge(0, [0], 959)]
+  expect order.cancellations()[0] == :pending
+  expect order.apply(:recall_failed([0])) == []
+  expect order.cancellations()[0] == :too_late
+}
+
+test "a unit that's stopped after its scan is refunded" {
+  var order = packing_then([:cancel_requested([0]), :shipped([0, 1]), :payment_succeeded(0)])
+  expect order.apply(:recall_succeeded([0])) == [:release_stock([0]), refund(1, [0], 959)]
+  expect order.statuses() == [:intercepted, :shipped, :packing]
+  expect order.apply(:returned([0])) == []
+}
+
+test "a scan that arrives after the unit was stopped isn't charged" {
+  var order = packing_then([:cancel_requested([0]), :recall_succeeded([0])])
+  expect order.apply(:shipped([0, 1])) == [charge(0, [1], 960)]
+  expect order.statuses() == [:intercepted, :shipped, :packing]
+}
+
+test "a cancellation after the scan is too late" {
+  var order = packing_then([:shipped([0])])
+  expect order.apply(:cancel_requested([0, 1])) == [:recall([1])]
+  expect order.cancellations() == [:too_late, :pending, :not_requested]
+}
+
+test "a recall has only one answer" {
+  var order = packing_then([:cancel_requested([0, 1]), :recall_succeeded([0]), :recall_failed([1])])
+  expect order.apply(:recall_failed([0])) fails :contradicts_warehouse(0)
+  expect order.apply(:recall_succeeded([1])) fails :contradicts_warehouse(1)
+  expect order.apply(:recall_succeeded([2])) fails :not_asked(2)
+  expect order.apply(:recall_failed([2])) fails :not_asked(2)
 }

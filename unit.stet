@@ -5,8 +5,9 @@
 import ./messages { Event, PaymentId, Refusal, UnitNumber }
 import ./pricing { Price }
 
-pub type Stock = unasked | pending | reserved | unavailable
+pub type Stock = unasked | pending | reserved | unavailable | released
 pub type Parcel = unasked | packing | shipped | returned
+pub type Recall = unasked | pending | succeeded | failed
 
 // How far a unit's charge or refund has got, and which payment it's part of.
 pub type Transfer = unasked | pending(PaymentId) | failed(PaymentId) | succeeded(PaymentId)
@@ -24,23 +25,36 @@ pub data Unit {
   price: Price,
   stock: Stock = :unasked,
   parcel: Parcel = :unasked,
+  is_unwanted: Bool = false,
+  recall: Recall = :unasked,
   charge: Transfer = :unasked,
   refund: Transfer = :unasked,
 }
 
 // Returns whether the unit's facts fit together.
 pub fn Unit.is_sound(self) -> Bool {
-  (@parcel == :unasked or @stock == :reserved)
+  (@parcel == :unasked or @stock is :reserved | :released)
+    and (@recall == :unasked or (@is_unwanted and @parcel != :unasked))
+    and (@stock != :released or @is_canceled())
     and (@charge == :unasked or @parcel is :shipped | :returned)
-    and (@refund == :unasked or (@charge is :succeeded(_) and @parcel == :returned))
+    and (@refund == :unasked or (@charge is :succeeded(_) and @is_back()))
 }
+
+// Returns whether a cancellation came in time. The warehouse's word that it stopped the unit wins
+// over a scan, since a parcel can be pulled off the dock.
+pub fn Unit.is_canceled(self) -> Bool {
+  (@is_unwanted and @parcel == :unasked) or @recall == :succeeded
+}
+
+// Returns whether the unit was ordered out, and the shop has it again.
+fn Unit.is_back(self) -> Bool { @parcel == :returned or @recall == :succeeded }
 
 pub fn Unit.has_transfer(self, transfer: Transfer) -> Bool {
   @charge == transfer or @refund == transfer
 }
 
 // What can be asked of another service for a unit.
-pub type Task = reserve | ship | charge | refund
+pub type Task = reserve | ship | recall | release_stock | charge | refund
 
 // What a unit has to be told about its order, to issue its tasks.
 pub data Context { is_authorized: Bool, charge_id: PaymentId, refund_id: PaymentId }
@@ -49,8 +63,10 @@ pub data Context { is_authorized: Bool, charge_id: PaymentId, refund_id: Payment
 pub fn Unit.refusal(self, number: UnitNumber, event: Event) -> Refusal? {
   (was_asked, is_contradicted) = match event {
     :reserved(_) => (@stock != :unasked, @stock == :unavailable)
-    :out_of_stock(_) => (@stock != :unasked, @stock == :reserved)
+    :out_of_stock(_) => (@stock != :unasked, @stock is :reserved | :released)
     :shipped(_) | :returned(_) => (@parcel != :unasked, false)
+    :recall_succeeded(_) => (@recall != :unasked, @recall == :failed)
+    :recall_failed(_) => (@recall != :unasked, @recall == :succeeded)
     else => (true, false)
   }
 
@@ -67,6 +83,9 @@ pub fn Unit.after(self, event: Event) -> Unit {
     :shipped(_) => if @parcel == :packing { unit.parcel = :shipped }
     // A return may overtake the scan, and the unit is then never charged.
     :returned(_) => if @parcel != :unasked { unit.parcel = :returned }
+    :cancel_requested(_) => unit.is_unwanted = true
+    :recall_succeeded(_) => if @recall == :pending { unit.recall = :succeeded }
+    :recall_failed(_) => if @recall == :pending { unit.recall = :failed }
     :payment_succeeded(_) | :payment_failed(_) | :retry_requested(_) => {
       unit.charge = @charge.after(event)
       unit.refund = @refund.after(event)
@@ -80,10 +99,12 @@ pub fn Unit.after(self, event: Event) -> Unit {
 // Returns whether the task is due and hasn't been issued.
 pub fn Unit.needs(self, task: Task, is_authorized: Bool) -> Bool {
   match task {
-    :reserve => is_authorized and @stock == :unasked
-    :ship => @stock == :reserved and @parcel == :unasked
-    :charge => @parcel == :shipped and @charge == :unasked and @price.net() > 0
-    :refund => @parcel == :returned and @charge is :succeeded(_) and @refund == :unasked
+    :reserve => is_authorized and @stock == :unasked and not @is_unwanted
+    :ship => @stock == :reserved and @parcel == :unasked and not @is_unwanted
+    :recall => @is_unwanted and @parcel == :packing and @recall == :unasked
+    :release_stock => @stock == :reserved and @is_canceled()
+    :charge => @parcel == :shipped and not @is_back() and @charge == :unasked and @price.net() > 0
+    :refund => @is_back() and @charge is :succeeded(_) and @refund == :unasked
   }
 }
 
@@ -95,6 +116,8 @@ pub fn Unit.with_tasks_issued(self, context: Context) -> Unit {
   var unit = self
   if @needs(:reserve, is_authorized) { unit.stock = :pending }
   if @needs(:ship, is_authorized) { unit.parcel = :packing }
+  if @needs(:recall, is_authorized) { unit.recall = :pending }
+  if @needs(:release_stock, is_authorized) { unit.stock = :released }
   if @needs(:charge, is_authorized) { unit.charge = :pending(context.charge_id) }
   if @needs(:refund, is_authorized) { unit.refund = :pending(context.refund_id) }
   unit

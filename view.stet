@@ -4,11 +4,25 @@ import ./pricing { Cents, Price }
 import ./unit { Transfer, Unit }
 
 // Where a unit is.
-pub type Status = awaiting_payment | reserving | out_of_stock | packing | shipped | returned
+pub type Status =
+  | awaiting_payment
+  | reserving
+  | out_of_stock
+  | packing
+  | shipped
+  | returned
+  | canceled
+  // It was scanned, but the warehouse says that it stopped it. The customer doesn't pay for it, so
+  // the shop may want to check that it really has it.
+  | intercepted
+
+// What came of a request to cancel a unit.
+pub type Cancellation = not_requested | pending | accepted | too_late
 
 pub data UnitView {
   price: Price,
   status: Status,
+  cancellation: Cancellation,
   charge: Transfer,
   refund: Transfer,
   // What the payment service has confirmed that it took.
@@ -21,6 +35,7 @@ pub fn view_of(unit: Unit) -> UnitView {
   UnitView {
     price: unit.price,
     status: status_of(unit),
+    cancellation: cancellation_of(unit),
     charge: unit.charge,
     refund: unit.refund,
     charged: if unit.charge is :succeeded(_) { unit.price.net() } else { 0 },
@@ -31,12 +46,19 @@ pub fn view_of(unit: Unit) -> UnitView {
 fn status_of(unit: Unit) -> Status {
   match unit.parcel {
     :returned => :returned
-    :shipped => :shipped
-    :packing => :packing
+    :shipped => if unit.is_canceled() { :intercepted } else { :shipped }
+    :packing => if unit.is_canceled() { :canceled } else { :packing }
+    :unasked if unit.is_canceled() => :canceled
     :unasked => match unit.stock {
       :unasked => :awaiting_payment
-      :pending | :reserved => :reserving
       :unavailable => :out_of_stock
+      :pending | :reserved | :released => :reserving
     }
   }
+}
+
+fn cancellation_of(unit: Unit) -> Cancellation {
+  if not unit.is_unwanted { return :not_requested }
+  if unit.is_canceled() { return :accepted }
+  if unit.recall == :pending { :pending } else { :too_late }
 }
