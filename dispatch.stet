@@ -3,7 +3,7 @@
 import ./messages { Instruction, Payment, PaymentId, UnitNumber }
 import ./unit { Context, Task, Unit }
 
-pub spec fn task_of(instruction: Instruction) -> Task {
+pub spec fn task_of(instruction: Instruction) -> Task? {
   match instruction {
     :reserve(_) => :reserve
     :ship(_) => :ship
@@ -11,6 +11,7 @@ pub spec fn task_of(instruction: Instruction) -> Task {
     :release_stock(_) => :release_stock
     :charge(_) => :charge
     :refund(_) => :refund
+    :release_hold(_) => none
   }
 }
 
@@ -18,6 +19,7 @@ pub spec fn units_of(instruction: Instruction) -> [UnitNumber] {
   match instruction {
     :reserve(numbers) | :ship(numbers) | :recall(numbers) | :release_stock(numbers) => numbers
     :charge(payment) | :refund(payment) => payment.units
+    :release_hold(_) => []
   }
 }
 
@@ -60,8 +62,8 @@ pub fn context_for(
 
 pub fn due_instructions(units: [Unit], context: Context) -> List<Instruction> {
   claim every instruction in result {
-    every n in units_of(instruction) {
-      n < units.size and units[n].needs(task_of(instruction), context.is_authorized)
+    task_of(instruction) is some(task) and every n in units_of(instruction) {
+      n < units.size and units[n].needs(task, context.is_authorized)
     }
   }
 

@@ -73,6 +73,9 @@ pub type Instruction =
   | charge(Payment)
   // Pay this money back, and report `payment_succeeded` or `payment_failed`.
   | refund(Payment)
+  // Nothing more will be charged, so give up the rest of the hold, which is this much. It needs no
+  // answer.
+  | release_hold(Cents)
 
 // Why an event can't be true of an order. A refused event changes nothing.
 pub type Refusal =

@@ -1,22 +1,11 @@
 // Follows each unit of a shop order, and says what to reserve, ship, recall, charge or refund.
 
 import ./dispatch
+import ./hold { Hold }
 import ./messages { Event, Instruction, PaymentId, Refusal }
 import ./pricing { BadOrder, Cents, Line }
 import ./unit { Unit }
 import ./view { UnitView }
-
-// The payment service's hold on the order's total.
-pub type Hold = awaited | declined | held
-
-// A decline that arrives after an approval is about an earlier try, so it changes nothing.
-table hold_after(hold: Hold, event: Event) -> Hold {
-  :awaited or :declined | :authorized => :held
-  :awaited              | :declined   => :declined
-  _                     | _           => hold
-}
-
-fn Hold.is_authorized(self) -> Bool { self == :held }
 
 // One order. Its units are numbered from 0, line by line.
 pub type Order { units: List<Unit>, discount: Cents, hold: Hold, next_payment: PaymentId = 0 }
@@ -25,6 +14,8 @@ pub type Order { units: List<Unit>, discount: Cents, hold: Hold, next_payment: P
   // No payment can overflow.
   claim @units.sum(unit => unit.price.full) <= Int.max_value()
   claim every unit in @units { unit.is_sound() }
+  claim @hold.is_authorized() or every unit in @units { unit.stock == :unasked }
+  claim @hold != :settled or every unit in @units { not unit.may_still_be_charged() }
 
 // Starts an order, which does nothing until its payment is `authorized`. Each unit takes memory, so
 // `max_units` is the most that the caller will accept.
@@ -72,6 +63,20 @@ export fn Order.apply(edit self, event: Event) -> List<Instruction> fails Refusa
     }
   }
 
+  // **The hold.** What's released is exactly what wasn't charged, and no charge or release follows.
+  claim if succeeds {
+    every instruction in result {
+      if instruction is :release_hold(cents) {
+        @hold == :settled and cents == @units.sum(unit => unit.price.net() - unit.charged())
+      }
+    }
+  }
+
+  claim if succeeds and old @hold == :settled {
+    @hold == :settled
+      and every instruction in result { instruction is not :charge(_) | :release_hold(_) }
+  }
+
   // **Pending cancellation.** It begins when a unit is canceled during packing, and only the
   // warehouse's answer about that unit ends it.
   claim if succeeds and event is :cancel_requested(numbers) {
@@ -96,13 +101,15 @@ export fn Order.apply(edit self, event: Event) -> List<Instruction> fails Refusa
 
   if @refusal(event) is some(refusal) { fail refusal }
 
-  hold = hold_after(@hold, event)
+  var hold = @hold.after(event)
   units = units_after(@units, event)
   (context, next_payment) = dispatch.context_for(units, hold.is_authorized(), @next_payment)
-  instructions = dispatch.due_instructions(units, context)
+  var instructions = dispatch.due_instructions(units, context)
   issued = units.map(unit => unit.with_tasks_issued(context))
   proof dispatch.same_prices(@units, issued)
   proof dispatch.same_prices(units, issued)
+  released = hold.settle_if_done(issued)
+  if released > 0 { instructions.push(:release_hold(released)) }
   self = Order { ..self, units: issued, hold, next_payment }
 
   instructions

@@ -215,3 +215,32 @@ test "a recall has only one answer" {
   expect order.apply(:recall_succeeded([2])) fails :not_asked(2)
   expect order.apply(:recall_failed([2])) fails :not_asked(2)
 }
+
+test "the rest of the hold is released once nothing more can be charged" {
+  var order = order_after([:authorized, :reserved([0, 1]), :out_of_stock([2]), :shipped([0])])
+  expect order.apply(:cancel_requested([1])) == [:recall([1])]
+  expect order.apply(:recall_succeeded([1])) == [:release_stock([1])]
+  expect order.apply(:payment_succeeded(0)) == [:release_hold(1440)]
+  expect order.apply(:authorized) == []
+  expect order.apply(:returned([0])) == [refund(1, [0], 959)]
+  expect order.hold() == :settled
+}
+
+test "a hold that was all charged has nothing to release" {
+  var order = packing_then([:shipped([0, 1, 2])])
+  expect order.apply(:payment_succeeded(0)) == []
+  expect order.hold() == :settled
+}
+
+test "an approval that crosses a full cancellation is released at once" {
+  var order = order_after([:cancel_requested([0, 1, 2])])
+  expect order.apply(:authorized) == [:release_hold(2399)]
+}
+
+test "the hold is kept for a failed charge until the unit comes back" {
+  var order = packing_then([:shipped([0, 1, 2])])
+  expect order.apply(:payment_failed(0)) == []
+  expect order.apply(:returned([0, 1])) == []
+  expect order.apply(:returned([2])) == [:release_hold(2399)]
+  expect order.apply(:retry_requested(0)) == []
+}

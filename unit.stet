@@ -3,7 +3,7 @@
 // cross and repeat.
 
 import ./messages { Event, PaymentId, Refusal, UnitNumber }
-import ./pricing { Price }
+import ./pricing { Cents, Price }
 
 pub type Stock = unasked | pending | reserved | unavailable | released
 pub type Parcel = unasked | packing | shipped | returned
@@ -48,6 +48,26 @@ pub fn Unit.is_canceled(self) -> Bool {
 
 // Returns whether the unit was ordered out, and the shop has it again.
 fn Unit.is_back(self) -> Bool { @parcel == :returned or @recall == :succeeded }
+
+// A failed charge counts while the customer has the unit, since it may be tried again.
+pub fn Unit.may_still_be_charged(self) -> Bool {
+  match @charge {
+    :pending(_) => true
+    :succeeded(_) => false
+    :unasked | :failed(_) => {
+      @price.net() > 0 and @stock != :unavailable and not @is_canceled() and not @is_back()
+    }
+  }
+}
+
+// What the payment service has confirmed that it took, and that it paid back.
+pub fn Unit.charged(self) -> Cents {
+  if @charge is :succeeded(_) { @price.net() } else { 0 }
+}
+
+pub fn Unit.refunded(self) -> Cents {
+  if @refund is :succeeded(_) { @price.net() } else { 0 }
+}
 
 pub fn Unit.has_transfer(self, transfer: Transfer) -> Bool {
   @charge == transfer or @refund == transfer

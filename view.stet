@@ -38,8 +38,8 @@ pub fn view_of(unit: Unit) -> UnitView {
     cancellation: cancellation_of(unit),
     charge: unit.charge,
     refund: unit.refund,
-    charged: if unit.charge is :succeeded(_) { unit.price.net() } else { 0 },
-    refunded: if unit.refund is :succeeded(_) { unit.price.net() } else { 0 },
+    charged: unit.charged(),
+    refunded: unit.refunded(),
   }
 }
 

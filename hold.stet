@@ -1,0 +1,31 @@
+// The payment service's hold on the order's total, which charges are taken from.
+
+import ./messages { Event }
+import ./pricing { Cents }
+import ./unit { Unit }
+
+pub type Hold =
+  | awaited
+  | declined
+  | held
+  // Nothing more will be charged, and whatever was left has been released.
+  | settled
+
+// A decline that arrives after an approval is about an earlier try, so it changes nothing.
+pub fn Hold.after(self, event: Event) -> Hold {
+  match (self, event) {
+    (:awaited | :declined, :authorized) => :held
+    (:awaited, :declined) => :declined
+    else => self
+  }
+}
+
+pub fn Hold.is_authorized(self) -> Bool { self is :held | :settled }
+
+// Settles the hold if no unit can be charged any more, and returns how much to release.
+pub fn Hold.settle_if_done(edit self, units: [Unit]) -> Cents {
+  if self != :held or units.any(unit => unit.may_still_be_charged()) { return 0 }
+
+  self = :settled
+  units.sum(unit => unit.price.net() - unit.charged())
+}
