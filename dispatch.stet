@@ -47,6 +47,15 @@ pub proof fn same_prices(a: [Unit], b: [Unit]) {
   }
 }
 
+// A charge and then a refund each take one id if they're needed, from `first_id` up to `next_id`.
+pub spec fn takes_ids(context: Context, units: [Unit], first_id: Int, next_id: Int) -> Bool {
+  charges = if units.any(unit => unit.needs(:charge, context.is_authorized)) { 1 } else { 0 }
+  refunds = if units.any(unit => unit.needs(:refund, context.is_authorized)) { 1 } else { 0 }
+  context.charge_id == first_id
+    and context.refund_id == first_id + charges
+    and next_id == context.refund_id + refunds
+}
+
 // Returns the context for issuing what the units need, and the first payment id that's then unused.
 pub fn context_for(
   units: [Unit],
@@ -60,20 +69,24 @@ pub fn context_for(
   (context, if has_refund { refund_id + 1 } else { refund_id })
 }
 
-pub fn due_instructions(units: [Unit], context: Context) -> List<Instruction> {
-  claim every instruction in result {
-    task_of(instruction) is some(task) and every n in units_of(instruction) {
-      n < units.size and units[n].needs(task, context.is_authorized)
-    }
+// Each instruction asks only for what its units need.
+pub spec fn are_due(instructions: [Instruction], units: [Unit], context: Context) -> Bool {
+  every instruction in instructions {
+    task_of(instruction) is some(task)
+      and not units_of(instruction).is_empty()
+      and (every n in units_of(instruction) {
+        n < units.size and units[n].needs(task, context.is_authorized)
+      })
+      and match instruction {
+        :charge(payment) => payment.id == context.charge_id and is_exact(payment, units)
+        :refund(payment) => payment.id == context.refund_id and is_exact(payment, units)
+        else => true
+      }
   }
+}
 
-  claim every instruction in result {
-    match instruction {
-      :charge(payment) => payment.id == context.charge_id and is_exact(payment, units)
-      :refund(payment) => payment.id == context.refund_id and is_exact(payment, units)
-      else => true
-    }
-  }
+pub fn due_instructions(units: [Unit], context: Context) -> List<Instruction> {
+  claim are_due(result, units, context)
 
   Task.all.filter_map(task => instruction_for(units, task, context))
 }

@@ -1,10 +1,12 @@
 // Follows each unit of a shop order, and says what to reserve, ship, recall, charge or refund.
 
+part rules, proofs/step
+
 import ./dispatch
 import ./hold { Hold }
 import ./messages { Event, Instruction, PaymentId, Refusal }
 import ./pricing { BadOrder, Cents, Line }
-import ./unit { Unit }
+import ./unit { Context, Transfer, Unit }
 import ./view { UnitView }
 
 // One order. Its units are numbered from 0, line by line.
@@ -15,7 +17,10 @@ pub type Order { units: List<Unit>, discount: Cents, hold: Hold, next_payment: P
   claim @units.sum(unit => unit.price.full) <= Int.max_value()
   claim every unit in @units { unit.is_sound() }
   claim @hold.is_authorized() or every unit in @units { unit.stock == :unasked }
-  claim @hold != :settled or every unit in @units { not unit.may_still_be_charged() }
+  // Nothing that's due is left for a later event to issue.
+  claim every unit in @units { unit.is_up_to_date(@hold.is_authorized()) }
+  claim not @hold.is_authorized()
+    or (@hold == :held) == @units.any(unit => unit.may_still_be_charged())
 
 // Starts an order, which does nothing until its payment is `authorized`. Each unit takes memory, so
 // `max_units` is the most that the caller will accept.
@@ -33,71 +38,9 @@ export fn Order.hold(self) -> Hold { @hold }
 
 // Records an event, and returns what the backend now has to do.
 export fn Order.apply(edit self, event: Event) -> List<Instruction> fails Refusal {
-  claim if fails { identical(self, old self) }
-
-  // **Only shipped units.** A charge is for the exact price of units that shipped, and that have no
-  // other charge that's pending or has succeeded.
-  claim if succeeds {
-    every instruction in result {
-      if instruction is :charge(payment) {
-        dispatch.is_exact(payment, @units) and every n in payment.units {
-          @units[n].parcel == :shipped
-            and (old @units)[n].charge is :unasked | :failed(_)
-            and @units[n].charge == :pending(payment.id)
-        }
-      }
-    }
-  }
-
-  // **Refunds.** A refund is for the exact price of units that were charged that price, and that
-  // have no other refund that's pending or has succeeded.
-  claim if succeeds {
-    every instruction in result {
-      if instruction is :refund(payment) {
-        dispatch.is_exact(payment, @units) and every n in payment.units {
-          @units[n].charge is :succeeded(_)
-            and (old @units)[n].refund is :unasked | :failed(_)
-            and @units[n].refund == :pending(payment.id)
-        }
-      }
-    }
-  }
-
-  // **The hold.** What's released is exactly what wasn't charged, and no charge or release follows.
-  claim if succeeds {
-    every instruction in result {
-      if instruction is :release_hold(cents) {
-        @hold == :settled and cents == @units.sum(unit => unit.price.net() - unit.charged())
-      }
-    }
-  }
-
-  claim if succeeds and old @hold == :settled {
-    @hold == :settled
-      and every instruction in result { instruction is not :charge(_) | :release_hold(_) }
-  }
-
-  // **Pending cancellation.** It begins when a unit is canceled during packing, and only the
-  // warehouse's answer about that unit ends it.
-  claim if succeeds and event is :cancel_requested(numbers) {
-    every n in numbers {
-      if (old @units)[n].parcel == :packing and not (old @units)[n].is_unwanted {
-        view.view_of(@units[n]).cancellation == :pending
-      }
-    }
-  }
-
-  claim if succeeds {
-    every n, unit in old @units {
-      if view.view_of(unit).cancellation == :pending {
-        view.view_of(@units[n]).cancellation == match event {
-          :recall_succeeded(numbers) if numbers.has(n) => :accepted
-          :recall_failed(numbers) if numbers.has(n) => :too_late
-          else => :pending
-        }
-      }
-    }
-  }
+  // rules.stet has what follows from these.
+  claim fails == ((old self).refusal(event) is not none)
+  claim if fails { identical(self, old self) } else { is_step(old self, event, self, result) }
 
   if @refusal(event) is some(refusal) { fail refusal }
 
@@ -106,13 +49,18 @@ export fn Order.apply(edit self, event: Event) -> List<Instruction> fails Refusa
   (context, next_payment) = dispatch.context_for(units, hold.is_authorized(), @next_payment)
   var instructions = dispatch.due_instructions(units, context)
   issued = units.map(unit => unit.with_tasks_issued(context))
-  proof dispatch.same_prices(@units, issued)
-  proof dispatch.same_prices(units, issued)
   released = hold.settle_if_done(issued)
   if released > 0 { instructions.push(:release_hold(released)) }
-  self = Order { ..self, units: issued, hold, next_payment }
 
+  proof dispatch.same_prices(@units, issued)
+  proof dispatch.same_prices(units, issued)
+  self = Order { ..self, units: issued, hold, next_payment }
+  prove is_step_in(context, old self, event, self, instructions)
   instructions
+}
+
+fn Order.has_transfer(self, transfer: Transfer) -> Bool {
+  @units.any(unit => unit.charge == transfer or unit.refund == transfer)
 }
 
 fn Order.refusal(self, event: Event) -> Refusal? {
@@ -130,8 +78,8 @@ fn Order.refusal(self, event: Event) -> Refusal? {
 fn Order.payment_refusal(self, id: PaymentId, event: Event) -> Refusal? {
   if id >= @next_payment { return :no_such_payment(id) }
 
-  has_succeeded = @units.any(unit => unit.has_transfer(:succeeded(id)))
-  has_failed = not has_succeeded and not @units.any(unit => unit.has_transfer(:pending(id)))
+  has_succeeded = @has_transfer(:succeeded(id))
+  has_failed = not has_succeeded and not @has_transfer(:pending(id))
   match event {
     :payment_succeeded(_) if has_failed => :contradicts_payment_service(id)
     :payment_failed(_) if has_succeeded => :contradicts_payment_service(id)
@@ -141,11 +89,7 @@ fn Order.payment_refusal(self, id: PaymentId, event: Event) -> Refusal? {
 }
 
 fn units_after(units: [Unit], event: Event) -> List<Unit> {
-  claim result.size == units.size
-  claim every n, unit in units {
-    result[n]
-      == if event.payment() is not none or event.units().has(n) { unit.after(event) } else { unit }
-  }
+  claim result == heard(units, event)
 
   if event.payment() is not none { return units.map(unit => unit.after(event)) }
 

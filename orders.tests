@@ -244,3 +244,25 @@ test "the hold is kept for a failed charge until the unit comes back" {
   expect order.apply(:returned([2])) == [:release_hold(2399)]
   expect order.apply(:retry_requested(0)) == []
 }
+
+test "each event of an order's life can be repeated at any later point" {
+  life: List<Event> = [
+    :declined,
+    :authorized,
+    :reserved([0, 1, 2]),
+    :cancel_requested([0, 1]),
+    :recall_succeeded([0]),
+    :recall_failed([1]),
+    :shipped([1, 2]),
+    :payment_failed(0),
+    :retry_requested(0),
+    :payment_succeeded(1),
+    :returned([1]),
+    :payment_succeeded(2),
+  ]
+
+  so_far = life[..each(1..=life.size)]
+  var order = order_after(so_far)
+  for event in so_far { expect order.apply(event) == [] }
+  expect order == order_after(so_far)
+}

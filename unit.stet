@@ -21,6 +21,15 @@ fn Transfer.after(self, event: Event) -> Transfer {
   }
 }
 
+// How a transfer may change in one event, when the ids from `first_new_id` on are unused.
+pub spec fn Transfer.may_become(self, later: Transfer, first_new_id: Int) -> Bool {
+  later == self or match self {
+    :pending(id) => later == :succeeded(id) or later == :failed(id)
+    :unasked | :failed(_) => later == :unasked or (later is :pending(id) and id >= first_new_id)
+    :succeeded(_) => false
+  }
+}
+
 pub data Unit {
   price: Price,
   stock: Stock = :unasked,
@@ -69,10 +78,6 @@ pub fn Unit.refunded(self) -> Cents {
   if @refund is :succeeded(_) { @price.net() } else { 0 }
 }
 
-pub fn Unit.has_transfer(self, transfer: Transfer) -> Bool {
-  @charge == transfer or @refund == transfer
-}
-
 // What can be asked of another service for a unit.
 pub type Task = reserve | ship | recall | release_stock | charge | refund
 
@@ -92,6 +97,30 @@ pub fn Unit.refusal(self, number: UnitNumber, event: Event) -> Refusal? {
 
   if not was_asked { return :not_asked(number) }
   if is_contradicted { :contradicts_warehouse(number) } else { none }
+}
+
+// Whether the unit already has the news of an event that names it.
+pub spec fn Unit.knows(self, event: Event) -> Bool {
+  match event {
+    :reserved(_) => @stock is :reserved | :released
+    :out_of_stock(_) => @stock == :unavailable
+    :shipped(_) => @parcel is :shipped | :returned
+    :returned(_) => @parcel == :returned
+    :cancel_requested(_) => @is_unwanted
+    :recall_succeeded(_) => @recall == :succeeded
+    :recall_failed(_) => @recall == :failed
+    else => true
+  }
+}
+
+// How a unit may change in one event: it keeps its price, and forgets nothing.
+pub spec fn Unit.may_become(self, later: Unit, first_new_id: Int) -> Bool {
+  later.price == @price
+    and @charge.may_become(later.charge, first_new_id)
+    and @refund.may_become(later.refund, first_new_id)
+    and every event: Event {
+      if @knows(event) { later.knows(event) }
+    }
 }
 
 // Returns the unit with the news of an event that concerns it.
@@ -128,9 +157,16 @@ pub fn Unit.needs(self, task: Task, is_authorized: Bool) -> Bool {
   }
 }
 
+// Returns whether all that's due has been issued.
+pub fn Unit.is_up_to_date(self, is_authorized: Bool) -> Bool {
+  claim result == every task: Task { not @needs(task, is_authorized) }
+
+  Task.all.all(task => not @needs(task, is_authorized))
+}
+
 // Returns the unit as it is once all that it needs has been issued.
 pub fn Unit.with_tasks_issued(self, context: Context) -> Unit {
-  claim every task: Task { not result.needs(task, context.is_authorized) }
+  claim result.is_up_to_date(context.is_authorized)
 
   is_authorized = context.is_authorized
   var unit = self

@@ -1,0 +1,67 @@
+// Says what one accepted event does to an order. `apply` is proved to do this, and each rule in
+// rules.stet is proved from it, which keeps the proofs small and apart.
+
+part of orders
+
+pub spec fn is_step(
+  before: Order,
+  event: Event,
+  after: Order,
+  instructions: [Instruction],
+) -> Bool {
+  before.refusal(event) is none
+    and any context: Context { is_step_in(context, before, event, after, instructions) }
+}
+
+spec fn is_step_in(
+  context: Context,
+  before: Order,
+  event: Event,
+  after: Order,
+  instructions: [Instruction],
+) -> Bool {
+  units = heard(before.units, event)
+  hold = before.hold.after(event)
+  is_settling = hold == :held and after.hold == :settled
+  left = after.units.sum(unit => unit.price.net() - unit.charged())
+
+  after.units == units.map(unit => unit.with_tasks_issued(context))
+    and after.discount == before.discount
+    and (after.hold == hold or is_settling)
+    and context.is_authorized == hold.is_authorized()
+    and dispatch.takes_ids(context, units, before.next_payment, after.next_payment)
+    and if is_settling and left > 0 {
+      instructions.last() is some(:release_hold(cents))
+        and cents == left
+        and dispatch.are_due(instructions[..instructions.size - 1], units, context)
+    } else {
+      dispatch.are_due(instructions, units, context)
+    }
+}
+
+// The units with the event's news, before anything is issued.
+spec fn heard(units: [Unit], event: Event) -> [Unit] {
+  range_list(0, units.size).map(n => if event.payment() is not none or event.units().has(n) {
+    units[n].after(event)
+  } else {
+    units[n]
+  })
+}
+
+proof fn units_only_learn(before: Order, event: Event, after: Order, instructions: [Instruction]) {
+  require is_step(before, event, after, instructions)
+
+  claim after.units.size == before.units.size and after.next_payment >= before.next_payment
+  claim every n, unit in before.units { unit.may_become(after.units[n], before.next_payment) }
+}
+
+proof fn nothing_is_forgotten(before: Order, after: Order) {
+  require after.units.size == before.units.size, after.next_payment >= before.next_payment
+  require every n, unit in before.units { unit.may_become(after.units[n], before.next_payment) }
+  require before.hold == :awaited or after.hold != :awaited
+  require after.hold.is_authorized() or not before.hold.is_authorized()
+
+  claim every event: Event {
+    if before.knows(event) { after.knows(event) }
+  }
+}

@@ -1,0 +1,46 @@
+// Laws about several calls in a row. Nothing runs these functions: their claims are proved.
+
+import ./messages { Event, Instruction }
+import ./orders { Order }
+
+// Once an event has been accepted, a copy of it is accepted too, issues nothing and changes
+// nothing, whatever came in between.
+pub fn a_repeat_changes_nothing(
+  take order: Order,
+  event: Event,
+  between: [Event],
+) -> ProofOnly<Bool> {
+  claim result
+
+  _ = try_to_apply(edit order, event) else return proof_only(true)
+  for other in between {
+    invariant order.knows(event)
+
+    _ = try_to_apply(edit order, other)
+  }
+
+  spec before = order
+  instructions = try_to_apply(edit order, event) else return proof_only(false)
+  proof_only(instructions.is_empty() and identical(order, before))
+}
+
+fn try_to_apply(edit order: Order, event: Event) -> List<Instruction>? {
+  claim if result is not none { order.knows(event) }
+  claim every earlier: Event {
+    if (old order).knows(earlier) { order.knows(earlier) }
+  }
+
+  claim if (old order).knows(event) {
+    result is some(instructions) and instructions.is_empty() and identical(order, old order)
+  }
+
+  spec before = order
+  proof if before.knows(event) { orders.a_known_event_is_accepted(before, event) }
+  instructions = order.apply(event) catch _ { return none }
+  proof orders.an_accepted_event_is_known_for_good(before, event, order, instructions)
+  proof if before.knows(event) {
+    orders.a_known_event_does_nothing(before, event, order, instructions)
+  }
+
+  instructions
+}
