@@ -69,6 +69,26 @@ pub fn context_for(
   (context, if has_refund { refund_id + 1 } else { refund_id })
 }
 
+pub spec fn asks(instructions: [Instruction], task: Task, number: Int) -> Bool {
+  any instruction in instructions {
+    task_of(instruction) == task and any n in units_of(instruction) { n == number }
+  }
+}
+
+// The instructions ask for all that the units need, and have no task twice.
+pub spec fn are_complete(instructions: [Instruction], units: [Unit], context: Context) -> Bool {
+  (every n, unit in units {
+    every task: Task {
+      if unit.needs(task, context.is_authorized) { asks(instructions, task, n) }
+    }
+  })
+    and every i, first in instructions {
+      every j, second in instructions {
+        if i != j { task_of(first) != task_of(second) }
+      }
+    }
+}
+
 // Each instruction asks only for what its units need.
 pub spec fn are_due(instructions: [Instruction], units: [Unit], context: Context) -> Bool {
   every instruction in instructions {
@@ -87,11 +107,19 @@ pub spec fn are_due(instructions: [Instruction], units: [Unit], context: Context
 
 pub fn due_instructions(units: [Unit], context: Context) -> List<Instruction> {
   claim are_due(result, units, context)
+  claim are_complete(result, units, context)
 
   Task.all.filter_map(task => instruction_for(units, task, context))
 }
 
 fn instruction_for(units: [Unit], task: Task, context: Context) -> Instruction? {
+  claim if result is some(instruction) { task_of(instruction) == task }
+  claim every n, unit in units {
+    if unit.needs(task, context.is_authorized) {
+      result is some(instruction) and units_of(instruction).has(n)
+    }
+  }
+
   numbers = numbers_needing(units, task, context.is_authorized)
   if numbers.is_empty() { return none }
 

@@ -15,7 +15,7 @@ pub type Order { units: List<Unit>, discount: Cents, hold: Hold, next_payment: P
   claim @units.sum(unit => unit.price.discount) == @discount
   // No payment can overflow.
   claim @units.sum(unit => unit.price.full) <= Int.max_value()
-  claim every unit in @units { unit.is_sound() }
+  claim every unit in @units { unit.is_sound() and unit.has_only_ids_below(@next_payment) }
   claim @hold.is_authorized() or every unit in @units { unit.stock == :unasked }
   // Nothing that's due is left for a later event to issue.
   claim every unit in @units { unit.is_up_to_date(@hold.is_authorized()) }

@@ -16,7 +16,7 @@ pub proof fn only_shipped_units_are_charged(
   claim every instruction in instructions {
     if instruction is :charge(payment) {
       dispatch.is_exact(payment, before.units) and every n in payment.units {
-        after.units[n].parcel == :shipped
+        view.view_of(after.units[n]).status == :shipped
           and before.units[n].charge is :unasked | :failed(_)
           and after.units[n].charge == :pending(payment.id)
       }
@@ -47,6 +47,108 @@ pub proof fn only_what_was_charged_is_refunded(
   }
 
   dispatch.same_prices(before.units, heard(before.units, event))
+}
+
+// A unit's record can be trusted: its price stays, it's shipped only by a scan, and its payments
+// move only on the payment service's word. So one that has succeeded is never issued again, and one
+// that's pending only once it has failed.
+pub proof fn the_record_follows_the_events(
+  before: Order,
+  event: Event,
+  after: Order,
+  instructions: [Instruction],
+) {
+  require is_step(before, event, after, instructions)
+
+  claim after.units.size == before.units.size and after.discount == before.discount
+  claim every n, was in before.units {
+    now = after.units[n]
+    now.price == was.price
+      and follows(was.charge, event, now.charge)
+      and follows(was.refund, event, now.refund)
+      and (now.parcel != :shipped
+        or was.parcel == :shipped
+        or (event is :shipped(numbers) and numbers.has(n)))
+  }
+}
+
+spec fn follows(was: Transfer, event: Event, now: Transfer) -> Bool {
+  match was {
+    :succeeded(_) => now == was
+    :pending(id) if event == :payment_succeeded(id) => now == :succeeded(id)
+    :pending(id) if event == :payment_failed(id) => now == :failed(id)
+    :pending(_) => now == was
+    :failed(id) if event != :retry_requested(id) => now == was
+    :failed(_) | :unasked => now is :unasked | :pending(_)
+  }
+}
+
+// One event doesn't issue two charges or two refunds, and no two payments have the same id.
+pub proof fn no_payment_is_issued_twice(
+  before: Order,
+  event: Event,
+  after: Order,
+  instructions: [Instruction],
+) {
+  require is_step(before, event, after, instructions)
+
+  claim every i, first in instructions {
+    every j, second in instructions {
+      if i != j { dispatch.task_of(first) != dispatch.task_of(second) }
+    }
+  }
+
+  claim after.next_payment >= before.next_payment
+  claim every instruction in instructions {
+    if instruction is :charge(payment) | :refund(payment) {
+      before.next_payment <= payment.id < after.next_payment
+    }
+  }
+
+  claim every first in instructions {
+    every second in instructions {
+      if first is :charge(charge) and second is :refund(refund) { charge.id != refund.id }
+    }
+  }
+}
+
+// Nothing that the record shows as pending is left out of the instructions.
+pub proof fn what_is_pending_was_issued(
+  before: Order,
+  event: Event,
+  after: Order,
+  instructions: [Instruction],
+) {
+  require is_step(before, event, after, instructions)
+
+  claim every n, was in before.units {
+    now = after.units[n]
+    (now.charge == was.charge
+        or now.charge is not :pending(_)
+        or dispatch.asks(instructions, :charge, n))
+      and (now.refund == was.refund
+        or now.refund is not :pending(_)
+        or dispatch.asks(instructions, :refund, n))
+      and (now.recall == was.recall
+        or now.recall != :pending
+        or dispatch.asks(instructions, :recall, n))
+  }
+}
+
+// In any order, a unit that the customer doesn't have, and that they paid for, is being refunded.
+// And a unit that they do have is being charged, unless it's free.
+pub proof fn customers_pay_for_what_they_keep(order: Order) {
+  claim every unit in order.units {
+    seen = view.view_of(unit)
+    is_kept = seen.status == :shipped
+    seen.refunded <= seen.charged <= unit.price.full - unit.price.discount
+      and if is_kept {
+        seen.refund == :unasked
+          and (seen.charge != :unasked or unit.price.discount == unit.price.full)
+      } else {
+        seen.charged == 0 or seen.refund != :unasked
+      }
+  }
 }
 
 // What's released is exactly what wasn't charged, and no charge or release follows.
@@ -135,6 +237,9 @@ pub proof fn an_accepted_event_is_known_for_good(
 
   units_only_learn(before, event, after, instructions)
   nothing_is_forgotten(before, after)
+  if event.payment() is not none {
+    a_payment_result_is_known(before, event, after, instructions)
+  }
 }
 
 pub proof fn a_known_event_is_accepted(order: Order, event: Event) {
@@ -155,4 +260,9 @@ pub proof fn a_known_event_does_nothing(
   claim instructions.is_empty() and identical(after, before)
 
   prove heard(before.units, event) == before.units
+  prove after.units == before.units
+  prove after.hold == before.hold
+  prove every i in 0..instructions.size {
+    dispatch.units_of(instructions[i])[0] >= before.units.size
+  }
 }

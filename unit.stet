@@ -21,6 +21,13 @@ fn Transfer.after(self, event: Event) -> Transfer {
   }
 }
 
+fn Transfer.is_below(self, limit: PaymentId) -> Bool {
+  match self {
+    :unasked => true
+    :pending(id) | :failed(id) | :succeeded(id) => id < limit
+  }
+}
+
 // How a transfer may change in one event, when the ids from `first_new_id` on are unused.
 pub spec fn Transfer.may_become(self, later: Transfer, first_new_id: Int) -> Bool {
   later == self or match self {
@@ -47,6 +54,10 @@ pub fn Unit.is_sound(self) -> Bool {
     and (@stock != :released or @is_canceled())
     and (@charge == :unasked or @parcel is :shipped | :returned)
     and (@refund == :unasked or (@charge is :succeeded(_) and @is_back()))
+}
+
+pub fn Unit.has_only_ids_below(self, limit: PaymentId) -> Bool {
+  @charge.is_below(limit) and @refund.is_below(limit)
 }
 
 // Returns whether a cancellation came in time. The warehouse's word that it stopped the unit wins

@@ -30,6 +30,7 @@ spec fn is_step_in(
     and (after.hold == hold or is_settling)
     and context.is_authorized == hold.is_authorized()
     and dispatch.takes_ids(context, units, before.next_payment, after.next_payment)
+    and dispatch.are_complete(instructions, units, context)
     and if is_settling and left > 0 {
       instructions.last() is some(:release_hold(cents))
         and cents == left
@@ -63,5 +64,34 @@ proof fn nothing_is_forgotten(before: Order, after: Order) {
 
   claim every event: Event {
     if before.knows(event) { after.knows(event) }
+  }
+}
+
+proof fn a_payment_result_is_known(
+  before: Order,
+  event: Event,
+  after: Order,
+  instructions: [Instruction],
+) {
+  require is_step(before, event, after, instructions), event.payment() is not none
+
+  claim after.knows(event)
+
+  units_only_learn(before, event, after, instructions)
+  the_record_follows_the_events(before, event, after, instructions)
+  if event is :payment_succeeded(id) {
+    prove every n, unit in before.units {
+      if unit.charge == :pending(id) or unit.charge == :succeeded(id) {
+        after.units[n].charge == :succeeded(id)
+      }
+    }
+
+    prove every n, unit in before.units {
+      if unit.refund == :pending(id) or unit.refund == :succeeded(id) {
+        after.units[n].refund == :succeeded(id)
+      }
+    }
+
+    prove after.has_transfer(:succeeded(id))
   }
 }
