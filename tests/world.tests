@@ -1,0 +1,207 @@
+// Runs orders against a customer, a warehouse and a payment service that keep their own books, and
+// whose events arrive late, out of order and more than once. They see only the instructions.
+
+import random
+import ../messages { Event, Instruction, Payment, PaymentId, UnitNumber }
+import ../orders { Order }
+import ../pricing { Line }
+
+// Where a unit really is.
+type Place = shelf | set_aside | bench | stopped | customer | sent_back
+
+data Item {
+  cost: Int,
+  place: Place = :shelf,
+  was_asked_for: Bool = false,
+  // The order has been told that the unit left, or came back.
+  was_scanned: Bool = false,
+  // The order sent a recall, and hasn't been told the answer.
+  awaits_recall: Bool = false,
+  charged: Int = 0,
+  refunded: Int = 0,
+}
+
+type World {
+  rng: random.Rng,
+  order: Order,
+  items: List<Item>,
+  held: Int,
+  payment_ids: Set<PaymentId> = Set(),
+  // The services get their instructions in order, but not at once.
+  outbox: List<Instruction> = [],
+  in_flight: List<Event> = [:declined, :authorized],
+  delivered: List<Event> = [],
+  // Failed payments, which the shop may try again once the order knows of the failure.
+  failures: List<PaymentId> = [],
+}
+
+fn World.new(seed: Int) -> World {
+  var rng = random.new(seed), lines = List<Line>()
+  for _ in 0..=rng.below(3) {
+    price = if rng.below(6) == 0 { 0 } else { rng.below(2000) }
+    lines.push(Line { price, quantity: 1 + rng.below(3) })
+  }
+
+  subtotal = lines.sum(line => line.price * line.quantity)
+  discount = rng.below(subtotal + 1)
+  order = Order.place(lines, [discount], 9)
+  items = order.units().map(unit => Item { cost: unit.price.full - unit.price.discount })
+  World { rng, order, items, held: subtotal - discount }
+}
+
+fn World.one_in(edit self, n: Int) -> Bool { @rng.below(n) == 0 }
+
+// Returns a random part of the units that are at a place.
+fn World.some_at(edit self, place: Place) -> List<UnitNumber> {
+  var numbers = List<UnitNumber>()
+  for n in 0..@items.size {
+    if @items[n].place == place and @one_in(2) { numbers.push(n) }
+  }
+
+  numbers
+}
+
+fn World.ship_a_parcel(edit self) {
+  numbers = @some_at(:bench)
+  for n in numbers { @items[n].place = :customer }
+  @in_flight.push(:shipped(numbers))
+}
+
+fn World.send_some_back(edit self) {
+  numbers = @some_at(:customer)
+  for n in numbers { @items[n].place = :sent_back }
+  @in_flight.push(:returned(numbers))
+}
+
+fn World.carry_out(edit self, instruction: Instruction) {
+  match instruction {
+    :reserve(numbers) => for n in numbers {
+      expect not replace(edit @items[n].was_asked_for, true)
+      if @one_in(5) {
+        @in_flight.push(:out_of_stock([n]))
+      } else {
+        @items[n].place = :set_aside
+        @in_flight.push(:reserved([n]))
+      }
+    }
+    :ship(numbers) => for n in numbers {
+      expect replace(edit @items[n].place, :bench) == :set_aside
+    }
+    :recall(numbers) => for n in numbers { @recall(n) }
+    :release_stock(numbers) => for n in numbers {
+      expect replace(edit @items[n].place, :shelf) is :set_aside | :stopped
+    }
+    :charge(payment) => if @pay(payment) {
+      @held -= payment.cents
+      for n in payment.units { @items[n].charged += @items[n].cost }
+    }
+    :refund(payment) => if @pay(payment) {
+      for n in payment.units { @items[n].refunded += @items[n].cost }
+    }
+    :release_hold(cents) => {
+      expect cents == @held and cents > 0
+      @held = 0
+    }
+  }
+}
+
+fn World.recall(edit self, n: UnitNumber) {
+  expect @items[n].place is :bench | :customer | :sent_back
+  if @items[n].place != :bench or @one_in(3) { return @in_flight.push(:recall_failed([n])) }
+
+  // Sometimes the parcel had been scanned, and is pulled off the dock.
+  if @one_in(3) { @in_flight.push(:shipped([n])) }
+  @items[n].place = :stopped
+  @in_flight.push(:recall_succeeded([n]))
+}
+
+// Returns whether the money moved.
+fn World.pay(edit self, payment: Payment) -> Bool {
+  expect not @payment_ids.has(payment.id)
+  expect payment.cents > 0 and payment.cents == payment.units.sum(n => @items[n].cost)
+  @payment_ids.add(payment.id)
+
+  has_failed = @one_in(3)
+  @in_flight.push(
+    if has_failed { :payment_failed(payment.id) } else { :payment_succeeded(payment.id) }
+  )
+  not has_failed
+}
+
+// Every event here is true, so a refusal fails the test.
+fn World.deliver(edit self, event: Event) {
+  match event {
+    :shipped(numbers) => for n in numbers { @items[n].was_scanned = true }
+    :recall_succeeded(numbers) | :recall_failed(numbers) => for n in numbers {
+      @items[n].awaits_recall = false
+    }
+    :payment_failed(id) => @failures.push(id)
+    else => {}
+  }
+
+  for instruction in @order.apply(event) {
+    if instruction is :charge(payment) { expect payment.units.all(n => @items[n].was_scanned) }
+    if instruction is :recall(numbers) {
+      for n in numbers { @items[n].awaits_recall = true }
+    }
+
+    @outbox.push(instruction)
+  }
+
+  @delivered.push(event)
+}
+
+fn World.repeat_an_event(edit self) {
+  event = copy (@rng.choice(@delivered) else return)
+  before = @order.units()
+  expect @order.apply(event) == []
+  expect @order.units() == before
+}
+
+// Takes one step. The customer only acts while they're restless, so that the rest can come to an
+// end.
+fn World.step(edit self, is_restless: Bool) {
+  match @rng.below(12) {
+    0 => if is_restless {
+      @in_flight.push(:cancel_requested([@rng.below(@items.size)]))
+    }
+    1 => if is_restless { @send_some_back() }
+    2 => @ship_a_parcel()
+    3 => @repeat_an_event()
+    4 => if @failures.pop() is some(id) { @in_flight.push(:retry_requested(id)) }
+    5..=7 => if not @outbox.is_empty() { @carry_out(@outbox.remove(0)) }
+    else => if not @in_flight.is_empty() {
+      @deliver(@in_flight.remove(@rng.below(@in_flight.size)))
+    }
+  }
+
+  expect @held >= 0
+  for n, unit in @order.units() {
+    item = @items[n]
+    expect item.refunded <= item.charged <= item.cost
+    expect (unit.cancellation == :pending) == item.awaits_recall
+  }
+}
+
+fn World.is_quiet(self) -> Bool {
+  @outbox.is_empty()
+    and @in_flight.is_empty()
+    and @failures.is_empty()
+    and @items.all(item => item.place != :bench)
+}
+
+test "however events cross, the customer pays for just what they keep" (seed: u32, busy_steps: u8) {
+  var world = World.new(seed)
+  for _ in 0..Int(busy_steps) { world.step(true) }
+  while not world.is_quiet() { world.step(false) }
+
+  expect world.held == 0 and world.order.hold() == :settled
+  for n, unit in world.order.units() {
+    item = world.items[n]
+    expect item.place is :shelf | :customer | :sent_back
+    expect item.charged - item.refunded == if item.place == :customer { item.cost } else { 0 }
+    expect (unit.status == :shipped) == (item.place == :customer)
+    expect (unit.status == :returned) == (item.place == :sent_back)
+    expect (unit.charged, unit.refunded) == (item.charged, item.refunded)
+  }
+}
