@@ -2,6 +2,7 @@
 
 part rules, proofs/step
 
+import json { Json }
 import ./dispatch
 import ./hold { Hold }
 import ./messages { Event, Instruction, PaymentId, Refusal }
@@ -22,6 +23,16 @@ pub type Order { units: List<Unit>, discount: Cents, hold: Hold, next_payment: P
   claim not @hold.is_authorized()
     or (@hold == :held) == @units.any(unit => unit.may_still_be_charged())
 
+// Reading an order tests all of those claims, so a loaded order keeps the same rules.
+Order is Json { is_saved = true }
+
+// The text isn't an order that `save` could have written.
+pub data BadSave { reason: Text }
+
+BadSave is Shown {
+  fn text(self) -> Text { "can't load the order: {@reason}" }
+}
+
 // Starts an order, which does nothing until its payment is `authorized`. Each unit takes memory, so
 // `max_units` is the most that the caller will accept.
 export fn Order.place(lines: [Line], discounts: [Cents], max_units: Size) -> Order fails BadOrder {
@@ -29,6 +40,23 @@ export fn Order.place(lines: [Line], discounts: [Cents], max_units: Size) -> Ord
 
   prices = pricing.price_units(lines, discounts, max_units)
   Order { units: prices.map(price => Unit { price }), discount: discounts.sum(), hold: :awaited }
+}
+
+// Returns the order as JSON, for the backend's database. Store it in the same transaction as the
+// instructions from `apply`, since those aren't issued again.
+export fn Order.save(self) -> Text {
+  claim json.spells(result, self)
+
+  json.encode(self)
+}
+
+// Reads what `save` wrote.
+export fn Order.load(saved: Str) -> Order fails BadSave {
+  claim every order: Order {
+    if json.spells(saved, order) { succeeds and identical(result, order) }
+  }
+
+  json.decode_saved<Order>(saved) catch e { fail BadSave { reason: "{e}" } }
 }
 
 // Returns each unit, in the order of their numbers.

@@ -266,3 +266,26 @@ test "each event of an order's life can be repeated at any later point" {
   for event in so_far { expect order.apply(event) == [] }
   expect order == order_after(so_far)
 }
+
+test "a loaded order carries on where it was saved" {
+  var order = Order.load(packing_then([:shipped([0]), :returned([0])]).save())
+  expect order.apply(:shipped([0])) == []
+  expect order.apply(:payment_succeeded(0)) == [refund(1, [0], 959)]
+}
+
+test "a saved order that's damaged or breaks a rule isn't loaded" {
+  saved = packing_then([:shipped([0])]).save()
+  (good, bad) = each(
+    ("]", ""),
+    (`"discount":41`, `"discount":42`),
+    (`"parcel":"shipped"`, `"parcel":"packing"`),
+    (`"refund":"unasked"`, `"refund":{"pending":0}`),
+    (`{"pending":0}`, `"unasked"`),
+    (`"next_payment":1`, `"next_payment":0`),
+    (`"held"`, `"settled"`),
+    (`"held"`, `"awaited"`),
+    (`"hold"`, `"surprise":1,"hold"`),
+  )
+  expect saved.contains(good)
+  expect Order.load(saved.replace(good, bad)) fails BadSave { .. }
+}

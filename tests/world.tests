@@ -139,6 +139,7 @@ fn World.deliver(edit self, event: Event) {
     else => {}
   }
 
+  if @one_in(8) { @order = Order.load(@order.save()) }
   for instruction in @order.apply(event) {
     if instruction is :charge(payment) { expect payment.units.all(n => @items[n].was_scanned) }
     if instruction is :recall(numbers) {
