@@ -64,9 +64,13 @@ pub fn context_for(
 ) -> (Context, PaymentId) {
   has_charge = units.any(unit => unit.needs(:charge, is_authorized))
   has_refund = units.any(unit => unit.needs(:refund, is_authorized))
-  refund_id = if has_charge { first_id + 1 } else { first_id }
+  refund_id = if has_charge { id_after(first_id) } else { first_id }
   context = Context { is_authorized, charge_id: first_id, refund_id }
-  (context, if has_refund { refund_id + 1 } else { refund_id })
+  (context, if has_refund { id_after(refund_id) } else { refund_id })
+}
+
+fn id_after(id: PaymentId) -> PaymentId {
+  id.checked_add(1) else panic("an order has fewer than 2^63 payments")
 }
 
 pub spec fn asks(instructions: [Instruction], task: Task, number: Int) -> Bool {
@@ -106,6 +110,7 @@ pub spec fn are_due(instructions: [Instruction], units: [Unit], context: Context
 }
 
 pub fn due_instructions(units: [Unit], context: Context) -> List<Instruction> {
+  proved require units.sum(unit => unit.price.full) <= Int.max_value()
   claim are_due(result, units, context)
   claim are_complete(result, units, context)
 
@@ -113,6 +118,7 @@ pub fn due_instructions(units: [Unit], context: Context) -> List<Instruction> {
 }
 
 fn instruction_for(units: [Unit], task: Task, context: Context) -> Instruction? {
+  proved require units.sum(unit => unit.price.full) <= Int.max_value()
   claim if result is some(instruction) { task_of(instruction) == task }
   claim every n, unit in units {
     if unit.needs(task, context.is_authorized) {
@@ -134,6 +140,8 @@ fn instruction_for(units: [Unit], task: Task, context: Context) -> Instruction? 
 }
 
 fn payment_for(units: [Unit], numbers: [UnitNumber], id: PaymentId) -> Payment {
+  proved require every n in numbers { n < units.size }
+  proved require numbers.sum(n => net_price(units, n)) <= Int.max_value()
   claim result.id == id and result.units == numbers
   claim result.cents == numbers.sum(n => net_price(units, n))
 
@@ -148,9 +156,12 @@ fn numbers_needing(units: [Unit], task: Task, is_authorized: Bool) -> List<UnitN
 
   claim every i in 1..result.size { result[i - 1] < result[i] }
 
+  claim result.sum(n => net_price(units, n)) <= units.sum(unit => unit.price.full)
+
   var numbers = List<UnitNumber>()
   for number, unit in units {
     invariant every n in numbers { n < number }
+    invariant numbers.sum(n => net_price(units, n)) <= units[..number].sum(done => done.price.full)
 
     if unit.needs(task, is_authorized) { numbers.push(number) }
   }

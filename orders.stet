@@ -2,6 +2,9 @@
 
 part rules, proofs/step
 
+// A panic would leave an order stuck on one event, so each index and sum has to be proved.
+must only panic explicitly
+
 import json { Json }
 import ./dispatch
 import ./hold { Hold }
@@ -36,7 +39,15 @@ BadSave is Shown {
 // Starts an order, which does nothing until its payment is `authorized`. Each unit takes memory, so
 // `max_units` is the most that the caller will accept.
 export fn Order.place(lines: [Line], discounts: [Cents], max_units: Size) -> Order fails BadOrder {
-  claim if succeeds { result.discount == discounts.sum() }
+  claim if succeeds {
+    result.units.sum(unit => unit.price.discount) == discounts.sum()
+  }
+
+  claim if succeeds {
+    result.units.sum(unit => unit.price.full) == lines.sum(line => line.price * line.quantity)
+  }
+
+  claim succeeds == pricing.is_valid(lines, discounts, max_units)
 
   prices = pricing.price_units(lines, discounts, max_units)
   Order { units: prices.map(price => Unit { price }), discount: discounts.sum(), hold: :awaited }
@@ -74,14 +85,16 @@ export fn Order.apply(edit self, event: Event) -> List<Instruction> fails Refusa
 
   var hold = @hold.after(event)
   units = units_after(@units, event)
+  proof dispatch.same_prices(@units, units)
+
   (context, next_payment) = dispatch.context_for(units, hold.is_authorized(), @next_payment)
   var instructions = dispatch.due_instructions(units, context)
   issued = units.map(unit => unit.with_tasks_issued(context))
+  proof dispatch.same_prices(units, issued)
+
   released = hold.settle_if_done(issued)
   if released > 0 { instructions.push(:release_hold(released)) }
 
-  proof dispatch.same_prices(@units, issued)
-  proof dispatch.same_prices(units, issued)
   self = Order { ..self, units: issued, hold, next_payment }
   prove is_step_in(context, old self, event, self, instructions)
   instructions

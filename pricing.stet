@@ -33,13 +33,23 @@ pub BadOrder is Shown {
   }
 }
 
+pub spec fn is_valid(lines: [Line], discounts: [Cents], max_units: Size) -> Bool {
+  1 <= lines.sum(line => line.quantity) <= max_units
+    and discounts.sum() <= lines.sum(line => line.price * line.quantity) <= Int.max_value()
+}
+
 // Returns a price for each unit, line by line. The discounts are added up before they're spread,
 // since rounding each one separately could take a cheap unit below zero.
 pub fn price_units(lines: [Line], discounts: [Cents], max_units: Size) -> List<Price>
     fails BadOrder {
   claim if succeeds { result.sum(price => price.discount) == discounts.sum() }
+  claim if succeeds {
+    result.sum(price => price.full) == lines.sum(line => line.price * line.quantity)
+  }
 
-  var prices = full_prices(lines, max_units)
+  claim succeeds == is_valid(lines, discounts, max_units)
+
+  prices = full_prices(lines, max_units)
   if prices.is_empty() { fail :no_units }
 
   subtotal = checked_sum(prices.map(price => price.full)) else fail :subtotal_too_large
@@ -53,8 +63,19 @@ pub fn price_units(lines: [Line], discounts: [Cents], max_units: Size) -> List<P
 }
 
 fn full_prices(lines: [Line], max_units: Size) -> List<Price> fails BadOrder {
+  claim succeeds == (lines.sum(line => line.quantity) <= max_units)
+  claim if succeeds {
+    result.size == lines.sum(line => line.quantity)
+      and result.sum(price => price.full) == lines.sum(line => line.price * line.quantity)
+      and every price in result { price.discount == 0 }
+  }
+
   var prices = List<Price>()
   for index, line in lines {
+    invariant prices.size == lines[..index].sum(done => done.quantity)
+    invariant prices.sum(price => price.full)
+      == lines[..index].sum(done => done.price * done.quantity)
+
     if line.quantity > max_units - prices.size { fail :too_many_units(max_units) }
     prices.grow_by(line.quantity, Price { line: index, full: line.price, discount: 0 })
   }
