@@ -1,5 +1,5 @@
 //! Checks that values and errors cross between Rust and the library as they should.
-use stet_orders::{stet, BadOrder, Line, Order};
+use stet_orders::{stet, BadOrder, Event, Instruction, Line, Order, Refusal};
 
 #[test]
 fn a_discount_is_spread_in_whole_cents() {
@@ -20,4 +20,43 @@ fn a_negative_amount_is_rejected() {
     assert!(matches!(bad_price, Err(stet::Error::Call(_))));
     let bad_discount = Order::place(&[Line { price: 1, quantity: 1 }], &[-1], 10);
     assert!(matches!(bad_discount, Err(stet::Error::Call(_))));
+}
+
+#[test]
+fn a_refusal_leaves_the_order_usable() {
+    let mut order = Order::place(&[Line { price: 1000, quantity: 1 }], &[], 10).unwrap();
+    let early = order.apply(&Event::Shipped(vec![0]));
+    assert!(matches!(early, Err(stet::Error::Failed(Refusal::NotAsked(0)))));
+    assert!(matches!(order.apply(&Event::PaymentFailed(-1)), Err(stet::Error::Call(_))));
+    assert_eq!(order.apply(&Event::Authorized).unwrap(), [Instruction::Reserve(vec![0])]);
+}
+
+#[test]
+fn text_that_is_not_an_order_is_not_loaded() {
+    assert!(matches!(Order::load("{}"), Err(stet::Error::Failed(_))));
+}
+
+#[test]
+fn a_huge_order_goes_through_its_whole_life() {
+    let all: Vec<usize> = (0..200_000).collect();
+    let line = Line { price: 40_000_000_000_000, quantity: all.len() };
+    let mut order = Order::place(&[line], &[123_456_789], all.len()).unwrap();
+    let mut cents = vec![];
+    for event in [
+        Event::Authorized,
+        Event::Reserved(all.clone()),
+        Event::CancelRequested(all.clone()),
+        Event::RecallFailed(all.clone()),
+        Event::Shipped(all.clone()),
+        Event::PaymentSucceeded(0),
+        Event::Returned(all.clone()),
+    ] {
+        for instruction in order.apply(&event).unwrap() {
+            if let Instruction::Charge(payment) | Instruction::Refund(payment) = instruction {
+                cents.push(payment.cents);
+            }
+        }
+        order = Order::load(&order.save().unwrap()).unwrap();
+    }
+    assert_eq!(cents, [8_000_000_000_000_000_000 - 123_456_789; 2]);
 }
