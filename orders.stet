@@ -47,6 +47,10 @@ export fn Order.place(lines: [Line], discounts: [Cents], max_units: Size) -> Ord
     result.units.sum(unit => unit.price.full) == lines.sum(line => line.price * line.quantity)
   }
 
+  claim if succeeds {
+    result.hold == :awaited and every unit in result.units { unit == Unit { price: unit.price } }
+  }
+
   claim succeeds == pricing.is_valid(lines, discounts, max_units)
 
   prices = pricing.price_units(lines, discounts, max_units)

@@ -141,7 +141,10 @@ pub proof fn customers_pay_for_what_they_keep(order: Order) {
   claim every unit in order.units {
     seen = view.view_of(unit)
     is_kept = seen.status == :shipped
-    seen.refunded <= seen.charged <= unit.price.full - unit.price.discount
+    seen.refunded <= seen.charged
+      and seen.charged
+        == (if seen.charge is :succeeded(_) { unit.price.full - unit.price.discount } else { 0 })
+      and is_kept == (unit.parcel == :shipped and seen.cancellation != :accepted)
       and if is_kept {
         seen.refund == :unasked
           and (seen.charge != :unasked or unit.price.discount == unit.price.full)
