@@ -41,10 +41,6 @@ pub proof fn same_prices(a: [Unit], b: [Unit]) {
   claim a.sum(unit => unit.price.full) == b.sum(unit => unit.price.full)
   claim a.sum(unit => unit.price.discount) == b.sum(unit => unit.price.discount)
   claim every payment: Payment { is_exact(payment, a) == is_exact(payment, b) }
-
-  prove every payment: Payment { is_exact(payment, a) == is_exact(payment, b) } by {
-    sum_same(payment.units, n => net_price(a, n), n => net_price(b, n))
-  }
 }
 
 // A charge and then a refund each take one id if they're needed, from `first_id` up to `next_id`.

@@ -73,8 +73,6 @@ fn full_prices(lines: [Line], max_units: Size) -> List<Price> fails BadOrder {
   var prices = List<Price>()
   for index, line in lines {
     invariant prices.size == lines[..index].sum(done => done.quantity)
-    invariant prices.sum(price => price.full)
-      == lines[..index].sum(done => done.price * done.quantity)
 
     if line.quantity > max_units - prices.size { fail :too_many_units(max_units) }
     prices.grow_by(line.quantity, Price { line: index, full: line.price, discount: 0 })

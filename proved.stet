@@ -35,6 +35,8 @@ fn try_to_apply(edit order: Order, event: Event) -> List<Instruction>? {
   }
 
   spec before = order
+
+  // So a repeat never takes the `catch` below.
   proof if before.knows(event) { orders.a_known_event_is_accepted(before, event) }
   instructions = order.apply(event) catch _ { return none }
   proof orders.an_accepted_event_is_known_for_good(before, event, order, instructions)
