@@ -12,3 +12,15 @@
 4. If I cancel during packing, my cancellation stays pending until the warehouse answers.
 5. A repeated event changes nothing, however late it comes.
 6. I don't end up paying for a unit that I canceled in time or sent back.
+
+## Other rules
+- A decline doesn't end an order, since the customer may try another card. To give up, the backend cancels every unit.
+- An order has one hold. If two cards are approved, releasing the second is up to the backend.
+- An order that costs nothing still needs `Authorized`. No instruction is ever for 0 cents, and a free unit is in no payment.
+- `OutOfStock` is final for that unit, and there are no back orders. If a reserved unit turns out to be missing, cancel it and answer the recall.
+- A unit whose return or stop is reported before its scan is never charged.
+- A failed payment is tried again only on `RetryRequested`. A retried charge leaves out the units that have come back.
+- The hold is kept while a failed charge could still be tried again.
+- A refund waits until the unit's charge has succeeded.
+- A return is accepted at any time. Deadlines and the state of the goods are the backend's to judge, and so is restocking.
+- An event that names no units is accepted and does nothing. A unit that's named twice counts once.
