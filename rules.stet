@@ -175,8 +175,8 @@ pub proof fn the_hold_is_released_last(
   }
 }
 
-// A cancellation during packing is pending, and only the warehouse's answer about that unit ends
-// it.
+// A cancellation during packing issues a recall and is pending, and only the warehouse's answer
+// about that unit ends it.
 pub proof fn a_cancellation_waits_for_the_warehouse(
   before: Order,
   event: Event,
@@ -191,6 +191,7 @@ pub proof fn a_cancellation_waits_for_the_warehouse(
         and unit.parcel == :packing
         and not unit.is_unwanted {
       view.view_of(after.units[n]).cancellation == :pending
+        and dispatch.asks(instructions, :recall, n)
     }
   }
 
