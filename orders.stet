@@ -47,6 +47,17 @@ export fn Order.place(lines: [Line], discounts: [Cents], max_units: Size) -> Ord
     result.units.sum(unit => unit.price.full) == lines.sum(line => line.price * line.quantity)
   }
 
+  // Each unit has its own line's price, and a share that's within a cent of its exact part.
+  claim if succeeds {
+    result.units.size == lines.sum(line => line.quantity) and every n, unit in result.units {
+      unit.price.is_from_its_line(n, lines)
+        and unit.price.has_fair_share(
+          discounts.sum(),
+          lines.sum(line => line.price * line.quantity),
+        )
+    }
+  }
+
   claim if succeeds {
     result.hold == :awaited and every unit in result.units { unit == Unit { price: unit.price } }
   }

@@ -38,6 +38,18 @@ pub spec fn is_valid(lines: [Line], discounts: [Cents], max_units: Size) -> Bool
     and discounts.sum() <= lines.sum(line => line.price * line.quantity) <= Int.max_value()
 }
 
+// The unit with this number belongs to the line that it names, and has that line's price.
+pub spec fn Price.is_from_its_line(self, number: Int, lines: [Line]) -> Bool {
+  @line < lines.size
+    and @full == lines[@line].price
+    and 0 <= number - lines[..@line].sum(line => line.quantity) < lines[@line].quantity
+}
+
+// The unit's share is less than a cent from its exact part, which is `discount * @full / subtotal`.
+pub spec fn Price.has_fair_share(self, discount: Int, subtotal: Int) -> Bool {
+  subtotal == 0 or -subtotal < @discount * subtotal - discount * @full < subtotal
+}
+
 // Returns a price for each unit, line by line. The discounts are added up before they're spread,
 // since rounding each one separately could take a cheap unit below zero.
 pub fn price_units(lines: [Line], discounts: [Cents], max_units: Size) -> List<Price>
@@ -45,6 +57,13 @@ pub fn price_units(lines: [Line], discounts: [Cents], max_units: Size) -> List<P
   claim if succeeds { result.sum(price => price.discount) == discounts.sum() }
   claim if succeeds {
     result.sum(price => price.full) == lines.sum(line => line.price * line.quantity)
+  }
+
+  claim if succeeds {
+    result.size == lines.sum(line => line.quantity) and every n, price in result {
+      price.is_from_its_line(n, lines)
+        and price.has_fair_share(discounts.sum(), lines.sum(line => line.price * line.quantity))
+    }
   }
 
   claim succeeds == is_valid(lines, discounts, max_units)
@@ -67,7 +86,7 @@ fn full_prices(lines: [Line], max_units: Size) -> List<Price> fails BadOrder {
   claim if succeeds {
     result.size == lines.sum(line => line.quantity)
       and result.sum(price => price.full) == lines.sum(line => line.price * line.quantity)
-      and every price in result { price.discount == 0 }
+      and every n, price in result { price.discount == 0 and price.is_from_its_line(n, lines) }
   }
 
   var prices = List<Price>()
