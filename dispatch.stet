@@ -1,6 +1,7 @@
 // Gathers what an order's units need into instructions, at most one for each task.
 
 import ./messages { Instruction, Payment, PaymentId, UnitNumber }
+import ./pricing { Cents }
 import ./unit { Context, Task, Unit }
 
 pub spec fn task_of(instruction: Instruction) -> Task? {
@@ -103,6 +104,17 @@ pub spec fn are_due(instructions: [Instruction], units: [Unit], context: Context
         else => true
       }
   }
+}
+
+pub proof fn a_release_leaves_them_complete(
+  instructions: [Instruction],
+  cents: Cents,
+  units: [Unit],
+  context: Context,
+) {
+  require are_due(instructions, units, context), are_complete(instructions, units, context)
+
+  claim are_complete(instructions + [:release_hold(cents)], units, context)
 }
 
 pub fn due_instructions(units: [Unit], context: Context) -> List<Instruction> {

@@ -9,22 +9,27 @@ import json { Json }
 import ./dispatch
 import ./hold { Hold }
 import ./messages { Event, Instruction, PaymentId, Refusal }
+import ./payments
 import ./pricing { BadOrder, Cents, Line }
 import ./unit { Context, Transfer, Unit }
 import ./view { UnitView }
 
 // One order. Its units are numbered from 0, line by line.
 pub type Order { units: List<Unit>, discount: Cents, hold: Hold, next_payment: PaymentId = 0 }
+  claim not @units.is_empty()
   // **Exact discount.**
   claim @units.sum(unit => unit.price.discount) == @discount
   // No payment can overflow.
   claim @units.sum(unit => unit.price.full) <= Int.max_value()
   claim every unit in @units { unit.is_sound() and unit.has_only_ids_below(@next_payment) }
   claim @hold.is_authorized() or every unit in @units { unit.stock == :unasked }
+  claim @next_payment == 0 or @units.any(unit => unit.could_have_been_charged())
   // Nothing that's due is left for a later event to issue.
   claim every unit in @units { unit.is_up_to_date(@hold.is_authorized()) }
   claim not @hold.is_authorized()
     or (@hold == :held) == @units.any(unit => unit.may_still_be_charged())
+  // The units in one payment agree on what it is, and on how far it has got.
+  claim payments.are_consistent(@units)
 
 // Reading an order tests all of those claims, so a loaded order keeps the same rules.
 Order is Json { is_saved = true }
@@ -106,8 +111,10 @@ export fn Order.apply(edit self, event: Event) -> List<Instruction> fails Refusa
   var instructions = dispatch.due_instructions(units, context)
   issued = units.map(unit => unit.with_tasks_issued(context))
   proof dispatch.same_prices(units, issued)
+  proof payments_still_agree(self, event, context, issued, next_payment)
 
   released = hold.settle_if_done(issued)
+  proof dispatch.a_release_leaves_them_complete(instructions, released, units, context)
   if released > 0 { instructions.push(:release_hold(released)) }
 
   self = Order { ..self, units: issued, hold, next_payment }

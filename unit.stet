@@ -21,6 +21,13 @@ fn Transfer.after(self, event: Event) -> Transfer {
   }
 }
 
+pub fn Transfer.id(self) -> PaymentId? {
+  match self {
+    :unasked => none
+    :pending(id) | :failed(id) | :succeeded(id) => id
+  }
+}
+
 fn Transfer.is_below(self, limit: PaymentId) -> Bool {
   match self {
     :unasked => true
@@ -52,8 +59,14 @@ pub fn Unit.is_sound(self) -> Bool {
   (@parcel == :unasked or @stock is :reserved | :released)
     and (@recall == :unasked or (@is_unwanted and @parcel != :unasked))
     and (@stock != :released or @is_canceled())
-    and (@charge == :unasked or @parcel is :shipped | :returned)
+    and (@charge == :unasked or @could_have_been_charged())
     and (@refund == :unasked or (@charge is :succeeded(_) and @is_back()))
+    and if @refund.id() is some(id) { @charge.is_below(id) } else { true }
+}
+
+// Returns whether the unit has left the warehouse, and costs something.
+pub fn Unit.could_have_been_charged(self) -> Bool {
+  @parcel is :shipped | :returned and @price.net() > 0
 }
 
 pub fn Unit.has_only_ids_below(self, limit: PaymentId) -> Bool {

@@ -95,3 +95,19 @@ proof fn a_payment_result_is_known(
     prove after.has_transfer(:succeeded(id))
   }
 }
+
+// Units in one payment hear the same news of it, and a new payment has an id that no unit had.
+proof fn payments_still_agree(
+  before: Order,
+  event: Event,
+  context: Context,
+  issued: [Unit],
+  next_payment: Int,
+) {
+  require issued == heard(before.units, event).map(unit => unit.with_tasks_issued(context))
+  require dispatch.takes_ids(context, heard(before.units, event), before.next_payment, next_payment)
+
+  claim payments.agree(issued)
+
+  prove payments.agree(heard(before.units, event))
+}

@@ -1,0 +1,51 @@
+// An order keeps no list of its payments: each unit records the ones that it's part of. This says
+// when those records agree.
+
+import ./unit { Transfer, Unit }
+
+// No id is both a charge and a refund, and the units in one payment show the same result for it.
+pub spec fn agree(units: [Unit]) -> Bool {
+  every a in units {
+    every b in units {
+      (a.charge == :unasked or a.charge.id() != b.refund.id())
+        and (a.charge.id() != b.charge.id() or a.charge == b.charge)
+        and (a.refund.id() != b.refund.id() or a.refund == b.refund)
+    }
+  }
+}
+
+// Each `load` runs this, so it sorts where `agree` compares every two units. It doesn't use a Map,
+// since a type's claim can't call code that could fill one up.
+pub fn are_consistent(units: [Unit]) -> Bool {
+  claim result == agree(units)
+
+  charges = by_id(units.map(unit => unit.charge))
+  refunds = by_id(units.map(unit => unit.refund))
+  prove every unit in units { charges.has(unit.charge) and refunds.has(unit.refund) }
+  charges.all(charge => first_like(charges, charge) == charge)
+    and refunds.all(refund => first_like(refunds, refund) == refund)
+    and charges.all(charge => charge == :unasked or first_like(refunds, charge) is none)
+}
+
+fn sort_key(transfer: Transfer) -> Int { transfer.id() else -1 }
+
+fn by_id(take transfers: List<Transfer>) -> List<Transfer> {
+  claim every transfer in transfers { result.has(transfer) }
+  claim every transfer in result { transfers.has(transfer) }
+
+  var sorted = transfers
+
+  // Neighboring units are mostly in the same payment, so this leaves little to sort.
+  sorted.dedup()
+  sorted.sort_by_int(transfer => sort_key(transfer))
+  sorted
+}
+
+// Returns the first of the sorted transfers that has the same id as `wanted`.
+fn first_like(sorted: [Transfer], wanted: Transfer) -> Transfer? {
+  proved require sorted.sorted((a, b) => sort_key(a) < sort_key(b))
+  claim result == sorted.first_where(transfer => transfer.id() == wanted.id())
+
+  found = try sorted.get(sorted.partition_point(transfer => sort_key(transfer) < sort_key(wanted)))
+  if found.id() == wanted.id() { found } else { none }
+}

@@ -1,0 +1,130 @@
+// Checks that `load` takes what `save` could have written, and refuses the rest.
+
+import json { Json }
+import ../hold { Hold }
+import ../messages { Event }
+import ../orders { BadSave, Order }
+import ../pricing { Cents, Line, Price }
+import ../unit { Parcel, Recall, Stock, Transfer, Unit }
+
+// An order's fields, with none of its rules.
+data Row is Json { units: List<Unit>, discount: Int = 0, hold: Hold, next_payment: Int }
+
+fn loads(row: Row) -> Bool {
+  _ = Order.load(json.encode(row)) catch BadSave(_) { return false }
+  true
+}
+
+fn unit_at(
+  parcel: Parcel,
+  charge: Transfer,
+  refund: Transfer = :unasked,
+  cents: Cents = 5,
+) -> Unit {
+  price = Price { line: 0, full: cents, discount: 0 }
+  Unit { price, stock: :reserved, parcel, charge, refund }
+}
+
+// An order that has issued payments 0 to 2, and still has a unit to charge.
+fn beside_a_packed_unit(units: List<Unit>) -> Row {
+  Row { units: units + [unit_at(:packing, :unasked)], hold: :held, next_payment: 3 }
+}
+
+test "an order with no units isn't loaded" {
+  expect not loads(Row { units: [], hold: each(Hold.all), next_payment: 0 })
+}
+
+test "the units in one charge have to show the same result, however far apart they are" {
+  results = [Transfer.pending(1), :failed(1), :succeeded(1)]
+  (first, last) = (results[each(0..3)], results[each(0..3)])
+  charges = [first, :pending(2), :pending(0), last]
+  row = beside_a_packed_unit(charges.map(charge => unit_at(:shipped, charge)))
+  expect loads(row) == (first == last)
+}
+
+test "the units in one refund have to show the same result" {
+  results = [Transfer.pending(1), :failed(1), :succeeded(1)]
+  (first, last) = (results[each(0..3)], results[each(0..3)])
+  refunds = [first, :pending(2), last]
+  row = beside_a_packed_unit(refunds.map(refund => unit_at(:returned, :succeeded(0), refund)))
+  expect loads(row) == (first == last)
+}
+
+test "a refund can't have the id of another unit's charge" {
+  id = each(1, 2)
+  units = [unit_at(:shipped, :pending(1)), unit_at(:returned, :succeeded(0), :pending(id))]
+  expect loads(beside_a_packed_unit(units)) == (id == 2)
+}
+
+test "a refund has to be later than its own charge" {
+  id = each(0, 1, 2)
+  units = [unit_at(:returned, :succeeded(1), :succeeded(id))]
+  expect loads(beside_a_packed_unit(units)) == (id == 2)
+}
+
+// Returning such a unit used to issue a refund of 0 cents.
+test "a free unit can't have been charged" {
+  cents = each(0, 5)
+  units = [unit_at(:shipped, :succeeded(0), cents: cents)]
+  expect loads(Row { units, hold: :settled, next_payment: 1 }) == (cents > 0)
+}
+
+test "an order that has shipped nothing can't have issued a payment" {
+  expect not loads(beside_a_packed_unit([]))
+}
+
+// Returns all that an order of one unit can be saved as. A retry is left out, since it only leads
+// to the same states under other ids.
+fn reachable_rows(cents: Cents) -> Set<Text> {
+  events: List<Event> = [
+    :authorized,
+    :declined,
+    :reserved([0]),
+    :out_of_stock([0]),
+    :shipped([0]),
+    :returned([0]),
+    :cancel_requested([0]),
+    :recall_succeeded([0]),
+    :recall_failed([0]),
+    :payment_succeeded(0),
+    :payment_failed(0),
+    :payment_succeeded(1),
+    :payment_failed(1),
+  ]
+
+  var seen = Set<Text>()
+  var waiting: List<Text> = [Order.place([Line { price: cents, quantity: 1 }], [], 1).save()]
+  while waiting.pop() is some(saved) {
+    if seen.has(saved) { continue }
+    seen.add(saved)
+    for event in events {
+      var order = Order.load(saved)
+      _ = order.apply(event) catch _ { continue }
+      waiting.push(order.save())
+    }
+  }
+
+  seen
+}
+
+test "an order of one unit loads just if some events lead to it" {
+  cents = each(0, 5)
+  hold = each(Hold.all)
+  reachable = reachable_rows(cents)
+  for stock in Stock.all {
+    for parcel in Parcel.all {
+      for recall in Recall.all {
+        for charge in [Transfer.unasked, :pending(0), :failed(0), :succeeded(0)] {
+          for refund in [Transfer.unasked, :pending(1), :failed(1), :succeeded(1)] {
+            for is_unwanted in [false, true] {
+              unit = Unit { ..unit_at(parcel, charge, refund, cents), stock, recall, is_unwanted }
+              next_payment = [charge, refund].count(transfer => transfer != :unasked)
+              row = Row { units: [unit], hold, next_payment }
+              expect loads(row) == reachable.has(json.encode(row))
+            }
+          }
+        }
+      }
+    }
+  }
+}
