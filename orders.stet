@@ -21,6 +21,7 @@ pub type Order { units: List<Unit>, discount: Cents, hold: Hold, next_payment: P
   claim @units.sum(unit => unit.price.discount) == @discount
   // No payment can overflow.
   claim @units.sum(unit => unit.price.full) <= Int.max_value()
+  claim are_priced_by_line(@units) and have_fair_shares(@units, @discount)
   claim every unit in @units { unit.is_sound() and unit.has_only_ids_below(@next_payment) }
   claim @hold.is_authorized() or every unit in @units { unit.stock == :unasked }
   claim @next_payment == 0 or @units.any(unit => unit.could_have_been_charged())
@@ -30,6 +31,20 @@ pub type Order { units: List<Unit>, discount: Cents, hold: Hold, next_payment: P
     or (@hold == :held) == @units.any(unit => unit.may_still_be_charged())
   // The units in one payment agree on what it is, and on how far it has got.
   claim payments.are_consistent(@units)
+
+spec fn are_priced_by_line(units: [Unit]) -> Bool {
+  opaque
+  every n in 1..units.size {
+    (earlier, later) = (units[n - 1].price, units[n].price)
+    earlier.line < later.line or (earlier.line == later.line and earlier.full == later.full)
+  }
+}
+
+spec fn have_fair_shares(units: [Unit], discount: Cents) -> Bool {
+  opaque
+  subtotal = units.sum(unit => unit.price.full)
+  every unit in units { unit.price.has_fair_share(discount, subtotal) }
+}
 
 // Reading an order tests all of those claims, so a loaded order keeps the same rules.
 Order is Json { is_saved = true }

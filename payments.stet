@@ -5,6 +5,7 @@ import ./unit { Transfer, Unit }
 
 // No id is both a charge and a refund, and the units in one payment show the same result for it.
 pub spec fn agree(units: [Unit]) -> Bool {
+  opaque
   every a in units {
     every b in units {
       (a.charge == :unasked or a.charge.id() != b.refund.id())

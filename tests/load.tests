@@ -73,6 +73,30 @@ test "an order that has shipped nothing can't have issued a payment" {
   expect not loads(beside_a_packed_unit([]))
 }
 
+fn is_loaded_with(prices: [(Size, Cents, Cents)]) -> Bool {
+  units = prices.map(((line, full, discount)) => Unit { price: Price { line, full, discount } })
+  loads(Row { units, discount: prices.sum(price => price.2), hold: :awaited, next_payment: 0 })
+}
+
+test "units have to come line by line, with one price for each line" {
+  expect is_loaded_with([(0, 5, 0), (0, 5, 0), (2, 7, 0)])
+  expect not is_loaded_with([(0, 5, 0), (2, 7, 0), (0, 5, 0)])
+  expect not is_loaded_with([(0, 5, 0), (0, 7, 0)])
+}
+
+test "a discount can't be moved from one unit to another" {
+  expect is_loaded_with([(0, 100, 5), (0, 100, 5)])
+  expect not is_loaded_with([(0, 100, 6), (0, 100, 4)])
+}
+
+test "the largest amounts load" {
+  most = Int.max_value()
+  lines = [Line { price: most - 1, quantity: 1 }, Line { price: 1, quantity: 1 }]
+  saved = Order.place(lines, [each(1, most - 1, most)], 2).save()
+  expect Order.load(saved).save() == saved
+  expect not is_loaded_with([(0, most, most), (0, most, 0), (0, most, 0)])
+}
+
 // Returns all that an order of one unit can be saved as. A retry is left out, since it only leads
 // to the same states under other ids.
 fn reachable_rows(cents: Cents) -> Set<Text> {
