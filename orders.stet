@@ -1,17 +1,18 @@
 // Follows each unit of a shop order, and says what to reserve, ship, recall, charge or refund.
 
-part rules, proofs/step
+part rules, life, proofs/step, proofs/record
 
 // A panic would leave an order stuck on one event, so each index and sum has to be proved.
 must only panic explicitly
 
 import json { Json }
 import ./dispatch
+import ./history { History, News, is_for, tells }
 import ./hold { Hold }
-import ./messages { Event, Instruction, PaymentId, Refusal }
+import ./messages { Event, Instruction, PaymentId, Refusal, UnitNumber }
 import ./payments
 import ./pricing { BadOrder, Cents, Line }
-import ./unit { Context, Transfer, Unit }
+import ./unit { Context, Task, Transfer, Unit }
 import ./view { UnitView }
 
 // One order. Its units are numbered from 0, line by line.

@@ -1,4 +1,4 @@
-import ./messages { Payment, UnitNumber }
+import ./messages { Payment }
 import ./view { Cancellation, Status }
 
 // An order of three units, which cost 959, 960 and 480 after its discount.

@@ -1,7 +1,33 @@
 // Laws about several calls in a row. Nothing runs these functions: their claims are proved.
 
+import ./history { History }
 import ./messages { Event, Instruction }
 import ./orders { Order }
+import ./pricing { Cents, Line }
+
+// Whatever is placed, and whatever is then reported, the order matches its history. So the rules in
+// life.stet hold at every point of every order's life.
+pub fn an_order_matches_its_history(
+  lines: [Line],
+  discounts: [Cents],
+  max_units: Size,
+  events: [Event],
+) -> ProofOnly<Bool> {
+  claim result
+
+  var order = Order.place(lines, discounts, max_units) catch _ { return proof_only(true) }
+  spec var history = History {}
+  for event in events {
+    invariant order.matches(history)
+
+    spec before = order
+    instructions = order.apply(event) catch _ { continue }
+    proof orders.a_step_keeps_the_match(before, history, event, order, instructions)
+    spec history = history.then(event, instructions)
+  }
+
+  proof_only(order.matches(history))
+}
 
 // Once an event has been accepted, a copy of it is accepted too, issues nothing and changes
 // nothing, whatever came in between.

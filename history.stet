@@ -1,0 +1,60 @@
+// An order's life as the backend sees it: the events that were accepted, and the instructions that
+// came back. Only claims use this, and it doesn't look at how an order keeps its record.
+
+import ./dispatch { task_of, units_of }
+import ./messages { Event, Instruction, UnitNumber }
+import ./unit { Task }
+
+pub spec data History { events: List<Event> = [], instructions: List<Instruction> = [] }
+
+pub spec fn History.then(self, event: Event, instructions: [Instruction]) -> History {
+  History { ..self, events: @events + [event], instructions: @instructions + instructions }
+}
+
+// What an event can say about a unit.
+pub spec type News =
+  | reserved
+  | out_of_stock
+  | shipped
+  | returned
+  | cancel_requested
+  | recall_succeeded
+  | recall_failed
+
+pub spec fn tells(event: Event, news: News, n: UnitNumber) -> Bool {
+  match event {
+    :reserved(units) => news == :reserved and units.has(n)
+    :out_of_stock(units) => news == :out_of_stock and units.has(n)
+    :shipped(units) => news == :shipped and units.has(n)
+    :returned(units) => news == :returned and units.has(n)
+    :cancel_requested(units) => news == :cancel_requested and units.has(n)
+    :recall_succeeded(units) => news == :recall_succeeded and units.has(n)
+    :recall_failed(units) => news == :recall_failed and units.has(n)
+    :authorized | :declined => false
+    :payment_succeeded(_) | :payment_failed(_) | :retry_requested(_) => false
+  }
+}
+
+pub spec fn History.was_told(self, news: News, n: UnitNumber) -> Bool {
+  any event in @events { tells(event, news, n) }
+}
+
+pub spec fn is_for(instruction: Instruction, task: Task, n: UnitNumber) -> Bool {
+  task_of(instruction) == task and units_of(instruction).has(n)
+}
+
+pub spec fn History.times_asked(self, task: Task, n: UnitNumber) -> Int {
+  @instructions.count(instruction => is_for(instruction, task, n))
+}
+
+pub spec fn History.has_asked(self, task: Task, n: UnitNumber) -> Bool { @times_asked(task, n) > 0 }
+
+// The unit was canceled before it was ordered out, or the warehouse stopped it.
+pub spec fn History.was_canceled_in_time(self, n: UnitNumber) -> Bool {
+  @was_told(:cancel_requested, n) and (not @has_asked(:ship, n) or @was_told(:recall_succeeded, n))
+}
+
+// The unit was scanned, and has been neither returned nor stopped.
+pub spec fn History.is_with_customer(self, n: UnitNumber) -> Bool {
+  @was_told(:shipped, n) and not @was_told(:returned, n) and not @was_told(:recall_succeeded, n)
+}
