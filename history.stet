@@ -2,10 +2,15 @@
 // came back. Only claims use this, and it doesn't look at how an order keeps its record.
 
 import ./dispatch { task_of, units_of }
-import ./messages { Event, Instruction, UnitNumber }
+import ./messages { Event, Instruction, PaymentId, UnitNumber }
 import ./unit { Task }
 
-pub spec data History { events: List<Event> = [], instructions: List<Instruction> = [] }
+pub spec data History {
+  // What each unit cost when the order was placed, after discounts.
+  costs: List<Int>,
+  events: List<Event> = [],
+  instructions: List<Instruction> = [],
+}
 
 pub spec fn History.then(self, event: Event, instructions: [Instruction]) -> History {
   History { ..self, events: @events + [event], instructions: @instructions + instructions }
@@ -57,4 +62,45 @@ pub spec fn History.was_canceled_in_time(self, n: UnitNumber) -> Bool {
 // The unit was scanned, and has been neither returned nor stopped.
 pub spec fn History.is_with_customer(self, n: UnitNumber) -> Bool {
   @was_told(:shipped, n) and not @was_told(:returned, n) and not @was_told(:recall_succeeded, n)
+}
+
+pub spec fn id_of(instruction: Instruction) -> PaymentId? {
+  if instruction is :charge(payment) | :refund(payment) { payment.id } else { none }
+}
+
+pub spec fn History.has_issued(self, id: PaymentId) -> Bool {
+  any instruction in @instructions { id_of(instruction) == id }
+}
+
+pub spec fn History.has_succeeded(self, id: PaymentId) -> Bool {
+  @events.has(:payment_succeeded(id))
+}
+
+pub spec fn History.has_failed(self, id: PaymentId) -> Bool { @events.has(:payment_failed(id)) }
+
+pub spec fn History.was_retried(self, id: PaymentId) -> Bool { @events.has(:retry_requested(id)) }
+
+// An event can be true if it answers something that was asked, and the opposite answer hasn't been
+// given. The customer and the shop need no asking, except that only a failure can be retried.
+pub spec fn History.allows(self, event: Event) -> Bool {
+  match event {
+    :authorized | :declined => true
+    :cancel_requested(units) => every n in units { n < @costs.size }
+    :reserved(units) => @may_answer(units, :reserve, :out_of_stock)
+    :out_of_stock(units) => @may_answer(units, :reserve, :reserved)
+    :shipped(units) | :returned(units) => every n in units {
+      n < @costs.size and @has_asked(:ship, n)
+    }
+    :recall_succeeded(units) => @may_answer(units, :recall, :recall_failed)
+    :recall_failed(units) => @may_answer(units, :recall, :recall_succeeded)
+    :payment_succeeded(id) => @has_issued(id) and not @has_failed(id)
+    :payment_failed(id) => @has_issued(id) and not @has_succeeded(id)
+    :retry_requested(id) => @has_failed(id)
+  }
+}
+
+spec fn History.may_answer(self, units: [UnitNumber], task: Task, opposite: News) -> Bool {
+  every n in units {
+    n < @costs.size and @has_asked(task, n) and not @was_told(opposite, n)
+  }
 }

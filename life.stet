@@ -3,6 +3,21 @@
 
 part of orders
 
+// Every event that can be true is accepted, and no other. `apply` fails just if there's a refusal.
+pub proof fn just_the_true_events_are_accepted(order: Order, history: History, event: Event) {
+  require order.matches(history)
+
+  claim (order.refusal(event) is none) == history.allows(event)
+
+  if event.payment() is some(id) {
+    a_payment_shows_its_result(order, history, id)
+  } else {
+    prove (order.refusal(event) is none) == every n in event.units() {
+      n < order.units.size and order.units[n].refusal(n, event) is none
+    }
+  }
+}
+
 // No unit's stock is reserved, ordered out, recalled or released twice.
 pub proof fn the_warehouse_is_asked_only_once(order: Order, history: History, n: UnitNumber) {
   require order.matches(history), n < order.units.size
@@ -56,4 +71,8 @@ pub proof fn the_warehouse_is_asked_all_that_is_due(order: Order, history: Histo
 
   claim history.has_asked(:release_stock, n)
     == (history.was_told(:reserved, n) and history.was_canceled_in_time(n))
+
+  unfold has_the_news(order.units[n], n, history)
+  unfold has_the_asks(order.units[n], n, history)
+  prove not order.units[n].needs(:reserve, order.hold.is_authorized())
 }

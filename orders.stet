@@ -7,7 +7,7 @@ must only panic explicitly
 
 import json { Json }
 import ./dispatch
-import ./history { History, News, is_for, tells }
+import ./history { History, News, id_of, is_for, tells }
 import ./hold { Hold }
 import ./messages { Event, Instruction, PaymentId, Refusal, UnitNumber }
 import ./payments
@@ -80,7 +80,9 @@ export fn Order.place(lines: [Line], discounts: [Cents], max_units: Size) -> Ord
   }
 
   claim if succeeds {
-    result.hold == :awaited and every unit in result.units { unit == Unit { price: unit.price } }
+    result.hold == :awaited
+      and result.next_payment == 0
+      and every unit in result.units { unit == Unit { price: unit.price } }
   }
 
   claim succeeds == pricing.is_valid(lines, discounts, max_units)

@@ -16,7 +16,7 @@ pub fn an_order_matches_its_history(
   claim result
 
   var order = Order.place(lines, discounts, max_units) catch _ { return proof_only(true) }
-  spec var history = History {}
+  spec var history = History { costs: order.costs() }
   for event in events {
     invariant order.matches(history)
 

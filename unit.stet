@@ -12,7 +12,7 @@ pub type Recall = unasked | pending | succeeded | failed
 // How far a unit's charge or refund has got, and which payment it's part of.
 pub type Transfer = unasked | pending(PaymentId) | failed(PaymentId) | succeeded(PaymentId)
 
-fn Transfer.after(self, event: Event) -> Transfer {
+pub fn Transfer.after(self, event: Event) -> Transfer {
   match event {
     :payment_succeeded(id) if self == :pending(id) => :succeeded(id)
     :payment_failed(id) if self == :pending(id) => :failed(id)

@@ -4,9 +4,58 @@
 part of orders
 
 pub spec fn Order.matches(self, history: History) -> Bool {
-  @hold.is_authorized() == history.events.has(:authorized) and every n, unit in @units {
-    has_the_news(unit, n, history) and has_the_asks(unit, n, history)
+  history.costs == @costs()
+    and @hold.is_authorized() == history.events.has(:authorized)
+    and has_payments_below(history, @next_payment)
+    and are_well_formed(history.instructions, history.costs)
+    and every n, unit in @units {
+      has_the_news(unit, n, history)
+        and has_the_asks(unit, n, history)
+        and is_the_latest(unit.charge, :charge, n, history)
+        and is_the_latest(unit.refund, :refund, n, history)
+    }
+}
+
+pub spec fn Order.costs(self) -> [Int] { @units.map(unit => unit.price.full - unit.price.discount) }
+
+// Each id below the limit was issued, and has at most one result. No other id has been used.
+spec fn has_payments_below(history: History, limit: Int) -> Bool {
+  opaque
+  every id: PaymentId {
+    history.has_issued(id) == (id < limit)
+      and (id < limit or not (history.has_succeeded(id) or history.has_failed(id)))
+      and not (history.has_succeeded(id) and history.has_failed(id))
+      and (history.has_failed(id) or not history.was_retried(id))
   }
+}
+
+spec fn are_well_formed(instructions: [Instruction], costs: [Int]) -> Bool {
+  opaque
+  every instruction in instructions {
+    if instruction is :charge(payment) | :refund(payment) {
+      not payment.units.is_empty() and every n in payment.units { n < costs.size }
+    }
+  }
+}
+
+// The transfer is the unit's one payment of this kind that hasn't been retried, if it has one.
+spec fn is_the_latest(transfer: Transfer, task: Task, n: UnitNumber, history: History) -> Bool {
+  opaque
+  (every instruction in history.instructions {
+    if is_for(instruction, task, n) and id_of(instruction) is some(id) {
+      history.was_retried(id) or transfer.id() == id
+    }
+  })
+    and if transfer.id() is some(id) {
+      (any instruction in history.instructions {
+        is_for(instruction, task, n) and id_of(instruction) == id
+      })
+        and (transfer is :succeeded(_)) == history.has_succeeded(id)
+        and (transfer is :failed(_)) == history.has_failed(id)
+        and not history.was_retried(id)
+    } else {
+      true
+    }
 }
 
 spec fn has_the_news(unit: Unit, n: UnitNumber, history: History) -> Bool {
@@ -44,16 +93,23 @@ pub proof fn a_step_keeps_the_match(
 
   claim after.matches(history.then(event, instructions))
 
-  prove every n, unit in after.units {
-    has_the_news(unit, n, history.then(event, instructions))
-  } by {
+  spec later = history.then(event, instructions)
+  just_the_true_events_are_accepted(before, history, event)
+  a_step_uses_the_next_ids(before, history, event, after, instructions)
+  a_step_is_well_formed(before, event, after, instructions)
+  prove after.costs() == before.costs()
+  prove every n, unit in after.units { has_the_news(unit, n, later) } by {
     a_step_records_the_news(before, history, event, after, instructions, n)
   }
 
-  prove every n, unit in after.units {
-    has_the_asks(unit, n, history.then(event, instructions))
-  } by {
+  prove every n, unit in after.units { has_the_asks(unit, n, later) } by {
     a_step_records_the_asks(before, history, event, after, instructions, n)
+  }
+
+  prove every n, unit in after.units {
+    is_the_latest(unit.charge, :charge, n, later) and is_the_latest(unit.refund, :refund, n, later)
+  } by {
+    a_step_records_the_payments(before, history, event, after, instructions, n)
   }
 }
 
@@ -125,4 +181,106 @@ proof fn at_most_one(instructions: [Instruction], is_counted: fn(Instruction) ->
 
   claim instructions.count(is_counted)
     == one_if(any instruction in instructions { is_counted(instruction) })
+}
+
+proof fn a_payment_shows_its_result(order: Order, history: History, id: PaymentId) {
+  require order.matches(history)
+
+  claim order.has_transfer(:succeeded(id)) == history.has_succeeded(id)
+  claim order.has_transfer(:pending(id))
+    == (history.has_issued(id) and not history.has_succeeded(id) and not history.has_failed(id))
+
+  if history.instructions.first_where(instruction => id_of(instruction) == id)
+      is some(instruction) {
+    prove not dispatch.units_of(instruction).is_empty()
+    spec n = dispatch.units_of(instruction)[0]
+    prove n < order.units.size
+    prove is_for(instruction, :charge, n) or is_for(instruction, :refund, n)
+    prove history.was_retried(id)
+      or order.units[n].charge.id() == id
+      or order.units[n].refund.id() == id
+  }
+}
+
+proof fn a_step_uses_the_next_ids(
+  before: Order,
+  history: History,
+  event: Event,
+  after: Order,
+  instructions: [Instruction],
+) {
+  require is_step(before, event, after, instructions), history.allows(event)
+  require has_payments_below(history, before.next_payment)
+
+  claim has_payments_below(history.then(event, instructions), after.next_payment)
+
+  prove every id: PaymentId {
+    (any instruction in instructions { id_of(instruction) == id })
+      == (before.next_payment <= id < after.next_payment)
+  }
+}
+
+proof fn a_step_is_well_formed(
+  before: Order,
+  event: Event,
+  after: Order,
+  instructions: [Instruction],
+) {
+  require is_step(before, event, after, instructions)
+
+  claim are_well_formed(instructions, before.costs())
+}
+
+proof fn a_step_records_the_payments(
+  before: Order,
+  history: History,
+  event: Event,
+  after: Order,
+  instructions: [Instruction],
+  n: UnitNumber,
+) {
+  require is_step(before, event, after, instructions), history.allows(event), n < before.units.size
+  require has_payments_below(history, before.next_payment)
+  require is_the_latest(before.units[n].charge, :charge, n, history)
+  require is_the_latest(before.units[n].refund, :refund, n, history)
+
+  claim is_the_latest(after.units[n].charge, :charge, n, history.then(event, instructions))
+  claim is_the_latest(after.units[n].refund, :refund, n, history.then(event, instructions))
+
+  spec was = before.units[n]
+  spec now = after.units[n]
+  spec limit = before.next_payment
+  a_transfer_stays_the_latest(
+    was.charge, now.charge, :charge, n, history, event, instructions, limit,
+  )
+  a_transfer_stays_the_latest(
+    was.refund, now.refund, :refund, n, history, event, instructions, limit,
+  )
+}
+
+proof fn a_transfer_stays_the_latest(
+  was: Transfer,
+  now: Transfer,
+  task: Task,
+  n: UnitNumber,
+  history: History,
+  event: Event,
+  instructions: [Instruction],
+  limit: Int,
+) {
+  require has_payments_below(history, limit), history.allows(event)
+  require is_the_latest(was, task, n, history)
+  require every instruction in instructions {
+    if is_for(instruction, task, n) {
+      was.after(event) == :unasked
+        and id_of(instruction) is some(id)
+        and now == :pending(id)
+        and id >= limit
+    }
+  }
+
+  require now == was.after(event)
+    or any instruction in instructions { is_for(instruction, task, n) }
+
+  claim is_the_latest(now, task, n, history.then(event, instructions))
 }
