@@ -95,6 +95,9 @@ pub spec fn are_due(instructions: [Instruction], units: [Unit], context: Context
   every instruction in instructions {
     task_of(instruction) is some(task)
       and not units_of(instruction).is_empty()
+      and (every i in 1..units_of(instruction).size {
+        units_of(instruction)[i - 1] < units_of(instruction)[i]
+      })
       and (every n in units_of(instruction) {
         n < units.size and units[n].needs(task, context.is_authorized)
       })

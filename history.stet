@@ -44,8 +44,8 @@ pub spec fn History.was_told(self, news: News, n: UnitNumber) -> Bool {
   any event in @events { tells(event, news, n) }
 }
 
-pub spec fn is_for(instruction: Instruction, task: Task, n: UnitNumber) -> Bool {
-  task_of(instruction) == task and units_of(instruction).has(n)
+pub spec fn is_for(instruction: Instruction, task: Task, n: Int) -> Bool {
+  task_of(instruction) == task and any number in units_of(instruction) { number == n }
 }
 
 pub spec fn History.times_asked(self, task: Task, n: UnitNumber) -> Int {
@@ -79,6 +79,53 @@ pub spec fn History.has_succeeded(self, id: PaymentId) -> Bool {
 pub spec fn History.has_failed(self, id: PaymentId) -> Bool { @events.has(:payment_failed(id)) }
 
 pub spec fn History.was_retried(self, id: PaymentId) -> Bool { @events.has(:retry_requested(id)) }
+
+// Which payments to add up: those that have moved money, or also those that still may.
+pub spec type Counting = succeeded | not_failed
+
+pub spec fn History.counts(self, counting: Counting, instruction: Instruction) -> Bool {
+  id_of(instruction) is some(id) and match counting {
+    :succeeded => @has_succeeded(id)
+    :not_failed => not @has_failed(id)
+  }
+}
+
+pub spec fn cost_of(costs: [Int], n: Int) -> Int { costs.get(n) else 0 }
+
+// The unit's part of all the charges, or of all the refunds.
+pub spec fn History.cents_for(self, n: Int, task: Task, counting: Counting) -> Int {
+  @instructions.sum(
+    instruction => if is_for(instruction, task, n) and @counts(counting, instruction) {
+      cost_of(@costs, n)
+    } else {
+      0
+    }
+  )
+}
+
+// Every payment has had its result, and every one that failed has been retried.
+pub spec fn History.has_no_open_payment(self) -> Bool {
+  every id: PaymentId {
+    if @has_issued(id) { @has_succeeded(id) or @was_retried(id) }
+  }
+}
+
+// An instruction is never for nothing, and lists units of the order in ascending order. A payment
+// is for what its units cost, and has no free unit.
+pub spec fn is_well_formed(instruction: Instruction, costs: [Int]) -> Bool {
+  units = units_of(instruction)
+  (every n in units { n < costs.size })
+    and (every i in 1..units.size { units[i - 1] < units[i] })
+    and match instruction {
+      :release_hold(cents) => cents > 0
+      :charge(payment) | :refund(payment) => {
+        payment.cents > 0
+          and payment.cents == units.sum(n => cost_of(costs, n))
+          and every n in units { cost_of(costs, n) > 0 }
+      }
+      else => not units.is_empty()
+    }
+}
 
 // An event can be true if it answers something that was asked, and the opposite answer hasn't been
 // given. The customer and the shop need no asking, except that only a failure can be retried.

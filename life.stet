@@ -24,6 +24,8 @@ pub proof fn the_warehouse_is_asked_only_once(order: Order, history: History, n:
 
   claim history.times_asked(:reserve, n) <= 1 and history.times_asked(:ship, n) <= 1
   claim history.times_asked(:recall, n) <= 1 and history.times_asked(:release_stock, n) <= 1
+
+  unfold has_the_asks(order.units[n], n, history)
 }
 
 // An instruction names a unit only after the events that call for it. So a unit that's canceled
@@ -34,27 +36,28 @@ pub proof fn each_instruction_has_its_cause(
   event: Event,
   after: Order,
   instructions: [Instruction],
+  task: Task,
   n: UnitNumber,
 ) {
   require before.matches(earlier), is_step(before, event, after, instructions)
+  require any instruction in instructions { is_for(instruction, task, n) }
 
   spec history = earlier.then(event, instructions)
   spec is_wanted = not history.was_told(:cancel_requested, n)
-  claim every instruction in instructions {
-    if dispatch.units_of(instruction).has(n) {
-      match instruction {
-        :reserve(_) => history.events.has(:authorized) and is_wanted
-        :ship(_) => history.was_told(:reserved, n) and is_wanted
-        :recall(_) => earlier.has_asked(:ship, n) and not is_wanted
-        :release_stock(_) => history.was_told(:reserved, n) and history.was_canceled_in_time(n)
-        :charge(_) => history.is_with_customer(n)
-        :refund(_) => history.was_told(:returned, n) or history.was_told(:recall_succeeded, n)
-        :release_hold(_) => false
-      }
-    }
+  claim match task {
+    :reserve => history.events.has(:authorized) and is_wanted
+    :ship => history.was_told(:reserved, n) and is_wanted
+    :recall => earlier.has_asked(:ship, n) and not is_wanted
+    :release_stock => history.was_told(:reserved, n) and history.was_canceled_in_time(n)
+    :charge => history.is_with_customer(n)
+    :refund => history.was_told(:returned, n) or history.was_told(:recall_succeeded, n)
   }
 
   a_step_keeps_the_match(before, earlier, event, after, instructions)
+  only_what_is_needed_is_asked(before, event, after, instructions, task, n)
+  unfold has_the_news(after.units[n], n, history)
+  unfold has_the_asks(after.units[n], n, history)
+  unfold has_the_asks(before.units[n], n, earlier)
 }
 
 // Whatever the warehouse has to do by now, it has been asked to do.
@@ -75,4 +78,42 @@ pub proof fn the_warehouse_is_asked_all_that_is_due(order: Order, history: Histo
   unfold has_the_news(order.units[n], n, history)
   unfold has_the_asks(order.units[n], n, history)
   prove not order.units[n].needs(:reserve, order.hold.is_authorized())
+}
+
+pub proof fn every_instruction_is_well_formed(order: Order, history: History) {
+  require order.matches(history)
+
+  claim every instruction in history.instructions { is_well_formed(instruction, history.costs) }
+}
+
+// Even if every open payment succeeds, a unit is charged at most its cost, and is refunded at most
+// what has already been taken for it.
+pub proof fn no_unit_is_overcharged_or_overrefunded(order: Order, history: History, n: UnitNumber) {
+  require order.matches(history), n < order.units.size
+
+  claim history.cents_for(n, :charge, :not_failed) <= history.costs[n]
+  claim history.cents_for(n, :refund, :not_failed) <= history.cents_for(n, :charge, :succeeded)
+
+  a_unit_shows_its_money(order, history, n, :succeeded)
+  a_unit_shows_its_money(order, history, n, :not_failed)
+}
+
+// Once the payments have gone through, the customer has paid the cost of each unit that they have,
+// and nothing for one that never shipped, was canceled in time or was sent back.
+pub proof fn customers_end_up_paying_for_what_they_have(
+  order: Order,
+  history: History,
+  n: UnitNumber,
+) {
+  require order.matches(history), n < order.units.size, history.has_no_open_payment()
+
+  spec paid = history.cents_for(n, :charge, :succeeded) - history.cents_for(n, :refund, :succeeded)
+  claim paid == if history.is_with_customer(n) { history.costs[n] } else { 0 }
+  claim if history.was_canceled_in_time(n) { paid == 0 }
+
+  a_unit_shows_its_money(order, history, n, :succeeded)
+  prove order.units[n].charge is :unasked | :succeeded(_)
+  prove order.units[n].refund is :unasked | :succeeded(_)
+  unfold has_the_news(order.units[n], n, history)
+  unfold has_the_asks(order.units[n], n, history)
 }

@@ -1,15 +1,15 @@
 // Follows each unit of a shop order, and says what to reserve, ship, recall, charge or refund.
 
-part rules, life, proofs/step, proofs/record
+part rules, life, proofs/step, proofs/record, proofs/money
 
 // A panic would leave an order stuck on one event, so each index and sum has to be proved.
 must only panic explicitly
 
 import json { Json }
 import ./dispatch
-import ./history { History, News, id_of, is_for, tells }
+import ./history { Counting, History, News, cost_of, id_of, is_for, is_well_formed, tells }
 import ./hold { Hold }
-import ./messages { Event, Instruction, PaymentId, Refusal, UnitNumber }
+import ./messages { Event, Instruction, Payment, PaymentId, Refusal, UnitNumber }
 import ./payments
 import ./pricing { BadOrder, Cents, Line }
 import ./unit { Context, Task, Transfer, Unit }

@@ -1,4 +1,3 @@
-import ./messages { Payment }
 import ./view { Cancellation, Status }
 
 // An order of three units, which cost 959, 960 and 480 after its discount.

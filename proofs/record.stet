@@ -7,6 +7,7 @@ pub spec fn Order.matches(self, history: History) -> Bool {
   history.costs == @costs()
     and @hold.is_authorized() == history.events.has(:authorized)
     and has_payments_below(history, @next_payment)
+    and have_distinct_ids(history.instructions)
     and are_well_formed(history.instructions, history.costs)
     and every n, unit in @units {
       has_the_news(unit, n, history)
@@ -31,9 +32,14 @@ spec fn has_payments_below(history: History, limit: Int) -> Bool {
 
 spec fn are_well_formed(instructions: [Instruction], costs: [Int]) -> Bool {
   opaque
-  every instruction in instructions {
-    if instruction is :charge(payment) | :refund(payment) {
-      not payment.units.is_empty() and every n in payment.units { n < costs.size }
+  every instruction in instructions { is_well_formed(instruction, costs) }
+}
+
+spec fn have_distinct_ids(instructions: [Instruction]) -> Bool {
+  opaque
+  every i, first in instructions {
+    every j, second in instructions {
+      if i != j and id_of(first) is not none { id_of(first) != id_of(second) }
     }
   }
 }
@@ -156,6 +162,21 @@ proof fn a_step_records_the_asks(
   }
 }
 
+proof fn only_what_is_needed_is_asked(
+  before: Order,
+  event: Event,
+  after: Order,
+  instructions: [Instruction],
+  task: Task,
+  n: UnitNumber,
+) {
+  require is_step(before, event, after, instructions)
+  require any instruction in instructions { is_for(instruction, task, n) }
+
+  claim n < before.units.size
+    and heard(before.units, event)[n].needs(task, after.hold.is_authorized())
+}
+
 proof fn a_step_asks_once(
   before: Order,
   event: Event,
@@ -210,13 +231,20 @@ proof fn a_step_uses_the_next_ids(
   instructions: [Instruction],
 ) {
   require is_step(before, event, after, instructions), history.allows(event)
-  require has_payments_below(history, before.next_payment)
+  require has_payments_below(history, before.next_payment), have_distinct_ids(history.instructions)
 
   claim has_payments_below(history.then(event, instructions), after.next_payment)
+  claim have_distinct_ids(history.instructions + instructions)
 
   prove every id: PaymentId {
     (any instruction in instructions { id_of(instruction) == id })
       == (before.next_payment <= id < after.next_payment)
+  }
+
+  no_payment_is_issued_twice(before, event, after, instructions)
+  prove have_distinct_ids(instructions)
+  prove every instruction in history.instructions {
+    if id_of(instruction) is some(id) { history.has_issued(id) and id < before.next_payment }
   }
 }
 
@@ -229,6 +257,27 @@ proof fn a_step_is_well_formed(
   require is_step(before, event, after, instructions)
 
   claim are_well_formed(instructions, before.costs())
+
+  spec units = heard(before.units, event)
+  prove every instruction in instructions { is_well_formed(instruction, before.costs()) } by {
+    if instruction is :charge(payment) | :refund(payment) {
+      prove every n in payment.units { n < units.size and cost_of(before.costs(), n) > 0 } by {
+        prove n < units.size and (units[n].needs(:charge, true) or units[n].needs(:refund, true))
+        prove before.units[n].is_sound()
+        prove before.units[n].price.net() > 0
+      }
+
+      a_payment_is_for_its_costs(payment, units, before.costs())
+    }
+  }
+}
+
+proof fn a_payment_is_for_its_costs(payment: Payment, units: [Unit], costs: [Int]) {
+  require dispatch.is_exact(payment, units), not payment.units.is_empty(), costs.size == units.size
+  require every n, unit in units { costs[n] == unit.price.full - unit.price.discount }
+  require every n in payment.units { cost_of(costs, n) > 0 }
+
+  claim payment.cents == payment.units.sum(n => cost_of(costs, n)) and payment.cents > 0
 }
 
 proof fn a_step_records_the_payments(
