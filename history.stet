@@ -103,6 +103,32 @@ pub spec fn History.cents_for(self, n: Int, task: Task, counting: Counting) -> I
   )
 }
 
+// What all the charges, or all the refunds, come to.
+pub spec fn History.cents(self, task: Task, counting: Counting) -> Int {
+  @instructions.sum(
+    instruction => if task_of(instruction) == task and @counts(counting, instruction) {
+      cents_of(instruction)
+    } else {
+      0
+    }
+  )
+}
+
+pub spec fn cents_of(instruction: Instruction) -> Int {
+  if instruction is :charge(payment) | :refund(payment) { payment.cents } else { 0 }
+}
+
+pub spec fn released_by(instructions: [Instruction]) -> Int {
+  instructions.sum(instruction => if instruction is :release_hold(cents) { cents } else { 0 })
+}
+
+// The unit has been paid for, or has no charge under way and no reason for one.
+pub spec fn History.needs_no_hold(self, n: UnitNumber) -> Bool {
+  @cents_for(n, :charge, :succeeded) == cost_of(@costs, n)
+    or (@cents_for(n, :charge, :not_failed) == 0
+      and (@was_told(:out_of_stock, n) or @was_canceled_in_time(n) or @was_told(:returned, n)))
+}
+
 // Every payment has had its result, and every one that failed has been retried.
 pub spec fn History.has_no_open_payment(self) -> Bool {
   every id: PaymentId {

@@ -55,6 +55,8 @@ pub proof fn each_instruction_has_its_cause(
 
   a_step_keeps_the_match(before, earlier, event, after, instructions)
   only_what_is_needed_is_asked(before, event, after, instructions, task, n)
+  prove has_the_news(after.units[n], n, history) and has_the_asks(after.units[n], n, history)
+  prove has_the_asks(before.units[n], n, earlier) and after.units[n].is_sound()
   unfold has_the_news(after.units[n], n, history)
   unfold has_the_asks(after.units[n], n, history)
   unfold has_the_asks(before.units[n], n, earlier)
@@ -116,4 +118,47 @@ pub proof fn customers_end_up_paying_for_what_they_have(
   prove order.units[n].refund is :unasked | :succeeded(_)
   unfold has_the_news(order.units[n], n, history)
   unfold has_the_asks(order.units[n], n, history)
+}
+
+// The hold is for the sum of the costs. Charges never take more than that, and once it's settled,
+// none is open, and the charges and the release add up to it.
+pub proof fn the_charges_and_the_release_add_up_to_the_hold(order: Order, history: History) {
+  require order.matches(history)
+
+  spec released = released_by(history.instructions)
+  claim history.cents(:charge, :not_failed) + released <= history.costs.sum()
+  claim if order.hold() == :settled {
+    history.cents(:charge, :succeeded) + released == history.costs.sum()
+  } else {
+    released == 0
+  }
+
+  the_units_add_up(order, history, :succeeded)
+  the_units_add_up(order, history, :not_failed)
+}
+
+pub proof fn refunds_never_exceed_the_charges(order: Order, history: History) {
+  require order.matches(history)
+
+  claim history.cents(:refund, :not_failed) <= history.cents(:charge, :succeeded)
+
+  the_units_add_up(order, history, :succeeded)
+  the_units_add_up(order, history, :not_failed)
+}
+
+// The hold is let go as soon as no unit needs it, and no sooner.
+pub proof fn the_hold_lasts_while_it_is_needed(order: Order, history: History) {
+  require order.matches(history)
+
+  claim (order.hold() == :settled)
+    == (history.events.has(:authorized) and every n, _ in order.units { history.needs_no_hold(n) })
+
+  prove every n, unit in order.units {
+    history.needs_no_hold(n) != unit.may_still_be_charged()
+  } by {
+    a_unit_shows_its_money(order, history, n, :succeeded)
+    a_unit_shows_its_money(order, history, n, :not_failed)
+    unfold has_the_news(unit, n, history)
+    unfold has_the_asks(unit, n, history)
+  }
 }

@@ -7,7 +7,9 @@ must only panic explicitly
 
 import json { Json }
 import ./dispatch
-import ./history { Counting, History, News, cost_of, id_of, is_for, is_well_formed, tells }
+import ./history {
+  Counting, History, News, cents_of, cost_of, id_of, is_for, is_well_formed, released_by, tells,
+}
 import ./hold { Hold }
 import ./messages { Event, Instruction, Payment, PaymentId, Refusal, UnitNumber }
 import ./payments

@@ -6,7 +6,7 @@ import ./orders { Order }
 import ./pricing { Cents, Line }
 
 // Whatever is placed, and whatever is then reported, the order matches its history. So the rules in
-// life.stet hold at every point of every order's life.
+// life.stet hold at every point of every order's life, and its costs add up to what's held.
 pub fn an_order_matches_its_history(
   lines: [Line],
   discounts: [Cents],
@@ -17,8 +17,9 @@ pub fn an_order_matches_its_history(
 
   var order = Order.place(lines, discounts, max_units) catch _ { return proof_only(true) }
   spec var history = History { costs: order.costs() }
+  spec total = lines.sum(line => line.price * line.quantity) - discounts.sum()
   for event in events {
-    invariant order.matches(history)
+    invariant order.matches(history) and history.costs.sum() == total
 
     spec before = order
     instructions = order.apply(event) catch _ { continue }
@@ -26,7 +27,7 @@ pub fn an_order_matches_its_history(
     spec history = history.then(event, instructions)
   }
 
-  proof_only(order.matches(history))
+  proof_only(order.matches(history) and history.costs.sum() == total)
 }
 
 // Once an event has been accepted, a copy of it is accepted too, issues nothing and changes

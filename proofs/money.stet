@@ -48,3 +48,137 @@ proof fn only_the_latest_counts(
       instruction => is_for(instruction, task, n) and history.counts(counting, instruction)
     )
 }
+
+proof fn the_units_add_up(order: Order, history: History, counting: Counting) {
+  require order.matches(history)
+
+  claim history.cents(:charge, counting)
+    == order.units.sum(unit => if is_counted(unit.charge, counting) { unit.price.net() } else { 0 })
+  claim history.cents(:refund, counting)
+    == order.units.sum(unit => if is_counted(unit.refund, counting) { unit.price.net() } else { 0 })
+
+  payments_add_up_by_unit(history, :charge, counting)
+  payments_add_up_by_unit(history, :refund, counting)
+  prove every n, unit in order.units {
+    history.cents_for(n, :charge, counting)
+        == (if is_counted(unit.charge, counting) { unit.price.net() } else { 0 })
+      and history.cents_for(n, :refund, counting)
+        == (if is_counted(unit.refund, counting) { unit.price.net() } else { 0 })
+  } by {
+    a_unit_shows_its_money(order, history, n, counting)
+  }
+}
+
+proof fn payments_add_up_by_unit(history: History, task: Task, counting: Counting) {
+  require are_well_formed(history.instructions, history.costs), task is :charge | :refund
+
+  spec numbers = range_list(0, history.costs.size)
+  claim history.cents(task, counting) == numbers.sum(n => history.cents_for(n, task, counting))
+
+  prove every instruction in history.instructions {
+    whole_of(history, instruction, task, counting)
+      == numbers.sum(n => part_of(history, instruction, n, task, counting))
+  } by {
+    a_payment_is_its_parts(history, instruction, task, counting)
+  }
+
+  sum_by_rows_or_columns(
+    history.instructions,
+    numbers,
+    (instruction, n) => part_of(history, instruction, n, task, counting),
+    instruction => whole_of(history, instruction, task, counting),
+    n => history.cents_for(n, task, counting),
+  )
+}
+
+spec fn whole_of(
+  history: History,
+  instruction: Instruction,
+  task: Task,
+  counting: Counting,
+) -> Int {
+  if dispatch.task_of(instruction) == task and history.counts(counting, instruction) {
+    cents_of(instruction)
+  } else {
+    0
+  }
+}
+
+spec fn part_of(
+  history: History,
+  instruction: Instruction,
+  n: Int,
+  task: Task,
+  counting: Counting,
+) -> Int {
+  if is_for(instruction, task, n) and history.counts(counting, instruction) {
+    cost_of(history.costs, n)
+  } else {
+    0
+  }
+}
+
+proof fn a_payment_is_its_parts(
+  history: History,
+  instruction: Instruction,
+  task: Task,
+  counting: Counting,
+) {
+  require is_well_formed(instruction, history.costs), task is :charge | :refund
+
+  claim whole_of(history, instruction, task, counting)
+    == range_list(0, history.costs.size).sum(n => part_of(history, instruction, n, task, counting))
+
+  each_is_counted_once(dispatch.units_of(instruction), history.costs)
+}
+
+spec fn cost_if_in(numbers: [UnitNumber], costs: [Int], n: Int) -> Int {
+  if any number in numbers { number == n } { cost_of(costs, n) } else { 0 }
+}
+
+proof fn each_is_counted_once(numbers: [UnitNumber], costs: [Int]) {
+  require every n in numbers { n < costs.size }
+  require every i in 1..numbers.size { numbers[i - 1] < numbers[i] }
+
+  claim numbers.sum(n => cost_of(costs, n))
+    == range_list(0, costs.size).sum(n => cost_if_in(numbers, costs, n))
+
+  if numbers.last() is some(last) {
+    spec rest = numbers[..numbers.size - 1]
+    each_is_counted_once(rest, costs)
+    prove every n in rest { n < last }
+    sum_differs_at(
+      range_list(0, costs.size),
+      last,
+      n => cost_if_in(numbers, costs, n),
+      n => cost_if_in(rest, costs, n),
+    )
+  }
+}
+
+spec fn Order.released(self) -> Int {
+  if @hold == :settled { @units.sum(unit => unit.price.net() - unit.charged()) } else { 0 }
+}
+
+proof fn a_step_records_the_release(
+  before: Order,
+  history: History,
+  event: Event,
+  after: Order,
+  instructions: [Instruction],
+) {
+  require is_step(before, event, after, instructions)
+  require released_by(history.instructions) == before.released()
+
+  claim released_by(history.instructions + instructions) == after.released()
+
+  if before.hold == :settled {
+    prove every n, unit in before.units {
+      after.units[n].price == unit.price and after.units[n].charged() == unit.charged()
+    }
+
+    prove after.released() == before.released()
+  }
+
+  prove released_by(instructions) == after.released() - before.released()
+}

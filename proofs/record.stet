@@ -9,6 +9,7 @@ pub spec fn Order.matches(self, history: History) -> Bool {
     and has_payments_below(history, @next_payment)
     and have_distinct_ids(history.instructions)
     and are_well_formed(history.instructions, history.costs)
+    and released_by(history.instructions) == @released()
     and every n, unit in @units {
       has_the_news(unit, n, history)
         and has_the_asks(unit, n, history)
@@ -103,6 +104,7 @@ pub proof fn a_step_keeps_the_match(
   just_the_true_events_are_accepted(before, history, event)
   a_step_uses_the_next_ids(before, history, event, after, instructions)
   a_step_is_well_formed(before, event, after, instructions)
+  a_step_records_the_release(before, history, event, after, instructions)
   prove after.costs() == before.costs()
   prove every n, unit in after.units { has_the_news(unit, n, later) } by {
     a_step_records_the_news(before, history, event, after, instructions, n)
@@ -173,7 +175,19 @@ proof fn only_what_is_needed_is_asked(
   require is_step(before, event, after, instructions)
   require any instruction in instructions { is_for(instruction, task, n) }
 
-  claim n < before.units.size
+  claim n < before.units.size and n < after.units.size and {
+    unit = after.units[n]
+    match task {
+      :reserve => after.hold.is_authorized() and not unit.is_unwanted
+      :ship => unit.stock == :reserved and not unit.is_unwanted
+      :recall => before.units[n].parcel != :unasked and unit.is_unwanted
+      :release_stock => unit.stock == :released
+      :charge => unit.parcel == :shipped and unit.recall != :succeeded
+      :refund => unit.parcel == :returned or unit.recall == :succeeded
+    }
+  }
+
+  prove n < before.units.size
     and heard(before.units, event)[n].needs(task, after.hold.is_authorized())
 }
 
