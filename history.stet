@@ -4,6 +4,7 @@
 import ./dispatch { task_of, units_of }
 import ./messages { Event, Instruction, PaymentId, UnitNumber }
 import ./unit { Task }
+import ./view { Cancellation, Status }
 
 pub spec data History {
   // What each unit cost when the order was placed, after discounts.
@@ -62,6 +63,22 @@ pub spec fn History.was_canceled_in_time(self, n: UnitNumber) -> Bool {
 // The unit was scanned, and has been neither returned nor stopped.
 pub spec fn History.is_with_customer(self, n: UnitNumber) -> Bool {
   @was_told(:shipped, n) and not @was_told(:returned, n) and not @was_told(:recall_succeeded, n)
+}
+
+pub spec fn History.status(self, n: UnitNumber) -> Status {
+  if @was_told(:returned, n) { return :returned }
+  if @is_with_customer(n) { return :shipped }
+  if @was_told(:shipped, n) { return :intercepted }
+  if @was_canceled_in_time(n) { return :canceled }
+  if @has_asked(:ship, n) { return :packing }
+  if @was_told(:out_of_stock, n) { return :out_of_stock }
+  if @has_asked(:reserve, n) { :reserving } else { :awaiting_payment }
+}
+
+pub spec fn History.cancellation(self, n: UnitNumber) -> Cancellation {
+  if not @was_told(:cancel_requested, n) { return :not_requested }
+  if @was_canceled_in_time(n) { return :accepted }
+  if @has_asked(:recall, n) and not @was_told(:recall_failed, n) { :pending } else { :too_late }
 }
 
 pub spec fn id_of(instruction: Instruction) -> PaymentId? {

@@ -162,3 +162,25 @@ pub proof fn the_hold_lasts_while_it_is_needed(order: Order, history: History) {
     unfold has_the_asks(unit, n, history)
   }
 }
+
+// What `units` and `hold` show is what has happened.
+pub proof fn the_view_tells_the_history(order: Order, history: History, n: UnitNumber) {
+  require order.matches(history), n < order.units.size
+
+  spec seen = order.units()[n]
+  claim order.units().size == history.costs.size
+  claim seen.price == order.units[n].price
+  claim seen.charged == history.cents_for(n, :charge, :succeeded)
+  claim seen.refunded == history.cents_for(n, :refund, :succeeded)
+  claim is_the_latest(seen.charge, :charge, n, history)
+  claim is_the_latest(seen.refund, :refund, n, history)
+  claim seen.status == history.status(n) and seen.cancellation == history.cancellation(n)
+  claim if history.events.has(:authorized) {
+    order.hold() is :held | :settled
+  } else {
+    order.hold() == if history.events.has(:declined) { :declined } else { :awaited }
+  }
+
+  a_unit_shows_its_money(order, history, n, :succeeded)
+  a_unit_shows_its_status(order.units[n], n, history, order.hold.is_authorized())
+}

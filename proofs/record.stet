@@ -6,6 +6,7 @@ part of orders
 pub spec fn Order.matches(self, history: History) -> Bool {
   history.costs == @costs()
     and @hold.is_authorized() == history.events.has(:authorized)
+    and (@hold != :awaited) == (history.events.has(:authorized) or history.events.has(:declined))
     and has_payments_below(history, @next_payment)
     and have_distinct_ids(history.instructions)
     and are_well_formed(history.instructions, history.costs)
@@ -346,4 +347,12 @@ proof fn a_transfer_stays_the_latest(
     or any instruction in instructions { is_for(instruction, task, n) }
 
   claim is_the_latest(now, task, n, history.then(event, instructions))
+}
+
+proof fn a_unit_shows_its_status(unit: Unit, n: UnitNumber, history: History, is_authorized: Bool) {
+  require has_the_news(unit, n, history), has_the_asks(unit, n, history)
+  require unit.is_sound(), unit.is_up_to_date(is_authorized)
+
+  claim view.view_of(unit).status == history.status(n)
+  claim view.view_of(unit).cancellation == history.cancellation(n)
 }
