@@ -88,6 +88,7 @@ export fn Order.place(lines: [Line], discounts: [Cents], max_units: Size) -> Ord
   }
 
   claim succeeds == pricing.is_valid(lines, discounts, max_units)
+  claim never panics
 
   prices = pricing.price_units(lines, discounts, max_units)
   Order { units: prices.map(price => Unit { price }), discount: discounts.sum(), hold: :awaited }
