@@ -60,3 +60,24 @@ fn a_huge_order_goes_through_its_whole_life() {
     }
     assert_eq!(cents, [8_000_000_000_000_000_000 - 123_456_789; 2]);
 }
+
+/// If `load` compared every two payments, this would take minutes.
+#[test]
+fn a_huge_order_with_a_charge_for_each_unit_is_checked_as_it_loads() {
+    const COUNT: usize = 200_000;
+    let unit = |result: &str, id: usize| {
+        format!(
+            r#"{{"price":{{"line":0,"full":5,"discount":0}},"stock":"reserved","parcel":"shipped",
+            "charge":{{"{result}":{id}}}}}"#
+        )
+    };
+    let row = |units: &[String]| {
+        let units = units.join(",");
+        format!(r#"{{"units":[{units}],"discount":0,"hold":"held","next_payment":{COUNT}}}"#)
+    };
+
+    let mut units: Vec<String> = (0..COUNT).map(|n| unit("pending", n * 7919 % COUNT)).collect();
+    assert!(Order::load(&row(&units)).is_ok());
+    units[COUNT - 1] = unit("succeeded", 0);
+    assert!(matches!(Order::load(&row(&units)), Err(stet::Error::Failed(_))));
+}
