@@ -48,19 +48,39 @@ Units are numbered from 0, line by line, and an event may name any of them. `ord
 
 Once nothing more can be charged, you're told to `ReleaseHold` for what's left. An event that can't be true, such as a scan of a unit that was never ordered out, or a second and different result for a payment, fails with a `Refusal` that someone should look into.
 
-Discounts are added up, and spread in proportion to price. Spare cents go to the units that rounding cost most, or else to the earliest. Each call takes time in proportion to the order's units. NOTES.md has the finer rules.
+Discounts are added up, and spread in proportion to price. Spare cents go to the units that rounding cost most, or else to the earliest. Each call takes time roughly in proportion to the order's units. NOTES.md has the finer rules.
 
 ## What's proved
-These hold for every order and every sequence of events. The claims are in orders.stet, rules.stet and proved.stet.
-- Discount shares add up to the exact discount, no unit costs less than nothing, and a unit's price never changes.
-- A charge is only for units whose scan was reported, and is for exactly their discounted price. A unit is charged again only if its last charge failed. No two payments have the same id.
-- A refund is only for units whose charge succeeded, and is for exactly what they were charged. A unit is refunded again only if its last refund failed.
-- If a unit was paid for, and is returned or stopped, a refund has been issued for it. If it shipped and is kept, a charge has been, unless it's free.
+**Placing an order** (orders.stet and pricing.stet)
+- An order is accepted just if it has from 1 to `max_units` units, its subtotal fits in 64 bits, and its discounts don't exceed that.
+- Units are numbered line by line, and each has its own line's price, which never changes.
+- Discount shares add up to the exact discount, each is less than a cent from its exact part, and no unit costs less than nothing.
+
+**Over an order's whole life** (life.stet). These hold from `place` on, for every sequence of events. They're stated of the events that were accepted and the instructions that came back, in the terms that history.stet defines.
+- Every event that can be true is accepted, and no other. An event can be true if it names units or a payment of the order, answers something that was asked, and the opposite answer hasn't been given. An approval, a decline or a cancellation needs no asking, and a retry needs a reported failure.
+- Each unit is reserved, ordered out, recalled and released at most once. It's reserved only after `Authorized`, ordered out only after `Reserved`, and neither once it's been canceled. Its stock is released just if it was reserved, and canceled in time. None of these is left out when it's due.
+- A unit is charged only after a scan that named it, and not once it's been returned or stopped. It's refunded only after a return or a successful recall that named it.
+- Leaving out payments that failed, a unit is charged at most its discounted price, and is refunded at most what its successful charges took. The same holds for the order's totals.
+- Once every payment has succeeded, or failed and been retried, the customer has paid exactly for the units that were scanned and neither returned nor stopped. They've paid nothing for a unit that was canceled in time.
+- The charges that haven't failed never exceed the hold. The hold is settled just when no unit can be charged any more, and the successful charges and the release then add up to it.
+- No instruction is for no units or 0 cents, and each lists its units in ascending order. A payment is for exactly what its units cost, and has no free unit.
+- What `units` and `hold` show is what those events and instructions say. So a cancellation shows as pending just while its recall has no answer.
+
+**For each event** (rules.stet and proved.stet). These hold for any order that loads, too.
+- A unit is charged or refunded again only if its last try failed. No two payments have the same id.
+- If a unit was paid for, and is returned or stopped, it shows a refund. If it shipped and is kept, it shows a charge, unless it's free. Each is issued in the step that first shows it.
 - A cancellation during packing issues a recall, and stays pending until the warehouse answers for that unit.
 - Once an event has been accepted, a repeat of it is accepted, issues nothing and changes nothing, whatever came in between. A refused event changes nothing either.
-- A release of the hold is for exactly what wasn't charged, and no charge or second release follows it.
-- A saved order loads as it was, and one that's loaded is checked against the rules for an order's state.
-- No index or sum can fail. Two things are checked at run time: that there are fewer than 2^63 payments, and that a discount has a priced unit to go to.
+- No charge or second release follows a release of the hold.
+
+A saved order loads as it was. No index or sum can fail, and `place` never panics. The proofs assume that memory doesn't run out, and they stop at the library's edge: they can't show that the backend stores and sends what it's told to, or that the services tell the truth.
+
+## What's checked at run time
+- `load` tests each order against the claims on `Order`, which `place` and `apply` are proved to keep. It has to have units, with one price for each line and fair shares. Each unit's facts have to fit together and fit the hold, a free unit can't have a charge, and a payment id has one kind and one result on all its units. `load` sees no history, so it can't notice an edit that keeps those rules, such as another price or a higher `next_payment`.
+- `apply` panics if an order would have 2^63 payments.
 
 ## What's only tested
-That each unit gets its line's price and a proportional share, which events are refused, when stock is reserved, shipped and released, and that every order ends with its stock and its hold let go. tests/world.tests runs orders against a simulated customer, warehouse and payment service, whose events are late, crossed and repeated. The Rust backend is only tested too, with racing threads, and so is the crate, with an order of 200,000 units.
+- Which units get a discount's spare cents, which `Refusal` or `BadOrder` is given as the reason, and the order of the instructions that one event returns.
+- That an order comes to an end, with its stock and its hold let go, if the services answer. tests/world.tests runs orders against a simulated customer, warehouse and payment service, whose events are late, crossed and repeated.
+- That `load` refuses the states that no events lead to. tests/load.tests tries every state of an order of one unit, with no retries, and examples with several units.
+- The Rust backend, with racing threads, and the crate, with orders of 200,000 units.
