@@ -23,9 +23,27 @@ pub fn are_consistent(units: [Unit]) -> Bool {
   charges = by_id(units.map(unit => unit.charge))
   refunds = by_id(units.map(unit => unit.refund))
   prove every unit in units { charges.has(unit.charge) and refunds.has(unit.refund) }
-  charges.all(charge => first_like(charges, charge) == charge)
-    and refunds.all(refund => first_like(refunds, refund) == refund)
-    and charges.all(charge => charge == :unasked or first_like(refunds, charge) is none)
+  has_one_result_for_each_id(charges)
+    and has_one_result_for_each_id(refunds)
+    and share_no_id(charges, refunds)
+}
+
+fn has_one_result_for_each_id(sorted: [Transfer]) -> Bool {
+  proved require sorted.sorted((a, b) => sort_key(a) < sort_key(b))
+  claim result == every a in sorted {
+    every b in sorted { a.id() != b.id() or a == b }
+  }
+
+  sorted.all(transfer => first_like(sorted, transfer) == transfer)
+}
+
+fn share_no_id(transfers: [Transfer], sorted: [Transfer]) -> Bool {
+  proved require sorted.sorted((a, b) => sort_key(a) < sort_key(b))
+  claim result == every a in transfers {
+    every b in sorted { a == :unasked or a.id() != b.id() }
+  }
+
+  transfers.all(transfer => transfer == :unasked or first_like(sorted, transfer) is none)
 }
 
 fn sort_key(transfer: Transfer) -> Int { transfer.id() else -1 }
