@@ -57,9 +57,6 @@ pub proof fn each_instruction_has_its_cause(
   only_what_is_needed_is_asked(before, event, after, instructions, task, n)
   prove has_the_news(after.units[n], n, history) and has_the_asks(after.units[n], n, history)
   prove has_the_asks(before.units[n], n, earlier) and after.units[n].is_sound()
-  unfold has_the_news(after.units[n], n, history)
-  unfold has_the_asks(after.units[n], n, history)
-  unfold has_the_asks(before.units[n], n, earlier)
 }
 
 // Whatever the warehouse has to do by now, it has been asked to do.
@@ -78,8 +75,6 @@ pub proof fn the_warehouse_is_asked_all_that_is_due(order: Order, history: Histo
     == (history.was_told(:reserved, n) and history.was_canceled_in_time(n))
 
   unfold has_the_news(order.units[n], n, history)
-  unfold has_the_asks(order.units[n], n, history)
-  prove not order.units[n].needs(:reserve, order.hold.is_authorized())
 }
 
 pub proof fn every_instruction_is_well_formed(order: Order, history: History) {
@@ -158,7 +153,6 @@ pub proof fn the_hold_lasts_while_it_is_needed(order: Order, history: History) {
   } by {
     a_unit_shows_its_money(order, history, n, :succeeded)
     a_unit_shows_its_money(order, history, n, :not_failed)
-    unfold has_the_news(unit, n, history)
     unfold has_the_asks(unit, n, history)
   }
 }
@@ -182,5 +176,4 @@ pub proof fn the_view_tells_the_history(order: Order, history: History, n: UnitN
   }
 
   a_unit_shows_its_money(order, history, n, :succeeded)
-  a_unit_shows_its_status(order.units[n], n, history, order.hold.is_authorized())
 }

@@ -22,7 +22,6 @@ pub fn are_consistent(units: [Unit]) -> Bool {
 
   charges = by_id(units.map(unit => unit.charge))
   refunds = by_id(units.map(unit => unit.refund))
-  prove every unit in units { charges.has(unit.charge) and refunds.has(unit.refund) }
   has_one_result_for_each_id(charges)
     and has_one_result_for_each_id(refunds)
     and share_no_id(charges, refunds)

@@ -41,6 +41,7 @@ pub fn a_repeat_changes_nothing(
 
   _ = try_to_apply(edit order, event) else return proof_only(true)
   for other in between {
+    // No other event makes the order forget this one.
     invariant order.knows(event)
 
     _ = try_to_apply(edit order, other)

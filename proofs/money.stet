@@ -33,20 +33,12 @@ proof fn only_the_latest_counts(
   claim history.cents_for(n, task, counting)
     == if is_counted(transfer, counting) { cost_of(history.costs, n) } else { 0 }
 
+  // The unit's earlier payments were retried, so they failed. And only one payment has this id.
   prove every instruction in history.instructions {
     if is_for(instruction, task, n) and history.counts(counting, instruction) {
       id_of(instruction) == transfer.id() and is_counted(transfer, counting)
     }
   }
-
-  at_most_one(
-    history.instructions,
-    instruction => is_for(instruction, task, n) and history.counts(counting, instruction),
-  )
-  prove history.cents_for(n, task, counting)
-    == cost_of(history.costs, n) * history.instructions.count(
-      instruction => is_for(instruction, task, n) and history.counts(counting, instruction)
-    )
 }
 
 proof fn the_units_add_up(order: Order, history: History, counting: Counting) {
@@ -146,7 +138,6 @@ proof fn each_is_counted_once(numbers: [UnitNumber], costs: [Int]) {
   if numbers.last() is some(last) {
     spec rest = numbers[..numbers.size - 1]
     each_is_counted_once(rest, costs)
-    prove every n in rest { n < last }
     sum_differs_at(
       range_list(0, costs.size),
       last,

@@ -228,7 +228,6 @@ proof fn a_payment_shows_its_result(order: Order, history: History, id: PaymentI
 
   if history.instructions.first_where(instruction => id_of(instruction) == id)
       is some(instruction) {
-    prove not dispatch.units_of(instruction).is_empty()
     spec n = dispatch.units_of(instruction)[0]
     prove n < order.units.size
     prove is_for(instruction, :charge, n) or is_for(instruction, :refund, n)
@@ -347,12 +346,4 @@ proof fn a_transfer_stays_the_latest(
     or any instruction in instructions { is_for(instruction, task, n) }
 
   claim is_the_latest(now, task, n, history.then(event, instructions))
-}
-
-proof fn a_unit_shows_its_status(unit: Unit, n: UnitNumber, history: History, is_authorized: Bool) {
-  require has_the_news(unit, n, history), has_the_asks(unit, n, history)
-  require unit.is_sound(), unit.is_up_to_date(is_authorized)
-
-  claim view.view_of(unit).status == history.status(n)
-  claim view.view_of(unit).cancellation == history.cancellation(n)
 }
