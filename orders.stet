@@ -132,6 +132,7 @@ export fn Order.apply(edit self, event: Event) -> List<Instruction> fails Refusa
   var instructions = dispatch.due_instructions(units, context)
   issued = units.map(unit => unit.with_tasks_issued(context))
   proof dispatch.same_prices(units, issued)
+  proof units_stay_sound(self, event, context, issued, next_payment)
   proof payments_still_agree(self, event, context, issued, next_payment)
 
   released = hold.settle_if_done(issued)

@@ -250,15 +250,20 @@ proof fn a_step_uses_the_next_ids(
   claim has_payments_below(history.then(event, instructions), after.next_payment)
   claim have_distinct_ids(history.instructions + instructions)
 
-  prove every id: PaymentId {
-    (any instruction in instructions { id_of(instruction) == id })
-      == (before.next_payment <= id < after.next_payment)
-  }
-
+  no_id_is_skipped(before, event, after, instructions)
   no_payment_is_issued_twice(before, event, after, instructions)
   prove have_distinct_ids(instructions)
   prove every instruction in history.instructions {
     if id_of(instruction) is some(id) { history.has_issued(id) and id < before.next_payment }
+  }
+}
+
+proof fn no_id_is_skipped(before: Order, event: Event, after: Order, instructions: [Instruction]) {
+  require is_step(before, event, after, instructions)
+
+  claim every id: PaymentId {
+    (any instruction in instructions { id_of(instruction) == id })
+      == (before.next_payment <= id < after.next_payment)
   }
 }
 

@@ -111,3 +111,24 @@ proof fn payments_still_agree(
 
   prove payments.agree(heard(before.units, event))
 }
+
+// `apply` has too much in view to find these quickly by itself.
+proof fn units_stay_sound(
+  before: Order,
+  event: Event,
+  context: Context,
+  issued: [Unit],
+  next_payment: PaymentId,
+) {
+  require issued == heard(before.units, event).map(unit => unit.with_tasks_issued(context))
+  require dispatch.takes_ids(context, heard(before.units, event), before.next_payment, next_payment)
+
+  claim are_priced_by_line(issued)
+  claim every unit in issued { unit.is_sound() and unit.has_only_ids_below(next_payment) }
+  claim next_payment == 0 or any unit in issued { unit.could_have_been_charged() }
+
+  prove every n, unit in before.units { issued[n].price == unit.price }
+  prove every unit in heard(before.units, event) {
+    unit.is_sound() and unit.has_only_ids_below(before.next_payment)
+  }
+}
