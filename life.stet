@@ -153,7 +153,6 @@ pub proof fn the_hold_lasts_while_it_is_needed(order: Order, history: History) {
   } by {
     a_unit_shows_its_money(order, history, n, :succeeded)
     a_unit_shows_its_money(order, history, n, :not_failed)
-    unfold has_the_asks(unit, n, history)
   }
 }
 

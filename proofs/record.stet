@@ -252,7 +252,6 @@ proof fn a_step_uses_the_next_ids(
 
   no_id_is_skipped(before, event, after, instructions)
   no_payment_is_issued_twice(before, event, after, instructions)
-  prove have_distinct_ids(instructions)
   prove every instruction in history.instructions {
     if id_of(instruction) is some(id) { history.has_issued(id) and id < before.next_payment }
   }
