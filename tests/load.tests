@@ -152,3 +152,18 @@ test "an order of one unit loads just if some events lead to it" {
     }
   }
 }
+
+test "a row that has lost a cancellation isn't loaded" {
+  var order = Order.place([Line { price: 1000, quantity: 2 }], [], 2)
+  for event in [Event.authorized, :cancel_requested([0])] { _ = order.apply(event) }
+  expect Order.load(order.save().replace(`"is_unwanted":true,`, "")) fails BadSave { .. }
+}
+
+test "a row that has lost a charge isn't loaded" {
+  var order = Order.place([Line { price: 1000, quantity: 2 }], [], 2)
+  for event in [Event.authorized, :reserved([0]), :shipped([0]), :returned([0])] {
+    _ = order.apply(event)
+  }
+
+  expect Order.load(order.save().replace(`"charge":{"pending":0},`, "")) fails BadSave { .. }
+}
