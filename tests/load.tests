@@ -1,6 +1,6 @@
 // Checks that `load` takes what `save` could have written, and refuses the rest.
 
-import json { Json }
+import json { Json, Tree }
 import ../hold { Hold }
 import ../messages { Event }
 import ../orders { BadSave, Order }
@@ -166,4 +166,38 @@ test "a row that has lost a charge isn't loaded" {
   }
 
   expect Order.load(order.save().replace(`"charge":{"pending":0},`, "")) fails BadSave { .. }
+}
+
+// Returns each way to remove one member or item, at any depth, or to replace a value with null.
+fn with_one_loss(tree: Tree) -> List<Tree> {
+  var trees: List<Tree> = [:null]
+  match tree {
+    :object(fields) => for i, name in fields.names {
+      var damaged = tree
+      for value in with_one_loss(fields.values[i]) {
+        _ = damaged.put(name, value)
+        trees.push(damaged)
+      }
+
+      _ = damaged.remove(name)
+      trees.push(damaged)
+    }
+    :list(items) => for i, item in items {
+      for value in with_one_loss(item) { trees.push(:list(items[..i] + [value] + items[i + 1..])) }
+      trees.push(:list(items[..i] + items[i + 1..]))
+    }
+    else => {}
+  }
+
+  trees
+}
+
+test "whatever a row has lost, load doesn't make it up" {
+  for saved in reachable_rows(5) {
+    for damaged in with_one_loss(json.parse(saved).tree()) {
+      row = damaged.json()
+      order = Order.load(row) catch BadSave(_) { continue }
+      expect order.save() == row
+    }
+  }
 }
