@@ -24,4 +24,4 @@
 - A refund waits until the unit's charge has succeeded.
 - A return is accepted at any time. Deadlines and the state of the goods are the backend's to judge, and so is restocking.
 - An event that names no units is accepted and does nothing. A unit that's named twice counts once.
-- `load` refuses a saved order that breaks a rule, and never repairs it.
+- `load` refuses a saved order that lacks a field or breaks a rule, and never repairs it.

@@ -18,7 +18,7 @@ import ./unit { Context, Task, Transfer, Unit }
 import ./view { UnitView }
 
 // One order. Its units are numbered from 0, line by line.
-pub type Order { units: List<Unit>, discount: Cents, hold: Hold, next_payment: PaymentId = 0 }
+pub type Order { units: List<Unit>, discount: Cents, hold: Hold, next_payment: PaymentId }
   claim not @units.is_empty()
   // **Exact discount.**
   claim @units.sum(unit => unit.price.discount) == @discount
@@ -84,14 +84,15 @@ export fn Order.place(lines: [Line], discounts: [Cents], max_units: Size) -> Ord
   claim if succeeds {
     result.hold == :awaited
       and result.next_payment == 0
-      and every unit in result.units { unit == Unit { price: unit.price } }
+      and every unit in result.units { unit == Unit.new(unit.price) }
   }
 
   claim succeeds == pricing.is_valid(lines, discounts, max_units)
   claim never panics
 
   prices = pricing.price_units(lines, discounts, max_units)
-  Order { units: prices.map(price => Unit { price }), discount: discounts.sum(), hold: :awaited }
+  units = prices.map(price => Unit.new(price))
+  Order { units, discount: discounts.sum(), hold: :awaited, next_payment: 0 }
 }
 
 // Returns the order as JSON, for the backend's database. Store it in the same transaction as the

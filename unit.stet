@@ -44,14 +44,28 @@ pub spec fn Transfer.may_become(self, later: Transfer, first_new_id: Int) -> Boo
   }
 }
 
+// No field has a default, since `load` would give it to a row that had lost that field.
 pub data Unit {
   price: Price,
-  stock: Stock = :unasked,
-  parcel: Parcel = :unasked,
-  is_unwanted: Bool = false,
-  recall: Recall = :unasked,
-  charge: Transfer = :unasked,
-  refund: Transfer = :unasked,
+  stock: Stock,
+  parcel: Parcel,
+  is_unwanted: Bool,
+  recall: Recall,
+  charge: Transfer,
+  refund: Transfer,
+}
+
+// Returns a unit that nothing has happened to yet.
+pub fn Unit.new(price: Price) -> Unit {
+  Unit {
+    price,
+    stock: :unasked,
+    parcel: :unasked,
+    is_unwanted: false,
+    recall: :unasked,
+    charge: :unasked,
+    refund: :unasked,
+  }
 }
 
 // Returns whether the unit's facts fit together.

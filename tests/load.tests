@@ -2,7 +2,7 @@
 
 import json { Json, Tree }
 import ../hold { Hold }
-import ../messages { Event }
+import ../messages { Event, Payment }
 import ../orders { BadSave, Order }
 import ../pricing { Cents, Line, Price }
 import ../unit { Parcel, Recall, Stock, Transfer, Unit }
@@ -22,12 +22,26 @@ fn unit_at(
   cents: Cents = 5,
 ) -> Unit {
   price = Price { line: 0, full: cents, discount: 0 }
-  Unit { price, stock: :reserved, parcel, charge, refund }
+  Unit { ..Unit.new(price), stock: :reserved, parcel, charge, refund }
 }
 
 // An order that has issued payments 0 to 2, and still has a unit to charge.
 fn beside_a_packed_unit(units: List<Unit>) -> Row {
   Row { units: units + [unit_at(:packing, :unasked)], hold: :held, next_payment: 3 }
+}
+
+// A backend's database outlives a release, so this row has to go on loading.
+test "a row that the first version saved still loads, and carries on" {
+  saved = `{"units":[{"price":{"line":0,"full":1000,"discount":41},"stock":"reserved",`
+    + `"parcel":"returned","is_unwanted":false,"recall":"unasked","charge":{"succeeded":0},`
+    + `"refund":{"pending":1}},{"price":{"line":0,"full":1000,"discount":40},"stock":"reserved",`
+    + `"parcel":"packing","is_unwanted":true,"recall":"pending","charge":"unasked",`
+    + `"refund":"unasked"},{"price":{"line":1,"full":500,"discount":20},"stock":"pending",`
+    + `"parcel":"unasked","is_unwanted":false,"recall":"unasked","charge":"unasked",`
+    + `"refund":"unasked"}],"discount":101,"hold":"held","next_payment":2}`
+  var order = Order.load(saved)
+  expect order.save() == saved
+  expect order.apply(:shipped([1])) == [:charge(Payment { id: 2, units: [1], cents: 960 })]
 }
 
 test "an order with no units isn't loaded" {
@@ -74,7 +88,7 @@ test "an order that has shipped nothing can't have issued a payment" {
 }
 
 fn is_loaded_with(prices: [(Size, Cents, Cents)]) -> Bool {
-  units = prices.map(((line, full, discount)) => Unit { price: Price { line, full, discount } })
+  units = prices.map(((line, full, discount)) => Unit.new(Price { line, full, discount }))
   loads(Row { units, discount: prices.sum(price => price.2), hold: :awaited, next_payment: 0 })
 }
 
@@ -194,10 +208,8 @@ fn with_one_loss(tree: Tree) -> List<Tree> {
 
 test "whatever a row has lost, load doesn't make it up" {
   for saved in reachable_rows(5) {
-    for damaged in with_one_loss(json.parse(saved).tree()) {
-      row = damaged.json()
-      order = Order.load(row) catch BadSave(_) { continue }
-      expect order.save() == row
-    }
+    tree = json.parse(saved).tree()
+    expect Order.load(tree.json()).save() == saved
+    for damaged in with_one_loss(tree) { expect Order.load(damaged.json()) fails BadSave { .. } }
   }
 }

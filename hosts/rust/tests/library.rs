@@ -68,7 +68,8 @@ fn a_huge_order_with_a_charge_for_each_unit_is_checked_as_it_loads() {
     let unit = |result: &str, id: usize| {
         format!(
             r#"{{"price":{{"line":0,"full":5,"discount":0}},"stock":"reserved","parcel":"shipped",
-            "charge":{{"{result}":{id}}}}}"#
+            "is_unwanted":false,"recall":"unasked","charge":{{"{result}":{id}}},
+            "refund":"unasked"}}"#
         )
     };
     let row = |units: &[String]| {
