@@ -89,6 +89,7 @@ export fn Order.place(lines: [Line], discounts: [Cents], max_units: Size) -> Ord
 
   claim succeeds == pricing.is_valid(lines, discounts, max_units)
   claim never panics
+  claim terminates
 
   prices = pricing.price_units(lines, discounts, max_units)
   units = prices.map(price => Unit.new(price))
@@ -99,6 +100,8 @@ export fn Order.place(lines: [Line], discounts: [Cents], max_units: Size) -> Ord
 // instructions from `apply`, since those aren't issued again.
 export fn Order.save(self) -> Text {
   claim json.spells(result, self)
+  claim never panics
+  claim terminates
 
   json.encode(self)
 }
@@ -109,11 +112,19 @@ export fn Order.load(saved: Str) -> Order fails BadSave {
     if json.spells(saved, order) { succeeds and identical(result, order) }
   }
 
+  claim never panics
+  claim terminates
+
   json.decode_saved<Order>(saved) catch e { fail BadSave { reason: "{e}" } }
 }
 
 // Returns each unit, in the order of their numbers.
-export fn Order.units(self) -> List<UnitView> { @units.map(unit => view.view_of(unit)) }
+export fn Order.units(self) -> List<UnitView> {
+  claim never panics
+  claim terminates
+
+  @units.map(unit => view.view_of(unit))
+}
 
 export fn Order.hold(self) -> Hold { @hold }
 
@@ -122,6 +133,10 @@ export fn Order.apply(edit self, event: Event) -> List<Instruction> fails Refusa
   // rules.stet has what follows from these.
   claim fails == ((old self).refusal(event) is not none)
   claim if fails { identical(self, old self) } else { is_step(old self, event, self, result) }
+
+  // Those are only about calls that return, so no event may be left without an answer.
+  claim never panics except [dispatch.id_after]
+  claim terminates
 
   if @refusal(event) is some(refusal) { fail refusal }
 
