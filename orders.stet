@@ -112,6 +112,8 @@ export fn Order.load(saved: Str) -> Order fails BadSave {
     if json.spells(saved, order) { succeeds and identical(result, order) }
   }
 
+  // Any other order that it returns is also just what the text says, and never a fallback.
+  claim if succeeds { json.means_as_saved(json.unmarked(saved), result) }
   claim never panics
   claim terminates
 
