@@ -31,7 +31,7 @@ fn main() -> Result<(), Box<dyn std::error::Error>> {
 ```
 
 ## Use it
-For each event, lock the order's row, `load` it, `apply` the event, and **store the result of `save` and the instructions in one transaction**, since each instruction is issued only once. Send them in order, until each is acknowledged. A payment's idempotency key is your order's id with the payment's `id`. Report `PaymentFailed` only if the money certainly didn't move, and never for a timeout.
+For each event, lock the order's row, `load` it, `apply` the event, and **store the result of `save` and the instructions in one transaction**, since each instruction is issued only once. Send them in order, until each is acknowledged. A payment's idempotency key is your order's id with the payment's `id`. Any other instruction is issued at most once for a unit, or for the order if it's `ReleaseHold`, so the services have to ignore a second copy. Report `PaymentFailed` only if the money certainly didn't move, and never for a timeout.
 
 Units are numbered from 0, line by line, and an event may name any of them. `order.units()` gives each one's line, discount share, status, cancellation and payments.
 
@@ -73,14 +73,14 @@ Discounts are added up, and spread in proportion to price. Spare cents go to the
 - Once an event has been accepted, a repeat of it is accepted, issues nothing and changes nothing, whatever came in between. A refused event changes nothing either.
 - No charge or second release follows a release of the hold.
 
-A saved order loads as it was. No index or sum can fail, and `place` never panics. The proofs assume that memory doesn't run out, and they stop at the library's edge: they can't show that the backend stores and sends what it's told to, or that the services tell the truth.
+A saved order loads as it was, and `load` never returns an order other than the one that its text says. Every call comes to an end, and none panics, apart from the one case below. The proofs assume that memory doesn't run out, and they stop at the library's edge: they can't show that the backend stores and sends what it's told to, or that the services tell the truth.
 
 ## What's checked at run time
-- `load` tests each order against the claims on `Order`, which `place` and `apply` are proved to keep. It has to have units, with one price for each line and fair shares. Each unit's facts have to fit together and fit the hold, a free unit can't have a charge, and a payment id has one kind and one result on all its units. `load` sees no history, so it can't notice an edit that keeps those rules, such as another price or a higher `next_payment`.
-- `apply` panics if an order would have 2^63 payments.
+- `load` refuses a row that lacks a field, and tests each order against the claims on `Order`, which `place` and `apply` are proved to keep. It has to have units, with one price for each line and fair shares. Each unit's facts have to fit together and fit the hold, a free unit can't have a charge, and a payment id has one kind and one result on all its units. `load` sees no history, so it can't notice an edit that keeps those rules, such as another price, a unit that's been removed or a higher `next_payment`.
+- `apply` panics if an order would have 2^63 payments, which takes an edited row. Rust gets an error, and the order stays as it was.
 
 ## What's only tested
 - Which units get a discount's spare cents, which `Refusal` or `BadOrder` is given as the reason, and the order of the instructions that one event returns.
-- That an order comes to an end, with its stock and its hold let go, if the services answer. tests/world.tests runs orders against a simulated customer, warehouse and payment service, whose events are late, crossed and repeated.
-- That `load` refuses the states that no events lead to. tests/load.tests tries every state of an order of one unit, with no retries, and examples with several units.
+- That an order comes to an end, with its stock and its hold let go, if the services answer, every parcel that isn't stopped is scanned, and each failed payment is retried until it succeeds. Otherwise the hold can stay open (see the questions in NOTES.md). tests/world.tests runs orders against a simulated customer, warehouse and payment service, whose events are late, crossed and repeated.
+- That those rules leave out the states that no events lead to, for an order of one unit with no retries. For larger orders, tests/load.tests only has examples. It also removes each field in turn, and loads a row that the first version saved.
 - The Rust backend, with racing threads, and the crate, with orders of 200,000 units.
