@@ -37,7 +37,7 @@ pub spec fn tells(event: Event, news: News, n: UnitNumber) -> Bool {
     :recall_succeeded(units) => news == :recall_succeeded and units.has(n)
     :recall_failed(units) => news == :recall_failed and units.has(n)
     :authorized | :declined => false
-    :payment_succeeded(_) | :payment_failed(_) | :retry_requested(_) => false
+    :payment_succeeded(_) | :payment_failed(_) | :retry_requested(_) | :written_off(_) => false
   }
 }
 
@@ -96,6 +96,12 @@ pub spec fn History.has_succeeded(self, id: PaymentId) -> Bool {
 pub spec fn History.has_failed(self, id: PaymentId) -> Bool { @events.has(:payment_failed(id)) }
 
 pub spec fn History.was_retried(self, id: PaymentId) -> Bool { @events.has(:retry_requested(id)) }
+
+pub spec fn History.was_written_off(self, id: PaymentId) -> Bool { @events.has(:written_off(id)) }
+
+pub spec fn History.is_charge(self, id: PaymentId) -> Bool {
+  any instruction in @instructions { instruction is :charge(payment) and payment.id == id }
+}
 
 // Which payments to add up: those that have moved money, or also those that still may.
 pub spec type Counting = succeeded | not_failed
@@ -171,7 +177,8 @@ pub spec fn is_well_formed(instruction: Instruction, costs: [Int]) -> Bool {
 }
 
 // An event can be true if it answers something that was asked, and the opposite answer hasn't been
-// given. The customer and the shop need no asking, except that only a failure can be retried.
+// given. The customer and the shop need no asking, except that only a failure can be retried, and
+// only a failed charge written off, and never both.
 pub spec fn History.allows(self, event: Event) -> Bool {
   match event {
     :authorized | :declined => true
@@ -185,7 +192,8 @@ pub spec fn History.allows(self, event: Event) -> Bool {
     :recall_failed(units) => @may_answer(units, :recall, :recall_succeeded)
     :payment_succeeded(id) => @has_issued(id) and not @has_failed(id)
     :payment_failed(id) => @has_issued(id) and not @has_succeeded(id)
-    :retry_requested(id) => @has_failed(id)
+    :retry_requested(id) => @has_failed(id) and not @was_written_off(id)
+    :written_off(id) => @has_failed(id) and @is_charge(id) and not @was_retried(id)
   }
 }
 

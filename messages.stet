@@ -40,6 +40,8 @@ pub type Event =
   | payment_failed(PaymentId)
   // The shop wants another try at a failed payment. What's still owed is issued under a new id.
   | retry_requested(PaymentId)
+  // The shop gives up on a failed charge. Its units are never charged again.
+  | written_off(PaymentId)
 
 // Returns the units that the event names.
 pub fn Event.units(self) -> [UnitNumber] {
@@ -47,14 +49,14 @@ pub fn Event.units(self) -> [UnitNumber] {
     :reserved(units) | :out_of_stock(units) | :shipped(units) | :returned(units) => units
     :cancel_requested(units) | :recall_succeeded(units) | :recall_failed(units) => units
     :authorized | :declined => []
-    :payment_succeeded(_) | :payment_failed(_) | :retry_requested(_) => []
+    :payment_succeeded(_) | :payment_failed(_) | :retry_requested(_) | :written_off(_) => []
   }
 }
 
 // Returns the payment that the event is about.
 pub fn Event.payment(self) -> PaymentId? {
   match self {
-    :payment_succeeded(id) | :payment_failed(id) | :retry_requested(id) => id
+    :payment_succeeded(id) | :payment_failed(id) | :retry_requested(id) | :written_off(id) => id
     else => none
   }
 }
@@ -87,8 +89,12 @@ pub type Refusal =
   | no_such_payment(PaymentId)
   // The payment service gave the opposite answer for this payment before.
   | contradicts_payment_service(PaymentId)
-  // Only a payment that has failed can be tried again.
+  // Only a payment that has failed can be tried again or written off.
   | payment_has_not_failed(PaymentId)
+  // The failed payment is a refund, or a charge whose retry has been accepted.
+  | cannot_write_off(PaymentId)
+  // The shop gave up on this charge, so it can't be tried again.
+  | payment_written_off(PaymentId)
 
 pub Refusal is Shown {
   fn text(self) -> Text {
@@ -98,7 +104,11 @@ pub Refusal is Shown {
       :contradicts_warehouse(unit) => "the warehouse gave the opposite answer for unit {unit}"
       :no_such_payment(id) => "the order has no payment {id}"
       :contradicts_payment_service(id) => "payment {id} had the opposite result before"
-      :payment_has_not_failed(id) => "payment {id} hasn't failed, so it can't be tried again"
+      :payment_has_not_failed(id) => {
+        "payment {id} hasn't failed, so it can't be tried again or written off"
+      }
+      :cannot_write_off(id) => "payment {id} is a refund or was retried, so it can't be written off"
+      :payment_written_off(id) => "payment {id} was written off, so it can't be tried again"
     }
   }
 }

@@ -186,7 +186,9 @@ fn Order.payment_refusal(self, id: PaymentId, event: Event) -> Refusal? {
   match event {
     :payment_succeeded(_) if has_failed => :contradicts_payment_service(id)
     :payment_failed(_) if has_succeeded => :contradicts_payment_service(id)
-    :retry_requested(_) if not has_failed => :payment_has_not_failed(id)
+    :retry_requested(_) | :written_off(_) if not has_failed => :payment_has_not_failed(id)
+    :retry_requested(_) if @has_transfer(:written_off(id)) => :payment_written_off(id)
+    :written_off(_) if not @units.any(unit => unit.charge.id() == id) => :cannot_write_off(id)
     else => none
   }
 }

@@ -15,6 +15,15 @@ fn packing_then(events: [Event]) -> Order {
   order
 }
 
+// An order of three mugs that are being packed, and then some more events. They cost 966, 967 and
+// 967.
+fn mugs_then(events: [Event]) -> Order {
+  var order = Order.place([Line { price: 1000, quantity: 3 }], [100], 3)
+  for event in [Event.authorized, :reserved([0, 1, 2])] { _ = order.apply(event) }
+  for event in events { _ = order.apply(event) }
+  order
+}
+
 fn charge(id: PaymentId, units: [UnitNumber], cents: Cents) -> Instruction {
   :charge(Payment { id, units, cents })
 }
@@ -242,6 +251,67 @@ test "the hold is kept for a failed charge until the unit comes back" {
   expect order.apply(:returned([0, 1])) == []
   expect order.apply(:returned([2])) == [:release_hold(2399)]
   expect order.apply(:retry_requested(0)) == []
+}
+
+test "writing off a failed charge lets the hold go, for good" {
+  lines = [Line { price: 1000, quantity: 1 }, Line { price: 80_000, quantity: 1 }]
+  var order = Order.place(lines, [], 2)
+  expect order.apply(:authorized) == [:reserve([0, 1])]
+  expect order.apply(:reserved([0])) == [:ship([0])]
+  expect order.apply(:out_of_stock([1])) == []
+  expect order.apply(:shipped([0])) == [charge(0, [0], 1000)]
+  expect order.apply(:payment_failed(0)) == []
+  expect order.apply(:written_off(0)) == [:release_hold(81_000)]
+  expect order.hold() == :settled
+  seen = order.units()[0]
+  expect (seen.status, seen.charge, seen.charged) == (:shipped, :written_off(0), 0)
+
+  order = Order.load(order.save())
+  expect order.apply(:written_off(0)) == []
+  expect order.apply(:payment_failed(0)) == []
+  expect order.apply(:returned([0])) == []
+  expect order.apply(:retry_requested(0)) fails :payment_written_off(0)
+  expect order.apply(:payment_succeeded(0)) fails :contradicts_payment_service(0)
+}
+
+test "the other units go on shipping after a write-off" {
+  var order = mugs_then([])
+  expect order.apply(:shipped([0])) == [charge(0, [0], 966)]
+  expect order.apply(:payment_failed(0)) == []
+  expect order.apply(:written_off(0)) == []
+  expect order.apply(:shipped([1, 2])) == [charge(1, [1, 2], 1934)]
+  expect order.apply(:payment_succeeded(1)) == [:release_hold(966)]
+}
+
+test "only a failed charge that hasn't been retried can be written off" {
+  var order = mugs_then([])
+  expect order.apply(:shipped([0, 1])) == [charge(0, [0, 1], 1933)]
+  expect order.apply(:written_off(0)) fails :payment_has_not_failed(0)
+  expect order.apply(:payment_failed(0)) == []
+  expect order.apply(:retry_requested(0)) == [charge(1, [0, 1], 1933)]
+  expect order.apply(:written_off(0)) fails :cannot_write_off(0)
+  expect order.apply(:payment_succeeded(1)) == []
+  expect order.apply(:written_off(1)) fails :payment_has_not_failed(1)
+  expect order.apply(:returned([0])) == [refund(2, [0], 966)]
+  expect order.apply(:written_off(2)) fails :payment_has_not_failed(2)
+  expect order.apply(:payment_failed(2)) == []
+  expect order.apply(:written_off(2)) fails :cannot_write_off(2)
+  expect order.apply(:written_off(3)) fails :no_such_payment(3)
+  expect order.apply(:retry_requested(2)) == [refund(3, [0], 966)]
+}
+
+test "a retry that had nothing left to charge still rules out a write-off" {
+  var order = mugs_then([:shipped([0]), :payment_failed(0), :returned([0])])
+  expect order.apply(:retry_requested(0)) == []
+  expect order.apply(:written_off(0)) fails :cannot_write_off(0)
+}
+
+test "a write-off covers all of its charge's units, even one that's back, and no others" {
+  var order = mugs_then([:shipped([0, 1]), :shipped([2]), :payment_failed(0), :payment_failed(1)])
+  expect order.apply(:returned([1])) == []
+  expect order.apply(:written_off(0)) == []
+  expect order.units().map(unit => unit.charge) == [:written_off(0), :written_off(0), :failed(1)]
+  expect order.apply(:retry_requested(1)) == [charge(2, [2], 967)]
 }
 
 test "each event of an order's life can be repeated at any later point" {

@@ -74,10 +74,11 @@ pub proof fn the_record_follows_the_events(
 
 spec fn follows(was: Transfer, event: Event, now: Transfer) -> Bool {
   match was {
-    :succeeded(_) => now == was
+    :succeeded(_) | :written_off(_) => now == was
     :pending(id) if event == :payment_succeeded(id) => now == :succeeded(id)
     :pending(id) if event == :payment_failed(id) => now == :failed(id)
     :pending(_) => now == was
+    :failed(id) if event == :written_off(id) => now == :written_off(id)
     :failed(id) if event != :retry_requested(id) => now == was
     :failed(_) | :unasked => now is :unasked | :pending(_)
   }
@@ -215,8 +216,12 @@ pub spec fn Order.knows(self, event: Event) -> Bool {
     :payment_succeeded(id) => @is_answered(id) and @has_transfer(:succeeded(id))
     :payment_failed(id) => @is_answered(id) and not @has_transfer(:succeeded(id))
     :retry_requested(id) => {
-      @is_answered(id) and not @has_transfer(:succeeded(id)) and not @has_transfer(:failed(id))
+      @is_answered(id)
+        and not @has_transfer(:succeeded(id))
+        and not @has_transfer(:failed(id))
+        and not @has_transfer(:written_off(id))
     }
+    :written_off(id) => @has_transfer(:written_off(id))
     else => every n in event.units() { n < @units.size and @units[n].knows(event) }
   }
 }

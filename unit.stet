@@ -10,13 +10,20 @@ pub type Parcel = unasked | packing | shipped | returned
 pub type Recall = unasked | pending | succeeded | failed
 
 // How far a unit's charge or refund has got, and which payment it's part of.
-pub type Transfer = unasked | pending(PaymentId) | failed(PaymentId) | succeeded(PaymentId)
+pub type Transfer =
+  | unasked
+  | pending(PaymentId)
+  | failed(PaymentId)
+  | succeeded(PaymentId)
+  // The charge failed, and the shop gave up on it. A refund is never written off.
+  | written_off(PaymentId)
 
 pub fn Transfer.after(self, event: Event) -> Transfer {
   match event {
     :payment_succeeded(id) if self == :pending(id) => :succeeded(id)
     :payment_failed(id) if self == :pending(id) => :failed(id)
     :retry_requested(id) if self == :failed(id) => :unasked
+    :written_off(id) if self == :failed(id) => :written_off(id)
     else => self
   }
 }
@@ -24,14 +31,14 @@ pub fn Transfer.after(self, event: Event) -> Transfer {
 pub fn Transfer.id(self) -> PaymentId? {
   match self {
     :unasked => none
-    :pending(id) | :failed(id) | :succeeded(id) => id
+    :pending(id) | :failed(id) | :succeeded(id) | :written_off(id) => id
   }
 }
 
 fn Transfer.is_below(self, limit: PaymentId) -> Bool {
   match self {
     :unasked => true
-    :pending(id) | :failed(id) | :succeeded(id) => id < limit
+    :pending(id) | :failed(id) | :succeeded(id) | :written_off(id) => id < limit
   }
 }
 
@@ -39,8 +46,9 @@ fn Transfer.is_below(self, limit: PaymentId) -> Bool {
 pub spec fn Transfer.may_become(self, later: Transfer, first_new_id: Int) -> Bool {
   later == self or match self {
     :pending(id) => later == :succeeded(id) or later == :failed(id)
+    :failed(id) if later == :written_off(id) => true
     :unasked | :failed(_) => later == :unasked or (later is :pending(id) and id >= first_new_id)
-    :succeeded(_) => false
+    :succeeded(_) | :written_off(_) => false
   }
 }
 
@@ -75,6 +83,7 @@ pub fn Unit.is_sound(self) -> Bool {
     and (@stock != :released or @is_canceled())
     and (@charge == :unasked or @could_have_been_charged())
     and (@refund == :unasked or (@charge is :succeeded(_) and @is_back()))
+    and @refund is not :written_off(_)
     and if @refund.id() is some(id) { @charge.is_below(id) } else { true }
 }
 
@@ -100,7 +109,7 @@ fn Unit.is_back(self) -> Bool { @parcel == :returned or @recall == :succeeded }
 pub fn Unit.may_still_be_charged(self) -> Bool {
   match @charge {
     :pending(_) => true
-    :succeeded(_) => false
+    :succeeded(_) | :written_off(_) => false
     :unasked | :failed(_) => {
       @price.net() > 0 and @stock != :unavailable and not @is_canceled() and not @is_back()
     }
@@ -177,6 +186,7 @@ pub fn Unit.after(self, event: Event) -> Unit {
       unit.charge = @charge.after(event)
       unit.refund = @refund.after(event)
     }
+    :written_off(_) => unit.charge = @charge.after(event)
     :authorized | :declined => {}
   }
 

@@ -2,7 +2,7 @@
 
 import json { Json, Tree }
 import ../hold { Hold }
-import ../messages { Event, Payment }
+import ../messages { Event, Payment, PaymentId }
 import ../orders { BadSave, Order }
 import ../pricing { Cents, Line, Price }
 import ../unit { Parcel, Recall, Stock, Transfer, Unit }
@@ -49,8 +49,8 @@ test "an order with no units isn't loaded" {
 }
 
 test "the units in one charge have to show the same result, however far apart they are" {
-  results = [Transfer.pending(1), :failed(1), :succeeded(1)]
-  (first, last) = (results[each(0..3)], results[each(0..3)])
+  results = [Transfer.pending(1), :failed(1), :succeeded(1), :written_off(1)]
+  (first, last) = (results[each(0..4)], results[each(0..4)])
   charges = [first, :pending(2), :pending(0), last]
   row = beside_a_packed_unit(charges.map(charge => unit_at(:shipped, charge)))
   expect loads(row) == (first == last)
@@ -128,6 +128,8 @@ fn reachable_rows(cents: Cents) -> Set<Text> {
     :payment_failed(0),
     :payment_succeeded(1),
     :payment_failed(1),
+    :written_off(0),
+    :written_off(1),
   ]
 
   var seen = Set<Text>()
@@ -145,6 +147,10 @@ fn reachable_rows(cents: Cents) -> Set<Text> {
   seen
 }
 
+fn transfers_with(id: PaymentId) -> List<Transfer> {
+  [:unasked, :pending(id), :failed(id), :succeeded(id), :written_off(id)]
+}
+
 test "an order of one unit loads just if some events lead to it" {
   cents = each(0, 5)
   hold = each(Hold.all)
@@ -152,8 +158,8 @@ test "an order of one unit loads just if some events lead to it" {
   for stock in Stock.all {
     for parcel in Parcel.all {
       for recall in Recall.all {
-        for charge in [Transfer.unasked, :pending(0), :failed(0), :succeeded(0)] {
-          for refund in [Transfer.unasked, :pending(1), :failed(1), :succeeded(1)] {
+        for charge in transfers_with(0) {
+          for refund in transfers_with(1) {
             for is_unwanted in [false, true] {
               unit = Unit { ..unit_at(parcel, charge, refund, cents), stock, recall, is_unwanted }
               next_payment = [charge, refund].count(transfer => transfer != :unasked)

@@ -17,6 +17,8 @@ data Item {
   was_scanned: Bool = false,
   // The order sent a recall, and hasn't been told the answer.
   awaits_recall: Bool = false,
+  // The shop has given up on being paid for it.
+  is_written_off: Bool = false,
   charged: Int = 0,
   refunded: Int = 0,
 }
@@ -27,11 +29,12 @@ type World {
   items: List<Item>,
   held: Int,
   payment_ids: Set<PaymentId> = Set(),
+  units_by_charge: Map<PaymentId, List<UnitNumber>> = Map(),
   // The services get their instructions in order, but not at once.
   outbox: List<Instruction> = [],
   in_flight: List<Event> = [:declined, :authorized],
   delivered: List<Event> = [],
-  // Failed payments, which the shop may try again once the order knows of the failure.
+  // Failed payments, which the shop may retry or write off once the order knows of the failure.
   failures: List<PaymentId> = [],
 }
 
@@ -91,9 +94,13 @@ fn World.carry_out(edit self, instruction: Instruction) {
     :release_stock(numbers) => for n in numbers {
       expect replace(edit @items[n].place, :shelf) is :set_aside | :stopped
     }
-    :charge(payment) => if @pay(payment) {
-      @held -= payment.cents
-      for n in payment.units { @items[n].charged += @items[n].cost }
+    :charge(payment) => {
+      expect payment.units.all(n => not @items[n].is_written_off)
+      @units_by_charge[payment.id] = payment.units
+      if @pay(payment) {
+        @held -= payment.cents
+        for n in payment.units { @items[n].charged += @items[n].cost }
+      }
     }
     :refund(payment) => if @pay(payment) {
       for n in payment.units { @items[n].refunded += @items[n].cost }
@@ -126,6 +133,15 @@ fn World.pay(edit self, payment: Payment) -> Bool {
     if has_failed { :payment_failed(payment.id) } else { :payment_succeeded(payment.id) }
   )
   not has_failed
+}
+
+fn World.retry_or_write_off(edit self, id: PaymentId) {
+  if @one_in(3) and @units_by_charge.get(id) is some(numbers) {
+    for n in numbers { @items[n].is_written_off = true }
+    @in_flight.push(:written_off(id))
+  } else {
+    @in_flight.push(:retry_requested(id))
+  }
 }
 
 // Every event here is true, so a refusal fails the test.
@@ -169,7 +185,7 @@ fn World.step(edit self, is_restless: Bool) {
     1 => if is_restless { @send_some_back() }
     2 => @ship_a_parcel()
     3 => @repeat_an_event()
-    4 => if @failures.pop() is some(id) { @in_flight.push(:retry_requested(id)) }
+    4 => if @failures.pop() is some(id) { @retry_or_write_off(id) }
     5..=7 => if not @outbox.is_empty() { @carry_out(@outbox.remove(0)) }
     else => if not @in_flight.is_empty() {
       @deliver(@in_flight.remove(@rng.below(@in_flight.size)))
@@ -200,7 +216,9 @@ test "however events cross, the customer pays for just what they keep" (seed: u3
   for n, unit in world.order.units() {
     item = world.items[n]
     expect item.place is :shelf | :customer | :sent_back
-    expect item.charged - item.refunded == if item.place == :customer { item.cost } else { 0 }
+    is_owed = item.place == :customer and not item.is_written_off
+    expect item.charged - item.refunded == if is_owed { item.cost } else { 0 }
+    expect (unit.charge is :written_off(_)) == item.is_written_off
     expect (unit.status == :shipped) == (item.place == :customer)
     expect (unit.status == :returned) == (item.place == :sent_back)
     expect (unit.charged, unit.refunded) == (item.charged, item.refunded)
