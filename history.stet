@@ -22,6 +22,7 @@ pub spec type News =
   | reserved
   | out_of_stock
   | shipped
+  | lost
   | returned
   | cancel_requested
   | recall_succeeded
@@ -32,6 +33,7 @@ pub spec fn tells(event: Event, news: News, n: UnitNumber) -> Bool {
     :reserved(units) => news == :reserved and units.has(n)
     :out_of_stock(units) => news == :out_of_stock and units.has(n)
     :shipped(units) => news == :shipped and units.has(n)
+    :lost(units) => news == :lost and units.has(n)
     :returned(units) => news == :returned and units.has(n)
     :cancel_requested(units) => news == :cancel_requested and units.has(n)
     :recall_succeeded(units) => news == :recall_succeeded and units.has(n)
@@ -66,6 +68,7 @@ pub spec fn History.is_with_customer(self, n: UnitNumber) -> Bool {
 }
 
 pub spec fn History.status(self, n: UnitNumber) -> Status {
+  if @was_told(:lost, n) { return :lost }
   if @was_told(:returned, n) { return :returned }
   if @is_with_customer(n) { return :shipped }
   if @was_told(:shipped, n) { return :intercepted }
@@ -77,7 +80,7 @@ pub spec fn History.status(self, n: UnitNumber) -> Status {
 
 pub spec fn History.cancellation(self, n: UnitNumber) -> Cancellation {
   if not @was_told(:cancel_requested, n) { return :not_requested }
-  if @was_canceled_in_time(n) { return :accepted }
+  if @was_canceled_in_time(n) or @was_told(:lost, n) { return :accepted }
   if @has_asked(:recall, n) and not @was_told(:recall_failed, n) { :pending } else { :too_late }
 }
 
@@ -183,13 +186,12 @@ pub spec fn History.allows(self, event: Event) -> Bool {
   match event {
     :authorized | :declined => true
     :cancel_requested(units) => every n in units { n < @costs.size }
-    :reserved(units) => @may_answer(units, :reserve, :out_of_stock)
-    :out_of_stock(units) => @may_answer(units, :reserve, :reserved)
-    :shipped(units) | :returned(units) => every n in units {
-      n < @costs.size and @has_asked(:ship, n)
-    }
-    :recall_succeeded(units) => @may_answer(units, :recall, :recall_failed)
-    :recall_failed(units) => @may_answer(units, :recall, :recall_succeeded)
+    :reserved(units) => @may_answer(units, :reserve, [:out_of_stock])
+    :out_of_stock(units) => @may_answer(units, :reserve, [:reserved])
+    :shipped(units) | :returned(units) => @may_answer(units, :ship, [:lost])
+    :lost(units) => @may_answer(units, :ship, [:shipped, :returned, :recall_succeeded])
+    :recall_succeeded(units) => @may_answer(units, :recall, [:recall_failed, :lost])
+    :recall_failed(units) => @may_answer(units, :recall, [:recall_succeeded])
     :payment_succeeded(id) => @has_issued(id) and not @has_failed(id)
     :payment_failed(id) => @has_issued(id) and not @has_succeeded(id)
     :retry_requested(id) => @has_failed(id) and not @was_written_off(id)
@@ -197,8 +199,8 @@ pub spec fn History.allows(self, event: Event) -> Bool {
   }
 }
 
-spec fn History.may_answer(self, units: [UnitNumber], task: Task, opposite: News) -> Bool {
+spec fn History.may_answer(self, units: [UnitNumber], task: Task, opposites: [News]) -> Bool {
   every n in units {
-    n < @costs.size and @has_asked(task, n) and not @was_told(opposite, n)
+    n < @costs.size and @has_asked(task, n) and every news in opposites { not @was_told(news, n) }
   }
 }

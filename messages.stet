@@ -25,6 +25,8 @@ pub type Event =
   | out_of_stock(List<UnitNumber>)
   // A parcel with these units was scanned on its way out.
   | shipped(List<UnitNumber>)
+  // The warehouse can't find these units, which it was told to ship.
+  | lost(List<UnitNumber>)
   // These units came back, and the shop accepted them.
   | returned(List<UnitNumber>)
   // The customer or the shop no longer wants these units.
@@ -46,7 +48,8 @@ pub type Event =
 // Returns the units that the event names.
 pub fn Event.units(self) -> [UnitNumber] {
   match self {
-    :reserved(units) | :out_of_stock(units) | :shipped(units) | :returned(units) => units
+    :reserved(units) | :out_of_stock(units) => units
+    :shipped(units) | :lost(units) | :returned(units) => units
     :cancel_requested(units) | :recall_succeeded(units) | :recall_failed(units) => units
     :authorized | :declined => []
     :payment_succeeded(_) | :payment_failed(_) | :retry_requested(_) | :written_off(_) => []
@@ -65,9 +68,11 @@ pub fn Event.payment(self) -> PaymentId? {
 pub type Instruction =
   // Ask the warehouse to set these units aside, and report `reserved` or `out_of_stock`.
   | reserve(List<UnitNumber>)
-  // Ask the warehouse to pack and send these units, and report `shipped` for each parcel.
+  // Ask the warehouse to pack and send these units, and report `shipped` for each parcel, or
+  // `lost`.
   | ship(List<UnitNumber>)
-  // Ask the warehouse to stop these units, and report `recall_succeeded` or `recall_failed`.
+  // Ask the warehouse to stop these units, and report `recall_succeeded`, `recall_failed` or
+  // `lost`.
   | recall(List<UnitNumber>)
   // Tell the warehouse that these units can be sold to someone else. It needs no answer.
   | release_stock(List<UnitNumber>)
@@ -86,6 +91,8 @@ pub type Refusal =
   | not_asked(UnitNumber)
   // The warehouse gave the opposite answer for this unit before.
   | contradicts_warehouse(UnitNumber)
+  // The unit has no scan, so it can't have come back. If it has, report that again after the scan.
+  | not_shipped(UnitNumber)
   | no_such_payment(PaymentId)
   // The payment service gave the opposite answer for this payment before.
   | contradicts_payment_service(PaymentId)
@@ -102,6 +109,7 @@ pub Refusal is Shown {
       :no_such_unit(unit) => "the order has no unit {unit}"
       :not_asked(unit) => "the warehouse was never asked to do that with unit {unit}"
       :contradicts_warehouse(unit) => "the warehouse gave the opposite answer for unit {unit}"
+      :not_shipped(unit) => "unit {unit} has no shipment scan, so it can't be returned"
       :no_such_payment(id) => "the order has no payment {id}"
       :contradicts_payment_service(id) => "payment {id} had the opposite result before"
       :payment_has_not_failed(id) => {

@@ -259,6 +259,7 @@ test "writing off a failed charge lets the hold go, for good" {
   expect order.apply(:authorized) == [:reserve([0, 1])]
   expect order.apply(:reserved([0])) == [:ship([0])]
   expect order.apply(:out_of_stock([1])) == []
+  expect order.apply(:lost([1])) fails :not_asked(1)
   expect order.apply(:shipped([0])) == [charge(0, [0], 1000)]
   expect order.apply(:payment_failed(0)) == []
   expect order.apply(:written_off(0)) == [:release_hold(81_000)]
@@ -312,6 +313,57 @@ test "a write-off covers all of its charge's units, even one that's back, and no
   expect order.apply(:written_off(0)) == []
   expect order.units().map(unit => unit.charge) == [:written_off(0), :written_off(0), :failed(1)]
   expect order.apply(:retry_requested(1)) == [charge(2, [2], 967)]
+}
+
+test "a unit that's lost after a failed recall lets the hold go, and releases no stock" {
+  var order = mugs_then([])
+  expect order.apply(:shipped([0, 1])) == [charge(0, [0, 1], 1933)]
+  expect order.apply(:payment_succeeded(0)) == []
+  expect order.apply(:cancel_requested([2])) == [:recall([2])]
+  expect order.apply(:recall_failed([2])) == []
+  expect order.apply(:lost([2])) == [:release_hold(967)]
+  expect (order.statuses()[2], order.cancellations()[2]) == (:lost, :accepted)
+
+  saved = order.save()
+  expect order.apply(:lost([2])) == []
+  expect order.apply(:recall_failed([2])) == []
+  expect order.apply(:reserved([2])) == []
+  expect order.apply(:shipped([2])) fails :contradicts_warehouse(2)
+  expect order.apply(:returned([2])) fails :not_shipped(2)
+  expect order.apply(:lost([0])) fails :contradicts_warehouse(0)
+  expect order == Order.load(saved)
+}
+
+test "a lost unit's cancellation is accepted, whenever it was requested" {
+  var order = mugs_then([])
+  expect order.apply(:cancel_requested([0])) == [:recall([0])]
+  expect order.apply(:lost([0, 1])) == []
+  expect order.statuses() == [:lost, :lost, :packing]
+  expect order.cancellations() == [:accepted, :not_requested, :not_requested]
+  expect order.apply(:recall_succeeded([0])) fails :contradicts_warehouse(0)
+  expect order.apply(:recall_failed([0])) == []
+  expect order.apply(:cancel_requested([1])) == []
+  expect order.cancellations() == [:accepted, :accepted, :not_requested]
+
+  // Unit 1 was never recalled.
+  expect order.apply(:recall_succeeded([1])) fails :not_asked(1)
+  expect order.apply(:recall_failed([1])) fails :not_asked(1)
+  expect order.apply(:lost([2])) == [:release_hold(2900)]
+}
+
+test "a unit that was returned or stopped can't be lost" {
+  var order = mugs_then([:shipped([0]), :returned([0]), :cancel_requested([1])])
+  expect order.apply(:recall_succeeded([1])) == [:release_stock([1])]
+  expect order.apply(:lost([2, 0])) fails :contradicts_warehouse(0)
+  expect order.apply(:lost([2, 1])) fails :contradicts_warehouse(1)
+  expect order.apply(:lost([2, 3])) fails :no_such_unit(3)
+  expect order.statuses() == [:returned, :canceled, :packing]
+}
+
+test "a unit that was never ordered out can't be lost" {
+  var order = order_after([:authorized, :cancel_requested([0]), :reserved([0])])
+  expect order.apply(:lost([0])) fails :not_asked(0)
+  expect order.apply(:lost([1])) fails :not_asked(1)
 }
 
 test "each event of an order's life can be repeated at any later point" {

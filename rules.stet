@@ -199,7 +199,7 @@ pub proof fn a_cancellation_waits_for_the_warehouse(
   claim every n, unit in before.units {
     if view.view_of(unit).cancellation == :pending {
       view.view_of(after.units[n]).cancellation == match event {
-        :recall_succeeded(numbers) if numbers.has(n) => :accepted
+        :recall_succeeded(numbers) | :lost(numbers) if numbers.has(n) => :accepted
         :recall_failed(numbers) if numbers.has(n) => :too_late
         else => :pending
       }

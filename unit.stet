@@ -6,7 +6,7 @@ import ./messages { Event, PaymentId, Refusal, UnitNumber }
 import ./pricing { Cents, Price }
 
 pub type Stock = unasked | pending | reserved | unavailable | released
-pub type Parcel = unasked | packing | shipped | returned
+pub type Parcel = unasked | packing | shipped | returned | lost
 pub type Recall = unasked | pending | succeeded | failed
 
 // How far a unit's charge or refund has got, and which payment it's part of.
@@ -81,6 +81,7 @@ pub fn Unit.is_sound(self) -> Bool {
   (@parcel == :unasked or @stock is :reserved | :released)
     and (@recall == :unasked or (@is_unwanted and @parcel != :unasked))
     and (@stock != :released or @is_canceled())
+    and (@parcel != :lost or @recall != :succeeded)
     and (@charge == :unasked or @could_have_been_charged())
     and (@refund == :unasked or (@charge is :succeeded(_) and @is_back()))
     and @refund is not :written_off(_)
@@ -111,7 +112,8 @@ pub fn Unit.may_still_be_charged(self) -> Bool {
     :pending(_) => true
     :succeeded(_) | :written_off(_) => false
     :unasked | :failed(_) => {
-      @price.net() > 0 and @stock != :unavailable and not @is_canceled() and not @is_back()
+      is_missing = @stock == :unavailable or @parcel == :lost
+      @price.net() > 0 and not is_missing and not @is_canceled() and not @is_back()
     }
   }
 }
@@ -136,14 +138,17 @@ pub fn Unit.refusal(self, number: UnitNumber, event: Event) -> Refusal? {
   (was_asked, is_contradicted) = match event {
     :reserved(_) => (@stock != :unasked, @stock == :unavailable)
     :out_of_stock(_) => (@stock != :unasked, @stock is :reserved | :released)
-    :shipped(_) | :returned(_) => (@parcel != :unasked, false)
-    :recall_succeeded(_) => (@recall != :unasked, @recall == :failed)
+    :shipped(_) => (@parcel != :unasked, @parcel == :lost)
+    :lost(_) => (@parcel != :unasked, @parcel == :shipped or @is_back())
+    :returned(_) => (@parcel != :unasked, false)
+    :recall_succeeded(_) => (@recall != :unasked, @recall == :failed or @parcel == :lost)
     :recall_failed(_) => (@recall != :unasked, @recall == :succeeded)
     else => (true, false)
   }
 
   if not was_asked { return :not_asked(number) }
-  if is_contradicted { :contradicts_warehouse(number) } else { none }
+  if is_contradicted { return :contradicts_warehouse(number) }
+  if event is :returned(_) and @parcel == :lost { :not_shipped(number) } else { none }
 }
 
 // Whether the unit already has the news of an event that names it.
@@ -152,6 +157,7 @@ pub spec fn Unit.knows(self, event: Event) -> Bool {
     :reserved(_) => @stock is :reserved | :released
     :out_of_stock(_) => @stock == :unavailable
     :shipped(_) => @parcel is :shipped | :returned
+    :lost(_) => @parcel == :lost
     :returned(_) => @parcel == :returned
     :cancel_requested(_) => @is_unwanted
     :recall_succeeded(_) => @recall == :succeeded
@@ -177,6 +183,7 @@ pub fn Unit.after(self, event: Event) -> Unit {
     :reserved(_) => if @stock == :pending { unit.stock = :reserved }
     :out_of_stock(_) => if @stock == :pending { unit.stock = :unavailable }
     :shipped(_) => if @parcel == :packing { unit.parcel = :shipped }
+    :lost(_) => if @parcel == :packing { unit.parcel = :lost }
     // A return may overtake the scan, and the unit is then never charged.
     :returned(_) => if @parcel != :unasked { unit.parcel = :returned }
     :cancel_requested(_) => unit.is_unwanted = true

@@ -15,6 +15,8 @@ pub type Status =
   // It was scanned, but the warehouse says that it stopped it. The customer doesn't pay for it, so
   // the shop may want to check that it really has it.
   | intercepted
+  // The warehouse couldn't find it. It's never charged, and doesn't go back into stock.
+  | lost
 
 // What came of a request to cancel a unit.
 pub type Cancellation = not_requested | pending | accepted | too_late
@@ -45,6 +47,7 @@ pub fn view_of(unit: Unit) -> UnitView {
 
 fn status_of(unit: Unit) -> Status {
   match unit.parcel {
+    :lost => :lost
     :returned => :returned
     :shipped => if unit.is_canceled() { :intercepted } else { :shipped }
     :packing => if unit.is_canceled() { :canceled } else { :packing }
@@ -59,6 +62,6 @@ fn status_of(unit: Unit) -> Status {
 
 fn cancellation_of(unit: Unit) -> Cancellation {
   if not unit.is_unwanted { return :not_requested }
-  if unit.is_canceled() { return :accepted }
+  if unit.is_canceled() or unit.parcel == :lost { return :accepted }
   if unit.recall == :pending { :pending } else { :too_late }
 }

@@ -120,6 +120,7 @@ fn reachable_rows(cents: Cents) -> Set<Text> {
     :reserved([0]),
     :out_of_stock([0]),
     :shipped([0]),
+    :lost([0]),
     :returned([0]),
     :cancel_requested([0]),
     :recall_succeeded([0]),

@@ -7,7 +7,7 @@ import ../orders { Order }
 import ../pricing { Line }
 
 // Where a unit really is.
-type Place = shelf | set_aside | bench | stopped | customer | sent_back
+type Place = shelf | set_aside | bench | stopped | customer | sent_back | missing
 
 data Item {
   cost: Int,
@@ -70,6 +70,12 @@ fn World.ship_a_parcel(edit self) {
   @in_flight.push(:shipped(numbers))
 }
 
+fn World.lose_some(edit self) {
+  numbers = @some_at(:bench)
+  for n in numbers { @items[n].place = :missing }
+  @in_flight.push(:lost(numbers))
+}
+
 fn World.send_some_back(edit self) {
   numbers = @some_at(:customer)
   for n in numbers { @items[n].place = :sent_back }
@@ -113,7 +119,10 @@ fn World.carry_out(edit self, instruction: Instruction) {
 }
 
 fn World.recall(edit self, n: UnitNumber) {
-  expect @items[n].place is :bench | :customer | :sent_back
+  expect @items[n].place is :bench | :customer | :sent_back | :missing
+
+  // Its report of the loss may be the warehouse's only answer.
+  if @items[n].place == :missing and @one_in(2) { return }
   if @items[n].place != :bench or @one_in(3) { return @in_flight.push(:recall_failed([n])) }
 
   // Sometimes the parcel had been scanned, and is pulled off the dock.
@@ -148,7 +157,7 @@ fn World.retry_or_write_off(edit self, id: PaymentId) {
 fn World.deliver(edit self, event: Event) {
   match event {
     :shipped(numbers) => for n in numbers { @items[n].was_scanned = true }
-    :recall_succeeded(numbers) | :recall_failed(numbers) => for n in numbers {
+    :recall_succeeded(numbers) | :recall_failed(numbers) | :lost(numbers) => for n in numbers {
       @items[n].awaits_recall = false
     }
     :payment_failed(id) => @failures.push(id)
@@ -183,7 +192,7 @@ fn World.step(edit self, is_restless: Bool) {
       @in_flight.push(:cancel_requested([@rng.below(@items.size)]))
     }
     1 => if is_restless { @send_some_back() }
-    2 => @ship_a_parcel()
+    2 => if @one_in(5) { @lose_some() } else { @ship_a_parcel() }
     3 => @repeat_an_event()
     4 => if @failures.pop() is some(id) { @retry_or_write_off(id) }
     5..=7 => if not @outbox.is_empty() { @carry_out(@outbox.remove(0)) }
@@ -215,12 +224,13 @@ test "however events cross, the customer pays for just what they keep" (seed: u3
   expect world.held == 0 and world.order.hold() == :settled
   for n, unit in world.order.units() {
     item = world.items[n]
-    expect item.place is :shelf | :customer | :sent_back
+    expect item.place is :shelf | :customer | :sent_back | :missing
     is_owed = item.place == :customer and not item.is_written_off
     expect item.charged - item.refunded == if is_owed { item.cost } else { 0 }
     expect (unit.charge is :written_off(_)) == item.is_written_off
     expect (unit.status == :shipped) == (item.place == :customer)
     expect (unit.status == :returned) == (item.place == :sent_back)
+    expect (unit.status == :lost) == (item.place == :missing)
     expect (unit.charged, unit.refunded) == (item.charged, item.refunded)
   }
 }
