@@ -188,7 +188,10 @@ pub spec fn History.allows(self, event: Event) -> Bool {
     :cancel_requested(units) => every n in units { n < @costs.size }
     :reserved(units) => @may_answer(units, :reserve, [:out_of_stock])
     :out_of_stock(units) => @may_answer(units, :reserve, [:reserved])
-    :shipped(units) | :returned(units) => @may_answer(units, :ship, [:lost])
+    :shipped(units) => @may_answer(units, :ship, [:lost])
+    :returned(units) => every n in units {
+      n < @costs.size and (@was_told(:shipped, n) or @was_told(:returned, n))
+    }
     :lost(units) => @may_answer(units, :ship, [:shipped, :returned, :recall_succeeded])
     :recall_succeeded(units) => @may_answer(units, :recall, [:recall_failed, :lost])
     :recall_failed(units) => @may_answer(units, :recall, [:recall_succeeded])

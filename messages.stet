@@ -27,7 +27,7 @@ pub type Event =
   | shipped(List<UnitNumber>)
   // The warehouse can't find these units, which it was told to ship.
   | lost(List<UnitNumber>)
-  // These units came back, and the shop accepted them.
+  // These units came back after their scan, and the shop accepted them.
   | returned(List<UnitNumber>)
   // The customer or the shop no longer wants these units.
   | cancel_requested(List<UnitNumber>)

@@ -143,11 +143,15 @@ test "a unit whose charge failed isn't refunded, or charged again once it's back
   expect order.apply(:payment_succeeded(1)) == []
 }
 
-test "a return that overtakes its scan moves no money" {
-  var order = packing_then([])
+test "a return is refused until its scan is in" {
+  var order = mugs_then([])
+  expect order.apply(:returned([0])) fails :not_shipped(0)
+  expect order.statuses()[0] == :packing
+  expect order.apply(:shipped([0])) == [charge(0, [0], 966)]
+  expect order.apply(:returned([0, 1])) fails :not_shipped(1)
+  expect order.statuses() == [:shipped, :packing, :packing]
   expect order.apply(:returned([0])) == []
-  expect order.apply(:shipped([0, 1])) == [charge(0, [1], 960)]
-  expect order.statuses() == [:returned, :shipped, :packing]
+  expect order.apply(:payment_succeeded(0)) == [refund(1, [0], 966)]
 }
 
 test "a failed refund can be tried again" {

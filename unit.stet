@@ -148,7 +148,7 @@ pub fn Unit.refusal(self, number: UnitNumber, event: Event) -> Refusal? {
 
   if not was_asked { return :not_asked(number) }
   if is_contradicted { return :contradicts_warehouse(number) }
-  if event is :returned(_) and @parcel == :lost { :not_shipped(number) } else { none }
+  if event is :returned(_) and @parcel is :packing | :lost { :not_shipped(number) } else { none }
 }
 
 // Whether the unit already has the news of an event that names it.
@@ -184,8 +184,7 @@ pub fn Unit.after(self, event: Event) -> Unit {
     :out_of_stock(_) => if @stock == :pending { unit.stock = :unavailable }
     :shipped(_) => if @parcel == :packing { unit.parcel = :shipped }
     :lost(_) => if @parcel == :packing { unit.parcel = :lost }
-    // A return may overtake the scan, and the unit is then never charged.
-    :returned(_) => if @parcel != :unasked { unit.parcel = :returned }
+    :returned(_) => if @parcel == :shipped { unit.parcel = :returned }
     :cancel_requested(_) => unit.is_unwanted = true
     :recall_succeeded(_) => if @recall == :pending { unit.recall = :succeeded }
     :recall_failed(_) => if @recall == :pending { unit.recall = :failed }

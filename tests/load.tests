@@ -44,6 +44,25 @@ test "a row that the first version saved still loads, and carries on" {
   expect order.apply(:shipped([1])) == [:charge(Payment { id: 2, units: [1], cents: 960 })]
 }
 
+// That version accepted these four events, though both returns would now be refused.
+test "the returns that an earlier version accepted still stand, and can be repeated" {
+  saved = `{"units":[{"price":{"line":0,"full":1000,"discount":34},"stock":"reserved",`
+    + `"parcel":"returned","is_unwanted":false,"recall":"unasked","charge":"unasked",`
+    + `"refund":"unasked"},{"price":{"line":0,"full":1000,"discount":33},"stock":"released",`
+    + `"parcel":"returned","is_unwanted":true,"recall":"succeeded","charge":"unasked",`
+    + `"refund":"unasked"},{"price":{"line":0,"full":1000,"discount":33},"stock":"reserved",`
+    + `"parcel":"packing","is_unwanted":false,"recall":"unasked","charge":"unasked",`
+    + `"refund":"unasked"}],"discount":100,"hold":"held","next_payment":0}`
+  var order = Order.load(saved)
+  expect order.units().map(unit => unit.status) == [:returned, :returned, :packing]
+  repeats = [Event.returned([0]), :cancel_requested([1]), :recall_succeeded([1]), :returned([1])]
+  for event in repeats { expect order.apply(event) == [] }
+  expect order.save() == saved
+  expect order.apply(:lost([0])) fails :contradicts_warehouse(0)
+  expect order.apply(:shipped([0, 2])) == [:charge(Payment { id: 0, units: [2], cents: 967 })]
+  expect order.apply(:payment_succeeded(0)) == [:release_hold(1933)]
+}
+
 test "an order with no units isn't loaded" {
   expect not loads(Row { units: [], hold: each(Hold.all), next_payment: 0 })
 }
@@ -111,8 +130,22 @@ test "the largest amounts load" {
   expect not is_loaded_with([(0, most, most), (0, most, 0), (0, most, 0)])
 }
 
-// Returns all that an order of one unit can be saved as. A retry is left out, since it only leads
-// to the same states under other ids.
+// Returns what earlier versions saved for one unit, after a return that's now refused.
+fn rows_with_an_old_return(cents: Cents) -> List<Text> {
+  unscanned = unit_at(:returned, :unasked, cents: cents)
+  recalled = Unit { ..unscanned, is_unwanted: true, recall: :pending }
+  stopped = Unit { ..recalled, stock: :released, recall: :succeeded }
+  var rows = [unscanned, recalled, stopped].map(unit => Row {
+    units: [unit],
+    hold: :settled,
+    next_payment: 0,
+  })
+
+  rows.map(row => json.encode(row))
+}
+
+// Returns all that an order of one unit can be saved as, whichever version placed it. A retry is
+// left out, since it only leads to the same states under other ids.
 fn reachable_rows(cents: Cents) -> Set<Text> {
   events: List<Event> = [
     :authorized,
@@ -135,6 +168,7 @@ fn reachable_rows(cents: Cents) -> Set<Text> {
 
   var seen = Set<Text>()
   var waiting: List<Text> = [Order.place([Line { price: cents, quantity: 1 }], [], 1).save()]
+  waiting.append(rows_with_an_old_return(cents))
   while waiting.pop() is some(saved) {
     if seen.has(saved) { continue }
     seen.add(saved)

@@ -2,7 +2,7 @@
 // whose events arrive late, out of order and more than once. They see only the instructions.
 
 import random
-import ../messages { Event, Instruction, Payment, PaymentId, UnitNumber }
+import ../messages { Event, Instruction, Payment, PaymentId, Refusal, UnitNumber }
 import ../orders { Order }
 import ../pricing { Line }
 
@@ -13,7 +13,7 @@ data Item {
   cost: Int,
   place: Place = :shelf,
   was_asked_for: Bool = false,
-  // The order has been told that the unit left, or came back.
+  // The order has been told that the unit left.
   was_scanned: Bool = false,
   // The order sent a recall, and hasn't been told the answer.
   awaits_recall: Bool = false,
@@ -153,8 +153,15 @@ fn World.retry_or_write_off(edit self, id: PaymentId) {
   }
 }
 
-// Every event here is true, so a refusal fails the test.
+// Every event here is true, so a refusal fails the test. The exception is a return that overtakes
+// its scan, which the backend reports again.
 fn World.deliver(edit self, event: Event) {
+  if event is :returned(numbers)
+      and numbers.first_where(n => not @items[n].was_scanned) is some(early) {
+    expect @order.apply(event) fails Refusal.not_shipped(early)
+    return @in_flight.push(event)
+  }
+
   match event {
     :shipped(numbers) => for n in numbers { @items[n].was_scanned = true }
     :recall_succeeded(numbers) | :recall_failed(numbers) | :lost(numbers) => for n in numbers {
