@@ -181,7 +181,8 @@ pub spec fn is_well_formed(instruction: Instruction, costs: [Int]) -> Bool {
 
 // An event can be true if it answers something that was asked, and the opposite answer hasn't been
 // given. The customer and the shop need no asking, except that only a failure can be retried, and
-// only a failed charge written off, and never both.
+// only a failed charge written off, and never both. Only a unit that the customer has can come
+// back.
 pub spec fn History.allows(self, event: Event) -> Bool {
   match event {
     :authorized | :declined => true
@@ -190,7 +191,7 @@ pub spec fn History.allows(self, event: Event) -> Bool {
     :out_of_stock(units) => @may_answer(units, :reserve, [:reserved])
     :shipped(units) => @may_answer(units, :ship, [:lost])
     :returned(units) => every n in units {
-      n < @costs.size and (@was_told(:shipped, n) or @was_told(:returned, n))
+      n < @costs.size and (@is_with_customer(n) or @was_told(:returned, n))
     }
     :lost(units) => @may_answer(units, :ship, [:shipped, :returned, :recall_succeeded])
     :recall_succeeded(units) => @may_answer(units, :recall, [:recall_failed, :lost])

@@ -71,8 +71,9 @@ pub proof fn the_warehouse_is_asked_all_that_is_due(order: Order, history: Histo
     history.has_asked(:recall, n)
   }
 
-  claim history.has_asked(:release_stock, n)
-    == (history.was_told(:reserved, n) and history.was_canceled_in_time(n))
+  spec is_spare = history.was_told(:reserved, n) and history.was_canceled_in_time(n)
+  claim if history.has_asked(:release_stock, n) { is_spare }
+  claim if is_spare and not history.was_told(:returned, n) { history.has_asked(:release_stock, n) }
 
   unfold has_the_news(order.units[n], n, history)
 }

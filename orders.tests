@@ -205,7 +205,27 @@ test "a unit that's stopped after its scan is refunded" {
   var order = packing_then([:cancel_requested([0]), :shipped([0, 1]), :payment_succeeded(0)])
   expect order.apply(:recall_succeeded([0])) == [:release_stock([0]), refund(1, [0], 959)]
   expect order.statuses() == [:intercepted, :shipped, :packing]
+  expect order.apply(:returned([0])) fails :contradicts_warehouse(0)
+}
+
+test "a unit that was stopped before any scan can't be returned" {
+  var order = mugs_then([:cancel_requested([0]), :recall_succeeded([0])])
+  expect order.apply(:returned([0])) fails :contradicts_warehouse(0)
+}
+
+test "a unit that's stopped after its return isn't put back into stock again" {
+  var order = mugs_then([])
+  expect order.apply(:cancel_requested([0, 1])) == [:recall([0, 1])]
+  expect order.apply(:shipped([0, 1])) == [charge(0, [0, 1], 1933)]
+  expect order.apply(:payment_succeeded(0)) == []
+  expect order.apply(:returned([0])) == [refund(1, [0], 966)]
+  expect order.apply(:recall_succeeded([0, 1])) == [:release_stock([1]), refund(2, [1], 967)]
+  expect order.statuses() == [:returned, :intercepted, :packing]
+  expect order.cancellations() == [:accepted, :accepted, :not_requested]
+
+  order = Order.load(order.save())
   expect order.apply(:returned([0])) == []
+  expect order.apply(:returned([1])) fails :contradicts_warehouse(1)
 }
 
 test "a scan that arrives after the unit was stopped isn't charged" {

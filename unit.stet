@@ -140,7 +140,8 @@ pub fn Unit.refusal(self, number: UnitNumber, event: Event) -> Refusal? {
     :out_of_stock(_) => (@stock != :unasked, @stock is :reserved | :released)
     :shipped(_) => (@parcel != :unasked, @parcel == :lost)
     :lost(_) => (@parcel != :unasked, @parcel == :shipped or @is_back())
-    :returned(_) => (@parcel != :unasked, false)
+    // A return that came before the stop can still be repeated.
+    :returned(_) => (@parcel != :unasked, @recall == :succeeded and @parcel != :returned)
     :recall_succeeded(_) => (@recall != :unasked, @recall == :failed or @parcel == :lost)
     :recall_failed(_) => (@recall != :unasked, @recall == :succeeded)
     else => (true, false)
@@ -205,7 +206,8 @@ pub fn Unit.needs(self, task: Task, is_authorized: Bool) -> Bool {
     :reserve => is_authorized and @stock == :unasked and not @is_unwanted
     :ship => @stock == :reserved and @parcel == :unasked and not @is_unwanted
     :recall => @is_unwanted and @parcel == :packing and @recall == :unasked
-    :release_stock => @stock == :reserved and @is_canceled()
+    // The backend restocks a return itself.
+    :release_stock => @stock == :reserved and @is_canceled() and @parcel != :returned
     :charge => @parcel == :shipped and not @is_back() and @charge == :unasked and @price.net() > 0
     :refund => @is_back() and @charge is :succeeded(_) and @refund == :unasked
   }

@@ -135,11 +135,12 @@ fn rows_with_an_old_return(cents: Cents) -> List<Text> {
   unscanned = unit_at(:returned, :unasked, cents: cents)
   recalled = Unit { ..unscanned, is_unwanted: true, recall: :pending }
   stopped = Unit { ..recalled, stock: :released, recall: :succeeded }
-  var rows = [unscanned, recalled, stopped].map(unit => Row {
-    units: [unit],
-    hold: :settled,
-    next_payment: 0,
-  })
+  uncharged = [unscanned, recalled, stopped]
+  var rows = uncharged.map(unit => Row { units: [unit], hold: :settled, next_payment: 0 })
+  charged = Unit { ..stopped, charge: :pending(0) }
+  if cents > 0 {
+    rows.push(Row { units: [charged], hold: :held, next_payment: 1 })
+  }
 
   rows.map(row => json.encode(row))
 }
