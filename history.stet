@@ -106,6 +106,13 @@ pub spec fn History.is_charge(self, id: PaymentId) -> Bool {
   any instruction in @instructions { instruction is :charge(payment) and payment.id == id }
 }
 
+// The unit is in a charge that the shop gave up on.
+pub spec fn History.has_given_up_on(self, n: UnitNumber) -> Bool {
+  any instruction in @instructions {
+    is_for(instruction, :charge, n) and id_of(instruction) is some(id) and @was_written_off(id)
+  }
+}
+
 // Which payments to add up: those that have moved money, or also those that still may.
 pub spec type Counting = succeeded | not_failed
 
@@ -148,17 +155,21 @@ pub spec fn released_by(instructions: [Instruction]) -> Int {
   instructions.sum(instruction => if instruction is :release_hold(cents) { cents } else { 0 })
 }
 
-// The unit has been paid for, or has no charge under way and no reason for one.
+// The unit was paid for, lost or written off, or has no charge under way and no reason for one.
 pub spec fn History.needs_no_hold(self, n: UnitNumber) -> Bool {
   @cents_for(n, :charge, :succeeded) == cost_of(@costs, n)
+    or @was_told(:lost, n)
+    or @has_given_up_on(n)
     or (@cents_for(n, :charge, :not_failed) == 0
       and (@was_told(:out_of_stock, n) or @was_canceled_in_time(n) or @was_told(:returned, n)))
 }
 
-// Every payment has had its result, and every one that failed has been retried.
+// Every payment has had its result, and every one that failed has been retried or written off.
 pub spec fn History.has_no_open_payment(self) -> Bool {
   every id: PaymentId {
-    if @has_issued(id) { @has_succeeded(id) or @was_retried(id) }
+    if @has_issued(id) {
+      @has_succeeded(id) or @was_retried(id) or @was_written_off(id)
+    }
   }
 }
 

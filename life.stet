@@ -67,7 +67,10 @@ pub proof fn the_warehouse_is_asked_all_that_is_due(order: Order, history: Histo
   spec has_left = history.was_told(:shipped, n) or history.was_told(:returned, n)
   claim if is_wanted and history.events.has(:authorized) { history.has_asked(:reserve, n) }
   claim if is_wanted and history.was_told(:reserved, n) { history.has_asked(:ship, n) }
-  claim if not is_wanted and history.has_asked(:ship, n) and not has_left {
+  claim if not is_wanted
+      and history.has_asked(:ship, n)
+      and not has_left
+      and not history.was_told(:lost, n) {
     history.has_asked(:recall, n)
   }
 
@@ -97,7 +100,7 @@ pub proof fn no_unit_is_overcharged_or_overrefunded(order: Order, history: Histo
 }
 
 // Once the payments have gone through, the customer has paid the cost of each unit that they have,
-// and nothing for one that never shipped, was canceled in time or was sent back.
+// and nothing for one that never shipped, or was canceled in time, sent back or written off.
 pub proof fn customers_end_up_paying_for_what_they_have(
   order: Order,
   history: History,
@@ -106,11 +109,11 @@ pub proof fn customers_end_up_paying_for_what_they_have(
   require order.matches(history), n < order.units.size, history.has_no_open_payment()
 
   spec paid = history.cents_for(n, :charge, :succeeded) - history.cents_for(n, :refund, :succeeded)
-  claim paid == if history.is_with_customer(n) { history.costs[n] } else { 0 }
+  spec is_owed = history.is_with_customer(n) and not history.has_given_up_on(n)
+  claim paid == if is_owed { history.costs[n] } else { 0 }
   claim if history.was_canceled_in_time(n) { paid == 0 }
 
   a_unit_shows_its_money(order, history, n, :succeeded)
-  prove order.units[n].charge is :unasked | :succeeded(_)
   prove order.units[n].refund is :unasked | :succeeded(_)
   unfold has_the_news(order.units[n], n, history)
   unfold has_the_asks(order.units[n], n, history)

@@ -70,6 +70,8 @@ pub proof fn the_record_follows_the_events(
         or was.parcel == :shipped
         or (event is :shipped(numbers) and numbers.has(n)))
   }
+
+  if event is :written_off(id) { a_write_off_is_of_a_whole_charge(before, id) }
 }
 
 spec fn follows(was: Transfer, event: Event, now: Transfer) -> Bool {
@@ -268,6 +270,7 @@ pub proof fn a_known_event_does_nothing(
 
   claim instructions.is_empty() and identical(after, before)
 
+  if event is :written_off(id) { a_write_off_is_of_a_whole_charge(before, id) }
   prove heard(before.units, event) == before.units
   prove after.units == before.units
   prove after.hold == before.hold

@@ -29,6 +29,8 @@ spec fn has_payments_below(history: History, limit: Int) -> Bool {
       and (id < limit or not (history.has_succeeded(id) or history.has_failed(id)))
       and not (history.has_succeeded(id) and history.has_failed(id))
       and (history.has_failed(id) or not history.was_retried(id))
+      and (not history.was_written_off(id)
+        or (history.has_failed(id) and not history.was_retried(id)))
   }
 }
 
@@ -59,7 +61,8 @@ spec fn is_the_latest(transfer: Transfer, task: Task, n: UnitNumber, history: Hi
         is_for(instruction, task, n) and id_of(instruction) == id
       })
         and (transfer is :succeeded(_)) == history.has_succeeded(id)
-        and (transfer is :failed(_)) == history.has_failed(id)
+        and (transfer is :failed(_) | :written_off(_)) == history.has_failed(id)
+        and (transfer is :written_off(_)) == history.was_written_off(id)
         and not history.was_retried(id)
     } else {
       true
@@ -73,6 +76,7 @@ spec fn has_the_news(unit: Unit, n: UnitNumber, history: History) -> Bool {
     and (history.was_told(:shipped, n) or history.was_told(:returned, n))
       == (unit.parcel is :shipped | :returned)
     and history.was_told(:returned, n) == (unit.parcel == :returned)
+    and history.was_told(:lost, n) == (unit.parcel == :lost)
     and history.was_told(:cancel_requested, n) == unit.is_unwanted
     and history.was_told(:recall_succeeded, n) == (unit.recall == :succeeded)
     and history.was_told(:recall_failed, n) == (unit.recall == :failed)
@@ -225,6 +229,9 @@ proof fn a_payment_shows_its_result(order: Order, history: History, id: PaymentI
   claim order.has_transfer(:succeeded(id)) == history.has_succeeded(id)
   claim order.has_transfer(:pending(id))
     == (history.has_issued(id) and not history.has_succeeded(id) and not history.has_failed(id))
+  claim order.has_transfer(:written_off(id)) == history.was_written_off(id)
+  claim order.units.any(unit => unit.charge.id() == id)
+    == (history.is_charge(id) and not history.was_retried(id))
 
   if history.instructions.first_where(instruction => id_of(instruction) == id)
       is some(instruction) {
@@ -317,6 +324,7 @@ proof fn a_step_records_the_payments(
   spec was = before.units[n]
   spec now = after.units[n]
   spec limit = before.next_payment
+  if event is :written_off(id) { a_write_off_is_of_a_whole_charge(before, id) }
   a_transfer_stays_the_latest(
     was.charge, now.charge, :charge, n, history, event, instructions, limit,
   )

@@ -96,6 +96,16 @@ proof fn a_payment_result_is_known(
   }
 }
 
+// `refusal` finds one unit with the charge, and the others agree with that one.
+proof fn a_write_off_is_of_a_whole_charge(order: Order, id: PaymentId) {
+  require order.refusal(:written_off(id)) is none
+
+  claim every unit in order.units { unit.refund.id() != id }
+  claim not (order.has_transfer(:written_off(id)) and order.has_transfer(:failed(id)))
+
+  unfold payments.agree(order.units)
+}
+
 // Units in one payment hear the same news of it, and a new payment has an id that no unit had.
 proof fn payments_still_agree(
   before: Order,
@@ -122,6 +132,7 @@ proof fn units_stay_sound(
 ) {
   require issued == heard(before.units, event).map(unit => unit.with_tasks_issued(context))
   require dispatch.takes_ids(context, heard(before.units, event), before.next_payment, next_payment)
+  require before.refusal(event) is none
 
   claim are_priced_by_line(issued)
   claim every unit in issued { unit.is_sound() and unit.has_only_ids_below(next_payment) }
