@@ -67,6 +67,15 @@ pub spec fn History.is_with_customer(self, n: UnitNumber) -> Bool {
   @was_told(:shipped, n) and not @was_told(:returned, n) and not @was_told(:recall_succeeded, n)
 }
 
+// The backend restocks a return once, however often it's reported.
+pub spec fn History.times_restocked(self, n: UnitNumber) -> Int {
+  @times_asked(:release_stock, n) + if @was_told(:returned, n) { 1 } else { 0 }
+}
+
+pub spec fn History.restocks_no_unit_twice(self) -> Bool {
+  every n: UnitNumber { n >= @costs.size or @times_restocked(n) <= 1 }
+}
+
 pub spec fn History.status(self, n: UnitNumber) -> Status {
   if @was_told(:lost, n) { return :lost }
   if @was_told(:returned, n) { return :returned }

@@ -53,6 +53,10 @@ pub proof fn each_instruction_has_its_cause(
     :refund => history.was_told(:returned, n) or history.was_told(:recall_succeeded, n)
   }
 
+  claim not history.was_told(:lost, n)
+  claim if task is :charge | :refund { not history.has_given_up_on(n) }
+  claim if task == :release_stock { not history.was_told(:returned, n) }
+
   a_step_keeps_the_match(before, earlier, event, after, instructions)
   only_what_is_needed_is_asked(before, event, after, instructions, task, n)
   prove has_the_news(after.units[n], n, history) and has_the_asks(after.units[n], n, history)
@@ -117,6 +121,62 @@ pub proof fn customers_end_up_paying_for_what_they_have(
   prove order.units[n].refund is :unasked | :succeeded(_)
   unfold has_the_news(order.units[n], n, history)
   unfold has_the_asks(order.units[n], n, history)
+}
+
+// No money has moved for such a unit, and none is on its way.
+pub proof fn a_lost_or_written_off_unit_costs_nothing(
+  order: Order,
+  history: History,
+  n: UnitNumber,
+) {
+  require order.matches(history), n < order.units.size
+  require history.was_told(:lost, n) or history.has_given_up_on(n)
+
+  claim history.cents_for(n, :charge, :not_failed) == 0
+  claim history.cents_for(n, :refund, :not_failed) == 0
+
+  a_unit_shows_its_money(order, history, n, :not_failed)
+}
+
+// An earlier version could restock a unit twice, so this says that no event adds a second time.
+// proved.stet has the plain rule, for an order that this version placed.
+pub proof fn no_unit_is_restocked_again(
+  before: Order,
+  earlier: History,
+  event: Event,
+  after: Order,
+  instructions: [Instruction],
+  n: UnitNumber,
+) {
+  require before.matches(earlier), is_step(before, event, after, instructions)
+  require n < earlier.costs.size
+
+  spec history = earlier.then(event, instructions)
+  claim history.times_restocked(n) <= max(1, earlier.times_restocked(n))
+
+  a_step_records_the_news(before, earlier, event, after, instructions, n)
+  a_step_records_the_asks(before, earlier, event, after, instructions, n)
+  only_a_shipped_unit_is_returned(before, event, after, instructions)
+}
+
+pub proof fn a_lost_unit_is_never_restocked(order: Order, history: History, n: UnitNumber) {
+  require order.matches(history), n < order.units.size, history.was_told(:lost, n)
+
+  claim history.times_restocked(n) == 0
+
+  prove has_the_news(order.units[n], n, history) and has_the_asks(order.units[n], n, history)
+  prove order.units[n].is_sound() and order.units[n].parcel == :lost
+}
+
+// So a refund that has failed can always be tried again.
+pub proof fn a_refund_is_never_written_off(order: Order, history: History, refund: Payment) {
+  require order.matches(history), history.instructions.has(:refund(refund))
+
+  claim order.refusal(:written_off(refund.id)) is not none
+  claim if history.has_failed(refund.id) { order.refusal(:retry_requested(refund.id)) is none }
+
+  a_payment_shows_its_result(order, history, refund.id)
+  prove not history.is_charge(refund.id)
 }
 
 // The hold is for the sum of the costs. Charges never take more than that, and once it's settled,

@@ -6,7 +6,8 @@ import ./orders { Order }
 import ./pricing { Cents, Line }
 
 // Whatever is placed, and whatever is then reported, the order matches its history. So the rules in
-// life.stet hold at every point of every order's life, and its costs add up to what's held.
+// life.stet hold at every point of every order's life, and its costs add up to what's held. And
+// no unit has gone back into stock more than once.
 pub fn an_order_matches_its_history(
   lines: [Line],
   discounts: [Cents],
@@ -20,14 +21,23 @@ pub fn an_order_matches_its_history(
   spec total = lines.sum(line => line.price * line.quantity) - discounts.sum()
   for event in events {
     invariant order.matches(history) and history.costs.sum() == total
+    invariant history.restocks_no_unit_twice()
 
     spec before = order
     instructions = order.apply(event) catch _ { continue }
     proof orders.a_step_keeps_the_match(before, history, event, order, instructions)
+    prove every n in 0..history.costs.size {
+      history.then(event, instructions).times_restocked(n) <= 1
+    } by {
+      orders.no_unit_is_restocked_again(before, history, event, order, instructions, n)
+    }
+
     spec history = history.then(event, instructions)
   }
 
-  proof_only(order.matches(history) and history.costs.sum() == total)
+  proof_only(
+    order.matches(history) and history.costs.sum() == total and history.restocks_no_unit_twice()
+  )
 }
 
 // Once an event has been accepted, a copy of it is accepted too, issues nothing and changes

@@ -209,6 +209,23 @@ pub proof fn a_cancellation_waits_for_the_warehouse(
   }
 }
 
+// A unit becomes returned only by a return that names it, once it's scanned and unless it's
+// stopped.
+pub proof fn only_a_shipped_unit_is_returned(
+  before: Order,
+  event: Event,
+  after: Order,
+  instructions: [Instruction],
+) {
+  require is_step(before, event, after, instructions)
+
+  claim every n, unit in before.units {
+    was = view.view_of(unit).status
+    (view.view_of(after.units[n]).status == :returned)
+      == (was == :returned or (was == :shipped and tells(event, :returned, n)))
+  }
+}
+
 // Whether the order already has all the news of an event. It's read from the units' facts, so no
 // log of events is kept.
 pub spec fn Order.knows(self, event: Event) -> Bool {

@@ -182,13 +182,15 @@ proof fn only_what_is_needed_is_asked(
 
   claim n < before.units.size and n < after.units.size and {
     unit = after.units[n]
-    match task {
+    unit.parcel != :lost and match task {
       :reserve => after.hold.is_authorized() and not unit.is_unwanted
       :ship => unit.stock == :reserved and not unit.is_unwanted
       :recall => before.units[n].parcel != :unasked and unit.is_unwanted
-      :release_stock => unit.stock == :released
-      :charge => unit.parcel == :shipped and unit.recall != :succeeded
-      :refund => unit.parcel == :returned or unit.recall == :succeeded
+      :release_stock => unit.stock == :released and unit.parcel != :returned
+      :charge =>
+        unit.parcel == :shipped and unit.recall != :succeeded and unit.charge is :pending(_)
+      :refund =>
+        (unit.parcel == :returned or unit.recall == :succeeded) and unit.charge is :succeeded(_)
     }
   }
 
