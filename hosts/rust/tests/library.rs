@@ -1,5 +1,5 @@
 //! Checks that values and errors cross between Rust and the library as they should.
-use stet_orders::{stet, BadOrder, Event, Instruction, Line, Order, Refusal};
+use stet_orders::{stet, BadOrder, Event, Instruction, Line, Order, Refusal, Status, Transfer};
 
 #[test]
 fn a_discount_is_spread_in_whole_cents() {
@@ -59,6 +59,31 @@ fn a_huge_order_goes_through_its_whole_life() {
         order = Order::load(&order.save().unwrap()).unwrap();
     }
     assert_eq!(cents, [8_000_000_000_000_000_000 - 123_456_789; 2]);
+}
+
+#[test]
+fn a_huge_order_that_is_half_lost_and_half_written_off_releases_its_whole_hold() {
+    let all: Vec<usize> = (0..200_000).collect();
+    let (sent, lost) = all.split_at(100_000);
+    let mut order =
+        Order::place(&[Line { price: 5, quantity: all.len() }], &[7], all.len()).unwrap();
+    for event in [
+        Event::Authorized,
+        Event::Reserved(all.clone()),
+        Event::Shipped(sent.to_vec()),
+        Event::Lost(lost.to_vec()),
+        Event::PaymentFailed(0),
+    ] {
+        order.apply(&event).unwrap();
+    }
+    assert_eq!(order.apply(&Event::WrittenOff(0)).unwrap(), [Instruction::ReleaseHold(999_993)]);
+
+    let mut order = Order::load(&order.save().unwrap()).unwrap();
+    let units = order.units().unwrap();
+    assert!(sent.iter().all(|&n| units[n].charge == Transfer::WrittenOff(0)));
+    assert!(lost.iter().all(|&n| units[n].status == Status::Lost));
+    let returned = order.apply(&Event::Returned(all));
+    assert!(matches!(returned, Err(stet::Error::Failed(Refusal::NotShipped(100_000)))));
 }
 
 /// If `load` compared every two payments, this would take minutes.
