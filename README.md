@@ -40,15 +40,29 @@ Units are numbered from 0, line by line, and an event may name any of them. `ord
 | `Authorized`, `Declined` | The payment service answers your request to hold the order's total | `Reserve` |
 | `Reserved`, `OutOfStock` | The warehouse answers a `Reserve` | `Ship`, or `ReleaseStock` if it's been canceled since |
 | `Shipped` | A parcel is scanned | `Charge` |
+| `Lost` | The warehouse can't find units that it was told to `Ship`. It also answers a `Recall` | Nothing for those units |
 | `CancelRequested` | Units are no longer wanted | `Recall`, if they're being packed |
 | `RecallSucceeded`, `RecallFailed` | The warehouse answers a `Recall` | `ReleaseStock`, `Refund` |
 | `Returned` | You accept a return | `Refund` |
 | `PaymentSucceeded`, `PaymentFailed` | The payment service answers a `Charge` or a `Refund` | `Refund`, if the unit came back meanwhile |
 | `RetryRequested` | You want another try at a failed payment | `Charge`, `Refund` |
+| `WrittenOff` | You give up on a failed charge | Nothing for its units |
 
-Once nothing more can be charged, you're told to `ReleaseHold` for what's left. An event that can't be true, such as a scan of a unit that was never ordered out, or a second and different result for a payment, fails with a `Refusal` that someone should look into.
+Once nothing more can be charged, you're told to `ReleaseHold` for what's left, which includes the units that were lost or written off. An event that can't be true, such as a scan of a unit that was never ordered out, or a second and different result for a payment, fails with a `Refusal` that someone should look into.
+
+**If a return is refused with `NotShipped`, keep it, and report it again once the unit's scan is in.** The order doesn't remember it, so until then the customer gets no refund. Check first that it names the right unit: after the scan, a wrong one is accepted too. An event is refused whole, so report its other units again without the one that was refused.
 
 Discounts are added up, and spread in proportion to price. Spare cents go to the units that rounding cost most, or else to the earliest. Each call takes time roughly in proportion to the order's units. NOTES.md has the finer rules.
+
+## Limits
+- A scan doesn't answer a recall, and the warehouse's word that it stopped a unit wins over a scan. If the warehouse is wrong, the customer gets the unit free, so **check your `Intercepted` units**.
+- Units are named by number. If the warehouse only reports counts, the backend has to pick the numbers, and pick the same ones when a message is repeated.
+- A return is refunded in full, with no restocking fees, taxes or shipping fees. Restocking it is up to the backend: do that once for each unit, and only if `Returned` is accepted.
+- A saved row has no checksum, so `load` can't notice an edit that keeps every rule.
+- A second `Authorized` looks like a repeat. If two cards are approved, the backend has to notice that, and release the second.
+- Other units go on shipping after a charge fails or is written off. To stop them, cancel them.
+- `Lost` and `WrittenOff` can't be undone. If a lost unit turns up, the order refuses its scan, and neither charges for it nor releases its stock.
+- Orders that earlier versions saved load as they were, with the returns that they accepted. So a unit that was returned before its scan still ships free, and one that was restocked twice isn't corrected. An earlier version can't load an order with a lost unit, a write-off, or a unit that this version saw stopped after its return.
 
 ## What's proved
 **Placing an order** (orders.stet and pricing.stet)
@@ -57,30 +71,34 @@ Discounts are added up, and spread in proportion to price. Spare cents go to the
 - Discount shares add up to the exact discount, each is less than a cent from its exact part, and no unit costs less than nothing.
 
 **Over an order's whole life** (life.stet). These hold from `place` on, for every sequence of events. They're stated of the events that were accepted and the instructions that came back, in the terms that history.stet defines.
-- Every event that can be true is accepted, and no other. An event can be true if it names units or a payment of the order, answers something that was asked, and the opposite answer hasn't been given. An approval, a decline or a cancellation needs no asking, and a retry needs a reported failure.
-- Each unit is reserved, ordered out, recalled and released at most once. It's reserved only after `Authorized`, ordered out only after `Reserved`, and neither once it's been canceled. Its stock is released just if it was reserved, and canceled in time. None of these is left out when it's due.
+- Every event that can be true is accepted, and no other. An event can be true if it names units or a payment of the order, answers something that was asked, and the opposite answer hasn't been given. An approval, a decline or a cancellation needs no asking, and a retry needs a reported failure that wasn't written off. A write-off needs a failed charge that wasn't retried. A unit's first return needs a scan and no stop. A loss needs a unit that was ordered out, and not scanned, returned or stopped.
+- Each unit is reserved, ordered out, recalled and released at most once. It's reserved only after `Authorized`, ordered out only after `Reserved`, and neither once it's been canceled. Its stock is released just if it was reserved, and canceled in time, and hadn't been returned by then. None of these is left out when it's due. No instruction names a unit once it's lost.
+- A unit goes back into stock at most once, by `ReleaseStock` or by an accepted return, and a lost unit never does.
 - A unit is charged only after a scan that named it, and not once it's been returned or stopped. It's refunded only after a return or a successful recall that named it.
 - Leaving out payments that failed, a unit is charged at most its discounted price, and is refunded at most what its successful charges took. The same holds for the order's totals.
-- Once every payment has succeeded, or failed and been retried, the customer has paid exactly for the units that were scanned and neither returned nor stopped. They've paid nothing for a unit that was canceled in time.
+- A unit that was lost or written off has no charge or refund that has succeeded or still could, and doesn't keep the hold open.
+- A refund can't be written off, and one that has failed can always be retried.
+- Once every payment has succeeded, been retried or been written off, the customer has paid exactly for the units that were scanned and not returned, stopped or written off. They've paid nothing for a unit that was canceled in time.
 - The charges that haven't failed never exceed the hold. The hold is settled just when no unit can be charged any more, and the successful charges and the release then add up to it.
 - No instruction is for no units or 0 cents, and each lists its units in ascending order. A payment is for exactly what its units cost, and has no free unit.
-- What `units` and `hold` show is what those events and instructions say. So a cancellation shows as pending just while its recall has no answer.
+- What `units` and `hold` show is what those events and instructions say. So a cancellation shows as pending just while its recall has no answer, and `Lost` counts as one.
 
 **For each event** (rules.stet and proved.stet). These hold for any order that loads, too.
 - A unit is charged or refunded again only if its last try failed. No two payments have the same id.
 - If a unit was paid for, and is returned or stopped, it shows a refund. If it shipped and is kept, it shows a charge, unless it's free. Each is issued in the step that first shows it.
 - A cancellation during packing issues a recall, and stays pending until the warehouse answers for that unit.
+- A unit becomes `Returned` only by a return that names it while it shows as `Shipped`.
 - Once an event has been accepted, a repeat of it is accepted, issues nothing and changes nothing, whatever came in between. A refused event changes nothing either.
 - No charge or second release follows a release of the hold.
 
 A saved order loads as it was, and `load` never returns an order other than the one that its text says. Every call comes to an end, and none panics, apart from the one case below. The proofs assume that memory doesn't run out, and they stop at the library's edge: they can't show that the backend stores and sends what it's told to, or that the services tell the truth.
 
 ## What's checked at run time
-- `load` refuses a row that lacks a field, and tests each order against the claims on `Order`, which `place` and `apply` are proved to keep. It has to have units, with one price for each line and fair shares. Each unit's facts have to fit together and fit the hold, a free unit can't have a charge, and a payment id has one kind and one result on all its units. `load` sees no history, so it can't notice an edit that keeps those rules, such as another price, a unit that's been removed or a higher `next_payment`.
+- `load` refuses a row that lacks a field, and tests each order against the claims on `Order`, which `place` and `apply` are proved to keep. It has to have units, with one price for each line and fair shares. Each unit's facts have to fit together and fit the hold, a free or lost unit can't have a charge, a refund can't be written off, and a payment id has one kind and one result on all its units. `load` sees no history, so it can't notice an edit that keeps those rules, such as another price, a unit that's been removed or a higher `next_payment`.
 - `apply` panics if an order would have 2^63 payments, which takes an edited row. Rust gets an error, and the order stays as it was.
 
 ## What's only tested
 - Which units get a discount's spare cents, which `Refusal` or `BadOrder` is given as the reason, and the order of the instructions that one event returns.
-- That an order comes to an end, with its stock and its hold let go, if the services answer, every parcel that isn't stopped is scanned, and each failed payment is retried until it succeeds. Otherwise the hold can stay open (see the questions in NOTES.md). tests/world.tests runs orders against a simulated customer, warehouse and payment service, whose events are late, crossed and repeated.
-- That those rules leave out the states that no events lead to, for an order of one unit with no retries. For larger orders, tests/load.tests only has examples. It also removes each field in turn, and loads a row that the first version saved.
+- That an order comes to an end, with its stock and its hold let go, if the services answer, every unit that's ordered out is scanned, stopped or reported lost, and each failed payment is retried until it succeeds or is written off. Otherwise the hold can stay open. tests/world.tests runs orders against a simulated customer, warehouse and payment service, whose events are late, crossed and repeated.
+- That those rules leave out the states that no events lead to, in this version or an earlier one, for an order of one unit with no retries. For larger orders, tests/load.tests only has examples. It also removes each field in turn, and loads two rows that earlier versions saved.
 - The Rust backend, with racing threads, and the crate, with orders of 200,000 units.
