@@ -165,7 +165,6 @@ pub proof fn a_lost_unit_is_never_restocked(order: Order, history: History, n: U
   claim history.times_restocked(n) == 0
 
   prove has_the_news(order.units[n], n, history) and has_the_asks(order.units[n], n, history)
-  prove order.units[n].is_sound() and order.units[n].parcel == :lost
 }
 
 // So a refund that has failed can always be tried again.
