@@ -13,8 +13,18 @@ None.
 7. I'm never charged for a unit that was lost or written off, and it never keeps my money on hold.
 8. A unit goes back into stock at most once, by `ReleaseStock` or by an accepted return, and a lost unit never does.
 9. A refund that I'm owed can't be written off.
+10. I pay for shipping at most once, and never before something ships. Once every unit is gone and the payments have gone through, I've paid nothing at all.
+11. Once the hold is settled, my successful charges and the release add up to the checkout total, to the cent.
+12. A line's discount and tax add up exactly over its own units, and no unit costs less than its tax.
 
 ## Other rules
+- A line's discount and its tax are each split evenly over its units, with spare cents to the earliest. Order discounts are spread in proportion to the prices after line discounts, and never reduce tax or shipping.
+- A unit costs its price, less both discounts, plus its tax, and is free only if that's 0. Shipping is the fee with its tax. The hold is for every unit's cost, plus shipping.
+- An order is refused for the first of these that applies: `TooManyUnits`, `NoUnits`, `SubtotalTooLarge` (before any discount), `BadLine`, `DiscountExceedsSubtotal` (after line discounts), `TotalTooLarge`. `BadLine` names the first line whose discount exceeds its price times its quantity, or that has tax but no units.
+- A unit is *gone* once it's out of stock, lost, canceled in time or returned. It's *kept* if it's scanned and not gone, even if it's free or written off.
+- Shipping is charged as soon as any unit is kept, and refunded as soon as every unit is gone and its charge has succeeded. It moves whole, in that event's `Charge` or `Refund`, or else in one with no units. Shipping that costs nothing is in no payment and needs no hold, but tax on a fee of 0 is shipping like any other.
+- Shipping succeeds, fails, is retried or is written off with its payment, and no other payment carries it while that one stands failed. A retried charge carries it if any unit is kept, and otherwise it waits until one is. Once written off, it's never charged or refunded.
+- Shipping keeps the hold open while its charge is pending. If that's unasked or failed, it does so until every unit is gone, even if all that's kept is a written-off unit. `ReleaseHold` includes shipping that wasn't paid.
 - A decline doesn't end an order, since the customer may try another card. To give up, the backend cancels every unit.
 - An order has one hold. A second `Authorized` looks like a repeat, so if two cards are approved, noticing that and releasing the second is up to the backend.
 - An order that costs nothing still needs `Authorized`. No instruction is ever for 0 cents, and a free unit is in no payment.
@@ -25,16 +35,16 @@ None.
 - `Lost` is final. It's refused with `NotAsked` for a unit that was never ordered out, and with `ContradictsWarehouse` for one that was scanned, returned or stopped. `Shipped` and `RecallSucceeded` for a lost unit are refused with `ContradictsWarehouse`.
 - A lost unit gets no `Recall`, and `Lost` answers one that's pending. Its cancellation shows as `Accepted` whenever it was requested, even with a `RecallFailed` before or after.
 - A failed payment is tried again only on `RetryRequested`. A retried charge leaves out the units that have come back.
-- The hold is kept while a failed charge could still be tried again. It's released once, when no unit needs it, and that includes the cost of the units that were lost or written off.
+- The hold is kept while a failed charge could still be tried again. It's released once, when neither a unit nor the shipping needs it, and that includes the cost of the units that were lost or written off.
 - Other units go on shipping after a charge fails or is written off, unless the backend cancels them.
 - `WrittenOff` is refused with `NoSuchPayment` or `PaymentHasNotFailed` as a retry is, and with `CannotWriteOff` for a failed refund or a charge whose retry was accepted.
 - A written-off charge's units get no refund if they come back. Its retry is refused with `PaymentWrittenOff`, and to `PaymentSucceeded` and `PaymentFailed` it's still a failed payment.
 - A refund waits until the unit's charge has succeeded.
-- A return is refunded in full. There are no restocking fees, taxes or shipping fees, and the units that are kept keep their discount shares.
+- A return is refunded in full, with its tax. There are no restocking fees, and the units that are kept keep their discount shares.
 - A return is refused with `ContradictsWarehouse` if the unit was stopped, and otherwise with `NotShipped` if it has no scan. Deadlines and the state of the goods are the backend's to judge, and so is restocking.
 - `RecallSucceeded` after `Returned` ends the pending cancellation as `Accepted`, and issues no `ReleaseStock`.
 - `NoSuchUnit` and `NotAsked` come before any other reason for a unit. So an answer to a recall that was never issued gets `NotAsked`, even for a lost unit. Of several units, the first in the event that's refused gives the reason.
 - A refused event isn't remembered, so a copy that comes later is judged afresh, and may be accepted.
 - An event that names no units is accepted and does nothing. A unit that's named twice counts once.
 - `load` refuses a saved order that lacks a field or breaks a rule, and never repairs it. A row has no checksum.
-- An order that an earlier version saved loads and shows as it did, and accepts a repeat of any event that it accepted. So a return that it took with no scan, or for a stopped unit, stands.
+- An order that an earlier version saved loads and shows as it did, with no line discount, tax or shipping, and accepts a repeat of any event that it accepted. So a return that it took with no scan, or for a stopped unit, stands.
