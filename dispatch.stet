@@ -156,7 +156,7 @@ fn payment_for(units: [Unit], numbers: [UnitNumber], id: PaymentId) -> Payment {
   claim result.id == id and result.units == numbers
   claim result.cents == numbers.sum(n => net_price(units, n))
 
-  Payment { id, units: numbers, cents: numbers.sum(n => units[n].price.net()) }
+  Payment { id, units: numbers, cents: numbers.sum(n => units[n].price.cost()) }
 }
 
 fn numbers_needing(units: [Unit], task: Task, is_authorized: Bool) -> List<UnitNumber> {

@@ -29,6 +29,6 @@ pub fn Hold.settle_if_done(edit self, units: [Unit]) -> Cents {
   if self != :held or units.any(unit => unit.may_still_be_charged()) { return 0 }
 
   self = :settled
-  proof sum_le(units, unit => unit.price.net() - unit.charged(), unit => unit.price.full)
-  units.sum(unit => unit.price.net() - unit.charged())
+  proof sum_le(units, unit => unit.price.cost() - unit.charged(), unit => unit.price.full)
+  units.sum(unit => unit.price.cost() - unit.charged())
 }

@@ -41,7 +41,7 @@ fn Order.cancellations(self) -> List<Cancellation> { @units().map(unit => unit.c
 fn Order.statuses(self) -> List<Status> { @units().map(unit => unit.status) }
 
 test "an order's units are numbered line by line" {
-  prices = order_after([]).units().map(unit => (unit.price.line, unit.price.net()))
+  prices = order_after([]).units().map(unit => (unit.price.line, unit.price.cost()))
   expect prices == [(0, 959), (0, 960), (1, 480)]
 }
 

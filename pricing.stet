@@ -12,7 +12,7 @@ pub data Line { price: Cents, quantity: Size }
 pub data Price { line: Size, full: Cents, discount: Cents } where discount <= full
 
 // What the customer pays for the unit.
-pub fn Price.net(self) -> Cents { @full - @discount }
+pub fn Price.cost(self) -> Cents { @full - @discount }
 
 // Why an order can't be placed.
 pub type BadOrder =

@@ -6,7 +6,7 @@ fn shares(lines: [Line], discounts: [Cents]) -> List<Int> {
 
 test "each line becomes as many units as its quantity" {
   prices = price_units([line(500, 2), line(70, 0), line(30)], [], 100)
-  expect prices.map(price => (price.line, price.net())) == [(0, 500), (0, 500), (2, 30)]
+  expect prices.map(price => (price.line, price.cost())) == [(0, 500), (0, 500), (2, 30)]
 }
 
 test "a discount is spread in proportion to the prices" {

@@ -168,7 +168,8 @@ pub proof fn the_hold_is_released_last(
 
   claim every instruction in instructions {
     if instruction is :release_hold(cents) {
-      after.hold == :settled and cents == after.units.sum(unit => unit.price.net() - unit.charged())
+      after.hold == :settled
+        and cents == after.units.sum(unit => unit.price.cost() - unit.charged())
     }
   }
 

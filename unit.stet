@@ -90,7 +90,7 @@ pub fn Unit.is_sound(self) -> Bool {
 
 // Returns whether the unit has left the warehouse, and costs something.
 pub fn Unit.could_have_been_charged(self) -> Bool {
-  @parcel is :shipped | :returned and @price.net() > 0
+  @parcel is :shipped | :returned and @price.cost() > 0
 }
 
 pub fn Unit.has_only_ids_below(self, limit: PaymentId) -> Bool {
@@ -113,18 +113,18 @@ pub fn Unit.may_still_be_charged(self) -> Bool {
     :succeeded(_) | :written_off(_) => false
     :unasked | :failed(_) => {
       is_missing = @stock == :unavailable or @parcel == :lost
-      @price.net() > 0 and not is_missing and not @is_canceled() and not @is_back()
+      @price.cost() > 0 and not is_missing and not @is_canceled() and not @is_back()
     }
   }
 }
 
 // What the payment service has confirmed that it took, and that it paid back.
 pub fn Unit.charged(self) -> Cents {
-  if @charge is :succeeded(_) { @price.net() } else { 0 }
+  if @charge is :succeeded(_) { @price.cost() } else { 0 }
 }
 
 pub fn Unit.refunded(self) -> Cents {
-  if @refund is :succeeded(_) { @price.net() } else { 0 }
+  if @refund is :succeeded(_) { @price.cost() } else { 0 }
 }
 
 // What can be asked of another service for a unit.
@@ -208,7 +208,7 @@ pub fn Unit.needs(self, task: Task, is_authorized: Bool) -> Bool {
     :recall => @is_unwanted and @parcel == :packing and @recall == :unasked
     // The backend restocks a return itself.
     :release_stock => @stock == :reserved and @is_canceled() and @parcel != :returned
-    :charge => @parcel == :shipped and not @is_back() and @charge == :unasked and @price.net() > 0
+    :charge => @parcel == :shipped and not @is_back() and @charge == :unasked and @price.cost() > 0
     :refund => @is_back() and @charge is :succeeded(_) and @refund == :unasked
   }
 }

@@ -11,9 +11,9 @@ proof fn a_unit_shows_its_money(order: Order, history: History, n: UnitNumber, c
 
   spec unit = order.units[n]
   claim history.cents_for(n, :charge, counting)
-    == if is_counted(unit.charge, counting) { unit.price.net() } else { 0 }
+    == if is_counted(unit.charge, counting) { unit.price.cost() } else { 0 }
   claim history.cents_for(n, :refund, counting)
-    == if is_counted(unit.refund, counting) { unit.price.net() } else { 0 }
+    == if is_counted(unit.refund, counting) { unit.price.cost() } else { 0 }
 
   only_the_latest_counts(unit.charge, :charge, n, history, order.next_payment, counting)
   only_the_latest_counts(unit.refund, :refund, n, history, order.next_payment, counting)
@@ -45,17 +45,26 @@ proof fn the_units_add_up(order: Order, history: History, counting: Counting) {
   require order.matches(history)
 
   claim history.cents(:charge, counting)
-    == order.units.sum(unit => if is_counted(unit.charge, counting) { unit.price.net() } else { 0 })
+    == order.units.sum(unit => if is_counted(unit.charge, counting) {
+      unit.price.cost()
+    } else {
+      0
+    })
+
   claim history.cents(:refund, counting)
-    == order.units.sum(unit => if is_counted(unit.refund, counting) { unit.price.net() } else { 0 })
+    == order.units.sum(unit => if is_counted(unit.refund, counting) {
+      unit.price.cost()
+    } else {
+      0
+    })
 
   payments_add_up_by_unit(history, :charge, counting)
   payments_add_up_by_unit(history, :refund, counting)
   prove every n, unit in order.units {
     history.cents_for(n, :charge, counting)
-        == (if is_counted(unit.charge, counting) { unit.price.net() } else { 0 })
+        == (if is_counted(unit.charge, counting) { unit.price.cost() } else { 0 })
       and history.cents_for(n, :refund, counting)
-        == (if is_counted(unit.refund, counting) { unit.price.net() } else { 0 })
+        == (if is_counted(unit.refund, counting) { unit.price.cost() } else { 0 })
   } by {
     a_unit_shows_its_money(order, history, n, counting)
   }
@@ -148,7 +157,7 @@ proof fn each_is_counted_once(numbers: [UnitNumber], costs: [Int]) {
 }
 
 spec fn Order.released(self) -> Int {
-  if @hold == :settled { @units.sum(unit => unit.price.net() - unit.charged()) } else { 0 }
+  if @hold == :settled { @units.sum(unit => unit.price.cost() - unit.charged()) } else { 0 }
 }
 
 proof fn a_step_records_the_release(

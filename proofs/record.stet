@@ -291,7 +291,7 @@ proof fn a_step_is_well_formed(
       prove every n in payment.units { n < units.size and cost_of(before.costs(), n) > 0 } by {
         prove n < units.size and (units[n].needs(:charge, true) or units[n].needs(:refund, true))
         prove before.units[n].is_sound()
-        prove before.units[n].price.net() > 0
+        prove before.units[n].price.cost() > 0
       }
 
       a_payment_is_for_its_costs(payment, units, before.costs())

@@ -23,7 +23,7 @@ spec fn is_step_in(
   units = heard(before.units, event)
   hold = before.hold.after(event)
   is_settling = hold == :held and after.hold == :settled
-  left = after.units.sum(unit => unit.price.net() - unit.charged())
+  left = after.units.sum(unit => unit.price.cost() - unit.charged())
 
   after.units == units.map(unit => unit.with_tasks_issued(context))
     and after.discount == before.discount
