@@ -28,11 +28,11 @@ pub spec fn units_of(instruction: Instruction) -> [UnitNumber] {
 pub spec fn is_exact(payment: Payment, units: [Unit]) -> Bool {
   (every n in payment.units { n < units.size })
     and (every i in 1..payment.units.size { payment.units[i - 1] < payment.units[i] })
-    and payment.cents == payment.units.sum(n => net_price(units, n))
+    and payment.cents == payment.units.sum(n => cost_at(units, n))
 }
 
-spec fn net_price(units: [Unit], number: Int) -> Int {
-  if units.get(number) is some(unit) { unit.price.full - unit.price.discount } else { 0 }
+spec fn cost_at(units: [Unit], number: Int) -> Int {
+  if units.get(number) is some(unit) { unit.price.cost() } else { 0 }
 }
 
 // What depends only on the prices isn't affected by the rest of a unit.
@@ -121,7 +121,7 @@ pub proof fn a_release_leaves_them_complete(
 }
 
 pub fn due_instructions(units: [Unit], context: Context) -> List<Instruction> {
-  proved require units.sum(unit => unit.price.full) <= Int.max_value()
+  proved require units.sum(unit => unit.price.cost()) <= Int.max_value()
   claim are_due(result, units, context)
   claim are_complete(result, units, context)
 
@@ -129,7 +129,7 @@ pub fn due_instructions(units: [Unit], context: Context) -> List<Instruction> {
 }
 
 fn instruction_for(units: [Unit], task: Task, context: Context) -> Instruction? {
-  proved require units.sum(unit => unit.price.full) <= Int.max_value()
+  proved require units.sum(unit => unit.price.cost()) <= Int.max_value()
   claim if result is some(instruction) { task_of(instruction) == task }
   claim every n, unit in units {
     if unit.needs(task, context.is_authorized) {
@@ -152,9 +152,9 @@ fn instruction_for(units: [Unit], task: Task, context: Context) -> Instruction? 
 
 fn payment_for(units: [Unit], numbers: [UnitNumber], id: PaymentId) -> Payment {
   proved require every n in numbers { n < units.size }
-  proved require numbers.sum(n => net_price(units, n)) <= Int.max_value()
+  proved require numbers.sum(n => cost_at(units, n)) <= Int.max_value()
   claim result.id == id and result.units == numbers
-  claim result.cents == numbers.sum(n => net_price(units, n))
+  claim result.cents == numbers.sum(n => cost_at(units, n))
 
   Payment { id, units: numbers, cents: numbers.sum(n => units[n].price.cost()) }
 }
@@ -167,12 +167,12 @@ fn numbers_needing(units: [Unit], task: Task, is_authorized: Bool) -> List<UnitN
 
   claim every i in 1..result.size { result[i - 1] < result[i] }
 
-  claim result.sum(n => net_price(units, n)) <= units.sum(unit => unit.price.full)
+  claim result.sum(n => cost_at(units, n)) <= units.sum(unit => unit.price.cost())
 
   var numbers = List<UnitNumber>()
   for number, unit in units {
     invariant every n in numbers { n < number }
-    invariant numbers.sum(n => net_price(units, n)) <= units[..number].sum(done => done.price.full)
+    invariant numbers.sum(n => cost_at(units, n)) <= units[..number].sum(done => done.price.cost())
 
     if unit.needs(task, is_authorized) { numbers.push(number) }
   }

@@ -24,11 +24,11 @@ pub fn Hold.is_authorized(self) -> Bool { self is :held | :settled }
 
 // Settles the hold if no unit can be charged any more, and returns how much to release.
 pub fn Hold.settle_if_done(edit self, units: [Unit]) -> Cents {
-  proved require units.sum(unit => unit.price.full) <= Int.max_value()
+  proved require units.sum(unit => unit.price.cost()) <= Int.max_value()
 
   if self != :held or units.any(unit => unit.may_still_be_charged()) { return 0 }
 
   self = :settled
-  proof sum_le(units, unit => unit.price.cost() - unit.charged(), unit => unit.price.full)
+  proof sum_le(units, unit => unit.price.cost() - unit.charged(), unit => unit.price.cost())
   units.sum(unit => unit.price.cost() - unit.charged())
 }

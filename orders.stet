@@ -1,6 +1,6 @@
 // Follows each unit of a shop order, and says what to reserve, ship, recall, charge or refund.
 
-part rules, life, proofs/step, proofs/record, proofs/money
+part old_rows, rules, life, proofs/step, proofs/record, proofs/money
 
 // A panic would leave an order stuck on one event, so each index and sum has to be proved.
 must only panic explicitly
@@ -13,8 +13,8 @@ import ./history {
 import ./hold { Hold }
 import ./messages { Event, Instruction, Payment, PaymentId, Refusal, UnitNumber }
 import ./payments
-import ./pricing { BadOrder, Cents, Line }
-import ./unit { Context, Task, Transfer, Unit }
+import ./pricing { BadOrder, Cents, Checkout, Line, Price }
+import ./unit { Context, Parcel, Recall, Stock, Task, Transfer, Unit }
 import ./view { UnitView }
 
 // One order. Its units are numbered from 0, line by line.
@@ -24,7 +24,9 @@ pub type Order { units: List<Unit>, discount: Cents, hold: Hold, next_payment: P
   claim @units.sum(unit => unit.price.discount) == @discount
   // No payment can overflow.
   claim @units.sum(unit => unit.price.full) <= Int.max_value()
+  claim @units.sum(unit => unit.price.cost()) <= Int.max_value()
   claim are_priced_by_line(@units) and have_fair_shares(@units, @discount)
+  claim pricing.are_split_evenly(@units.map(unit => unit.price))
   claim every unit in @units { unit.is_sound() and unit.has_only_ids_below(@next_payment) }
   claim @hold.is_authorized() or every unit in @units { unit.stock == :unasked }
   claim @next_payment == 0 or @units.any(unit => unit.could_have_been_charged())
@@ -45,12 +47,16 @@ spec fn are_priced_by_line(units: [Unit]) -> Bool {
 
 spec fn have_fair_shares(units: [Unit], discount: Cents) -> Bool {
   opaque
-  subtotal = units.sum(unit => unit.price.full)
-  every unit in units { unit.price.has_fair_share(discount, subtotal) }
+  whole = units.sum(unit => unit.price.full - unit.price.line_discount)
+  every unit in units { unit.price.has_fair_share(discount, whole) }
 }
 
 // Reading an order tests all of those claims, so a loaded order keeps the same rules.
-Order is Json { is_saved = true }
+Order is Json {
+  is_saved = true
+  version = 2
+  fn upgrade(take old: OrderV1) -> Order { old.upgraded() }
+}
 
 // The text isn't an order that `save` could have written.
 pub data BadSave { reason: Text }
@@ -87,13 +93,24 @@ export fn Order.place(lines: [Line], discounts: [Cents], max_units: Size) -> Ord
       and every unit in result.units { unit == Unit.new(unit.price) }
   }
 
-  claim succeeds == pricing.is_valid(lines, discounts, max_units)
+  claim succeeds
+    == (1 <= lines.sum(line => line.quantity) <= max_units
+      and discounts.sum() <= lines.sum(line => line.price * line.quantity) <= Int.max_value())
   claim never panics
   claim terminates
 
-  prices = pricing.price_units(lines, discounts, max_units)
+  Order.from_checkout(Checkout.plain(lines, discounts), max_units)
+}
+
+// Starts an order as `place` does, with the line discounts and tax that a checkout worked out.
+export fn Order.from_checkout(checkout: Checkout, max_units: Size) -> Order fails BadOrder {
+  claim succeeds == checkout.is_valid(max_units)
+  claim never panics
+  claim terminates
+
+  prices = pricing.price_units(checkout, max_units)
   units = prices.map(price => Unit.new(price))
-  Order { units, discount: discounts.sum(), hold: :awaited, next_payment: 0 }
+  Order { units, discount: checkout.discounts.sum(), hold: :awaited, next_payment: 0 }
 }
 
 // Returns the order as JSON, for the backend's database. Store it in the same transaction as the

@@ -1,4 +1,4 @@
-// Turns the lines of an order into single units, and spreads its discounts across them.
+// Turns the lines of an order into single units, and spreads its discounts and tax across them.
 
 import decimal
 
@@ -8,11 +8,43 @@ pub type Cents = Int where it >= 0
 // Some units of one product. `price` is for one of them, before discounts.
 pub data Line { price: Cents, quantity: Size }
 
-// What one unit costs. `line` is the position of its line in the order.
-pub data Price { line: Size, full: Cents, discount: Cents } where discount <= full
+// A line as a checkout shows it. `price` is for one unit, and `discount` and `tax` for them all.
+pub data CheckoutLine { price: Cents, quantity: Size, discount: Cents, tax: Cents }
+
+// What the customer agreed to pay. `discounts` are those on the whole order.
+pub data Checkout { lines: List<CheckoutLine>, discounts: List<Cents> }
+
+// Returns a checkout with no line discounts or tax.
+pub fn Checkout.plain(lines: [Line], discounts: [Cents]) -> Checkout {
+  Checkout {
+    lines: lines.map(line => CheckoutLine {
+      price: line.price,
+      quantity: line.quantity,
+      discount: 0,
+      tax: 0,
+    }),
+    discounts,
+  }
+}
+
+// What one unit costs.
+pub data Price {
+  // The position of its line in the order.
+  line: Size,
+  // Its price before discounts and tax.
+  full: Cents,
+  // Its part of its line's discount.
+  line_discount: Cents,
+  // Its share of the order's discounts.
+  discount: Cents,
+  // Its part of its line's tax.
+  tax: Cents,
+}
+  where discount <= full - line_discount
+    and full - line_discount - discount <= Int.max_value() - tax
 
 // What the customer pays for the unit.
-pub fn Price.cost(self) -> Cents { @full - @discount }
+pub fn Price.cost(self) -> Cents { @full - @line_discount - @discount + @tax }
 
 // Why an order can't be placed.
 pub type BadOrder =
@@ -20,7 +52,13 @@ pub type BadOrder =
   | too_many_units(max_units: Size)
   // The prices add up to more than a signed 64-bit number holds.
   | subtotal_too_large
+  // The line at this position has a discount that's more than its units' prices, or tax but no
+  // units.
+  | bad_line(Size)
+  // The order's discounts are more than the prices that are left after the lines' own.
   | discount_exceeds_subtotal
+  // What the customer would pay is more than a signed 64-bit number holds.
+  | total_too_large
 
 pub BadOrder is Shown {
   fn text(self) -> Text {
@@ -28,14 +66,34 @@ pub BadOrder is Shown {
       :no_units => "the order has no units"
       :too_many_units(max_units) => "the order has more units than max_units, which is {max_units}"
       :subtotal_too_large => "the order's prices add up to more than 64 bits hold"
+      :bad_line(line) =>
+        "line {line} has a discount that's more than its price, or tax but no units"
       :discount_exceeds_subtotal => "the discounts are worth more than the order"
+      :total_too_large => "the order's total is more than 64 bits hold"
     }
   }
 }
 
-pub spec fn is_valid(lines: [Line], discounts: [Cents], max_units: Size) -> Bool {
-  1 <= lines.sum(line => line.quantity) <= max_units
-    and discounts.sum() <= lines.sum(line => line.price * line.quantity) <= Int.max_value()
+pub spec fn Checkout.subtotal(self) -> Int { @lines.sum(line => line.price * line.quantity) }
+
+pub spec fn Checkout.after_line_discounts(self) -> Int {
+  @subtotal() - @lines.sum(line => line.discount)
+}
+
+pub spec fn Checkout.total(self) -> Int {
+  @after_line_discounts() - @discounts.sum() + @lines.sum(line => line.tax)
+}
+
+pub spec fn Checkout.is_valid(self, max_units: Size) -> Bool {
+  1 <= @lines.sum(line => line.quantity) <= max_units
+    and @subtotal() <= Int.max_value()
+    and (every line in @lines { line.is_valid() })
+    and @discounts.sum() <= @after_line_discounts()
+    and @total() <= Int.max_value()
+}
+
+spec fn CheckoutLine.is_valid(self) -> Bool {
+  @discount <= @price * @quantity and (@quantity > 0 or @tax == 0)
 }
 
 // The unit with this number belongs to the line that it names, and has that line's price.
@@ -45,59 +103,110 @@ pub spec fn Price.is_from_its_line(self, number: Int, lines: [Line]) -> Bool {
     and 0 <= number - lines[..@line].sum(line => line.quantity) < lines[@line].quantity
 }
 
-// The unit's share is less than a cent from its exact part, which is `discount * @full / subtotal`.
-pub spec fn Price.has_fair_share(self, discount: Int, subtotal: Int) -> Bool {
-  subtotal == 0 or -subtotal < @discount * subtotal - discount * @full < subtotal
+// The unit's share is less than a cent from its exact part. `whole` is what all the units' prices
+// come to after their line discounts.
+pub spec fn Price.has_fair_share(self, discount: Int, whole: Int) -> Bool {
+  whole == 0 or -whole < @discount * whole - discount * (@full - @line_discount) < whole
 }
 
-// Returns a price for each unit, line by line. The discounts are added up before they're spread,
-// since rounding each one separately could take a cheap unit below zero.
-pub fn price_units(lines: [Line], discounts: [Cents], max_units: Size) -> List<Price>
-    fails BadOrder {
-  claim if succeeds { result.sum(price => price.discount) == discounts.sum() }
+// One unit's part of its line. It isn't a Price yet, since its cost may only fit in an Int once the
+// order's discounts are off.
+data Part { line: Size, full: Cents, discount: Cents, tax: Cents }
+
+// Returns a price for each unit, line by line. The order's discounts are added up before they're
+// spread, since rounding each one separately could take a cheap unit below zero.
+pub fn price_units(checkout: Checkout, max_units: Size) -> List<Price> fails BadOrder {
+  claim succeeds == checkout.is_valid(max_units)
   claim if succeeds {
-    result.sum(price => price.full) == lines.sum(line => line.price * line.quantity)
+    result.sum(price => price.discount) == checkout.discounts.sum()
   }
 
+  claim if succeeds { result.sum(price => price.full) == checkout.subtotal() }
   claim if succeeds {
-    result.size == lines.sum(line => line.quantity) and every n, price in result {
-      price.is_from_its_line(n, lines)
-        and price.has_fair_share(discounts.sum(), lines.sum(line => line.price * line.quantity))
+    result.size == checkout.lines.sum(line => line.quantity) and every price in result {
+      price.has_fair_share(checkout.discounts.sum(), checkout.after_line_discounts())
     }
   }
 
-  claim succeeds == is_valid(lines, discounts, max_units)
+  parts = split_lines(checkout.lines, max_units)
+  if parts.is_empty() { fail :no_units }
+  if checked_sum(parts.map(part => part.full)) is none { fail :subtotal_too_large }
+  if checkout.lines.find_where(line => line.is_bad()) is some(index) { fail :bad_line(index) }
 
-  prices = full_prices(lines, max_units)
-  if prices.is_empty() { fail :no_units }
+  weights = parts.map(part => part.full - part.discount)
+  whole = weights.sum()
+  discount = checked_sum(checkout.discounts) else fail :discount_exceeds_subtotal
+  if discount > whole { fail :discount_exceeds_subtotal }
 
-  subtotal = checked_sum(prices.map(price => price.full)) else fail :subtotal_too_large
-  discount = checked_sum(discounts) else fail :discount_exceeds_subtotal
-  if discount > subtotal { fail :discount_exceeds_subtotal }
-  if discount == 0 { return prices }
+  tax = checked_sum(checkout.lines.map(line => line.tax)) else fail :total_too_large
+  if checked_sum([whole - discount, tax]) is none { fail :total_too_large }
+  if discount == 0 { return parts.map(part => part.with_share(0)) }
 
-  weights = prices.map(price => Int(price.full))
   shares = decimal.split_by_weights(discount, weights) else panic("some unit has a price")
-  List.filled_by(prices.size, i => Price { ..prices[i], discount: shares[i] })
+  List.filled_by(parts.size, i => parts[i].with_share(shares[i]))
 }
 
-fn full_prices(lines: [Line], max_units: Size) -> List<Price> fails BadOrder {
+fn CheckoutLine.is_bad(self) -> Bool {
+  @discount > i128(@price) * @quantity or (@quantity == 0 and @tax > 0)
+}
+
+fn Part.with_share(self, share: Cents) -> Price {
+  proved require 0 <= @full - @discount - share <= Int.max_value() - @tax
+
+  Price { line: @line, full: @full, line_discount: @discount, discount: share, tax: @tax }
+}
+
+fn split_lines(lines: [CheckoutLine], max_units: Size) -> List<Part> fails BadOrder {
   claim succeeds == (lines.sum(line => line.quantity) <= max_units)
   claim if succeeds {
     result.size == lines.sum(line => line.quantity)
-      and result.sum(price => price.full) == lines.sum(line => line.price * line.quantity)
-      and every n, price in result { price.discount == 0 and price.is_from_its_line(n, lines) }
+      and result.sum(part => part.full) == lines.sum(line => line.price * line.quantity)
   }
 
-  var prices = List<Price>()
+  var parts = List<Part>()
   for index, line in lines {
-    invariant prices.size == lines[..index].sum(done => done.quantity)
+    invariant parts.size == lines[..index].sum(done => done.quantity)
 
-    if line.quantity > max_units - prices.size { fail :too_many_units(max_units) }
-    prices.grow_by(line.quantity, Price { line: index, full: line.price, discount: 0 })
+    if line.quantity > max_units - parts.size { fail :too_many_units(max_units) }
+    parts.append(split_line(line, index))
   }
 
-  prices
+  parts
+}
+
+fn split_line(line: CheckoutLine, index: Size) -> List<Part> {
+  List.filled_by(line.quantity, i => Part {
+    line: index,
+    full: line.price,
+    discount: even_part(line.discount, line.quantity, i),
+    tax: even_part(line.tax, line.quantity, i),
+  })
+}
+
+// Returns what the unit at this position gets, when `count` units split an amount evenly. Spare
+// cents go to the earliest.
+fn even_part(amount: Cents, count: Size, position: Size) -> Cents {
+  proved require position < count
+
+  amount / count + if position < amount % count { 1 } else { 0 }
+}
+
+// Returns whether each line's discount and tax are split evenly, with spare cents to the earliest.
+pub fn are_split_evenly(prices: [Price]) -> Bool {
+  var first = 0
+  for n in 1..prices.size {
+    if prices[n].line != prices[first].line {
+      first = n
+    } else if not (prices[n].may_follow(prices[n - 1]) and prices[n].may_follow(prices[first])) {
+      return false
+    }
+  }
+
+  true
+}
+
+fn Price.may_follow(self, earlier: Price) -> Bool {
+  0 <= earlier.line_discount - @line_discount <= 1 and 0 <= earlier.tax - @tax <= 1
 }
 
 // Returns none if the sum doesn't fit in an Int.

@@ -145,12 +145,10 @@ pub proof fn customers_pay_for_what_they_keep(order: Order) {
     seen = view.view_of(unit)
     is_kept = seen.status == :shipped
     seen.refunded <= seen.charged
-      and seen.charged
-        == (if seen.charge is :succeeded(_) { unit.price.full - unit.price.discount } else { 0 })
+      and seen.charged == (if seen.charge is :succeeded(_) { unit.price.cost() } else { 0 })
       and is_kept == (unit.parcel == :shipped and seen.cancellation != :accepted)
       and if is_kept {
-        seen.refund == :unasked
-          and (seen.charge != :unasked or unit.price.discount == unit.price.full)
+        seen.refund == :unasked and (seen.charge != :unasked or unit.price.cost() == 0)
       } else {
         seen.charged == 0 or seen.refund != :unasked
       }

@@ -19,7 +19,7 @@ pub spec fn Order.matches(self, history: History) -> Bool {
     }
 }
 
-pub spec fn Order.costs(self) -> [Int] { @units.map(unit => unit.price.full - unit.price.discount) }
+pub spec fn Order.costs(self) -> [Int] { @units.map(unit => unit.price.cost()) }
 
 // Each id below the limit was issued, and has at most one result. No other id has been used.
 spec fn has_payments_below(history: History, limit: Int) -> Bool {
@@ -301,7 +301,7 @@ proof fn a_step_is_well_formed(
 
 proof fn a_payment_is_for_its_costs(payment: Payment, units: [Unit], costs: [Int]) {
   require dispatch.is_exact(payment, units), not payment.units.is_empty(), costs.size == units.size
-  require every n, unit in units { costs[n] == unit.price.full - unit.price.discount }
+  require every n, unit in units { costs[n] == unit.price.cost() }
   require every n in payment.units { cost_of(costs, n) > 0 }
 
   claim payment.cents == payment.units.sum(n => cost_of(costs, n)) and payment.cents > 0

@@ -8,11 +8,37 @@ import ../pricing { Cents, Line, Price }
 import ../unit { Parcel, Recall, Stock, Transfer, Unit }
 
 // An order's fields, with none of its rules.
-data Row is Json { units: List<Unit>, discount: Int = 0, hold: Hold, next_payment: Int }
+data Row is Json {
+  stet_version: Int = 2,
+  units: List<Unit>,
+  discount: Int = 0,
+  hold: Hold,
+  next_payment: Int,
+}
 
-fn loads(row: Row) -> Bool {
-  _ = Order.load(json.encode(row)) catch BadSave(_) { return false }
+fn is_loaded(saved: Str) -> Bool {
+  _ = Order.load(saved) catch BadSave(_) { return false }
   true
+}
+
+// Returns a row with no line discount or tax as the versions before checkouts wrote it.
+fn in_old_layout(saved: Str) -> Text {
+  saved.replace(`"stet_version":2,`, "").replace(`"line_discount":0,`, "").replace(`,"tax":0`, "")
+}
+
+// Also checks that the old layout gets the same answer, if the row can be written in it.
+fn loads(row: Row) -> Bool {
+  saved = json.encode(row)
+  answer = is_loaded(saved)
+  if row.units.all(unit => unit.price.line_discount == 0 and unit.price.tax == 0) {
+    expect is_loaded(in_old_layout(saved)) == answer
+  }
+
+  answer
+}
+
+fn plain_price(line: Size, full: Cents, discount: Cents) -> Price {
+  Price { line, full, line_discount: 0, discount, tax: 0 }
 }
 
 fn unit_at(
@@ -21,7 +47,7 @@ fn unit_at(
   refund: Transfer = :unasked,
   cents: Cents = 5,
 ) -> Unit {
-  price = Price { line: 0, full: cents, discount: 0 }
+  price = plain_price(0, cents, 0)
   Unit { ..Unit.new(price), stock: :reserved, parcel, charge, refund }
 }
 
@@ -40,7 +66,7 @@ test "a row that the first version saved still loads, and carries on" {
     + `"parcel":"unasked","is_unwanted":false,"recall":"unasked","charge":"unasked",`
     + `"refund":"unasked"}],"discount":101,"hold":"held","next_payment":2}`
   var order = Order.load(saved)
-  expect order.save() == saved
+  expect in_old_layout(order.save()) == saved
   expect order.apply(:shipped([1])) == [:charge(Payment { id: 2, units: [1], cents: 960 })]
 }
 
@@ -57,7 +83,7 @@ test "the returns that an earlier version accepted still stand, and can be repea
   expect order.units().map(unit => unit.status) == [:returned, :returned, :packing]
   repeats = [Event.returned([0]), :cancel_requested([1]), :recall_succeeded([1]), :returned([1])]
   for event in repeats { expect order.apply(event) == [] }
-  expect order.save() == saved
+  expect in_old_layout(order.save()) == saved
   expect order.apply(:lost([0])) fails :contradicts_warehouse(0)
   expect order.apply(:shipped([0, 2])) == [:charge(Payment { id: 0, units: [2], cents: 967 })]
   expect order.apply(:payment_succeeded(0)) == [:release_hold(1933)]
@@ -107,7 +133,7 @@ test "an order that has shipped nothing can't have issued a payment" {
 }
 
 fn is_loaded_with(prices: [(Size, Cents, Cents)]) -> Bool {
-  units = prices.map(((line, full, discount)) => Unit.new(Price { line, full, discount }))
+  units = prices.map(((line, full, discount)) => Unit.new(plain_price(line, full, discount)))
   loads(Row { units, discount: prices.sum(price => price.2), hold: :awaited, next_payment: 0 })
 }
 
@@ -120,6 +146,35 @@ test "units have to come line by line, with one price for each line" {
 test "a discount can't be moved from one unit to another" {
   expect is_loaded_with([(0, 100, 5), (0, 100, 5)])
   expect not is_loaded_with([(0, 100, 6), (0, 100, 4)])
+}
+
+// Takes the line discount, the order share and the tax of each unit, which are all priced at 100.
+fn is_loaded_with_parts(lines: [Size], parts: [(Cents, Cents, Cents)]) -> Bool {
+  units = List.filled_by(parts.size, n => {
+    (line_discount, discount, tax) = parts[n]
+    Unit.new(Price { line: lines[n], full: 100, line_discount, discount, tax })
+  })
+
+  loads(Row { units, discount: parts.sum(part => part.1), hold: :awaited, next_payment: 0 })
+}
+
+test "a line's discount and tax have to be split evenly, with spare cents to the earliest" {
+  (a, b, c) = (each(0..3), each(0..3), each(0..3))
+  sum = a + b + c
+  is_even = (a, b, c) == ((sum + 2) / 3, (sum + 1) / 3, sum / 3)
+  expect is_loaded_with_parts([0, 1, 1, 1], [(9, 0, 9), (a, 0, 0), (b, 0, 0), (c, 0, 0)]) == is_even
+  expect is_loaded_with_parts([0, 0, 0, 1], [(0, 0, a), (0, 0, b), (0, 0, c), (9, 0, 9)]) == is_even
+}
+
+test "the order's discount has to be spread by the prices after line discounts" {
+  expect is_loaded_with_parts([0, 1], [(50, 10, 0), (0, 20, 0)])
+  expect not is_loaded_with_parts([0, 1], [(50, 15, 0), (0, 15, 0)])
+}
+
+test "the total has to fit with its tax" {
+  spare = Int.max_value() - 200
+  expect is_loaded_with_parts([0, 1], [(0, 0, spare), (0, 0, 0)])
+  expect not is_loaded_with_parts([0, 1], [(0, 0, spare), (0, 0, 1)])
 }
 
 test "the largest amounts load" {
@@ -249,8 +304,9 @@ fn with_one_loss(tree: Tree) -> List<Tree> {
 }
 
 test "whatever a row has lost, load doesn't make it up" {
+  is_old = each(false, true)
   for saved in reachable_rows(5) {
-    tree = json.parse(saved).tree()
+    tree = json.parse(if is_old { in_old_layout(saved) } else { saved }).tree()
     expect Order.load(tree.json()).save() == saved
     for damaged in with_one_loss(tree) { expect Order.load(damaged.json()) fails BadSave { .. } }
   }
