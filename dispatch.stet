@@ -29,10 +29,15 @@ pub spec fn is_exact(payment: Payment, units: [Unit]) -> Bool {
   (every n in payment.units { n < units.size })
     and (every i in 1..payment.units.size { payment.units[i - 1] < payment.units[i] })
     and payment.cents == payment.units.sum(n => cost_at(units, n))
+    and payment.tax == payment.units.sum(n => tax_at(units, n))
 }
 
 spec fn cost_at(units: [Unit], number: Int) -> Int {
   if units.get(number) is some(unit) { unit.price.cost() } else { 0 }
+}
+
+spec fn tax_at(units: [Unit], number: Int) -> Int {
+  if units.get(number) is some(unit) { unit.price.tax } else { 0 }
 }
 
 // What depends only on the prices isn't affected by the rest of a unit.
@@ -156,7 +161,12 @@ fn payment_for(units: [Unit], numbers: [UnitNumber], id: PaymentId) -> Payment {
   claim result.id == id and result.units == numbers
   claim result.cents == numbers.sum(n => cost_at(units, n))
 
-  Payment { id, units: numbers, cents: numbers.sum(n => units[n].price.cost()) }
+  Payment {
+    id,
+    units: numbers,
+    cents: numbers.sum(n => units[n].price.cost()),
+    tax: numbers.sum(n => units[n].price.tax),
+  }
 }
 
 fn numbers_needing(units: [Unit], task: Task, is_authorized: Bool) -> List<UnitNumber> {

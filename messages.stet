@@ -9,8 +9,15 @@ pub type UnitNumber = Size
 // idempotency key.
 pub type PaymentId = Int where it >= 0
 
-// Money to move for some units. `cents` is what they cost together, after discounts.
-pub data Payment { id: PaymentId, units: List<UnitNumber>, cents: Cents }
+// Money to move for some units.
+pub data Payment {
+  id: PaymentId,
+  units: List<UnitNumber>,
+  // The whole amount, after discounts and with tax.
+  cents: Cents,
+  // How much of `cents` is tax.
+  tax: Cents,
+}
 
 // Something that happened to an order. A list of units may be any part of the order, so a reply or
 // a parcel doesn't have to match an instruction.

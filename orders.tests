@@ -1,3 +1,4 @@
+import ./pricing { CheckoutLine }
 import ./view { Cancellation, Status }
 
 // An order of three units, which cost 959, 960 and 480 after its discount.
@@ -24,12 +25,12 @@ fn mugs_then(events: [Event]) -> Order {
   order
 }
 
-fn charge(id: PaymentId, units: [UnitNumber], cents: Cents) -> Instruction {
-  :charge(Payment { id, units, cents })
+fn charge(id: PaymentId, units: [UnitNumber], cents: Cents, tax: Cents = 0) -> Instruction {
+  :charge(Payment { id, units, cents, tax })
 }
 
-fn refund(id: PaymentId, units: [UnitNumber], cents: Cents) -> Instruction {
-  :refund(Payment { id, units, cents })
+fn refund(id: PaymentId, units: [UnitNumber], cents: Cents, tax: Cents = 0) -> Instruction {
+  :refund(Payment { id, units, cents, tax })
 }
 
 fn Order.refunded(self) -> List<Cents> { @units().map(unit => unit.refunded) }
@@ -85,6 +86,17 @@ test "each parcel is charged for the units that are in it" {
   expect order.charged() == [0, 0, 0]
   expect order.apply(:payment_succeeded(1)) == []
   expect order.charged() == [0, 960, 0]
+}
+
+test "a payment says how much of it is tax, and a unit that only costs tax isn't free" {
+  gift = CheckoutLine { price: 500, quantity: 1, discount: 500, tax: 40 }
+  mugs = CheckoutLine { price: 1000, quantity: 2, discount: 100, tax: 151 }
+  var order = Order.from_checkout(Checkout { lines: [gift, mugs], discounts: [] }, 3)
+  for event in [Event.authorized, :reserved([0, 1, 2])] { _ = order.apply(event) }
+  expect order.apply(:shipped([0])) == [charge(0, [0], 40, tax: 40)]
+  expect order.apply(:shipped([1, 2])) == [charge(1, [1, 2], 2051, tax: 151)]
+  expect order.apply(:payment_succeeded(1)) == []
+  expect order.apply(:returned([2])) == [refund(2, [2], 1025, tax: 75)]
 }
 
 test "a free unit ships without a charge" {

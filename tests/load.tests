@@ -67,7 +67,7 @@ test "a row that the first version saved still loads, and carries on" {
     + `"refund":"unasked"}],"discount":101,"hold":"held","next_payment":2}`
   var order = Order.load(saved)
   expect in_old_layout(order.save()) == saved
-  expect order.apply(:shipped([1])) == [:charge(Payment { id: 2, units: [1], cents: 960 })]
+  expect order.apply(:shipped([1])) == [:charge(Payment { id: 2, units: [1], cents: 960, tax: 0 })]
 }
 
 // That version accepted these four events, though both returns would now be refused.
@@ -85,7 +85,8 @@ test "the returns that an earlier version accepted still stand, and can be repea
   for event in repeats { expect order.apply(event) == [] }
   expect in_old_layout(order.save()) == saved
   expect order.apply(:lost([0])) fails :contradicts_warehouse(0)
-  expect order.apply(:shipped([0, 2])) == [:charge(Payment { id: 0, units: [2], cents: 967 })]
+  expect order.apply(:shipped([0, 2]))
+    == [:charge(Payment { id: 0, units: [2], cents: 967, tax: 0 })]
   expect order.apply(:payment_succeeded(0)) == [:release_hold(1933)]
 }
 
