@@ -1,8 +1,9 @@
-// Gathers what an order's units need into instructions, at most one for each task.
+// Gathers what an order's units and shipping need into instructions, at most one for each task.
 
 import ./messages { Instruction, Payment, PaymentId, UnitNumber }
 import ./pricing { Cents }
-import ./unit { Context, Task, Unit }
+import ./shipping { Shipping }
+import ./unit { Context, Delivery, Task, Unit }
 
 pub spec fn task_of(instruction: Instruction) -> Task? {
   match instruction {
@@ -58,16 +59,20 @@ pub spec fn takes_ids(context: Context, units: [Unit], first_id: Int, next_id: I
     and next_id == context.refund_id + refunds
 }
 
-// Returns the context for issuing what the units need, and the first payment id that's then unused.
+// Returns the context for issuing what's needed, and the first payment id that's then unused.
 pub fn context_for(
   units: [Unit],
+  shipping: Shipping,
   is_authorized: Bool,
   first_id: PaymentId,
 ) -> (Context, PaymentId) {
-  has_charge = units.any(unit => unit.needs(:charge, is_authorized))
-  has_refund = units.any(unit => unit.needs(:refund, is_authorized))
+  delivery = Delivery.of(units)
+  has_charge =
+    shipping.needs(:charge, delivery) or units.any(unit => unit.needs(:charge, is_authorized))
+  has_refund =
+    shipping.needs(:refund, delivery) or units.any(unit => unit.needs(:refund, is_authorized))
   refund_id = if has_charge { id_after(first_id) } else { first_id }
-  context = Context { is_authorized, charge_id: first_id, refund_id }
+  context = Context { is_authorized, delivery, charge_id: first_id, refund_id }
   (context, if has_refund { id_after(refund_id) } else { refund_id })
 }
 
@@ -125,16 +130,21 @@ pub proof fn a_release_leaves_them_complete(
   claim are_complete(instructions + [:release_hold(cents)], units, context)
 }
 
-pub fn due_instructions(units: [Unit], context: Context) -> List<Instruction> {
-  proved require units.sum(unit => unit.price.cost()) <= Int.max_value()
+pub fn due_instructions(units: [Unit], shipping: Shipping, context: Context) -> List<Instruction> {
+  proved require units.sum(unit => unit.price.cost()) + shipping.cost() <= Int.max_value()
   claim are_due(result, units, context)
   claim are_complete(result, units, context)
 
-  Task.all.filter_map(task => instruction_for(units, task, context))
+  Task.all.filter_map(task => instruction_for(units, shipping, task, context))
 }
 
-fn instruction_for(units: [Unit], task: Task, context: Context) -> Instruction? {
-  proved require units.sum(unit => unit.price.cost()) <= Int.max_value()
+fn instruction_for(
+  units: [Unit],
+  shipping: Shipping,
+  task: Task,
+  context: Context,
+) -> Instruction? {
+  proved require units.sum(unit => unit.price.cost()) + shipping.cost() <= Int.max_value()
   claim if result is some(instruction) { task_of(instruction) == task }
   claim every n, unit in units {
     if unit.needs(task, context.is_authorized) {
@@ -143,29 +153,31 @@ fn instruction_for(units: [Unit], task: Task, context: Context) -> Instruction? 
   }
 
   numbers = numbers_needing(units, task, context.is_authorized)
-  if numbers.is_empty() { return none }
+  carried = if shipping.needs(task, context.delivery) { shipping } else { Shipping.new(0, 0) }
+  if numbers.is_empty() and carried.cost() == 0 { return none }
 
   match task {
     :reserve => :reserve(numbers)
     :ship => :ship(numbers)
     :recall => :recall(numbers)
     :release_stock => :release_stock(numbers)
-    :charge => :charge(payment_for(units, numbers, context.charge_id))
-    :refund => :refund(payment_for(units, numbers, context.refund_id))
+    :charge => :charge(payment_for(units, numbers, carried, context.charge_id))
+    :refund => :refund(payment_for(units, numbers, carried, context.refund_id))
   }
 }
 
-fn payment_for(units: [Unit], numbers: [UnitNumber], id: PaymentId) -> Payment {
+fn payment_for(units: [Unit], numbers: [UnitNumber], shipping: Shipping, id: PaymentId) -> Payment {
   proved require every n in numbers { n < units.size }
-  proved require numbers.sum(n => cost_at(units, n)) <= Int.max_value()
+  proved require numbers.sum(n => cost_at(units, n)) + shipping.cost() <= Int.max_value()
   claim result.id == id and result.units == numbers
-  claim result.cents == numbers.sum(n => cost_at(units, n))
+  claim result.cents == numbers.sum(n => cost_at(units, n)) + shipping.cost()
 
   Payment {
     id,
     units: numbers,
-    cents: numbers.sum(n => units[n].price.cost()),
-    tax: numbers.sum(n => units[n].price.tax),
+    cents: numbers.sum(n => units[n].price.cost()) + shipping.cost(),
+    tax: numbers.sum(n => units[n].price.tax) + shipping.tax,
+    shipping_fee: shipping.fee,
   }
 }
 

@@ -2,7 +2,8 @@
 
 import ./messages { Event }
 import ./pricing { Cents }
-import ./unit { Unit }
+import ./shipping { Shipping }
+import ./unit { Delivery, Unit }
 
 pub type Hold =
   | awaited
@@ -22,13 +23,19 @@ pub fn Hold.after(self, event: Event) -> Hold {
 
 pub fn Hold.is_authorized(self) -> Bool { self is :held | :settled }
 
-// Settles the hold if no unit can be charged any more, and returns how much to release.
-pub fn Hold.settle_if_done(edit self, units: [Unit]) -> Cents {
-  proved require units.sum(unit => unit.price.cost()) <= Int.max_value()
+// Settles the hold if nothing can be charged any more, and returns how much to release.
+pub fn Hold.settle_if_done(
+  edit self,
+  units: [Unit],
+  shipping: Shipping,
+  delivery: Delivery,
+) -> Cents {
+  proved require units.sum(unit => unit.price.cost()) + shipping.cost() <= Int.max_value()
 
-  if self != :held or units.any(unit => unit.may_still_be_charged()) { return 0 }
+  if self != :held or shipping.may_still_be_charged(delivery) { return 0 }
+  if units.any(unit => unit.may_still_be_charged()) { return 0 }
 
   self = :settled
   proof sum_le(units, unit => unit.price.cost() - unit.charged(), unit => unit.price.cost())
-  units.sum(unit => unit.price.cost() - unit.charged())
+  units.sum(unit => unit.price.cost() - unit.charged()) + (shipping.cost() - shipping.charged())
 }

@@ -9,14 +9,17 @@ pub type UnitNumber = Size
 // idempotency key.
 pub type PaymentId = Int where it >= 0
 
-// Money to move for some units.
+// Money to move for some units, for the order's shipping, or for both.
 pub data Payment {
   id: PaymentId,
+  // This is empty if the payment is only for shipping.
   units: List<UnitNumber>,
   // The whole amount, after discounts and with tax.
   cents: Cents,
-  // How much of `cents` is tax.
+  // How much of `cents` is tax, including the shipping's.
   tax: Cents,
+  // How much of `cents` is the shipping fee, without its tax.
+  shipping_fee: Cents,
 }
 
 // Something that happened to an order. A list of units may be any part of the order, so a reply or
@@ -49,7 +52,8 @@ pub type Event =
   | payment_failed(PaymentId)
   // The shop wants another try at a failed payment. What's still owed is issued under a new id.
   | retry_requested(PaymentId)
-  // The shop gives up on a failed charge. Its units are never charged again.
+  // The shop gives up on a failed charge. Its units, and any shipping in it, are never charged
+  // again.
   | written_off(PaymentId)
 
 // Returns the units that the event names.

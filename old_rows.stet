@@ -42,7 +42,13 @@ data UnitV1 {
 data PriceV1 { line: Size, full: Cents, discount: Cents } where discount <= full
 
 fn OrderV1.upgraded(self) -> Order {
-  Order { units: upgraded(@units), discount: @discount, hold: @hold, next_payment: @next_payment }
+  Order {
+    units: upgraded(@units),
+    discount: @discount,
+    shipping: Shipping.new(0, 0),
+    hold: @hold,
+    next_payment: @next_payment,
+  }
 }
 
 fn upgraded(units: [UnitV1]) -> List<Unit> { units.map(unit => unit.upgraded()) }

@@ -14,28 +14,43 @@ import ./hold { Hold }
 import ./messages { Event, Instruction, Payment, PaymentId, Refusal, UnitNumber }
 import ./payments
 import ./pricing { BadOrder, Cents, Checkout, Line, Price }
-import ./unit { Context, Parcel, Recall, Stock, Task, Transfer, Unit }
+import ./shipping { Shipping }
+import ./unit { Context, Delivery, Parcel, Recall, Stock, Task, Transfer, Unit }
 import ./view { UnitView }
 
 // One order. Its units are numbered from 0, line by line.
-pub type Order { units: List<Unit>, discount: Cents, hold: Hold, next_payment: PaymentId }
+pub type Order {
+  units: List<Unit>,
+  discount: Cents,
+  shipping: Shipping,
+  hold: Hold,
+  next_payment: PaymentId,
+}
   claim not @units.is_empty()
   // **Exact discount.**
   claim @units.sum(unit => unit.price.discount) == @discount
   // No payment can overflow.
   claim @units.sum(unit => unit.price.full) <= Int.max_value()
-  claim @units.sum(unit => unit.price.cost()) <= Int.max_value()
+  claim @units.sum(unit => unit.price.cost()) + @shipping.cost() <= Int.max_value()
   claim are_priced_by_line(@units) and have_fair_shares(@units, @discount)
   claim pricing.are_split_evenly(@units.map(unit => unit.price))
   claim every unit in @units { unit.is_sound() and unit.has_only_ids_below(@next_payment) }
+  claim @shipping.is_sound(Delivery.of(@units)) and @shipping.has_only_ids_below(@next_payment)
   claim @hold.is_authorized() or every unit in @units { unit.stock == :unasked }
-  claim @next_payment == 0 or @units.any(unit => unit.could_have_been_charged())
+  claim @next_payment == 0
+    or @units.any(
+      unit => unit.could_have_been_charged() or (unit.has_left() and @shipping.cost() > 0)
+    )
   // Nothing that's due is left for a later event to issue.
   claim every unit in @units { unit.is_up_to_date(@hold.is_authorized()) }
+  claim @shipping.is_up_to_date(Delivery.of(@units))
   claim not @hold.is_authorized()
-    or (@hold == :held) == @units.any(unit => unit.may_still_be_charged())
-  // The units in one payment agree on what it is, and on how far it has got.
+    or (@hold == :held)
+      == (@units.any(unit => unit.may_still_be_charged())
+        or @shipping.may_still_be_charged(Delivery.of(@units)))
+  // The units and shipping in one payment agree on what it is, and on how far it has got.
   claim payments.are_consistent(@units)
+  claim payments.agree_with_shipping(@units, @shipping)
 
 spec fn are_priced_by_line(units: [Unit]) -> Bool {
   opaque
@@ -102,7 +117,7 @@ export fn Order.place(lines: [Line], discounts: [Cents], max_units: Size) -> Ord
   Order.from_checkout(Checkout.plain(lines, discounts), max_units)
 }
 
-// Starts an order as `place` does, with the line discounts and tax that a checkout worked out.
+// Starts an order as `place` does, with the line discounts, tax and shipping of a checkout.
 export fn Order.from_checkout(checkout: Checkout, max_units: Size) -> Order fails BadOrder {
   claim succeeds == checkout.is_valid(max_units)
   claim never panics
@@ -110,7 +125,8 @@ export fn Order.from_checkout(checkout: Checkout, max_units: Size) -> Order fail
 
   prices = pricing.price_units(checkout, max_units)
   units = prices.map(price => Unit.new(price))
-  Order { units, discount: checkout.discounts.sum(), hold: :awaited, next_payment: 0 }
+  shipping = Shipping.new(checkout.shipping_fee, checkout.shipping_tax)
+  Order { units, discount: checkout.discounts.sum(), shipping, hold: :awaited, next_payment: 0 }
 }
 
 // Returns the order as JSON, for the backend's database. Store it in the same transaction as the
@@ -161,26 +177,35 @@ export fn Order.apply(edit self, event: Event) -> List<Instruction> fails Refusa
 
   var hold = @hold.after(event)
   units = units_after(@units, event)
+  shipping = @shipping.after(event)
   proof dispatch.same_prices(@units, units)
 
-  (context, next_payment) = dispatch.context_for(units, hold.is_authorized(), @next_payment)
-  var instructions = dispatch.due_instructions(units, context)
+  (context, next_payment) =
+    dispatch.context_for(units, shipping, hold.is_authorized(), @next_payment)
+  var instructions = dispatch.due_instructions(units, shipping, context)
   issued = units.map(unit => unit.with_tasks_issued(context))
+  issued_shipping = shipping.with_tasks_issued(context)
   proof dispatch.same_prices(units, issued)
   proof units_stay_sound(self, event, context, issued, next_payment)
   proof payments_still_agree(self, event, context, issued, next_payment)
 
-  released = hold.settle_if_done(issued)
+  released = hold.settle_if_done(issued, issued_shipping, context.delivery)
   proof dispatch.a_release_leaves_them_complete(instructions, released, units, context)
   if released > 0 { instructions.push(:release_hold(released)) }
 
-  self = Order { ..self, units: issued, hold, next_payment }
+  self = Order { ..self, units: issued, shipping: issued_shipping, hold, next_payment }
   prove is_step_in(context, old self, event, self, instructions)
   instructions
 }
 
 fn Order.has_transfer(self, transfer: Transfer) -> Bool {
-  @units.any(unit => unit.charge == transfer or unit.refund == transfer)
+  @shipping.charge == transfer
+    or @shipping.refund == transfer
+    or @units.any(unit => unit.charge == transfer or unit.refund == transfer)
+}
+
+fn Order.has_charge(self, id: PaymentId) -> Bool {
+  @shipping.charge.id() == id or @units.any(unit => unit.charge.id() == id)
 }
 
 fn Order.refusal(self, event: Event) -> Refusal? {
@@ -193,8 +218,8 @@ fn Order.refusal(self, event: Event) -> Refusal? {
   none
 }
 
-// A unit forgets a payment only when that has failed and is tried again. So a payment that was
-// issued, and isn't pending or successful on any unit, has failed.
+// A unit or the shipping forgets a payment only when that has failed and is tried again. So a
+// payment that was issued, and isn't pending or successful on any of them, has failed.
 fn Order.payment_refusal(self, id: PaymentId, event: Event) -> Refusal? {
   if id >= @next_payment { return :no_such_payment(id) }
 
@@ -205,7 +230,7 @@ fn Order.payment_refusal(self, id: PaymentId, event: Event) -> Refusal? {
     :payment_failed(_) if has_succeeded => :contradicts_payment_service(id)
     :retry_requested(_) | :written_off(_) if not has_failed => :payment_has_not_failed(id)
     :retry_requested(_) if @has_transfer(:written_off(id)) => :payment_written_off(id)
-    :written_off(_) if not @units.any(unit => unit.charge.id() == id) => :cannot_write_off(id)
+    :written_off(_) if not @has_charge(id) => :cannot_write_off(id)
     else => none
   }
 }

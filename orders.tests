@@ -26,11 +26,11 @@ fn mugs_then(events: [Event]) -> Order {
 }
 
 fn charge(id: PaymentId, units: [UnitNumber], cents: Cents, tax: Cents = 0) -> Instruction {
-  :charge(Payment { id, units, cents, tax })
+  :charge(Payment { id, units, cents, tax, shipping_fee: 0 })
 }
 
 fn refund(id: PaymentId, units: [UnitNumber], cents: Cents, tax: Cents = 0) -> Instruction {
-  :refund(Payment { id, units, cents, tax })
+  :refund(Payment { id, units, cents, tax, shipping_fee: 0 })
 }
 
 fn Order.refunded(self) -> List<Cents> { @units().map(unit => unit.refunded) }
@@ -91,7 +91,8 @@ test "each parcel is charged for the units that are in it" {
 test "a payment says how much of it is tax, and a unit that only costs tax isn't free" {
   gift = CheckoutLine { price: 500, quantity: 1, discount: 500, tax: 40 }
   mugs = CheckoutLine { price: 1000, quantity: 2, discount: 100, tax: 151 }
-  var order = Order.from_checkout(Checkout { lines: [gift, mugs], discounts: [] }, 3)
+  checkout = Checkout { lines: [gift, mugs], discounts: [], shipping_fee: 0, shipping_tax: 0 }
+  var order = Order.from_checkout(checkout, 3)
   for event in [Event.authorized, :reserved([0, 1, 2])] { _ = order.apply(event) }
   expect order.apply(:shipped([0])) == [charge(0, [0], 40, tax: 40)]
   expect order.apply(:shipped([1, 2])) == [charge(1, [1, 2], 2051, tax: 151)]

@@ -1,6 +1,7 @@
-// An order keeps no list of its payments: each unit records the ones that it's part of. This says
-// when those records agree.
+// An order keeps no list of its payments: each unit records the ones that it's part of, and so does
+// the shipping. This says when those records agree.
 
+import ./shipping { Shipping }
 import ./unit { Transfer, Unit }
 
 // No id is both a charge and a refund, and the units in one payment show the same result for it.
@@ -12,6 +13,16 @@ pub spec fn agree(units: [Unit]) -> Bool {
         and (a.charge.id() != b.charge.id() or a.charge == b.charge)
         and (a.refund.id() != b.refund.id() or a.refund == b.refund)
     }
+  }
+}
+
+// The same holds between the shipping and each unit.
+pub spec fn agree_with_shipping(units: [Unit], shipping: Shipping) -> Bool {
+  every unit in units {
+    (unit.charge == :unasked or unit.charge.id() != shipping.refund.id())
+      and (unit.refund == :unasked or unit.refund.id() != shipping.charge.id())
+      and (unit.charge.id() != shipping.charge.id() or unit.charge == shipping.charge)
+      and (unit.refund.id() != shipping.refund.id() or unit.refund == shipping.refund)
   }
 }
 

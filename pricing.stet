@@ -12,9 +12,14 @@ pub data Line { price: Cents, quantity: Size }
 pub data CheckoutLine { price: Cents, quantity: Size, discount: Cents, tax: Cents }
 
 // What the customer agreed to pay. `discounts` are those on the whole order.
-pub data Checkout { lines: List<CheckoutLine>, discounts: List<Cents> }
+pub data Checkout {
+  lines: List<CheckoutLine>,
+  discounts: List<Cents>,
+  shipping_fee: Cents,
+  shipping_tax: Cents,
+}
 
-// Returns a checkout with no line discounts or tax.
+// Returns a checkout with no line discounts, tax or shipping.
 pub fn Checkout.plain(lines: [Line], discounts: [Cents]) -> Checkout {
   Checkout {
     lines: lines.map(line => CheckoutLine {
@@ -24,6 +29,8 @@ pub fn Checkout.plain(lines: [Line], discounts: [Cents]) -> Checkout {
       tax: 0,
     }),
     discounts,
+    shipping_fee: 0,
+    shipping_tax: 0,
   }
 }
 
@@ -81,7 +88,11 @@ pub spec fn Checkout.after_line_discounts(self) -> Int {
 }
 
 pub spec fn Checkout.total(self) -> Int {
-  @after_line_discounts() - @discounts.sum() + @lines.sum(line => line.tax)
+  @after_line_discounts()
+    - @discounts.sum()
+    + @lines.sum(line => line.tax)
+    + @shipping_fee
+    + @shipping_tax
 }
 
 pub spec fn Checkout.is_valid(self, max_units: Size) -> Bool {
@@ -139,7 +150,8 @@ pub fn price_units(checkout: Checkout, max_units: Size) -> List<Price> fails Bad
   if discount > whole { fail :discount_exceeds_subtotal }
 
   tax = checked_sum(checkout.lines.map(line => line.tax)) else fail :total_too_large
-  if checked_sum([whole - discount, tax]) is none { fail :total_too_large }
+  amounts: [Cents; 4] = [whole - discount, tax, checkout.shipping_fee, checkout.shipping_tax]
+  if checked_sum(amounts) is none { fail :total_too_large }
   if discount == 0 { return parts.map(part => part.with_share(0)) }
 
   shares = decimal.split_by_weights(discount, weights) else panic("some unit has a price")

@@ -58,7 +58,7 @@ fn item(price: Cents, quantity: Size = 1, discount: Cents = 0, tax: Cents = 0) -
 }
 
 fn prices_of(lines: [CheckoutLine], discounts: [Cents]) -> List<Price> {
-  price_units(Checkout { lines, discounts }, 100)
+  price_units(Checkout { lines, discounts, shipping_fee: 0, shipping_tax: 0 }, 100)
 }
 
 fn costs(lines: [CheckoutLine], discounts: [Cents]) -> List<Int> {

@@ -35,7 +35,7 @@ pub fn Transfer.id(self) -> PaymentId? {
   }
 }
 
-fn Transfer.is_below(self, limit: PaymentId) -> Bool {
+pub fn Transfer.is_below(self, limit: PaymentId) -> Bool {
   match self {
     :unasked => true
     :pending(id) | :failed(id) | :succeeded(id) | :written_off(id) => id < limit
@@ -88,10 +88,10 @@ pub fn Unit.is_sound(self) -> Bool {
     and if @refund.id() is some(id) { @charge.is_below(id) } else { true }
 }
 
-// Returns whether the unit has left the warehouse, and costs something.
-pub fn Unit.could_have_been_charged(self) -> Bool {
-  @parcel is :shipped | :returned and @price.cost() > 0
-}
+// Returns whether the unit has left the warehouse, even if it has come back since.
+pub fn Unit.has_left(self) -> Bool { @parcel is :shipped | :returned }
+
+pub fn Unit.could_have_been_charged(self) -> Bool { @has_left() and @price.cost() > 0 }
 
 pub fn Unit.has_only_ids_below(self, limit: PaymentId) -> Bool {
   @charge.is_below(limit) and @refund.is_below(limit)
@@ -106,15 +106,31 @@ pub fn Unit.is_canceled(self) -> Bool {
 // Returns whether the unit was ordered out, and the shop has it again.
 fn Unit.is_back(self) -> Bool { @parcel == :returned or @recall == :succeeded }
 
+// Returns whether the customer will never have the unit, or has sent it back. That's final.
+pub fn Unit.is_gone(self) -> Bool {
+  @stock == :unavailable or @parcel is :lost | :returned or @is_canceled()
+}
+
+pub fn Unit.is_kept(self) -> Bool { @parcel == :shipped and not @is_gone() }
+
+// What has become of an order's units, which is all that its shipping has to know of them.
+pub type Delivery =
+  | some_kept
+  | all_gone
+  // None is kept, but one still may be.
+  | undecided
+
+pub fn Delivery.of(units: [Unit]) -> Delivery {
+  if units.any(unit => unit.is_kept()) { return :some_kept }
+  if units.all(unit => unit.is_gone()) { :all_gone } else { :undecided }
+}
+
 // A failed charge counts while the customer has the unit, since it may be tried again.
 pub fn Unit.may_still_be_charged(self) -> Bool {
   match @charge {
     :pending(_) => true
     :succeeded(_) | :written_off(_) => false
-    :unasked | :failed(_) => {
-      is_missing = @stock == :unavailable or @parcel == :lost
-      @price.cost() > 0 and not is_missing and not @is_canceled() and not @is_back()
-    }
+    :unasked | :failed(_) => @price.cost() > 0 and not @is_gone()
   }
 }
 
@@ -130,8 +146,13 @@ pub fn Unit.refunded(self) -> Cents {
 // What can be asked of another service for a unit.
 pub type Task = reserve | ship | recall | release_stock | charge | refund
 
-// What a unit has to be told about its order, to issue its tasks.
-pub data Context { is_authorized: Bool, charge_id: PaymentId, refund_id: PaymentId }
+// What a unit or the shipping has to be told about its order, to issue its tasks.
+pub data Context {
+  is_authorized: Bool,
+  delivery: Delivery,
+  charge_id: PaymentId,
+  refund_id: PaymentId,
+}
 
 // Returns why the event can't be true of this unit, which has the given number.
 pub fn Unit.refusal(self, number: UnitNumber, event: Event) -> Refusal? {

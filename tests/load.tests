@@ -5,6 +5,7 @@ import ../hold { Hold }
 import ../messages { Event, Payment, PaymentId }
 import ../orders { BadSave, Order }
 import ../pricing { Cents, Line, Price }
+import ../shipping { Shipping }
 import ../unit { Parcel, Recall, Stock, Transfer, Unit }
 
 // An order's fields, with none of its rules.
@@ -12,6 +13,7 @@ data Row is Json {
   stet_version: Int = 2,
   units: List<Unit>,
   discount: Int = 0,
+  shipping: Shipping = Shipping.new(0, 0),
   hold: Hold,
   next_payment: Int,
 }
@@ -21,16 +23,21 @@ fn is_loaded(saved: Str) -> Bool {
   true
 }
 
-// Returns a row with no line discount or tax as the versions before checkouts wrote it.
+// Returns a row with no line discount, tax or shipping as the versions before checkouts wrote it.
 fn in_old_layout(saved: Str) -> Text {
-  saved.replace(`"stet_version":2,`, "").replace(`"line_discount":0,`, "").replace(`,"tax":0`, "")
+  saved
+    .replace(`"stet_version":2,`, "")
+    .replace(`"shipping":{"fee":0,"tax":0,"charge":"unasked","refund":"unasked"},`, "")
+    .replace(`"line_discount":0,`, "")
+    .replace(`,"tax":0`, "")
 }
 
 // Also checks that the old layout gets the same answer, if the row can be written in it.
 fn loads(row: Row) -> Bool {
   saved = json.encode(row)
   answer = is_loaded(saved)
-  if row.units.all(unit => unit.price.line_discount == 0 and unit.price.tax == 0) {
+  if row.shipping == Shipping.new(0, 0)
+      and row.units.all(unit => unit.price.line_discount == 0 and unit.price.tax == 0) {
     expect is_loaded(in_old_layout(saved)) == answer
   }
 
@@ -67,7 +74,8 @@ test "a row that the first version saved still loads, and carries on" {
     + `"refund":"unasked"}],"discount":101,"hold":"held","next_payment":2}`
   var order = Order.load(saved)
   expect in_old_layout(order.save()) == saved
-  expect order.apply(:shipped([1])) == [:charge(Payment { id: 2, units: [1], cents: 960, tax: 0 })]
+  expect order.apply(:shipped([1]))
+    == [:charge(Payment { id: 2, units: [1], cents: 960, tax: 0, shipping_fee: 0 })]
 }
 
 // That version accepted these four events, though both returns would now be refused.
@@ -86,7 +94,7 @@ test "the returns that an earlier version accepted still stand, and can be repea
   expect in_old_layout(order.save()) == saved
   expect order.apply(:lost([0])) fails :contradicts_warehouse(0)
   expect order.apply(:shipped([0, 2]))
-    == [:charge(Payment { id: 0, units: [2], cents: 967, tax: 0 })]
+    == [:charge(Payment { id: 0, units: [2], cents: 967, tax: 0, shipping_fee: 0 })]
   expect order.apply(:payment_succeeded(0)) == [:release_hold(1933)]
 }
 

@@ -1,0 +1,71 @@
+// An order's shipping fee and the tax on it, which always move together. As with a unit, what has
+// to be done follows from what's known, and not from the order in which it was learned.
+
+import ./messages { Event, PaymentId }
+import ./pricing { Cents }
+import ./unit { Context, Delivery, Task, Transfer }
+
+pub data Shipping { fee: Cents, tax: Cents, charge: Transfer, refund: Transfer }
+  where fee <= Int.max_value() - tax
+
+// Returns shipping that has been in no payment.
+pub fn Shipping.new(fee: Cents, tax: Cents) -> Shipping {
+  proved require fee <= Int.max_value() - tax
+
+  Shipping { fee, tax, charge: :unasked, refund: :unasked }
+}
+
+pub fn Shipping.cost(self) -> Cents { @fee + @tax }
+
+// Returns whether the shipping's facts fit together, and fit what has become of the units.
+pub fn Shipping.is_sound(self, delivery: Delivery) -> Bool {
+  (@charge == :unasked or @cost() > 0)
+    and (@refund == :unasked or (@charge is :succeeded(_) and delivery == :all_gone))
+    and @refund is not :written_off(_)
+    and if @refund.id() is some(id) { @charge.is_below(id) } else { true }
+}
+
+pub fn Shipping.has_only_ids_below(self, limit: PaymentId) -> Bool {
+  @charge.is_below(limit) and @refund.is_below(limit)
+}
+
+pub fn Shipping.may_still_be_charged(self, delivery: Delivery) -> Bool {
+  match @charge {
+    :pending(_) => true
+    :succeeded(_) | :written_off(_) => false
+    :unasked | :failed(_) => @cost() > 0 and delivery != :all_gone
+  }
+}
+
+// What the payment service has confirmed that it took.
+pub fn Shipping.charged(self) -> Cents {
+  if @charge is :succeeded(_) { @cost() } else { 0 }
+}
+
+// Returns the shipping with an event's news of its payments.
+pub fn Shipping.after(self, event: Event) -> Shipping {
+  refund = if event is :written_off(_) { @refund } else { @refund.after(event) }
+  Shipping { ..self, charge: @charge.after(event), refund }
+}
+
+// Returns whether the task is due and hasn't been issued.
+pub fn Shipping.needs(self, task: Task, delivery: Delivery) -> Bool {
+  match task {
+    :charge => delivery == :some_kept and @charge == :unasked and @cost() > 0
+    :refund => delivery == :all_gone and @charge is :succeeded(_) and @refund == :unasked
+    :reserve | :ship | :recall | :release_stock => false
+  }
+}
+
+// Returns whether all that's due has been issued.
+pub fn Shipping.is_up_to_date(self, delivery: Delivery) -> Bool {
+  not @needs(:charge, delivery) and not @needs(:refund, delivery)
+}
+
+// Returns the shipping as it is once all that it needs has been issued.
+pub fn Shipping.with_tasks_issued(self, context: Context) -> Shipping {
+  var shipping = self
+  if @needs(:charge, context.delivery) { shipping.charge = :pending(context.charge_id) }
+  if @needs(:refund, context.delivery) { shipping.refund = :pending(context.refund_id) }
+  shipping
+}

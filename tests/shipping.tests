@@ -1,0 +1,176 @@
+// Follows an order's shipping through its charge, its refund and the hold.
+
+import ../messages { Event, Instruction, Payment, PaymentId, UnitNumber }
+import ../orders { Order }
+import ../pricing { Cents, Checkout, CheckoutLine }
+
+// Three mugs and a lamp, which cost 978, 979, 978 and 5058. Shipping is 647, and the total 8640.
+fn checkout() -> Checkout {
+  mugs = CheckoutLine { price: 1000, quantity: 3, discount: 100, tax: 218 }
+  lamp = CheckoutLine { price: 5000, quantity: 1, discount: 0, tax: 375 }
+  Checkout { lines: [mugs, lamp], discounts: [500], shipping_fee: 599, shipping_tax: 48 }
+}
+
+fn order_after(placed: Checkout, events: [Event]) -> Order {
+  var order = Order.from_checkout(placed, 4)
+  for event in events { _ = order.apply(event) }
+  order
+}
+
+fn packed_then(events: [Event]) -> Order {
+  order_after(checkout(), [Event.authorized, :reserved([0, 1, 2, 3])] + events)
+}
+
+fn charge(id: PaymentId, units: [UnitNumber], cents: Cents, tax: Cents, fee: Cents) -> Instruction {
+  :charge(Payment { id, units, cents, tax, shipping_fee: fee })
+}
+
+fn refund(id: PaymentId, units: [UnitNumber], cents: Cents, tax: Cents, fee: Cents) -> Instruction {
+  :refund(Payment { id, units, cents, tax, shipping_fee: fee })
+}
+
+test "shipping is charged with the first parcel, and refunded with the last return" {
+  var order = packed_then([])
+  expect order.units().map(unit => unit.price.line_discount) == [34, 33, 33, 0]
+  expect order.units().map(unit => unit.price.discount) == [61, 61, 61, 317]
+  expect order.units().map(unit => unit.price.tax) == [73, 73, 72, 375]
+  expect order.apply(:shipped([0])) == [charge(0, [0], 1625, 121, 599)]
+  expect order.apply(:shipped([1, 2, 3])) == [charge(1, [1, 2, 3], 7015, 520, 0)]
+  expect order.apply(:payment_succeeded(0)) == []
+  expect order.apply(:payment_succeeded(1)) == []
+  expect order.hold() == :settled
+  expect order.apply(:returned([0])) == [refund(2, [0], 978, 73, 0)]
+  expect order.apply(:returned([1, 2, 3])) == [refund(3, [1, 2, 3], 7662, 568, 599)]
+  expect order.apply(:payment_succeeded(2)) == []
+}
+
+test "no discount comes off the shipping" {
+  mug = CheckoutLine { price: 2000, quantity: 1, discount: 1000, tax: 0 }
+  item = CheckoutLine { price: 80_000, quantity: 1, discount: 0, tax: 0 }
+  placed = Checkout { lines: [mug, item], discounts: [81_000], shipping_fee: 599, shipping_tax: 0 }
+  expect Order.from_checkout(
+    Checkout { ..placed, discounts: [81_001] },
+    2,
+  ) fails :discount_exceeds_subtotal
+
+  var order = order_after(placed, [:authorized])
+  expect order.apply(:out_of_stock([0])) == []
+  expect order.apply(:out_of_stock([1])) == [:release_hold(599)]
+}
+
+test "the total has to fit with its shipping" {
+  most = Int.max_value()
+  line = CheckoutLine { price: most, quantity: 1, discount: 0, tax: 0 }
+  (shipping_fee, shipping_tax) = each((1, 0), (0, 1))
+  placed = Checkout { lines: [line], discounts: [], shipping_fee, shipping_tax }
+  expect Order.from_checkout(placed, 1) fails :total_too_large
+
+  var order = order_after(Checkout { ..placed, discounts: [1] }, [:authorized, :reserved([0])])
+  expect order.apply(:shipped([0])) == [charge(0, [0], most, shipping_tax, shipping_fee)]
+}
+
+test "shipping gets a refund of its own if the last unit to go was never paid for" {
+  var order = order_after(checkout(), [:authorized])
+  expect order.apply(:reserved([0])) == [:ship([0])]
+  expect order.apply(:shipped([0])) == [charge(0, [0], 1625, 121, 599)]
+  expect order.apply(:payment_succeeded(0)) == []
+  expect order.apply(:returned([0])) == [refund(1, [0], 978, 73, 0)]
+  expect order.apply(:cancel_requested([1, 2])) == []
+  expect order.apply(:out_of_stock([3])) == [refund(2, [], 647, 48, 599), :release_hold(7015)]
+  expect order.apply(:payment_failed(2)) == []
+  expect order.apply(:written_off(2)) fails :cannot_write_off(2)
+
+  order = Order.load(order.save())
+  expect order.apply(:retry_requested(2)) == [refund(3, [], 647, 48, 599)]
+  expect order.apply(:retry_requested(2)) == []
+  expect order.apply(:out_of_stock([3])) == []
+}
+
+test "failed shipping stays with its payment, and keeps the hold until it's written off" {
+  var order = packed_then([])
+  expect order.apply(:shipped([0])) == [charge(0, [0], 1625, 121, 599)]
+  expect order.apply(:payment_failed(0)) == []
+  expect order.apply(:shipped([3])) == [charge(1, [3], 5058, 375, 0)]
+  expect order.apply(:returned([0])) == []
+  expect order.apply(:retry_requested(0)) == [charge(2, [], 647, 48, 599)]
+  expect order.apply(:payment_failed(2)) == []
+  expect order.apply(:lost([1, 2])) == []
+  expect order.apply(:payment_succeeded(1)) == []
+  expect order.hold() == :held
+  expect order.apply(:written_off(2)) == [:release_hold(3582)]
+  expect order.apply(:returned([3])) == [refund(3, [3], 5058, 375, 0)]
+  expect order.apply(:written_off(2)) == []
+  expect order.apply(:retry_requested(2)) fails :payment_written_off(2)
+}
+
+test "retried shipping waits until a unit is kept" {
+  var order = packed_then([])
+  expect order.apply(:shipped([0])) == [charge(0, [0], 1625, 121, 599)]
+  expect order.apply(:payment_failed(0)) == []
+  expect order.apply(:returned([0])) == []
+  expect order.apply(:retry_requested(0)) == []
+  expect order.apply(:shipped([1])) == [charge(1, [1], 1626, 121, 599)]
+}
+
+test "shipping is refunded if every unit is stopped after a scan" {
+  var order = packed_then([])
+  expect order.apply(:cancel_requested([0, 1, 2, 3])) == [:recall([0, 1, 2, 3])]
+  expect order.apply(:shipped([3])) == [charge(0, [3], 5705, 423, 599)]
+  expect order.apply(:recall_succeeded([0, 1, 2, 3])) == [:release_stock([0, 1, 2, 3])]
+  expect order.apply(:payment_succeeded(0)) == [refund(1, [3], 5705, 423, 599), :release_hold(2935)]
+}
+
+test "shipping is never charged if every unit is stopped before a scan" {
+  var order = packed_then([:cancel_requested([0, 1, 2, 3])])
+  expect order.apply(:recall_succeeded([0, 1, 2, 3]))
+    == [:release_stock([0, 1, 2, 3]), :release_hold(8640)]
+  expect order.apply(:shipped([3])) == []
+}
+
+// A free sample and a gift that only costs its tax, which are both being packed.
+fn sample_and_gift(shipping_fee: Cents, shipping_tax: Cents) -> Order {
+  sample = CheckoutLine { price: 0, quantity: 1, discount: 0, tax: 0 }
+  gift = CheckoutLine { price: 500, quantity: 1, discount: 500, tax: 40 }
+  placed = Checkout { lines: [sample, gift], discounts: [], shipping_fee, shipping_tax }
+  order_after(placed, [:authorized, :reserved([0, 1])])
+}
+
+test "a free unit is enough for shipping to be charged, even if that's only tax" {
+  (fee, tax) = each((499, 0), (0, 499))
+  var order = sample_and_gift(fee, tax)
+  expect order.apply(:shipped([0])) == [charge(0, [], 499, tax, fee)]
+  expect order.apply(:shipped([1])) == [charge(1, [1], 40, 40, 0)]
+}
+
+test "a payment with no units has only one result" {
+  var order = sample_and_gift(499, 0)
+  _ = order.apply(:shipped([0]))
+  expect order.apply(:retry_requested(0)) fails :payment_has_not_failed(0)
+  expect order.apply(:written_off(0)) fails :payment_has_not_failed(0)
+  expect order.apply(:payment_succeeded(0)) == []
+  expect order.apply(:payment_succeeded(0)) == []
+  expect order.apply(:payment_failed(0)) fails :contradicts_payment_service(0)
+}
+
+test "a written-off unit is enough for shipping to be charged again" {
+  var order = packed_then([:shipped([0]), :shipped([1]), :payment_failed(0), :payment_failed(1)])
+  for event in [Event.written_off(1), :returned([0]), :lost([2, 3])] {
+    expect order.apply(event) == []
+  }
+
+  expect order.apply(:retry_requested(0)) == [charge(2, [], 647, 48, 599)]
+  expect order.apply(:payment_succeeded(2)) == [:release_hold(7993)]
+  expect order.apply(:returned([1])) == [refund(3, [], 647, 48, 599)]
+}
+
+test "shipping that's written off with a unit joins no later charge" {
+  var order = packed_then([:shipped([0]), :payment_failed(0), :written_off(0)])
+  expect order.apply(:shipped([1, 2, 3])) == [charge(1, [1, 2, 3], 7015, 520, 0)]
+  expect order.apply(:payment_succeeded(1)) == [:release_hold(1625)]
+}
+
+test "failed shipping lets the hold go once every unit is gone" {
+  var order = packed_then([:shipped([0]), :payment_failed(0), :returned([0])])
+  expect order.apply(:lost([1, 2, 3])) == [:release_hold(8640)]
+  expect order.apply(each(Event.retry_requested(0), :written_off(0))) == []
+}
