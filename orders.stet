@@ -16,7 +16,7 @@ import ./payments
 import ./pricing { BadOrder, Cents, Checkout, Line, Price }
 import ./shipping { Shipping }
 import ./unit { Context, Delivery, Parcel, Recall, Stock, Task, Transfer, Unit }
-import ./view { UnitView }
+import ./view { Summary, UnitView }
 
 // One order. Its units are numbered from 0, line by line.
 pub type Order {
@@ -162,6 +162,14 @@ export fn Order.units(self) -> List<UnitView> {
 }
 
 export fn Order.hold(self) -> Hold { @hold }
+
+// Returns what the order costs, and how much money has moved.
+export fn Order.summary(self) -> Summary {
+  claim never panics
+  claim terminates
+
+  view.summary_of(@units, @shipping, @hold)
+}
 
 // Records an event, and returns what the backend now has to do.
 export fn Order.apply(edit self, event: Event) -> List<Instruction> fails Refusal {

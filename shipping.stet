@@ -37,9 +37,13 @@ pub fn Shipping.may_still_be_charged(self, delivery: Delivery) -> Bool {
   }
 }
 
-// What the payment service has confirmed that it took.
+// What the payment service has confirmed that it took, and that it paid back.
 pub fn Shipping.charged(self) -> Cents {
   if @charge is :succeeded(_) { @cost() } else { 0 }
+}
+
+pub fn Shipping.refunded(self) -> Cents {
+  if @refund is :succeeded(_) { @cost() } else { 0 }
 }
 
 // Returns the shipping with an event's news of its payments.

@@ -1,6 +1,8 @@
-// A unit as a customer or a support desk would see it.
+// An order and its units as a customer, a support desk or the shop's books would see them.
 
+import ./hold { Hold }
 import ./pricing { Cents, Price }
+import ./shipping { Shipping }
 import ./unit { Transfer, Unit }
 
 // Where a unit is.
@@ -64,4 +66,46 @@ fn cancellation_of(unit: Unit) -> Cancellation {
   if not unit.is_unwanted { return :not_requested }
   if unit.is_canceled() or unit.parcel == :lost { return :accepted }
   if unit.recall == :pending { :pending } else { :too_late }
+}
+
+// An order's money.
+pub data Summary {
+  // The units' prices, before discounts and tax.
+  subtotal: Cents,
+  // The lines' discounts and the order's.
+  discounts: Cents,
+  // The tax on the lines and on the shipping.
+  tax: Cents,
+  // The fee alone, without its tax.
+  shipping_fee: Cents,
+  // What the hold is for.
+  total: Cents,
+  // What the payment service has confirmed that it took.
+  charged: Cents,
+  // What the payment service has confirmed that it paid back.
+  refunded: Cents,
+  // What `release_hold` gave up, which is 0 until the hold is settled.
+  released: Cents,
+  shipping_charge: Transfer,
+  shipping_refund: Transfer,
+}
+
+pub fn summary_of(units: [Unit], shipping: Shipping, hold: Hold) -> Summary {
+  proved require units.sum(unit => unit.price.full) <= Int.max_value()
+  proved require units.sum(unit => unit.price.cost()) + shipping.cost() <= Int.max_value()
+
+  total = units.sum(unit => unit.price.cost()) + shipping.cost()
+  charged = units.sum(unit => unit.charged()) + shipping.charged()
+  Summary {
+    subtotal: units.sum(unit => unit.price.full),
+    discounts: units.sum(unit => unit.price.line_discount + unit.price.discount),
+    tax: units.sum(unit => unit.price.tax) + shipping.tax,
+    shipping_fee: shipping.fee,
+    total,
+    charged,
+    refunded: units.sum(unit => unit.refunded()) + shipping.refunded(),
+    released: if hold == :settled { total - charged } else { 0 },
+    shipping_charge: shipping.charge,
+    shipping_refund: shipping.refund,
+  }
 }

@@ -98,6 +98,24 @@ test "the returns that an earlier version accepted still stand, and can be repea
   expect order.apply(:payment_succeeded(0)) == [:release_hold(1933)]
 }
 
+test "a row from before checkouts loads with no line discount, tax or shipping" {
+  saved = `{"units":[{"price":{"line":0,"full":1000,"discount":34},"stock":"reserved",`
+    + `"parcel":"shipped","is_unwanted":false,"recall":"unasked","charge":{"pending":0},`
+    + `"refund":"unasked"},{"price":{"line":0,"full":1000,"discount":33},"stock":"reserved",`
+    + `"parcel":"packing","is_unwanted":false,"recall":"unasked","charge":"unasked",`
+    + `"refund":"unasked"},{"price":{"line":0,"full":1000,"discount":33},"stock":"reserved",`
+    + `"parcel":"lost","is_unwanted":false,"recall":"unasked","charge":"unasked",`
+    + `"refund":"unasked"}],"discount":100,"hold":"held","next_payment":1}`
+  var order = Order.load(saved)
+  seen = order.summary()
+  expect (seen.subtotal, seen.discounts, seen.total) == (3000, 100, 2900)
+  expect (seen.tax, seen.shipping_fee) == (0, 0)
+  expect order.apply(:payment_succeeded(0)) == []
+  payment = Payment { id: 1, units: [1], cents: 967, tax: 0, shipping_fee: 0 }
+  expect order.apply(:shipped([1])) == [:charge(payment)]
+  expect order.apply(:payment_succeeded(1)) == [:release_hold(967)]
+}
+
 test "an order with no units isn't loaded" {
   expect not loads(Row { units: [], hold: each(Hold.all), next_payment: 0 })
 }

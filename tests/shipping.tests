@@ -3,6 +3,7 @@
 import ../messages { Event, Instruction, Payment, PaymentId, UnitNumber }
 import ../orders { Order }
 import ../pricing { Cents, Checkout, CheckoutLine }
+import ../view { Summary }
 
 // Three mugs and a lamp, which cost 978, 979, 978 and 5058. Shipping is 647, and the total 8640.
 fn checkout() -> Checkout {
@@ -34,6 +35,20 @@ test "shipping is charged with the first parcel, and refunded with the last retu
   expect order.units().map(unit => unit.price.line_discount) == [34, 33, 33, 0]
   expect order.units().map(unit => unit.price.discount) == [61, 61, 61, 317]
   expect order.units().map(unit => unit.price.tax) == [73, 73, 72, 375]
+  placed = Summary {
+    subtotal: 8000,
+    discounts: 600,
+    tax: 641,
+    shipping_fee: 599,
+    total: 8640,
+    charged: 0,
+    refunded: 0,
+    released: 0,
+    shipping_charge: :unasked,
+    shipping_refund: :unasked,
+  }
+
+  expect order.summary() == placed
   expect order.apply(:shipped([0])) == [charge(0, [0], 1625, 121, 599)]
   expect order.apply(:shipped([1, 2, 3])) == [charge(1, [1, 2, 3], 7015, 520, 0)]
   expect order.apply(:payment_succeeded(0)) == []
@@ -42,6 +57,13 @@ test "shipping is charged with the first parcel, and refunded with the last retu
   expect order.apply(:returned([0])) == [refund(2, [0], 978, 73, 0)]
   expect order.apply(:returned([1, 2, 3])) == [refund(3, [1, 2, 3], 7662, 568, 599)]
   expect order.apply(:payment_succeeded(2)) == []
+  expect order.summary() == Summary {
+    ..placed,
+    charged: 8640,
+    refunded: 978,
+    shipping_charge: :succeeded(0),
+    shipping_refund: :pending(3),
+  }
 }
 
 test "no discount comes off the shipping" {
@@ -54,6 +76,7 @@ test "no discount comes off the shipping" {
   ) fails :discount_exceeds_subtotal
 
   var order = order_after(placed, [:authorized])
+  expect order.summary().total == 599
   expect order.apply(:out_of_stock([0])) == []
   expect order.apply(:out_of_stock([1])) == [:release_hold(599)]
 }
@@ -98,6 +121,8 @@ test "failed shipping stays with its payment, and keeps the hold until it's writ
   expect order.apply(:payment_succeeded(1)) == []
   expect order.hold() == :held
   expect order.apply(:written_off(2)) == [:release_hold(3582)]
+  seen = order.summary()
+  expect (seen.charged, seen.released, seen.shipping_charge) == (5058, 3582, :written_off(2))
   expect order.apply(:returned([3])) == [refund(3, [3], 5058, 375, 0)]
   expect order.apply(:written_off(2)) == []
   expect order.apply(:retry_requested(2)) fails :payment_written_off(2)
@@ -109,6 +134,7 @@ test "retried shipping waits until a unit is kept" {
   expect order.apply(:payment_failed(0)) == []
   expect order.apply(:returned([0])) == []
   expect order.apply(:retry_requested(0)) == []
+  expect order.summary().shipping_charge == :unasked
   expect order.apply(:shipped([1])) == [charge(1, [1], 1626, 121, 599)]
 }
 
