@@ -41,6 +41,10 @@ pub type Order {
     or @units.any(
       unit => unit.could_have_been_charged() or (unit.has_left() and @shipping.cost() > 0)
     )
+  // A returned unit was kept once, and any shipping was charged then.
+  claim @next_payment > 0
+    or @shipping.cost() == 0
+    or every unit in @units { unit.parcel != :returned }
   // Nothing that's due is left for a later event to issue.
   claim every unit in @units { unit.is_up_to_date(@hold.is_authorized()) }
   claim @shipping.is_up_to_date(Delivery.of(@units))

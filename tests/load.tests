@@ -4,7 +4,7 @@ import json { Json, Tree }
 import ../hold { Hold }
 import ../messages { Event, Payment, PaymentId }
 import ../orders { BadSave, Order }
-import ../pricing { Cents, Line, Price }
+import ../pricing { Cents, Checkout, CheckoutLine, Line, Price }
 import ../shipping { Shipping }
 import ../unit { Parcel, Recall, Stock, Transfer, Unit }
 
@@ -229,7 +229,7 @@ fn rows_with_an_old_return(cents: Cents) -> List<Text> {
 
 // Returns all that an order of one unit can be saved as, whichever version placed it. A retry is
 // left out, since it only leads to the same states under other ids.
-fn reachable_rows(cents: Cents) -> Set<Text> {
+fn reachable_rows(cents: Cents, shipping_fee: Cents = 0) -> Set<Text> {
   events: List<Event> = [
     :authorized,
     :declined,
@@ -250,8 +250,10 @@ fn reachable_rows(cents: Cents) -> Set<Text> {
   ]
 
   var seen = Set<Text>()
-  var waiting: List<Text> = [Order.place([Line { price: cents, quantity: 1 }], [], 1).save()]
-  waiting.append(rows_with_an_old_return(cents))
+  line = CheckoutLine { price: cents, quantity: 1, discount: 0, tax: 0 }
+  checkout = Checkout { lines: [line], discounts: [], shipping_fee, shipping_tax: 0 }
+  var waiting: List<Text> = [Order.from_checkout(checkout, 1).save()]
+  if shipping_fee == 0 { waiting.append(rows_with_an_old_return(cents)) }
   while waiting.pop() is some(saved) {
     if seen.has(saved) { continue }
     seen.add(saved)
@@ -289,6 +291,59 @@ test "an order of one unit loads just if some events lead to it" {
       }
     }
   }
+}
+
+fn shipping_at(charge: Transfer, refund: Transfer = :unasked) -> Shipping {
+  Shipping { fee: 3, tax: 1, charge, refund }
+}
+
+test "beside a free unit, shipping loads just if some events lead to it" {
+  fee = each(0, 3)
+  hold = each(Hold.all)
+  reachable = reachable_rows(0, fee)
+  for saved in reachable {
+    units = json.decode<Row>(saved).units
+    for charge in transfers_with(0) {
+      for refund in transfers_with(1) {
+        next_payment = [charge, refund].count(transfer => transfer != :unasked)
+        row = Row { units, shipping: Shipping { fee, tax: 0, charge, refund }, hold, next_payment }
+        expect loads(row) == reachable.has(json.encode(row))
+      }
+    }
+  }
+}
+
+test "shipping has to show the same result as the units in its payment" {
+  (ours, theirs) = (each(1..4), each(1..4))
+  charges = transfers_with(1)
+  charged = beside_a_packed_unit([unit_at(:shipped, charges[theirs])])
+  expect loads(Row { ..charged, shipping: shipping_at(charges[ours]) }) == (ours == theirs)
+
+  refunds = transfers_with(2)
+  units = [unit_at(:returned, :succeeded(0), refunds[theirs])]
+  shipping = shipping_at(:succeeded(0), refunds[ours])
+  expect loads(Row { units, shipping, hold: :settled, next_payment: 3 }) == (ours == theirs)
+}
+
+test "shipping's charge has to have been issued, and can't be a unit's refund" {
+  id = each(1, 2, 3)
+  row = beside_a_packed_unit([unit_at(:returned, :succeeded(1), :succeeded(2))])
+  expect loads(Row { ..row, shipping: shipping_at(:succeeded(id)) }) == (id == 1)
+}
+
+test "shipping's refund has to have been issued after its charge, and can't be a unit's charge" {
+  id = each(0..5)
+  units = [unit_at(:returned, :succeeded(2), :succeeded(3))]
+  shipping = shipping_at(:succeeded(1), :succeeded(id))
+  expect loads(Row { units, shipping, hold: :settled, next_payment: 4 }) == (id == 3)
+}
+
+test "the total has to fit with its shipping" {
+  spare = each(3, 4)
+  units = [Unit.new(plain_price(0, Int.max_value() - spare, 0))]
+  row = Row { units, shipping: shipping_at(:unasked), hold: :awaited, next_payment: 0 }
+  expect loads(row) == (spare == 4)
+  expect not is_loaded(json.encode(row).replace(`"fee":3`, `"fee":9223372036854775807`))
 }
 
 test "a row that has lost a cancellation isn't loaded" {
@@ -331,8 +386,8 @@ fn with_one_loss(tree: Tree) -> List<Tree> {
 }
 
 test "whatever a row has lost, load doesn't make it up" {
-  is_old = each(false, true)
-  for saved in reachable_rows(5) {
+  (is_old, shipping_fee) = each((true, 0), (false, 0), (false, 3))
+  for saved in reachable_rows(5, shipping_fee) {
     tree = json.parse(if is_old { in_old_layout(saved) } else { saved }).tree()
     expect Order.load(tree.json()).save() == saved
     for damaged in with_one_loss(tree) { expect Order.load(damaged.json()) fails BadSave { .. } }
