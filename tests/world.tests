@@ -4,13 +4,14 @@
 import random
 import ../messages { Event, Instruction, Payment, PaymentId, Refusal, UnitNumber }
 import ../orders { Order }
-import ../pricing { Line }
+import ../pricing { Checkout, CheckoutLine }
 
 // Where a unit really is.
 type Place = shelf | set_aside | bench | stopped | customer | sent_back | missing
 
 data Item {
   cost: Int,
+  tax: Int,
   place: Place = :shelf,
   was_asked_for: Bool = false,
   // The order has been told that the unit left.
@@ -23,11 +24,25 @@ data Item {
   refunded: Int = 0,
 }
 
+data ShippingBook {
+  fee: Int,
+  tax: Int,
+  // The charges that have carried it.
+  charge_ids: List<PaymentId> = [],
+  is_written_off: Bool = false,
+  charged: Int = 0,
+  refunded: Int = 0,
+}
+
+fn ShippingBook.cost(self) -> Int { @fee + @tax }
+
 type World {
   rng: random.Rng,
   order: Order,
   items: List<Item>,
+  shipping: ShippingBook,
   held: Int,
+  released: Int = 0,
   payment_ids: Set<PaymentId> = Set(),
   units_by_charge: Map<PaymentId, List<UnitNumber>> = Map(),
   // The services get their instructions in order, but not at once.
@@ -38,18 +53,37 @@ type World {
   failures: List<PaymentId> = [],
 }
 
+fn often_zero(edit rng: random.Rng, most: Int) -> Int {
+  if rng.below(2) == 0 { 0 } else { rng.below(most + 1) }
+}
+
 fn World.new(seed: Int) -> World {
-  var rng = random.new(seed), lines = List<Line>()
+  var rng = random.new(seed), lines = List<CheckoutLine>()
   for _ in 0..=rng.below(3) {
     price = if rng.below(6) == 0 { 0 } else { rng.below(2000) }
-    lines.push(Line { price, quantity: 1 + rng.below(3) })
+    quantity = 1 + rng.below(3)
+    discount = often_zero(edit rng, price * quantity)
+    lines.push(CheckoutLine { price, quantity, discount, tax: often_zero(edit rng, 300) })
   }
 
-  subtotal = lines.sum(line => line.price * line.quantity)
+  subtotal = lines.sum(line => line.price * line.quantity - line.discount)
   discount = rng.below(subtotal + 1)
-  order = Order.place(lines, [discount], 9)
-  items = order.units().map(unit => Item { cost: unit.price.full - unit.price.discount })
-  World { rng, order, items, held: subtotal - discount }
+  shipping = ShippingBook { fee: often_zero(edit rng, 900), tax: often_zero(edit rng, 90) }
+  checkout = Checkout {
+    lines,
+    discounts: [discount],
+    shipping_fee: shipping.fee,
+    shipping_tax: shipping.tax,
+  }
+
+  order = Order.from_checkout(checkout, 9)
+  items = order.units().map(unit => {
+    price = unit.price
+    Item { cost: price.full - price.line_discount - price.discount + price.tax, tax: price.tax }
+  })
+
+  held = subtotal - discount + lines.sum(line => line.tax) + shipping.cost()
+  World { rng, order, items, shipping, held }
 }
 
 fn World.one_in(edit self, n: Int) -> Bool { @rng.below(n) == 0 }
@@ -103,17 +137,24 @@ fn World.carry_out(edit self, instruction: Instruction) {
     :charge(payment) => {
       expect payment.units.all(n => not @items[n].is_written_off)
       @units_by_charge[payment.id] = payment.units
+      if @shipping_in(payment) > 0 {
+        expect not @shipping.is_written_off
+        @shipping.charge_ids.push(payment.id)
+      }
+
       if @pay(payment) {
         @held -= payment.cents
+        @shipping.charged += @shipping_in(payment)
         for n in payment.units { @items[n].charged += @items[n].cost }
       }
     }
     :refund(payment) => if @pay(payment) {
+      @shipping.refunded += @shipping_in(payment)
       for n in payment.units { @items[n].refunded += @items[n].cost }
     }
     :release_hold(cents) => {
       expect cents == @held and cents > 0
-      @held = 0
+      @released = replace(edit @held, 0)
     }
   }
 }
@@ -131,10 +172,17 @@ fn World.recall(edit self, n: UnitNumber) {
   @in_flight.push(:recall_succeeded([n]))
 }
 
+fn World.shipping_in(self, payment: Payment) -> Int {
+  payment.cents - payment.units.sum(n => @items[n].cost)
+}
+
 // Returns whether the money moved.
 fn World.pay(edit self, payment: Payment) -> Bool {
   expect not @payment_ids.has(payment.id)
-  expect payment.cents > 0 and payment.cents == payment.units.sum(n => @items[n].cost)
+  expect payment.cents > 0
+  shipping_tax = payment.tax - payment.units.sum(n => @items[n].tax)
+  rest = (@shipping_in(payment), Int(payment.shipping_fee), shipping_tax)
+  expect rest == (0, 0, 0) or rest == (@shipping.cost(), @shipping.fee, @shipping.tax)
   @payment_ids.add(payment.id)
 
   has_failed = @one_in(3)
@@ -147,6 +195,7 @@ fn World.pay(edit self, payment: Payment) -> Bool {
 fn World.retry_or_write_off(edit self, id: PaymentId) {
   if @one_in(3) and @units_by_charge.get(id) is some(numbers) {
     for n in numbers { @items[n].is_written_off = true }
+    if @shipping.charge_ids.has(id) { @shipping.is_written_off = true }
     @in_flight.push(:written_off(id))
   } else {
     @in_flight.push(:retry_requested(id))
@@ -173,7 +222,10 @@ fn World.deliver(edit self, event: Event) {
 
   if @one_in(8) { @order = Order.load(@order.save()) }
   for instruction in @order.apply(event) {
-    if instruction is :charge(payment) { expect payment.units.all(n => @items[n].was_scanned) }
+    if instruction is :charge(payment) {
+      expect payment.units.all(n => @items[n].was_scanned) and @items.any(item => item.was_scanned)
+    }
+
     if instruction is :recall(numbers) {
       for n in numbers { @items[n].awaits_recall = true }
     }
@@ -209,6 +261,7 @@ fn World.step(edit self, is_restless: Bool) {
   }
 
   expect @held >= 0
+  expect @shipping.refunded <= @shipping.charged <= @shipping.cost()
   for n, unit in @order.units() {
     item = @items[n]
     expect item.refunded <= item.charged <= item.cost
@@ -225,6 +278,7 @@ fn World.is_quiet(self) -> Bool {
 
 test "however events cross, the customer pays for just what they keep" (seed: u32, busy_steps: u8) {
   var world = World.new(seed)
+  total = world.held
   for _ in 0..Int(busy_steps) { world.step(true) }
   while not world.is_quiet() { world.step(false) }
 
@@ -240,4 +294,14 @@ test "however events cross, the customer pays for just what they keep" (seed: u3
     expect (unit.status == :lost) == (item.place == :missing)
     expect (unit.charged, unit.refunded) == (item.charged, item.refunded)
   }
+
+  shipping = world.shipping
+  owes_shipping = world.items.any(item => item.place == :customer) and not shipping.is_written_off
+  expect shipping.charged - shipping.refunded == if owes_shipping { shipping.cost() } else { 0 }
+
+  summary = world.order.summary()
+  expect (summary.total, summary.released) == (total, world.released)
+  expect summary.charged == world.items.sum(item => item.charged) + shipping.charged
+  expect summary.refunded == world.items.sum(item => item.refunded) + shipping.refunded
+  expect (summary.shipping_charge is :written_off(_)) == shipping.is_written_off
 }
