@@ -5,7 +5,7 @@ use std::{
     error::Error,
     sync::{Mutex, MutexGuard},
 };
-use stet_orders::{Event, Instruction, Line, Order, UnitView};
+use stet_orders::{Checkout, Event, Instruction, Line, Order, Summary, UnitView};
 
 pub type Result<T> = std::result::Result<T, Box<dyn Error + Send + Sync>>;
 pub type OrderId = u64;
@@ -33,7 +33,15 @@ pub struct Shop {
 
 impl Shop {
     pub fn place(&self, lines: &[Line], discounts: &[i64]) -> Result<OrderId> {
-        let saved = Order::place(lines, discounts, MAX_UNITS)?.save()?;
+        self.insert(&Order::place(lines, discounts, MAX_UNITS)?)
+    }
+
+    pub fn check_out(&self, checkout: &Checkout) -> Result<OrderId> {
+        self.insert(&Order::from_checkout(checkout, MAX_UNITS)?)
+    }
+
+    fn insert(&self, order: &Order) -> Result<OrderId> {
+        let saved = order.save()?;
         let mut tables = self.transaction();
         let id = tables.orders.len() as OrderId + 1;
         tables.orders.insert(id, saved);
@@ -59,6 +67,10 @@ impl Shop {
 
     pub fn units(&self, id: OrderId) -> Result<Vec<UnitView>> {
         Ok(self.transaction().load(id)?.units()?)
+    }
+
+    pub fn summary(&self, id: OrderId) -> Result<Summary> {
+        Ok(self.transaction().load(id)?.summary()?)
     }
 
     fn transaction(&self) -> MutexGuard<'_, Tables> {

@@ -1,12 +1,17 @@
 //! Follows one order, whose cancellation crosses a split parcel, and prints each step.
 use shop::{Result, Shop};
-use stet_orders::{Event, Line};
+use stet_orders::{Checkout, CheckoutLine, Event};
 
 fn main() -> Result<()> {
     let shop = Shop::default();
-    let mugs = Line { price: 1000, quantity: 3 };
-    let teapot = Line { price: 2500, quantity: 1 };
-    let id = shop.place(&[mugs, teapot], &[500])?;
+    let mugs = CheckoutLine { price: 1000, quantity: 3, discount: 100, tax: 218 };
+    let teapot = CheckoutLine { price: 2500, quantity: 1, discount: 0, tax: 180 };
+    let id = shop.check_out(&Checkout {
+        lines: vec![mugs, teapot],
+        discounts: vec![500],
+        shipping_fee: 599,
+        shipping_tax: 48,
+    })?;
 
     let story = [
         ("The card is approved", Event::Authorized),
@@ -30,12 +35,14 @@ fn main() -> Result<()> {
         }
     }
 
-    println!("\nunit  price  discount  charged  refunded  status");
+    println!("\nunit  price  discount  tax  charged  refunded  status");
     for (number, unit) in shop.units(id)?.iter().enumerate() {
+        let discount = unit.price.line_discount + unit.price.discount;
         println!(
-            "{number:4}  {:5}  {:8}  {:7}  {:8}  {:?}",
-            unit.price.full, unit.price.discount, unit.charged, unit.refunded, unit.status
+            "{number:4}  {:5}  {:8}  {:3}  {:7}  {:8}  {:?}",
+            unit.price.full, discount, unit.price.tax, unit.charged, unit.refunded, unit.status
         );
     }
+    println!("\n{:#?}", shop.summary(id)?);
     Ok(())
 }

@@ -1,5 +1,8 @@
 //! Checks that values and errors cross between Rust and the library as they should.
-use stet_orders::{stet, BadOrder, Event, Instruction, Line, Order, Refusal, Status, Transfer};
+use stet_orders::{
+    stet, BadOrder, Checkout, CheckoutLine, Event, Instruction, Line, Order, Refusal, Status,
+    Transfer,
+};
 
 #[test]
 fn a_discount_is_spread_in_whole_cents() {
@@ -84,6 +87,35 @@ fn a_huge_order_that_is_half_lost_and_half_written_off_releases_its_whole_hold()
     assert!(lost.iter().all(|&n| units[n].status == Status::Lost));
     let returned = order.apply(&Event::Returned(all));
     assert!(matches!(returned, Err(stet::Error::Failed(Refusal::NotShipped(100_000)))));
+}
+
+/// One line has half of the units, and each of the others has a line to itself.
+#[test]
+fn a_huge_checkout_is_charged_and_refunded_to_the_cent() {
+    let mut lines = vec![CheckoutLine { price: 5, quantity: 1, discount: 1, tax: 2 }; 100_000];
+    lines.push(CheckoutLine { price: 5, quantity: 100_000, discount: 7, tax: 150_001 });
+    let checkout = Checkout { lines, discounts: vec![11], shipping_fee: 599, shipping_tax: 48 };
+    let all: Vec<usize> = (0..200_000).collect();
+    let mut order = Order::from_checkout(&checkout, all.len()).unwrap();
+    let mut amounts = vec![];
+    for event in [
+        Event::Authorized,
+        Event::Reserved(all.clone()),
+        Event::Shipped(all.clone()),
+        Event::PaymentSucceeded(0),
+        Event::Returned(all.clone()),
+        Event::PaymentSucceeded(1),
+    ] {
+        for instruction in order.apply(&event).unwrap() {
+            if let Instruction::Charge(payment) | Instruction::Refund(payment) = instruction {
+                amounts.push((payment.cents, payment.tax, payment.shipping_fee));
+            }
+        }
+        order = Order::load(&order.save().unwrap()).unwrap();
+    }
+    assert_eq!(amounts, [(1_250_630, 350_049, 599); 2]);
+    let summary = order.summary().unwrap();
+    assert_eq!([summary.total, summary.charged, summary.refunded], [1_250_630; 3]);
 }
 
 /// If `load` compared every two payments, this would take minutes.
