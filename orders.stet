@@ -33,7 +33,7 @@ pub type Order {
   claim @units.sum(unit => unit.price.full) <= Int.max_value()
   claim @units.sum(unit => unit.price.cost()) + @shipping.cost() <= Int.max_value()
   claim are_priced_by_line(@units) and have_fair_shares(@units, @discount)
-  claim pricing.are_split_evenly(@units.map(unit => unit.price))
+  claim are_split_evenly(@units)
   claim every unit in @units { unit.is_sound() and unit.has_only_ids_below(@next_payment) }
   claim @shipping.is_sound(Delivery.of(@units)) and @shipping.has_only_ids_below(@next_payment)
   claim @hold.is_authorized() or every unit in @units { unit.stock == :unasked }
@@ -68,6 +68,21 @@ spec fn have_fair_shares(units: [Unit], discount: Cents) -> Bool {
   opaque
   whole = units.sum(unit => unit.price.full - unit.price.line_discount)
   every unit in units { unit.price.has_fair_share(discount, whole) }
+}
+
+// Returns whether each line's discount and tax are split evenly, with spare cents to the earliest.
+fn are_split_evenly(units: [Unit]) -> Bool {
+  var first = 0
+  for n in 1..units.size {
+    price = units[n].price
+    if price.line != units[first].price.line {
+      first = n
+    } else if not (price.may_follow(units[n - 1].price) and price.may_follow(units[first].price)) {
+      return false
+    }
+  }
+
+  true
 }
 
 // Reading an order tests all of those claims, so a loaded order keeps the same rules.

@@ -180,19 +180,18 @@ fn split_lines(lines: [CheckoutLine], max_units: Size) -> List<Part> fails BadOr
     invariant parts.size == lines[..index].sum(done => done.quantity)
 
     if line.quantity > max_units - parts.size { fail :too_many_units(max_units) }
-    parts.append(split_line(line, index))
+    add_parts(edit parts, line, index)
   }
 
   parts
 }
 
-fn split_line(line: CheckoutLine, index: Size) -> List<Part> {
-  List.filled_by(line.quantity, i => Part {
-    line: index,
-    full: line.price,
-    discount: even_part(line.discount, line.quantity, i),
-    tax: even_part(line.tax, line.quantity, i),
-  })
+fn add_parts(edit parts: List<Part>, line: CheckoutLine, index: Size) {
+  for position in 0..line.quantity {
+    discount = even_part(line.discount, line.quantity, position)
+    tax = even_part(line.tax, line.quantity, position)
+    parts.push(Part { line: index, full: line.price, discount, tax })
+  }
 }
 
 // Returns what the unit at this position gets, when `count` units split an amount evenly. Spare
@@ -203,21 +202,8 @@ fn even_part(amount: Cents, count: Size, position: Size) -> Cents {
   amount / count + if position < amount % count { 1 } else { 0 }
 }
 
-// Returns whether each line's discount and tax are split evenly, with spare cents to the earliest.
-pub fn are_split_evenly(prices: [Price]) -> Bool {
-  var first = 0
-  for n in 1..prices.size {
-    if prices[n].line != prices[first].line {
-      first = n
-    } else if not (prices[n].may_follow(prices[n - 1]) and prices[n].may_follow(prices[first])) {
-      return false
-    }
-  }
-
-  true
-}
-
-fn Price.may_follow(self, earlier: Price) -> Bool {
+// Returns whether an even split could give a line's earlier unit those parts, and this one these.
+pub fn Price.may_follow(self, earlier: Price) -> Bool {
   0 <= earlier.line_discount - @line_discount <= 1 and 0 <= earlier.tax - @tax <= 1
 }
 
