@@ -25,12 +25,21 @@ pub spec fn units_of(instruction: Instruction) -> [UnitNumber] {
   }
 }
 
-// The payment names each unit once, and is for what they cost together.
-pub spec fn is_exact(payment: Payment, units: [Unit]) -> Bool {
+// The payment names each unit once, and is for what they cost together, with all of the shipping or
+// none of it.
+pub spec fn is_exact(
+  payment: Payment,
+  units: [Unit],
+  shipping: Shipping,
+  has_shipping: Bool,
+) -> Bool {
+  fee = if has_shipping { shipping.fee } else { 0 }
+  tax = if has_shipping { shipping.tax } else { 0 }
   (every n in payment.units { n < units.size })
     and (every i in 1..payment.units.size { payment.units[i - 1] < payment.units[i] })
-    and payment.cents == payment.units.sum(n => cost_at(units, n))
-    and payment.tax == payment.units.sum(n => tax_at(units, n))
+    and payment.cents == payment.units.sum(n => cost_at(units, n)) + fee + tax
+    and payment.tax == payment.units.sum(n => tax_at(units, n)) + tax
+    and payment.shipping_fee == fee
 }
 
 spec fn cost_at(units: [Unit], number: Int) -> Int {
@@ -47,13 +56,35 @@ pub proof fn same_prices(a: [Unit], b: [Unit]) {
 
   claim a.sum(unit => unit.price.full) == b.sum(unit => unit.price.full)
   claim a.sum(unit => unit.price.discount) == b.sum(unit => unit.price.discount)
-  claim every payment: Payment { is_exact(payment, a) == is_exact(payment, b) }
+  claim a.sum(unit => unit.price.cost()) == b.sum(unit => unit.price.cost())
+  claim every payment: Payment {
+    payment.units.sum(n => cost_at(a, n)) == payment.units.sum(n => cost_at(b, n))
+      and payment.units.sum(n => tax_at(a, n)) == payment.units.sum(n => tax_at(b, n))
+  }
 }
 
 // A charge and then a refund each take one id if they're needed, from `first_id` up to `next_id`.
-pub spec fn takes_ids(context: Context, units: [Unit], first_id: Int, next_id: Int) -> Bool {
-  charges = if units.any(unit => unit.needs(:charge, context.is_authorized)) { 1 } else { 0 }
-  refunds = if units.any(unit => unit.needs(:refund, context.is_authorized)) { 1 } else { 0 }
+pub spec fn takes_ids(
+  context: Context,
+  units: [Unit],
+  shipping: Shipping,
+  first_id: Int,
+  next_id: Int,
+) -> Bool {
+  charges = if shipping.needs(:charge, context.delivery)
+      or units.any(unit => unit.needs(:charge, context.is_authorized)) {
+    1
+  } else {
+    0
+  }
+
+  refunds = if shipping.needs(:refund, context.delivery)
+      or units.any(unit => unit.needs(:refund, context.is_authorized)) {
+    1
+  } else {
+    0
+  }
+
   context.charge_id == first_id
     and context.refund_id == first_id + charges
     and next_id == context.refund_id + refunds
@@ -86,13 +117,23 @@ pub spec fn asks(instructions: [Instruction], task: Task, number: Int) -> Bool {
   }
 }
 
-// The instructions ask for all that the units need, and have no task twice.
-pub spec fn are_complete(instructions: [Instruction], units: [Unit], context: Context) -> Bool {
+// The instructions ask for all that the units and the shipping need, and have no task twice.
+pub spec fn are_complete(
+  instructions: [Instruction],
+  units: [Unit],
+  shipping: Shipping,
+  context: Context,
+) -> Bool {
   (every n, unit in units {
     every task: Task {
       if unit.needs(task, context.is_authorized) { asks(instructions, task, n) }
     }
   })
+    and (every task: Task {
+      if shipping.needs(task, context.delivery) {
+        any instruction in instructions { task_of(instruction) == task }
+      }
+    })
     and every i, first in instructions {
       every j, second in instructions {
         if i != j { task_of(first) != task_of(second) }
@@ -100,11 +141,16 @@ pub spec fn are_complete(instructions: [Instruction], units: [Unit], context: Co
     }
 }
 
-// Each instruction asks only for what its units need.
-pub spec fn are_due(instructions: [Instruction], units: [Unit], context: Context) -> Bool {
+// Each instruction asks only for what its units or the shipping need.
+pub spec fn are_due(
+  instructions: [Instruction],
+  units: [Unit],
+  shipping: Shipping,
+  context: Context,
+) -> Bool {
   every instruction in instructions {
     task_of(instruction) is some(task)
-      and not units_of(instruction).is_empty()
+      and (shipping.needs(task, context.delivery) or not units_of(instruction).is_empty())
       and (every i in 1..units_of(instruction).size {
         units_of(instruction)[i - 1] < units_of(instruction)[i]
       })
@@ -112,8 +158,10 @@ pub spec fn are_due(instructions: [Instruction], units: [Unit], context: Context
         n < units.size and units[n].needs(task, context.is_authorized)
       })
       and match instruction {
-        :charge(payment) => payment.id == context.charge_id and is_exact(payment, units)
-        :refund(payment) => payment.id == context.refund_id and is_exact(payment, units)
+        :charge(payment) => payment.id == context.charge_id
+          and is_exact(payment, units, shipping, shipping.needs(task, context.delivery))
+        :refund(payment) => payment.id == context.refund_id
+          and is_exact(payment, units, shipping, shipping.needs(task, context.delivery))
         else => true
       }
   }
@@ -123,17 +171,19 @@ pub proof fn a_release_leaves_them_complete(
   instructions: [Instruction],
   cents: Cents,
   units: [Unit],
+  shipping: Shipping,
   context: Context,
 ) {
-  require are_due(instructions, units, context), are_complete(instructions, units, context)
+  require are_due(instructions, units, shipping, context),
+    are_complete(instructions, units, shipping, context)
 
-  claim are_complete(instructions + [:release_hold(cents)], units, context)
+  claim are_complete(instructions + [:release_hold(cents)], units, shipping, context)
 }
 
 pub fn due_instructions(units: [Unit], shipping: Shipping, context: Context) -> List<Instruction> {
   proved require units.sum(unit => unit.price.cost()) + shipping.cost() <= Int.max_value()
-  claim are_due(result, units, context)
-  claim are_complete(result, units, context)
+  claim are_due(result, units, shipping, context)
+  claim are_complete(result, units, shipping, context)
 
   Task.all.filter_map(task => instruction_for(units, shipping, task, context))
 }
@@ -146,6 +196,7 @@ fn instruction_for(
 ) -> Instruction? {
   proved require units.sum(unit => unit.price.cost()) + shipping.cost() <= Int.max_value()
   claim if result is some(instruction) { task_of(instruction) == task }
+  claim if shipping.needs(task, context.delivery) { result is not none }
   claim every n, unit in units {
     if unit.needs(task, context.is_authorized) {
       result is some(instruction) and units_of(instruction).has(n)
@@ -153,9 +204,10 @@ fn instruction_for(
   }
 
   numbers = numbers_needing(units, task, context.is_authorized)
-  carried = if shipping.needs(task, context.delivery) { shipping } else { Shipping.new(0, 0) }
-  if numbers.is_empty() and carried.cost() == 0 { return none }
+  has_shipping = shipping.needs(task, context.delivery)
+  if numbers.is_empty() and not has_shipping { return none }
 
+  carried = if has_shipping { shipping } else { Shipping.new(0, 0) }
   match task {
     :reserve => :reserve(numbers)
     :ship => :ship(numbers)
@@ -171,7 +223,10 @@ fn payment_for(units: [Unit], numbers: [UnitNumber], shipping: Shipping, id: Pay
   proved require numbers.sum(n => cost_at(units, n)) + shipping.cost() <= Int.max_value()
   claim result.id == id and result.units == numbers
   claim result.cents == numbers.sum(n => cost_at(units, n)) + shipping.cost()
+  claim result.tax == numbers.sum(n => tax_at(units, n)) + shipping.tax
+  claim result.shipping_fee == shipping.fee
 
+  proof sum_le(numbers, n => tax_at(units, n), n => cost_at(units, n))
   Payment {
     id,
     units: numbers,

@@ -7,8 +7,10 @@ import ./unit { Task }
 import ./view { Cancellation, Status }
 
 pub spec data History {
-  // What each unit cost when the order was placed, after discounts.
+  // What each unit cost when the order was placed, after discounts and with tax.
   costs: List<Int>,
+  // The shipping fee with its tax.
+  shipping: Int,
   events: List<Event> = [],
   instructions: List<Instruction> = [],
 }
@@ -16,6 +18,8 @@ pub spec data History {
 pub spec fn History.then(self, event: Event, instructions: [Instruction]) -> History {
   History { ..self, events: @events + [event], instructions: @instructions + instructions }
 }
+
+pub spec fn History.total(self) -> Int { @costs.sum() + @shipping }
 
 // What an event can say about a unit.
 pub spec type News =
@@ -65,6 +69,25 @@ pub spec fn History.was_canceled_in_time(self, n: UnitNumber) -> Bool {
 // The unit was scanned, and has been neither returned nor stopped.
 pub spec fn History.is_with_customer(self, n: UnitNumber) -> Bool {
   @was_told(:shipped, n) and not @was_told(:returned, n) and not @was_told(:recall_succeeded, n)
+}
+
+pub spec fn History.is_gone(self, n: UnitNumber) -> Bool {
+  @was_told(:out_of_stock, n)
+    or @was_told(:lost, n)
+    or @was_canceled_in_time(n)
+    or @was_told(:returned, n)
+}
+
+pub spec fn History.is_kept(self, n: UnitNumber) -> Bool {
+  @was_told(:shipped, n) and not @is_gone(n)
+}
+
+pub spec fn History.is_all_gone(self) -> Bool {
+  every n: UnitNumber { n >= @costs.size or @is_gone(n) }
+}
+
+pub spec fn History.is_any_kept(self) -> Bool {
+  any n: UnitNumber { n < @costs.size and @is_kept(n) }
 }
 
 // The backend restocks a return once, however often it's reported.
@@ -145,6 +168,41 @@ pub spec fn History.cents_for(self, n: Int, task: Task, counting: Counting) -> I
   )
 }
 
+// What a payment is for beyond its units.
+pub spec fn shipping_in(instruction: Instruction, costs: [Int]) -> Int {
+  opaque
+  cents_of(instruction) - units_of(instruction).sum(n => cost_of(costs, n))
+}
+
+// Something that's paid for.
+pub spec type Item = unit(UnitNumber) | shipping
+
+pub spec fn History.covers(self, instruction: Instruction, task: Task, item: Item) -> Bool {
+  match item {
+    :unit(n) => is_for(instruction, task, n)
+    :shipping => task_of(instruction) == task and shipping_in(instruction, @costs) != 0
+  }
+}
+
+// The shipping's part of all the charges, or of all the refunds.
+pub spec fn History.cents_for_shipping(self, task: Task, counting: Counting) -> Int {
+  @instructions.sum(
+    instruction => if task_of(instruction) == task and @counts(counting, instruction) {
+      shipping_in(instruction, @costs)
+    } else {
+      0
+    }
+  )
+}
+
+pub spec fn History.has_given_up_on_shipping(self) -> Bool {
+  any instruction in @instructions {
+    @covers(instruction, :charge, :shipping)
+      and id_of(instruction) is some(id)
+      and @was_written_off(id)
+  }
+}
+
 // What all the charges, or all the refunds, come to.
 pub spec fn History.cents(self, task: Task, counting: Counting) -> Int {
   @instructions.sum(
@@ -173,6 +231,13 @@ pub spec fn History.needs_no_hold(self, n: UnitNumber) -> Bool {
       and (@was_told(:out_of_stock, n) or @was_canceled_in_time(n) or @was_told(:returned, n)))
 }
 
+// The shipping was paid for or written off, or has no charge under way and never will.
+pub spec fn History.shipping_needs_no_hold(self) -> Bool {
+  @cents_for_shipping(:charge, :succeeded) == @shipping
+    or @has_given_up_on_shipping()
+    or (@cents_for_shipping(:charge, :not_failed) == 0 and @is_all_gone())
+}
+
 // Every payment has had its result, and every one that failed has been retried or written off.
 pub spec fn History.has_no_open_payment(self) -> Bool {
   every id: PaymentId {
@@ -183,8 +248,8 @@ pub spec fn History.has_no_open_payment(self) -> Bool {
 }
 
 // An instruction is never for nothing, and lists units of the order in ascending order. A payment
-// is for what its units cost, and has no free unit.
-pub spec fn is_well_formed(instruction: Instruction, costs: [Int]) -> Bool {
+// is for what its units cost, with all of the shipping or none, and has no free unit.
+pub spec fn is_well_formed(instruction: Instruction, costs: [Int], shipping: Int) -> Bool {
   units = units_of(instruction)
   (every n in units { n < costs.size })
     and (every i in 1..units.size { units[i - 1] < units[i] })
@@ -192,7 +257,7 @@ pub spec fn is_well_formed(instruction: Instruction, costs: [Int]) -> Bool {
       :release_hold(cents) => cents > 0
       :charge(payment) | :refund(payment) => {
         payment.cents > 0
-          and payment.cents == units.sum(n => cost_of(costs, n))
+          and (shipping_in(instruction, costs) == 0 or shipping_in(instruction, costs) == shipping)
           and every n in units { cost_of(costs, n) > 0 }
       }
       else => not units.is_empty()

@@ -88,7 +88,9 @@ pub proof fn the_warehouse_is_asked_all_that_is_due(order: Order, history: Histo
 pub proof fn every_instruction_is_well_formed(order: Order, history: History) {
   require order.matches(history)
 
-  claim every instruction in history.instructions { is_well_formed(instruction, history.costs) }
+  claim every instruction in history.instructions {
+    is_well_formed(instruction, history.costs, history.shipping)
+  }
 }
 
 // Even if every open payment succeeds, a unit is charged at most its cost, and is refunded at most
@@ -178,21 +180,25 @@ pub proof fn a_refund_is_never_written_off(order: Order, history: History, refun
   prove not history.is_charge(refund.id)
 }
 
-// The hold is for the sum of the costs. Charges never take more than that, and once it's settled,
-// none is open, and the charges and the release add up to it.
+// The hold is for the units' costs and the shipping. Charges never take more than that, and once
+// it's settled, none is open, and the charges and the release add up to it.
 pub proof fn the_charges_and_the_release_add_up_to_the_hold(order: Order, history: History) {
   require order.matches(history)
 
   spec released = released_by(history.instructions)
-  claim history.cents(:charge, :not_failed) + released <= history.costs.sum()
+  claim history.cents(:charge, :not_failed) + released <= history.total()
   claim if order.hold() == :settled {
-    history.cents(:charge, :succeeded) + released == history.costs.sum()
+    history.cents(:charge, :succeeded) + released == history.total()
   } else {
     released == 0
   }
 
   the_units_add_up(order, history, :succeeded)
   the_units_add_up(order, history, :not_failed)
+  shipping_shows_its_money(order, history, :succeeded)
+  shipping_shows_its_money(order, history, :not_failed)
+  prove history.costs.sum() == order.units.sum(unit => unit.price.cost())
+  the_counted_costs_compare(order.units)
 }
 
 pub proof fn refunds_never_exceed_the_charges(order: Order, history: History) {
@@ -202,14 +208,26 @@ pub proof fn refunds_never_exceed_the_charges(order: Order, history: History) {
 
   the_units_add_up(order, history, :succeeded)
   the_units_add_up(order, history, :not_failed)
+  shipping_shows_its_money(order, history, :succeeded)
+  shipping_shows_its_money(order, history, :not_failed)
+  the_counted_costs_compare(order.units)
 }
 
-// The hold is let go as soon as no unit needs it, and no sooner.
+// The hold is let go as soon as neither a unit nor the shipping needs it, and no sooner.
 pub proof fn the_hold_lasts_while_it_is_needed(order: Order, history: History) {
   require order.matches(history)
 
   claim (order.hold() == :settled)
-    == (history.events.has(:authorized) and every n, _ in order.units { history.needs_no_hold(n) })
+    == (history.events.has(:authorized)
+      and history.shipping_needs_no_hold()
+      and every n, _ in order.units { history.needs_no_hold(n) })
+
+  prove history.shipping_needs_no_hold()
+      != order.shipping.may_still_be_charged(Delivery.of(order.units)) by {
+    the_delivery_tells_the_history(order, history)
+    shipping_shows_its_money(order, history, :succeeded)
+    shipping_shows_its_money(order, history, :not_failed)
+  }
 
   prove every n, unit in order.units {
     history.needs_no_hold(n) != unit.may_still_be_charged()
@@ -228,8 +246,8 @@ pub proof fn the_view_tells_the_history(order: Order, history: History, n: UnitN
   claim seen.price == order.units[n].price
   claim seen.charged == history.cents_for(n, :charge, :succeeded)
   claim seen.refunded == history.cents_for(n, :refund, :succeeded)
-  claim is_the_latest(seen.charge, :charge, n, history)
-  claim is_the_latest(seen.refund, :refund, n, history)
+  claim is_the_latest(seen.charge, :charge, :unit(n), history)
+  claim is_the_latest(seen.refund, :refund, :unit(n), history)
   claim seen.status == history.status(n) and seen.cancellation == history.cancellation(n)
   claim if history.events.has(:authorized) {
     order.hold() is :held | :settled

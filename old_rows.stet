@@ -42,8 +42,11 @@ data UnitV1 {
 data PriceV1 { line: Size, full: Cents, discount: Cents } where discount <= full
 
 fn OrderV1.upgraded(self) -> Order {
+  units = upgraded(@units)
+  proof sum_le(units, unit => unit.price.cost(), unit => unit.price.full)
+  prove have_even_parts(units)
   Order {
-    units: upgraded(@units),
+    units,
     discount: @discount,
     shipping: Shipping.new(0, 0),
     hold: @hold,

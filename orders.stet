@@ -8,7 +8,8 @@ must only panic explicitly
 import json { Json }
 import ./dispatch
 import ./history {
-  Counting, History, News, cents_of, cost_of, id_of, is_for, is_well_formed, released_by, tells,
+  Counting, History, Item, News, cents_of, cost_of, id_of, is_for, is_well_formed, released_by,
+  shipping_in, tells,
 }
 import ./hold { Hold }
 import ./messages { Event, Instruction, Payment, PaymentId, Refusal, UnitNumber }
@@ -70,10 +71,30 @@ spec fn have_fair_shares(units: [Unit], discount: Cents) -> Bool {
   every unit in units { unit.price.has_fair_share(discount, whole) }
 }
 
-// Returns whether each line's discount and tax are split evenly, with spare cents to the earliest.
+// Each line's discount and tax are split evenly, with spare cents to the earliest.
+spec fn have_even_parts(units: [Unit]) -> Bool {
+  every i, earlier in units {
+    every j, later in units {
+      if i < j and earlier.price.line == later.price.line { later.price.may_follow(earlier.price) }
+    }
+  }
+}
+
+// Each `load` runs this, so it only compares a unit with the one before it and its line's first.
 fn are_split_evenly(units: [Unit]) -> Bool {
+  claim if are_priced_by_line(units) { result == have_even_parts(units) }
+
+  proof if are_priced_by_line(units) { lines_are_in_order(units) }
   var first = 0
   for n in 1..units.size {
+    invariant 0 <= first < n
+    invariant every i in first..min(n, units.size) {
+      units[i].price.line == units[first].price.line
+    }
+
+    invariant first == 0 or units[first - 1].price.line != units[first].price.line
+    invariant if are_priced_by_line(units) { have_even_parts(units[..min(n, units.size)]) }
+
     price = units[n].price
     if price.line != units[first].price.line {
       first = n
@@ -99,6 +120,17 @@ BadSave is Shown {
   fn text(self) -> Text { "can't load the order: {@reason}" }
 }
 
+// What the hold is for.
+pub spec fn Order.total(self) -> Int { @units.sum(unit => unit.price.cost()) + @shipping.cost() }
+
+pub spec fn Order.is_new(self) -> Bool {
+  @hold == :awaited
+    and @next_payment == 0
+    and @shipping.charge == :unasked
+    and @shipping.refund == :unasked
+    and every unit in @units { unit == Unit.new(unit.price) }
+}
+
 // Starts an order, which does nothing until its payment is `authorized`. Each unit takes memory, so
 // `max_units` is the most that the caller will accept.
 export fn Order.place(lines: [Line], discounts: [Cents], max_units: Size) -> Order fails BadOrder {
@@ -122,9 +154,13 @@ export fn Order.place(lines: [Line], discounts: [Cents], max_units: Size) -> Ord
   }
 
   claim if succeeds {
-    result.hold == :awaited
-      and result.next_payment == 0
-      and every unit in result.units { unit == Unit.new(unit.price) }
+    result.is_new()
+      and result.shipping.cost() == 0
+      and every unit in result.units { unit.price.line_discount == 0 and unit.price.tax == 0 }
+  }
+
+  claim if succeeds {
+    result.total() == lines.sum(line => line.price * line.quantity) - discounts.sum()
   }
 
   claim succeeds
@@ -138,12 +174,43 @@ export fn Order.place(lines: [Line], discounts: [Cents], max_units: Size) -> Ord
 
 // Starts an order as `place` does, with the line discounts, tax and shipping of a checkout.
 export fn Order.from_checkout(checkout: Checkout, max_units: Size) -> Order fails BadOrder {
+  claim if succeeds { result.is_new() and result.total() == checkout.total() }
+  claim if succeeds {
+    result.discount == checkout.discounts.sum()
+      and result.shipping.fee == checkout.shipping_fee
+      and result.shipping.tax == checkout.shipping_tax
+  }
+
+  claim if succeeds {
+    result.units.sum(unit => unit.price.full) == checkout.subtotal()
+      and result.units.sum(unit => unit.price.line_discount)
+        == checkout.lines.sum(line => line.discount)
+      and result.units.sum(unit => unit.price.tax) == checkout.lines.sum(line => line.tax)
+  }
+
+  claim if succeeds {
+    result.units.size == checkout.lines.sum(line => line.quantity)
+      and every n, unit in result.units {
+        unit.price.is_part_of_its_line(n, checkout.lines)
+          and unit.price.has_fair_share(checkout.discounts.sum(), checkout.after_line_discounts())
+      }
+  }
+
+  // **Exact lines.**
+  claim if succeeds {
+    every index, line in checkout.lines {
+      line.is_made_up_by(result.units.map(unit => unit.price), index)
+    }
+  }
+
   claim succeeds == checkout.is_valid(max_units)
   claim never panics
   claim terminates
 
   prices = pricing.price_units(checkout, max_units)
   units = prices.map(price => Unit.new(price))
+  prove units.map(unit => unit.price) == prices
+  proof the_costs_add_up(units)
   shipping = Shipping.new(checkout.shipping_fee, checkout.shipping_tax)
   Order { units, discount: checkout.discounts.sum(), shipping, hold: :awaited, next_payment: 0 }
 }
@@ -213,11 +280,13 @@ export fn Order.apply(edit self, event: Event) -> List<Instruction> fails Refusa
   issued = units.map(unit => unit.with_tasks_issued(context))
   issued_shipping = shipping.with_tasks_issued(context)
   proof dispatch.same_prices(units, issued)
+  proof prices_keep_their_rules(self, issued)
+  proof what_is_gone_stays_gone(self, event, context, issued)
   proof units_stay_sound(self, event, context, issued, next_payment)
   proof payments_still_agree(self, event, context, issued, next_payment)
 
   released = hold.settle_if_done(issued, issued_shipping, context.delivery)
-  proof dispatch.a_release_leaves_them_complete(instructions, released, units, context)
+  proof dispatch.a_release_leaves_them_complete(instructions, released, units, shipping, context)
   if released > 0 { instructions.push(:release_hold(released)) }
 
   self = Order { ..self, units: issued, shipping: issued_shipping, hold, next_payment }

@@ -1,5 +1,7 @@
 // Turns the lines of an order into single units, and spreads its discounts and tax across them.
 
+part proofs/split
+
 import decimal
 
 // An amount in the smallest coin of the order's currency.
@@ -114,6 +116,38 @@ pub spec fn Price.is_from_its_line(self, number: Int, lines: [Line]) -> Bool {
     and 0 <= number - lines[..@line].sum(line => line.quantity) < lines[@line].quantity
 }
 
+// The same holds of a checkout's line, and the unit has its even part of the discount and the tax.
+pub spec fn Price.is_part_of_its_line(self, number: Int, lines: [CheckoutLine]) -> Bool {
+  @part().is_at(number, lines)
+}
+
+spec fn Price.part(self) -> Part {
+  Part { line: @line, full: @full, discount: @line_discount, tax: @tax }
+}
+
+spec fn Part.is_at(self, number: Int, lines: [CheckoutLine]) -> Bool {
+  @line < lines.size and @is_of(lines[@line], number - lines[..@line].sum(line => line.quantity))
+}
+
+spec fn Part.is_of(self, line: CheckoutLine, position: Int) -> Bool {
+  0 <= position < line.quantity
+    and @full == line.price
+    and @discount == dealt(line.discount, line.quantity, position)
+    and @tax == dealt(line.tax, line.quantity, position)
+}
+
+// What the unit at this position gets, if an amount is dealt out a cent at a time to `count` units.
+spec fn dealt(amount: Int, count: Int, position: Int) -> Int {
+  opaque
+  if count > 0 { (amount + count - 1 - position) / count } else { 0 }
+}
+
+// This line, which is at `index`, has just the discount and tax that its own units have together.
+pub spec fn CheckoutLine.is_made_up_by(self, prices: [Price], index: Int) -> Bool {
+  prices.sum(price => if price.line == index { price.line_discount } else { 0 }) == @discount
+    and prices.sum(price => if price.line == index { price.tax } else { 0 }) == @tax
+}
+
 // The unit's share is less than a cent from its exact part. `whole` is what all the units' prices
 // come to after their line discounts.
 pub spec fn Price.has_fair_share(self, discount: Int, whole: Int) -> Bool {
@@ -128,15 +162,28 @@ data Part { line: Size, full: Cents, discount: Cents, tax: Cents }
 // spread, since rounding each one separately could take a cheap unit below zero.
 pub fn price_units(checkout: Checkout, max_units: Size) -> List<Price> fails BadOrder {
   claim succeeds == checkout.is_valid(max_units)
+  claim never panics
+  claim terminates
   claim if succeeds {
     result.sum(price => price.discount) == checkout.discounts.sum()
   }
 
   claim if succeeds { result.sum(price => price.full) == checkout.subtotal() }
   claim if succeeds {
-    result.size == checkout.lines.sum(line => line.quantity) and every price in result {
-      price.has_fair_share(checkout.discounts.sum(), checkout.after_line_discounts())
+    result.size == checkout.lines.sum(line => line.quantity) and every n, price in result {
+      price.is_part_of_its_line(n, checkout.lines)
+        and price.has_fair_share(checkout.discounts.sum(), checkout.after_line_discounts())
     }
+  }
+
+  claim if succeeds { are_even(result) }
+  claim if succeeds {
+    result.sum(price => price.line_discount) == checkout.lines.sum(line => line.discount)
+      and result.sum(price => price.tax) == checkout.lines.sum(line => line.tax)
+  }
+
+  claim if succeeds {
+    every index, line in checkout.lines { line.is_made_up_by(result, index) }
   }
 
   parts = split_lines(checkout.lines, max_units)
@@ -144,18 +191,47 @@ pub fn price_units(checkout: Checkout, max_units: Size) -> List<Price> fails Bad
   if checked_sum(parts.map(part => part.full)) is none { fail :subtotal_too_large }
   if checkout.lines.find_where(line => line.is_bad()) is some(index) { fail :bad_line(index) }
 
-  weights = parts.map(part => part.full - part.discount)
-  whole = weights.sum()
+  proof the_parts_fit(parts, checkout.lines)
+  whole = parts.sum(part => part.full - part.discount)
   discount = checked_sum(checkout.discounts) else fail :discount_exceeds_subtotal
   if discount > whole { fail :discount_exceeds_subtotal }
 
   tax = checked_sum(checkout.lines.map(line => line.tax)) else fail :total_too_large
-  amounts: [Cents; 4] = [whole - discount, tax, checkout.shipping_fee, checkout.shipping_tax]
-  if checked_sum(amounts) is none { fail :total_too_large }
-  if discount == 0 { return parts.map(part => part.with_share(0)) }
+  total = i128(whole - discount) + tax + checkout.shipping_fee + checkout.shipping_tax
+  if total > Int.max_value() { fail :total_too_large }
 
-  shares = decimal.split_by_weights(discount, weights) else panic("some unit has a price")
+  prices = spread(discount, parts)
+  proof prices_add_up_as_their_parts(prices, parts, checkout.lines)
+  proof parts_are_even(parts, checkout.lines)
+  prices
+}
+
+// Gives each part its share of the order's discount.
+fn spread(discount: Cents, parts: [Part]) -> List<Price> {
+  spec whole = parts.sum(part => part.full - part.discount)
+  proved require discount <= whole, every part in parts { part.discount <= part.full }
+  proved require whole - discount + parts.sum(part => part.tax) <= Int.max_value()
+  claim result.size == parts.size and result.sum(price => price.discount) == discount
+  claim every n, price in result {
+    price.part() == parts[n] and price.has_fair_share(discount, whole)
+  }
+
+  shares = shares_of(discount, parts.map(part => part.full - part.discount))
+  proof each_cost_fits(parts, shares)
   List.filled_by(parts.size, i => parts[i].with_share(shares[i]))
+}
+
+fn shares_of(discount: Cents, weights: [Int]) -> List<Int> {
+  spec whole = weights.sum()
+  proved require discount <= whole, every weight in weights { weight >= 0 }
+  claim result.size == weights.size and result.sum() == discount
+  claim every i, share in result { 0 <= share <= weights[i] }
+  claim every i, share in result {
+    whole == 0 or -whole < share * whole - discount * weights[i] < whole
+  }
+
+  if discount == 0 { return List.filled(weights.size, 0) }
+  decimal.split_by_weights(discount, weights) else panic("some unit has a price")
 }
 
 fn CheckoutLine.is_bad(self) -> Bool {
@@ -173,20 +249,32 @@ fn split_lines(lines: [CheckoutLine], max_units: Size) -> List<Part> fails BadOr
   claim if succeeds {
     result.size == lines.sum(line => line.quantity)
       and result.sum(part => part.full) == lines.sum(line => line.price * line.quantity)
+      and every n, part in result { part.is_at(n, lines) }
   }
+
+  claim if succeeds { add_up_to(result, lines) }
 
   var parts = List<Part>()
   for index, line in lines {
     invariant parts.size == lines[..index].sum(done => done.quantity)
+    invariant every n, part in parts { part.line < index and part.is_at(n, lines) }
+    invariant add_up_to(parts, lines[..index])
 
     if line.quantity > max_units - parts.size { fail :too_many_units(max_units) }
+    spec before = parts
     add_parts(edit parts, line, index)
+    proof one_more_line(before, parts[before.size..], lines[..index], line)
   }
 
   parts
 }
 
 fn add_parts(edit parts: List<Part>, line: CheckoutLine, index: Size) {
+  claim parts.size == old parts.size + line.quantity and parts[..old parts.size] == old parts
+  claim every n in old parts.size..parts.size {
+    parts[n].line == index and parts[n].is_of(line, n - old parts.size)
+  }
+
   for position in 0..line.quantity {
     discount = even_part(line.discount, line.quantity, position)
     tax = even_part(line.tax, line.quantity, position)
@@ -198,8 +286,18 @@ fn add_parts(edit parts: List<Part>, line: CheckoutLine, index: Size) {
 // cents go to the earliest.
 fn even_part(amount: Cents, count: Size, position: Size) -> Cents {
   proved require position < count
+  claim result == dealt(amount, count, position)
 
   amount / count + if position < amount % count { 1 } else { 0 }
+}
+
+// Each line's discount and tax are split evenly, with spare cents to the earliest.
+pub spec fn are_even(prices: [Price]) -> Bool {
+  every i, earlier in prices {
+    every j, later in prices {
+      if i < j and earlier.line == later.line { later.may_follow(earlier) }
+    }
+  }
 }
 
 // Returns whether an even split could give a line's earlier unit those parts, and this one these.

@@ -3,24 +3,18 @@
 import ./history { History }
 import ./messages { Event, Instruction }
 import ./orders { Order }
-import ./pricing { Cents, Line }
 
-// Whatever is placed, and whatever is then reported, the order matches its history. So the rules in
-// life.stet hold at every point of every order's life, and its costs add up to what's held. And
-// no unit has gone back into stock more than once.
-pub fn an_order_matches_its_history(
-  lines: [Line],
-  discounts: [Cents],
-  max_units: Size,
-  events: [Event],
-) -> ProofOnly<Bool> {
+// Whatever is reported, an order matches its history. `place` and `from_checkout` both claim that
+// their order is new, so the rules in life.stet hold at every point of every order's life, and its
+// costs add up to what's held. And no unit has gone back into stock more than once.
+pub fn an_order_matches_its_history(take order: Order, events: [Event]) -> ProofOnly<Bool> {
+  proved require order.is_new()
   claim result
 
-  var order = Order.place(lines, discounts, max_units) catch _ { return proof_only(true) }
-  spec var history = History { costs: order.costs() }
-  spec total = lines.sum(line => line.price * line.quantity) - discounts.sum()
+  spec var history = History { costs: order.costs(), shipping: order.shipping_cost() }
+  spec total = order.total()
   for event in events {
-    invariant order.matches(history) and history.costs.sum() == total
+    invariant order.matches(history) and history.total() == total
     invariant history.restocks_no_unit_twice()
 
     spec before = order
@@ -36,7 +30,7 @@ pub fn an_order_matches_its_history(
   }
 
   proof_only(
-    order.matches(history) and history.costs.sum() == total and history.restocks_no_unit_twice()
+    order.matches(history) and history.total() == total and history.restocks_no_unit_twice()
   )
 }
 

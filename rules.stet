@@ -4,7 +4,7 @@
 part of orders
 
 // A charge is for the exact price of units that shipped, and that have no other charge that's
-// pending or has succeeded.
+// pending or has succeeded. It includes the shipping just if that shows it as its charge.
 pub proof fn only_shipped_units_are_charged(
   before: Order,
   event: Event,
@@ -15,11 +15,17 @@ pub proof fn only_shipped_units_are_charged(
 
   claim every instruction in instructions {
     if instruction is :charge(payment) {
-      dispatch.is_exact(payment, before.units) and every n in payment.units {
-        view.view_of(after.units[n]).status == :shipped
-          and before.units[n].charge is :unasked | :failed(_)
-          and after.units[n].charge == :pending(payment.id)
-      }
+      dispatch.is_exact(
+        payment,
+        before.units,
+        before.shipping,
+        after.shipping.charge == :pending(payment.id),
+      )
+        and every n in payment.units {
+          view.view_of(after.units[n]).status == :shipped
+            and before.units[n].charge is :unasked | :failed(_)
+            and after.units[n].charge == :pending(payment.id)
+        }
     }
   }
 
@@ -27,7 +33,8 @@ pub proof fn only_shipped_units_are_charged(
 }
 
 // A refund is for the exact price of units that were charged that price, and that have no other
-// refund that's pending or has succeeded.
+// refund that's pending or has succeeded. It includes the shipping just if that shows it as its
+// refund.
 pub proof fn only_what_was_charged_is_refunded(
   before: Order,
   event: Event,
@@ -38,11 +45,17 @@ pub proof fn only_what_was_charged_is_refunded(
 
   claim every instruction in instructions {
     if instruction is :refund(payment) {
-      dispatch.is_exact(payment, before.units) and every n in payment.units {
-        after.units[n].charge is :succeeded(_)
-          and before.units[n].refund is :unasked | :failed(_)
-          and after.units[n].refund == :pending(payment.id)
-      }
+      dispatch.is_exact(
+        payment,
+        before.units,
+        before.shipping,
+        after.shipping.refund == :pending(payment.id),
+      )
+        and every n in payment.units {
+          after.units[n].charge is :succeeded(_)
+            and before.units[n].refund is :unasked | :failed(_)
+            and after.units[n].refund == :pending(payment.id)
+        }
     }
   }
 
@@ -84,6 +97,31 @@ spec fn follows(was: Transfer, event: Event, now: Transfer) -> Bool {
     :failed(id) if event != :retry_requested(id) => now == was
     :failed(_) | :unasked => now is :unasked | :pending(_)
   }
+}
+
+// The same holds for the shipping. So no other payment carries it while its own stands failed, and
+// none ever does once it's written off.
+pub proof fn shipping_follows_its_payments(
+  before: Order,
+  event: Event,
+  after: Order,
+  instructions: [Instruction],
+) {
+  require is_step(before, event, after, instructions)
+
+  spec was = before.shipping
+  spec now = after.shipping
+  claim now.fee == was.fee and now.tax == was.tax
+  claim follows(was.charge, event, now.charge) and follows(was.refund, event, now.refund)
+
+  if event is :written_off(id) { a_write_off_is_of_a_whole_charge(before, id) }
+}
+
+// In any order, a unit costs its price, less both discounts, plus its tax, and never less than that
+// tax.
+pub proof fn no_unit_costs_less_than_its_tax(price: Price) {
+  claim price.cost() == price.full - price.line_discount - price.discount + price.tax
+  claim price.cost() >= price.tax
 }
 
 // One event doesn't issue two charges or two refunds, and no two payments have the same id.
@@ -165,15 +203,16 @@ pub proof fn the_hold_is_released_last(
   require is_step(before, event, after, instructions)
 
   claim every instruction in instructions {
-    if instruction is :release_hold(cents) {
-      after.hold == :settled
-        and cents == after.units.sum(unit => unit.price.cost() - unit.charged())
-    }
+    if instruction is :release_hold(cents) { after.hold == :settled and cents == after.unpaid() }
   }
 
   claim if before.hold == :settled {
     after.hold == :settled
       and every instruction in instructions { instruction is not :charge(_) | :release_hold(_) }
+  }
+
+  if before.hold == :settled {
+    a_settled_hold_leaves_shipping_alone(before, event, after, instructions)
   }
 }
 
@@ -289,6 +328,8 @@ pub proof fn a_known_event_does_nothing(
   if event is :written_off(id) { a_write_off_is_of_a_whole_charge(before, id) }
   prove heard(before.units, event) == before.units
   prove after.units == before.units
+  prove before.shipping.after(event) == before.shipping
+  prove after.shipping == before.shipping
   prove after.hold == before.hold
   prove every i in 0..instructions.size {
     dispatch.units_of(instructions[i])[0] >= before.units.size

@@ -94,6 +94,14 @@ pub fn summary_of(units: [Unit], shipping: Shipping, hold: Hold) -> Summary {
   proved require units.sum(unit => unit.price.full) <= Int.max_value()
   proved require units.sum(unit => unit.price.cost()) + shipping.cost() <= Int.max_value()
 
+  proof sum_le(
+    units,
+    unit => unit.price.line_discount + unit.price.discount,
+    unit => unit.price.full,
+  )
+  proof sum_le(units, unit => unit.price.tax, unit => unit.price.cost())
+  proof sum_le(units, unit => unit.charged(), unit => unit.price.cost())
+  proof sum_le(units, unit => unit.refunded(), unit => unit.price.cost())
   total = units.sum(unit => unit.price.cost()) + shipping.cost()
   charged = units.sum(unit => unit.charged()) + shipping.charged()
   Summary {

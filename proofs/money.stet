@@ -15,48 +15,119 @@ proof fn a_unit_shows_its_money(order: Order, history: History, n: UnitNumber, c
   claim history.cents_for(n, :refund, counting)
     == if is_counted(unit.refund, counting) { unit.price.cost() } else { 0 }
 
-  only_the_latest_counts(unit.charge, :charge, n, history, order.next_payment, counting)
-  only_the_latest_counts(unit.refund, :refund, n, history, order.next_payment, counting)
+  only_the_latest_counts(
+    unit.charge,
+    :charge,
+    :unit(n),
+    cost_of(history.costs, n),
+    history,
+    order.next_payment,
+    counting,
+  )
+  only_the_latest_counts(
+    unit.refund,
+    :refund,
+    :unit(n),
+    cost_of(history.costs, n),
+    history,
+    order.next_payment,
+    counting,
+  )
+}
+
+proof fn shipping_shows_its_money(order: Order, history: History, counting: Counting) {
+  require order.matches(history)
+
+  spec shipping = order.shipping
+  claim history.cents_for_shipping(:charge, counting)
+    == if is_counted(shipping.charge, counting) { history.shipping } else { 0 }
+  claim history.cents_for_shipping(:refund, counting)
+    == if is_counted(shipping.refund, counting) { history.shipping } else { 0 }
+  claim history.has_given_up_on_shipping() == (shipping.charge is :written_off(_))
+
+  shipping_moves_whole(history, :charge, counting)
+  shipping_moves_whole(history, :refund, counting)
+  only_the_latest_counts(
+    shipping.charge, :charge, :shipping, history.shipping, history, order.next_payment, counting,
+  )
+  only_the_latest_counts(
+    shipping.refund, :refund, :shipping, history.shipping, history, order.next_payment, counting,
+  )
+}
+
+proof fn shipping_moves_whole(history: History, task: Task, counting: Counting) {
+  require are_well_formed(history.instructions, history.costs, history.shipping),
+    task is :charge | :refund
+
+  claim history.cents_for_shipping(task, counting)
+    == history.instructions.sum(
+      instruction => if history.covers(instruction, task, :shipping)
+          and history.counts(counting, instruction) {
+        history.shipping
+      } else {
+        0
+      }
+    )
 }
 
 proof fn only_the_latest_counts(
   transfer: Transfer,
   task: Task,
-  n: UnitNumber,
+  item: Item,
+  cost: Int,
   history: History,
   limit: Int,
   counting: Counting,
 ) {
-  require is_the_latest(transfer, task, n, history)
+  require is_the_latest(transfer, task, item, history)
   require has_payments_below(history, limit), have_distinct_ids(history.instructions)
 
-  claim history.cents_for(n, task, counting)
-    == if is_counted(transfer, counting) { cost_of(history.costs, n) } else { 0 }
+  claim history.instructions.sum(
+    instruction => if history.covers(instruction, task, item)
+        and history.counts(counting, instruction) {
+      cost
+    } else {
+      0
+    }
+  ) == if is_counted(transfer, counting) { cost } else { 0 }
 
-  // The unit's earlier payments were retried, so they failed. And only one payment has this id.
+  // The item's earlier payments were retried, so they failed. And only one payment has this id.
   prove every instruction in history.instructions {
-    if is_for(instruction, task, n) and history.counts(counting, instruction) {
+    if history.covers(instruction, task, item) and history.counts(counting, instruction) {
       id_of(instruction) == transfer.id() and is_counted(transfer, counting)
     }
   }
 }
 
+spec fn charges_on(units: [Unit], counting: Counting) -> Int {
+  opaque
+  units.sum(unit => if is_counted(unit.charge, counting) { unit.price.cost() } else { 0 })
+}
+
+spec fn refunds_on(units: [Unit], counting: Counting) -> Int {
+  opaque
+  units.sum(unit => if is_counted(unit.refund, counting) { unit.price.cost() } else { 0 })
+}
+
+proof fn the_counted_costs_compare(units: [Unit]) {
+  require every unit in units { unit.is_sound() }
+
+  spec total = units.sum(unit => unit.price.cost())
+  claim charges_on(units, :not_failed) <= total
+  claim refunds_on(units, :not_failed) <= charges_on(units, :succeeded)
+  claim charges_on(units, :succeeded)
+    == total - units.sum(unit => unit.price.cost() - unit.charged())
+  claim charges_on(units, :succeeded) == charges_on(units, :not_failed)
+    or any unit in units { unit.charge is :pending(_) }
+}
+
 proof fn the_units_add_up(order: Order, history: History, counting: Counting) {
   require order.matches(history)
 
-  claim history.cents(:charge, counting)
-    == order.units.sum(unit => if is_counted(unit.charge, counting) {
-      unit.price.cost()
-    } else {
-      0
-    })
-
-  claim history.cents(:refund, counting)
-    == order.units.sum(unit => if is_counted(unit.refund, counting) {
-      unit.price.cost()
-    } else {
-      0
-    })
+  claim history.cents(:charge, counting) - history.cents_for_shipping(:charge, counting)
+    == charges_on(order.units, counting)
+  claim history.cents(:refund, counting) - history.cents_for_shipping(:refund, counting)
+    == refunds_on(order.units, counting)
 
   payments_add_up_by_unit(history, :charge, counting)
   payments_add_up_by_unit(history, :refund, counting)
@@ -71,10 +142,12 @@ proof fn the_units_add_up(order: Order, history: History, counting: Counting) {
 }
 
 proof fn payments_add_up_by_unit(history: History, task: Task, counting: Counting) {
-  require are_well_formed(history.instructions, history.costs), task is :charge | :refund
+  require are_well_formed(history.instructions, history.costs, history.shipping),
+    task is :charge | :refund
 
   spec numbers = range_list(0, history.costs.size)
-  claim history.cents(task, counting) == numbers.sum(n => history.cents_for(n, task, counting))
+  claim history.cents(task, counting) - history.cents_for_shipping(task, counting)
+    == numbers.sum(n => history.cents_for(n, task, counting))
 
   prove every instruction in history.instructions {
     whole_of(history, instruction, task, counting)
@@ -83,6 +156,8 @@ proof fn payments_add_up_by_unit(history: History, task: Task, counting: Countin
     a_payment_is_its_parts(history, instruction, task, counting)
   }
 
+  prove history.cents(task, counting) - history.cents_for_shipping(task, counting)
+    == history.instructions.sum(instruction => whole_of(history, instruction, task, counting))
   sum_by_rows_or_columns(
     history.instructions,
     numbers,
@@ -99,7 +174,7 @@ spec fn whole_of(
   counting: Counting,
 ) -> Int {
   if dispatch.task_of(instruction) == task and history.counts(counting, instruction) {
-    cents_of(instruction)
+    cents_of(instruction) - shipping_in(instruction, history.costs)
   } else {
     0
   }
@@ -125,7 +200,7 @@ proof fn a_payment_is_its_parts(
   task: Task,
   counting: Counting,
 ) {
-  require is_well_formed(instruction, history.costs), task is :charge | :refund
+  require is_well_formed(instruction, history.costs, history.shipping), task is :charge | :refund
 
   claim whole_of(history, instruction, task, counting)
     == range_list(0, history.costs.size).sum(n => part_of(history, instruction, n, task, counting))
@@ -157,7 +232,7 @@ proof fn each_is_counted_once(numbers: [UnitNumber], costs: [Int]) {
 }
 
 spec fn Order.released(self) -> Int {
-  if @hold == :settled { @units.sum(unit => unit.price.cost() - unit.charged()) } else { 0 }
+  if @hold == :settled { @unpaid() } else { 0 }
 }
 
 proof fn a_step_records_the_release(
@@ -173,6 +248,7 @@ proof fn a_step_records_the_release(
   claim released_by(history.instructions + instructions) == after.released()
 
   if before.hold == :settled {
+    a_settled_hold_leaves_shipping_alone(before, event, after, instructions)
     prove every n, unit in before.units {
       after.units[n].price == unit.price and after.units[n].charged() == unit.charged()
     }
@@ -181,4 +257,11 @@ proof fn a_step_records_the_release(
   }
 
   prove released_by(instructions) == after.released() - before.released()
+}
+
+proof fn the_costs_add_up(units: [Unit]) {
+  spec whole = units.sum(unit => unit.price.full) - units.sum(unit => unit.price.line_discount)
+  claim units.sum(unit => unit.price.full - unit.price.line_discount) == whole
+  claim units.sum(unit => unit.price.cost())
+    == whole - units.sum(unit => unit.price.discount) + units.sum(unit => unit.price.tax)
 }

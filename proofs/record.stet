@@ -5,21 +5,26 @@ part of orders
 
 pub spec fn Order.matches(self, history: History) -> Bool {
   history.costs == @costs()
+    and history.shipping == @shipping_cost()
     and @hold.is_authorized() == history.events.has(:authorized)
     and (@hold != :awaited) == (history.events.has(:authorized) or history.events.has(:declined))
     and has_payments_below(history, @next_payment)
     and have_distinct_ids(history.instructions)
-    and are_well_formed(history.instructions, history.costs)
+    and are_well_formed(history.instructions, history.costs, history.shipping)
     and released_by(history.instructions) == @released()
+    and is_the_latest(@shipping.charge, :charge, :shipping, history)
+    and is_the_latest(@shipping.refund, :refund, :shipping, history)
     and every n, unit in @units {
       has_the_news(unit, n, history)
         and has_the_asks(unit, n, history)
-        and is_the_latest(unit.charge, :charge, n, history)
-        and is_the_latest(unit.refund, :refund, n, history)
+        and is_the_latest(unit.charge, :charge, :unit(n), history)
+        and is_the_latest(unit.refund, :refund, :unit(n), history)
     }
 }
 
 pub spec fn Order.costs(self) -> [Int] { @units.map(unit => unit.price.cost()) }
+
+pub spec fn Order.shipping_cost(self) -> Int { @shipping.fee + @shipping.tax }
 
 // Each id below the limit was issued, and has at most one result. No other id has been used.
 spec fn has_payments_below(history: History, limit: Int) -> Bool {
@@ -34,9 +39,9 @@ spec fn has_payments_below(history: History, limit: Int) -> Bool {
   }
 }
 
-spec fn are_well_formed(instructions: [Instruction], costs: [Int]) -> Bool {
+spec fn are_well_formed(instructions: [Instruction], costs: [Int], shipping: Int) -> Bool {
   opaque
-  every instruction in instructions { is_well_formed(instruction, costs) }
+  every instruction in instructions { is_well_formed(instruction, costs, shipping) }
 }
 
 spec fn have_distinct_ids(instructions: [Instruction]) -> Bool {
@@ -48,17 +53,17 @@ spec fn have_distinct_ids(instructions: [Instruction]) -> Bool {
   }
 }
 
-// The transfer is the unit's one payment of this kind that hasn't been retried, if it has one.
-spec fn is_the_latest(transfer: Transfer, task: Task, n: UnitNumber, history: History) -> Bool {
+// The transfer is the item's one payment of this kind that hasn't been retried, if it has one.
+spec fn is_the_latest(transfer: Transfer, task: Task, item: Item, history: History) -> Bool {
   opaque
   (every instruction in history.instructions {
-    if is_for(instruction, task, n) and id_of(instruction) is some(id) {
+    if history.covers(instruction, task, item) and id_of(instruction) is some(id) {
       history.was_retried(id) or transfer.id() == id
     }
   })
     and if transfer.id() is some(id) {
       (any instruction in history.instructions {
-        is_for(instruction, task, n) and id_of(instruction) == id
+        history.covers(instruction, task, item) and id_of(instruction) == id
       })
         and (transfer is :succeeded(_)) == history.has_succeeded(id)
         and (transfer is :failed(_) | :written_off(_)) == history.has_failed(id)
@@ -110,6 +115,7 @@ pub proof fn a_step_keeps_the_match(
   a_step_uses_the_next_ids(before, history, event, after, instructions)
   a_step_is_well_formed(before, event, after, instructions)
   a_step_records_the_release(before, history, event, after, instructions)
+  a_step_records_the_shipping(before, history, event, after, instructions)
   prove after.costs() == before.costs()
   prove every n, unit in after.units { has_the_news(unit, n, later) } by {
     a_step_records_the_news(before, history, event, after, instructions, n)
@@ -120,7 +126,8 @@ pub proof fn a_step_keeps_the_match(
   }
 
   prove every n, unit in after.units {
-    is_the_latest(unit.charge, :charge, n, later) and is_the_latest(unit.refund, :refund, n, later)
+    is_the_latest(unit.charge, :charge, :unit(n), later)
+      and is_the_latest(unit.refund, :refund, :unit(n), later)
   } by {
     a_step_records_the_payments(before, history, event, after, instructions, n)
   }
@@ -232,17 +239,24 @@ proof fn a_payment_shows_its_result(order: Order, history: History, id: PaymentI
   claim order.has_transfer(:pending(id))
     == (history.has_issued(id) and not history.has_succeeded(id) and not history.has_failed(id))
   claim order.has_transfer(:written_off(id)) == history.was_written_off(id)
-  claim order.units.any(unit => unit.charge.id() == id)
-    == (history.is_charge(id) and not history.was_retried(id))
+  claim order.has_charge(id) == (history.is_charge(id) and not history.was_retried(id))
 
   if history.instructions.first_where(instruction => id_of(instruction) == id)
       is some(instruction) {
-    spec n = dispatch.units_of(instruction)[0]
-    prove n < order.units.size
-    prove is_for(instruction, :charge, n) or is_for(instruction, :refund, n)
-    prove history.was_retried(id)
-      or order.units[n].charge.id() == id
-      or order.units[n].refund.id() == id
+    prove is_well_formed(instruction, history.costs, history.shipping)
+    if dispatch.units_of(instruction).first() is some(n) {
+      prove n < order.units.size
+      prove is_for(instruction, :charge, n) or is_for(instruction, :refund, n)
+      prove history.was_retried(id)
+        or order.units[n].charge.id() == id
+        or order.units[n].refund.id() == id
+    } else {
+      prove history.covers(instruction, :charge, :shipping)
+        or history.covers(instruction, :refund, :shipping)
+      prove history.was_retried(id)
+        or order.shipping.charge.id() == id
+        or order.shipping.refund.id() == id
+    }
   }
 }
 
@@ -273,6 +287,15 @@ proof fn no_id_is_skipped(before: Order, event: Event, after: Order, instruction
     (any instruction in instructions { id_of(instruction) == id })
       == (before.next_payment <= id < after.next_payment)
   }
+
+  spec first = before.next_payment
+  no_payment_is_issued_twice(before, event, after, instructions)
+  prove after.next_payment <= first + 2
+  prove after.next_payment <= first
+    or any instruction in instructions { id_of(instruction) == first }
+  prove after.next_payment <= first + 1 or any instruction in instructions {
+    instruction is :refund(payment) and payment.id == first + 1
+  }
 }
 
 proof fn a_step_is_well_formed(
@@ -283,10 +306,13 @@ proof fn a_step_is_well_formed(
 ) {
   require is_step(before, event, after, instructions)
 
-  claim are_well_formed(instructions, before.costs())
+  claim are_well_formed(instructions, before.costs(), before.shipping.cost())
 
   spec units = heard(before.units, event)
-  prove every instruction in instructions { is_well_formed(instruction, before.costs()) } by {
+  shipping_is_carried_when_due(before, event, after, instructions)
+  prove every instruction in instructions {
+    is_well_formed(instruction, before.costs(), before.shipping.cost())
+  } by {
     if instruction is :charge(payment) | :refund(payment) {
       prove every n in payment.units { n < units.size and cost_of(before.costs(), n) > 0 } by {
         prove n < units.size and (units[n].needs(:charge, true) or units[n].needs(:refund, true))
@@ -294,17 +320,66 @@ proof fn a_step_is_well_formed(
         prove before.units[n].price.cost() > 0
       }
 
-      a_payment_is_for_its_costs(payment, units, before.costs())
+      prove payment.units.is_empty() or payment.units.sum(n => cost_of(before.costs(), n)) > 0
+      unfold shipping_in(instruction, before.costs())
+      prove payment.cents > 0
     }
   }
 }
 
-proof fn a_payment_is_for_its_costs(payment: Payment, units: [Unit], costs: [Int]) {
-  require dispatch.is_exact(payment, units), not payment.units.is_empty(), costs.size == units.size
-  require every n, unit in units { costs[n] == unit.price.cost() }
-  require every n in payment.units { cost_of(costs, n) > 0 }
+proof fn shipping_is_carried_when_due(
+  before: Order,
+  event: Event,
+  after: Order,
+  instructions: [Instruction],
+) {
+  require is_step(before, event, after, instructions)
 
-  claim payment.cents == payment.units.sum(n => cost_of(costs, n)) and payment.cents > 0
+  spec shipping = before.shipping.after(event)
+  spec delivery = Delivery.of(after.units)
+  claim every instruction in instructions {
+    if instruction is :charge(_) | :refund(_) and dispatch.task_of(instruction) is some(task) {
+      shipping_in(instruction, before.costs())
+        == if shipping.needs(task, delivery) { shipping.cost() } else { 0 }
+    }
+  }
+
+  spec units = heard(before.units, event)
+  spec costs = before.costs()
+  prove every n, unit in units { costs[n] == unit.price.cost() }
+  prove every instruction in instructions {
+    if instruction is :charge(payment) | :refund(payment)
+        and dispatch.task_of(instruction) is some(task) {
+      dispatch.is_exact(payment, units, shipping, shipping.needs(task, delivery))
+    }
+  }
+
+  prove every instruction in instructions {
+    if instruction is :charge(payment) | :refund(payment)
+        and dispatch.task_of(instruction) is some(task) {
+      payment.cents - payment.units.sum(n => cost_of(costs, n))
+        == if shipping.needs(task, delivery) { shipping.cost() } else { 0 }
+    }
+  } by {
+    if instruction is :charge(payment) | :refund(payment)
+        and dispatch.task_of(instruction) is some(task) {
+      a_payment_is_for_its_costs(payment, units, shipping, shipping.needs(task, delivery), costs)
+    }
+  }
+}
+
+proof fn a_payment_is_for_its_costs(
+  payment: Payment,
+  units: [Unit],
+  shipping: Shipping,
+  has_shipping: Bool,
+  costs: [Int],
+) {
+  require dispatch.is_exact(payment, units, shipping, has_shipping), costs.size == units.size
+  require every n, unit in units { costs[n] == unit.price.cost() }
+
+  claim payment.cents - payment.units.sum(n => cost_of(costs, n))
+    == if has_shipping { shipping.cost() } else { 0 }
 }
 
 proof fn a_step_records_the_payments(
@@ -317,21 +392,63 @@ proof fn a_step_records_the_payments(
 ) {
   require is_step(before, event, after, instructions), history.allows(event), n < before.units.size
   require has_payments_below(history, before.next_payment)
-  require is_the_latest(before.units[n].charge, :charge, n, history)
-  require is_the_latest(before.units[n].refund, :refund, n, history)
+  require is_the_latest(before.units[n].charge, :charge, :unit(n), history)
+  require is_the_latest(before.units[n].refund, :refund, :unit(n), history)
 
-  claim is_the_latest(after.units[n].charge, :charge, n, history.then(event, instructions))
-  claim is_the_latest(after.units[n].refund, :refund, n, history.then(event, instructions))
+  claim is_the_latest(after.units[n].charge, :charge, :unit(n), history.then(event, instructions))
+  claim is_the_latest(after.units[n].refund, :refund, :unit(n), history.then(event, instructions))
 
   spec was = before.units[n]
   spec now = after.units[n]
   spec limit = before.next_payment
   if event is :written_off(id) { a_write_off_is_of_a_whole_charge(before, id) }
   a_transfer_stays_the_latest(
-    was.charge, now.charge, :charge, n, history, event, instructions, limit,
+    was.charge,
+    now.charge,
+    :charge,
+    :unit(n),
+    history,
+    event,
+    instructions,
+    limit,
   )
   a_transfer_stays_the_latest(
-    was.refund, now.refund, :refund, n, history, event, instructions, limit,
+    was.refund,
+    now.refund,
+    :refund,
+    :unit(n),
+    history,
+    event,
+    instructions,
+    limit,
+  )
+}
+
+proof fn a_step_records_the_shipping(
+  before: Order,
+  history: History,
+  event: Event,
+  after: Order,
+  instructions: [Instruction],
+) {
+  require is_step(before, event, after, instructions), history.allows(event)
+  require history.costs == before.costs(), has_payments_below(history, before.next_payment)
+  require is_the_latest(before.shipping.charge, :charge, :shipping, history)
+  require is_the_latest(before.shipping.refund, :refund, :shipping, history)
+
+  claim is_the_latest(after.shipping.charge, :charge, :shipping, history.then(event, instructions))
+  claim is_the_latest(after.shipping.refund, :refund, :shipping, history.then(event, instructions))
+
+  spec was = before.shipping
+  spec now = after.shipping
+  spec limit = before.next_payment
+  if event is :written_off(id) { a_write_off_is_of_a_whole_charge(before, id) }
+  shipping_is_carried_when_due(before, event, after, instructions)
+  a_transfer_stays_the_latest(
+    was.charge, now.charge, :charge, :shipping, history, event, instructions, limit,
+  )
+  a_transfer_stays_the_latest(
+    was.refund, now.refund, :refund, :shipping, history, event, instructions, limit,
   )
 }
 
@@ -339,16 +456,16 @@ proof fn a_transfer_stays_the_latest(
   was: Transfer,
   now: Transfer,
   task: Task,
-  n: UnitNumber,
+  item: Item,
   history: History,
   event: Event,
   instructions: [Instruction],
   limit: Int,
 ) {
   require has_payments_below(history, limit), history.allows(event)
-  require is_the_latest(was, task, n, history)
+  require is_the_latest(was, task, item, history)
   require every instruction in instructions {
-    if is_for(instruction, task, n) {
+    if history.covers(instruction, task, item) {
       was.after(event) == :unasked
         and id_of(instruction) is some(id)
         and now == :pending(id)
@@ -357,7 +474,21 @@ proof fn a_transfer_stays_the_latest(
   }
 
   require now == was.after(event)
-    or any instruction in instructions { is_for(instruction, task, n) }
+    or any instruction in instructions { history.covers(instruction, task, item) }
 
-  claim is_the_latest(now, task, n, history.then(event, instructions))
+  claim is_the_latest(now, task, item, history.then(event, instructions))
+}
+
+proof fn the_delivery_tells_the_history(order: Order, history: History) {
+  require order.matches(history)
+
+  claim (Delivery.of(order.units) == :some_kept) == history.is_any_kept()
+  claim (Delivery.of(order.units) == :all_gone) == history.is_all_gone()
+
+  prove every n, unit in order.units {
+    unit.is_gone() == history.is_gone(n) and unit.is_kept() == history.is_kept(n)
+  } by {
+    unfold has_the_news(unit, n, history)
+    unfold has_the_asks(unit, n, history)
+  }
 }
