@@ -195,6 +195,15 @@ pub spec fn History.cents_for_shipping(self, task: Task, counting: Counting) -> 
   )
 }
 
+// The shipping is in a charge, or a refund, that hasn't been retried.
+pub spec fn History.has_asked_for_shipping(self, task: Task) -> Bool {
+  any instruction in @instructions {
+    @covers(instruction, task, :shipping)
+      and id_of(instruction) is some(id)
+      and not @was_retried(id)
+  }
+}
+
 pub spec fn History.has_given_up_on_shipping(self) -> Bool {
   any instruction in @instructions {
     @covers(instruction, :charge, :shipping)

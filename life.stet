@@ -61,6 +61,12 @@ pub proof fn each_instruction_has_its_cause(
   only_what_is_needed_is_asked(before, event, after, instructions, task, n)
   prove has_the_news(after.units[n], n, history) and has_the_asks(after.units[n], n, history)
   prove has_the_asks(before.units[n], n, earlier) and after.units[n].is_sound()
+
+  // A charge that was written off would still be the unit's latest.
+  prove if history.has_given_up_on(n) { after.units[n].charge is :written_off(_) } by {
+    unfold is_the_latest(after.units[n].charge, :charge, :unit(n), history)
+    unfold has_payments_below(history, after.next_payment)
+  }
 }
 
 // Whatever the warehouse has to do by now, it has been asked to do.
@@ -138,6 +144,91 @@ pub proof fn a_lost_or_written_off_unit_costs_nothing(
   claim history.cents_for(n, :refund, :not_failed) == 0
 
   a_unit_shows_its_money(order, history, n, :not_failed)
+}
+
+// Even if every open payment succeeds, shipping is paid for at most once, and is refunded only if
+// it has been.
+pub proof fn shipping_is_paid_at_most_once(order: Order, history: History) {
+  require order.matches(history)
+
+  claim history.cents_for_shipping(:charge, :not_failed) <= history.shipping
+  claim history.cents_for_shipping(:refund, :not_failed)
+    <= history.cents_for_shipping(:charge, :succeeded)
+  claim if history.has_given_up_on_shipping() {
+    history.cents_for_shipping(:charge, :not_failed) == 0
+      and history.cents_for_shipping(:refund, :not_failed) == 0
+  }
+
+  shipping_shows_its_money(order, history, :succeeded)
+  shipping_shows_its_money(order, history, :not_failed)
+}
+
+// Shipping is never charged before something ships, or refunded while the customer may still get
+// something.
+pub proof fn shipping_moves_only_for_its_cause(
+  before: Order,
+  earlier: History,
+  event: Event,
+  after: Order,
+  instructions: [Instruction],
+) {
+  require before.matches(earlier), is_step(before, event, after, instructions)
+
+  spec history = earlier.then(event, instructions)
+  claim every instruction in instructions {
+    if earlier.covers(instruction, :charge, :shipping) { history.is_any_kept() }
+  }
+
+  claim every instruction in instructions {
+    if earlier.covers(instruction, :refund, :shipping) { history.is_all_gone() }
+  }
+
+  a_step_keeps_the_match(before, earlier, event, after, instructions)
+  the_delivery_tells_the_history(after, history)
+  shipping_is_carried_when_due(before, event, after, instructions)
+}
+
+// Neither of shipping's payments is left for a later event.
+pub proof fn shipping_moves_as_soon_as_it_is_due(order: Order, history: History) {
+  require order.matches(history)
+
+  claim if history.shipping > 0 and history.is_any_kept() {
+    history.has_asked_for_shipping(:charge)
+  }
+
+  claim if history.cents_for_shipping(:charge, :succeeded) > 0 and history.is_all_gone() {
+    history.has_asked_for_shipping(:refund)
+  }
+
+  the_delivery_tells_the_history(order, history)
+  shipping_shows_its_money(order, history, :succeeded)
+  unfold is_the_latest(order.shipping.charge, :charge, :shipping, history)
+  unfold is_the_latest(order.shipping.refund, :refund, :shipping, history)
+}
+
+// This adds up the payments' own cents, so it doesn't depend on what any of them was for.
+pub proof fn customers_who_keep_nothing_pay_nothing(order: Order, history: History) {
+  require order.matches(history), history.is_all_gone(), history.has_no_open_payment()
+
+  claim history.cents(:charge, :succeeded) == history.cents(:refund, :succeeded)
+
+  the_delivery_tells_the_history(order, history)
+  prove history.cents_for_shipping(:charge, :succeeded)
+      == history.cents_for_shipping(:refund, :succeeded) by {
+    shipping_shows_its_money(order, history, :succeeded)
+    prove order.shipping.refund is :unasked | :succeeded(_)
+  }
+
+  prove every n, unit in order.units {
+    (unit.charge is :succeeded(_)) == (unit.refund is :succeeded(_))
+  } by {
+    prove is_the_latest(unit.refund, :refund, :unit(n), history)
+    prove unit.refund is :unasked | :succeeded(_)
+    prove unit.is_gone() and unit.is_sound() and not unit.needs(:refund, order.hold.is_authorized())
+  }
+
+  prove charges_on(order.units, :succeeded) == refunds_on(order.units, :succeeded)
+  the_units_add_up(order, history, :succeeded)
 }
 
 // An earlier version could restock a unit twice, so this says that no event adds a second time.
@@ -256,4 +347,22 @@ pub proof fn the_view_tells_the_history(order: Order, history: History, n: UnitN
   }
 
   a_unit_shows_its_money(order, history, n, :succeeded)
+}
+
+// What `summary` shows of the payments and the hold is what has happened.
+pub proof fn the_summary_tells_the_history(order: Order, history: History) {
+  require order.matches(history)
+
+  spec seen = order.summary()
+  claim seen.total == history.total()
+  claim seen.charged == history.cents(:charge, :succeeded)
+  claim seen.refunded == history.cents(:refund, :succeeded)
+  claim seen.released == released_by(history.instructions)
+  claim is_the_latest(seen.shipping_charge, :charge, :shipping, history)
+  claim is_the_latest(seen.shipping_refund, :refund, :shipping, history)
+
+  the_units_add_up(order, history, :succeeded)
+  shipping_shows_its_money(order, history, :succeeded)
+  the_counted_costs_compare(order.units)
+  prove history.costs.sum() == order.units.sum(unit => unit.price.cost())
 }

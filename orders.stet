@@ -285,6 +285,11 @@ export fn Order.apply(edit self, event: Event) -> List<Instruction> fails Refusa
   proof units_stay_sound(self, event, context, issued, next_payment)
   proof payments_still_agree(self, event, context, issued, next_payment)
 
+  // No event makes a unit need the hold again.
+  prove if hold == :settled {
+    every unit in issued { not unit.may_still_be_charged() }
+  }
+
   released = hold.settle_if_done(issued, issued_shipping, context.delivery)
   proof dispatch.a_release_leaves_them_complete(instructions, released, units, shipping, context)
   if released > 0 { instructions.push(:release_hold(released)) }

@@ -124,6 +124,18 @@ pub proof fn no_unit_costs_less_than_its_tax(price: Price) {
   claim price.cost() >= price.tax
 }
 
+// The summary's prices are the order's own, and they add up to its total.
+pub proof fn the_summary_adds_up(order: Order) {
+  spec seen = order.summary()
+  claim seen.subtotal == order.units.sum(unit => unit.price.full)
+  claim seen.discounts == order.units.sum(unit => unit.price.line_discount) + order.discount
+  claim seen.tax == order.units.sum(unit => unit.price.tax) + order.shipping.tax
+  claim seen.shipping_fee == order.shipping.fee
+  claim seen.total == seen.subtotal - seen.discounts + seen.tax + seen.shipping_fee
+
+  the_costs_add_up(order.units)
+}
+
 // One event doesn't issue two charges or two refunds, and no two payments have the same id.
 pub proof fn no_payment_is_issued_twice(
   before: Order,
@@ -312,6 +324,14 @@ pub proof fn a_known_event_is_accepted(order: Order, event: Event) {
   require order.knows(event)
 
   claim order.refusal(event) is none
+
+  // A payment that's written off is a charge, and has no other result.
+  if event is :written_off(id) {
+    prove order.has_charge(id) and id < order.next_payment
+    prove not order.has_transfer(:pending(id)) and not order.has_transfer(:succeeded(id)) by {
+      unfold payments.agree(order.units)
+    }
+  }
 }
 
 pub proof fn a_known_event_does_nothing(

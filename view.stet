@@ -99,6 +99,7 @@ pub fn summary_of(units: [Unit], shipping: Shipping, hold: Hold) -> Summary {
     unit => unit.price.line_discount + unit.price.discount,
     unit => unit.price.full,
   )
+  discounts = units.sum(unit => unit.price.line_discount + unit.price.discount)
   proof sum_le(units, unit => unit.price.tax, unit => unit.price.cost())
   proof sum_le(units, unit => unit.charged(), unit => unit.price.cost())
   proof sum_le(units, unit => unit.refunded(), unit => unit.price.cost())
@@ -106,7 +107,7 @@ pub fn summary_of(units: [Unit], shipping: Shipping, hold: Hold) -> Summary {
   charged = units.sum(unit => unit.charged()) + shipping.charged()
   Summary {
     subtotal: units.sum(unit => unit.price.full),
-    discounts: units.sum(unit => unit.price.line_discount + unit.price.discount),
+    discounts,
     tax: units.sum(unit => unit.price.tax) + shipping.tax,
     shipping_fee: shipping.fee,
     total,

@@ -113,6 +113,8 @@ proof fn the_counted_costs_compare(units: [Unit]) {
   require every unit in units { unit.is_sound() }
 
   spec total = units.sum(unit => unit.price.cost())
+  claim charges_on(units, :succeeded) == units.sum(unit => unit.charged())
+  claim refunds_on(units, :succeeded) == units.sum(unit => unit.refunded())
   claim charges_on(units, :not_failed) <= total
   claim refunds_on(units, :not_failed) <= charges_on(units, :succeeded)
   claim charges_on(units, :succeeded)
