@@ -23,17 +23,29 @@ fn main() -> Result<(), Box<dyn std::error::Error>> {
     // Later, one mug leaves on its own, and its scan is reported twice.
     let mut order = Order::load(&row)?;
     let scan = Event::Shipped(vec![0]);
-    let payment = Payment { id: 0, units: vec![0], cents: 966 };
+    let payment = Payment { id: 0, units: vec![0], cents: 966, tax: 0, shipping_fee: 0 };
     assert_eq!(order.apply(&scan)?, [Instruction::Charge(payment)]);
     assert_eq!(order.apply(&scan)?, []);
     Ok(())
 }
 ```
 
+To charge line discounts, tax and shipping too, place the order from a checkout. `place` is the same with all of those at 0.
+
+```rust
+// `discount` and `tax` are for the whole line.
+let mugs = CheckoutLine { price: 1000, quantity: 3, discount: 100, tax: 218 };
+let checkout = Checkout { lines: vec![mugs], discounts: vec![500], shipping_fee: 599, shipping_tax: 48 };
+let order = Order::from_checkout(&checkout, 1000)?;
+assert_eq!(order.summary()?.total, 3265); // Ask the payment service to hold this much.
+```
+
 ## Use it
 For each event, lock the order's row, `load` it, `apply` the event, and **store the result of `save` and the instructions in one transaction**, since each instruction is issued only once. Send them in order, until each is acknowledged. A payment's idempotency key is your order's id with the payment's `id`. Any other instruction is issued at most once for a unit, or for the order if it's `ReleaseHold`, so the services have to ignore a second copy. Report `PaymentFailed` only if the money certainly didn't move, and never for a timeout.
 
-Units are numbered from 0, line by line, and an event may name any of them. `order.units()` gives each one's line, discount share, status, cancellation and payments.
+Units are numbered from 0, line by line, and an event may name any of them. `order.units()` gives each one's line, line discount, share of the order's discounts, tax, status, cancellation and payments. `order.summary()` gives the order's totals, what has been charged, refunded and released, and how far the shipping's payments have got.
+
+Shipping is charged with the first unit that ships, and refunded once every unit is out of stock, lost, canceled in time or returned. It joins that event's payment if there is one, and otherwise gets **a payment with no units**. Always move a payment's `cents`: its `tax` and `shipping_fee` are parts of that, for your books.
 
 | Report | When | You may be told to |
 |-|-|-|
@@ -48,43 +60,49 @@ Units are numbered from 0, line by line, and an event may name any of them. `ord
 | `RetryRequested` | You want another try at a failed payment | `Charge`, `Refund` |
 | `WrittenOff` | You give up on a failed charge | Nothing for its units |
 
-Once nothing more can be charged, you're told to `ReleaseHold` for what's left, which includes the units that were lost or written off. An event that can't be true, such as a scan of a unit that was never ordered out, or a second and different result for a payment, fails with a `Refusal` that someone should look into.
+`OutOfStock`, `Lost` and `CancelRequested` may also bring a `Refund` of the shipping. Once nothing more can be charged, you're told to `ReleaseHold` for what's left, which includes the units that were lost or written off, and shipping that wasn't paid. An event that can't be true, such as a scan of a unit that was never ordered out, or a second and different result for a payment, fails with a `Refusal` that someone should look into.
 
 **If a return is refused with `NotShipped`, keep it, and report it again once the unit's scan is in.** The order doesn't remember it, so until then the customer gets no refund. Check first that it names the right unit: after the scan, a wrong one is accepted too. An event is refused whole, so report its other units again without the one that was refused.
 
-Discounts are added up, and spread in proportion to price. Spare cents go to the units that rounding cost most, or else to the earliest. Each call takes time roughly in proportion to the order's units. NOTES.md has the finer rules.
+A line's discount and tax are split evenly over its own units. The order's discounts are added up, and spread in proportion to the prices after line discounts. Their spare cents go to the units that rounding cost most, or else to the earliest. Each call takes time roughly in proportion to the order's units. NOTES.md has the finer rules.
 
 ## Limits
 - A scan doesn't answer a recall, and the warehouse's word that it stopped a unit wins over a scan. If the warehouse is wrong, the customer gets the unit free, so **check your `Intercepted` units**.
 - Units are named by number. If the warehouse only reports counts, the backend has to pick the numbers, and pick the same ones when a message is repeated.
-- A return is refunded in full, with no restocking fees, taxes or shipping fees. Restocking it is up to the backend: do that once for each unit, and only if `Returned` is accepted.
+- A return is refunded in full, with its tax and no restocking fee. Restocking it is up to the backend: do that once for each unit, and only if `Returned` is accepted.
+- Tax is taken as the checkout gives it, and never worked out again. Shipping moves whole, however many units are kept.
 - A saved row has no checksum, so `load` can't notice an edit that keeps every rule.
 - A second `Authorized` looks like a repeat. If two cards are approved, the backend has to notice that, and release the second.
 - Other units go on shipping after a charge fails or is written off. To stop them, cancel them.
 - `Lost` and `WrittenOff` can't be undone. If a lost unit turns up, the order refuses its scan, and neither charges for it nor releases its stock.
-- Orders that earlier versions saved load as they were, with the returns that they accepted. So a unit that was returned before its scan still ships free, and one that was restocked twice isn't corrected. An earlier version can't load an order with a lost unit, a write-off, or a unit that this version saw stopped after its return.
+- Orders that earlier versions saved load as they were, with the returns that they accepted. So a unit that was returned before its scan still ships free, and one that was restocked twice isn't corrected. They have no line discount, tax or shipping, so whatever the backend charged for those by hand, it still has to refund by hand.
+- **An earlier version can't load any row that this version saves,** so upgrade all of a database's backends together.
 
 ## What's proved
 **Placing an order** (orders.stet and pricing.stet)
-- An order is accepted just if it has from 1 to `max_units` units, its subtotal fits in 64 bits, and its discounts don't exceed that.
+- An order is accepted just if it has from 1 to `max_units` units, its subtotal fits in 64 bits, no line has a discount above its price times its quantity or has tax but no units, the order's discounts don't exceed the prices after line discounts, and its total fits in 64 bits.
 - Units are numbered line by line, and each has its own line's price, which never changes.
-- Discount shares add up to the exact discount, each is less than a cent from its exact part, and no unit costs less than nothing.
+- A line's discount and tax are split evenly, with spare cents to the earliest, and add up exactly over its own units.
+- The shares of the order's discounts add up to them exactly, each is less than a cent from its exact part, and no unit costs less than its tax.
+- The units' costs and the shipping add up to the checkout's total, which is what the hold is for.
 
-**Over an order's whole life** (life.stet). These hold from `place` on, for every sequence of events. They're stated of the events that were accepted and the instructions that came back, in the terms that history.stet defines.
+**Over an order's whole life** (life.stet). These hold from `place` or `from_checkout` on, for every sequence of events. They're stated of the events that were accepted and the instructions that came back, in the terms that history.stet defines.
 - Every event that can be true is accepted, and no other. An event can be true if it names units or a payment of the order, answers something that was asked, and the opposite answer hasn't been given. An approval, a decline or a cancellation needs no asking, and a retry needs a reported failure that wasn't written off. A write-off needs a failed charge that wasn't retried. A unit's first return needs a scan and no stop. A loss needs a unit that was ordered out, and not scanned, returned or stopped.
 - Each unit is reserved, ordered out, recalled and released at most once. It's reserved only after `Authorized`, ordered out only after `Reserved`, and neither once it's been canceled. Its stock is released just if it was reserved, and canceled in time, and hadn't been returned by then. None of these is left out when it's due. No instruction names a unit once it's lost.
 - A unit goes back into stock at most once, by `ReleaseStock` or by an accepted return, and a lost unit never does.
 - A unit is charged only after a scan that named it, and not once it's been returned or stopped. It's refunded only after a return or a successful recall that named it.
-- Leaving out payments that failed, a unit is charged at most its discounted price, and is refunded at most what its successful charges took. The same holds for the order's totals.
+- Leaving out payments that failed, a unit is charged at most its cost, and is refunded at most what its successful charges took. The same holds for the order's totals.
 - A unit that was lost or written off has no charge or refund that has succeeded or still could, and doesn't keep the hold open.
 - A refund can't be written off, and one that has failed can always be retried.
-- Once every payment has succeeded, been retried or been written off, the customer has paid exactly for the units that were scanned and not returned, stopped or written off. They've paid nothing for a unit that was canceled in time.
-- The charges that haven't failed never exceed the hold. The hold is settled just when no unit can be charged any more, and the successful charges and the release then add up to it.
-- No instruction is for no units or 0 cents, and each lists its units in ascending order. A payment is for exactly what its units cost, and has no free unit.
-- What `units` and `hold` show is what those events and instructions say. So a cancellation shows as pending just while its recall has no answer, and `Lost` counts as one.
+- Once every payment has succeeded, been retried or been written off, the units that the customer has paid for are exactly those that were scanned and not returned, stopped or written off. They've paid nothing for a unit that was canceled in time, and nothing at all if every unit is gone: out of stock, lost, canceled in time or returned.
+- Shipping is charged as soon as a unit is scanned and not gone, and only while one is. It's refunded as soon as it's paid for and every unit is gone, and no sooner. Leaving out payments that failed, each happens at most once, and neither does if it was written off.
+- The charges that haven't failed never exceed the hold. The hold is settled just when neither a unit nor the shipping can be charged any more, and the successful charges and the release then add up to it.
+- No instruction is for 0 cents, and only a payment for shipping can have no units. Each lists its units in ascending order. A payment is for exactly what its units cost, with all of the shipping or none, and has no free unit.
+- What `units`, `hold` and `summary` show is what those events and instructions say. So a cancellation shows as pending just while its recall has no answer, and `Lost` counts as one.
 
 **For each event** (rules.stet and proved.stet). These hold for any order that loads, too.
-- A unit is charged or refunded again only if its last try failed. No two payments have the same id.
+- A unit or the shipping is charged or refunded again only if its last try failed and was retried. No two payments have the same id.
+- A payment's `tax` is that of its units and of any shipping in it, and its `shipping_fee` is that shipping's fee. The summary's subtotal, discounts, tax and shipping fee are the order's own, and add up to its total.
 - If a unit was paid for, and is returned or stopped, it shows a refund. If it shipped and is kept, it shows a charge, unless it's free. Each is issued in the step that first shows it.
 - A cancellation during packing issues a recall, and stays pending until the warehouse answers for that unit.
 - A unit becomes `Returned` only by a return that names it while it shows as `Shipped`.
@@ -94,11 +112,11 @@ Discounts are added up, and spread in proportion to price. Spare cents go to the
 A saved order loads as it was, and `load` never returns an order other than the one that its text says. Every call comes to an end, and none panics, apart from the one case below. The proofs assume that memory doesn't run out, and they stop at the library's edge: they can't show that the backend stores and sends what it's told to, or that the services tell the truth.
 
 ## What's checked at run time
-- `load` refuses a row that lacks a field, and tests each order against the claims on `Order`, which `place` and `apply` are proved to keep. It has to have units, with one price for each line and fair shares. Each unit's facts have to fit together and fit the hold, a free or lost unit can't have a charge, a refund can't be written off, and a payment id has one kind and one result on all its units. `load` sees no history, so it can't notice an edit that keeps those rules, such as another price, a unit that's been removed or a higher `next_payment`.
+- `load` refuses a row that lacks a field, and tests each order against the claims on `Order`, which placing it and `apply` are proved to keep. It has to have units, with one price for each line, even parts of its discount and tax, fair shares and a total that fits. The facts of each unit and of the shipping have to fit together and fit the hold, nothing free or lost can have a charge, a refund can't be written off, and a payment id has one kind and one result wherever it's used. A row from before checkouts is tested against the rules in old_rows.stet, from which those claims are proved to follow. `load` sees no history, so it can't notice an edit that keeps those rules, such as another price or fee, a unit that's been removed or a higher `next_payment`.
 - `apply` panics if an order would have 2^63 payments, which takes an edited row. Rust gets an error, and the order stays as it was.
 
 ## What's only tested
-- Which units get a discount's spare cents, which `Refusal` or `BadOrder` is given as the reason, and the order of the instructions that one event returns.
+- Which units get the spare cents of the order's discounts, which `Refusal` or `BadOrder` is given as the reason, and the order of the instructions that one event returns.
 - That an order comes to an end, with its stock and its hold let go, if the services answer, every unit that's ordered out is scanned, stopped or reported lost, and each failed payment is retried until it succeeds or is written off. Otherwise the hold can stay open. tests/world.tests runs orders against a simulated customer, warehouse and payment service, whose events are late, crossed and repeated.
-- That those rules leave out the states that no events lead to, in this version or an earlier one, for an order of one unit with no retries. For larger orders, tests/load.tests only has examples. It also removes each field in turn, and loads two rows that earlier versions saved.
+- That those rules leave out the states that no events lead to, in this version or an earlier one, for an order of one unit with no retries or shipping, and for the shipping beside one free unit. For other orders, tests/load.tests only has examples. It also removes each field in turn, and loads three rows that earlier versions saved.
 - The Rust backend, with racing threads, and the crate, with orders of 200,000 units.
