@@ -127,7 +127,6 @@ pub proof fn customers_end_up_paying_for_what_they_have(
 
   a_unit_shows_its_money(order, history, n, :succeeded)
   prove order.units[n].refund is :unasked | :succeeded(_)
-  unfold has_the_news(order.units[n], n, history)
   unfold has_the_asks(order.units[n], n, history)
 }
 
@@ -159,7 +158,6 @@ pub proof fn shipping_is_paid_at_most_once(order: Order, history: History) {
       and history.cents_for_shipping(:refund, :not_failed) == 0
   }
 
-  shipping_shows_its_money(order, history, :succeeded)
   shipping_shows_its_money(order, history, :not_failed)
 }
 
@@ -201,9 +199,6 @@ pub proof fn shipping_moves_as_soon_as_it_is_due(order: Order, history: History)
   }
 
   the_delivery_tells_the_history(order, history)
-  shipping_shows_its_money(order, history, :succeeded)
-  unfold is_the_latest(order.shipping.charge, :charge, :shipping, history)
-  unfold is_the_latest(order.shipping.refund, :refund, :shipping, history)
 }
 
 // This adds up the payments' own cents, so it doesn't depend on what any of them was for.

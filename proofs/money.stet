@@ -45,6 +45,7 @@ proof fn shipping_shows_its_money(order: Order, history: History, counting: Coun
     == if is_counted(shipping.refund, counting) { history.shipping } else { 0 }
   claim history.has_given_up_on_shipping() == (shipping.charge is :written_off(_))
 
+  // A payment has all of the shipping or none, so it's counted as a unit would be.
   shipping_moves_whole(history, :charge, counting)
   shipping_moves_whole(history, :refund, counting)
   only_the_latest_counts(

@@ -251,8 +251,6 @@ proof fn a_payment_shows_its_result(order: Order, history: History, id: PaymentI
         or order.units[n].charge.id() == id
         or order.units[n].refund.id() == id
     } else {
-      prove history.covers(instruction, :charge, :shipping)
-        or history.covers(instruction, :refund, :shipping)
       prove history.was_retried(id)
         or order.shipping.charge.id() == id
         or order.shipping.refund.id() == id
@@ -346,13 +344,6 @@ proof fn shipping_is_carried_when_due(
 
   spec units = heard(before.units, event)
   spec costs = before.costs()
-  prove every n, unit in units { costs[n] == unit.price.cost() }
-  prove every instruction in instructions {
-    if instruction is :charge(payment) | :refund(payment)
-        and dispatch.task_of(instruction) is some(task) {
-      dispatch.is_exact(payment, units, shipping, shipping.needs(task, delivery))
-    }
-  }
 
   prove every instruction in instructions {
     if instruction is :charge(payment) | :refund(payment)
@@ -487,8 +478,5 @@ proof fn the_delivery_tells_the_history(order: Order, history: History) {
 
   prove every n, unit in order.units {
     unit.is_gone() == history.is_gone(n) and unit.is_kept() == history.is_kept(n)
-  } by {
-    unfold has_the_news(unit, n, history)
-    unfold has_the_asks(unit, n, history)
   }
 }

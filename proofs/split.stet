@@ -2,13 +2,6 @@
 
 part of pricing
 
-proof fn dealt_by_remainder(amount: Int, count: Int, position: Int) {
-  require amount >= 0, 0 <= position < count
-
-  claim dealt(amount, count, position)
-    == amount / count + if position < amount % count { 1 } else { 0 }
-}
-
 proof fn no_part_exceeds_the_price(amount: Int, count: Int, position: Int, price: Int) {
   require 0 <= amount <= price * count, 0 <= position < count
 
@@ -34,11 +27,6 @@ proof fn parts_are_even(parts: [Part], lines: [CheckoutLine]) {
           + (if position < line.discount % line.quantity { 1 } else { 0 })
       and part.tax
         == line.tax / line.quantity + (if position < line.tax % line.quantity { 1 } else { 0 })
-  } by {
-    spec line = lines[part.line]
-    spec position = n - lines[..part.line].sum(done => done.quantity)
-    dealt_by_remainder(line.discount, line.quantity, position)
-    dealt_by_remainder(line.tax, line.quantity, position)
   }
 }
 
@@ -50,7 +38,6 @@ proof fn the_first_parts_add_up(parts: [Int], amount: Int, count: Int) {
 
   if not parts.is_empty() {
     the_first_parts_add_up(parts[..parts.size - 1], amount, count)
-    dealt_by_remainder(amount, count, parts.size - 1)
   }
 }
 
@@ -84,8 +71,7 @@ proof fn one_more_line(parts: [Part], added: [Part], lines: [CheckoutLine], line
     the_first_parts_add_up(added.map(part => Int(part.tax)), line.tax, line.quantity)
   }
 
-  prove added.sum(part => part.discount) == line.if_any(line.discount)
-  prove added.sum(part => part.tax) == line.if_any(line.tax)
+  // The new parts add nothing to an earlier line, and the earlier parts nothing to the new one.
   prove every index, each_line in lines + [line] { make_up(parts + added, index, each_line) } by {
     if index < lines.size {
       prove make_up(parts, index, each_line)
@@ -139,9 +125,5 @@ proof fn prices_add_up_as_their_parts(prices: [Price], parts: [Part], lines: [Ch
   claim prices.sum(price => price.tax) == parts.sum(part => part.tax)
   claim every index, line in lines { line.is_made_up_by(prices, index) } by {
     prove make_up(parts, index, line) and line.is_valid()
-    prove prices.sum(price => if price.line == index { price.line_discount } else { 0 })
-      == parts.sum(part => if part.line == index { part.discount } else { 0 })
-    prove prices.sum(price => if price.line == index { price.tax } else { 0 })
-      == parts.sum(part => if part.line == index { part.tax } else { 0 })
   }
 }

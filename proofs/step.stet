@@ -242,8 +242,4 @@ proof fn a_settled_hold_leaves_shipping_alone(
 
   claim not before.shipping.after(event).needs(:charge, Delivery.of(after.units))
   claim after.shipping.charged() == before.shipping.charged()
-
-  prove every n, unit in before.units {
-    if unit.is_gone() { after.units[n].is_gone() }
-  }
 }
