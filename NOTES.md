@@ -1,11 +1,13 @@
 # Notes
 
 ## Open questions about the spec
-None.
+The ticket on credits leaves two things out. Taken to the letter, each would break rule 2, so the rule was kept.
+- **May a credit be more than the unit cost?** The ticket gives no upper limit. For now, that's refused with `CannotCredit`.
+- **What's refunded if a credited unit is then returned or stopped?** A full refund would pay the credit twice. For now, it's the unit's cost less the credit: the lamp at 5058, with 1000 back, is refunded 4058. That's so even if the credit is pending or has failed, since it's still owed and can still be retried.
 
 ## Rules that must always hold
 1. I'm only charged for units that shipped, and never twice for one.
-2. A unit's refund never exceeds what I was charged for it.
+2. A unit's refund, together with any credit, never exceeds what I was charged for it.
 3. The discount shares add up to the exact discount, and no unit costs less than nothing.
 4. If I cancel during packing, my cancellation stays pending until the warehouse answers.
 5. A repeated event changes nothing, however late it comes.
@@ -16,6 +18,8 @@ None.
 10. I pay for shipping at most once, and never before something ships. Once every unit is gone and the payments have gone through, I've paid nothing at all.
 11. Once the hold is settled, my successful charges and the release add up to the checkout total, to the cent.
 12. A line's discount and tax add up exactly over its own units, and no unit costs less than its tax.
+13. A credit is paid to me at most once.
+14. A credit never changes what I'm charged, or what's released from my hold.
 
 ## Other rules
 - A line's discount and its tax are each split evenly over its units, with spare cents to the earliest. Order discounts are spread in proportion to the prices after line discounts, and never reduce tax or shipping.
@@ -40,11 +44,15 @@ None.
 - `WrittenOff` is refused with `NoSuchPayment` or `PaymentHasNotFailed` as a retry is, and with `CannotWriteOff` for a failed refund or a charge whose retry was accepted.
 - A written-off charge's units get no refund if they come back. Its retry is refused with `PaymentWrittenOff`, and to `PaymentSucceeded` and `PaymentFailed` it's still a failed payment.
 - A refund waits until the unit's charge has succeeded.
-- A return is refunded in full, with its tax. There are no restocking fees, and the units that are kept keep their discount shares.
+- A return is refunded in full, with its tax, less any credit and that credit's tax. A unit that was credited its whole cost is in no further refund, and its `refund` stays `Unasked`. There are no restocking fees, and the units that are kept keep their discount shares.
 - A return is refused with `ContradictsWarehouse` if the unit was stopped, and otherwise with `NotShipped` if it has no scan. Deadlines and the state of the goods are the backend's to judge, and so is restocking.
+- `CreditRequested` needs a unit that shows as `Shipped`, even with a recall pending, a charge for it that has succeeded, and an amount from 1 cent to its cost. Otherwise it's refused with `CannotCredit`, and never with `NotAsked`.
+- A unit gets one credit. The same amount again is a repeat, even once the unit has come back. Another amount is refused, even if the first one's payment has failed.
+- A credit is a `Refund` of its own, for that one unit and with no shipping. Its tax is the unit's tax, times the amount, divided by the unit's cost, and rounded down. It's retried for the same amount, even once the unit has come back, and can't be written off.
+- A credited unit is still kept, even if it was credited its whole cost. A credit counts as refunded once its payment has succeeded.
 - `RecallSucceeded` after `Returned` ends the pending cancellation as `Accepted`, and issues no `ReleaseStock`.
 - `NoSuchUnit` and `NotAsked` come before any other reason for a unit. So an answer to a recall that was never issued gets `NotAsked`, even for a lost unit. Of several units, the first in the event that's refused gives the reason.
 - A refused event isn't remembered, so a copy that comes later is judged afresh, and may be accepted.
 - An event that names no units is accepted and does nothing. A unit that's named twice counts once.
 - `load` refuses a saved order that lacks a field or breaks a rule, and never repairs it. A row has no checksum.
-- An order that an earlier version saved loads and shows as it did, with no line discount, tax or shipping, and accepts a repeat of any event that it accepted. So a return that it took with no scan, or for a stopped unit, stands.
+- An order that an earlier version saved loads and shows as it did, with no credits, and can be given them. One from before checkouts has no line discount, tax or shipping. It accepts a repeat of any event that it accepted, so a return that it took with no scan, or for a stopped unit, stands.
