@@ -109,8 +109,8 @@ fn are_split_evenly(units: [Unit]) -> Bool {
 // Reading an order tests all of those claims, so a loaded order keeps the same rules.
 Order is Json {
   is_saved = true
-  version = 2
-  fn upgrade(take old: OrderV1) -> Order { old.upgraded() }
+  version = 3
+  fn upgrade(take old: OrderV2) -> Order { old.upgraded() }
 }
 
 // The text isn't an order that `save` could have written.

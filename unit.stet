@@ -52,6 +52,17 @@ pub spec fn Transfer.may_become(self, later: Transfer, first_new_id: Int) -> Boo
   }
 }
 
+// Money back on a unit that the customer keeps, and how far its payment has got.
+pub type Credit = absent | given(cents: Cents, payment: Transfer)
+
+pub fn Credit.cents(self) -> Cents {
+  if self is :given(cents, _) { cents } else { 0 }
+}
+
+pub fn Credit.payment(self) -> Transfer {
+  if self is :given(_, payment) { payment } else { :unasked }
+}
+
 // No field has a default, since `load` would give it to a row that had lost that field.
 pub data Unit {
   price: Price,
@@ -61,7 +72,8 @@ pub data Unit {
   recall: Recall,
   charge: Transfer,
   refund: Transfer,
-}
+  credit: Credit,
+} where credit.cents() <= price.cost()
 
 // Returns a unit that nothing has happened to yet.
 pub fn Unit.new(price: Price) -> Unit {
@@ -73,6 +85,7 @@ pub fn Unit.new(price: Price) -> Unit {
     recall: :unasked,
     charge: :unasked,
     refund: :unasked,
+    credit: :absent,
   }
 }
 

@@ -28,10 +28,14 @@ pub data UnitView {
   status: Status,
   cancellation: Cancellation,
   charge: Transfer,
+  // The refund for a return or a stop, which leaves out any credit.
   refund: Transfer,
+  // The amount of its credit, or 0 if it has none.
+  credit: Cents,
+  credit_payment: Transfer,
   // What the payment service has confirmed that it took.
   charged: Cents,
-  // What the payment service has confirmed that it paid back.
+  // What the payment service has confirmed that it paid back, including any credit.
   refunded: Cents,
 }
 
@@ -42,6 +46,8 @@ pub fn view_of(unit: Unit) -> UnitView {
     cancellation: cancellation_of(unit),
     charge: unit.charge,
     refund: unit.refund,
+    credit: unit.credit.cents(),
+    credit_payment: unit.credit.payment(),
     charged: unit.charged(),
     refunded: unit.refunded(),
   }

@@ -10,7 +10,7 @@ import ../unit { Parcel, Recall, Stock, Transfer, Unit }
 
 // An order's fields, with none of its rules.
 data Row is Json {
-  stet_version: Int = 2,
+  stet_version: Int = 3,
   units: List<Unit>,
   discount: Int = 0,
   shipping: Shipping = Shipping.new(0, 0),
@@ -23,19 +23,28 @@ fn is_loaded(saved: Str) -> Bool {
   true
 }
 
-// Returns a row with no line discount, tax or shipping as the versions before checkouts wrote it.
+// Returns a row with no credits as the version before credits wrote it.
+fn before_credits(saved: Str) -> Text {
+  saved.replace(`"stet_version":3,`, `"stet_version":2,`).replace(`,"credit":"absent"`, "")
+}
+
+// Returns such a row, with no line discount, tax or shipping, as the versions before checkouts
+// wrote it.
 fn in_old_layout(saved: Str) -> Text {
-  saved
+  before_credits(saved)
     .replace(`"stet_version":2,`, "")
     .replace(`"shipping":{"fee":0,"tax":0,"charge":"unasked","refund":"unasked"},`, "")
     .replace(`"line_discount":0,`, "")
     .replace(`,"tax":0`, "")
 }
 
-// Also checks that the old layout gets the same answer, if the row can be written in it.
+// Also checks that each old layout gets the same answer, if the row can be written in it.
 fn loads(row: Row) -> Bool {
   saved = json.encode(row)
   answer = is_loaded(saved)
+  if row.units.any(unit => unit.credit != :absent) { return answer }
+
+  expect is_loaded(before_credits(saved)) == answer
   if row.shipping == Shipping.new(0, 0)
       and row.units.all(unit => unit.price.line_discount == 0 and unit.price.tax == 0) {
     expect is_loaded(in_old_layout(saved)) == answer
@@ -386,9 +395,10 @@ fn with_one_loss(tree: Tree) -> List<Tree> {
 }
 
 test "whatever a row has lost, load doesn't make it up" {
-  (is_old, shipping_fee) = each((true, 0), (false, 0), (false, 3))
+  (version, shipping_fee) = each((1, 0), (2, 0), (2, 3), (3, 0), (3, 3))
   for saved in reachable_rows(5, shipping_fee) {
-    tree = json.parse(if is_old { in_old_layout(saved) } else { saved }).tree()
+    layouts = [in_old_layout(saved), before_credits(saved), saved]
+    tree = json.parse(layouts[version - 1]).tree()
     expect Order.load(tree.json()).save() == saved
     for damaged in with_one_loss(tree) { expect Order.load(damaged.json()) fails BadSave { .. } }
   }

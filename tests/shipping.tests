@@ -1,34 +1,10 @@
 // Follows an order's shipping through its charge, its refund and the hold.
 
-import ../messages { Event, Instruction, Payment, PaymentId, UnitNumber }
+import ./helpers { charge, checkout, order_after, packed_then, refund }
+import ../messages { Event }
 import ../orders { Order }
 import ../pricing { Cents, Checkout, CheckoutLine }
 import ../view { Summary }
-
-// Three mugs and a lamp, which cost 978, 979, 978 and 5058. Shipping is 647, and the total 8640.
-fn checkout() -> Checkout {
-  mugs = CheckoutLine { price: 1000, quantity: 3, discount: 100, tax: 218 }
-  lamp = CheckoutLine { price: 5000, quantity: 1, discount: 0, tax: 375 }
-  Checkout { lines: [mugs, lamp], discounts: [500], shipping_fee: 599, shipping_tax: 48 }
-}
-
-fn order_after(placed: Checkout, events: [Event]) -> Order {
-  var order = Order.from_checkout(placed, 4)
-  for event in events { _ = order.apply(event) }
-  order
-}
-
-fn packed_then(events: [Event]) -> Order {
-  order_after(checkout(), [Event.authorized, :reserved([0, 1, 2, 3])] + events)
-}
-
-fn charge(id: PaymentId, units: [UnitNumber], cents: Cents, tax: Cents, fee: Cents) -> Instruction {
-  :charge(Payment { id, units, cents, tax, shipping_fee: fee })
-}
-
-fn refund(id: PaymentId, units: [UnitNumber], cents: Cents, tax: Cents, fee: Cents) -> Instruction {
-  :refund(Payment { id, units, cents, tax, shipping_fee: fee })
-}
 
 test "shipping is charged with the first parcel, and refunded with the last return" {
   var order = packed_then([])
