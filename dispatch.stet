@@ -25,10 +25,11 @@ pub spec fn units_of(instruction: Instruction) -> [UnitNumber] {
   }
 }
 
-// The payment names each unit once, and is for what they cost together, with all of the shipping or
-// none of it.
+// The payment names each unit once, and is for what's due for them together, with all of the
+// shipping or none of it.
 pub spec fn is_exact(
   payment: Payment,
+  task: Task,
   units: [Unit],
   shipping: Shipping,
   has_shipping: Bool,
@@ -37,17 +38,17 @@ pub spec fn is_exact(
   tax = if has_shipping { shipping.tax } else { 0 }
   (every n in payment.units { n < units.size })
     and (every i in 1..payment.units.size { payment.units[i - 1] < payment.units[i] })
-    and payment.cents == payment.units.sum(n => cost_at(units, n)) + fee + tax
-    and payment.tax == payment.units.sum(n => tax_at(units, n)) + tax
+    and payment.cents == payment.units.sum(n => cents_at(units, n, task)) + fee + tax
+    and payment.tax == payment.units.sum(n => tax_at(units, n, task)) + tax
     and payment.shipping_fee == fee
 }
 
-spec fn cost_at(units: [Unit], number: Int) -> Int {
-  if units.get(number) is some(unit) { unit.price.cost() } else { 0 }
+spec fn cents_at(units: [Unit], number: Int, task: Task) -> Int {
+  if units.get(number) is some(unit) { unit.cents_due(task) } else { 0 }
 }
 
-spec fn tax_at(units: [Unit], number: Int) -> Int {
-  if units.get(number) is some(unit) { unit.price.tax } else { 0 }
+spec fn tax_at(units: [Unit], number: Int, task: Task) -> Int {
+  if units.get(number) is some(unit) { unit.tax_due(task) } else { 0 }
 }
 
 // What depends only on the prices isn't affected by the rest of a unit.
@@ -58,8 +59,10 @@ pub proof fn same_prices(a: [Unit], b: [Unit]) {
   claim a.sum(unit => unit.price.discount) == b.sum(unit => unit.price.discount)
   claim a.sum(unit => unit.price.cost()) == b.sum(unit => unit.price.cost())
   claim every payment: Payment {
-    payment.units.sum(n => cost_at(a, n)) == payment.units.sum(n => cost_at(b, n))
-      and payment.units.sum(n => tax_at(a, n)) == payment.units.sum(n => tax_at(b, n))
+    payment.units.sum(n => cents_at(a, n, :charge))
+        == payment.units.sum(n => cents_at(b, n, :charge))
+      and payment.units.sum(n => tax_at(a, n, :charge))
+        == payment.units.sum(n => tax_at(b, n, :charge))
   }
 }
 
@@ -159,9 +162,9 @@ pub spec fn are_due(
       })
       and match instruction {
         :charge(payment) => payment.id == context.charge_id
-          and is_exact(payment, units, shipping, shipping.needs(task, context.delivery))
+          and is_exact(payment, task, units, shipping, shipping.needs(task, context.delivery))
         :refund(payment) => payment.id == context.refund_id
-          and is_exact(payment, units, shipping, shipping.needs(task, context.delivery))
+          and is_exact(payment, task, units, shipping, shipping.needs(task, context.delivery))
         else => true
       }
   }
@@ -213,25 +216,31 @@ fn instruction_for(
     :ship => :ship(numbers)
     :recall => :recall(numbers)
     :release_stock => :release_stock(numbers)
-    :charge => :charge(payment_for(units, numbers, carried, context.charge_id))
-    :refund => :refund(payment_for(units, numbers, carried, context.refund_id))
+    :charge => :charge(payment_for(units, numbers, carried, task, context.charge_id))
+    :refund => :refund(payment_for(units, numbers, carried, task, context.refund_id))
   }
 }
 
-fn payment_for(units: [Unit], numbers: [UnitNumber], shipping: Shipping, id: PaymentId) -> Payment {
+fn payment_for(
+  units: [Unit],
+  numbers: [UnitNumber],
+  shipping: Shipping,
+  task: Task,
+  id: PaymentId,
+) -> Payment {
   proved require every n in numbers { n < units.size }
-  proved require numbers.sum(n => cost_at(units, n)) + shipping.cost() <= Int.max_value()
+  proved require numbers.sum(n => cents_at(units, n, task)) + shipping.cost() <= Int.max_value()
   claim result.id == id and result.units == numbers
-  claim result.cents == numbers.sum(n => cost_at(units, n)) + shipping.cost()
-  claim result.tax == numbers.sum(n => tax_at(units, n)) + shipping.tax
+  claim result.cents == numbers.sum(n => cents_at(units, n, task)) + shipping.cost()
+  claim result.tax == numbers.sum(n => tax_at(units, n, task)) + shipping.tax
   claim result.shipping_fee == shipping.fee
 
-  proof sum_le(numbers, n => tax_at(units, n), n => cost_at(units, n))
+  proof sum_le(numbers, n => tax_at(units, n, task), n => cents_at(units, n, task))
   Payment {
     id,
     units: numbers,
-    cents: numbers.sum(n => units[n].price.cost()) + shipping.cost(),
-    tax: numbers.sum(n => units[n].price.tax) + shipping.tax,
+    cents: numbers.sum(n => units[n].cents_due(task)) + shipping.cost(),
+    tax: numbers.sum(n => units[n].tax_due(task)) + shipping.tax,
     shipping_fee: shipping.fee,
   }
 }
@@ -244,12 +253,13 @@ fn numbers_needing(units: [Unit], task: Task, is_authorized: Bool) -> List<UnitN
 
   claim every i in 1..result.size { result[i - 1] < result[i] }
 
-  claim result.sum(n => cost_at(units, n)) <= units.sum(unit => unit.price.cost())
+  claim result.sum(n => cents_at(units, n, task)) <= units.sum(unit => unit.price.cost())
 
   var numbers = List<UnitNumber>()
   for number, unit in units {
     invariant every n in numbers { n < number }
-    invariant numbers.sum(n => cost_at(units, n)) <= units[..number].sum(done => done.price.cost())
+    invariant numbers.sum(n => cents_at(units, n, task))
+      <= units[..number].sum(done => done.price.cost())
 
     if unit.needs(task, is_authorized) { numbers.push(number) }
   }

@@ -42,7 +42,7 @@ pub spec fn tells(event: Event, news: News, n: UnitNumber) -> Bool {
     :cancel_requested(units) => news == :cancel_requested and units.has(n)
     :recall_succeeded(units) => news == :recall_succeeded and units.has(n)
     :recall_failed(units) => news == :recall_failed and units.has(n)
-    :authorized | :declined => false
+    :authorized | :declined | :credit_requested(_, _) => false
     :payment_succeeded(_) | :payment_failed(_) | :retry_requested(_) | :written_off(_) => false
   }
 }
@@ -143,6 +143,12 @@ pub spec fn History.has_given_up_on(self, n: UnitNumber) -> Bool {
   any instruction in @instructions {
     is_for(instruction, :charge, n) and id_of(instruction) is some(id) and @was_written_off(id)
   }
+}
+
+// The amount of the first credit that was accepted for the unit, or 0.
+pub spec fn History.credit(self, n: Int) -> Int {
+  first = @events.first_where(event => event is :credit_requested(number, _) and number == n)
+  if first is some(:credit_requested(_, cents)) { cents } else { 0 }
 }
 
 // Which payments to add up: those that have moved money, or also those that still may.
@@ -276,7 +282,7 @@ pub spec fn is_well_formed(instruction: Instruction, costs: [Int], shipping: Int
 // An event can be true if it answers something that was asked, and the opposite answer hasn't been
 // given. The customer and the shop need no asking, except that only a failure can be retried, and
 // only a failed charge written off, and never both. Only a unit that the customer has can come
-// back.
+// back, or be given a credit.
 pub spec fn History.allows(self, event: Event) -> Bool {
   match event {
     :authorized | :declined => true
@@ -290,11 +296,19 @@ pub spec fn History.allows(self, event: Event) -> Bool {
     :lost(units) => @may_answer(units, :ship, [:shipped, :returned, :recall_succeeded])
     :recall_succeeded(units) => @may_answer(units, :recall, [:recall_failed, :lost])
     :recall_failed(units) => @may_answer(units, :recall, [:recall_succeeded])
+    :credit_requested(n, cents) => @events.has(event) or @may_credit(n, cents)
     :payment_succeeded(id) => @has_issued(id) and not @has_failed(id)
     :payment_failed(id) => @has_issued(id) and not @has_succeeded(id)
     :retry_requested(id) => @has_failed(id) and not @was_written_off(id)
     :written_off(id) => @has_failed(id) and @is_charge(id) and not @was_retried(id)
   }
+}
+
+spec fn History.may_credit(self, n: UnitNumber, cents: Int) -> Bool {
+  n < @costs.size
+    and @is_with_customer(n)
+    and @credit(n) == 0
+    and 1 <= cents <= @cents_for(n, :charge, :succeeded)
 }
 
 spec fn History.may_answer(self, units: [UnitNumber], task: Task, opposites: [News]) -> Bool {

@@ -45,6 +45,9 @@ pub type Event =
   | recall_succeeded(List<UnitNumber>)
   // The warehouse was too late to stop these units.
   | recall_failed(List<UnitNumber>)
+  // The shop gives this much back, with its tax, on a unit that the customer has paid for and
+  // keeps.
+  | credit_requested(UnitNumber, Cents)
   // The money moved.
   | payment_succeeded(PaymentId)
   // The money didn't move, and never will under this id. A timeout isn't a failure: send the
@@ -56,13 +59,13 @@ pub type Event =
   // again.
   | written_off(PaymentId)
 
-// Returns the units that the event names.
+// Returns the event's list of units. `credit_requested` has one unit, and no list.
 pub fn Event.units(self) -> [UnitNumber] {
   match self {
     :reserved(units) | :out_of_stock(units) => units
     :shipped(units) | :lost(units) | :returned(units) => units
     :cancel_requested(units) | :recall_succeeded(units) | :recall_failed(units) => units
-    :authorized | :declined => []
+    :authorized | :declined | :credit_requested(_, _) => []
     :payment_succeeded(_) | :payment_failed(_) | :retry_requested(_) | :written_off(_) => []
   }
 }
@@ -104,6 +107,9 @@ pub type Refusal =
   | contradicts_warehouse(UnitNumber)
   // The unit has no scan, so it can't have come back. If it has, report that again after the scan.
   | not_shipped(UnitNumber)
+  // The unit isn't shipped and paid for, or has a credit of another amount, or the amount is 0 or
+  // more than the unit cost.
+  | cannot_credit(UnitNumber)
   | no_such_payment(PaymentId)
   // The payment service gave the opposite answer for this payment before.
   | contradicts_payment_service(PaymentId)
@@ -121,6 +127,7 @@ pub Refusal is Shown {
       :not_asked(unit) => "the warehouse was never asked to do that with unit {unit}"
       :contradicts_warehouse(unit) => "the warehouse gave the opposite answer for unit {unit}"
       :not_shipped(unit) => "unit {unit} has no shipment scan, so it can't be returned"
+      :cannot_credit(unit) => "unit {unit} can't be given that credit"
       :no_such_payment(id) => "the order has no payment {id}"
       :contradicts_payment_service(id) => "payment {id} had the opposite result before"
       :payment_has_not_failed(id) => {

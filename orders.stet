@@ -302,7 +302,11 @@ export fn Order.apply(edit self, event: Event) -> List<Instruction> fails Refusa
 fn Order.has_transfer(self, transfer: Transfer) -> Bool {
   @shipping.charge == transfer
     or @shipping.refund == transfer
-    or @units.any(unit => unit.charge == transfer or unit.refund == transfer)
+    or @units.any(
+      unit => unit.charge == transfer
+        or unit.refund == transfer
+        or unit.credit.payment() == transfer
+    )
 }
 
 fn Order.has_charge(self, id: PaymentId) -> Bool {
@@ -311,12 +315,17 @@ fn Order.has_charge(self, id: PaymentId) -> Bool {
 
 fn Order.refusal(self, event: Event) -> Refusal? {
   if event.payment() is some(id) { return @payment_refusal(id, event) }
+  if event is :credit_requested(number, _) { return @unit_refusal(number, event) }
   for number in event.units() {
-    unit = @units.get(number) else return :no_such_unit(number)
-    if unit.refusal(number, event) is some(refusal) { return refusal }
+    if @unit_refusal(number, event) is some(refusal) { return refusal }
   }
 
   none
+}
+
+fn Order.unit_refusal(self, number: UnitNumber, event: Event) -> Refusal? {
+  unit = @units.get(number) else return :no_such_unit(number)
+  unit.refusal(number, event)
 }
 
 // A unit or the shipping forgets a payment only when that has failed and is tried again. So a
@@ -341,6 +350,7 @@ fn units_after(units: [Unit], event: Event) -> List<Unit> {
 
   if event.payment() is not none { return units.map(unit => unit.after(event)) }
 
-  named = Set.of(event.units())
+  var named = Set.of(event.units())
+  if event is :credit_requested(number, _) { named.add(number) }
   List.filled_by(units.size, n => if named.has(n) { units[n].after(event) } else { units[n] })
 }

@@ -55,6 +55,18 @@ pub data Price {
 // What the customer pays for the unit.
 pub fn Price.cost(self) -> Cents { @full - @line_discount - @discount + @tax }
 
+// Returns how much tax there is in a part of the unit's cost, rounded down.
+pub fn Price.tax_in(self, cents: Cents) -> Cents {
+  proved require cents <= @cost()
+  claim result == if cents == 0 { 0 } else { @tax * cents / @cost() }
+
+  // Neither this part nor the rest of the cost is less than its tax.
+  claim result <= cents and 0 <= @tax - result <= @cost() - cents
+
+  if cents == 0 { return 0 }
+  @tax.mul_div(cents, @cost(), :floor) else never
+}
+
 // Why an order can't be placed.
 pub type BadOrder =
   | no_units

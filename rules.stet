@@ -17,6 +17,7 @@ pub proof fn only_shipped_units_are_charged(
     if instruction is :charge(payment) {
       dispatch.is_exact(
         payment,
+        :charge,
         before.units,
         before.shipping,
         after.shipping.charge == :pending(payment.id),
@@ -47,6 +48,7 @@ pub proof fn only_what_was_charged_is_refunded(
     if instruction is :refund(payment) {
       dispatch.is_exact(
         payment,
+        :refund,
         before.units,
         before.shipping,
         after.shipping.refund == :pending(payment.id),

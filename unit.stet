@@ -63,6 +63,10 @@ pub fn Credit.payment(self) -> Transfer {
   if self is :given(_, payment) { payment } else { :unasked }
 }
 
+fn Credit.after(self, event: Event) -> Credit {
+  if self is :given(cents, payment) { :given(cents, payment.after(event)) } else { self }
+}
+
 // No field has a default, since `load` would give it to a row that had lost that field.
 pub data Unit {
   price: Price,
@@ -96,7 +100,7 @@ pub fn Unit.is_sound(self) -> Bool {
     and (@stock != :released or @is_canceled())
     and (@parcel != :lost or @recall != :succeeded)
     and (@charge == :unasked or @could_have_been_charged())
-    and (@refund == :unasked or (@charge is :succeeded(_) and @is_back()))
+    and (@refund == :unasked or @has_earned_a_refund())
     and @refund is not :written_off(_)
     and if @refund.id() is some(id) { @charge.is_below(id) } else { true }
 }
@@ -118,6 +122,19 @@ pub fn Unit.is_canceled(self) -> Bool {
 
 // Returns whether the unit was ordered out, and the shop has it again.
 fn Unit.is_back(self) -> Bool { @parcel == :returned or @recall == :succeeded }
+
+fn Unit.has_earned_a_refund(self) -> Bool {
+  @is_back() and @charge is :succeeded(_) and @uncredited() > 0
+}
+
+// What a return or a stop pays back. A credit that has failed comes off too, since it's still owed.
+pub fn Unit.uncredited(self) -> Cents { @price.cost() - @credit.cents() }
+
+fn Unit.may_be_credited(self, cents: Cents) -> Bool {
+  @credit == :absent and @is_kept() and @charge is :succeeded(_) and 1 <= cents <= @price.cost()
+}
+
+fn Unit.has_credit_of(self, cents: Cents) -> Bool { @credit is :given(given, _) and given == cents }
 
 // Returns whether the customer will never have the unit, or has sent it back. That's final.
 pub fn Unit.is_gone(self) -> Bool {
@@ -153,7 +170,8 @@ pub fn Unit.charged(self) -> Cents {
 }
 
 pub fn Unit.refunded(self) -> Cents {
-  if @refund is :succeeded(_) { @price.cost() } else { 0 }
+  credited = if @credit.payment() is :succeeded(_) { @credit.cents() } else { 0 }
+  credited + if @refund is :succeeded(_) { @uncredited() } else { 0 }
 }
 
 // What can be asked of another service for a unit.
@@ -169,6 +187,14 @@ pub data Context {
 
 // Returns why the event can't be true of this unit, which has the given number.
 pub fn Unit.refusal(self, number: UnitNumber, event: Event) -> Refusal? {
+  if event is :credit_requested(_, cents) {
+    return if @may_be_credited(cents) or @has_credit_of(cents) {
+      none
+    } else {
+      :cannot_credit(number)
+    }
+  }
+
   (was_asked, is_contradicted) = match event {
     :reserved(_) => (@stock != :unasked, @stock == :unavailable)
     :out_of_stock(_) => (@stock != :unasked, @stock is :reserved | :released)
@@ -197,6 +223,7 @@ pub spec fn Unit.knows(self, event: Event) -> Bool {
     :cancel_requested(_) => @is_unwanted
     :recall_succeeded(_) => @recall == :succeeded
     :recall_failed(_) => @recall == :failed
+    :credit_requested(_, cents) => @has_credit_of(cents)
     else => true
   }
 }
@@ -206,6 +233,7 @@ pub spec fn Unit.may_become(self, later: Unit, first_new_id: Int) -> Bool {
   later.price == @price
     and @charge.may_become(later.charge, first_new_id)
     and @refund.may_become(later.refund, first_new_id)
+    and @credit.payment().may_become(later.credit.payment(), first_new_id)
     and every event: Event {
       if @knows(event) { later.knows(event) }
     }
@@ -223,9 +251,13 @@ pub fn Unit.after(self, event: Event) -> Unit {
     :cancel_requested(_) => unit.is_unwanted = true
     :recall_succeeded(_) => if @recall == :pending { unit.recall = :succeeded }
     :recall_failed(_) => if @recall == :pending { unit.recall = :failed }
+    :credit_requested(_, cents) => if @may_be_credited(cents) {
+      unit.credit = :given(cents, :unasked)
+    }
     :payment_succeeded(_) | :payment_failed(_) | :retry_requested(_) => {
       unit.charge = @charge.after(event)
       unit.refund = @refund.after(event)
+      unit.credit = @credit.after(event)
     }
     :written_off(_) => unit.charge = @charge.after(event)
     :authorized | :declined => {}
@@ -243,8 +275,28 @@ pub fn Unit.needs(self, task: Task, is_authorized: Bool) -> Bool {
     // The backend restocks a return itself.
     :release_stock => @stock == :reserved and @is_canceled() and @parcel != :returned
     :charge => @parcel == :shipped and not @is_back() and @charge == :unasked and @price.cost() > 0
-    :refund => @is_back() and @charge is :succeeded(_) and @refund == :unasked
+    :refund => @needs_its_credit() or @needs_its_refund()
   }
+}
+
+// An event that makes a credit due makes nothing else due, so a credit is a payment of its own.
+pub fn Unit.needs_its_credit(self) -> Bool { @credit is :given(_, :unasked) }
+
+pub fn Unit.needs_its_refund(self) -> Bool { @has_earned_a_refund() and @refund == :unasked }
+
+// Returns the unit's part of the charge or the refund that it needs.
+pub fn Unit.cents_due(self, task: Task) -> Cents {
+  if task == :charge { return @price.cost() }
+  if @needs_its_credit() { @credit.cents() } else { @uncredited() }
+}
+
+// Returns how much of that part is tax.
+pub fn Unit.tax_due(self, task: Task) -> Cents {
+  claim result <= @cents_due(task)
+
+  if task == :charge { return @price.tax }
+  credited = @price.tax_in(@credit.cents())
+  if @needs_its_credit() { credited } else { @price.tax - credited }
 }
 
 // Returns whether all that's due has been issued.
@@ -265,6 +317,10 @@ pub fn Unit.with_tasks_issued(self, context: Context) -> Unit {
   if @needs(:recall, is_authorized) { unit.recall = :pending }
   if @needs(:release_stock, is_authorized) { unit.stock = :released }
   if @needs(:charge, is_authorized) { unit.charge = :pending(context.charge_id) }
-  if @needs(:refund, is_authorized) { unit.refund = :pending(context.refund_id) }
+  if @needs_its_refund() { unit.refund = :pending(context.refund_id) }
+  if @needs_its_credit() {
+    unit.credit = :given(@credit.cents(), :pending(context.refund_id))
+  }
+
   unit
 }

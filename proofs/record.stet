@@ -354,19 +354,27 @@ proof fn shipping_is_carried_when_due(
   } by {
     if instruction is :charge(payment) | :refund(payment)
         and dispatch.task_of(instruction) is some(task) {
-      a_payment_is_for_its_costs(payment, units, shipping, shipping.needs(task, delivery), costs)
+      a_payment_is_for_its_costs(
+        payment,
+        task,
+        units,
+        shipping,
+        shipping.needs(task, delivery),
+        costs,
+      )
     }
   }
 }
 
 proof fn a_payment_is_for_its_costs(
   payment: Payment,
+  task: Task,
   units: [Unit],
   shipping: Shipping,
   has_shipping: Bool,
   costs: [Int],
 ) {
-  require dispatch.is_exact(payment, units, shipping, has_shipping), costs.size == units.size
+  require dispatch.is_exact(payment, task, units, shipping, has_shipping), costs.size == units.size
   require every n, unit in units { costs[n] == unit.price.cost() }
 
   claim payment.cents - payment.units.sum(n => cost_of(costs, n))
