@@ -56,6 +56,7 @@ pub type Order {
   // The units and shipping in one payment agree on what it is, and on how far it has got.
   claim payments.are_consistent(@units)
   claim payments.agree_with_shipping(@units, @shipping)
+  claim payments.have_separate_credits(@units, @shipping)
 
 spec fn are_priced_by_line(units: [Unit]) -> Bool {
   opaque

@@ -38,6 +38,43 @@ pub fn are_consistent(units: [Unit]) -> Bool {
     and share_no_id(charges, refunds)
 }
 
+// No other credit, charge or refund has a credit's id.
+pub spec fn credits_stand_alone(units: [Unit], shipping: Shipping) -> Bool {
+  opaque
+  every i, a in units {
+    if a.credit.payment().id() is some(id) {
+      shipping.charge.id() != id and shipping.refund.id() != id and every j, b in units {
+        b.charge.id() != id and b.refund.id() != id and (i == j or b.credit.payment().id() != id)
+      }
+    }
+  }
+}
+
+// Each `load` runs this, so it sorts too.
+pub fn have_separate_credits(units: [Unit], shipping: Shipping) -> Bool {
+  claim result == credits_stand_alone(units, shipping)
+
+  credits = sorted_credits(units)
+  if credits.is_empty() { return true }
+  for i in 1..credits.size {
+    if credits[i - 1].id() == credits[i].id() { return false }
+  }
+
+  share_no_id([shipping.charge, shipping.refund], credits)
+    and share_no_id(units.map(unit => unit.charge), credits)
+    and share_no_id(units.map(unit => unit.refund), credits)
+}
+
+fn sorted_credits(units: [Unit]) -> List<Transfer> {
+  var credits = List<Transfer>()
+  for unit in units {
+    if unit.credit.payment() != :unasked { credits.push(unit.credit.payment()) }
+  }
+
+  credits.sort_by_int(transfer => sort_key(transfer))
+  credits
+}
+
 fn has_one_result_for_each_id(sorted: [Transfer]) -> Bool {
   proved require sorted.sorted((a, b) => sort_key(a) < sort_key(b))
   claim result == every a in sorted {

@@ -102,7 +102,18 @@ pub fn Unit.is_sound(self) -> Bool {
     and (@charge == :unasked or @could_have_been_charged())
     and (@refund == :unasked or @has_earned_a_refund())
     and @refund is not :written_off(_)
+    and @has_a_sound_credit()
     and if @refund.id() is some(id) { @charge.is_below(id) } else { true }
+}
+
+fn Unit.has_a_sound_credit(self) -> Bool {
+  :given(cents, payment) = @credit else return true
+  cents > 0
+    and @charge is :succeeded(_)
+    // Only versions from before credits accepted the return of a stopped unit.
+    and (@parcel != :returned or @stock != :released)
+    and payment is not :written_off(_)
+    and if payment.id() is some(id) { @charge.is_below(id) } else { true }
 }
 
 // Returns whether the unit has left the warehouse, even if it has come back since.
@@ -111,7 +122,7 @@ pub fn Unit.has_left(self) -> Bool { @parcel is :shipped | :returned }
 pub fn Unit.could_have_been_charged(self) -> Bool { @has_left() and @price.cost() > 0 }
 
 pub fn Unit.has_only_ids_below(self, limit: PaymentId) -> Bool {
-  @charge.is_below(limit) and @refund.is_below(limit)
+  @charge.is_below(limit) and @refund.is_below(limit) and @credit.payment().is_below(limit)
 }
 
 // Returns whether a cancellation came in time. The warehouse's word that it stopped the unit wins

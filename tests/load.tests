@@ -6,7 +6,7 @@ import ../messages { Event, Payment, PaymentId }
 import ../orders { BadSave, Order }
 import ../pricing { Cents, Checkout, CheckoutLine, Line, Price }
 import ../shipping { Shipping }
-import ../unit { Parcel, Recall, Stock, Transfer, Unit }
+import ../unit { Credit, Parcel, Recall, Stock, Transfer, Unit }
 
 // An order's fields, with none of its rules.
 data Row is Json {
@@ -250,12 +250,17 @@ fn reachable_rows(cents: Cents, shipping_fee: Cents = 0) -> Set<Text> {
     :cancel_requested([0]),
     :recall_succeeded([0]),
     :recall_failed([0]),
+    :credit_requested(0, 2),
+    :credit_requested(0, 5),
     :payment_succeeded(0),
     :payment_failed(0),
     :payment_succeeded(1),
     :payment_failed(1),
+    :payment_succeeded(2),
+    :payment_failed(2),
     :written_off(0),
     :written_off(1),
+    :written_off(2),
   ]
 
   var seen = Set<Text>()
@@ -300,6 +305,42 @@ test "an order of one unit loads just if some events lead to it" {
       }
     }
   }
+}
+
+test "an order of one credited unit loads just if some events lead to it" {
+  cents = each(0, 2, 5)
+  hold = each(Hold.all)
+  reachable = reachable_rows(5)
+  for saved in reachable {
+    [uncredited] = json.decode<Row>(saved).units else panic("the order has one unit")
+    if uncredited.credit != :absent { continue }
+    for payment in transfers_with(1) {
+      for refund in transfers_with(2) {
+        unit = Unit { ..uncredited, refund, credit: :given(cents, payment) }
+        next_payment = [unit.charge, payment, refund].count(transfer => transfer != :unasked)
+        row = Row { units: [unit], hold, next_payment }
+        expect loads(row) == reachable.has(json.encode(row))
+      }
+    }
+  }
+}
+
+fn credited(charge: PaymentId, credit: PaymentId) -> Unit {
+  Unit { ..unit_at(:shipped, :succeeded(charge)), credit: :given(2, :succeeded(credit)) }
+}
+
+test "a credit has to have been issued after its charge, with an id that nothing else has" {
+  id = each(0..10)
+  kept = [credited(1, 3), unit_at(:shipped, :succeeded(4)), credited(1, 2), credited(1, id)]
+  units = kept.map(unit => Unit { ..unit, parcel: :returned, refund: :succeeded(5) })
+  shipping = shipping_at(:succeeded(6), :succeeded(7))
+  expect loads(Row { units, shipping, hold: :settled, next_payment: 9 }) == (id == 8)
+}
+
+test "a credit of more than its unit cost isn't loaded" {
+  cents = each(5, 6)
+  saved = json.encode(beside_a_packed_unit([credited(0, 1)]))
+  expect is_loaded(saved.replace("[2,", "[{cents},")) == (cents == 5)
 }
 
 fn shipping_at(charge: Transfer, refund: Transfer = :unasked) -> Shipping {
@@ -397,6 +438,7 @@ fn with_one_loss(tree: Tree) -> List<Tree> {
 test "whatever a row has lost, load doesn't make it up" {
   (version, shipping_fee) = each((1, 0), (2, 0), (2, 3), (3, 0), (3, 3))
   for saved in reachable_rows(5, shipping_fee) {
+    if version < 3 and saved.contains("given") { continue }  // Those layouts can't hold a credit.
     layouts = [in_old_layout(saved), before_credits(saved), saved]
     tree = json.parse(layouts[version - 1]).tree()
     expect Order.load(tree.json()).save() == saved
