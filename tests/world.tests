@@ -20,8 +20,25 @@ data Item {
   awaits_recall: Bool = false,
   // The shop has given up on being paid for it.
   is_written_off: Bool = false,
+  // The order has been told that its charge succeeded.
+  was_paid_for: Bool = false,
+  // The order has been told that it was returned or stopped.
+  came_back: Bool = false,
+  // The credit that the order accepted for it.
+  credit: Int = 0,
   charged: Int = 0,
+  // What its credit has paid, which is part of `refunded`.
+  credited: Int = 0,
   refunded: Int = 0,
+}
+
+fn Item.credit_tax(self) -> Int {
+  if @credit == 0 { 0 } else { @tax * @credit / @cost }
+}
+
+fn Item.may_get(self, credit: Int) -> Bool {
+  if @credit > 0 { return credit == @credit }
+  @was_paid_for and not @came_back and 1 <= credit <= @cost
 }
 
 data ShippingBook {
@@ -45,6 +62,7 @@ type World {
   released: Int = 0,
   payment_ids: Set<PaymentId> = Set(),
   units_by_charge: Map<PaymentId, List<UnitNumber>> = Map(),
+  credit_ids: Set<PaymentId> = Set(),
   // The services get their instructions in order, but not at once.
   outbox: List<Instruction> = [],
   in_flight: List<Event> = [:declined, :authorized],
@@ -116,6 +134,19 @@ fn World.send_some_back(edit self) {
   @in_flight.push(:returned(numbers))
 }
 
+// The shop doesn't look at the order first, and sometimes offers nothing, everything or too much.
+fn World.offer_credits(edit self) {
+  for n in @some_at(:customer) {
+    cost = @items[n].cost
+    cents = if @one_in(3) { cost + @rng.below(2) } else { often_zero(edit @rng, cost) }
+    if @one_in(2) {
+      @in_flight.push(:credit_requested(n, cents))
+    } else {
+      @deliver(:credit_requested(n, cents))
+    }
+  }
+}
+
 fn World.carry_out(edit self, instruction: Instruction) {
   match instruction {
     :reserve(numbers) => for n in numbers {
@@ -142,20 +173,51 @@ fn World.carry_out(edit self, instruction: Instruction) {
         @shipping.charge_ids.push(payment.id)
       }
 
+      @expect_whole(payment)
       if @pay(payment) {
         @held -= payment.cents
         @shipping.charged += @shipping_in(payment)
         for n in payment.units { @items[n].charged += @items[n].cost }
       }
     }
-    :refund(payment) => if @pay(payment) {
-      @shipping.refunded += @shipping_in(payment)
-      for n in payment.units { @items[n].refunded += @items[n].cost }
-    }
+    :refund(payment) if @credit_ids.has(payment.id) => @credit(payment)
+    :refund(payment) => @refund(payment)
     :release_hold(cents) => {
       expect cents == @held and cents > 0
       @released = replace(edit @held, 0)
     }
+  }
+}
+
+fn World.credit(edit self, payment: Payment) {
+  n = payment.units[0]
+  item = @items[n]
+  expect payment == Payment {
+    id: payment.id,
+    units: [n],
+    cents: item.credit,
+    tax: item.credit_tax(),
+    shipping_fee: 0,
+  }
+
+  if @pay(payment) {
+    @items[n].credited += payment.cents
+    @items[n].refunded += payment.cents
+  }
+}
+
+fn World.refund(edit self, payment: Payment) {
+  expect payment.units.all(n => @items[n].came_back and @items[n].credit < @items[n].cost)
+  with_credits = Payment {
+    ..payment,
+    cents: payment.cents + payment.units.sum(n => @items[n].credit),
+    tax: payment.tax + payment.units.sum(n => @items[n].credit_tax()),
+  }
+
+  @expect_whole(with_credits)
+  if @pay(payment) {
+    @shipping.refunded += @shipping_in(with_credits)
+    for n in payment.units { @items[n].refunded += @items[n].cost - @items[n].credit }
   }
 }
 
@@ -176,13 +238,17 @@ fn World.shipping_in(self, payment: Payment) -> Int {
   payment.cents - payment.units.sum(n => @items[n].cost)
 }
 
+// The payment is for its units' costs and tax, with all of the shipping or none.
+fn World.expect_whole(self, payment: Payment) {
+  shipping_tax = payment.tax - payment.units.sum(n => @items[n].tax)
+  rest = (@shipping_in(payment), Int(payment.shipping_fee), shipping_tax)
+  expect rest == (0, 0, 0) or rest == (@shipping.cost(), @shipping.fee, @shipping.tax)
+}
+
 // Returns whether the money moved.
 fn World.pay(edit self, payment: Payment) -> Bool {
   expect not @payment_ids.has(payment.id)
   expect payment.cents > 0
-  shipping_tax = payment.tax - payment.units.sum(n => @items[n].tax)
-  rest = (@shipping_in(payment), Int(payment.shipping_fee), shipping_tax)
-  expect rest == (0, 0, 0) or rest == (@shipping.cost(), @shipping.fee, @shipping.tax)
   @payment_ids.add(payment.id)
 
   has_failed = @one_in(3)
@@ -202,8 +268,8 @@ fn World.retry_or_write_off(edit self, id: PaymentId) {
   }
 }
 
-// Every event here is true, so a refusal fails the test. The exception is a return that overtakes
-// its scan, which the backend reports again.
+// Every event here is true, so a refusal fails the test. The exceptions are a return that
+// overtakes its scan, which the backend reports again, and a credit that can't be given.
 fn World.deliver(edit self, event: Event) {
   if event is :returned(numbers)
       and numbers.first_where(n => not @items[n].was_scanned) is some(early) {
@@ -211,17 +277,37 @@ fn World.deliver(edit self, event: Event) {
     return @in_flight.push(event)
   }
 
+  if event is :credit_requested(n, cents) and not @items[n].may_get(cents) {
+    expect @order.apply(event) fails Refusal.cannot_credit(n)
+    return
+  }
+
+  if event is :returned(numbers) | :recall_succeeded(numbers) {
+    for n in numbers { @items[n].came_back = true }
+  }
+
   match event {
     :shipped(numbers) => for n in numbers { @items[n].was_scanned = true }
     :recall_succeeded(numbers) | :recall_failed(numbers) | :lost(numbers) => for n in numbers {
       @items[n].awaits_recall = false
+    }
+    :credit_requested(n, cents) => @items[n].credit = cents
+    :payment_succeeded(id) => if @units_by_charge.get(id) is some(numbers) {
+      for n in numbers { @items[n].was_paid_for = true }
     }
     :payment_failed(id) => @failures.push(id)
     else => {}
   }
 
   if @one_in(8) { @order = Order.load(@order.save()) }
+  asks_for_a_credit =
+    event is :credit_requested(_, _) or (event is :retry_requested(id) and @credit_ids.has(id))
   for instruction in @order.apply(event) {
+    if asks_for_a_credit {
+      :refund(payment) = instruction else panic("a credit only issues a refund")
+      @credit_ids.add(payment.id)
+    }
+
     if instruction is :charge(payment) {
       expect payment.units.all(n => @items[n].was_scanned) and @items.any(item => item.was_scanned)
     }
@@ -246,7 +332,7 @@ fn World.repeat_an_event(edit self) {
 // Takes one step. The customer only acts while they're restless, so that the rest can come to an
 // end.
 fn World.step(edit self, is_restless: Bool) {
-  match @rng.below(12) {
+  match @rng.below(13) {
     0 => if is_restless {
       @in_flight.push(:cancel_requested([@rng.below(@items.size)]))
     }
@@ -255,6 +341,7 @@ fn World.step(edit self, is_restless: Bool) {
     3 => @repeat_an_event()
     4 => if @failures.pop() is some(id) { @retry_or_write_off(id) }
     5..=7 => if not @outbox.is_empty() { @carry_out(@outbox.remove(0)) }
+    8 => @offer_credits()
     else => if not @in_flight.is_empty() {
       @deliver(@in_flight.remove(@rng.below(@in_flight.size)))
     }
@@ -265,6 +352,7 @@ fn World.step(edit self, is_restless: Bool) {
   for n, unit in @order.units() {
     item = @items[n]
     expect item.refunded <= item.charged <= item.cost
+    expect unit.credit == item.credit and item.credited <= item.credit
     expect (unit.cancellation == :pending) == item.awaits_recall
   }
 }
@@ -287,7 +375,8 @@ test "however events cross, the customer pays for just what they keep" (seed: u3
     item = world.items[n]
     expect item.place is :shelf | :customer | :sent_back | :missing
     is_owed = item.place == :customer and not item.is_written_off
-    expect item.charged - item.refunded == if is_owed { item.cost } else { 0 }
+    expect item.charged - item.refunded == if is_owed { item.cost - item.credit } else { 0 }
+    expect item.credited == item.credit
     expect (unit.charge is :written_off(_)) == item.is_written_off
     expect (unit.status == :shipped) == (item.place == :customer)
     expect (unit.status == :returned) == (item.place == :sent_back)
