@@ -139,3 +139,35 @@ fn a_huge_order_with_a_charge_for_each_unit_is_checked_as_it_loads() {
     units[COUNT - 1] = unit("succeeded", 0);
     assert!(matches!(Order::load(&row(&units)), Err(stet::Error::Failed(_))));
 }
+
+/// The same goes for every two credits.
+#[test]
+fn a_huge_order_with_a_credit_for_each_unit_loads_and_is_refunded_the_rest() {
+    const COUNT: usize = 200_000;
+    let unit = |id: usize| {
+        format!(
+            r#"{{"price":{{"line":0,"full":5,"line_discount":0,"discount":0,"tax":3}},
+            "stock":"reserved","parcel":"shipped","is_unwanted":false,"recall":"unasked",
+            "charge":{{"succeeded":0}},"refund":"unasked",
+            "credit":{{"given":[3,{{"succeeded":{id}}}]}}}}"#
+        )
+    };
+    let row = |units: &[String]| {
+        let (units, next_payment) = (units.join(","), COUNT + 1);
+        format!(
+            r#"{{"stet_version":3,"units":[{units}],"discount":0,
+            "shipping":{{"fee":0,"tax":0,"charge":"unasked","refund":"unasked"}},
+            "hold":"settled","next_payment":{next_payment}}}"#
+        )
+    };
+
+    let mut units: Vec<String> = (0..COUNT).map(|n| unit(1 + n * 7919 % COUNT)).collect();
+    let mut order = Order::load(&row(&units)).unwrap();
+    assert_eq!(order.summary().unwrap().refunded, 600_000);
+    let instructions = order.apply(&Event::Returned((0..COUNT).collect())).unwrap();
+    let [Instruction::Refund(rest)] = &instructions[..] else { panic!("one refund is due") };
+    assert_eq!((rest.cents, rest.tax), (1_000_000, 400_000));
+
+    units[COUNT - 1] = unit(1);
+    assert!(matches!(Order::load(&row(&units)), Err(stet::Error::Failed(_))));
+}

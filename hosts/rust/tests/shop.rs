@@ -52,6 +52,48 @@ fn scans_and_cancellations_that_race_and_repeat_charge_each_unit_once() {
 }
 
 #[test]
+fn credits_and_returns_that_race_and_repeat_pay_back_just_what_was_charged() {
+    let (shop, id) = shop_that_is_packing();
+    shop.report(id, &Event::Shipped((0..UNITS).collect())).unwrap();
+    shop.report(id, &Event::PaymentSucceeded(0)).unwrap();
+    shop.take_outbox();
+    shop.report(id, &Event::CreditRequested(0, 300)).unwrap();
+
+    let events: [fn(usize) -> Event; 3] = [
+        |unit| Event::CreditRequested(unit, 300),
+        |unit| Event::CreditRequested(unit, 200),
+        |unit| Event::Returned(vec![unit]),
+    ];
+    let start = Barrier::new(6);
+    thread::scope(|scope| {
+        for event in events.repeat(2) {
+            let (shop, start) = (&shop, &start);
+            scope.spawn(move || {
+                start.wait();
+                for unit in 0..UNITS {
+                    if let Err(error) = shop.report(id, &event(unit)) {
+                        let refusal = format!("unit {unit} can't be given that credit");
+                        assert_eq!(error.to_string(), refusal);
+                    }
+                }
+            });
+        }
+    });
+
+    let mut refunds = vec![vec![]; UNITS];
+    for (_, instruction) in shop.take_outbox() {
+        let Instruction::Refund(payment) = instruction else { panic!("only refunds are due") };
+        refunds[payment.units[0]].push(payment.cents);
+    }
+    for (unit, refunds) in shop.units(id).unwrap().iter().zip(refunds) {
+        match unit.credit {
+            0 => assert_eq!(refunds, [unit.charged]),
+            credit => assert_eq!(refunds, [credit, unit.charged - credit]),
+        }
+    }
+}
+
+#[test]
 fn a_refused_event_stores_nothing() {
     let (shop, id) = shop_that_is_packing();
     let before = shop.units(id).unwrap();
