@@ -278,9 +278,10 @@ export fn Order.apply(edit self, event: Event) -> List<Instruction> fails Refusa
   (context, next_payment) =
     dispatch.context_for(units, shipping, hold.is_authorized(), @next_payment)
   var instructions = dispatch.due_instructions(units, shipping, context)
-  issued = units.map(unit => unit.with_tasks_issued(context))
+  spec unissued = units
+  issued = with_tasks_issued(units, context)
   issued_shipping = shipping.with_tasks_issued(context)
-  proof dispatch.same_prices(units, issued)
+  proof dispatch.same_prices(unissued, issued)
   proof prices_keep_their_rules(self, issued)
   proof what_is_gone_stays_gone(self, event, context, issued)
   proof units_stay_sound(self, event, context, issued, next_payment)
@@ -292,7 +293,7 @@ export fn Order.apply(edit self, event: Event) -> List<Instruction> fails Refusa
   }
 
   released = hold.settle_if_done(issued, issued_shipping, context.delivery)
-  proof dispatch.a_release_leaves_them_complete(instructions, released, units, shipping, context)
+  proof dispatch.a_release_leaves_them_complete(instructions, released, unissued, shipping, context)
   if released > 0 { instructions.push(:release_hold(released)) }
 
   self = Order { ..self, units: issued, shipping: issued_shipping, hold, next_payment }
@@ -354,4 +355,13 @@ fn units_after(units: [Unit], event: Event) -> List<Unit> {
   var named = Set.of(event.units())
   if event is :credit_requested(number, _) { named.add(number) }
   List.filled_by(units.size, n => if named.has(n) { units[n].after(event) } else { units[n] })
+}
+
+// This reuses the list, since a second copy of a large order would make `apply` a fifth slower.
+fn with_tasks_issued(take units: List<Unit>, context: Context) -> List<Unit> {
+  claim result == units.map(unit => unit.with_tasks_issued(context))
+
+  var issued = units
+  for edit unit in issued { unit = unit.with_tasks_issued(context) }
+  issued
 }
