@@ -43,9 +43,11 @@ assert_eq!(order.summary()?.total, 3265); // Ask the payment service to hold thi
 ## Use it
 For each event, lock the order's row, `load` it, `apply` the event, and **store the result of `save` and the instructions in one transaction**, since each instruction is issued only once. Send them in order, until each is acknowledged. A payment's idempotency key is your order's id with the payment's `id`. Any other instruction is issued at most once for a unit, or for the order if it's `ReleaseHold`, so the services have to ignore a second copy. Report `PaymentFailed` only if the money certainly didn't move, and never for a timeout.
 
-Units are numbered from 0, line by line, and an event may name any of them. `order.units()` gives each one's line, line discount, share of the order's discounts, tax, status, cancellation and payments. `order.summary()` gives the order's totals, what has been charged, refunded and released, and how far the shipping's payments have got.
+Units are numbered from 0, line by line, and an event may name any of them. `order.units()` gives each one's line, line discount, share of the order's discounts, tax, status, cancellation, credit and payments. `order.summary()` gives the order's totals, what has been charged, refunded and released, and how far the shipping's payments have got.
 
 Shipping is charged with the first unit that ships, and refunded once every unit is out of stock, lost, canceled in time or returned. It joins that event's payment if there is one, and otherwise gets **a payment with no units**. Always move a payment's `cents`: its `tax` and `shipping_fee` are parts of that, for your books.
+
+To give money back on a unit that the customer keeps, report `CreditRequested(unit, cents)`. The amount includes tax, and can be from 1 cent to the unit's cost. The unit has to be `Shipped` and paid for, and gets only one credit. Anything else is refused with `CannotCredit`. The unit shows the amount as `credit` and its payment as `credit_payment`, and it counts as `refunded` once that has succeeded. **If the unit comes back later, it's refunded its cost less the credit,** so a credit that has failed still has to be retried.
 
 | Report | When | You may be told to |
 |-|-|-|
@@ -56,6 +58,7 @@ Shipping is charged with the first unit that ships, and refunded once every unit
 | `CancelRequested` | Units are no longer wanted | `Recall`, if they're being packed |
 | `RecallSucceeded`, `RecallFailed` | The warehouse answers a `Recall` | `ReleaseStock`, `Refund` |
 | `Returned` | You accept a return | `Refund` |
+| `CreditRequested` | You give money back on a unit that's kept | `Refund` |
 | `PaymentSucceeded`, `PaymentFailed` | The payment service answers a `Charge` or a `Refund` | `Refund`, if the unit came back meanwhile |
 | `RetryRequested` | You want another try at a failed payment | `Charge`, `Refund` |
 | `WrittenOff` | You give up on a failed charge | Nothing for its units |
@@ -69,13 +72,14 @@ A line's discount and tax are split evenly over its own units. The order's disco
 ## Limits
 - A scan doesn't answer a recall, and the warehouse's word that it stopped a unit wins over a scan. If the warehouse is wrong, the customer gets the unit free, so **check your `Intercepted` units**.
 - Units are named by number. If the warehouse only reports counts, the backend has to pick the numbers, and pick the same ones when a message is repeated.
-- A return is refunded in full, with its tax and no restocking fee. Restocking it is up to the backend: do that once for each unit, and only if `Returned` is accepted.
-- Tax is taken as the checkout gives it, and never worked out again. Shipping moves whole, however many units are kept.
+- A return is refunded in full, less any credit, with its tax and no restocking fee. Restocking it is up to the backend: do that once for each unit, and only if `Returned` is accepted.
+- A credit can't be changed or undone, and the order knows nothing of one that the backend paid by hand. Reporting that one would pay it again.
+- Tax is taken as the checkout gives it, and never worked out again. A credit has its share of the unit's tax, rounded down, and a later refund has the rest. Shipping moves whole, however many units are kept.
 - A saved row has no checksum, so `load` can't notice an edit that keeps every rule.
 - A second `Authorized` looks like a repeat. If two cards are approved, the backend has to notice that, and release the second.
 - Other units go on shipping after a charge fails or is written off. To stop them, cancel them.
 - `Lost` and `WrittenOff` can't be undone. If a lost unit turns up, the order refuses its scan, and neither charges for it nor releases its stock.
-- Orders that earlier versions saved load as they were, with the returns that they accepted. So a unit that was returned before its scan still ships free, and one that was restocked twice isn't corrected. They have no line discount, tax or shipping, so whatever the backend charged for those by hand, it still has to refund by hand.
+- Orders that earlier versions saved load as they were, with the returns that they accepted. So a unit that was returned before its scan still ships free, and one that was restocked twice isn't corrected. They have no credits, and can be given them. Those from before checkouts have no line discount, tax or shipping, so whatever the backend charged for those by hand, it still has to refund by hand.
 - **An earlier version can't load any row that this version saves,** so upgrade all of a database's backends together.
 
 ## What's proved
@@ -87,23 +91,26 @@ A line's discount and tax are split evenly over its own units. The order's disco
 - The units' costs and the shipping add up to the checkout's total, which is what the hold is for.
 
 **Over an order's whole life** (life.stet). These hold from `place` or `from_checkout` on, for every sequence of events. They're stated of the events that were accepted and the instructions that came back, in the terms that history.stet defines.
-- Every event that can be true is accepted, and no other. An event can be true if it names units or a payment of the order, answers something that was asked, and the opposite answer hasn't been given. An approval, a decline or a cancellation needs no asking, and a retry needs a reported failure that wasn't written off. A write-off needs a failed charge that wasn't retried. A unit's first return needs a scan and no stop. A loss needs a unit that was ordered out, and not scanned, returned or stopped.
+- Every event that can be true is accepted, and no other. An event can be true if it names units or a payment of the order, answers something that was asked, and the opposite answer hasn't been given. An approval, a decline or a cancellation needs no asking, and a retry needs a reported failure that wasn't written off. A write-off needs a failed charge that wasn't retried. A unit's first return needs a scan and no stop. A loss needs a unit that was ordered out, and not scanned, returned or stopped. A unit's first credit needs a scan, no return or stop, and an amount from 1 cent to what its successful charges took. A later one needs the same amount.
 - Each unit is reserved, ordered out, recalled and released at most once. It's reserved only after `Authorized`, ordered out only after `Reserved`, and neither once it's been canceled. Its stock is released just if it was reserved, and canceled in time, and hadn't been returned by then. None of these is left out when it's due. No instruction names a unit once it's lost.
 - A unit goes back into stock at most once, by `ReleaseStock` or by an accepted return, and a lost unit never does.
-- A unit is charged only after a scan that named it, and not once it's been returned or stopped. It's refunded only after a return or a successful recall that named it.
-- Leaving out payments that failed, a unit is charged at most its cost, and is refunded at most what its successful charges took. The same holds for the order's totals.
+- A unit is charged only after a scan that named it, and not once it's been returned or stopped. Apart from its credit, it's refunded only after a return or a successful recall that named it.
+- Leaving out payments that failed, a unit is charged at most its cost, and is refunded at most what its successful charges took, counting its credit. The same holds for the order's totals.
+- Leaving out payments that failed, a credit is paid at most once. Once every payment has succeeded, been retried or been written off, it has been paid.
 - A unit that was lost or written off has no charge or refund that has succeeded or still could, and doesn't keep the hold open.
 - A refund can't be written off, and one that has failed can always be retried.
-- Once every payment has succeeded, been retried or been written off, the units that the customer has paid for are exactly those that were scanned and not returned, stopped or written off. They've paid nothing for a unit that was canceled in time, and nothing at all if every unit is gone: out of stock, lost, canceled in time or returned.
+- Once every payment has succeeded, been retried or been written off, the units that the customer has paid for are exactly those that were scanned and not returned, stopped or written off, each at its cost less any credit. They've paid nothing for a unit that was canceled in time, and nothing at all if every unit is gone: out of stock, lost, canceled in time or returned.
 - Shipping is charged as soon as a unit is scanned and not gone, and only while one is. It's refunded as soon as it's paid for and every unit is gone, and no sooner. Leaving out payments that failed, each happens at most once, and neither does if it was written off.
 - The charges that haven't failed never exceed the hold. The hold is settled just when neither a unit nor the shipping can be charged any more, and the successful charges and the release then add up to it.
-- No instruction is for 0 cents, and only a payment for shipping can have no units. Each lists its units in ascending order. A payment is for exactly what its units cost, with all of the shipping or none, and has no free unit.
+- No instruction is for 0 cents, and only a payment for shipping can have no units. Each lists its units in ascending order. A charge is for exactly what its units cost, and a refund that isn't a credit is for that less their credits. Each has all of the shipping or none, and no unit whose part is 0.
 - What `units`, `hold` and `summary` show is what those events and instructions say. So a cancellation shows as pending just while its recall has no answer, and `Lost` counts as one.
 
 **For each event** (rules.stet and proved.stet). These hold for any order that loads, too.
 - A unit or the shipping is charged or refunded again only if its last try failed and was retried. No two payments have the same id.
-- A payment's `tax` is that of its units and of any shipping in it, and its `shipping_fee` is that shipping's fee. The summary's subtotal, discounts, tax and shipping fee are the order's own, and add up to its total.
-- If a unit was paid for, and is returned or stopped, it shows a refund. If it shipped and is kept, it shows a charge, unless it's free. Each is issued in the step that first shows it.
+- A unit's first `CreditRequested` issues one refund, with the next id, for just that unit and amount, and so does the retry of its failed payment. Its tax is the unit's tax, times the amount, divided by the unit's cost, and rounded down. Its shipping fee is 0.
+- No event about a credit or its payment charges or releases anything, or changes the hold, the shipping or any other fact of a unit. Later charges and the release follow the rules above, in which credits play no part.
+- Any other payment's `tax` is that of its units and of any shipping in it, less that of their credits if it's a refund, and its `shipping_fee` is that shipping's fee. The summary's subtotal, discounts, tax and shipping fee are the order's own, and add up to its total.
+- If a unit was paid for, and is returned or stopped, it shows a refund, unless its credit is for its whole cost. If it shipped and is kept, it shows a charge, unless it's free. Each is issued in the step that first shows it.
 - A cancellation during packing issues a recall, and stays pending until the warehouse answers for that unit.
 - A unit becomes `Returned` only by a return that names it while it shows as `Shipped`.
 - Once an event has been accepted, a repeat of it is accepted, issues nothing and changes nothing, whatever came in between. A refused event changes nothing either.
@@ -112,11 +119,11 @@ A line's discount and tax are split evenly over its own units. The order's disco
 A saved order loads as it was, and `load` never returns an order other than the one that its text says. Every call comes to an end, and none panics, apart from the one case below. The proofs assume that memory doesn't run out, and they stop at the library's edge: they can't show that the backend stores and sends what it's told to, or that the services tell the truth.
 
 ## What's checked at run time
-- `load` refuses a row that lacks a field, and tests each order against the claims on `Order`, which placing it and `apply` are proved to keep. It has to have units, with one price for each line, even parts of its discount and tax, fair shares and a total that fits. The facts of each unit and of the shipping have to fit together and fit the hold, nothing free or lost can have a charge, a refund can't be written off, and a payment id has one kind and one result wherever it's used. A row from before checkouts is tested against the rules in old_rows.stet, from which those claims are proved to follow. `load` sees no history, so it can't notice an edit that keeps those rules, such as another price or fee, a unit that's been removed or a higher `next_payment`.
+- `load` refuses a row that lacks a field, and tests each order against the claims on `Order`, which placing it and `apply` are proved to keep. It has to have units, with one price for each line, even parts of its discount and tax, fair shares and a total that fits. The facts of each unit and of the shipping have to fit together and fit the hold, nothing free or lost can have a charge, a refund can't be written off, and a payment id has one kind and one result wherever it's used. A credit has to be from 1 cent to its unit's cost, after a charge that succeeded, with an id that nothing else has. A row from before credits is tested against the rules in old_rows.stet, from which those claims are proved to follow. `load` sees no history, so it can't notice an edit that keeps those rules, such as another price, fee or credit, a unit that's been removed or a higher `next_payment`.
 - `apply` panics if an order would have 2^63 payments, which takes an edited row. Rust gets an error, and the order stays as it was.
 
 ## What's only tested
 - Which units get the spare cents of the order's discounts, which `Refusal` or `BadOrder` is given as the reason, and the order of the instructions that one event returns.
 - That an order comes to an end, with its stock and its hold let go, if the services answer, every unit that's ordered out is scanned, stopped or reported lost, and each failed payment is retried until it succeeds or is written off. Otherwise the hold can stay open. tests/world.tests runs orders against a simulated customer, warehouse and payment service, whose events are late, crossed and repeated.
-- That those rules leave out the states that no events lead to, in this version or an earlier one, for an order of one unit with no retries or shipping, and for the shipping beside one free unit. For other orders, tests/load.tests only has examples. It also removes each field in turn, and loads three rows that earlier versions saved.
+- That those rules leave out the states that no events lead to, in this version or an earlier one, for an order of one unit with no retries or shipping, with or without a credit, and for the shipping beside one free unit. For other orders, tests/load.tests only has examples. It also removes each field in turn, and loads three rows that earlier versions saved. tests/credit.tests loads a fourth.
 - The Rust backend, with racing threads, and the crate, with orders of 200,000 units.

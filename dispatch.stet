@@ -43,12 +43,23 @@ pub spec fn is_exact(
     and payment.shipping_fee == fee
 }
 
-spec fn cents_at(units: [Unit], number: Int, task: Task) -> Int {
-  if units.get(number) is some(unit) { unit.cents_due(task) } else { 0 }
+// A charge is for the unit's cost. A refund is for a credit that's still to be issued, or else for
+// what any credit has left.
+pub spec fn cents_at(units: [Unit], number: Int, task: Task) -> Int {
+  unit = units.get(number) else return 0
+  if task == :charge { return unit.price.cost() }
+  if unit.credit is :given(cents, :unasked) {
+    cents
+  } else {
+    unit.price.cost() - unit.credit.cents()
+  }
 }
 
-spec fn tax_at(units: [Unit], number: Int, task: Task) -> Int {
-  if units.get(number) is some(unit) { unit.tax_due(task) } else { 0 }
+pub spec fn tax_at(units: [Unit], number: Int, task: Task) -> Int {
+  unit = units.get(number) else return 0
+  if task == :charge { return unit.price.tax }
+  credited = unit.price.tax_in(unit.credit.cents())
+  if unit.credit is :given(_, :unasked) { credited } else { unit.price.tax - credited }
 }
 
 // What depends only on the prices isn't affected by the rest of a unit.
@@ -63,6 +74,18 @@ pub proof fn same_prices(a: [Unit], b: [Unit]) {
         == payment.units.sum(n => cents_at(b, n, :charge))
       and payment.units.sum(n => tax_at(a, n, :charge))
         == payment.units.sum(n => tax_at(b, n, :charge))
+  }
+}
+
+pub proof fn same_refunds(a: [Unit], b: [Unit]) {
+  require a.size == b.size
+  require every n in 0..a.size { a[n].price == b[n].price and a[n].credit == b[n].credit }
+
+  claim every payment: Payment {
+    payment.units.sum(n => cents_at(a, n, :refund))
+        == payment.units.sum(n => cents_at(b, n, :refund))
+      and payment.units.sum(n => tax_at(a, n, :refund))
+        == payment.units.sum(n => tax_at(b, n, :refund))
   }
 }
 
@@ -236,6 +259,10 @@ fn payment_for(
   claim result.shipping_fee == shipping.fee
 
   proof sum_le(numbers, n => tax_at(units, n, task), n => cents_at(units, n, task))
+  prove every n in numbers { units[n].tax_due(task) == tax_at(units, n, task) }
+  prove numbers.sum(n => units[n].tax_due(task)) == numbers.sum(n => tax_at(units, n, task))
+  prove every n in numbers { units[n].cents_due(task) == cents_at(units, n, task) }
+  prove numbers.sum(n => units[n].cents_due(task)) == numbers.sum(n => cents_at(units, n, task))
   Payment {
     id,
     units: numbers,

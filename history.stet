@@ -13,10 +13,29 @@ pub spec data History {
   shipping: Int,
   events: List<Event> = [],
   instructions: List<Instruction> = [],
+  // Those of the instructions that answered an event which asks for a credit.
+  credits: List<Instruction> = [],
 }
 
 pub spec fn History.then(self, event: Event, instructions: [Instruction]) -> History {
-  History { ..self, events: @events + [event], instructions: @instructions + instructions }
+  History {
+    ..self,
+    events: @events + [event],
+    instructions: @instructions + instructions,
+    credits: if @asks_for_a_credit(event) { @credits + instructions } else { @credits },
+  }
+}
+
+pub spec fn History.asks_for_a_credit(self, event: Event) -> Bool {
+  event is :credit_requested(_, _) or (event is :retry_requested(id) and @is_credit(id))
+}
+
+pub spec fn History.is_credit(self, id: PaymentId) -> Bool {
+  any instruction in @credits { id_of(instruction) == id }
+}
+
+pub spec fn History.gives_credit(self, instruction: Instruction) -> Bool {
+  id_of(instruction) is some(id) and @is_credit(id)
 }
 
 pub spec fn History.total(self) -> Int { @costs.sum() + @shipping }
@@ -145,10 +164,15 @@ pub spec fn History.has_given_up_on(self, n: UnitNumber) -> Bool {
   }
 }
 
-// The amount of the first credit that was accepted for the unit, or 0.
-pub spec fn History.credit(self, n: Int) -> Int {
-  first = @events.first_where(event => event is :credit_requested(number, _) and number == n)
-  if first is some(:credit_requested(_, cents)) { cents } else { 0 }
+// The amount of the credit that was accepted for the unit, or 0.
+pub spec fn History.credit(self, n: Int) -> Int { last_credit(@events, n) }
+
+spec fn last_credit(events: [Event], n: Int) -> Int {
+  claim result >= 0
+
+  last = events.last() else return 0
+  if last is :credit_requested(number, cents) and number == n { return cents }
+  last_credit(events[..events.size - 1], n)
 }
 
 // Which payments to add up: those that have moved money, or also those that still may.
@@ -163,11 +187,17 @@ pub spec fn History.counts(self, counting: Counting, instruction: Instruction) -
 
 pub spec fn cost_of(costs: [Int], n: Int) -> Int { costs.get(n) else 0 }
 
-// The unit's part of all the charges, or of all the refunds.
+// The unit's part of a payment that names it.
+pub spec fn History.cents_in(self, instruction: Instruction, n: Int) -> Int {
+  if instruction is not :refund(_) { return cost_of(@costs, n) }
+  if @gives_credit(instruction) { @credit(n) } else { cost_of(@costs, n) - @credit(n) }
+}
+
+// The unit's part of all the charges, or of all the refunds, which include its credit.
 pub spec fn History.cents_for(self, n: Int, task: Task, counting: Counting) -> Int {
   @instructions.sum(
     instruction => if is_for(instruction, task, n) and @counts(counting, instruction) {
-      cost_of(@costs, n)
+      @cents_in(instruction, n)
     } else {
       0
     }
@@ -175,26 +205,38 @@ pub spec fn History.cents_for(self, n: Int, task: Task, counting: Counting) -> I
 }
 
 // What a payment is for beyond its units.
-pub spec fn shipping_in(instruction: Instruction, costs: [Int]) -> Int {
+pub spec fn History.shipping_in(self, instruction: Instruction) -> Int {
   opaque
-  cents_of(instruction) - units_of(instruction).sum(n => cost_of(costs, n))
+  cents_of(instruction) - units_of(instruction).sum(n => @cents_in(instruction, n))
 }
 
-// Something that's paid for.
-pub spec type Item = unit(UnitNumber) | shipping
+// Something that a payment is for.
+pub spec type Item = unit(UnitNumber) | credit(UnitNumber) | shipping
 
 pub spec fn History.covers(self, instruction: Instruction, task: Task, item: Item) -> Bool {
   match item {
-    :unit(n) => is_for(instruction, task, n)
-    :shipping => task_of(instruction) == task and shipping_in(instruction, @costs) != 0
+    :unit(n) => is_for(instruction, task, n) and (task == :charge or not @gives_credit(instruction))
+    :credit(n) => is_for(instruction, task, n) and @gives_credit(instruction)
+    :shipping => task_of(instruction) == task and @shipping_in(instruction) != 0
   }
+}
+
+// What the payments for the unit's credit come to.
+pub spec fn History.cents_credited(self, n: UnitNumber, counting: Counting) -> Int {
+  @instructions.sum(
+    instruction => if @covers(instruction, :refund, :credit(n)) and @counts(counting, instruction) {
+      cents_of(instruction)
+    } else {
+      0
+    }
+  )
 }
 
 // The shipping's part of all the charges, or of all the refunds.
 pub spec fn History.cents_for_shipping(self, task: Task, counting: Counting) -> Int {
   @instructions.sum(
     instruction => if task_of(instruction) == task and @counts(counting, instruction) {
-      shipping_in(instruction, @costs)
+      @shipping_in(instruction)
     } else {
       0
     }
@@ -263,17 +305,20 @@ pub spec fn History.has_no_open_payment(self) -> Bool {
 }
 
 // An instruction is never for nothing, and lists units of the order in ascending order. A payment
-// is for what its units cost, with all of the shipping or none, and has no free unit.
-pub spec fn is_well_formed(instruction: Instruction, costs: [Int], shipping: Int) -> Bool {
+// is for its units' parts, none of which is 0, with all of the shipping or none. A credit is a
+// refund for one unit and no shipping.
+pub spec fn History.is_well_formed(self, instruction: Instruction) -> Bool {
   units = units_of(instruction)
-  (every n in units { n < costs.size })
+  (every n in units { n < @costs.size })
     and (every i in 1..units.size { units[i - 1] < units[i] })
+    and (not @gives_credit(instruction)
+      or (instruction is :refund(_) and units.size == 1 and @shipping_in(instruction) == 0))
     and match instruction {
       :release_hold(cents) => cents > 0
       :charge(payment) | :refund(payment) => {
         payment.cents > 0
-          and (shipping_in(instruction, costs) == 0 or shipping_in(instruction, costs) == shipping)
-          and every n in units { cost_of(costs, n) > 0 }
+          and (@shipping_in(instruction) == 0 or @shipping_in(instruction) == @shipping)
+          and every n in units { @cents_in(instruction, n) > 0 }
       }
       else => not units.is_empty()
     }
@@ -296,7 +341,7 @@ pub spec fn History.allows(self, event: Event) -> Bool {
     :lost(units) => @may_answer(units, :ship, [:shipped, :returned, :recall_succeeded])
     :recall_succeeded(units) => @may_answer(units, :recall, [:recall_failed, :lost])
     :recall_failed(units) => @may_answer(units, :recall, [:recall_succeeded])
-    :credit_requested(n, cents) => @events.has(event) or @may_credit(n, cents)
+    :credit_requested(n, cents) => n < @costs.size and cents >= 1 and @may_credit(n, cents)
     :payment_succeeded(id) => @has_issued(id) and not @has_failed(id)
     :payment_failed(id) => @has_issued(id) and not @has_succeeded(id)
     :retry_requested(id) => @has_failed(id) and not @was_written_off(id)
@@ -305,10 +350,8 @@ pub spec fn History.allows(self, event: Event) -> Bool {
 }
 
 spec fn History.may_credit(self, n: UnitNumber, cents: Int) -> Bool {
-  n < @costs.size
-    and @is_with_customer(n)
-    and @credit(n) == 0
-    and 1 <= cents <= @cents_for(n, :charge, :succeeded)
+  if @credit(n) > 0 { return cents == @credit(n) }
+  @is_with_customer(n) and cents <= @cents_for(n, :charge, :succeeded)
 }
 
 spec fn History.may_answer(self, units: [UnitNumber], task: Task, opposites: [News]) -> Bool {

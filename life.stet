@@ -11,6 +11,11 @@ pub proof fn just_the_true_events_are_accepted(order: Order, history: History, e
 
   if event.payment() is some(id) {
     a_payment_shows_its_result(order, history, id)
+  } else if event is :credit_requested(n, _) {
+    if n < order.units.size {
+      a_unit_shows_its_money(order, history, n, :succeeded)
+      unfold has_the_news(order.units[n], n, history)
+    }
   } else {
     prove (order.refusal(event) is none) == every n in event.units() {
       n < order.units.size and order.units[n].refusal(n, event) is none
@@ -29,7 +34,8 @@ pub proof fn the_warehouse_is_asked_only_once(order: Order, history: History, n:
 }
 
 // An instruction names a unit only after the events that call for it. So a unit that's canceled
-// before packing is never ordered out, and one that the customer kept is never refunded.
+// before packing is never ordered out, and one that the customer kept is never refunded, except for
+// a credit.
 pub proof fn each_instruction_has_its_cause(
   before: Order,
   earlier: History,
@@ -50,7 +56,9 @@ pub proof fn each_instruction_has_its_cause(
     :recall => earlier.has_asked(:ship, n) and not is_wanted
     :release_stock => history.was_told(:reserved, n) and history.was_canceled_in_time(n)
     :charge => history.is_with_customer(n)
-    :refund => history.was_told(:returned, n) or history.was_told(:recall_succeeded, n)
+    :refund => history.was_told(:returned, n)
+      or history.was_told(:recall_succeeded, n)
+      or (earlier.asks_for_a_credit(event) and history.credit(n) > 0)
   }
 
   claim not history.was_told(:lost, n)
@@ -58,6 +66,7 @@ pub proof fn each_instruction_has_its_cause(
   claim if task == :release_stock { not history.was_told(:returned, n) }
 
   a_step_keeps_the_match(before, earlier, event, after, instructions)
+  a_step_knows_its_credits(before, earlier, event, after, instructions)
   only_what_is_needed_is_asked(before, event, after, instructions, task, n)
   prove has_the_news(after.units[n], n, history) and has_the_asks(after.units[n], n, history)
   prove has_the_asks(before.units[n], n, earlier) and after.units[n].is_sound()
@@ -94,9 +103,7 @@ pub proof fn the_warehouse_is_asked_all_that_is_due(order: Order, history: Histo
 pub proof fn every_instruction_is_well_formed(order: Order, history: History) {
   require order.matches(history)
 
-  claim every instruction in history.instructions {
-    is_well_formed(instruction, history.costs, history.shipping)
-  }
+  claim every instruction in history.instructions { history.is_well_formed(instruction) }
 }
 
 // Even if every open payment succeeds, a unit is charged at most its cost, and is refunded at most
@@ -112,7 +119,8 @@ pub proof fn no_unit_is_overcharged_or_overrefunded(order: Order, history: Histo
 }
 
 // Once the payments have gone through, the customer has paid the cost of each unit that they have,
-// and nothing for one that never shipped, or was canceled in time, sent back or written off.
+// less its credit, and nothing for one that never shipped, or was canceled in time, sent back or
+// written off.
 pub proof fn customers_end_up_paying_for_what_they_have(
   order: Order,
   history: History,
@@ -122,12 +130,27 @@ pub proof fn customers_end_up_paying_for_what_they_have(
 
   spec paid = history.cents_for(n, :charge, :succeeded) - history.cents_for(n, :refund, :succeeded)
   spec is_owed = history.is_with_customer(n) and not history.has_given_up_on(n)
-  claim paid == if is_owed { history.costs[n] } else { 0 }
+  claim paid == if is_owed { history.costs[n] - history.credit(n) } else { 0 }
   claim if history.was_canceled_in_time(n) { paid == 0 }
 
   a_unit_shows_its_money(order, history, n, :succeeded)
-  prove order.units[n].refund is :unasked | :succeeded(_)
+  no_refund_is_open(order, history, n)
   unfold has_the_asks(order.units[n], n, history)
+}
+
+// Even if every open payment succeeds, a credit is paid at most once. Once the payments have gone
+// through, it has been paid.
+pub proof fn a_credit_is_paid_once(order: Order, history: History, n: UnitNumber) {
+  require order.matches(history), n < order.units.size
+
+  claim history.cents_credited(n, :not_failed) <= history.credit(n)
+  claim if history.has_no_open_payment() {
+    history.cents_credited(n, :succeeded) == history.credit(n)
+  }
+
+  a_credit_shows_its_money(order, history, n, :succeeded)
+  a_credit_shows_its_money(order, history, n, :not_failed)
+  if history.has_no_open_payment() { no_refund_is_open(order, history, n) }
 }
 
 // No money has moved for such a unit, and none is on its way.
@@ -174,16 +197,16 @@ pub proof fn shipping_moves_only_for_its_cause(
 
   spec history = earlier.then(event, instructions)
   claim every instruction in instructions {
-    if earlier.covers(instruction, :charge, :shipping) { history.is_any_kept() }
+    if history.covers(instruction, :charge, :shipping) { history.is_any_kept() }
   }
 
   claim every instruction in instructions {
-    if earlier.covers(instruction, :refund, :shipping) { history.is_all_gone() }
+    if history.covers(instruction, :refund, :shipping) { history.is_all_gone() }
   }
 
   a_step_keeps_the_match(before, earlier, event, after, instructions)
   the_delivery_tells_the_history(after, history)
-  shipping_is_carried_when_due(before, event, after, instructions)
+  shipping_is_carried_when_due(before, earlier, event, after, instructions)
 }
 
 // Neither of shipping's payments is left for a later event.
@@ -214,11 +237,8 @@ pub proof fn customers_who_keep_nothing_pay_nothing(order: Order, history: Histo
     prove order.shipping.refund is :unasked | :succeeded(_)
   }
 
-  prove every n, unit in order.units {
-    (unit.charge is :succeeded(_)) == (unit.refund is :succeeded(_))
-  } by {
-    prove is_the_latest(unit.refund, :refund, :unit(n), history)
-    prove unit.refund is :unasked | :succeeded(_)
+  prove every n, unit in order.units { unit.charged() == refund_on(unit, :succeeded) } by {
+    no_refund_is_open(order, history, n)
     prove unit.is_gone() and unit.is_sound() and not unit.needs(:refund, order.hold.is_authorized())
   }
 
@@ -334,6 +354,8 @@ pub proof fn the_view_tells_the_history(order: Order, history: History, n: UnitN
   claim seen.refunded == history.cents_for(n, :refund, :succeeded)
   claim is_the_latest(seen.charge, :charge, :unit(n), history)
   claim is_the_latest(seen.refund, :refund, :unit(n), history)
+  claim seen.credit == history.credit(n)
+  claim is_the_latest(seen.credit_payment, :refund, :credit(n), history)
   claim seen.status == history.status(n) and seen.cancellation == history.cancellation(n)
   claim if history.events.has(:authorized) {
     order.hold() is :held | :settled

@@ -70,6 +70,14 @@ pub fn Event.units(self) -> [UnitNumber] {
   }
 }
 
+pub spec fn Event.names(self, n: Int) -> Bool {
+  if self is :credit_requested(number, _) {
+    number == n
+  } else {
+    any number in @units() { number == n }
+  }
+}
+
 // Returns the payment that the event is about.
 pub fn Event.payment(self) -> PaymentId? {
   match self {

@@ -8,8 +8,7 @@ must only panic explicitly
 import json { Json }
 import ./dispatch
 import ./history {
-  Counting, History, Item, News, cents_of, cost_of, id_of, is_for, is_well_formed, released_by,
-  shipping_in, tells,
+  Counting, History, Item, News, cents_of, cost_of, id_of, is_for, released_by, tells,
 }
 import ./hold { Hold }
 import ./messages { Event, Instruction, Payment, PaymentId, Refusal, UnitNumber }
@@ -212,6 +211,10 @@ export fn Order.from_checkout(checkout: Checkout, max_units: Size) -> Order fail
   units = prices.map(price => Unit.new(price))
   prove units.map(unit => unit.price) == prices
   proof the_costs_add_up(units)
+  prove units.sum(unit => unit.price.full) == checkout.subtotal()
+  prove units.sum(unit => unit.price.line_discount) == checkout.lines.sum(line => line.discount)
+  prove units.sum(unit => unit.price.discount) == checkout.discounts.sum()
+  prove units.sum(unit => unit.price.tax) == checkout.lines.sum(line => line.tax)
   shipping = Shipping.new(checkout.shipping_fee, checkout.shipping_tax)
   Order { units, discount: checkout.discounts.sum(), shipping, hold: :awaited, next_payment: 0 }
 }
@@ -286,6 +289,7 @@ export fn Order.apply(edit self, event: Event) -> List<Instruction> fails Refusa
   proof what_is_gone_stays_gone(self, event, context, issued)
   proof units_stay_sound(self, event, context, issued, next_payment)
   proof payments_still_agree(self, event, context, issued, next_payment)
+  proof credits_still_stand_alone(self, event, context, issued, next_payment)
 
   // No event makes a unit need the hold again.
   prove if hold == :settled {

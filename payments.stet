@@ -56,22 +56,57 @@ pub fn have_separate_credits(units: [Unit], shipping: Shipping) -> Bool {
 
   credits = sorted_credits(units)
   if credits.is_empty() { return true }
-  for i in 1..credits.size {
-    if credits[i - 1].id() == credits[i].id() { return false }
-  }
-
-  share_no_id([shipping.charge, shipping.refund], credits)
+  has_no_id_twice(credits)
+    and share_no_id([shipping.charge, shipping.refund], credits)
     and share_no_id(units.map(unit => unit.charge), credits)
     and share_no_id(units.map(unit => unit.refund), credits)
 }
 
+fn has_no_id_twice(sorted: [Transfer]) -> Bool {
+  proved require sorted.sorted((a, b) => sort_key(a) < sort_key(b))
+  claim result == sorted.all_distinct(transfer => sort_key(transfer))
+
+  for i in 1..sorted.size {
+    if sort_key(sorted[i - 1]) == sort_key(sorted[i]) { return false }
+  }
+
+  true
+}
+
+spec fn have_distinct_credits(units: [Unit]) -> Bool {
+  every i, a in units {
+    every j in 0..i {
+      a.credit.payment() == :unasked
+        or sort_key(a.credit.payment()) != sort_key(units[j].credit.payment())
+    }
+  }
+}
+
+spec fn are_the_credits_of(credits: [Transfer], units: [Unit]) -> Bool {
+  (every unit in units {
+    unit.credit.payment() == :unasked or credits.has(unit.credit.payment())
+  })
+    and every credit in credits {
+      credit != :unasked and any unit in units { unit.credit.payment() == credit }
+    }
+}
+
 fn sorted_credits(units: [Unit]) -> List<Transfer> {
+  claim result.sorted((a, b) => sort_key(a) < sort_key(b)) and are_the_credits_of(result, units)
+  claim result.all_distinct(transfer => sort_key(transfer)) == have_distinct_credits(units)
+
   var credits = List<Transfer>()
-  for unit in units {
+  for n, unit in units {
+    invariant are_the_credits_of(credits, units[..n])
+    invariant credits.all_distinct(transfer => sort_key(transfer))
+      == have_distinct_credits(units[..n])
+
     if unit.credit.payment() != :unasked { credits.push(unit.credit.payment()) }
   }
 
+  spec unsorted = credits
   credits.sort_by_int(transfer => sort_key(transfer))
+  proof permutation_distinct(credits, unsorted, transfer => sort_key(transfer))
   credits
 }
 

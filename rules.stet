@@ -30,12 +30,34 @@ pub proof fn only_shipped_units_are_charged(
     }
   }
 
-  dispatch.same_prices(before.units, heard(before.units, event))
+  spec units = heard(before.units, event)
+  dispatch.same_prices(before.units, units)
+  prove every n, unit in units {
+    if unit.needs(:charge, true) {
+      view.view_of(after.units[n]).status == :shipped
+        and before.units[n].charge is :unasked | :failed(_)
+    }
+  }
+
+  prove every instruction in instructions {
+    if instruction is :charge(payment) {
+      dispatch.is_exact(
+        payment,
+        :charge,
+        units,
+        before.shipping,
+        after.shipping.charge == :pending(payment.id),
+      )
+        and every n in payment.units {
+          units[n].needs(:charge, true) and after.units[n].charge == :pending(payment.id)
+        }
+    }
+  }
 }
 
-// A refund is for the exact price of units that were charged that price, and that have no other
-// refund that's pending or has succeeded. It includes the shipping just if that shows it as its
-// refund.
+// A refund is a credit, or else is for the exact price, less any credit, of units that were charged
+// that price, and that have no other such refund that's pending or has succeeded. It includes the
+// shipping just if that shows it as its refund.
 pub proof fn only_what_was_charged_is_refunded(
   before: Order,
   event: Event,
@@ -44,7 +66,8 @@ pub proof fn only_what_was_charged_is_refunded(
 ) {
   require is_step(before, event, after, instructions)
 
-  claim every instruction in instructions {
+  spec is_for_a_credit = any n: UnitNumber { before.is_about_credit(event, n) }
+  claim is_for_a_credit or every instruction in instructions {
     if instruction is :refund(payment) {
       dispatch.is_exact(
         payment,
@@ -61,7 +84,92 @@ pub proof fn only_what_was_charged_is_refunded(
     }
   }
 
-  dispatch.same_prices(before.units, heard(before.units, event))
+  spec units = heard(before.units, event)
+  if not is_for_a_credit {
+    prove every n, unit in before.units {
+      units[n].price == unit.price
+        and units[n].credit == unit.credit
+        and not unit.needs_its_credit()
+    } by {
+      prove not before.is_about_credit(event, n)
+        and not unit.needs(:refund, before.hold.is_authorized())
+    }
+
+    dispatch.same_refunds(before.units, units)
+  }
+}
+
+// A first request issues a credit, and so does the retry of its failed payment. Each is one refund,
+// with the next id, for just that unit, amount and tax. No other event about it issues anything.
+pub proof fn a_credit_is_a_refund_of_its_own(
+  before: Order,
+  event: Event,
+  after: Order,
+  instructions: [Instruction],
+  n: UnitNumber,
+) {
+  require is_step(before, event, after, instructions), before.is_about_credit(event, n)
+
+  spec was = before.units[n]
+  spec cents = if event is :credit_requested(_, asked) { asked } else { was.credit.cents() }
+  spec is_due = was.credit == :absent or event is :retry_requested(_)
+  claim was.charge is :succeeded(_) and 1 <= cents <= was.price.cost()
+  claim instructions.size == if is_due { 1 } else { 0 }
+  claim every instruction in instructions {
+    instruction is :refund(payment)
+      and payment.id == before.next_payment
+      and payment.units == [n]
+      and payment.cents == cents
+      and payment.tax == was.price.tax * cents / was.price.cost()
+      and payment.shipping_fee == 0
+      and was.credit.payment() is :unasked | :failed(_)
+      and after.units[n].credit == :given(cents, :pending(payment.id))
+  }
+
+  spec units = heard(before.units, event)
+  only_the_credit_hears(before, event, n)
+  a_credit_leaves_the_rest_alone(before, event, after, instructions, n)
+  prove was.is_sound() and not was.needs(:refund, before.hold.is_authorized())
+  prove units[n].needs_its_credit() == is_due and units[n].credit.cents() == cents
+  a_credit_makes_nothing_else_due(before, event, n)
+  only_one_unit_is_refunded(before, event, after, instructions, n)
+  a_step_issues_the_refunds(before, event, after, instructions, n)
+  prove every instruction in instructions { is_for(instruction, :refund, n) }
+  prove was.price.tax_in(cents) == was.price.tax * cents / was.price.cost()
+}
+
+// No event about a credit charges or releases anything, or changes anything but that credit.
+pub proof fn a_credit_leaves_the_rest_alone(
+  before: Order,
+  event: Event,
+  after: Order,
+  instructions: [Instruction],
+  n: UnitNumber,
+) {
+  require is_step(before, event, after, instructions), before.is_about_credit(event, n)
+
+  claim after.hold == before.hold and after.shipping == before.shipping
+  claim every m, unit in before.units { m == n or after.units[m] == unit }
+  claim without_credit(after.units[n]) == without_credit(before.units[n])
+  claim Delivery.of(after.units) == Delivery.of(before.units)
+  claim every instruction in instructions { instruction is :refund(_) }
+
+  only_the_credit_hears(before, event, n)
+  a_credit_makes_nothing_else_due(before, event, n)
+  spec units = heard(before.units, event)
+  prove before.hold.after(event) == before.hold
+  prove every m, unit in units { m == n or after.units[m] == unit }
+  prove without_credit(after.units[n]) == without_credit(units[n])
+  credits_are_nothing_to_the_hold(before.units, after.units, n)
+  prove after.shipping == before.shipping
+  prove after.hold == before.hold
+  prove every instruction in instructions { instruction is :refund(_) } by {
+    prove not dispatch.units_of(instruction).is_empty()
+    spec m = dispatch.units_of(instruction)[0]
+    prove m < units.size
+      and dispatch.task_of(instruction) is some(task)
+      and units[m].needs(task, before.hold.is_authorized())
+  }
 }
 
 // A unit's record can be trusted: its price stays, it's shipped only by a scan, and its payments
@@ -84,6 +192,13 @@ pub proof fn the_record_follows_the_events(
       and (now.parcel != :shipped
         or was.parcel == :shipped
         or (event is :shipped(numbers) and numbers.has(n)))
+  }
+
+  claim every n, was in before.units {
+    now = after.units[n].credit
+    follows(was.credit.payment(), event, now.payment())
+      and (now.cents() == was.credit.cents()
+        or (was.credit == :absent and event == :credit_requested(n, now.cents())))
   }
 
   if event is :written_off(id) { a_write_off_is_of_a_whole_charge(before, id) }
@@ -184,25 +299,30 @@ pub proof fn what_is_pending_was_issued(
       and (now.refund == was.refund
         or now.refund is not :pending(_)
         or dispatch.asks(instructions, :refund, n))
+      and (now.credit == was.credit
+        or now.credit.payment() is not :pending(_)
+        or dispatch.asks(instructions, :refund, n))
       and (now.recall == was.recall
         or now.recall != :pending
         or dispatch.asks(instructions, :recall, n))
   }
 }
 
-// In any order, a unit that the customer doesn't have, and that they paid for, is being refunded.
-// And a unit that they do have is being charged, unless it's free.
+// In any order, a unit that the customer doesn't have, and that they paid for, is being refunded,
+// unless its credit is for all of that. And a unit that they do have is being charged, unless it's
+// free.
 pub proof fn customers_pay_for_what_they_keep(order: Order) {
   claim every unit in order.units {
     seen = view.view_of(unit)
     is_kept = seen.status == :shipped
     seen.refunded <= seen.charged
       and seen.charged == (if seen.charge is :succeeded(_) { unit.price.cost() } else { 0 })
+      and (seen.credit == 0) == (seen.credit_payment == :unasked)
       and is_kept == (unit.parcel == :shipped and seen.cancellation != :accepted)
       and if is_kept {
         seen.refund == :unasked and (seen.charge != :unasked or unit.price.cost() == 0)
       } else {
-        seen.charged == 0 or seen.refund != :unasked
+        seen.charged == seen.credit or seen.refund != :unasked
       }
   }
 }
@@ -293,6 +413,7 @@ pub spec fn Order.knows(self, event: Event) -> Bool {
         and not @has_transfer(:written_off(id))
     }
     :written_off(id) => @has_transfer(:written_off(id))
+    :credit_requested(n, _) => n < @units.size and @units[n].knows(event)
     else => every n in event.units() { n < @units.size and @units[n].knows(event) }
   }
 }
@@ -317,6 +438,13 @@ pub proof fn an_accepted_event_is_known_for_good(
 
   units_only_learn(before, event, after, instructions)
   nothing_is_forgotten(before, after)
+  if event is :credit_requested(n, _) {
+    prove n < before.units.size and before.units[n].refusal(n, event) is none
+    prove heard(before.units, event)[n] == before.units[n].after(event)
+    prove heard(before.units, event)[n].knows(event)
+    prove after.units[n].knows(event)
+  }
+
   if event.payment() is not none {
     a_payment_result_is_known(before, event, after, instructions)
   }

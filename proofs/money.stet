@@ -12,8 +12,7 @@ proof fn a_unit_shows_its_money(order: Order, history: History, n: UnitNumber, c
   spec unit = order.units[n]
   claim history.cents_for(n, :charge, counting)
     == if is_counted(unit.charge, counting) { unit.price.cost() } else { 0 }
-  claim history.cents_for(n, :refund, counting)
-    == if is_counted(unit.refund, counting) { unit.price.cost() } else { 0 }
+  claim history.cents_for(n, :refund, counting) == refund_on(unit, counting)
 
   only_the_latest_counts(
     unit.charge,
@@ -28,11 +27,94 @@ proof fn a_unit_shows_its_money(order: Order, history: History, n: UnitNumber, c
     unit.refund,
     :refund,
     :unit(n),
-    cost_of(history.costs, n),
+    unit.uncredited(),
     history,
     order.next_payment,
     counting,
   )
+  only_the_latest_counts(
+    unit.credit.payment(),
+    :refund,
+    :credit(n),
+    unit.credit.cents(),
+    history,
+    order.next_payment,
+    counting,
+  )
+  a_unit_is_paid_by_item(history, n, counting)
+}
+
+proof fn a_unit_is_paid_by_item(history: History, n: UnitNumber, counting: Counting) {
+  spec cost = cost_of(history.costs, n)
+  claim history.cents_for(n, :charge, counting)
+    == paid_for(history, :charge, :unit(n), cost, counting)
+  claim history.cents_for(n, :refund, counting)
+    == paid_for(history, :refund, :unit(n), cost - history.credit(n), counting)
+      + paid_for(history, :refund, :credit(n), history.credit(n), counting)
+}
+
+// What an item's payments come to, if it has the same part of each.
+spec fn paid_for(history: History, task: Task, item: Item, cents: Int, counting: Counting) -> Int {
+  history.instructions.sum(
+    instruction => if history.covers(instruction, task, item)
+        and history.counts(counting, instruction) {
+      cents
+    } else {
+      0
+    }
+  )
+}
+
+proof fn a_credit_shows_its_money(
+  order: Order,
+  history: History,
+  n: UnitNumber,
+  counting: Counting,
+) {
+  require order.matches(history), n < order.units.size
+
+  spec payment = order.units[n].credit.payment()
+  claim history.cents_credited(n, counting)
+    == if is_counted(payment, counting) { history.credit(n) } else { 0 }
+
+  a_credit_moves_whole(history, n, counting)
+  only_the_latest_counts(
+    payment,
+    :refund,
+    :credit(n),
+    history.credit(n),
+    history,
+    order.next_payment,
+    counting,
+  )
+}
+
+proof fn a_credit_moves_whole(history: History, n: UnitNumber, counting: Counting) {
+  require are_well_formed(history.instructions, history)
+
+  claim history.cents_credited(n, counting)
+    == paid_for(history, :refund, :credit(n), history.credit(n), counting)
+
+  prove every instruction in history.instructions {
+    if history.covers(instruction, :refund, :credit(n)) {
+      cents_of(instruction) == history.credit(n)
+    }
+  } by {
+    prove history.is_well_formed(instruction)
+    unfold history.shipping_in(instruction)
+  }
+}
+
+proof fn no_refund_is_open(order: Order, history: History, n: UnitNumber) {
+  require order.matches(history), n < order.units.size, history.has_no_open_payment()
+
+  spec unit = order.units[n]
+  claim unit.refund is :unasked | :succeeded(_)
+  claim unit.credit is :absent | :given(_, :succeeded(_))
+
+  prove unit.is_sound() and not unit.needs(:refund, order.hold.is_authorized())
+  unfold is_the_latest(unit.refund, :refund, :unit(n), history)
+  unfold is_the_latest(unit.credit.payment(), :refund, :credit(n), history)
 }
 
 proof fn shipping_shows_its_money(order: Order, history: History, counting: Counting) {
@@ -57,18 +139,10 @@ proof fn shipping_shows_its_money(order: Order, history: History, counting: Coun
 }
 
 proof fn shipping_moves_whole(history: History, task: Task, counting: Counting) {
-  require are_well_formed(history.instructions, history.costs, history.shipping),
-    task is :charge | :refund
+  require are_well_formed(history.instructions, history), task is :charge | :refund
 
   claim history.cents_for_shipping(task, counting)
-    == history.instructions.sum(
-      instruction => if history.covers(instruction, task, :shipping)
-          and history.counts(counting, instruction) {
-        history.shipping
-      } else {
-        0
-      }
-    )
+    == paid_for(history, task, :shipping, history.shipping, counting)
 }
 
 proof fn only_the_latest_counts(
@@ -83,14 +157,8 @@ proof fn only_the_latest_counts(
   require is_the_latest(transfer, task, item, history)
   require has_payments_below(history, limit), have_distinct_ids(history.instructions)
 
-  claim history.instructions.sum(
-    instruction => if history.covers(instruction, task, item)
-        and history.counts(counting, instruction) {
-      cost
-    } else {
-      0
-    }
-  ) == if is_counted(transfer, counting) { cost } else { 0 }
+  claim paid_for(history, task, item, cost, counting)
+    == if is_counted(transfer, counting) { cost } else { 0 }
 
   // The item's earlier payments were retried, so they failed. And only one payment has this id.
   prove every instruction in history.instructions {
@@ -107,7 +175,12 @@ spec fn charges_on(units: [Unit], counting: Counting) -> Int {
 
 spec fn refunds_on(units: [Unit], counting: Counting) -> Int {
   opaque
-  units.sum(unit => if is_counted(unit.refund, counting) { unit.price.cost() } else { 0 })
+  units.sum(unit => refund_on(unit, counting))
+}
+
+spec fn refund_on(unit: Unit, counting: Counting) -> Int {
+  credited = if is_counted(unit.credit.payment(), counting) { unit.credit.cents() } else { 0 }
+  credited + if is_counted(unit.refund, counting) { unit.uncredited() } else { 0 }
 }
 
 proof fn the_counted_costs_compare(units: [Unit]) {
@@ -137,16 +210,14 @@ proof fn the_units_add_up(order: Order, history: History, counting: Counting) {
   prove every n, unit in order.units {
     history.cents_for(n, :charge, counting)
         == (if is_counted(unit.charge, counting) { unit.price.cost() } else { 0 })
-      and history.cents_for(n, :refund, counting)
-        == (if is_counted(unit.refund, counting) { unit.price.cost() } else { 0 })
+      and history.cents_for(n, :refund, counting) == refund_on(unit, counting)
   } by {
     a_unit_shows_its_money(order, history, n, counting)
   }
 }
 
 proof fn payments_add_up_by_unit(history: History, task: Task, counting: Counting) {
-  require are_well_formed(history.instructions, history.costs, history.shipping),
-    task is :charge | :refund
+  require are_well_formed(history.instructions, history), task is :charge | :refund
 
   spec numbers = range_list(0, history.costs.size)
   claim history.cents(task, counting) - history.cents_for_shipping(task, counting)
@@ -177,7 +248,7 @@ spec fn whole_of(
   counting: Counting,
 ) -> Int {
   if dispatch.task_of(instruction) == task and history.counts(counting, instruction) {
-    cents_of(instruction) - shipping_in(instruction, history.costs)
+    cents_of(instruction) - history.shipping_in(instruction)
   } else {
     0
   }
@@ -191,7 +262,7 @@ spec fn part_of(
   counting: Counting,
 ) -> Int {
   if is_for(instruction, task, n) and history.counts(counting, instruction) {
-    cost_of(history.costs, n)
+    history.cents_in(instruction, n)
   } else {
     0
   }
@@ -203,33 +274,38 @@ proof fn a_payment_is_its_parts(
   task: Task,
   counting: Counting,
 ) {
-  require is_well_formed(instruction, history.costs, history.shipping), task is :charge | :refund
+  require history.is_well_formed(instruction), task is :charge | :refund
 
   claim whole_of(history, instruction, task, counting)
     == range_list(0, history.costs.size).sum(n => part_of(history, instruction, n, task, counting))
 
-  each_is_counted_once(dispatch.units_of(instruction), history.costs)
+  each_is_counted_once(dispatch.units_of(instruction), history, instruction)
 }
 
-spec fn cost_if_in(numbers: [UnitNumber], costs: [Int], n: Int) -> Int {
-  if any number in numbers { number == n } { cost_of(costs, n) } else { 0 }
+spec fn cents_if_in(
+  numbers: [UnitNumber],
+  history: History,
+  instruction: Instruction,
+  n: Int,
+) -> Int {
+  if any number in numbers { number == n } { history.cents_in(instruction, n) } else { 0 }
 }
 
-proof fn each_is_counted_once(numbers: [UnitNumber], costs: [Int]) {
-  require every n in numbers { n < costs.size }
+proof fn each_is_counted_once(numbers: [UnitNumber], history: History, instruction: Instruction) {
+  require every n in numbers { n < history.costs.size }
   require every i in 1..numbers.size { numbers[i - 1] < numbers[i] }
 
-  claim numbers.sum(n => cost_of(costs, n))
-    == range_list(0, costs.size).sum(n => cost_if_in(numbers, costs, n))
+  claim numbers.sum(n => history.cents_in(instruction, n))
+    == range_list(0, history.costs.size).sum(n => cents_if_in(numbers, history, instruction, n))
 
   if numbers.last() is some(last) {
     spec rest = numbers[..numbers.size - 1]
-    each_is_counted_once(rest, costs)
+    each_is_counted_once(rest, history, instruction)
     sum_differs_at(
-      range_list(0, costs.size),
+      range_list(0, history.costs.size),
       last,
-      n => cost_if_in(numbers, costs, n),
-      n => cost_if_in(rest, costs, n),
+      n => cents_if_in(numbers, history, instruction, n),
+      n => cents_if_in(rest, history, instruction, n),
     )
   }
 }

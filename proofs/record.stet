@@ -9,8 +9,9 @@ pub spec fn Order.matches(self, history: History) -> Bool {
     and @hold.is_authorized() == history.events.has(:authorized)
     and (@hold != :awaited) == (history.events.has(:authorized) or history.events.has(:declined))
     and has_payments_below(history, @next_payment)
+    and has_credits_below(history, @next_payment)
     and have_distinct_ids(history.instructions)
-    and are_well_formed(history.instructions, history.costs, history.shipping)
+    and are_well_formed(history.instructions, history)
     and released_by(history.instructions) == @released()
     and is_the_latest(@shipping.charge, :charge, :shipping, history)
     and is_the_latest(@shipping.refund, :refund, :shipping, history)
@@ -19,6 +20,8 @@ pub spec fn Order.matches(self, history: History) -> Bool {
         and has_the_asks(unit, n, history)
         and is_the_latest(unit.charge, :charge, :unit(n), history)
         and is_the_latest(unit.refund, :refund, :unit(n), history)
+        and has_the_credit(unit, n, history)
+        and is_the_latest(unit.credit.payment(), :refund, :credit(n), history)
     }
 }
 
@@ -39,9 +42,14 @@ spec fn has_payments_below(history: History, limit: Int) -> Bool {
   }
 }
 
-spec fn are_well_formed(instructions: [Instruction], costs: [Int], shipping: Int) -> Bool {
+spec fn has_credits_below(history: History, limit: Int) -> Bool {
   opaque
-  every instruction in instructions { is_well_formed(instruction, costs, shipping) }
+  every id: PaymentId { id < limit or not history.is_credit(id) }
+}
+
+spec fn are_well_formed(instructions: [Instruction], history: History) -> Bool {
+  opaque
+  every instruction in instructions { history.is_well_formed(instruction) }
 }
 
 spec fn have_distinct_ids(instructions: [Instruction]) -> Bool {
@@ -95,6 +103,20 @@ spec fn has_the_asks(unit: Unit, n: UnitNumber, history: History) -> Bool {
     and history.times_asked(:release_stock, n) == one_if(unit.stock == :released)
 }
 
+// Once a refund names a unit, it can't be given a new credit, which would change its part of that.
+spec fn has_the_credit(unit: Unit, n: UnitNumber, history: History) -> Bool {
+  history.credit(n) == unit.credit.cents()
+    and (unit.credit != :absent
+      or unit.parcel == :returned
+      or unit.recall == :succeeded
+      or is_in_no_refund(n, history.instructions))
+}
+
+spec fn is_in_no_refund(n: UnitNumber, instructions: [Instruction]) -> Bool {
+  opaque
+  every instruction in instructions { not is_for(instruction, :refund, n) }
+}
+
 spec fn one_if(is_true: Bool) -> Int {
   if is_true { 1 } else { 0 }
 }
@@ -113,7 +135,10 @@ pub proof fn a_step_keeps_the_match(
   spec later = history.then(event, instructions)
   just_the_true_events_are_accepted(before, history, event)
   a_step_uses_the_next_ids(before, history, event, after, instructions)
-  a_step_is_well_formed(before, event, after, instructions)
+  a_step_knows_its_credits(before, history, event, after, instructions)
+  a_step_is_well_formed(before, history, event, after, instructions)
+  earlier_payments_read_the_same(before, history, event, after, instructions)
+  prove are_well_formed(later.instructions, later)
   a_step_records_the_release(before, history, event, after, instructions)
   a_step_records_the_shipping(before, history, event, after, instructions)
   prove after.costs() == before.costs()
@@ -128,7 +153,10 @@ pub proof fn a_step_keeps_the_match(
   prove every n, unit in after.units {
     is_the_latest(unit.charge, :charge, :unit(n), later)
       and is_the_latest(unit.refund, :refund, :unit(n), later)
+      and has_the_credit(unit, n, later)
+      and is_the_latest(unit.credit.payment(), :refund, :credit(n), later)
   } by {
+    a_step_records_the_credit(before, history, event, after, instructions, n)
     a_step_records_the_payments(before, history, event, after, instructions, n)
   }
 }
@@ -196,8 +224,10 @@ proof fn only_what_is_needed_is_asked(
       :release_stock => unit.stock == :released and unit.parcel != :returned
       :charge =>
         unit.parcel == :shipped and unit.recall != :succeeded and unit.charge is :pending(_)
-      :refund =>
-        (unit.parcel == :returned or unit.recall == :succeeded) and unit.charge is :succeeded(_)
+      :refund => unit.charge is :succeeded(_)
+        and (unit.parcel == :returned
+          or unit.recall == :succeeded
+          or (heard(before.units, event)[n].needs_its_credit() and unit.credit.cents() > 0))
     }
   }
 
@@ -243,13 +273,14 @@ proof fn a_payment_shows_its_result(order: Order, history: History, id: PaymentI
 
   if history.instructions.first_where(instruction => id_of(instruction) == id)
       is some(instruction) {
-    prove is_well_formed(instruction, history.costs, history.shipping)
+    prove history.is_well_formed(instruction)
     if dispatch.units_of(instruction).first() is some(n) {
       prove n < order.units.size
       prove is_for(instruction, :charge, n) or is_for(instruction, :refund, n)
       prove history.was_retried(id)
         or order.units[n].charge.id() == id
         or order.units[n].refund.id() == id
+        or order.units[n].credit.payment().id() == id
     } else {
       prove history.was_retried(id)
         or order.shipping.charge.id() == id
@@ -296,30 +327,268 @@ proof fn no_id_is_skipped(before: Order, event: Event, after: Order, instruction
   }
 }
 
-proof fn a_step_is_well_formed(
+proof fn a_step_records_the_credit(
   before: Order,
+  history: History,
+  event: Event,
+  after: Order,
+  instructions: [Instruction],
+  n: UnitNumber,
+) {
+  require is_step(before, event, after, instructions), n < before.units.size
+  require has_the_credit(before.units[n], n, history)
+
+  spec later = history.then(event, instructions)
+  claim has_the_credit(after.units[n], n, later)
+  claim later.credit(n) == heard(before.units, event)[n].credit.cents()
+  claim later.credit(n) == history.credit(n) or is_in_no_refund(n, history.instructions)
+
+  only_a_request_sets_a_credit(history, event, instructions, n)
+  prove heard(before.units, event)[n].needs(:refund, true) or is_in_no_refund(n, instructions)
+  prove if is_in_no_refund(n, history.instructions) and is_in_no_refund(n, instructions) {
+    is_in_no_refund(n, later.instructions)
+  }
+}
+
+proof fn only_a_request_sets_a_credit(
+  history: History,
+  event: Event,
+  instructions: [Instruction],
+  n: UnitNumber,
+) {
+  claim history.then(event, instructions).credit(n)
+    == if event is :credit_requested(number, cents) and number == n {
+      cents
+    } else {
+      history.credit(n)
+    }
+
+  prove (history.events + [event])[..history.events.size] == history.events
+}
+
+// What the history takes for a credit is what the order issued as one.
+proof fn a_step_knows_its_credits(
+  before: Order,
+  history: History,
   event: Event,
   after: Order,
   instructions: [Instruction],
 ) {
-  require is_step(before, event, after, instructions)
+  require before.matches(history), is_step(before, event, after, instructions)
 
-  claim are_well_formed(instructions, before.costs(), before.shipping.cost())
+  spec later = history.then(event, instructions)
+  spec is_due = any unit in heard(before.units, event) { unit.needs_its_credit() }
+  claim if is_due { history.asks_for_a_credit(event) }
+  claim has_credits_below(later, after.next_payment)
+  claim every instruction in instructions {
+    id_of(instruction) is none or later.gives_credit(instruction) == is_due
+  }
 
-  spec units = heard(before.units, event)
-  shipping_is_carried_when_due(before, event, after, instructions)
-  prove every instruction in instructions {
-    is_well_formed(instruction, before.costs(), before.shipping.cost())
+  claim every instruction in history.instructions {
+    later.gives_credit(instruction) == history.gives_credit(instruction)
+  }
+
+  a_credit_is_due_when_asked_for(before, history, event)
+  if before.knows(event) {
+    a_known_event_does_nothing(before, event, after, instructions)
+  }
+
+  no_payment_is_issued_twice(before, event, after, instructions)
+  new_credits_have_new_ids(history, event, instructions, before.next_payment, after.next_payment)
+}
+
+proof fn new_credits_have_new_ids(
+  history: History,
+  event: Event,
+  instructions: [Instruction],
+  first: Int,
+  next: Int,
+) {
+  require has_credits_below(history, first), has_payments_below(history, first), first <= next
+  require every instruction in instructions {
+    if id_of(instruction) is some(id) { first <= id < next }
+  }
+
+  spec later = history.then(event, instructions)
+  claim has_credits_below(later, next)
+  claim every instruction in instructions {
+    id_of(instruction) is none
+      or later.gives_credit(instruction) == history.asks_for_a_credit(event)
+  }
+
+  claim every instruction in history.instructions {
+    later.gives_credit(instruction) == history.gives_credit(instruction)
+  }
+
+  unfold has_credits_below(history, first)
+  prove every instruction in history.instructions {
+    if id_of(instruction) is some(id) { history.has_issued(id) and id < first }
+  }
+}
+
+proof fn a_credit_is_due_when_asked_for(order: Order, history: History, event: Event) {
+  require order.matches(history), order.refusal(event) is none
+
+  spec units = heard(order.units, event)
+  spec is_due = any unit in units { unit.needs_its_credit() }
+  claim if is_due { history.asks_for_a_credit(event) }
+  claim if history.asks_for_a_credit(event) { is_due or order.knows(event) }
+
+  if units.find_where(unit => unit.needs_its_credit()) is some(n) {
+    prove not order.units[n].needs(:refund, order.hold.is_authorized())
+    unfold is_the_latest(order.units[n].credit.payment(), :refund, :credit(n), history)
+    prove history.asks_for_a_credit(event)
+  } else if event is :credit_requested(n, _) {
+    prove not units[n].needs_its_credit()
+  } else if event is :retry_requested(id) and history.is_credit(id) {
+    only_a_credit_has_its_id(order, history, id)
+    prove every n, unit in order.units { unit.credit.payment() != :failed(id) } by {
+      prove not units[n].needs_its_credit()
+    }
+  }
+}
+
+proof fn only_a_credit_has_its_id(order: Order, history: History, id: PaymentId) {
+  require order.matches(history), history.is_credit(id)
+
+  claim order.shipping.charge.id() != id and order.shipping.refund.id() != id
+  claim every unit in order.units { unit.charge.id() != id and unit.refund.id() != id }
+
+  prove every instruction in history.instructions {
+    if id_of(instruction) == id {
+      instruction is :refund(_) and history.shipping_in(instruction) == 0
+    }
+  }
+}
+
+proof fn earlier_payments_read_the_same(
+  before: Order,
+  history: History,
+  event: Event,
+  after: Order,
+  instructions: [Instruction],
+) {
+  require before.matches(history), is_step(before, event, after, instructions)
+
+  spec later = history.then(event, instructions)
+  claim read_the_same(history, later) and are_well_formed(history.instructions, later)
+
+  a_step_knows_its_credits(before, history, event, after, instructions)
+  prove every n in 0..history.costs.size {
+    later.credit(n) == history.credit(n) or is_in_no_refund(n, history.instructions)
   } by {
-    if instruction is :charge(payment) | :refund(payment) {
-      prove every n in payment.units { n < units.size and cost_of(before.costs(), n) > 0 } by {
-        prove n < units.size and (units[n].needs(:charge, true) or units[n].needs(:refund, true))
-        prove before.units[n].is_sound()
-        prove before.units[n].price.cost() > 0
-      }
+    a_step_records_the_credit(before, history, event, after, instructions, n)
+  }
 
-      prove payment.units.is_empty() or payment.units.sum(n => cost_of(before.costs(), n)) > 0
-      unfold shipping_in(instruction, before.costs())
+  prove every instruction in history.instructions {
+    later.shipping_in(instruction) == history.shipping_in(instruction)
+      and later.is_well_formed(instruction)
+  } by {
+    a_payment_reads_the_same(history, later, instruction)
+  }
+}
+
+spec fn read_the_same(history: History, later: History) -> Bool {
+  opaque
+  every instruction in history.instructions {
+    later.gives_credit(instruction) == history.gives_credit(instruction)
+      and later.shipping_in(instruction) == history.shipping_in(instruction)
+  }
+}
+
+proof fn a_payment_reads_the_same(history: History, later: History, instruction: Instruction) {
+  require later.costs == history.costs, later.shipping == history.shipping
+  require history.is_well_formed(instruction)
+  require later.gives_credit(instruction) == history.gives_credit(instruction)
+  require every n in 0..history.costs.size {
+    later.credit(n) == history.credit(n) or not is_for(instruction, :refund, n)
+  }
+
+  claim later.shipping_in(instruction) == history.shipping_in(instruction)
+  claim later.is_well_formed(instruction)
+
+  prove every n in dispatch.units_of(instruction) {
+    later.cents_in(instruction, n) == history.cents_in(instruction, n)
+  }
+
+  sum_same(
+    dispatch.units_of(instruction),
+    n => later.cents_in(instruction, n),
+    n => history.cents_in(instruction, n),
+  )
+  prove later.shipping_in(instruction) == history.shipping_in(instruction)
+}
+
+proof fn a_step_pays_what_is_due(
+  before: Order,
+  history: History,
+  event: Event,
+  after: Order,
+  instructions: [Instruction],
+) {
+  require before.matches(history), is_step(before, event, after, instructions)
+
+  spec later = history.then(event, instructions)
+  spec units = heard(before.units, event)
+  claim every instruction in instructions {
+    if instruction is :charge(payment) | :refund(payment)
+        and dispatch.task_of(instruction) is some(task) {
+      every n in payment.units {
+        later.cents_in(instruction, n) == dispatch.cents_at(units, n, task)
+          and later.cents_in(instruction, n) > 0
+      }
+    }
+  }
+
+  a_step_knows_its_credits(before, history, event, after, instructions)
+  if units.find_where(unit => unit.needs_its_credit()) is some(n) {
+    a_credit_is_due_alone(before, event, n)
+  }
+
+  prove every n, unit in units {
+    later.credit(n) == unit.credit.cents()
+      and cost_of(later.costs, n) == unit.price.cost()
+      and (unit.credit == :absent or unit.credit.cents() > 0)
+  } by {
+    a_step_records_the_credit(before, history, event, after, instructions, n)
+    prove before.units[n].is_sound()
+  }
+}
+
+proof fn a_step_is_well_formed(
+  before: Order,
+  history: History,
+  event: Event,
+  after: Order,
+  instructions: [Instruction],
+) {
+  require before.matches(history), is_step(before, event, after, instructions)
+
+  spec later = history.then(event, instructions)
+  claim are_well_formed(instructions, later)
+
+  shipping_is_carried_when_due(before, history, event, after, instructions)
+  a_step_pays_what_is_due(before, history, event, after, instructions)
+  prove every instruction in instructions {
+    if later.gives_credit(instruction) {
+      instruction is :refund(payment)
+        and payment.units.size == 1
+        and later.shipping_in(instruction) == 0
+    }
+  } by {
+    a_step_knows_its_credits(before, history, event, after, instructions)
+    if heard(before.units, event).find_where(unit => unit.needs_its_credit()) is some(n) {
+      a_credit_is_due_alone(before, event, n)
+      a_credit_leaves_the_rest_alone(before, event, after, instructions, n)
+      a_credit_is_a_refund_of_its_own(before, event, after, instructions, n)
+    }
+  }
+
+  prove every instruction in instructions { later.is_well_formed(instruction) } by {
+    if instruction is :charge(payment) | :refund(payment) {
+      prove every n in payment.units { later.cents_in(instruction, n) > 0 }
+      prove payment.units.is_empty() or payment.units.sum(n => later.cents_in(instruction, n)) > 0
+      unfold later.shipping_in(instruction)
       prove payment.cents > 0
     }
   }
@@ -327,58 +596,59 @@ proof fn a_step_is_well_formed(
 
 proof fn shipping_is_carried_when_due(
   before: Order,
+  history: History,
   event: Event,
   after: Order,
   instructions: [Instruction],
 ) {
-  require is_step(before, event, after, instructions)
+  require before.matches(history), is_step(before, event, after, instructions)
 
+  spec later = history.then(event, instructions)
   spec shipping = before.shipping.after(event)
   spec delivery = Delivery.of(after.units)
+  spec units = heard(before.units, event)
   claim every instruction in instructions {
     if instruction is :charge(_) | :refund(_) and dispatch.task_of(instruction) is some(task) {
-      shipping_in(instruction, before.costs())
-        == if shipping.needs(task, delivery) { shipping.cost() } else { 0 }
-    }
-  }
-
-  spec units = heard(before.units, event)
-  spec costs = before.costs()
-
-  prove every instruction in instructions {
-    if instruction is :charge(payment) | :refund(payment)
-        and dispatch.task_of(instruction) is some(task) {
-      payment.cents - payment.units.sum(n => cost_of(costs, n))
+      later.shipping_in(instruction)
         == if shipping.needs(task, delivery) { shipping.cost() } else { 0 }
     }
   } by {
-    if instruction is :charge(payment) | :refund(payment)
-        and dispatch.task_of(instruction) is some(task) {
-      a_payment_is_for_its_costs(
-        payment,
+    if instruction is :charge(_) | :refund(_) and dispatch.task_of(instruction) is some(task) {
+      a_payment_is_for_its_parts(
+        later,
+        instruction,
         task,
         units,
         shipping,
         shipping.needs(task, delivery),
-        costs,
       )
     }
   }
+
+  a_step_pays_what_is_due(before, history, event, after, instructions)
 }
 
-proof fn a_payment_is_for_its_costs(
-  payment: Payment,
+proof fn a_payment_is_for_its_parts(
+  history: History,
+  instruction: Instruction,
   task: Task,
   units: [Unit],
   shipping: Shipping,
   has_shipping: Bool,
-  costs: [Int],
 ) {
-  require dispatch.is_exact(payment, task, units, shipping, has_shipping), costs.size == units.size
-  require every n, unit in units { costs[n] == unit.price.cost() }
+  require instruction is :charge(payment) | :refund(payment)
+    and dispatch.is_exact(payment, task, units, shipping, has_shipping)
+  require every n in dispatch.units_of(instruction) {
+    history.cents_in(instruction, n) == dispatch.cents_at(units, n, task)
+  }
 
-  claim payment.cents - payment.units.sum(n => cost_of(costs, n))
-    == if has_shipping { shipping.cost() } else { 0 }
+  claim history.shipping_in(instruction) == if has_shipping { shipping.cost() } else { 0 }
+
+  sum_same(
+    dispatch.units_of(instruction),
+    n => history.cents_in(instruction, n),
+    n => dispatch.cents_at(units, n, task),
+  )
 }
 
 proof fn a_step_records_the_payments(
@@ -389,18 +659,20 @@ proof fn a_step_records_the_payments(
   instructions: [Instruction],
   n: UnitNumber,
 ) {
-  require is_step(before, event, after, instructions), history.allows(event), n < before.units.size
-  require has_payments_below(history, before.next_payment)
-  require is_the_latest(before.units[n].charge, :charge, :unit(n), history)
-  require is_the_latest(before.units[n].refund, :refund, :unit(n), history)
+  require before.matches(history), is_step(before, event, after, instructions)
+  require history.allows(event), n < before.units.size
 
-  claim is_the_latest(after.units[n].charge, :charge, :unit(n), history.then(event, instructions))
-  claim is_the_latest(after.units[n].refund, :refund, :unit(n), history.then(event, instructions))
+  spec later = history.then(event, instructions)
+  claim is_the_latest(after.units[n].charge, :charge, :unit(n), later)
+  claim is_the_latest(after.units[n].refund, :refund, :unit(n), later)
+  claim is_the_latest(after.units[n].credit.payment(), :refund, :credit(n), later)
 
   spec was = before.units[n]
   spec now = after.units[n]
   spec limit = before.next_payment
-  if event is :written_off(id) { a_write_off_is_of_a_whole_charge(before, id) }
+  a_step_knows_its_credits(before, history, event, after, instructions)
+  earlier_payments_read_the_same(before, history, event, after, instructions)
+  a_unit_moves_with_the_step(before, later, event, after, instructions, n)
   a_transfer_stays_the_latest(
     was.charge,
     now.charge,
@@ -421,6 +693,64 @@ proof fn a_step_records_the_payments(
     instructions,
     limit,
   )
+  a_transfer_stays_the_latest(
+    was.credit.payment(),
+    now.credit.payment(),
+    :refund,
+    :credit(n),
+    history,
+    event,
+    instructions,
+    limit,
+  )
+}
+
+proof fn a_unit_moves_with_the_step(
+  before: Order,
+  later: History,
+  event: Event,
+  after: Order,
+  instructions: [Instruction],
+  n: UnitNumber,
+) {
+  require is_step(before, event, after, instructions), n < before.units.size
+  require every instruction in instructions {
+    id_of(instruction) is none
+      or later.gives_credit(instruction)
+        == any unit in heard(before.units, event) { unit.needs_its_credit() }
+  }
+
+  spec was = before.units[n]
+  spec now = after.units[n]
+  spec limit = before.next_payment
+  claim moves(was.charge, now.charge, :charge, :unit(n), later, event, instructions, limit)
+  claim moves(was.refund, now.refund, :refund, :unit(n), later, event, instructions, limit)
+  claim moves(
+    was.credit.payment(),
+    now.credit.payment(),
+    :refund,
+    :credit(n),
+    later,
+    event,
+    instructions,
+    limit,
+  )
+
+  if event is :written_off(id) { a_write_off_is_of_a_whole_charge(before, id) }
+  if heard(before.units, event).find_where(unit => unit.needs_its_credit()) is some(m) {
+    a_credit_is_due_alone(before, event, m)
+  }
+
+  spec unit = heard(before.units, event)[n]
+  prove unit.charge == was.charge.after(event) and unit.refund == was.refund.after(event)
+  prove unit.credit.payment() == was.credit.payment().after(event)
+  a_step_issues_the_refunds(before, event, after, instructions, n)
+  prove every instruction in instructions {
+    if is_for(instruction, :refund, n) {
+      later.gives_credit(instruction) == unit.needs_its_credit()
+        and unit.needs_its_credit() != unit.needs_its_refund()
+    }
+  }
 }
 
 proof fn a_step_records_the_shipping(
@@ -430,10 +760,8 @@ proof fn a_step_records_the_shipping(
   after: Order,
   instructions: [Instruction],
 ) {
-  require is_step(before, event, after, instructions), history.allows(event)
-  require history.costs == before.costs(), has_payments_below(history, before.next_payment)
-  require is_the_latest(before.shipping.charge, :charge, :shipping, history)
-  require is_the_latest(before.shipping.refund, :refund, :shipping, history)
+  require before.matches(history), is_step(before, event, after, instructions)
+  require history.allows(event)
 
   claim is_the_latest(after.shipping.charge, :charge, :shipping, history.then(event, instructions))
   claim is_the_latest(after.shipping.refund, :refund, :shipping, history.then(event, instructions))
@@ -442,13 +770,38 @@ proof fn a_step_records_the_shipping(
   spec now = after.shipping
   spec limit = before.next_payment
   if event is :written_off(id) { a_write_off_is_of_a_whole_charge(before, id) }
-  shipping_is_carried_when_due(before, event, after, instructions)
+  shipping_is_carried_when_due(before, history, event, after, instructions)
+  earlier_payments_read_the_same(before, history, event, after, instructions)
   a_transfer_stays_the_latest(
     was.charge, now.charge, :charge, :shipping, history, event, instructions, limit,
   )
   a_transfer_stays_the_latest(
     was.refund, now.refund, :refund, :shipping, history, event, instructions, limit,
   )
+}
+
+// The transfer hears the event, and is pending under a new id just if an instruction covers its
+// item.
+spec fn moves(
+  was: Transfer,
+  now: Transfer,
+  task: Task,
+  item: Item,
+  later: History,
+  event: Event,
+  instructions: [Instruction],
+  limit: Int,
+) -> Bool {
+  (every instruction in instructions {
+    if later.covers(instruction, task, item) {
+      was.after(event) == :unasked
+        and id_of(instruction) is some(id)
+        and now == :pending(id)
+        and id >= limit
+    }
+  })
+    and (now == was.after(event)
+      or any instruction in instructions { later.covers(instruction, task, item) })
 }
 
 proof fn a_transfer_stays_the_latest(
@@ -461,21 +814,17 @@ proof fn a_transfer_stays_the_latest(
   instructions: [Instruction],
   limit: Int,
 ) {
+  spec later = history.then(event, instructions)
+
   require has_payments_below(history, limit), history.allows(event)
-  require is_the_latest(was, task, item, history)
-  require every instruction in instructions {
-    if history.covers(instruction, task, item) {
-      was.after(event) == :unasked
-        and id_of(instruction) is some(id)
-        and now == :pending(id)
-        and id >= limit
-    }
+  require is_the_latest(was, task, item, history), read_the_same(history, later)
+  require moves(was, now, task, item, later, event, instructions, limit)
+
+  claim is_the_latest(now, task, item, later)
+
+  prove every instruction in history.instructions {
+    later.covers(instruction, task, item) == history.covers(instruction, task, item)
   }
-
-  require now == was.after(event)
-    or any instruction in instructions { history.covers(instruction, task, item) }
-
-  claim is_the_latest(now, task, item, history.then(event, instructions))
 }
 
 proof fn the_delivery_tells_the_history(order: Order, history: History) {
