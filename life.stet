@@ -148,6 +148,7 @@ pub proof fn a_credit_is_paid_once(order: Order, history: History, n: UnitNumber
     history.cents_credited(n, :succeeded) == history.credit(n)
   }
 
+  // However the payments are counted, they come to the credit or to nothing.
   a_credit_shows_its_money(order, history, n, :succeeded)
   a_credit_shows_its_money(order, history, n, :not_failed)
   if history.has_no_open_payment() { no_refund_is_open(order, history, n) }

@@ -98,6 +98,8 @@ fn sorted_credits(units: [Unit]) -> List<Transfer> {
   var credits = List<Transfer>()
   for n, unit in units {
     invariant are_the_credits_of(credits, units[..n])
+
+    // An id is here twice just if two of the units so far share it.
     invariant credits.all_distinct(transfer => sort_key(transfer))
       == have_distinct_credits(units[..n])
 

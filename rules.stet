@@ -161,10 +161,8 @@ pub proof fn a_credit_leaves_the_rest_alone(
   prove every m, unit in units { m == n or after.units[m] == unit }
   prove without_credit(after.units[n]) == without_credit(units[n])
   credits_are_nothing_to_the_hold(before.units, after.units, n)
-  prove after.shipping == before.shipping
   prove after.hold == before.hold
   prove every instruction in instructions { instruction is :refund(_) } by {
-    prove not dispatch.units_of(instruction).is_empty()
     spec m = dispatch.units_of(instruction)[0]
     prove m < units.size
       and dispatch.task_of(instruction) is some(task)

@@ -94,15 +94,6 @@ proof fn a_credit_moves_whole(history: History, n: UnitNumber, counting: Countin
 
   claim history.cents_credited(n, counting)
     == paid_for(history, :refund, :credit(n), history.credit(n), counting)
-
-  prove every instruction in history.instructions {
-    if history.covers(instruction, :refund, :credit(n)) {
-      cents_of(instruction) == history.credit(n)
-    }
-  } by {
-    prove history.is_well_formed(instruction)
-    unfold history.shipping_in(instruction)
-  }
 }
 
 proof fn no_refund_is_open(order: Order, history: History, n: UnitNumber) {

@@ -362,8 +362,6 @@ proof fn only_a_request_sets_a_credit(
     } else {
       history.credit(n)
     }
-
-  prove (history.events + [event])[..history.events.size] == history.events
 }
 
 // What the history takes for a credit is what the order issued as one.
@@ -418,11 +416,6 @@ proof fn new_credits_have_new_ids(
 
   claim every instruction in history.instructions {
     later.gives_credit(instruction) == history.gives_credit(instruction)
-  }
-
-  unfold has_credits_below(history, first)
-  prove every instruction in history.instructions {
-    if id_of(instruction) is some(id) { history.has_issued(id) and id < first }
   }
 }
 
@@ -506,17 +499,6 @@ proof fn a_payment_reads_the_same(history: History, later: History, instruction:
 
   claim later.shipping_in(instruction) == history.shipping_in(instruction)
   claim later.is_well_formed(instruction)
-
-  prove every n in dispatch.units_of(instruction) {
-    later.cents_in(instruction, n) == history.cents_in(instruction, n)
-  }
-
-  sum_same(
-    dispatch.units_of(instruction),
-    n => later.cents_in(instruction, n),
-    n => history.cents_in(instruction, n),
-  )
-  prove later.shipping_in(instruction) == history.shipping_in(instruction)
 }
 
 proof fn a_step_pays_what_is_due(
@@ -551,7 +533,6 @@ proof fn a_step_pays_what_is_due(
       and (unit.credit == :absent or unit.credit.cents() > 0)
   } by {
     a_step_records_the_credit(before, history, event, after, instructions, n)
-    prove before.units[n].is_sound()
   }
 }
 
@@ -643,12 +624,6 @@ proof fn a_payment_is_for_its_parts(
   }
 
   claim history.shipping_in(instruction) == if has_shipping { shipping.cost() } else { 0 }
-
-  sum_same(
-    dispatch.units_of(instruction),
-    n => history.cents_in(instruction, n),
-    n => dispatch.cents_at(units, n, task),
-  )
 }
 
 proof fn a_step_records_the_payments(
@@ -821,10 +796,6 @@ proof fn a_transfer_stays_the_latest(
   require moves(was, now, task, item, later, event, instructions, limit)
 
   claim is_the_latest(now, task, item, later)
-
-  prove every instruction in history.instructions {
-    later.covers(instruction, task, item) == history.covers(instruction, task, item)
-  }
 }
 
 proof fn the_delivery_tells_the_history(order: Order, history: History) {

@@ -176,8 +176,6 @@ proof fn only_the_credit_hears(before: Order, event: Event, n: UnitNumber) {
 
   unfold payments.credits_stand_alone(before.units, before.shipping)
   prove every m, unit in before.units { m == n or units[m] == unit }
-  prove without_credit(units[n]) == without_credit(before.units[n])
-  credits_are_nothing_to_the_hold(before.units, units, n)
 }
 
 proof fn credits_are_nothing_to_the_hold(a: [Unit], b: [Unit], n: UnitNumber) {
@@ -189,12 +187,6 @@ proof fn credits_are_nothing_to_the_hold(a: [Unit], b: [Unit], n: UnitNumber) {
 
   claim Delivery.of(a) == Delivery.of(b)
   claim a.any(unit => unit.may_still_be_charged()) == b.any(unit => unit.may_still_be_charged())
-
-  prove every m, unit in a {
-    b[m].is_gone() == unit.is_gone()
-      and b[m].is_kept() == unit.is_kept()
-      and b[m].may_still_be_charged() == unit.may_still_be_charged()
-  }
 }
 
 proof fn a_credit_makes_nothing_else_due(before: Order, event: Event, n: UnitNumber) {
@@ -209,11 +201,6 @@ proof fn a_credit_makes_nothing_else_due(before: Order, event: Event, n: UnitNum
   }
 
   only_the_credit_hears(before, event, n)
-  prove every unit in before.units {
-    every task: Task { not unit.needs(task, before.hold.is_authorized()) }
-  }
-
-  prove not before.units[n].needs(:refund, before.hold.is_authorized())
 }
 
 proof fn only_one_unit_is_refunded(
@@ -246,7 +233,6 @@ proof fn only_one_unit_is_refunded(
       and units[n].needs(:refund, true)
   } by {
     if instruction is :refund(payment) {
-      prove every m in payment.units { m < units.size and units[m].needs(:refund, true) }
       a_refund_of_one_unit(payment, units, before.shipping.after(event), n)
     }
   }
@@ -267,9 +253,6 @@ proof fn a_refund_of_one_unit(payment: Payment, units: [Unit], shipping: Shippin
   require not payment.units.is_empty(), every m in payment.units { m == n }
 
   claim is_only_for(payment, units, n)
-
-  prove payment.units[0] == n and (payment.units.size < 2 or payment.units[1] > n)
-  prove payment.units == [n]
 }
 
 proof fn a_step_issues_the_refunds(
@@ -385,8 +368,6 @@ proof fn new_ids_leave_credits_alone(
   }
 
   claim payments.credits_stand_alone(issued, shipping.with_tasks_issued(context))
-
-  unfold payments.credits_stand_alone(units, shipping)
 }
 
 // `apply` has too much in view to find these quickly by itself.
