@@ -96,6 +96,20 @@ pub proof fn only_what_was_charged_is_refunded(
     }
 
     dispatch.same_refunds(before.units, units)
+    prove every instruction in instructions {
+      if instruction is :refund(payment) {
+        dispatch.is_exact(
+          payment,
+          :refund,
+          units,
+          before.shipping,
+          after.shipping.refund == :pending(payment.id),
+        )
+          and every n in payment.units {
+            units[n].needs_its_refund() and after.units[n].refund == :pending(payment.id)
+          }
+      }
+    }
   }
 }
 
@@ -393,6 +407,14 @@ pub proof fn only_a_shipped_unit_is_returned(
     was = view.view_of(unit).status
     (view.view_of(after.units[n]).status == :returned)
       == (was == :returned or (was == :shipped and tells(event, :returned, n)))
+  }
+
+  prove every n, unit in before.units {
+    if tells(event, :returned, n) { unit.refusal(n, event) is none }
+  }
+
+  prove every n, unit in before.units {
+    (after.units[n].parcel == :returned) == (unit.parcel == :returned or tells(event, :returned, n))
   }
 }
 
