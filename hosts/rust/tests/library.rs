@@ -26,6 +26,25 @@ fn a_negative_amount_is_rejected() {
 }
 
 #[test]
+fn a_negative_credit_is_rejected_and_changes_nothing() {
+    let mut order = Order::place(&[Line { price: 1000, quantity: 1 }], &[], 10).unwrap();
+    for event in [
+        Event::Authorized,
+        Event::Reserved(vec![0]),
+        Event::Shipped(vec![0]),
+        Event::PaymentSucceeded(0),
+    ] {
+        order.apply(&event).unwrap();
+    }
+
+    let row = order.save().unwrap();
+    assert!(matches!(order.apply(&Event::CreditRequested(0, -1)), Err(stet::Error::Call(_))));
+    let nothing = order.apply(&Event::CreditRequested(0, 0));
+    assert!(matches!(nothing, Err(stet::Error::Failed(Refusal::CannotCredit(0)))));
+    assert_eq!(order.save().unwrap(), row);
+}
+
+#[test]
 fn a_refusal_leaves_the_order_usable() {
     let mut order = Order::place(&[Line { price: 1000, quantity: 1 }], &[], 10).unwrap();
     let early = order.apply(&Event::Shipped(vec![0]));
