@@ -47,7 +47,7 @@ Units are numbered from 0, line by line, and an event may name any of them. `ord
 
 Shipping is charged with the first unit that ships, and refunded once every unit is out of stock, lost, canceled in time or returned. It joins that event's payment if there is one, and otherwise gets **a payment with no units**. Always move a payment's `cents`: its `tax` and `shipping_fee` are parts of that, for your books.
 
-To give money back on a unit that the customer keeps, report `CreditRequested(unit, cents)`. The amount includes tax, and can be from 1 cent to the unit's cost. The unit has to be `Shipped` and paid for, and gets only one credit. Anything else is refused with `CannotCredit`. The unit shows the amount as `credit` and its payment as `credit_payment`, and it counts as `refunded` once that has succeeded. **If the unit comes back later, it's refunded its cost less the credit,** so a credit that has failed still has to be retried.
+To give money back on a unit that the customer keeps, report `CreditRequested(unit, cents)`. The amount includes tax, and can be from 1 cent to the unit's cost. The unit has to be `Shipped` and paid for, and gets only one credit: the same amount again is a repeat. A credit that can't be given is refused with `CannotCredit`. The unit shows the amount as `credit` and its payment as `credit_payment`, and it counts as `refunded` once that has succeeded. **If the unit comes back later, it's refunded its cost less the credit,** so a credit that has failed still has to be retried.
 
 | Report | When | You may be told to |
 |-|-|-|
@@ -106,7 +106,7 @@ A line's discount and tax are split evenly over its own units. The order's disco
 - What `units`, `hold` and `summary` show is what those events and instructions say. So a cancellation shows as pending just while its recall has no answer, and `Lost` counts as one.
 
 **For each event** (rules.stet and proved.stet). These hold for any order that loads, too.
-- A unit or the shipping is charged or refunded again only if its last try failed and was retried. No two payments have the same id.
+- A unit's charge, refund or credit, or the shipping's charge or refund, is issued again only if its last try failed and was retried. No two payments have the same id.
 - A unit's first `CreditRequested` issues one refund, with the next id, for just that unit and amount, and so does the retry of its failed payment. Its tax is the unit's tax, times the amount, divided by the unit's cost, and rounded down. Its shipping fee is 0.
 - No event about a credit or its payment charges or releases anything, or changes the hold, the shipping or any other fact of a unit. Later charges and the release follow the rules above, in which credits play no part.
 - Any other payment's `tax` is that of its units and of any shipping in it, less that of their credits if it's a refund, and its `shipping_fee` is that shipping's fee. The summary's subtotal, discounts, tax and shipping fee are the order's own, and add up to its total.
