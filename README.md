@@ -83,40 +83,53 @@ A line's discount and tax are split evenly over its own units. The order's disco
 - **An earlier version can't load any row that this version saves,** so upgrade all of a database's backends together.
 
 ## What's proved
+A unit is *ordered out* by `Ship`, *scanned* by `Shipped` and *stopped* by `RecallSucceeded`. It's *canceled in time* if it was canceled before it was ordered out, or was stopped. It's *gone* once it's out of stock, lost, canceled in time or returned, and *kept* if it's scanned and not gone. Its *cost* is its price, less both discounts, plus its tax.
+
 **Placing an order** (orders.stet and pricing.stet)
-- An order is accepted just if it has from 1 to `max_units` units, its subtotal fits in 64 bits, no line has a discount above its price times its quantity or has tax but no units, the order's discounts don't exceed the prices after line discounts, and its total fits in 64 bits.
+- An order is accepted if it meets all of these, and refused otherwise. It has from 1 to `max_units` units. Its subtotal and its total fit in 64 bits. No line has a discount above its price times its quantity, or tax but no units. The order's discounts don't exceed the prices after line discounts.
 - Units are numbered line by line, and each has its own line's price, which never changes.
 - A line's discount and tax are split evenly, with spare cents to the earliest, and add up exactly over its own units.
 - The shares of the order's discounts add up to them exactly, each is less than a cent from its exact part, and no unit costs less than its tax.
 - The units' costs and the shipping add up to the checkout's total, which is what the hold is for.
 
-**Over an order's whole life** (life.stet). These hold from `place` or `from_checkout` on, for every sequence of events. They're stated of the events that were accepted and the instructions that came back, in the terms that history.stet defines.
-- Every event that can be true is accepted, and no other. An event can be true if it names units or a payment of the order, answers something that was asked, and the opposite answer hasn't been given. An approval, a decline or a cancellation needs no asking, and a retry needs a reported failure that wasn't written off. A write-off needs a failed charge that wasn't retried. A unit's first return needs a scan and no stop. A loss needs a unit that was ordered out, and not scanned, returned or stopped. A unit's first credit needs a scan, no return or stop, and an amount from 1 cent to what its successful charges took. A later one needs the same amount.
-- Each unit is reserved, ordered out, recalled and released at most once. It's reserved only after `Authorized`, ordered out only after `Reserved`, and neither once it's been canceled. Its stock is released just if it was reserved, and canceled in time, and hadn't been returned by then. None of these is left out when it's due. No instruction names a unit once it's lost.
+**Over an order's whole life** (life.stet, in the terms that history.stet defines). These hold for every sequence of events, however often the order is saved and loaded. **They aren't proved for an order that an earlier version began,** or whose row was edited.
+- An event has to name units or a payment of the order. It's then accepted in these cases, and in no other:
+  - An approval, a decline or a cancellation: always.
+  - An answer from the warehouse or the payment service: if it was asked for, and the opposite answer hasn't been given. `Lost` is the opposite of a scan or a stop.
+  - A loss: if the unit was ordered out, and not scanned, returned or stopped.
+  - A return: if the unit is kept, or was already returned.
+  - A credit: if the unit is kept, and the amount is from 1 cent to what was successfully charged for it. Once a unit has a credit, the same amount is always accepted, and no other.
+  - A retry: if the payment has failed, and wasn't written off.
+  - A write-off: if the payment is a charge that has failed, and wasn't retried.
+- Each unit is reserved, ordered out, recalled and released at most once. It's reserved only after `Authorized`, ordered out only after `Reserved`, and neither once it's been canceled. Its stock is released only if it was reserved and canceled in time, and hadn't been returned by then. None of these is left out when it's due. No instruction names a unit once it's lost.
 - A unit goes back into stock at most once, by `ReleaseStock` or by an accepted return, and a lost unit never does.
 - A unit is charged only after a scan that named it, and not once it's been returned or stopped. Apart from its credit, it's refunded only after a return or a successful recall that named it.
 - Leaving out payments that failed, a unit is charged at most its cost, and is refunded at most what its successful charges took, counting its credit. The same holds for the order's totals.
 - Leaving out payments that failed, a credit is paid at most once. Once every payment has succeeded, been retried or been written off, it has been paid.
-- A unit that was lost or written off has no charge or refund that has succeeded or still could, and doesn't keep the hold open.
+- A unit that was lost or written off has no charge or refund that has succeeded or still could, and needs no hold itself. But a written-off unit can still be kept, and then unpaid shipping keeps the whole hold open.
 - A refund can't be written off, and one that has failed can always be retried.
-- Once every payment has succeeded, been retried or been written off, the units that the customer has paid for are exactly those that were scanned and not returned, stopped or written off, each at its cost less any credit. They've paid nothing for a unit that was canceled in time, and nothing at all if every unit is gone: out of stock, lost, canceled in time or returned.
-- Shipping is charged as soon as a unit is scanned and not gone, and only while one is. It's refunded as soon as it's paid for and every unit is gone, and no sooner. Leaving out payments that failed, each happens at most once, and neither does if it was written off.
-- The charges that haven't failed never exceed the hold. The hold is settled just when neither a unit nor the shipping can be charged any more, and the successful charges and the release then add up to it.
-- No instruction is for 0 cents, and only a payment for shipping can have no units. Each lists its units in ascending order. A charge is for exactly what its units cost, and a refund that isn't a credit is for that less their credits. Each has all of the shipping or none, and no unit whose part is 0.
+- Once every payment has succeeded, been retried or been written off, the customer has paid for each kept unit that wasn't written off, at its cost less any credit, and for no other unit. If every unit is gone, they've paid nothing at all.
+- Shipping is charged as soon as a unit is kept, and only while one is. It's refunded as soon as it's paid for and every unit is gone, and no sooner. Leaving out payments that failed, each happens at most once, and neither does if it was written off.
+- The charges that haven't failed never exceed the hold. Once it's authorized, the hold is settled as soon as neither a unit nor the shipping can be charged any more, and no sooner. The successful charges and the release then add up to it.
+- No instruction is for 0 cents, and only a payment for shipping can have no units. Each lists its units in ascending order.
+- A charge is for exactly what its units cost. A refund for a return or a stop is for that, less their credits, even those that haven't been paid. Either has all of the shipping or none, and no unit whose part is 0.
 - What `units`, `hold` and `summary` show is what those events and instructions say. So a cancellation shows as pending just while its recall has no answer, and `Lost` counts as one.
 
-**For each event** (rules.stet and proved.stet). These hold for any order that loads, too.
+**For each event** (rules.stet and proved.stet). These hold for any order that loads, even an earlier version's, from the time that it's loaded.
 - A unit's charge, refund or credit, or the shipping's charge or refund, is issued again only if its last try failed and was retried. No two payments have the same id.
-- A unit's first `CreditRequested` issues one refund, with the next id, for just that unit and amount, and so does the retry of its failed payment. Its tax is the unit's tax, times the amount, divided by the unit's cost, and rounded down. Its shipping fee is 0.
-- No event about a credit or its payment charges or releases anything, or changes the hold, the shipping or any other fact of a unit. Later charges and the release follow the rules above, in which credits play no part.
-- Any other payment's `tax` is that of its units and of any shipping in it, less that of their credits if it's a refund, and its `shipping_fee` is that shipping's fee. The summary's subtotal, discounts, tax and shipping fee are the order's own, and add up to its total.
+- A new credit issues one refund, with the next id, for just that unit and amount, and so does the retry of its failed payment. Its tax is the unit's tax, times the amount, divided by the unit's cost, and rounded down. Its shipping fee is 0.
+- No event about a credit or its payment charges or releases anything, or changes the hold, the shipping or any other fact of a unit. Credits play no part in the amounts of later charges, or of the release.
+- In any other payment, `tax` is the tax on its units and on any shipping in it, and `shipping_fee` is that shipping's fee. A refund leaves out the tax of its units' credits.
+- The summary's subtotal, discounts, tax and shipping fee are the order's own, and add up to its total.
 - If a unit was paid for, and is returned or stopped, it shows a refund, unless its credit is for its whole cost. If it shipped and is kept, it shows a charge, unless it's free. Each is issued in the step that first shows it.
 - A cancellation during packing issues a recall, and stays pending until the warehouse answers for that unit.
 - A unit becomes `Returned` only by a return that names it while it shows as `Shipped`.
-- Once an event has been accepted, a repeat of it is accepted, issues nothing and changes nothing, whatever came in between. A refused event changes nothing either.
+- Once an event has been accepted, a repeat of it is accepted, issues nothing and changes nothing, whatever came in between. A refused event changes nothing either, but it isn't remembered, so a later copy may be accepted.
 - No charge or second release follows a release of the hold.
 
-A saved order loads as it was, and `load` never returns an order other than the one that its text says. Every call comes to an end, and none panics, apart from the one case below. The proofs assume that memory doesn't run out, and they stop at the library's edge: they can't show that the backend stores and sends what it's told to, or that the services tell the truth.
+An order that this version saved loads as it was, and `load` never returns an order other than the one that its text says. Converting an earlier version's row is proved to give an order that keeps the rules, but only tested to give the same order.
+
+Every call comes to an end, and none panics, apart from the one case below. The proofs assume that memory doesn't run out, and they stop at the library's edge: they can't show that the backend stores and sends what it's told to, or that the services tell the truth.
 
 ## What's checked at run time
 - `load` refuses a row that lacks a field, and tests each order against the claims on `Order`, which placing it and `apply` are proved to keep. It has to have units, with one price for each line, even parts of its discount and tax, fair shares and a total that fits. The facts of each unit and of the shipping have to fit together and fit the hold, nothing free or lost can have a charge, a refund can't be written off, and a payment id has one kind and one result wherever it's used. A credit has to be from 1 cent to its unit's cost, after a charge that succeeded, with an id that nothing else has. A row from before credits is tested against the rules in old_rows.stet, from which those claims are proved to follow. `load` sees no history, so it can't notice an edit that keeps those rules, such as another price, fee or credit, a unit that's been removed or a higher `next_payment`.
@@ -125,5 +138,6 @@ A saved order loads as it was, and `load` never returns an order other than the 
 ## What's only tested
 - Which units get the spare cents of the order's discounts, which `Refusal` or `BadOrder` is given as the reason, and the order of the instructions that one event returns.
 - That an order comes to an end, with its stock and its hold let go, if the services answer, every unit that's ordered out is scanned, stopped or reported lost, and each failed payment is retried until it succeeds or is written off. Otherwise the hold can stay open. tests/world.tests runs orders against a simulated customer, warehouse and payment service, whose events are late, crossed and repeated.
-- That those rules leave out the states that no events lead to, in this version or an earlier one, for an order of one unit with no retries or shipping, with or without a credit, and for the shipping beside one free unit. For other orders, tests/load.tests only has examples. It also removes each field in turn, and loads three rows that earlier versions saved. tests/credit.tests loads a fourth.
+- That `load` refuses a state that no events lead to, in this version or an earlier one. Every state is tried for an order of one unit with no retries or shipping, with or without a credit, and for the shipping beside one free unit. For other orders, tests/load.tests only has examples. It also removes each field in turn.
+- That an earlier version's row loads as it was, and accepts repeats of the events that it had accepted. tests/load.tests has three such rows, and tests/credit.tests a fourth.
 - The Rust backend, with racing threads, and the crate, with orders of 200,000 units.
