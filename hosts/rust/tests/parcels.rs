@@ -1,6 +1,6 @@
 //! Tests what the backend does with a scan or a return if some of its units are refused.
 use shop::{OrderId, Shop};
-use stet_orders::{Checkout, CheckoutLine, Event, Instruction, Payment};
+use stet_orders::{stet, Checkout, CheckoutLine, Event, Instruction, Line, Payment, Refusal};
 
 /// Three mugs and a lamp, which cost 978, 979, 978 and 5058. Shipping is 647, and the total 8640.
 fn packed() -> (Shop, OrderId) {
@@ -71,4 +71,62 @@ fn a_return_that_names_units_with_no_scan_is_refunded_for_the_others() {
 
     let refund = Instruction::Refund(payment(1, &[3], 5058, 375, 0));
     check(&shop, id, Event::Returned(vec![2, 3, 1, 2]), &[refund]);
+}
+
+/// Has a unit in each state that a scan or a return can find it in. Unit 9 doesn't exist.
+fn shop_with_every_kind_of_unit() -> (Shop, OrderId) {
+    let shop = Shop::default();
+    let id = shop.place(&[Line { price: 1000, quantity: 9 }], &[7]).unwrap();
+    for event in [
+        Event::Authorized,
+        Event::Reserved((1..9).collect()),
+        Event::CancelRequested(vec![7, 8]),
+        Event::Shipped(vec![3, 4, 5, 8]),
+        Event::PaymentSucceeded(0),
+        Event::Returned(vec![5]),
+        Event::Lost(vec![6]),
+        Event::RecallSucceeded(vec![7, 8]),
+    ] {
+        shop.report(id, &event).unwrap();
+    }
+    shop.take_outbox();
+    (shop, id)
+}
+
+/// Returns why a unit of that order can't have been scanned, or can't have come back.
+fn reason_against(event: &Event, unit: usize) -> Option<Refusal> {
+    match (event, unit) {
+        (_, 0) => Some(Refusal::NotAsked(unit)),
+        (_, 9) => Some(Refusal::NoSuchUnit(unit)),
+        (Event::Shipped(_), 6) => Some(Refusal::ContradictsWarehouse(unit)),
+        (Event::Returned(_), 7 | 8) => Some(Refusal::ContradictsWarehouse(unit)),
+        (Event::Returned(_), 1 | 2 | 6) => Some(Refusal::NotShipped(unit)),
+        _ => None,
+    }
+}
+
+#[test]
+fn any_parcel_does_what_its_true_units_do_alone_unless_it_may_be_for_another_order() {
+    for kind in [Event::Shipped, Event::Returned] {
+        for digits in 0..1000 {
+            let units = vec![digits / 100, digits / 10 % 10, digits % 10];
+            let event = kind(units.clone());
+            let stray = units.iter().find(|&&unit| unit == 0 || unit == 9);
+            let is_true = |&unit: &usize| stray.is_none() && reason_against(&event, unit).is_none();
+            let (twin, id) = shop_with_every_kind_of_unit();
+            twin.report(id, &kind(units.iter().copied().filter(is_true).collect())).unwrap();
+
+            let (shop, id) = shop_with_every_kind_of_unit();
+            let answer = shop.report(id, &event);
+            assert_eq!(sent(&shop), sent(&twin), "{event:?}");
+            assert_eq!(shop.units(id).unwrap(), twin.units(id).unwrap(), "{event:?}");
+            if let Some(&unit) = stray {
+                let error = answer.unwrap_err();
+                let Some(stet::Error::<Refusal>::Failed(refusal)) = error.downcast_ref() else {
+                    panic!("{event:?} got {error}")
+                };
+                assert_eq!(Some(refusal), reason_against(&event, unit).as_ref());
+            }
+        }
+    }
 }
