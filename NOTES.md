@@ -52,6 +52,7 @@ The ticket on credits leaves two things out. Taken to the letter, each would bre
 - A credited unit is still kept, even if it was credited its whole cost. A credit counts as refunded once its payment has succeeded.
 - `RecallSucceeded` after `Returned` ends the pending cancellation as `Accepted`, and issues no `ReleaseStock`.
 - `NoSuchUnit` and `NotAsked` come before any other reason for a unit. So an answer to a recall that was never issued gets `NotAsked`, even for a lost unit. Of several units, the first in the event that's refused gives the reason.
+- If every unit of a scan or a return gets `ContradictsWarehouse` or `NotShipped`, the sample backend returns those refusals as it would for some of them, and doesn't fail.
 - A refused event isn't remembered, so a copy that comes later is judged afresh, and may be accepted.
 - An event that names no units is accepted and does nothing. A unit that's named twice counts once.
 - `load` refuses a saved order that lacks a field or breaks a rule, and never repairs it. A row has no checksum.

@@ -63,11 +63,24 @@ To give money back on a unit that the customer keeps, report `CreditRequested(un
 | `RetryRequested` | You want another try at a failed payment | `Charge`, `Refund` |
 | `WrittenOff` | You give up on a failed charge | Nothing for its units |
 
-`OutOfStock`, `Lost` and `CancelRequested` may also bring a `Refund` of the shipping. Once nothing more can be charged, you're told to `ReleaseHold` for what's left, which includes the units that were lost or written off, and shipping that wasn't paid. An event that can't be true, such as a scan of a unit that was never ordered out, or a second and different result for a payment, fails with a `Refusal` that someone should look into.
-
-**If a return is refused with `NotShipped`, keep it, and report it again once the unit's scan is in.** The order doesn't remember it, so until then the customer gets no refund. Check first that it names the right unit: after the scan, a wrong one is accepted too. An event is refused whole, so report its other units again without the one that was refused.
+`OutOfStock`, `Lost` and `CancelRequested` may also bring a `Refund` of the shipping. Once nothing more can be charged, you're told to `ReleaseHold` for what's left, which includes the units that were lost or written off, and shipping that wasn't paid.
 
 A line's discount and tax are split evenly over its own units. The order's discounts are added up, and spread in proportion to the prices after line discounts. Their spare cents go to the units that rounding cost most, or else to the earliest. Each call takes time roughly in proportion to the order's units. NOTES.md has the finer rules.
+
+## If an event is refused
+An event that can't be true, such as a scan of a unit that was never ordered out, or a second and different result for a payment, fails with a `Refusal` that someone should look into. **The order refuses an event whole,** names only the first unit that's refused, and doesn't remember it. So the event's other units are up to the backend.
+
+| Refusal | What to do with the event's other units |
+|-|-|
+| `NoSuchUnit`, `NotAsked` | Record none of them, since the message may be for another order. That holds if any unit gets one of these, even after a unit that's refused for another reason |
+| `ContradictsWarehouse` or `NotShipped`, for a `Shipped` or a `Returned` | Record them, as one event and in the same transaction. Otherwise they're never charged or refunded |
+| `ContradictsWarehouse`, for any other event | None is recorded. Have someone check the message, and then report them again without the unit that was refused |
+| `CannotCredit` | There are none, since a credit names one unit |
+| `NoSuchPayment`, `ContradictsPaymentService`, `PaymentHasNotFailed`, `CannotWriteOff`, `PaymentWrittenOff` | There are none, since the event names a whole payment |
+
+`Shop::report` in hosts/rust does this for scans and returns. It returns each unit that it left out, once, with the reason and in the event's order. For any other refusal it records nothing and fails, with the first `NoSuchUnit` or `NotAsked` if a scan or a return has one.
+
+**If a unit's return is refused with `NotShipped`, keep it, and report it again once the unit's scan is in.** Until then the customer gets no refund for it. Check first that it names the right unit: after the scan, a wrong one is accepted too.
 
 ## Limits
 - A scan doesn't answer a recall, and the warehouse's word that it stopped a unit wins over a scan. If the warehouse is wrong, the customer gets the unit free, so **check your `Intercepted` units**.
@@ -140,4 +153,4 @@ Every call comes to an end, and none panics, apart from the one case below. The 
 - That an order comes to an end, with its stock and its hold let go, if the services answer, every unit that's ordered out is scanned, stopped or reported lost, and each failed payment is retried until it succeeds or is written off. Otherwise the hold can stay open. tests/world.tests runs orders against a simulated customer, warehouse and payment service, whose events are late, crossed and repeated.
 - That `load` refuses a state that no events lead to, in this version or an earlier one. Every state is tried for an order of one unit with no retries or shipping, with or without a credit, and for the shipping beside one free unit. For other orders, tests/load.tests only has examples. It also removes each field in turn.
 - That an earlier version's row loads as it was, and accepts repeats of the events that it had accepted. tests/load.tests has three such rows, and tests/credit.tests a fourth.
-- The Rust backend, with racing threads, and the crate, with orders of 200,000 units.
+- The Rust backend, with racing threads, and with every scan and return of three units, from an order that has a unit in each state. The crate, with orders of 200,000 units.

@@ -1,11 +1,16 @@
 //! A small shop backend. A real one would keep these two tables in its database, and use a
 //! transaction that locks the order's row where this one uses a mutex.
 use std::{
-    collections::HashMap,
+    collections::{HashMap, HashSet},
     error::Error,
     sync::{Mutex, MutexGuard},
 };
-use stet_orders::{Checkout, Event, Instruction, Line, Order, Summary, UnitView};
+use stet_orders::{
+    stet::Error::Failed,
+    Checkout, Event, Instruction, Line, Order,
+    Refusal::{self, ContradictsWarehouse, NotShipped},
+    Summary, UnitView,
+};
 
 pub type Result<T> = std::result::Result<T, Box<dyn Error + Send + Sync>>;
 pub type OrderId = u64;
@@ -50,13 +55,21 @@ impl Shop {
 
     /// Records an event. The order and its new instructions are stored together or not at all, so
     /// after any error or crash it's safe to report the event again.
-    pub fn report(&self, id: OrderId, event: &Event) -> Result<()> {
+    ///
+    /// A scan or a return is recorded without the units that get `ContradictsWarehouse` or
+    /// `NotShipped`. **The caller has to follow up those refusals,** which are returned, once for
+    /// each unit and in the event's order. Any other refusal is an error, and nothing is recorded.
+    pub fn report(&self, id: OrderId, event: &Event) -> Result<Vec<Refusal>> {
         let mut tables = self.transaction();
         let mut order = tables.load(id)?;
-        let instructions = order.apply(event)?;
+        let (instructions, refusals) = match event {
+            Event::Shipped(units) => apply_parcel(&mut order, Event::Shipped, units)?,
+            Event::Returned(units) => apply_parcel(&mut order, Event::Returned, units)?,
+            _ => (order.apply(event)?, vec![]),
+        };
         tables.orders.insert(id, order.save()?);
         tables.outbox.extend(instructions.into_iter().map(|instruction| (id, instruction)));
-        Ok(())
+        Ok(refusals)
     }
 
     /// Takes the instructions to send, oldest first. They have to be sent in that order, or a
@@ -76,4 +89,30 @@ impl Shop {
     fn transaction(&self) -> MutexGuard<'_, Tables> {
         self.tables.lock().expect("no transaction panics")
     }
+}
+
+/// Applies a scan or a return as one event, and returns the refusals of the units that it left out.
+fn apply_parcel(
+    order: &mut Order,
+    event_for: fn(Vec<usize>) -> Event,
+    units: &[usize],
+) -> Result<(Vec<Instruction>, Vec<Refusal>)> {
+    let refused = match order.apply(&event_for(units.to_vec())) {
+        Err(Failed(ContradictsWarehouse(unit) | NotShipped(unit))) => unit,
+        answer => return Ok((answer?, vec![])),
+    };
+
+    // An event that ends with the refused unit changes nothing, and its reason is for the first
+    // unit that has one. That tests a unit without recording it, or sending the whole parcel again.
+    let (mut seen, mut others, mut refusals) = (HashSet::new(), vec![], vec![]);
+    for &unit in units.iter().filter(|&&unit| seen.insert(unit)) {
+        match order.apply(&event_for(vec![unit, refused])).expect_err("it has a refused unit") {
+            Failed(ContradictsWarehouse(first) | NotShipped(first)) if first != unit => {
+                others.push(unit)
+            }
+            Failed(refusal @ (ContradictsWarehouse(_) | NotShipped(_))) => refusals.push(refusal),
+            error => return Err(error.into()),
+        }
+    }
+    Ok((order.apply(&event_for(others))?, refusals))
 }

@@ -29,7 +29,9 @@ fn main() -> Result<()> {
     ];
     for (what, event) in story {
         println!("{what}: {event:?}");
-        shop.report(id, &event)?;
+        for refusal in shop.report(id, &event)? {
+            println!("    refused: {refusal:?}");
+        }
         for (_, instruction) in shop.take_outbox() {
             println!("    -> {instruction:?}");
         }

@@ -1,5 +1,6 @@
 //! Tests what the backend does with a scan or a return if some of its units are refused.
 use shop::{OrderId, Shop};
+use std::{sync::Barrier, thread};
 use stet_orders::{stet, Checkout, CheckoutLine, Event, Instruction, Line, Payment, Refusal};
 
 /// Three mugs and a lamp, which cost 978, 979, 978 and 5058. Shipping is 647, and the total 8640.
@@ -24,11 +25,17 @@ fn sent(shop: &Shop) -> Vec<Instruction> {
     shop.take_outbox().into_iter().map(|(_, instruction)| instruction).collect()
 }
 
-/// Reports an event, and checks what it issues.
+/// Reports an event, checks what it issues, and returns what the caller is told.
+#[track_caller]
+fn told(shop: &Shop, id: OrderId, event: Event, issued: &[Instruction]) -> Vec<Refusal> {
+    let refusals = shop.report(id, &event).unwrap();
+    assert_eq!(sent(shop), issued);
+    refusals
+}
+
 #[track_caller]
 fn check(shop: &Shop, id: OrderId, event: Event, issued: &[Instruction]) {
-    shop.report(id, &event).unwrap();
-    assert_eq!(sent(shop), issued);
+    assert_eq!(told(shop, id, event, issued), []);
 }
 
 #[test]
@@ -42,8 +49,9 @@ fn a_parcel_that_names_a_lost_unit_is_charged_for_the_others() {
     assert_eq!((shop.units(id).unwrap(), sent(&shop)), (before, vec![]));
 
     let charge = Instruction::Charge(payment(0, &[1, 2, 3], 7662, 568, 599));
-    check(&shop, id, Event::Shipped(vec![0, 1, 2, 3]), &[charge]);
-    check(&shop, id, Event::Shipped(vec![0, 1, 2, 3]), &[]);
+    let scan = Event::Shipped(vec![0, 1, 2, 3]);
+    assert_eq!(told(&shop, id, scan.clone(), &[charge]), [Refusal::ContradictsWarehouse(0)]);
+    assert_eq!(told(&shop, id, scan, &[]), [Refusal::ContradictsWarehouse(0)]);
     check(&shop, id, Event::PaymentSucceeded(0), &[Instruction::ReleaseHold(978)]);
 }
 
@@ -59,7 +67,8 @@ fn a_return_that_names_a_stopped_unit_is_refunded_for_the_others() {
     check(&shop, id, stop, &[Instruction::ReleaseStock(vec![0]), refund]);
 
     let refund = Instruction::Refund(payment(2, &[1, 2, 3], 7662, 568, 599));
-    check(&shop, id, Event::Returned(vec![0, 1, 2, 3]), &[refund]);
+    let refusals = told(&shop, id, Event::Returned(vec![0, 1, 2, 3]), &[refund]);
+    assert_eq!(refusals, [Refusal::ContradictsWarehouse(0)]);
 }
 
 #[test]
@@ -70,7 +79,8 @@ fn a_return_that_names_units_with_no_scan_is_refunded_for_the_others() {
     check(&shop, id, Event::PaymentSucceeded(0), &[]);
 
     let refund = Instruction::Refund(payment(1, &[3], 5058, 375, 0));
-    check(&shop, id, Event::Returned(vec![2, 3, 1, 2]), &[refund]);
+    let refusals = told(&shop, id, Event::Returned(vec![2, 3, 1, 2]), &[refund]);
+    assert_eq!(refusals, [Refusal::NotShipped(2), Refusal::NotShipped(1)]);
 }
 
 /// Has a unit in each state that a scan or a return can find it in. Unit 9 doesn't exist.
@@ -126,7 +136,45 @@ fn any_parcel_does_what_its_true_units_do_alone_unless_it_may_be_for_another_ord
                     panic!("{event:?} got {error}")
                 };
                 assert_eq!(Some(refusal), reason_against(&event, unit).as_ref());
+            } else {
+                let firsts = (0..3).filter(|&i| !units[..i].contains(&units[i]));
+                let reasons =
+                    Vec::from_iter(firsts.filter_map(|i| reason_against(&event, units[i])));
+                assert_eq!(answer.unwrap(), reasons, "{event:?}");
             }
         }
     }
+}
+
+#[test]
+fn any_other_event_is_still_refused_whole() {
+    let (shop, id) = shop_with_every_kind_of_unit();
+    let before = shop.units(id).unwrap();
+    let error = shop.report(id, &Event::Lost(vec![1, 3])).unwrap_err();
+    assert_eq!(error.to_string(), "the warehouse gave the opposite answer for unit 3");
+    assert_eq!((shop.units(id).unwrap(), sent(&shop)), (before, vec![]));
+}
+
+#[test]
+fn copies_of_the_largest_scan_that_race_make_one_charge_for_the_units_that_are_not_lost() {
+    let all = Vec::from_iter(0..10_000);
+    let (lost, others): (Vec<usize>, Vec<usize>) = all.iter().partition(|&unit| unit % 2 == 1);
+    let shop = Shop::default();
+    let id = shop.place(&[Line { price: 3, quantity: all.len() }], &[]).unwrap();
+    for event in [Event::Authorized, Event::Reserved(all.clone()), Event::Lost(lost.clone())] {
+        shop.report(id, &event).unwrap();
+    }
+    shop.take_outbox();
+
+    let refusals = Vec::from_iter(lost.into_iter().map(Refusal::ContradictsWarehouse));
+    let start = Barrier::new(4);
+    thread::scope(|scope| {
+        for _ in 0..4 {
+            scope.spawn(|| {
+                start.wait();
+                assert_eq!(shop.report(id, &Event::Shipped(all.clone())).unwrap(), refusals);
+            });
+        }
+    });
+    assert_eq!(sent(&shop), [Instruction::Charge(payment(0, &others, 15_000, 0, 0))]);
 }

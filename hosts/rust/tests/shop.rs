@@ -23,7 +23,9 @@ fn scans_and_cancellations_that_race_and_repeat_charge_each_unit_once() {
             let (shop, start) = (&shop, &start);
             scope.spawn(move || {
                 start.wait();
-                (0..UNITS).for_each(|unit| shop.report(id, &event(vec![unit])).unwrap());
+                for unit in 0..UNITS {
+                    assert_eq!(shop.report(id, &event(vec![unit])).unwrap(), []);
+                }
             });
         }
     });
@@ -71,9 +73,12 @@ fn credits_and_returns_that_race_and_repeat_pay_back_just_what_was_charged() {
             scope.spawn(move || {
                 start.wait();
                 for unit in 0..UNITS {
-                    if let Err(error) = shop.report(id, &event(unit)) {
-                        let refusal = format!("unit {unit} can't be given that credit");
-                        assert_eq!(error.to_string(), refusal);
+                    match shop.report(id, &event(unit)) {
+                        Ok(refusals) => assert_eq!(refusals, []),
+                        Err(error) => {
+                            let refusal = format!("unit {unit} can't be given that credit");
+                            assert_eq!(error.to_string(), refusal);
+                        }
                     }
                 }
             });
