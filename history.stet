@@ -109,6 +109,15 @@ pub spec fn History.is_any_kept(self) -> Bool {
   any n: UnitNumber { n < @costs.size and @is_kept(n) }
 }
 
+// The customer keeps a unit that the shop hasn't given up on, even if it's free.
+pub spec fn History.is_any_kept_and_not_written_off(self) -> Bool {
+  any n: UnitNumber { n < @costs.size and @is_kept(n) and not @has_given_up_on(n) }
+}
+
+pub spec fn History.is_all_gone_or_written_off(self) -> Bool {
+  every n: UnitNumber { n >= @costs.size or @is_gone(n) or @has_given_up_on(n) }
+}
+
 // The backend restocks a return once, however often it's reported.
 pub spec fn History.times_restocked(self, n: UnitNumber) -> Int {
   @times_asked(:release_stock, n) + if @was_told(:returned, n) { 1 } else { 0 }

@@ -169,6 +169,31 @@ pub proof fn a_lost_or_written_off_unit_costs_nothing(
   a_unit_shows_its_money(order, history, n, :not_failed)
 }
 
+// Once each unit is gone or written off, and the charges have had their results, all that wasn't
+// taken has been released, whatever became of the shipping.
+pub proof fn a_lost_or_written_off_unit_keeps_no_money_on_hold(order: Order, history: History) {
+  require order.matches(history), history.events.has(:authorized)
+  require history.is_all_gone_or_written_off()
+  require every id: PaymentId {
+    if history.is_charge(id) { history.has_succeeded(id) or history.has_failed(id) }
+  }
+
+  claim history.cents(:charge, :succeeded) + released_by(history.instructions) == history.total()
+
+  the_delivery_tells_the_history(order, history)
+  prove every n, unit in order.units { not unit.may_still_be_charged() } by {
+    a_payment_shows_its_result(order, history, unit.charge.id() else 0)
+    unfold is_the_latest(unit.charge, :charge, :unit(n), history)
+  }
+
+  prove order.shipping.charge is not :pending(_) by {
+    unfold is_the_latest(order.shipping.charge, :charge, :shipping, history)
+  }
+
+  prove order.hold == :settled
+  the_charges_and_the_release_add_up_to_the_hold(order, history)
+}
+
 // Even if every open payment succeeds, shipping is paid for at most once, and is refunded only if
 // it has been.
 pub proof fn shipping_is_paid_at_most_once(order: Order, history: History) {
@@ -185,8 +210,8 @@ pub proof fn shipping_is_paid_at_most_once(order: Order, history: History) {
   shipping_shows_its_money(order, history, :not_failed)
 }
 
-// Shipping is never charged before something ships, or refunded while the customer may still get
-// something.
+// Shipping is charged only for something that has shipped and isn't written off, and is never
+// refunded while the customer has or may still get something.
 pub proof fn shipping_moves_only_for_its_cause(
   before: Order,
   earlier: History,
@@ -198,7 +223,7 @@ pub proof fn shipping_moves_only_for_its_cause(
 
   spec history = earlier.then(event, instructions)
   claim every instruction in instructions {
-    if history.covers(instruction, :charge, :shipping) { history.is_any_kept() }
+    if history.covers(instruction, :charge, :shipping) { history.is_any_kept_and_not_written_off() }
   }
 
   claim every instruction in instructions {

@@ -20,6 +20,8 @@ data Item {
   awaits_recall: Bool = false,
   // The shop has given up on being paid for it.
   is_written_off: Bool = false,
+  // The order has been told of that.
+  was_written_off: Bool = false,
   // The order has been told that its charge succeeded.
   was_paid_for: Bool = false,
   // The order has been told that it was returned or stopped.
@@ -34,6 +36,10 @@ data Item {
 
 fn Item.credit_tax(self) -> Int {
   if @credit == 0 { 0 } else { @tax * @credit / @cost }
+}
+
+fn Item.calls_for_shipping(self) -> Bool {
+  @was_scanned and not @came_back and not @was_written_off
 }
 
 fn Item.may_get(self, credit: Int) -> Bool {
@@ -58,6 +64,8 @@ type World {
   order: Order,
   items: List<Item>,
   shipping: ShippingBook,
+  // A bad card fails most payments, so that several charges can stand failed at once.
+  has_bad_card: Bool,
   held: Int,
   released: Int = 0,
   payment_ids: Set<PaymentId> = Set(),
@@ -101,7 +109,8 @@ fn World.new(seed: Int) -> World {
   })
 
   held = subtotal - discount + lines.sum(line => line.tax) + shipping.cost()
-  World { rng, order, items, shipping, held }
+  has_bad_card = rng.below(2) == 0
+  World { rng, order, items, shipping, has_bad_card, held }
 }
 
 fn World.one_in(edit self, n: Int) -> Bool { @rng.below(n) == 0 }
@@ -251,7 +260,7 @@ fn World.pay(edit self, payment: Payment) -> Bool {
   expect payment.cents > 0
   @payment_ids.add(payment.id)
 
-  has_failed = @one_in(3)
+  has_failed = if @has_bad_card { not @one_in(5) } else { @one_in(3) }
   @in_flight.push(
     if has_failed { :payment_failed(payment.id) } else { :payment_succeeded(payment.id) }
   )
@@ -296,6 +305,7 @@ fn World.deliver(edit self, event: Event) {
       for n in numbers { @items[n].was_paid_for = true }
     }
     :payment_failed(id) => @failures.push(id)
+    :written_off(id) => for n in @units_by_charge[id] { @items[n].was_written_off = true }
     else => {}
   }
 
@@ -309,7 +319,8 @@ fn World.deliver(edit self, event: Event) {
     }
 
     if instruction is :charge(payment) {
-      expect payment.units.all(n => @items[n].was_scanned) and @items.any(item => item.was_scanned)
+      expect payment.units.all(n => @items[n].was_scanned)
+      expect @shipping_in(payment) == 0 or @items.any(item => item.calls_for_shipping())
     }
 
     if instruction is :recall(numbers) {
