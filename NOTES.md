@@ -12,7 +12,7 @@ The ticket on credits leaves two things out. Taken to the letter, each would bre
 4. If I cancel during packing, my cancellation stays pending until the warehouse answers.
 5. A repeated event changes nothing, however late it comes.
 6. I don't end up paying for a unit that I canceled in time or sent back.
-7. I'm never charged for a unit that was lost or written off, and it never keeps my money on hold.
+7. I'm never charged for a unit that was lost or written off, and it never keeps my money on hold, even through shipping.
 8. A unit goes back into stock at most once, by `ReleaseStock` or by an accepted return, and a lost unit never does.
 9. A refund that I'm owed can't be written off.
 10. I pay for shipping at most once, and never before something ships. Once every unit is gone and the payments have gone through, I've paid nothing at all.
@@ -26,9 +26,10 @@ The ticket on credits leaves two things out. Taken to the letter, each would bre
 - A unit costs its price, less both discounts, plus its tax, and is free only if that's 0. Shipping is the fee with its tax. The hold is for every unit's cost, plus shipping.
 - An order is refused for the first of these that applies: `TooManyUnits`, `NoUnits`, `SubtotalTooLarge` (before any discount), `BadLine`, `DiscountExceedsSubtotal` (after line discounts), `TotalTooLarge`. `BadLine` names the first line whose discount exceeds its price times its quantity, or that has tax but no units.
 - A unit is *gone* once it's out of stock, lost, canceled in time or returned. It's *kept* if it's scanned and not gone, even if it's free or written off.
-- Shipping is charged as soon as any unit is kept, and refunded as soon as every unit is gone and its charge has succeeded. It moves whole, in that event's `Charge` or `Refund`, or else in one with no units. Shipping that costs nothing is in no payment and needs no hold, but tax on a fee of 0 is shipping like any other.
-- Shipping succeeds, fails, is retried or is written off with its payment, and no other payment carries it while that one stands failed. A retried charge carries it if any unit is kept, and otherwise it waits until one is. Once written off, it's never charged or refunded.
-- Shipping keeps the hold open while its charge is pending. If that's unasked or failed, it does so until every unit is gone, even if all that's kept is a written-off unit. `ReleaseHold` includes shipping that wasn't paid.
+- Shipping is charged as soon as some unit is kept and not written off, and refunded as soon as every unit is gone and its charge has succeeded. It moves whole, in that event's `Charge` or `Refund`, or else in one with no units. Shipping that costs nothing is in no payment and needs no hold, but tax on a fee of 0 is shipping like any other.
+- Shipping succeeds, fails, is retried or is written off with its payment, and no other payment carries it while that one stands failed. A retried charge carries it if some unit is kept and not written off, and otherwise it waits until one is. Once written off, it's never charged or refunded.
+- Shipping keeps the hold open while its charge is pending. If that's unasked or failed, it does so only until each unit is gone or written off. `ReleaseHold` includes shipping that wasn't paid.
+- An order is *stuck* if an earlier version saved it with its hold open only for failed shipping, with each unit gone or written off. It loads and shows as it did. Its hold is released when the shipping's payment is retried or written off, or the last kept unit is returned or stopped. No other event releases it, since neither a repeat nor a credit may.
 - A decline doesn't end an order, since the customer may try another card. To give up, the backend cancels every unit.
 - An order has one hold. A second `Authorized` looks like a repeat, so if two cards are approved, noticing that and releasing the second is up to the backend.
 - An order that costs nothing still needs `Authorized`. No instruction is ever for 0 cents, and a free unit is in no payment.

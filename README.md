@@ -45,7 +45,7 @@ For each event, lock the order's row, `load` it, `apply` the event, and **store 
 
 Units are numbered from 0, line by line, and an event may name any of them. `order.units()` gives each one's line, line discount, share of the order's discounts, tax, status, cancellation, credit and payments. `order.summary()` gives the order's totals, what has been charged, refunded and released, and how far the shipping's payments have got.
 
-Shipping is charged with the first unit that ships, and refunded once every unit is out of stock, lost, canceled in time or returned. It joins that event's payment if there is one, and otherwise gets **a payment with no units**. Always move a payment's `cents`: its `tax` and `shipping_fee` are parts of that, for your books.
+Shipping is charged with the first unit that ships, and refunded once every unit is out of stock, lost, canceled in time or returned. If its charge fails, a retry charges it only while the customer has a unit that isn't written off, and otherwise it waits for one. It joins that event's payment if there is one, and otherwise gets **a payment with no units**. Always move a payment's `cents`: its `tax` and `shipping_fee` are parts of that, for your books.
 
 To give money back on a unit that the customer keeps, report `CreditRequested(unit, cents)`. The amount includes tax, and can be from 1 cent to the unit's cost. The unit has to be `Shipped` and paid for, and gets only one credit: the same amount again is a repeat. A credit that can't be given is refused with `CannotCredit`. The unit shows the amount as `credit` and its payment as `credit_payment`, and it counts as `refunded` once that has succeeded. **If the unit comes back later, it's refunded its cost less the credit,** so a credit that has failed still has to be retried.
 
@@ -93,7 +93,8 @@ An event that can't be true, such as a scan of a unit that was never ordered out
 - Other units go on shipping after a charge fails or is written off. To stop them, cancel them.
 - `Lost` and `WrittenOff` can't be undone. If a lost unit turns up, the order refuses its scan, and neither charges for it nor releases its stock.
 - Orders that earlier versions saved load as they were, with the returns that they accepted. So a unit that was returned before its scan still ships free, and one that was restocked twice isn't corrected. They have no credits, and can be given them. Those from before checkouts have no line discount, tax or shipping, so whatever the backend charged for those by hand, it still has to refund by hand.
-- **An earlier version can't load any row that this version saves,** so upgrade all of a database's backends together.
+- **An earlier version may have left a hold stuck,** open only for shipping whose charge failed, with each unit gone or written off. It still shows as `Held`, and loading it releases nothing. Report `RetryRequested` or `WrittenOff` for the payment in the summary's `shipping_charge`, and you're told to release it, with nothing charged. The last kept unit's return does that too.
+- **No earlier version can load every row that this version saves,** and those from before credits can load none. So upgrade all of a database's backends together.
 
 ## What's proved
 A unit is *ordered out* by `Ship`, *scanned* by `Shipped` and *stopped* by `RecallSucceeded`. It's *canceled in time* if it was canceled before it was ordered out, or was stopped. It's *gone* once it's out of stock, lost, canceled in time or returned, and *kept* if it's scanned and not gone. Its *cost* is its price, less both discounts, plus its tax.
@@ -119,10 +120,10 @@ A unit is *ordered out* by `Ship`, *scanned* by `Shipped` and *stopped* by `Reca
 - A unit is charged only after a scan that named it, and not once it's been returned or stopped. Apart from its credit, it's refunded only after a return or a successful recall that named it.
 - Leaving out payments that failed, a unit is charged at most its cost, and is refunded at most what its successful charges took, counting its credit. The same holds for the order's totals.
 - Leaving out payments that failed, a credit is paid at most once. Once every payment has succeeded, been retried or been written off, it has been paid.
-- A unit that was lost or written off has no charge or refund that has succeeded or still could, and needs no hold itself. But a written-off unit can still be kept, and then unpaid shipping keeps the whole hold open.
+- A unit that was lost or written off has no charge or refund that has succeeded or still could, and needs no hold, even through shipping. Once the hold is authorized, each unit is gone or written off and every charge has had its result, all that wasn't charged has been released.
 - A refund can't be written off, and one that has failed can always be retried.
 - Once every payment has succeeded, been retried or been written off, the customer has paid for each kept unit that wasn't written off, at its cost less any credit, and for no other unit. If every unit is gone, they've paid nothing at all.
-- Shipping is charged as soon as a unit is kept, and only while one is. It's refunded as soon as it's paid for and every unit is gone, and no sooner. Leaving out payments that failed, each happens at most once, and neither does if it was written off.
+- Shipping is charged as soon as a unit is kept and not written off, and only while one is. It's refunded as soon as it's paid for and every unit is gone, and no sooner. Leaving out payments that failed, each happens at most once, and neither does if it was written off.
 - The charges that haven't failed never exceed the hold. Once it's authorized, the hold is settled as soon as neither a unit nor the shipping can be charged any more, and no sooner. The successful charges and the release then add up to it.
 - No instruction is for 0 cents, and only a payment for shipping can have no units. Each lists its units in ascending order.
 - A charge is for exactly what its units cost. A refund for a return or a stop is for that, less their credits, even those that haven't been paid. Either has all of the shipping or none, and no unit whose part is 0.
@@ -138,6 +139,8 @@ A unit is *ordered out* by `Ship`, *scanned* by `Shipped` and *stopped* by `Reca
 - A cancellation during packing issues a recall, and stays pending until the warehouse answers for that unit.
 - A unit becomes `Returned` only by a return that names it while it shows as `Shipped`.
 - Once an event has been accepted, a repeat of it is accepted, issues nothing and changes nothing, whatever came in between. A refused event changes nothing either, but it isn't remembered, so a later copy may be accepted.
+- A charge carries the shipping only while a unit is kept and not written off.
+- No event makes a hold stuck. One that was saved so is released just when the shipping's payment is retried or written off, or every unit is gone, and nothing is charged for it.
 - No charge or second release follows a release of the hold.
 
 An order that this version saved loads as it was, and `load` never returns an order other than the one that its text says. Converting an earlier version's row is proved to give an order that keeps the rules, but only tested to give the same order.
@@ -152,5 +155,5 @@ Every call comes to an end, and none panics, apart from the one case below. The 
 - Which units get the spare cents of the order's discounts, which `Refusal` or `BadOrder` is given as the reason, and the order of the instructions that one event returns.
 - That an order comes to an end, with its stock and its hold let go, if the services answer, every unit that's ordered out is scanned, stopped or reported lost, and each failed payment is retried until it succeeds or is written off. Otherwise the hold can stay open. tests/world.tests runs orders against a simulated customer, warehouse and payment service, whose events are late, crossed and repeated.
 - That `load` refuses a state that no events lead to, in this version or an earlier one. Every state is tried for an order of one unit with no retries or shipping, with or without a credit, and for the shipping beside one free unit. For other orders, tests/load.tests only has examples. It also removes each field in turn.
-- That an earlier version's row loads as it was, and accepts repeats of the events that it had accepted. tests/load.tests has three such rows, and tests/credit.tests a fourth.
+- That an earlier version's row loads as it was, and accepts repeats of the events that it had accepted. tests/load.tests has three such rows, and tests/credit.tests and tests/write_off.tests have one each.
 - The Rust backend, with racing threads, and with every scan and return of three units, from an order that has a unit in each state. The crate, with orders of 200,000 units.

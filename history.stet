@@ -105,10 +105,6 @@ pub spec fn History.is_all_gone(self) -> Bool {
   every n: UnitNumber { n >= @costs.size or @is_gone(n) }
 }
 
-pub spec fn History.is_any_kept(self) -> Bool {
-  any n: UnitNumber { n < @costs.size and @is_kept(n) }
-}
-
 // The customer keeps a unit that the shop hasn't given up on, even if it's free.
 pub spec fn History.is_any_kept_and_not_written_off(self) -> Bool {
   any n: UnitNumber { n < @costs.size and @is_kept(n) and not @has_given_up_on(n) }
@@ -301,7 +297,7 @@ pub spec fn History.needs_no_hold(self, n: UnitNumber) -> Bool {
 pub spec fn History.shipping_needs_no_hold(self) -> Bool {
   @cents_for_shipping(:charge, :succeeded) == @shipping
     or @has_given_up_on_shipping()
-    or (@cents_for_shipping(:charge, :not_failed) == 0 and @is_all_gone())
+    or (@cents_for_shipping(:charge, :not_failed) == 0 and @is_all_gone_or_written_off())
 }
 
 // Every payment has had its result, and every one that failed has been retried or written off.

@@ -239,7 +239,7 @@ pub proof fn shipping_moves_only_for_its_cause(
 pub proof fn shipping_moves_as_soon_as_it_is_due(order: Order, history: History) {
   require order.matches(history)
 
-  claim if history.shipping > 0 and history.is_any_kept() {
+  claim if history.shipping > 0 and history.is_any_kept_and_not_written_off() {
     history.has_asked_for_shipping(:charge)
   }
 

@@ -21,7 +21,13 @@ spec fn keep_the_v2_rules(
   hold: Hold,
   next_payment: PaymentId,
 ) -> Bool {
-  delivery = Delivery.of(units)
+  // A written-off unit counted for shipping then, like any other that's kept.
+  delivery = if units.any(unit => unit.is_kept()) {
+    Delivery.some_billable
+  } else {
+    Delivery.of(units)
+  }
+
   not units.is_empty()
     and units.sum(unit => unit.price.discount) == discount
     and units.sum(unit => unit.price.full) <= Int.max_value()

@@ -48,14 +48,23 @@ pub type Order {
   // Nothing that's due is left for a later event to issue.
   claim every unit in @units { unit.is_up_to_date(@hold.is_authorized()) }
   claim @shipping.is_up_to_date(Delivery.of(@units))
-  claim not @hold.is_authorized()
-    or (@hold == :held)
-      == (@units.any(unit => unit.may_still_be_charged())
-        or @shipping.may_still_be_charged(Delivery.of(@units)))
+  // The hold lasts just while it's needed, unless an earlier version left it stuck.
+  claim @hold != :settled or not need_the_hold(@units, @shipping)
+  claim @hold != :held
+    or need_the_hold(@units, @shipping)
+    or @shipping.is_stranded(Delivery.of(@units))
   // The units and shipping in one payment agree on what it is, and on how far it has got.
   claim payments.are_consistent(@units)
   claim payments.agree_with_shipping(@units, @shipping)
   claim payments.have_separate_credits(@units, @shipping)
+
+fn need_the_hold(units: [Unit], shipping: Shipping) -> Bool {
+  units.any(unit => unit.may_still_be_charged())
+    or shipping.may_still_be_charged(Delivery.of(units))
+}
+
+// Returns whether the hold is open though nothing needs it. Only earlier versions left one so.
+fn Order.is_stuck(self) -> Bool { @hold == :held and not need_the_hold(@units, @shipping) }
 
 spec fn are_priced_by_line(units: [Unit]) -> Bool {
   opaque
@@ -290,13 +299,16 @@ export fn Order.apply(edit self, event: Event) -> List<Instruction> fails Refusa
   proof units_stay_sound(self, event, context, issued, next_payment)
   proof payments_still_agree(self, event, context, issued, next_payment)
   proof credits_still_stand_alone(self, event, context, issued, next_payment)
+  proof nothing_needs_the_hold_again(self, event, context, issued)
 
-  // No event makes a unit need the hold again.
-  prove if hold == :settled {
-    every unit in issued { not unit.may_still_be_charged() }
+  // A stuck hold waits for its shipping to move on, so that a repeat or a credit can't release it.
+  stays_stuck = issued_shipping.is_stranded(context.delivery) and @is_stuck()
+  released = if stays_stuck {
+    0
+  } else {
+    hold.settle_if_done(issued, issued_shipping, context.delivery)
   }
 
-  released = hold.settle_if_done(issued, issued_shipping, context.delivery)
   proof dispatch.a_release_leaves_them_complete(instructions, released, unissued, shipping, context)
   if released > 0 { instructions.push(:release_hold(released)) }
 

@@ -246,6 +246,25 @@ pub proof fn shipping_follows_its_payments(
   if event is :written_off(id) { a_write_off_is_of_a_whole_charge(before, id) }
 }
 
+// Whichever version began the order, a charge carries the shipping only while a unit is kept and
+// isn't written off.
+pub proof fn a_written_off_unit_brings_no_shipping(
+  before: Order,
+  event: Event,
+  after: Order,
+  instructions: [Instruction],
+) {
+  require is_step(before, event, after, instructions)
+
+  claim every instruction in instructions {
+    if instruction is :charge(payment) and after.shipping.charge == :pending(payment.id) {
+      any unit in after.units {
+        view.view_of(unit).status == :shipped and unit.charge is not :written_off(_)
+      }
+    }
+  }
+}
+
 // In any order, a unit costs its price, less both discounts, plus its tax, and never less than that
 // tax.
 pub proof fn no_unit_costs_less_than_its_tax(price: Price) {
@@ -359,6 +378,33 @@ pub proof fn the_hold_is_released_last(
 
   if before.hold == :settled {
     a_settled_hold_leaves_shipping_alone(before, event, after, instructions)
+  }
+}
+
+// No event leaves a hold stuck. One that was saved so is released just when the shipping's payment
+// is retried or written off, or the last unit is gone, and nothing more is charged.
+pub proof fn a_stuck_hold_can_be_released(
+  before: Order,
+  event: Event,
+  after: Order,
+  instructions: [Instruction],
+) {
+  require is_step(before, event, after, instructions)
+
+  spec is_released = any instruction in instructions { instruction is :release_hold(_) }
+  claim after.is_stuck() == (before.is_stuck() and not is_released)
+  claim if before.is_stuck() {
+    before.shipping.charge is :failed(id)
+      and is_released
+        == (event == :retry_requested(id)
+          or event == :written_off(id)
+          or every unit in after.units { unit.is_gone() })
+      and every instruction in instructions { instruction is not :charge(_) }
+  }
+
+  if before.is_stuck() {
+    a_stuck_order_charges_nothing(before, event, after, instructions)
+    prove is_released == (after.hold == :settled)
   }
 }
 

@@ -33,8 +33,14 @@ pub fn Shipping.may_still_be_charged(self, delivery: Delivery) -> Bool {
   match @charge {
     :pending(_) => true
     :succeeded(_) | :written_off(_) => false
-    :unasked | :failed(_) => @cost() > 0 and delivery != :all_gone
+    :unasked | :failed(_) => @cost() > 0 and delivery is :some_billable | :undecided
   }
+}
+
+// Returns whether the charge has failed, and all that's kept is written off. Such shipping needs no
+// hold, but earlier versions kept one for it.
+pub fn Shipping.is_stranded(self, delivery: Delivery) -> Bool {
+  @charge is :failed(_) and delivery == :only_written_off
 }
 
 // What the payment service has confirmed that it took, and that it paid back.
@@ -55,7 +61,7 @@ pub fn Shipping.after(self, event: Event) -> Shipping {
 // Returns whether the task is due and hasn't been issued.
 pub fn Shipping.needs(self, task: Task, delivery: Delivery) -> Bool {
   match task {
-    :charge => delivery == :some_kept and @charge == :unasked and @cost() > 0
+    :charge => delivery == :some_billable and @charge == :unasked and @cost() > 0
     :refund => delivery == :all_gone and @charge is :succeeded(_) and @refund == :unasked
     :reserve | :ship | :recall | :release_stock => false
   }

@@ -154,16 +154,25 @@ pub fn Unit.is_gone(self) -> Bool {
 
 pub fn Unit.is_kept(self) -> Bool { @parcel == :shipped and not @is_gone() }
 
+pub fn Unit.is_written_off(self) -> Bool { @charge is :written_off(_) }
+
+// Returns whether shipping can be charged for the unit's sake. A free unit counts.
+pub fn Unit.is_billable(self) -> Bool { @is_kept() and not @is_written_off() }
+
 // What has become of an order's units, which is all that its shipping has to know of them.
 pub type Delivery =
-  | some_kept
+  | some_billable
   | all_gone
-  // None is kept, but one still may be.
+  // Each unit is gone or written off, but not all are gone.
+  | only_written_off
+  // None is billable, but one still may be.
   | undecided
 
 pub fn Delivery.of(units: [Unit]) -> Delivery {
-  if units.any(unit => unit.is_kept()) { return :some_kept }
-  if units.all(unit => unit.is_gone()) { :all_gone } else { :undecided }
+  if units.any(unit => unit.is_billable()) { return :some_billable }
+  if units.all(unit => unit.is_gone()) { return :all_gone }
+  if units.all(unit => unit.is_gone() or unit.is_written_off()) { return :only_written_off }
+  :undecided
 }
 
 // A failed charge counts while the customer has the unit, since it may be tried again.

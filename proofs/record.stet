@@ -8,6 +8,7 @@ pub spec fn Order.matches(self, history: History) -> Bool {
     and history.shipping == @shipping_cost()
     and @hold.is_authorized() == history.events.has(:authorized)
     and (@hold != :awaited) == (history.events.has(:authorized) or history.events.has(:declined))
+    and not @is_stuck()
     and has_payments_below(history, @next_payment)
     and has_credits_below(history, @next_payment)
     and have_distinct_ids(history.instructions)
@@ -801,10 +802,17 @@ proof fn a_transfer_stays_the_latest(
 proof fn the_delivery_tells_the_history(order: Order, history: History) {
   require order.matches(history)
 
-  claim (Delivery.of(order.units) == :some_kept) == history.is_any_kept()
+  claim (Delivery.of(order.units) == :some_billable) == history.is_any_kept_and_not_written_off()
+  claim (Delivery.of(order.units) is :all_gone | :only_written_off)
+    == history.is_all_gone_or_written_off()
   claim (Delivery.of(order.units) == :all_gone) == history.is_all_gone()
 
   prove every n, unit in order.units {
     unit.is_gone() == history.is_gone(n) and unit.is_kept() == history.is_kept(n)
+  }
+
+  prove every n, unit in order.units { unit.is_written_off() == history.has_given_up_on(n) } by {
+    unfold is_the_latest(unit.charge, :charge, :unit(n), history)
+    unfold has_payments_below(history, order.next_payment)
   }
 }

@@ -154,13 +154,11 @@ test "a payment with no units has only one result" {
   expect order.apply(:payment_failed(0)) fails :contradicts_payment_service(0)
 }
 
-test "a written-off unit is enough for shipping to be charged again" {
+test "shipping that was retried before the last unit was written off is still paid for" {
   var order = packed_then([:shipped([0]), :shipped([1]), :payment_failed(0), :payment_failed(1)])
-  for event in [Event.written_off(1), :returned([0]), :lost([2, 3])] {
-    expect order.apply(event) == []
-  }
-
+  for event in [Event.returned([0]), :lost([2, 3])] { expect order.apply(event) == [] }
   expect order.apply(:retry_requested(0)) == [charge(2, [], 647, 48, 599)]
+  expect order.apply(:written_off(1)) == []
   expect order.apply(:payment_succeeded(2)) == [:release_hold(7993)]
   expect order.apply(:returned([1])) == [refund(3, [], 647, 48, 599)]
 }

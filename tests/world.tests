@@ -396,8 +396,15 @@ test "however events cross, the customer pays for just what they keep" (seed: u3
   }
 
   shipping = world.shipping
-  owes_shipping = world.items.any(item => item.place == :customer) and not shipping.is_written_off
-  expect shipping.charged - shipping.refunded == if owes_shipping { shipping.cost() } else { 0 }
+  kept = world.items.filter(item => item.place == :customer)
+  expect shipping.refunded == if kept.is_empty() { shipping.charged } else { 0 }
+
+  // If all that's kept is written off, it may have been charged before that. `deliver` checks when.
+  if shipping.is_written_off {
+    expect shipping.charged == 0
+  } else if kept.any(item => not item.is_written_off) {
+    expect shipping.charged == shipping.cost()
+  }
 
   summary = world.order.summary()
   expect (summary.total, summary.released) == (total, world.released)

@@ -68,3 +68,16 @@ test "an order that was saved while stuck loads as it was, and can have its hold
     == [:release_hold(8640)]
   expect Order.load(order.save()).summary().released == 8640
 }
+
+test "other news leaves a stuck hold as it was" {
+  var order = Order.load(stuck_row())
+  expect order.apply(each(Event.cancel_requested([3]), :declined, :shipped([]))) == []
+  expect Order.load(order.save()).hold() == :held
+}
+
+test "a charge that's pending keeps the hold, but only until it has its result" {
+  var order = twice_failed_then([:shipped([1]), :written_off(1), :returned([0, 1]), :lost([2])])
+  order = Order.load(order.save())
+  expect order.hold() == :held
+  expect order.apply(:payment_failed(2)) == [:release_hold(8640)]
+}
