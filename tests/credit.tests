@@ -1,7 +1,7 @@
 // Follows a credit through its payment, and through its unit's return.
 
 import ./helpers { charge, order_after, packed_then, refund }
-import ../messages { Event }
+import ../messages { Event, Refusal, UnitNumber }
 import ../orders { Order }
 import ../pricing { Cents, Checkout, CheckoutLine }
 
@@ -70,6 +70,26 @@ test "a unit that's unpaid, returned or stopped gets no credit" {
 
   var order = packed_then([Event.cancel_requested([0]), :shipped([0])] + endings[each(0..4)])
   expect order.apply(:credit_requested(0, 300)) fails :cannot_credit(0)
+}
+
+fn refusal_of(take order: Order, unit: UnitNumber, cents: Cents) -> Refusal? {
+  _ = order.apply(:credit_requested(unit, cents)) catch refusal { return refusal }
+  none
+}
+
+test "a credit that's early isn't refused like one that can never be given" {
+  var order = packed_then([])
+  for event in [
+    Event.shipped([0, 1, 2, 3]),
+    :payment_failed(0),
+    :retry_requested(0),
+    :payment_succeeded(1),
+  ] {
+    expect refusal_of(order, 3, 1000) != refusal_of(order, 3, 5059)
+    _ = order.apply(event)
+  }
+
+  expect order.apply(:credit_requested(3, 1000)) == [refund(2, [3], 1000, 74, 0)]
 }
 
 test "a credited unit counts as kept, so the shipping isn't refunded" {
