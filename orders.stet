@@ -274,6 +274,7 @@ export fn Order.summary(self) -> Summary {
 export fn Order.apply(edit self, event: Event) -> List<Instruction> fails Refusal {
   // rules.stet has what follows from these.
   claim fails == ((old self).refusal(event) is not none)
+  claim if fails Refusal(reason) { (old self).refusal(event) == reason }
   claim if fails { identical(self, old self) } else { is_step(old self, event, self, result) }
 
   // Those are only about calls that return, so no event may be left without an answer.

@@ -1,8 +1,9 @@
 // Laws about several calls in a row. Nothing runs these functions: their claims are proved.
 
 import ./history { History }
-import ./messages { Event, Instruction }
+import ./messages { Event, Instruction, Refusal, UnitNumber }
 import ./orders { Order }
+import ./pricing { Cents }
 
 // Whatever is reported, an order matches its history. `place` and `from_checkout` both claim that
 // their order is new, so the rules in life.stet hold at every point of every order's life, and its
@@ -77,4 +78,34 @@ fn try_to_apply(edit order: Order, event: Event) -> List<Instruction>? {
   }
 
   instructions
+}
+
+// A backend can drop a credit that's refused with `cannot_credit`: it gets that answer for good.
+pub fn a_credit_that_cannot_be_given_never_is(
+  take order: Order,
+  n: UnitNumber,
+  cents: Cents,
+  between: [Event],
+) -> ProofOnly<Bool> {
+  claim result
+
+  if try_to_credit(edit order, n, cents) != :cannot_credit(n) { return proof_only(true) }
+  for event in between {
+    invariant order.credit_refusal(n, cents) == :cannot_credit(n)
+
+    spec before = order
+    instructions = order.apply(event) catch _ { continue }
+    proof orders.a_credit_stays_ruled_out(before, event, order, instructions, n, cents)
+  }
+
+  refusal = try_to_credit(edit order, n, cents)
+  proof_only(refusal == :cannot_credit(n))
+}
+
+fn try_to_credit(edit order: Order, n: UnitNumber, cents: Cents) -> Refusal? {
+  claim result == (old order).credit_refusal(n, cents)
+  claim result is none or identical(order, old order)
+
+  _ = order.apply(:credit_requested(n, cents)) catch refusal { return refusal }
+  none
 }

@@ -184,6 +184,25 @@ pub proof fn a_credit_leaves_the_rest_alone(
   }
 }
 
+pub spec fn Order.credit_refusal(self, n: UnitNumber, cents: Cents) -> Refusal? {
+  @refusal(:credit_requested(n, cents))
+}
+
+// This gives the law about such credits in proved.stet.
+pub proof fn a_credit_stays_ruled_out(
+  before: Order,
+  event: Event,
+  after: Order,
+  instructions: [Instruction],
+  n: UnitNumber,
+  cents: Cents,
+) {
+  require is_step(before, event, after, instructions)
+  require before.credit_refusal(n, cents) == :cannot_credit(n)
+
+  claim after.credit_refusal(n, cents) == :cannot_credit(n)
+}
+
 // A unit's record can be trusted: its price stays, it's shipped only by a scan, and its payments
 // move only on the payment service's word. So one that has succeeded is never issued again, and one
 // that's pending only once it has failed.
