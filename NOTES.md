@@ -20,6 +20,7 @@ The ticket on credits leaves two things out. Taken to the letter, each would bre
 12. A line's discount and tax add up exactly over its own units, and no unit costs less than its tax.
 13. A credit is paid to me at most once.
 14. A credit never changes what I'm charged, or what's released from my hold.
+15. A credit that's refused with `CannotCredit` is never accepted later. One that's refused with `NotPaidYet` is accepted once the unit is paid for, if it's kept and has no other credit.
 
 ## Other rules
 - A line's discount and its tax are each split evenly over its units, with spare cents to the earliest. Order discounts are spread in proportion to the prices after line discounts, and never reduce tax or shipping.
@@ -47,7 +48,7 @@ The ticket on credits leaves two things out. Taken to the letter, each would bre
 - A refund waits until the unit's charge has succeeded.
 - A return is refunded in full, with its tax, less any credit and that credit's tax. A unit that was credited its whole cost is in no further refund, and its `refund` stays `Unasked`. There are no restocking fees, and the units that are kept keep their discount shares.
 - A return is refused with `ContradictsWarehouse` if the unit was stopped, and otherwise with `NotShipped` if it has no scan. Deadlines and the state of the goods are the backend's to judge, and so is restocking.
-- `CreditRequested` needs a unit that shows as `Shipped`, even with a recall pending, a charge for it that has succeeded, and an amount from 1 cent to its cost. Otherwise it's refused with `CannotCredit`, and never with `NotAsked`. A negative amount, like any other, is rejected with `Error::Call` before the order sees it.
+- `CreditRequested` needs a unit that shows as `Shipped`, even with a recall pending, a charge for it that has succeeded, and an amount from 1 cent to its cost. It's refused with `NotPaidYet` if it's only early: the unit isn't gone, its charge has neither succeeded nor been written off, and the amount is in that range. That includes a unit with no scan. Any other is refused with `CannotCredit`, and never with `NotAsked`. A negative amount, like any other, is rejected with `Error::Call` before the order sees it.
 - A unit gets one credit. The same amount again is a repeat, even once the unit has come back. Another amount is refused, even if the first one's payment has failed.
 - A credit is a `Refund` of its own, for that one unit and with no shipping. Its tax is the unit's tax, times the amount, divided by the unit's cost, and rounded down. It's retried for the same amount, even once the unit has come back, and can't be written off.
 - A credited unit is still kept, even if it was credited its whole cost. A credit counts as refunded once its payment has succeeded.

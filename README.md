@@ -47,7 +47,7 @@ Units are numbered from 0, line by line, and an event may name any of them. `ord
 
 Shipping is charged with the first unit that ships, and refunded once every unit is out of stock, lost, canceled in time or returned. If its charge fails, a retry charges it only while the customer has a unit that isn't written off, and otherwise it waits for one. It joins that event's payment if there is one, and otherwise gets **a payment with no units**. Always move a payment's `cents`: its `tax` and `shipping_fee` are parts of that, for your books.
 
-To give money back on a unit that the customer keeps, report `CreditRequested(unit, cents)`. The amount includes tax, and can be from 1 cent to the unit's cost. The unit has to be `Shipped` and paid for, and gets only one credit: the same amount again is a repeat. A credit that can't be given is refused with `CannotCredit`. The unit shows the amount as `credit` and its payment as `credit_payment`, and it counts as `refunded` once that has succeeded. **If the unit comes back later, it's refunded its cost less the credit,** so a credit that has failed still has to be retried.
+To give money back on a unit that the customer keeps, report `CreditRequested(unit, cents)`. The amount includes tax, and can be from 1 cent to the unit's cost. The unit has to be `Shipped` and paid for, and gets only one credit: the same amount again is a repeat. A credit that's early is refused with `NotPaidYet`, and one that can never be given with `CannotCredit`. The unit shows the amount as `credit` and its payment as `credit_payment`, and it counts as `refunded` once that has succeeded. **If the unit comes back later, it's refunded its cost less the credit,** so a credit that has failed still has to be retried.
 
 | Report | When | You may be told to |
 |-|-|-|
@@ -75,12 +75,14 @@ An event that can't be true, such as a scan of a unit that was never ordered out
 | `NoSuchUnit`, `NotAsked` | Record none of them, since the message may be for another order. That holds if any unit gets one of these, even after a unit that's refused for another reason |
 | `ContradictsWarehouse` or `NotShipped`, for a `Shipped` or a `Returned` | Record them, as one event and in the same transaction. Otherwise they're never charged or refunded |
 | `ContradictsWarehouse`, for any other event | None is recorded. Have someone check the message, and then report them again without the unit that was refused |
-| `CannotCredit` | There are none, since a credit names one unit |
+| `CannotCredit`, `NotPaidYet` | There are none, since a credit names one unit |
 | `NoSuchPayment`, `ContradictsPaymentService`, `PaymentHasNotFailed`, `CannotWriteOff`, `PaymentWrittenOff` | There are none, since the event names a whole payment |
 
 `Shop::report` in hosts/rust does this for scans and returns. It returns each unit that it left out, once, with the reason and in the event's order. For any other refusal it records nothing and fails, with the first `NoSuchUnit` or `NotAsked` if a scan or a return has one.
 
 **If a unit's return is refused with `NotShipped`, keep it, and report it again once the unit's scan is in.** Until then the customer gets no refund for it. Check first that it names the right unit: after the scan, a wrong one is accepted too.
+
+**If a credit is refused with `NotPaidYet`, keep it, and report it again once the unit's charge has succeeded.** The order doesn't remember it, so until then the customer doesn't get it. It's then accepted, if the unit is kept and has no other credit. A credit that's refused with `CannotCredit` is never accepted later.
 
 ## Limits
 - A scan doesn't answer a recall, and the warehouse's word that it stopped a unit wins over a scan. If the warehouse is wrong, the customer gets the unit free, so **check your `Intercepted` units**.
@@ -115,6 +117,7 @@ A unit is *ordered out* by `Ship`, *scanned* by `Shipped` and *stopped* by `Reca
   - A credit: if the unit is kept, and the amount is from 1 cent to what was successfully charged for it. Once a unit has a credit, the same amount is always accepted, and no other.
   - A retry: if the payment has failed, and wasn't written off.
   - A write-off: if the payment is a charge that has failed, and wasn't retried.
+- A credit for a unit of the order is refused with `NotPaidYet` just if the unit isn't gone, paid for or written off, and the amount is from 1 cent to its cost. Any other refusal of one is `CannotCredit`.
 - Each unit is reserved, ordered out, recalled and released at most once. It's reserved only after `Authorized`, ordered out only after `Reserved`, and neither once it's been canceled. Its stock is released only if it was reserved and canceled in time, and hadn't been returned by then. None of these is left out when it's due. No instruction names a unit once it's lost.
 - A unit goes back into stock at most once, by `ReleaseStock` or by an accepted return, and a lost unit never does.
 - A unit is charged only after a scan that named it, and not once it's been returned or stopped. Apart from its credit, it's refunded only after a return or a successful recall that named it.
@@ -132,6 +135,7 @@ A unit is *ordered out* by `Ship`, *scanned* by `Shipped` and *stopped* by `Reca
 **For each event** (rules.stet and proved.stet). These hold for any order that loads, even an earlier version's, from the time that it's loaded.
 - A unit's charge, refund or credit, or the shipping's charge or refund, is issued again only if its last try failed and was retried. No two payments have the same id.
 - A new credit issues one refund, with the next id, for just that unit and amount, and so does the retry of its failed payment. Its tax is the unit's tax, times the amount, divided by the unit's cost, and rounded down. Its shipping fee is 0.
+- Whatever comes in between, a credit that's refused with `CannotCredit` is refused so again. One that's refused with `NotPaidYet` is accepted once its unit shows as `Shipped`, with a charge that has succeeded and no credit of another amount.
 - No event about a credit or its payment charges or releases anything, or changes the hold, the shipping or any other fact of a unit. Credits play no part in the amounts of later charges, or of the release.
 - In any other payment, `tax` is the tax on its units and on any shipping in it, and `shipping_fee` is that shipping's fee. A refund leaves out the tax of its units' credits.
 - The summary's subtotal, discounts, tax and shipping fee are the order's own, and add up to its total.
@@ -152,7 +156,7 @@ Every call comes to an end, and none panics, apart from the one case below. The 
 - `apply` panics if an order would have 2^63 payments, which takes an edited row. Rust gets an error, and the order stays as it was.
 
 ## What's only tested
-- Which units get the spare cents of the order's discounts, which `Refusal` or `BadOrder` is given as the reason, and the order of the instructions that one event returns.
+- Which units get the spare cents of the order's discounts, which `Refusal` or `BadOrder` is given as the reason (apart from a credit's, above), and the order of the instructions that one event returns.
 - That an order comes to an end, with its stock and its hold let go, if the services answer, every unit that's ordered out is scanned, stopped or reported lost, and each failed payment is retried until it succeeds or is written off. Otherwise the hold can stay open. tests/world.tests runs orders against a simulated customer, warehouse and payment service, whose events are late, crossed and repeated.
 - That `load` refuses a state that no events lead to, in this version or an earlier one. Every state is tried for an order of one unit with no retries or shipping, with or without a credit, and for the shipping beside one free unit. For other orders, tests/load.tests only has examples. It also removes each field in turn.
 - That an earlier version's row loads as it was, and accepts repeats of the events that it had accepted. tests/load.tests has three such rows, and tests/credit.tests and tests/write_off.tests have one each.

@@ -23,6 +23,31 @@ pub proof fn just_the_true_events_are_accepted(order: Order, history: History, e
   }
 }
 
+// A credit is told to wait just if its unit may still be paid for and kept, and would then cover
+// it. Any other that's refused for a unit of the order is told that it can't be given.
+pub proof fn just_an_early_credit_is_told_to_wait(
+  order: Order,
+  history: History,
+  n: UnitNumber,
+  cents: Cents,
+) {
+  require order.matches(history), n < order.units.size
+
+  spec is_early = not history.is_gone(n)
+    and not history.has_given_up_on(n)
+    and history.cents_for(n, :charge, :succeeded) == 0
+    and 1 <= cents <= history.costs[n]
+  spec refusal = order.credit_refusal(n, cents)
+  claim if is_early {
+    refusal == :not_paid_yet(n)
+  } else {
+    refusal is none or refusal == :cannot_credit(n)
+  }
+
+  a_unit_shows_its_money(order, history, n, :succeeded)
+  a_unit_shows_its_fate(order, history, n)
+}
+
 // No unit's stock is reserved, ordered out, recalled or released twice.
 pub proof fn the_warehouse_is_asked_only_once(order: Order, history: History, n: UnitNumber) {
   require order.matches(history), n < order.units.size

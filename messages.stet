@@ -115,9 +115,11 @@ pub type Refusal =
   | contradicts_warehouse(UnitNumber)
   // The unit has no scan, so it can't have come back. If it has, report that again after the scan.
   | not_shipped(UnitNumber)
-  // The unit isn't shipped and paid for, or has a credit of another amount, or the amount is 0 or
-  // more than the unit cost.
+  // This credit can never be given. The unit is gone or written off, or has a credit of another
+  // amount, or the amount is 0 or more than the unit cost.
   | cannot_credit(UnitNumber)
+  // The credit is early. Report it again once the unit's charge has succeeded.
+  | not_paid_yet(UnitNumber)
   | no_such_payment(PaymentId)
   // The payment service gave the opposite answer for this payment before.
   | contradicts_payment_service(PaymentId)
@@ -136,6 +138,7 @@ pub Refusal is Shown {
       :contradicts_warehouse(unit) => "the warehouse gave the opposite answer for unit {unit}"
       :not_shipped(unit) => "unit {unit} has no shipment scan, so it can't be returned"
       :cannot_credit(unit) => "unit {unit} can't be given that credit"
+      :not_paid_yet(unit) => "unit {unit} isn't paid for yet, so its credit has to wait"
       :no_such_payment(id) => "the order has no payment {id}"
       :contradicts_payment_service(id) => "payment {id} had the opposite result before"
       :payment_has_not_failed(id) => {

@@ -102,6 +102,33 @@ pub fn a_credit_that_cannot_be_given_never_is(
   proof_only(refusal == :cannot_credit(n))
 }
 
+// A credit that's refused with `not_paid_yet` is accepted once its unit is paid for, if that's kept
+// and has no other credit.
+pub fn an_early_credit_is_accepted_once_its_unit_is_paid_for(
+  take order: Order,
+  n: UnitNumber,
+  cents: Cents,
+  between: [Event],
+) -> ProofOnly<Bool> {
+  claim result
+
+  if try_to_credit(edit order, n, cents) != :not_paid_yet(n) { return proof_only(true) }
+  for event in between {
+    invariant order.is_within_cost(n, cents)
+
+    spec before = order
+    instructions = order.apply(event) catch _ { continue }
+    proof orders.the_record_follows_the_events(before, event, order, instructions)
+  }
+
+  seen = order.units()[n]
+  is_due = seen.status == :shipped
+    and seen.charge is :succeeded(_)
+    and (seen.credit == 0 or seen.credit == cents)
+  refusal = try_to_credit(edit order, n, cents)
+  proof_only(not is_due or refusal is none)
+}
+
 fn try_to_credit(edit order: Order, n: UnitNumber, cents: Cents) -> Refusal? {
   claim result == (old order).credit_refusal(n, cents)
   claim result is none or identical(order, old order)

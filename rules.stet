@@ -188,6 +188,10 @@ pub spec fn Order.credit_refusal(self, n: UnitNumber, cents: Cents) -> Refusal? 
   @refusal(:credit_requested(n, cents))
 }
 
+pub spec fn Order.is_within_cost(self, n: UnitNumber, cents: Cents) -> Bool {
+  n < @units.size and 1 <= cents <= @units[n].price.cost()
+}
+
 // This gives the law about such credits in proved.stet.
 pub proof fn a_credit_stays_ruled_out(
   before: Order,
@@ -201,6 +205,12 @@ pub proof fn a_credit_stays_ruled_out(
   require before.credit_refusal(n, cents) == :cannot_credit(n)
 
   claim after.credit_refusal(n, cents) == :cannot_credit(n)
+
+  spec request = Event.credit_requested(n, cents)
+  prove n < before.units.size and before.units[n].is_sound()
+  prove before.units[n].after(event).refusal(n, request) == :cannot_credit(n)
+  prove heard(before.units, event)[n].refusal(n, request) == :cannot_credit(n)
+  prove after.units[n].refusal(n, request) == :cannot_credit(n)
 }
 
 // A unit's record can be trusted: its price stays, it's shipped only by a scan, and its payments

@@ -145,6 +145,10 @@ fn Unit.may_be_credited(self, cents: Cents) -> Bool {
   @credit == :absent and @is_kept() and @charge is :succeeded(_) and 1 <= cents <= @price.cost()
 }
 
+fn Unit.is_too_early_to_credit(self, cents: Cents) -> Bool {
+  not @is_gone() and @charge is :unasked | :pending(_) | :failed(_) and 1 <= cents <= @price.cost()
+}
+
 fn Unit.has_credit_of(self, cents: Cents) -> Bool { @credit is :given(given, _) and given == cents }
 
 // Returns whether the customer will never have the unit, or has sent it back. That's final.
@@ -208,11 +212,9 @@ pub data Context {
 // Returns why the event can't be true of this unit, which has the given number.
 pub fn Unit.refusal(self, number: UnitNumber, event: Event) -> Refusal? {
   if event is :credit_requested(_, cents) {
-    return if @may_be_credited(cents) or @has_credit_of(cents) {
-      none
-    } else {
-      :cannot_credit(number)
-    }
+    if @may_be_credited(cents) or @has_credit_of(cents) { return none }
+    if @is_too_early_to_credit(cents) { return :not_paid_yet(number) }
+    return :cannot_credit(number)
   }
 
   (was_asked, is_contradicted) = match event {

@@ -808,11 +808,21 @@ proof fn the_delivery_tells_the_history(order: Order, history: History) {
   claim (Delivery.of(order.units) == :all_gone) == history.is_all_gone()
 
   prove every n, unit in order.units {
-    unit.is_gone() == history.is_gone(n) and unit.is_kept() == history.is_kept(n)
+    unit.is_gone() == history.is_gone(n)
+      and unit.is_kept() == history.is_kept(n)
+      and unit.is_written_off() == history.has_given_up_on(n)
+  } by {
+    a_unit_shows_its_fate(order, history, n)
   }
+}
 
-  prove every n, unit in order.units { unit.is_written_off() == history.has_given_up_on(n) } by {
-    unfold is_the_latest(unit.charge, :charge, :unit(n), history)
-    unfold has_payments_below(history, order.next_payment)
-  }
+proof fn a_unit_shows_its_fate(order: Order, history: History, n: UnitNumber) {
+  require order.matches(history), n < order.units.size
+
+  spec unit = order.units[n]
+  claim unit.is_gone() == history.is_gone(n) and unit.is_kept() == history.is_kept(n)
+  claim unit.is_written_off() == history.has_given_up_on(n)
+
+  unfold is_the_latest(unit.charge, :charge, :unit(n), history)
+  unfold has_payments_below(history, order.next_payment)
 }

@@ -1,7 +1,7 @@
 // Follows a credit through its payment, and through its unit's return.
 
 import ./helpers { charge, order_after, packed_then, refund }
-import ../messages { Event, Refusal, UnitNumber }
+import ../messages { Event }
 import ../orders { Order }
 import ../pricing { Cents, Checkout, CheckoutLine }
 
@@ -50,9 +50,9 @@ test "a failed credit is tried again only on request, and for the same amount" {
 test "a credit needs a unit that's shipped and paid for, and leaves the hold alone" {
   var order = packed_then([])
   expect order.apply(:credit_requested(4, each(300, 0))) fails :no_such_unit(4)
-  expect order.apply(:credit_requested(0, 300)) fails :cannot_credit(0)
+  expect order.apply(:credit_requested(0, 300)) fails :not_paid_yet(0)
   expect order.apply(:shipped([0])) == [charge(0, [0], 1625, 121, 599)]
-  expect order.apply(:credit_requested(0, 300)) fails :cannot_credit(0)
+  expect order.apply(:credit_requested(0, 300)) fails :not_paid_yet(0)
   expect order.apply(:payment_succeeded(0)) == []
   expect order.apply(:credit_requested(0, 0)) fails :cannot_credit(0)
   expect order.apply(:credit_requested(0, 1)) == [refund(1, [0], 1, 0, 0)]
@@ -60,36 +60,39 @@ test "a credit needs a unit that's shipped and paid for, and leaves the hold alo
   expect order.apply(:lost([1, 2, 3])) == [:release_hold(7015)]
 }
 
-test "a unit that's unpaid, returned or stopped gets no credit" {
+test "a unit that's written off, returned or stopped gets no credit" {
   endings: List<List<Event>> = [
-    [:payment_failed(0)],
     [:payment_failed(0), :written_off(0)],
     [:payment_succeeded(0), :returned([0])],
     [:payment_succeeded(0), :recall_succeeded([0])],
   ]
 
-  var order = packed_then([Event.cancel_requested([0]), :shipped([0])] + endings[each(0..4)])
+  var order = packed_then([Event.cancel_requested([0]), :shipped([0])] + endings[each(0..3)])
   expect order.apply(:credit_requested(0, 300)) fails :cannot_credit(0)
-}
-
-fn refusal_of(take order: Order, unit: UnitNumber, cents: Cents) -> Refusal? {
-  _ = order.apply(:credit_requested(unit, cents)) catch refusal { return refusal }
-  none
 }
 
 test "a credit that's early isn't refused like one that can never be given" {
   var order = packed_then([])
-  for event in [
-    Event.shipped([0, 1, 2, 3]),
-    :payment_failed(0),
-    :retry_requested(0),
-    :payment_succeeded(1),
-  ] {
-    expect refusal_of(order, 3, 1000) != refusal_of(order, 3, 5059)
-    _ = order.apply(event)
-  }
-
+  expect order.apply(:credit_requested(3, 1000)) fails :not_paid_yet(3)
+  expect order.apply(:shipped([0, 1, 2, 3])) == [charge(0, [0, 1, 2, 3], 8640, 641, 599)]
+  expect order.apply(:credit_requested(3, each(1, 1000, 5058))) fails :not_paid_yet(3)
+  expect order.apply(:credit_requested(3, each(5059, 0))) fails :cannot_credit(3)
+  expect order.apply(:payment_failed(0)) == []
+  expect order.apply(:credit_requested(3, 1000)) fails :not_paid_yet(3)
+  expect order.apply(:retry_requested(0)) == [charge(1, [0, 1, 2, 3], 8640, 641, 599)]
+  expect order.apply(:payment_succeeded(1)) == []
   expect order.apply(:credit_requested(3, 1000)) == [refund(2, [3], 1000, 74, 0)]
+}
+
+test "a credit isn't early if its unpaid unit is gone or written off" {
+  var order = packed_then([])
+  expect order.apply(:shipped([0, 3])) == [charge(0, [0, 3], 6683, 496, 599)]
+  expect order.apply(:returned([0])) == []
+  expect order.apply(:credit_requested(0, 300)) fails :cannot_credit(0)
+  for event in [Event.payment_failed(0), :written_off(0)] { expect order.apply(event) == [] }
+  expect order.apply(:credit_requested(3, 1000)) fails :cannot_credit(3)
+  expect order.apply(:lost([1])) == []
+  expect order.apply(:credit_requested(1, 300)) fails :cannot_credit(1)
 }
 
 test "a credited unit counts as kept, so the shipping isn't refunded" {

@@ -47,6 +47,11 @@ fn Item.may_get(self, credit: Int) -> Bool {
   @was_paid_for and not @came_back and 1 <= credit <= @cost
 }
 
+// Credits are only offered on units that really reached the customer, so none is lost or canceled.
+fn Item.has_to_wait_for(self, credit: Int) -> Bool {
+  not (@was_paid_for or @came_back or @was_written_off) and 1 <= credit <= @cost
+}
+
 data ShippingBook {
   fee: Int,
   tax: Int,
@@ -278,11 +283,17 @@ fn World.retry_or_write_off(edit self, id: PaymentId) {
 }
 
 // Every event here is true, so a refusal fails the test. The exceptions are a return that
-// overtakes its scan, which the backend reports again, and a credit that can't be given.
+// overtakes its scan and a credit that's early, which the backend reports again, and a credit that
+// can't be given.
 fn World.deliver(edit self, event: Event) {
   if event is :returned(numbers)
       and numbers.first_where(n => not @items[n].was_scanned) is some(early) {
     expect @order.apply(event) fails Refusal.not_shipped(early)
+    return @in_flight.push(event)
+  }
+
+  if event is :credit_requested(n, cents) and @items[n].has_to_wait_for(cents) {
+    expect @order.apply(event) fails Refusal.not_paid_yet(n)
     return @in_flight.push(event)
   }
 

@@ -99,6 +99,19 @@ fn credits_and_returns_that_race_and_repeat_pay_back_just_what_was_charged() {
 }
 
 #[test]
+fn an_early_credit_is_given_if_it_is_reported_again_once_its_unit_is_paid_for() {
+    let (shop, id) = shop_that_is_packing();
+    let credit = Event::CreditRequested(0, 300);
+    shop.report(id, &Event::Shipped(vec![0])).unwrap();
+    let error = shop.report(id, &credit).unwrap_err();
+    assert_eq!(error.to_string(), "unit 0 isn't paid for yet, so its credit has to wait");
+    shop.report(id, &Event::PaymentSucceeded(0)).unwrap();
+    assert_eq!(shop.units(id).unwrap()[0].credit, 0);
+    shop.report(id, &credit).unwrap();
+    assert_eq!(shop.units(id).unwrap()[0].credit, 300);
+}
+
+#[test]
 fn a_refused_event_stores_nothing() {
     let (shop, id) = shop_that_is_packing();
     let before = shop.units(id).unwrap();
