@@ -92,6 +92,8 @@ An event that can't be true, such as a scan of a unit that was never ordered out
 - Tax is taken as the checkout gives it, and never worked out again. A credit has its share of the unit's tax, rounded down, and a later refund has the rest. Shipping moves whole, however many units are kept.
 - A saved row has no checksum, so `load` can't notice an edit that keeps every rule.
 - A second `Authorized` looks like a repeat. If two cards are approved, the backend has to notice that, and release the second.
+- **The order can't tell that a hold has lapsed.** After `Authorized`, a `Declined` looks like a late answer to an earlier try, so it changes nothing, and the goods still ship. When a hold lapses, the backend has to renew it, or cancel the units that have no scan.
+- **A free gift that ships alone is charged the whole shipping,** since the order can't tell a gift from a sample that was ordered. The backend has to cancel a gift once all that was bought is gone.
 - Other units go on shipping after a charge fails or is written off. To stop them, cancel them.
 - `Lost` and `WrittenOff` can't be undone. If a lost unit turns up, the order refuses its scan, and neither charges for it nor releases its stock.
 - Orders that earlier versions saved load as they were, with the returns that they accepted. So a unit that was returned before its scan still ships free, and one that was restocked twice isn't corrected. They have no credits, and can be given them. Those from before checkouts have no line discount, tax or shipping, so whatever the backend charged for those by hand, it still has to refund by hand.

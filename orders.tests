@@ -56,6 +56,11 @@ test "nothing is reserved until a payment is authorized" {
   expect order.hold() == :held
 }
 
+test "units still ship after a late decline, unless the backend cancels them" {
+  var order = order_after([:authorized, :declined, :cancel_requested([0])])
+  expect order.apply(:reserved([0, 1, 2])) == [:ship([1, 2]), :release_stock([0])]
+}
+
 test "each unit ships as soon as it's reserved" {
   var order = order_after([:authorized])
   expect order.apply(:reserved([2, 0, 2])) == [:ship([0, 2])]

@@ -174,3 +174,14 @@ test "failed shipping lets the hold go once every unit is gone" {
   expect order.apply(:lost([1, 2, 3])) == [:release_hold(8640)]
   expect order.apply(each(Event.retry_requested(0), :written_off(0))) == []
 }
+
+test "a gift that ships alone is charged the shipping, unless the backend cancels it" {
+  gift = CheckoutLine { price: 0, quantity: 1, discount: 0, tax: 0 }
+  placed = Checkout { ..checkout(), lines: [gift, checkout().lines[1]] }
+  var order = order_after(placed, [:authorized, :out_of_stock([1]), :reserved([0])])
+  expect order.apply(:shipped([0])) == [charge(0, [], 647, 48, 599)]
+
+  order = order_after(placed, [:authorized, :out_of_stock([1])])
+  expect order.apply(:cancel_requested([0])) == [:release_hold(5522)]
+  expect order.apply(:reserved([0])) == [:release_stock([0])]
+}
