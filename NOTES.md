@@ -1,10 +1,5 @@
 # Notes
 
-## Open questions about the spec
-The ticket on credits leaves two things out. Taken to the letter, each would break rule 2, so the rule was kept.
-- **May a credit be more than the unit cost?** The ticket gives no upper limit. For now, that's refused with `CannotCredit`.
-- **What's refunded if a credited unit is then returned or stopped?** A full refund would pay the credit twice. For now, it's the unit's cost less the credit: the lamp at 5058, with 1000 back, is refunded 4058. That's so even if the credit is pending or has failed, since it's still owed and can still be retried.
-
 ## Rules that must always hold
 1. I'm only charged for units that shipped, and never twice for one.
 2. A unit's refund, together with any credit, never exceeds what I was charged for it.
@@ -46,9 +41,10 @@ The ticket on credits leaves two things out. Taken to the letter, each would bre
 - `WrittenOff` is refused with `NoSuchPayment` or `PaymentHasNotFailed` as a retry is, and with `CannotWriteOff` for a failed refund or a charge whose retry was accepted.
 - A written-off charge's units get no refund if they come back. Its retry is refused with `PaymentWrittenOff`, and to `PaymentSucceeded` and `PaymentFailed` it's still a failed payment.
 - A refund waits until the unit's charge has succeeded.
-- A return is refunded in full, with its tax, less any credit and that credit's tax. A unit that was credited its whole cost is in no further refund, and its `refund` stays `Unasked`. There are no restocking fees, and the units that are kept keep their discount shares.
+- A return or a stop is refunded in full, with its tax, less any credit and that credit's tax. That's so even if the credit is pending or has failed, since it's still owed and can still be retried. A unit that was credited its whole cost is in no further refund, and its `refund` stays `Unasked`. There are no restocking fees, and the units that are kept keep their discount shares.
 - A return is refused with `ContradictsWarehouse` if the unit was stopped, and otherwise with `NotShipped` if it has no scan. Deadlines and the state of the goods are the backend's to judge, and so is restocking.
 - `CreditRequested` needs a unit that shows as `Shipped`, even with a recall pending, a charge for it that has succeeded, and an amount from 1 cent to its cost. It's refused with `NotPaidYet` if it's only early: the unit isn't gone, its charge has neither succeeded nor been written off, and the amount is in that range. That includes a unit with no scan. Any other is refused with `CannotCredit`, and never with `NotAsked`. A negative amount, like any other, is rejected with `Error::Call` before the order sees it.
+- A credit is never more than its unit cost. A larger one is refused with `CannotCredit`, even if it's early.
 - A unit gets one credit. The same amount again is a repeat, even once the unit has come back. Another amount is refused, even if the first one's payment has failed.
 - A credit is a `Refund` of its own, for that one unit and with no shipping. Its tax is the unit's tax, times the amount, divided by the unit's cost, and rounded down. It's retried for the same amount, even once the unit has come back, and can't be written off.
 - A credited unit is still kept, even if it was credited its whole cost. A credit counts as refunded once its payment has succeeded.
