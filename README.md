@@ -154,7 +154,7 @@ An order that this version saved loads as it was, and `load` never returns an or
 Every call comes to an end, and none panics, apart from the one case below. The proofs assume that memory doesn't run out, and they stop at the library's edge: they can't show that the backend stores and sends what it's told to, or that the services tell the truth.
 
 ## What's checked at run time
-- `load` refuses a row that lacks a field, and tests each order against the claims on `Order`, which placing it and `apply` are proved to keep. It has to have units, with one price for each line, even parts of its discount and tax, fair shares and a total that fits. The facts of each unit and of the shipping have to fit together and fit the hold, nothing free or lost can have a charge, a refund can't be written off, and a payment id has one kind and one result wherever it's used. A credit has to be from 1 cent to its unit's cost, after a charge that succeeded, with an id that nothing else has. A row from before credits is tested against the rules in old_rows.stet, from which those claims are proved to follow. `load` sees no history, so it can't notice an edit that keeps those rules, such as another price, fee or credit, a unit that's been removed or a higher `next_payment`.
+- `load` refuses a row that lacks a field, and tests each order against the claims on `Order`, which placing it and `apply` are proved to keep. It has to have units, with one price for each line, even parts of its discount and tax, fair shares and a total that fits. The facts of each unit and of the shipping have to fit together and fit the hold (which may be stuck), nothing free or lost can have a charge, a refund can't be written off, and a payment id has one kind and one result wherever it's used. A credit has to be from 1 cent to its unit's cost, after a charge that succeeded, with an id that nothing else has. A row from before credits is tested against the rules in old_rows.stet, from which those claims are proved to follow. `load` sees no history, so it can't notice an edit that keeps those rules, such as another price, fee or credit, a unit that's been removed or a higher `next_payment`.
 - `apply` panics if an order would have 2^63 payments, which takes an edited row. Rust gets an error, and the order stays as it was.
 
 ## What's only tested

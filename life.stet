@@ -211,11 +211,7 @@ pub proof fn a_lost_or_written_off_unit_keeps_no_money_on_hold(order: Order, his
     unfold is_the_latest(unit.charge, :charge, :unit(n), history)
   }
 
-  prove order.shipping.charge is not :pending(_) by {
-    unfold is_the_latest(order.shipping.charge, :charge, :shipping, history)
-  }
-
-  prove order.hold == :settled
+  prove order.shipping.charge is not :pending(_)
   the_charges_and_the_release_add_up_to_the_hold(order, history)
 }
 

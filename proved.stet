@@ -91,6 +91,7 @@ pub fn a_credit_that_cannot_be_given_never_is(
 
   if try_to_credit(edit order, n, cents) != :cannot_credit(n) { return proof_only(true) }
   for event in between {
+    // No event makes the credit possible.
     invariant order.credit_refusal(n, cents) == :cannot_credit(n)
 
     spec before = order

@@ -824,5 +824,4 @@ proof fn a_unit_shows_its_fate(order: Order, history: History, n: UnitNumber) {
   claim unit.is_written_off() == history.has_given_up_on(n)
 
   unfold is_the_latest(unit.charge, :charge, :unit(n), history)
-  unfold has_payments_below(history, order.next_payment)
 }
