@@ -155,7 +155,20 @@ proof fn payments_still_agree(
     before.shipping.after(event).with_tasks_issued(context),
   )
 
-  prove payments.agree(heard(before.units, event))
+  prove payments.agree(heard(before.units, event)) by {
+    prove every n, unit in heard(before.units, event) {
+      unit.charge == before.units[n].charge.after(event)
+        and unit.refund
+          == if event is :written_off(_) {
+            before.units[n].refund
+          } else {
+            before.units[n].refund.after(event)
+          }
+    }
+
+    unfold payments.agree(before.units)
+  }
+
   prove payments.agree_with_shipping(heard(before.units, event), before.shipping.after(event))
 }
 
