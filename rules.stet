@@ -410,7 +410,7 @@ pub proof fn the_hold_is_released_last(
   }
 }
 
-// No event leaves a hold stuck. One that was saved so is released just when the shipping's payment
+// No event makes a hold stuck. One that was saved so is released just when the shipping's payment
 // is retried or written off, or the last unit is gone, and nothing more is charged.
 pub proof fn a_stuck_hold_can_be_released(
   before: Order,
