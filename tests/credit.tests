@@ -1,18 +1,18 @@
 // Follows a credit through its payment, and through its unit's return.
 
-import ./helpers { charge, order_after, packed_then, refund }
+import ./helpers { charge, mugs_and_lamp, packed_then, refund }
 import ../messages { Event }
 import ../orders { Order }
 import ../pricing { Cents, Checkout, CheckoutLine }
 
 fn paid_then(events: [Event]) -> Order {
-  packed_then([Event.shipped([0, 1, 2, 3]), :payment_succeeded(0)] + events)
+  packed_then(mugs_and_lamp(), [Event.shipped([0, 1, 2, 3]), :payment_succeeded(0)] + events)
 }
 
 fn one_paid_unit(price: Cents, tax: Cents) -> Order {
   line = CheckoutLine { price, quantity: 1, discount: 0, tax }
   placed = Checkout { lines: [line], discounts: [], shipping_fee: 0, shipping_tax: 0 }
-  order_after(placed, [:authorized, :reserved([0]), :shipped([0]), :payment_succeeded(0)])
+  packed_then(placed, [:shipped([0]), :payment_succeeded(0)])
 }
 
 test "a credit is a refund of its own, and counts once it has succeeded" {
@@ -48,7 +48,7 @@ test "a failed credit is tried again only on request, and for the same amount" {
 }
 
 test "a credit needs a unit that's shipped and paid for, and leaves the hold alone" {
-  var order = packed_then([])
+  var order = packed_then(mugs_and_lamp(), [])
   expect order.apply(:credit_requested(4, each(300, 0))) fails :no_such_unit(4)
   expect order.apply(:credit_requested(0, 300)) fails :not_paid_yet(0)
   expect order.apply(:shipped([0])) == [charge(0, [0], 1625, 121, 599)]
@@ -67,12 +67,13 @@ test "a unit that's written off, returned or stopped gets no credit" {
     [:payment_succeeded(0), :recall_succeeded([0])],
   ]
 
-  var order = packed_then([Event.cancel_requested([0]), :shipped([0])] + endings[each(0..3)])
+  var order =
+    packed_then(mugs_and_lamp(), [Event.cancel_requested([0]), :shipped([0])] + endings[each(0..3)])
   expect order.apply(:credit_requested(0, 300)) fails :cannot_credit(0)
 }
 
 test "a credit that's early isn't refused like one that can never be given" {
-  var order = packed_then([])
+  var order = packed_then(mugs_and_lamp(), [])
   expect order.apply(:credit_requested(3, 1000)) fails :not_paid_yet(3)
   expect order.apply(:shipped([0, 1, 2, 3])) == [charge(0, [0, 1, 2, 3], 8640, 641, 599)]
   expect order.apply(:credit_requested(3, each(1, 1000, 5058))) fails :not_paid_yet(3)
@@ -85,7 +86,7 @@ test "a credit that's early isn't refused like one that can never be given" {
 }
 
 test "a credit isn't early if its unpaid unit is gone or written off" {
-  var order = packed_then([])
+  var order = packed_then(mugs_and_lamp(), [])
   expect order.apply(:shipped([0, 3])) == [charge(0, [0, 3], 6683, 496, 599)]
   expect order.apply(:returned([0])) == []
   expect order.apply(:credit_requested(0, 300)) fails :cannot_credit(0)
@@ -126,7 +127,8 @@ test "a return refunds what the credit left, however far the credit has got" {
 }
 
 test "a stop refunds what the credit left" {
-  var order = packed_then([:cancel_requested([3]), :shipped([3]), :payment_succeeded(0)])
+  var order =
+    packed_then(mugs_and_lamp(), [:cancel_requested([3]), :shipped([3]), :payment_succeeded(0)])
   expect order.apply(:credit_requested(3, 1000)) == [refund(1, [3], 1000, 74, 0)]
   expect order.units()[3].cancellation == :pending
   expect order.apply(:recall_succeeded([3])) == [:release_stock([3]), refund(2, [3], 4058, 301, 0)]

@@ -1,8 +1,9 @@
 // Checks that `load` takes what `save` could have written, and refuses the rest.
 
 import json { Json, Tree }
+import ./helpers { charge }
 import ../hold { Hold }
-import ../messages { Event, Payment, PaymentId }
+import ../messages { Event, PaymentId }
 import ../orders { BadSave, Order }
 import ../pricing { Cents, Checkout, CheckoutLine, Line, Price }
 import ../shipping { Shipping }
@@ -83,8 +84,7 @@ test "a row that the first version saved still loads, and carries on" {
     + `"refund":"unasked"}],"discount":101,"hold":"held","next_payment":2}`
   var order = Order.load(saved)
   expect in_old_layout(order.save()) == saved
-  expect order.apply(:shipped([1]))
-    == [:charge(Payment { id: 2, units: [1], cents: 960, tax: 0, shipping_fee: 0 })]
+  expect order.apply(:shipped([1])) == [charge(2, [1], 960)]
 }
 
 // That version accepted these four events, though both returns would now be refused.
@@ -102,8 +102,7 @@ test "the returns that an earlier version accepted still stand, and can be repea
   for event in repeats { expect order.apply(event) == [] }
   expect in_old_layout(order.save()) == saved
   expect order.apply(:lost([0])) fails :contradicts_warehouse(0)
-  expect order.apply(:shipped([0, 2]))
-    == [:charge(Payment { id: 0, units: [2], cents: 967, tax: 0, shipping_fee: 0 })]
+  expect order.apply(:shipped([0, 2])) == [charge(0, [2], 967)]
   expect order.apply(:payment_succeeded(0)) == [:release_hold(1933)]
 }
 
@@ -120,8 +119,7 @@ test "a row from before checkouts loads with no line discount, tax or shipping" 
   expect (seen.subtotal, seen.discounts, seen.total) == (3000, 100, 2900)
   expect (seen.tax, seen.shipping_fee) == (0, 0)
   expect order.apply(:payment_succeeded(0)) == []
-  payment = Payment { id: 1, units: [1], cents: 967, tax: 0, shipping_fee: 0 }
-  expect order.apply(:shipped([1])) == [:charge(payment)]
+  expect order.apply(:shipped([1])) == [charge(1, [1], 967)]
   expect order.apply(:payment_succeeded(1)) == [:release_hold(967)]
 }
 

@@ -1,13 +1,13 @@
 // Follows an order's shipping through its charge, its refund and the hold.
 
-import ./helpers { charge, checkout, order_after, packed_then, refund }
+import ./helpers { charge, mugs_and_lamp, order_after, packed_then, refund }
 import ../messages { Event }
 import ../orders { Order }
 import ../pricing { Cents, Checkout, CheckoutLine }
 import ../view { Summary }
 
 test "shipping is charged with the first parcel, and refunded with the last return" {
-  var order = packed_then([])
+  var order = packed_then(mugs_and_lamp(), [])
   expect order.units().map(unit => unit.price.line_discount) == [34, 33, 33, 0]
   expect order.units().map(unit => unit.price.discount) == [61, 61, 61, 317]
   expect order.units().map(unit => unit.price.tax) == [73, 73, 72, 375]
@@ -64,12 +64,12 @@ test "the total has to fit with its shipping" {
   placed = Checkout { lines: [line], discounts: [], shipping_fee, shipping_tax }
   expect Order.from_checkout(placed, 1) fails :total_too_large
 
-  var order = order_after(Checkout { ..placed, discounts: [1] }, [:authorized, :reserved([0])])
+  var order = packed_then(Checkout { ..placed, discounts: [1] }, [])
   expect order.apply(:shipped([0])) == [charge(0, [0], most, shipping_tax, shipping_fee)]
 }
 
 test "shipping gets a refund of its own if the last unit to go was never paid for" {
-  var order = order_after(checkout(), [:authorized])
+  var order = order_after(mugs_and_lamp(), [:authorized])
   expect order.apply(:reserved([0])) == [:ship([0])]
   expect order.apply(:shipped([0])) == [charge(0, [0], 1625, 121, 599)]
   expect order.apply(:payment_succeeded(0)) == []
@@ -86,7 +86,7 @@ test "shipping gets a refund of its own if the last unit to go was never paid fo
 }
 
 test "failed shipping stays with its payment, and keeps the hold until it's written off" {
-  var order = packed_then([])
+  var order = packed_then(mugs_and_lamp(), [])
   expect order.apply(:shipped([0])) == [charge(0, [0], 1625, 121, 599)]
   expect order.apply(:payment_failed(0)) == []
   expect order.apply(:shipped([3])) == [charge(1, [3], 5058, 375, 0)]
@@ -105,7 +105,7 @@ test "failed shipping stays with its payment, and keeps the hold until it's writ
 }
 
 test "retried shipping waits until a unit is kept" {
-  var order = packed_then([])
+  var order = packed_then(mugs_and_lamp(), [])
   expect order.apply(:shipped([0])) == [charge(0, [0], 1625, 121, 599)]
   expect order.apply(:payment_failed(0)) == []
   expect order.apply(:returned([0])) == []
@@ -115,7 +115,7 @@ test "retried shipping waits until a unit is kept" {
 }
 
 test "shipping is refunded if every unit is stopped after a scan" {
-  var order = packed_then([])
+  var order = packed_then(mugs_and_lamp(), [])
   expect order.apply(:cancel_requested([0, 1, 2, 3])) == [:recall([0, 1, 2, 3])]
   expect order.apply(:shipped([3])) == [charge(0, [3], 5705, 423, 599)]
   expect order.apply(:recall_succeeded([0, 1, 2, 3])) == [:release_stock([0, 1, 2, 3])]
@@ -123,7 +123,7 @@ test "shipping is refunded if every unit is stopped after a scan" {
 }
 
 test "shipping is never charged if every unit is stopped before a scan" {
-  var order = packed_then([:cancel_requested([0, 1, 2, 3])])
+  var order = packed_then(mugs_and_lamp(), [:cancel_requested([0, 1, 2, 3])])
   expect order.apply(:recall_succeeded([0, 1, 2, 3]))
     == [:release_stock([0, 1, 2, 3]), :release_hold(8640)]
   expect order.apply(:shipped([3])) == []
@@ -134,7 +134,7 @@ fn sample_and_gift(shipping_fee: Cents, shipping_tax: Cents) -> Order {
   sample = CheckoutLine { price: 0, quantity: 1, discount: 0, tax: 0 }
   gift = CheckoutLine { price: 500, quantity: 1, discount: 500, tax: 40 }
   placed = Checkout { lines: [sample, gift], discounts: [], shipping_fee, shipping_tax }
-  order_after(placed, [:authorized, :reserved([0, 1])])
+  packed_then(placed, [])
 }
 
 test "a free unit is enough for shipping to be charged, even if that's only tax" {
@@ -155,7 +155,12 @@ test "a payment with no units has only one result" {
 }
 
 test "shipping that was retried before the last unit was written off is still paid for" {
-  var order = packed_then([:shipped([0]), :shipped([1]), :payment_failed(0), :payment_failed(1)])
+  var order = packed_then(mugs_and_lamp(), [
+    :shipped([0]),
+    :shipped([1]),
+    :payment_failed(0),
+    :payment_failed(1),
+  ])
   for event in [Event.returned([0]), :lost([2, 3])] { expect order.apply(event) == [] }
   expect order.apply(:retry_requested(0)) == [charge(2, [], 647, 48, 599)]
   expect order.apply(:written_off(1)) == []
@@ -164,20 +169,20 @@ test "shipping that was retried before the last unit was written off is still pa
 }
 
 test "shipping that's written off with a unit joins no later charge" {
-  var order = packed_then([:shipped([0]), :payment_failed(0), :written_off(0)])
+  var order = packed_then(mugs_and_lamp(), [:shipped([0]), :payment_failed(0), :written_off(0)])
   expect order.apply(:shipped([1, 2, 3])) == [charge(1, [1, 2, 3], 7015, 520, 0)]
   expect order.apply(:payment_succeeded(1)) == [:release_hold(1625)]
 }
 
 test "failed shipping lets the hold go once every unit is gone" {
-  var order = packed_then([:shipped([0]), :payment_failed(0), :returned([0])])
+  var order = packed_then(mugs_and_lamp(), [:shipped([0]), :payment_failed(0), :returned([0])])
   expect order.apply(:lost([1, 2, 3])) == [:release_hold(8640)]
   expect order.apply(each(Event.retry_requested(0), :written_off(0))) == []
 }
 
 test "a gift that ships alone is charged the shipping, unless the backend cancels it" {
   gift = CheckoutLine { price: 0, quantity: 1, discount: 0, tax: 0 }
-  placed = Checkout { ..checkout(), lines: [gift, checkout().lines[1]] }
+  placed = Checkout { ..mugs_and_lamp(), lines: [gift, mugs_and_lamp().lines[1]] }
   var order = order_after(placed, [:authorized, :out_of_stock([1]), :reserved([0])])
   expect order.apply(:shipped([0])) == [charge(0, [], 647, 48, 599)]
 

@@ -1,12 +1,15 @@
 // Follows the shipping and the hold of an order in which all that's kept is written off.
 
-import ./helpers { charge, packed_then, refund }
+import ./helpers { charge, mugs_and_lamp, packed_then, refund }
 import ../messages { Event }
 import ../orders { Order }
 
 // Charge 0 had unit 0 and the shipping, and charge 1 had the lamp.
 fn twice_failed_then(events: [Event]) -> Order {
-  packed_then([Event.shipped([0]), :payment_failed(0), :shipped([3]), :payment_failed(1)] + events)
+  packed_then(
+    mugs_and_lamp(),
+    [Event.shipped([0]), :payment_failed(0), :shipped([3]), :payment_failed(1)] + events,
+  )
 }
 
 test "failed shipping lets the hold go once each unit is gone or written off" {
