@@ -1,13 +1,13 @@
 // Checks that `load` takes what `save` could have written, and refuses the rest.
 
 import json { Json, Tree }
-import ./helpers { charge }
+import ./helpers { charge, dishes, packed_then, refund }
 import ../hold { Hold }
 import ../messages { Event, PaymentId }
 import ../orders { BadSave, Order }
 import ../pricing { Cents, Checkout, CheckoutLine, Line, Price }
 import ../shipping { Shipping }
-import ../unit { Credit, Parcel, Recall, Stock, Transfer, Unit }
+import ../unit { Parcel, Recall, Stock, Transfer, Unit }
 
 // An order's fields, with none of its rules.
 data Row is Json {
@@ -442,4 +442,27 @@ test "whatever a row has lost, load doesn't make it up" {
     expect Order.load(tree.json()).save() == saved
     for damaged in with_one_loss(tree) { expect Order.load(damaged.json()) fails BadSave { .. } }
   }
+}
+
+test "a loaded order carries on where it was saved" {
+  var order = Order.load(packed_then(dishes(), [:shipped([0]), :returned([0])]).save())
+  expect order.apply(:shipped([0])) == []
+  expect order.apply(:payment_succeeded(0)) == [refund(1, [0], 959)]
+}
+
+test "a saved order that's damaged or breaks a rule isn't loaded" {
+  saved = packed_then(dishes(), [:shipped([0])]).save()
+  (good, bad) = each(
+    ("]", ""),
+    (`"discount":41`, `"discount":42`),
+    (`"parcel":"shipped"`, `"parcel":"packing"`),
+    (`"refund":"unasked"`, `"refund":{"pending":0}`),
+    (`{"pending":0}`, `"unasked"`),
+    (`"next_payment":1`, `"next_payment":0`),
+    (`"held"`, `"settled"`),
+    (`"held"`, `"awaited"`),
+    (`"hold"`, `"surprise":1,"hold"`),
+  )
+  expect saved.contains(good)
+  expect Order.load(saved.replace(good, bad)) fails BadSave { .. }
 }

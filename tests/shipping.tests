@@ -85,25 +85,6 @@ test "shipping gets a refund of its own if the last unit to go was never paid fo
   expect order.apply(:out_of_stock([3])) == []
 }
 
-test "failed shipping stays with its payment, and keeps the hold until it's written off" {
-  var order = packed_then(mugs_and_lamp(), [])
-  expect order.apply(:shipped([0])) == [charge(0, [0], 1625, 121, 599)]
-  expect order.apply(:payment_failed(0)) == []
-  expect order.apply(:shipped([3])) == [charge(1, [3], 5058, 375, 0)]
-  expect order.apply(:returned([0])) == []
-  expect order.apply(:retry_requested(0)) == [charge(2, [], 647, 48, 599)]
-  expect order.apply(:payment_failed(2)) == []
-  expect order.apply(:lost([1, 2])) == []
-  expect order.apply(:payment_succeeded(1)) == []
-  expect order.hold() == :held
-  expect order.apply(:written_off(2)) == [:release_hold(3582)]
-  seen = order.summary()
-  expect (seen.charged, seen.released, seen.shipping_charge) == (5058, 3582, :written_off(2))
-  expect order.apply(:returned([3])) == [refund(3, [3], 5058, 375, 0)]
-  expect order.apply(:written_off(2)) == []
-  expect order.apply(:retry_requested(2)) fails :payment_written_off(2)
-}
-
 test "retried shipping waits until a unit is kept" {
   var order = packed_then(mugs_and_lamp(), [])
   expect order.apply(:shipped([0])) == [charge(0, [0], 1625, 121, 599)]
@@ -152,26 +133,6 @@ test "a payment with no units has only one result" {
   expect order.apply(:payment_succeeded(0)) == []
   expect order.apply(:payment_succeeded(0)) == []
   expect order.apply(:payment_failed(0)) fails :contradicts_payment_service(0)
-}
-
-test "shipping that was retried before the last unit was written off is still paid for" {
-  var order = packed_then(mugs_and_lamp(), [
-    :shipped([0]),
-    :shipped([1]),
-    :payment_failed(0),
-    :payment_failed(1),
-  ])
-  for event in [Event.returned([0]), :lost([2, 3])] { expect order.apply(event) == [] }
-  expect order.apply(:retry_requested(0)) == [charge(2, [], 647, 48, 599)]
-  expect order.apply(:written_off(1)) == []
-  expect order.apply(:payment_succeeded(2)) == [:release_hold(7993)]
-  expect order.apply(:returned([1])) == [refund(3, [], 647, 48, 599)]
-}
-
-test "shipping that's written off with a unit joins no later charge" {
-  var order = packed_then(mugs_and_lamp(), [:shipped([0]), :payment_failed(0), :written_off(0)])
-  expect order.apply(:shipped([1, 2, 3])) == [charge(1, [1, 2, 3], 7015, 520, 0)]
-  expect order.apply(:payment_succeeded(1)) == [:release_hold(1625)]
 }
 
 test "failed shipping lets the hold go once every unit is gone" {

@@ -1,7 +1,17 @@
+// Checks how an order is split into units, and which orders are refused.
+
+import ./helpers { dishes, order_after }
+import ../pricing { Cents, Checkout, CheckoutLine, Line, Price, price_units }
+
 fn line(price: Cents, quantity: Size = 1) -> Line { Line { price, quantity } }
 
 fn shares(lines: [Line], discounts: [Cents]) -> List<Int> {
   price_units(Checkout.plain(lines, discounts), 100).map(price => Int(price.discount))
+}
+
+test "an order's units are numbered line by line" {
+  prices = order_after(dishes(), []).units().map(unit => (unit.price.line, unit.price.cost()))
+  expect prices == [(0, 959), (0, 960), (1, 480)]
 }
 
 test "each line becomes as many units as its quantity" {
