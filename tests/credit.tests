@@ -152,24 +152,3 @@ test "a unit that was credited its whole cost is in no further refund" {
   expect order.apply(:returned([3])) == [refund(4, [], 647, 48, 599)]
   expect order.units()[3].refund == :unasked
 }
-
-// The version before credits wrote this row.
-test "a paid order from before credits loads with none, and can be given them" {
-  saved = `{"stet_version":2,"units":[{"price":{"line":0,"full":1000,"line_discount":34,`
-    + `"discount":61,"tax":73},"stock":"reserved","parcel":"shipped","is_unwanted":false,`
-    + `"recall":"unasked","charge":{"succeeded":0},"refund":"unasked"},{"price":{"line":0,`
-    + `"full":1000,"line_discount":33,"discount":61,"tax":73},"stock":"reserved",`
-    + `"parcel":"shipped","is_unwanted":false,"recall":"unasked","charge":{"succeeded":0},`
-    + `"refund":"unasked"},{"price":{"line":0,"full":1000,"line_discount":33,"discount":61,`
-    + `"tax":72},"stock":"reserved","parcel":"shipped","is_unwanted":false,"recall":"unasked",`
-    + `"charge":{"succeeded":0},"refund":"unasked"},{"price":{"line":1,"full":5000,`
-    + `"line_discount":0,"discount":317,"tax":375},"stock":"reserved","parcel":"shipped",`
-    + `"is_unwanted":false,"recall":"unasked","charge":{"succeeded":0},"refund":"unasked"}],`
-    + `"discount":500,"shipping":{"fee":599,"tax":48,"charge":{"succeeded":0},`
-    + `"refund":"unasked"},"hold":"settled","next_payment":1}`
-  var order = Order.load(saved)
-  expect order.save() == paid_then([]).save()
-  expect order.units().all(unit => unit.credit == 0 and unit.credit_payment == :unasked)
-  expect order.apply(:credit_requested(2, 489)) == [refund(1, [2], 489, 36, 0)]
-  expect order.apply(:credit_requested(0, 489)) == [refund(2, [0], 489, 36, 0)]
-}

@@ -1,4 +1,5 @@
-// The orders that the tests start from, and short ways to write payments and to read units.
+// The orders that the tests start from, and short ways to write payments, to read units and to
+// write a row in an old layout.
 
 import ../messages { Event, Instruction, Payment, PaymentId, UnitNumber }
 import ../orders { Order }
@@ -56,4 +57,19 @@ pub fn statuses(order: Order) -> List<Status> { order.units().map(unit => unit.s
 
 pub fn cancellations(order: Order) -> List<Cancellation> {
   order.units().map(unit => unit.cancellation)
+}
+
+// Returns a row with no credits as the version before credits wrote it.
+pub fn before_credits(saved: Str) -> Text {
+  saved.replace(`"stet_version":3,`, `"stet_version":2,`).replace(`,"credit":"absent"`, "")
+}
+
+// Returns such a row, with no line discount, tax or shipping, as the versions before checkouts
+// wrote it.
+pub fn before_checkouts(saved: Str) -> Text {
+  before_credits(saved)
+    .replace(`"stet_version":2,`, "")
+    .replace(`"shipping":{"fee":0,"tax":0,"charge":"unasked","refund":"unasked"},`, "")
+    .replace(`"line_discount":0,`, "")
+    .replace(`,"tax":0`, "")
 }

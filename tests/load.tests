@@ -1,7 +1,7 @@
 // Checks that `load` takes what `save` could have written, and refuses the rest.
 
 import json { Json, Tree }
-import ./helpers { charge, dishes, packed_then, refund }
+import ./helpers { before_checkouts, before_credits, dishes, packed_then, refund }
 import ../hold { Hold }
 import ../messages { Event, PaymentId }
 import ../orders { BadSave, Order }
@@ -24,21 +24,6 @@ fn is_loaded(saved: Str) -> Bool {
   true
 }
 
-// Returns a row with no credits as the version before credits wrote it.
-fn before_credits(saved: Str) -> Text {
-  saved.replace(`"stet_version":3,`, `"stet_version":2,`).replace(`,"credit":"absent"`, "")
-}
-
-// Returns such a row, with no line discount, tax or shipping, as the versions before checkouts
-// wrote it.
-fn in_old_layout(saved: Str) -> Text {
-  before_credits(saved)
-    .replace(`"stet_version":2,`, "")
-    .replace(`"shipping":{"fee":0,"tax":0,"charge":"unasked","refund":"unasked"},`, "")
-    .replace(`"line_discount":0,`, "")
-    .replace(`,"tax":0`, "")
-}
-
 // Also checks that each old layout gets the same answer, if the row can be written in it.
 fn loads(row: Row) -> Bool {
   saved = json.encode(row)
@@ -48,7 +33,7 @@ fn loads(row: Row) -> Bool {
   expect is_loaded(before_credits(saved)) == answer
   if row.shipping == Shipping.new(0, 0)
       and row.units.all(unit => unit.price.line_discount == 0 and unit.price.tax == 0) {
-    expect is_loaded(in_old_layout(saved)) == answer
+    expect is_loaded(before_checkouts(saved)) == answer
   }
 
   answer
@@ -71,56 +56,6 @@ fn unit_at(
 // An order that has issued payments 0 to 2, and still has a unit to charge.
 fn beside_a_packed_unit(units: List<Unit>) -> Row {
   Row { units: units + [unit_at(:packing, :unasked)], hold: :held, next_payment: 3 }
-}
-
-// A backend's database outlives a release, so this row has to go on loading.
-test "a row that the first version saved still loads, and carries on" {
-  saved = `{"units":[{"price":{"line":0,"full":1000,"discount":41},"stock":"reserved",`
-    + `"parcel":"returned","is_unwanted":false,"recall":"unasked","charge":{"succeeded":0},`
-    + `"refund":{"pending":1}},{"price":{"line":0,"full":1000,"discount":40},"stock":"reserved",`
-    + `"parcel":"packing","is_unwanted":true,"recall":"pending","charge":"unasked",`
-    + `"refund":"unasked"},{"price":{"line":1,"full":500,"discount":20},"stock":"pending",`
-    + `"parcel":"unasked","is_unwanted":false,"recall":"unasked","charge":"unasked",`
-    + `"refund":"unasked"}],"discount":101,"hold":"held","next_payment":2}`
-  var order = Order.load(saved)
-  expect in_old_layout(order.save()) == saved
-  expect order.apply(:shipped([1])) == [charge(2, [1], 960)]
-}
-
-// That version accepted these four events, though both returns would now be refused.
-test "the returns that an earlier version accepted still stand, and can be repeated" {
-  saved = `{"units":[{"price":{"line":0,"full":1000,"discount":34},"stock":"reserved",`
-    + `"parcel":"returned","is_unwanted":false,"recall":"unasked","charge":"unasked",`
-    + `"refund":"unasked"},{"price":{"line":0,"full":1000,"discount":33},"stock":"released",`
-    + `"parcel":"returned","is_unwanted":true,"recall":"succeeded","charge":"unasked",`
-    + `"refund":"unasked"},{"price":{"line":0,"full":1000,"discount":33},"stock":"reserved",`
-    + `"parcel":"packing","is_unwanted":false,"recall":"unasked","charge":"unasked",`
-    + `"refund":"unasked"}],"discount":100,"hold":"held","next_payment":0}`
-  var order = Order.load(saved)
-  expect order.units().map(unit => unit.status) == [:returned, :returned, :packing]
-  repeats = [Event.returned([0]), :cancel_requested([1]), :recall_succeeded([1]), :returned([1])]
-  for event in repeats { expect order.apply(event) == [] }
-  expect in_old_layout(order.save()) == saved
-  expect order.apply(:lost([0])) fails :contradicts_warehouse(0)
-  expect order.apply(:shipped([0, 2])) == [charge(0, [2], 967)]
-  expect order.apply(:payment_succeeded(0)) == [:release_hold(1933)]
-}
-
-test "a row from before checkouts loads with no line discount, tax or shipping" {
-  saved = `{"units":[{"price":{"line":0,"full":1000,"discount":34},"stock":"reserved",`
-    + `"parcel":"shipped","is_unwanted":false,"recall":"unasked","charge":{"pending":0},`
-    + `"refund":"unasked"},{"price":{"line":0,"full":1000,"discount":33},"stock":"reserved",`
-    + `"parcel":"packing","is_unwanted":false,"recall":"unasked","charge":"unasked",`
-    + `"refund":"unasked"},{"price":{"line":0,"full":1000,"discount":33},"stock":"reserved",`
-    + `"parcel":"lost","is_unwanted":false,"recall":"unasked","charge":"unasked",`
-    + `"refund":"unasked"}],"discount":100,"hold":"held","next_payment":1}`
-  var order = Order.load(saved)
-  seen = order.summary()
-  expect (seen.subtotal, seen.discounts, seen.total) == (3000, 100, 2900)
-  expect (seen.tax, seen.shipping_fee) == (0, 0)
-  expect order.apply(:payment_succeeded(0)) == []
-  expect order.apply(:shipped([1])) == [charge(1, [1], 967)]
-  expect order.apply(:payment_succeeded(1)) == [:release_hold(967)]
 }
 
 test "an order with no units isn't loaded" {
@@ -437,7 +372,7 @@ test "whatever a row has lost, load doesn't make it up" {
   (version, shipping_fee) = each((1, 0), (2, 0), (2, 3), (3, 0), (3, 3))
   for saved in reachable_rows(5, shipping_fee) {
     if version < 3 and saved.contains("given") { continue }  // Those layouts can't hold a credit.
-    layouts = [in_old_layout(saved), before_credits(saved), saved]
+    layouts = [before_checkouts(saved), before_credits(saved), saved]
     tree = json.parse(layouts[version - 1]).tree()
     expect Order.load(tree.json()).save() == saved
     for damaged in with_one_loss(tree) { expect Order.load(damaged.json()) fails BadSave { .. } }

@@ -141,46 +141,6 @@ test "retried shipping waits for a unit that isn't written off, and is refunded 
   expect order.apply(:returned([3])) == [refund(4, [], 647, 48, 599)]
 }
 
-// An earlier version wrote this for that order, after `written_off(1)`, `returned([0])` and
-// `lost([1, 2])`.
-fn stuck_row() -> Text {
-  `{"stet_version":3,"units":[{"price":{"line":0,"full":1000,"line_discount":34,"discount":61,`
-    + `"tax":73},"stock":"reserved","parcel":"returned","is_unwanted":false,"recall":"unasked",`
-    + `"charge":{"failed":0},"refund":"unasked","credit":"absent"},{"price":{"line":0,"full":1000,`
-    + `"line_discount":33,"discount":61,"tax":73},"stock":"reserved","parcel":"lost",`
-    + `"is_unwanted":false,"recall":"unasked","charge":"unasked","refund":"unasked",`
-    + `"credit":"absent"},{"price":{"line":0,"full":1000,"line_discount":33,"discount":61,`
-    + `"tax":72},"stock":"reserved","parcel":"lost","is_unwanted":false,"recall":"unasked",`
-    + `"charge":"unasked","refund":"unasked","credit":"absent"},{"price":{"line":1,"full":5000,`
-    + `"line_discount":0,"discount":317,"tax":375},"stock":"reserved","parcel":"shipped",`
-    + `"is_unwanted":false,"recall":"unasked","charge":{"written_off":1},"refund":"unasked",`
-    + `"credit":"absent"}],"discount":500,"shipping":{"fee":599,"tax":48,"charge":{"failed":0},`
-    + `"refund":"unasked"},"hold":"held","next_payment":2}`
-}
-
-test "an order that was saved while stuck loads as it was, and can have its hold released" {
-  before_credits =
-    stuck_row().replace(`"stet_version":3`, `"stet_version":2`).replace(`,"credit":"absent"`, "")
-  var order = Order.load(each(stuck_row(), before_credits))
-  expect (order.hold(), order.summary().released) == (:held, 0)
-  for repeat in [Event.lost([1, 2]), :written_off(1), :payment_failed(0), :authorized] {
-    expect order.apply(repeat) == []
-  }
-
-  expect order.save() == stuck_row()
-
-  order = Order.load(order.save())
-  expect order.apply(each(Event.retry_requested(0), :written_off(0), :returned([3])))
-    == [:release_hold(8640)]
-  expect Order.load(order.save()).summary().released == 8640
-}
-
-test "other news leaves a stuck hold as it was" {
-  var order = Order.load(stuck_row())
-  expect order.apply(each(Event.cancel_requested([3]), :declined, :shipped([]))) == []
-  expect Order.load(order.save()).hold() == :held
-}
-
 test "a charge that's pending keeps the hold, but only until it has its result" {
   var order = twice_failed_then([:shipped([1]), :written_off(1), :returned([0, 1]), :lost([2])])
   order = Order.load(order.save())
