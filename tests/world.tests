@@ -282,26 +282,38 @@ fn World.retry_or_write_off(edit self, id: PaymentId) {
   }
 }
 
-// Every event here is true, so a refusal fails the test. The exceptions are a return that
-// overtakes its scan and a credit that's early, which the backend reports again, and a credit that
-// can't be given.
+// Reports an event to the order, and puts what that issues in the outbox.
 fn World.deliver(edit self, event: Event) {
-  if event is :returned(numbers)
-      and numbers.first_where(n => not @items[n].was_scanned) is some(early) {
-    expect @order.apply(event) fails Refusal.not_shipped(early)
-    return @in_flight.push(event)
-  }
+  if @expected_refusal(event) is some(expected) {
+    expect @order.apply(event) fails expected
 
-  if event is :credit_requested(n, cents) and @items[n].has_to_wait_for(cents) {
-    expect @order.apply(event) fails Refusal.not_paid_yet(n)
-    return @in_flight.push(event)
-  }
-
-  if event is :credit_requested(n, cents) and not @items[n].may_get(cents) {
-    expect @order.apply(event) fails Refusal.cannot_credit(n)
+    // The backend reports an event again if it was only early.
+    if expected is :not_shipped(_) | :not_paid_yet(_) { @in_flight.push(event) }
     return
   }
 
+  @note_event(event)
+  if @one_in(8) { @order = Order.load(@order.save()) }
+  for instruction in @order.apply(event) {
+    @check_instruction(instruction, event)
+    @note_instruction(instruction, event)
+    @outbox.push(instruction)
+  }
+}
+
+// Every event here is true, so the order may only refuse a return that overtakes its scan, and a
+// credit that's early or can't be given.
+fn World.expected_refusal(self, event: Event) -> Refusal? {
+  match event {
+    :returned(numbers) => :not_shipped(try numbers.first_where(n => not @items[n].was_scanned))
+    :credit_requested(n, cents) if @items[n].has_to_wait_for(cents) => :not_paid_yet(n)
+    :credit_requested(n, cents) if not @items[n].may_get(cents) => :cannot_credit(n)
+    else => none
+  }
+}
+
+// Keeps the books on what the order has been told.
+fn World.note_event(edit self, event: Event) {
   if event is :returned(numbers) | :recall_succeeded(numbers) {
     for n in numbers { @items[n].came_back = true }
   }
@@ -320,28 +332,30 @@ fn World.deliver(edit self, event: Event) {
     else => {}
   }
 
-  if @one_in(8) { @order = Order.load(@order.save()) }
-  asks_for_a_credit =
-    event is :credit_requested(_, _) or (event is :retry_requested(id) and @credit_ids.has(id))
-  for instruction in @order.apply(event) {
-    if asks_for_a_credit {
-      :refund(payment) = instruction else panic("a credit only issues a refund")
-      @credit_ids.add(payment.id)
-    }
-
-    if instruction is :charge(payment) {
-      expect payment.units.all(n => @items[n].was_scanned)
-      expect @shipping_in(payment) == 0 or @items.any(item => item.calls_for_shipping())
-    }
-
-    if instruction is :recall(numbers) {
-      for n in numbers { @items[n].awaits_recall = true }
-    }
-
-    @outbox.push(instruction)
-  }
-
   @delivered.push(event)
+}
+
+fn World.asks_for_a_credit(self, event: Event) -> Bool {
+  event is :credit_requested(_, _) or (event is :retry_requested(id) and @credit_ids.has(id))
+}
+
+// Checks an instruction against what the order has been told. `carry_out` later checks it against
+// what has really happened.
+fn World.check_instruction(self, instruction: Instruction, cause: Event) {
+  if @asks_for_a_credit(cause) { expect instruction is :refund(_) }
+  if instruction is :charge(payment) {
+    expect payment.units.all(n => @items[n].was_scanned)
+    expect @shipping_in(payment) == 0 or @items.any(item => item.calls_for_shipping())
+  }
+}
+
+// Keeps the books on what the order has asked for.
+fn World.note_instruction(edit self, instruction: Instruction, cause: Event) {
+  match instruction {
+    :refund(payment) if @asks_for_a_credit(cause) => @credit_ids.add(payment.id)
+    :recall(numbers) => for n in numbers { @items[n].awaits_recall = true }
+    else => {}
+  }
 }
 
 fn World.repeat_an_event(edit self) {
@@ -410,7 +424,8 @@ test "however events cross, the customer pays for just what they keep" (seed: u3
   kept = world.items.filter(item => item.place == :customer)
   expect shipping.refunded == if kept.is_empty() { shipping.charged } else { 0 }
 
-  // If all that's kept is written off, it may have been charged before that. `deliver` checks when.
+  // If all that's kept is written off, it may have been charged before that. `check_instruction`
+  // checks when.
   if shipping.is_written_off {
     expect shipping.charged == 0
   } else if kept.any(item => not item.is_written_off) {
