@@ -1,6 +1,8 @@
 // Follows a cancellation, as it crosses the reservation, the packing and the scan.
 
-import ./helpers { cancellations, charge, dishes, mugs, order_after, packed_then, refund, statuses }
+import ./helpers {
+  cancellations, charge, dishes, mugs, mugs_and_lamp, order_after, packed_then, refund, statuses,
+}
 import ../orders { Order }
 
 test "a unit that's canceled before the payment is never reserved" {
@@ -86,4 +88,14 @@ test "a recall has only one answer" {
   expect order.apply(:recall_succeeded([1])) fails :contradicts_warehouse(1)
   expect order.apply(:recall_succeeded([2])) fails :not_asked(2)
   expect order.apply(:recall_failed([2])) fails :not_asked(2)
+}
+
+test "one stop can release the stock, refund the parcel and release the hold, in that order" {
+  var order = packed_then(mugs_and_lamp(), [])
+  expect order.apply(:cancel_requested([0, 1, 2, 3])) == [:recall([0, 1, 2, 3])]
+  expect order.apply(:shipped([3])) == [charge(0, [3], 5705, 423, 599)]
+  expect order.apply(:payment_succeeded(0)) == []
+  expect order.apply(:recall_succeeded([3, 2, 1, 0]))
+    == [:release_stock([0, 1, 2, 3]), refund(1, [3], 5705, 423, 599), :release_hold(2935)]
+  expect statuses(order) == [:canceled, :canceled, :canceled, :intercepted]
 }

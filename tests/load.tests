@@ -1,7 +1,7 @@
 // Checks that `load` takes what `save` could have written, and refuses the rest.
 
 import json { Json, Tree }
-import ./helpers { before_checkouts, before_credits, dishes, packed_then, refund }
+import ./helpers { before_checkouts, before_credits, charge, dishes, packed_then, refund }
 import ../hold { Hold }
 import ../messages { Event, PaymentId }
 import ../orders { BadSave, Order }
@@ -56,6 +56,21 @@ fn unit_at(
 // An order that has issued payments 0 to 2, and still has a unit to charge.
 fn beside_a_packed_unit(units: List<Unit>) -> Row {
   Row { units: units + [unit_at(:packing, :unasked)], hold: :held, next_payment: 3 }
+}
+
+test "a row is saved in just this layout" {
+  line = CheckoutLine { price: 1000, quantity: 1, discount: 0, tax: 80 }
+  checkout = Checkout { lines: [line], discounts: [], shipping_fee: 0, shipping_tax: 0 }
+  var order = packed_then(checkout, [])
+  expect order.apply(:shipped([0])) == [charge(0, [0], 1080, 80, 0)]
+  expect order.apply(:payment_succeeded(0)) == []
+  expect order.apply(:credit_requested(0, 300)) == [refund(1, [0], 300, 22, 0)]
+  expect order.save()
+    == `{"stet_version":3,"units":[{"price":{"line":0,"full":1000,"line_discount":0,"discount":0,`
+      + `"tax":80},"stock":"reserved","parcel":"shipped","is_unwanted":false,"recall":"unasked",`
+      + `"charge":{"succeeded":0},"refund":"unasked","credit":{"given":[300,{"pending":1}]}}],`
+      + `"discount":0,"shipping":{"fee":0,"tax":0,"charge":"unasked","refund":"unasked"},`
+      + `"hold":"settled","next_payment":2}`
 }
 
 test "an order with no units isn't loaded" {

@@ -114,3 +114,17 @@ test "other news leaves a stuck hold as it was" {
   expect order.apply(each(Event.cancel_requested([3]), :declined, :shipped([]))) == []
   expect Order.load(order.save()).hold() == :held
 }
+
+test "a stuck hold is released if the last kept unit is stopped, and not if its recall fails" {
+  recalled = stuck_row().replace(
+    `"parcel":"shipped","is_unwanted":false,"recall":"unasked"`,
+    `"parcel":"shipped","is_unwanted":true,"recall":"pending"`,
+  )
+  var order = Order.load(recalled)
+  expect order.hold() == :held
+  expect order.apply(:recall_succeeded([3])) == [:release_stock([3]), :release_hold(8640)]
+
+  order = Order.load(recalled)
+  expect order.apply(:recall_failed([3])) == []
+  expect order.hold() == :held
+}

@@ -18,6 +18,18 @@ fn a_bad_order_is_refused_with_its_reason() {
 }
 
 #[test]
+fn max_units_is_at_most_two_to_the_56th() {
+    let mugs = CheckoutLine { price: 1000, quantity: 3, discount: 100, tax: 218 };
+    let lamp = CheckoutLine { price: 5000, quantity: 1, discount: 0, tax: 375 };
+    let lines = vec![mugs, lamp];
+    let checkout = Checkout { lines, discounts: vec![500], shipping_fee: 599, shipping_tax: 48 };
+    assert_eq!(Order::from_checkout(&checkout, 1 << 56).unwrap().summary().unwrap().total, 8640);
+    for too_many in [(1 << 56) + 1, usize::MAX] {
+        assert!(matches!(Order::from_checkout(&checkout, too_many), Err(stet::Error::Call(_))));
+    }
+}
+
+#[test]
 fn a_negative_amount_is_rejected() {
     let bad_price = Order::place(&[Line { price: -1, quantity: 1 }], &[], 10);
     assert!(matches!(bad_price, Err(stet::Error::Call(_))));
