@@ -1,9 +1,11 @@
 // Gathers what an order's units and shipping need into instructions, at most one for each task.
 
+import ./delivery { Delivery }
 import ./messages { Instruction, Payment, PaymentId, UnitNumber }
 import ./pricing { Cents }
 import ./shipping { Shipping }
-import ./unit { Context, Delivery, Task, Unit }
+import ./task { Context, Task }
+import ./unit { Unit }
 
 pub spec fn task_of(instruction: Instruction) -> Task? {
   match instruction {

@@ -3,7 +3,7 @@
 
 import ./dispatch { task_of, units_of }
 import ./messages { Event, Instruction, PaymentId, UnitNumber }
-import ./unit { Task }
+import ./task { Task }
 import ./view { Cancellation, Status }
 
 pub spec data History {

@@ -1,9 +1,10 @@
 // The payment service's hold on the order's total, which charges are taken from.
 
+import ./delivery { Delivery }
 import ./messages { Event }
 import ./pricing { Cents }
 import ./shipping { Shipping }
-import ./unit { Delivery, Unit }
+import ./unit { Unit }
 
 pub type Hold =
   | awaited

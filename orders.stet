@@ -6,6 +6,7 @@ part old_rows, rules, life, proofs/step, proofs/record, proofs/money
 must only panic explicitly
 
 import json { Json }
+import ./delivery { Delivery }
 import ./dispatch
 import ./history {
   Counting, History, Item, News, cents_of, cost_of, id_of, is_for, released_by, tells,
@@ -15,7 +16,9 @@ import ./messages { Event, Instruction, Payment, PaymentId, Refusal, UnitNumber 
 import ./payments
 import ./pricing { BadOrder, Cents, Checkout, Line, Price }
 import ./shipping { Shipping }
-import ./unit { Context, Delivery, Parcel, Recall, Stock, Task, Transfer, Unit }
+import ./task { Context, Task }
+import ./transfer { Transfer }
+import ./unit { Parcel, Recall, Stock, Unit }
 import ./view { Summary, UnitView }
 
 // One order. Its units are numbered from 0, line by line.

@@ -2,7 +2,8 @@
 // the shipping. This says when those records agree.
 
 import ./shipping { Shipping }
-import ./unit { Transfer, Unit }
+import ./transfer { Transfer }
+import ./unit { Unit }
 
 // No id is both a charge and a refund, and the units in one payment show the same result for it.
 pub spec fn agree(units: [Unit]) -> Bool {

@@ -1,9 +1,11 @@
 // An order's shipping fee and the tax on it, which always move together. As with a unit, what has
 // to be done follows from what's known, and not from the order in which it was learned.
 
+import ./delivery { Delivery }
 import ./messages { Event, PaymentId }
 import ./pricing { Cents }
-import ./unit { Context, Delivery, Task, Transfer }
+import ./task { Context, Task }
+import ./transfer { Transfer }
 
 pub data Shipping { fee: Cents, tax: Cents, charge: Transfer, refund: Transfer }
   where fee <= Int.max_value() - tax

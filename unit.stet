@@ -4,53 +4,12 @@
 
 import ./messages { Event, PaymentId, Refusal, UnitNumber }
 import ./pricing { Cents, Price }
+import ./task { Context, Task }
+import ./transfer { Transfer }
 
 pub type Stock = unasked | pending | reserved | unavailable | released
 pub type Parcel = unasked | packing | shipped | returned | lost
 pub type Recall = unasked | pending | succeeded | failed
-
-// How far a unit's charge or refund has got, and which payment it's part of.
-pub type Transfer =
-  | unasked
-  | pending(PaymentId)
-  | failed(PaymentId)
-  | succeeded(PaymentId)
-  // The charge failed, and the shop gave up on it. A refund is never written off.
-  | written_off(PaymentId)
-
-pub fn Transfer.after(self, event: Event) -> Transfer {
-  match event {
-    :payment_succeeded(id) if self == :pending(id) => :succeeded(id)
-    :payment_failed(id) if self == :pending(id) => :failed(id)
-    :retry_requested(id) if self == :failed(id) => :unasked
-    :written_off(id) if self == :failed(id) => :written_off(id)
-    else => self
-  }
-}
-
-pub fn Transfer.id(self) -> PaymentId? {
-  match self {
-    :unasked => none
-    :pending(id) | :failed(id) | :succeeded(id) | :written_off(id) => id
-  }
-}
-
-pub fn Transfer.is_below(self, limit: PaymentId) -> Bool {
-  match self {
-    :unasked => true
-    :pending(id) | :failed(id) | :succeeded(id) | :written_off(id) => id < limit
-  }
-}
-
-// How a transfer may change in one event, when the ids from `first_new_id` on are unused.
-pub spec fn Transfer.may_become(self, later: Transfer, first_new_id: Int) -> Bool {
-  later == self or match self {
-    :pending(id) => later == :succeeded(id) or later == :failed(id)
-    :failed(id) if later == :written_off(id) => true
-    :unasked | :failed(_) => later == :unasked or (later is :pending(id) and id >= first_new_id)
-    :succeeded(_) | :written_off(_) => false
-  }
-}
 
 // Money back on a unit that the customer keeps, and how far its payment has got.
 pub type Credit = absent | given(cents: Cents, payment: Transfer)
@@ -163,22 +122,6 @@ pub fn Unit.is_written_off(self) -> Bool { @charge is :written_off(_) }
 // Returns whether shipping can be charged for the unit's sake. A free unit counts.
 pub fn Unit.is_billable(self) -> Bool { @is_kept() and not @is_written_off() }
 
-// What has become of an order's units, which is all that its shipping has to know of them.
-pub type Delivery =
-  | some_billable
-  | all_gone
-  // Each unit is gone or written off, but not all are gone.
-  | only_written_off
-  // None is billable, but one still may be.
-  | undecided
-
-pub fn Delivery.of(units: [Unit]) -> Delivery {
-  if units.any(unit => unit.is_billable()) { return :some_billable }
-  if units.all(unit => unit.is_gone()) { return :all_gone }
-  if units.all(unit => unit.is_gone() or unit.is_written_off()) { return :only_written_off }
-  :undecided
-}
-
 // A failed charge counts while the customer has the unit, since it may be tried again.
 pub fn Unit.may_still_be_charged(self) -> Bool {
   match @charge {
@@ -196,17 +139,6 @@ pub fn Unit.charged(self) -> Cents {
 pub fn Unit.refunded(self) -> Cents {
   credited = if @credit.payment() is :succeeded(_) { @credit.cents() } else { 0 }
   credited + if @refund is :succeeded(_) { @uncredited() } else { 0 }
-}
-
-// What can be asked of another service for a unit.
-pub type Task = reserve | ship | recall | release_stock | charge | refund
-
-// What a unit or the shipping has to be told about its order, to issue its tasks.
-pub data Context {
-  is_authorized: Bool,
-  delivery: Delivery,
-  charge_id: PaymentId,
-  refund_id: PaymentId,
 }
 
 // Returns why the event can't be true of this unit, which has the given number.

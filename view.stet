@@ -3,7 +3,8 @@
 import ./hold { Hold }
 import ./pricing { Cents, Price }
 import ./shipping { Shipping }
-import ./unit { Transfer, Unit }
+import ./transfer { Transfer }
+import ./unit { Unit }
 
 // Where a unit is.
 pub type Status =

@@ -7,7 +7,8 @@ import ../messages { Event, PaymentId }
 import ../orders { BadSave, Order }
 import ../pricing { Cents, Checkout, CheckoutLine, Line, Price }
 import ../shipping { Shipping }
-import ../unit { Parcel, Recall, Stock, Transfer, Unit }
+import ../unit { Parcel, Recall, Stock, Unit }
+import ../transfer { Transfer }
 
 // An order's fields, with none of its rules.
 data Row is Json {
