@@ -22,9 +22,8 @@ pub fn Shipping.cost(self) -> Cents { @fee + @tax }
 // Returns whether the shipping's facts fit together, and fit what has become of the units.
 pub fn Shipping.is_sound(self, delivery: Delivery) -> Bool {
   (@charge == :unasked or @cost() > 0)
-    and (@refund == :unasked or (@charge is :succeeded(_) and delivery == :all_gone))
-    and @refund is not :written_off(_)
-    and if @refund.id() is some(id) { @charge.is_below(id) } else { true }
+    and (@refund == :unasked or delivery == :all_gone)
+    and @refund.may_pay_back(@charge)
 }
 
 pub fn Shipping.has_only_ids_below(self, limit: PaymentId) -> Bool {
@@ -56,8 +55,7 @@ pub fn Shipping.refunded(self) -> Cents {
 
 // Returns the shipping with an event's news of its payments.
 pub fn Shipping.after(self, event: Event) -> Shipping {
-  refund = if event is :written_off(_) { @refund } else { @refund.after(event) }
-  Shipping { ..self, charge: @charge.after(event), refund }
+  Shipping { ..self, charge: @charge.after(event), refund: @refund.after_as_refund(event) }
 }
 
 // Returns whether the task is due and hasn't been issued.

@@ -11,6 +11,7 @@ pub type Transfer =
   // The charge failed, and the shop gave up on it. A refund is never written off.
   | written_off(PaymentId)
 
+// Returns the transfer with an event's news of its payment.
 pub fn Transfer.after(self, event: Event) -> Transfer {
   match event {
     :payment_succeeded(id) if self == :pending(id) => :succeeded(id)
@@ -18,6 +19,24 @@ pub fn Transfer.after(self, event: Event) -> Transfer {
     :retry_requested(id) if self == :failed(id) => :unasked
     :written_off(id) if self == :failed(id) => :written_off(id)
     else => self
+  }
+}
+
+// A refund or a credit is owed to the customer, so it ignores a write-off. The order already
+// refuses one that names a refund, but this way a unit or the shipping stays sound whatever it's
+// told.
+pub fn Transfer.after_as_refund(self, event: Event) -> Transfer {
+  if event is :written_off(_) { self } else { @after(event) }
+}
+
+// Returns whether this could be a refund or a credit of that charge. One is issued only once the
+// charge has succeeded, and is never written off.
+pub fn Transfer.may_pay_back(self, charge: Transfer) -> Bool {
+  match self {
+    :unasked => true
+    :pending(id) | :failed(id) | :succeeded(id) =>
+      charge is :succeeded(charge_id) and charge_id < id
+    :written_off(_) => false
   }
 }
 

@@ -23,7 +23,7 @@ pub fn Credit.payment(self) -> Transfer {
 }
 
 fn Credit.after(self, event: Event) -> Credit {
-  if self is :given(cents, payment) { :given(cents, payment.after(event)) } else { self }
+  if self is :given(cents, payment) { :given(cents, payment.after_as_refund(event)) } else { self }
 }
 
 // No field has a default, since `load` would give it to a row that had lost that field.
@@ -60,9 +60,8 @@ pub fn Unit.is_sound(self) -> Bool {
     and (@parcel != :lost or @recall != :succeeded)
     and (@charge == :unasked or @could_have_been_charged())
     and (@refund == :unasked or @has_earned_a_refund())
-    and @refund is not :written_off(_)
+    and @refund.may_pay_back(@charge)
     and @has_a_sound_credit()
-    and if @refund.id() is some(id) { @charge.is_below(id) } else { true }
 }
 
 fn Unit.has_a_sound_credit(self) -> Bool {
@@ -71,8 +70,7 @@ fn Unit.has_a_sound_credit(self) -> Bool {
     and @charge is :succeeded(_)
     // Only versions from before credits accepted the return of a stopped unit.
     and (@parcel != :returned or @stock != :released)
-    and payment is not :written_off(_)
-    and if payment.id() is some(id) { @charge.is_below(id) } else { true }
+    and payment.may_pay_back(@charge)
 }
 
 // Returns whether the unit has left the warehouse, even if it has come back since.
@@ -208,12 +206,11 @@ pub fn Unit.after(self, event: Event) -> Unit {
     :credit_requested(_, cents) => if @may_be_credited(cents) {
       unit.credit = :given(cents, :unasked)
     }
-    :payment_succeeded(_) | :payment_failed(_) | :retry_requested(_) => {
+    :payment_succeeded(_) | :payment_failed(_) | :retry_requested(_) | :written_off(_) => {
       unit.charge = @charge.after(event)
-      unit.refund = @refund.after(event)
+      unit.refund = @refund.after_as_refund(event)
       unit.credit = @credit.after(event)
     }
-    :written_off(_) => unit.charge = @charge.after(event)
     :authorized | :declined => {}
   }
 

@@ -158,12 +158,7 @@ proof fn payments_still_agree(
   prove payments.agree(heard(before.units, event)) by {
     prove every n, unit in heard(before.units, event) {
       unit.charge == before.units[n].charge.after(event)
-        and unit.refund
-          == if event is :written_off(_) {
-            before.units[n].refund
-          } else {
-            before.units[n].refund.after(event)
-          }
+        and unit.refund == before.units[n].refund.after_as_refund(event)
     }
 
     unfold payments.agree(before.units)
