@@ -59,22 +59,15 @@ pub type Event =
   // again.
   | written_off(PaymentId)
 
-// Returns the event's list of units. `credit_requested` has one unit, and no list.
-pub fn Event.units(self) -> [UnitNumber] {
+// Returns the units that the event names.
+pub fn Event.units(self) -> List<UnitNumber> {
   match self {
     :reserved(units) | :out_of_stock(units) => units
     :shipped(units) | :lost(units) | :returned(units) => units
     :cancel_requested(units) | :recall_succeeded(units) | :recall_failed(units) => units
-    :authorized | :declined | :credit_requested(_, _) => []
+    :credit_requested(unit, _) => [unit]
+    :authorized | :declined => []
     :payment_succeeded(_) | :payment_failed(_) | :retry_requested(_) | :written_off(_) => []
-  }
-}
-
-pub spec fn Event.names(self, n: Int) -> Bool {
-  if self is :credit_requested(number, _) {
-    number == n
-  } else {
-    any number in @units() { number == n }
   }
 }
 

@@ -337,17 +337,12 @@ fn Order.has_charge(self, id: PaymentId) -> Bool {
 
 fn Order.refusal(self, event: Event) -> Refusal? {
   if event.payment() is some(id) { return @payment_refusal(id, event) }
-  if event is :credit_requested(number, _) { return @unit_refusal(number, event) }
   for number in event.units() {
-    if @unit_refusal(number, event) is some(refusal) { return refusal }
+    unit = @units.get(number) else return :no_such_unit(number)
+    if unit.refusal(number, event) is some(refusal) { return refusal }
   }
 
   none
-}
-
-fn Order.unit_refusal(self, number: UnitNumber, event: Event) -> Refusal? {
-  unit = @units.get(number) else return :no_such_unit(number)
-  unit.refusal(number, event)
 }
 
 // A unit or the shipping forgets a payment only when that has failed and is tried again. So a
@@ -368,13 +363,22 @@ fn Order.payment_refusal(self, id: PaymentId, event: Event) -> Refusal? {
 }
 
 fn units_after(units: [Unit], event: Event) -> List<Unit> {
+  proved require every n in event.units() { n < units.size }
   claim result == heard(units, event)
 
   if event.payment() is not none { return units.map(unit => unit.after(event)) }
 
-  var named = Set.of(event.units())
-  if event is :credit_requested(number, _) { named.add(number) }
-  List.filled_by(units.size, n => if named.has(n) { units[n].after(event) } else { units[n] })
+  named = event.units()
+  var told = copy units
+  for i, number in named {
+    invariant told.size == units.size and every n, unit in units {
+      told[n] == if named[..i].has(n) { unit.after(event) } else { unit }
+    }
+
+    told[number] = units[number].after(event)
+  }
+
+  told
 }
 
 // This reuses the list, since a second copy of a large order would make `apply` a fifth slower.

@@ -508,7 +508,6 @@ pub spec fn Order.knows(self, event: Event) -> Bool {
         and not @has_transfer(:written_off(id))
     }
     :written_off(id) => @has_transfer(:written_off(id))
-    :credit_requested(n, _) => n < @units.size and @units[n].knows(event)
     else => every n in event.units() { n < @units.size and @units[n].knows(event) }
   }
 }

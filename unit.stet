@@ -141,12 +141,19 @@ pub fn Unit.refunded(self) -> Cents {
 
 // Returns why the event can't be true of this unit, which has the given number.
 pub fn Unit.refusal(self, number: UnitNumber, event: Event) -> Refusal? {
-  if event is :credit_requested(_, cents) {
-    if @may_be_credited(cents) or @has_credit_of(cents) { return none }
-    if @is_too_early_to_credit(cents) { return :not_paid_yet(number) }
-    return :cannot_credit(number)
+  match event {
+    :credit_requested(_, cents) => @credit_refusal(number, cents)
+    else => @warehouse_refusal(number, event)
   }
+}
 
+fn Unit.credit_refusal(self, number: UnitNumber, cents: Cents) -> Refusal? {
+  if @may_be_credited(cents) or @has_credit_of(cents) { return none }
+  if @is_too_early_to_credit(cents) { :not_paid_yet(number) } else { :cannot_credit(number) }
+}
+
+// The warehouse can only answer what it was asked, and can't take an answer back.
+fn Unit.warehouse_refusal(self, number: UnitNumber, event: Event) -> Refusal? {
   (was_asked, is_contradicted) = match event {
     :reserved(_) => (@stock != :unasked, @stock == :unavailable)
     :out_of_stock(_) => (@stock != :unasked, @stock is :reserved | :released)

@@ -50,10 +50,9 @@ spec fn Order.unpaid(self) -> Int {
 
 // The units with the event's news, before anything is issued.
 spec fn heard(units: [Unit], event: Event) -> [Unit] {
-  range_list(0, units.size).map(n => if event.payment() is not none or event.names(n) {
-    units[n].after(event)
-  } else {
-    units[n]
+  range_list(0, units.size).map(n => {
+    is_named = any number in event.units() { number == n }
+    if is_named or event.payment() is not none { units[n].after(event) } else { units[n] }
   })
 }
 
