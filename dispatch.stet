@@ -3,7 +3,7 @@
 part dispatch_spec, proofs/dispatch
 
 import ./delivery { Delivery }
-import ./messages { Instruction, Payment, PaymentId, UnitNumber }
+import ./messages { Instruction, Kind, Payment, PaymentId, UnitNumber, kind_of, units_of }
 import ./pricing { Cents }
 import ./shipping { Shipping }
 import ./task { Context, Task }
@@ -45,7 +45,7 @@ fn instruction_for(
   context: Context,
 ) -> Instruction? {
   proved require units.sum(unit => unit.price.cost()) + shipping.cost() <= Int.max_value()
-  claim if result is some(instruction) { task_of(instruction) == task }
+  claim if result is some(instruction) { kind_of(instruction) == task.kind() }
   claim if shipping.needs(task, context.delivery) { result is not none }
   claim every n, unit in units {
     if unit.needs(task, context.is_authorized) {
@@ -76,17 +76,19 @@ fn payment_for(
   id: PaymentId,
 ) -> Payment {
   proved require every n in numbers { n < units.size }
-  proved require numbers.sum(n => cents_at(units, n, task)) + shipping.cost() <= Int.max_value()
+  proved require numbers.sum(n => cents_at(units, n, task.kind())) + shipping.cost()
+    <= Int.max_value()
   claim result.id == id and result.units == numbers
-  claim result.cents == numbers.sum(n => cents_at(units, n, task)) + shipping.cost()
-  claim result.tax == numbers.sum(n => tax_at(units, n, task)) + shipping.tax
+  claim result.cents == numbers.sum(n => cents_at(units, n, task.kind())) + shipping.cost()
+  claim result.tax == numbers.sum(n => tax_at(units, n, task.kind())) + shipping.tax
   claim result.shipping_fee == shipping.fee
 
-  proof sum_le(numbers, n => tax_at(units, n, task), n => cents_at(units, n, task))
-  prove every n in numbers { units[n].tax_due(task) == tax_at(units, n, task) }
-  prove numbers.sum(n => units[n].tax_due(task)) == numbers.sum(n => tax_at(units, n, task))
-  prove every n in numbers { units[n].cents_due(task) == cents_at(units, n, task) }
-  prove numbers.sum(n => units[n].cents_due(task)) == numbers.sum(n => cents_at(units, n, task))
+  proof sum_le(numbers, n => tax_at(units, n, task.kind()), n => cents_at(units, n, task.kind()))
+  prove every n in numbers { units[n].tax_due(task) == tax_at(units, n, task.kind()) }
+  prove numbers.sum(n => units[n].tax_due(task)) == numbers.sum(n => tax_at(units, n, task.kind()))
+  prove every n in numbers { units[n].cents_due(task) == cents_at(units, n, task.kind()) }
+  prove numbers.sum(n => units[n].cents_due(task))
+    == numbers.sum(n => cents_at(units, n, task.kind()))
   Payment {
     id,
     units: numbers,
@@ -104,12 +106,12 @@ fn numbers_needing(units: [Unit], task: Task, is_authorized: Bool) -> List<UnitN
 
   claim every i in 1..result.size { result[i - 1] < result[i] }
 
-  claim result.sum(n => cents_at(units, n, task)) <= units.sum(unit => unit.price.cost())
+  claim result.sum(n => cents_at(units, n, task.kind())) <= units.sum(unit => unit.price.cost())
 
   var numbers = List<UnitNumber>()
   for number, unit in units {
     invariant every n in numbers { n < number }
-    invariant numbers.sum(n => cents_at(units, n, task))
+    invariant numbers.sum(n => cents_at(units, n, task.kind()))
       <= units[..number].sum(done => done.price.cost())
 
     if unit.needs(task, is_authorized) { numbers.push(number) }

@@ -1,9 +1,7 @@
 // An order's life as the backend sees it: the events that were accepted, and the instructions that
 // came back. Only claims use this, and it doesn't look at how an order keeps its record.
 
-import ./dispatch { task_of, units_of }
-import ./messages { Event, Instruction, PaymentId, UnitNumber }
-import ./task { Task }
+import ./messages { Event, Instruction, Kind, PaymentId, UnitNumber, kind_of, units_of }
 import ./view { Cancellation, Status }
 
 pub spec data History {
@@ -70,15 +68,15 @@ pub spec fn History.was_told(self, news: News, n: UnitNumber) -> Bool {
   any event in @events { tells(event, news, n) }
 }
 
-pub spec fn is_for(instruction: Instruction, task: Task, n: Int) -> Bool {
-  task_of(instruction) == task and any number in units_of(instruction) { number == n }
+pub spec fn is_for(instruction: Instruction, kind: Kind, n: Int) -> Bool {
+  kind_of(instruction) == kind and any number in units_of(instruction) { number == n }
 }
 
-pub spec fn History.times_asked(self, task: Task, n: UnitNumber) -> Int {
-  @instructions.count(instruction => is_for(instruction, task, n))
+pub spec fn History.times_asked(self, kind: Kind, n: UnitNumber) -> Int {
+  @instructions.count(instruction => is_for(instruction, kind, n))
 }
 
-pub spec fn History.has_asked(self, task: Task, n: UnitNumber) -> Bool { @times_asked(task, n) > 0 }
+pub spec fn History.has_asked(self, kind: Kind, n: UnitNumber) -> Bool { @times_asked(kind, n) > 0 }
 
 // The unit was canceled before it was ordered out, or the warehouse stopped it.
 pub spec fn History.was_canceled_in_time(self, n: UnitNumber) -> Bool {
@@ -199,9 +197,9 @@ pub spec fn History.cents_in(self, instruction: Instruction, n: Int) -> Int {
 }
 
 // The unit's part of all the charges, or of all the refunds, which include its credit.
-pub spec fn History.cents_for(self, n: Int, task: Task, counting: Counting) -> Int {
+pub spec fn History.cents_for(self, n: Int, kind: Kind, counting: Counting) -> Int {
   @instructions.sum(
-    instruction => if is_for(instruction, task, n) and @counts(counting, instruction) {
+    instruction => if is_for(instruction, kind, n) and @counts(counting, instruction) {
       @cents_in(instruction, n)
     } else {
       0
@@ -218,11 +216,11 @@ pub spec fn History.shipping_in(self, instruction: Instruction) -> Int {
 // Something that a payment is for.
 pub spec type Item = unit(UnitNumber) | credit(UnitNumber) | shipping
 
-pub spec fn History.covers(self, instruction: Instruction, task: Task, item: Item) -> Bool {
+pub spec fn History.covers(self, instruction: Instruction, kind: Kind, item: Item) -> Bool {
   match item {
-    :unit(n) => is_for(instruction, task, n) and (task == :charge or not @gives_credit(instruction))
-    :credit(n) => is_for(instruction, task, n) and @gives_credit(instruction)
-    :shipping => task_of(instruction) == task and @shipping_in(instruction) != 0
+    :unit(n) => is_for(instruction, kind, n) and (kind == :charge or not @gives_credit(instruction))
+    :credit(n) => is_for(instruction, kind, n) and @gives_credit(instruction)
+    :shipping => kind_of(instruction) == kind and @shipping_in(instruction) != 0
   }
 }
 
@@ -238,9 +236,9 @@ pub spec fn History.cents_credited(self, n: UnitNumber, counting: Counting) -> I
 }
 
 // The shipping's part of all the charges, or of all the refunds.
-pub spec fn History.cents_for_shipping(self, task: Task, counting: Counting) -> Int {
+pub spec fn History.cents_for_shipping(self, kind: Kind, counting: Counting) -> Int {
   @instructions.sum(
-    instruction => if task_of(instruction) == task and @counts(counting, instruction) {
+    instruction => if kind_of(instruction) == kind and @counts(counting, instruction) {
       @shipping_in(instruction)
     } else {
       0
@@ -249,9 +247,9 @@ pub spec fn History.cents_for_shipping(self, task: Task, counting: Counting) -> 
 }
 
 // The shipping is in a charge, or a refund, that hasn't been retried.
-pub spec fn History.has_asked_for_shipping(self, task: Task) -> Bool {
+pub spec fn History.has_asked_for_shipping(self, kind: Kind) -> Bool {
   any instruction in @instructions {
-    @covers(instruction, task, :shipping)
+    @covers(instruction, kind, :shipping)
       and id_of(instruction) is some(id)
       and not @was_retried(id)
   }
@@ -266,9 +264,9 @@ pub spec fn History.has_given_up_on_shipping(self) -> Bool {
 }
 
 // What all the charges, or all the refunds, come to.
-pub spec fn History.cents(self, task: Task, counting: Counting) -> Int {
+pub spec fn History.cents(self, kind: Kind, counting: Counting) -> Int {
   @instructions.sum(
-    instruction => if task_of(instruction) == task and @counts(counting, instruction) {
+    instruction => if kind_of(instruction) == kind and @counts(counting, instruction) {
       cents_of(instruction)
     } else {
       0
@@ -359,8 +357,8 @@ spec fn History.may_credit(self, n: UnitNumber, cents: Int) -> Bool {
   @is_with_customer(n) and cents <= @cents_for(n, :charge, :succeeded)
 }
 
-spec fn History.may_answer(self, units: [UnitNumber], task: Task, opposites: [News]) -> Bool {
+spec fn History.may_answer(self, units: [UnitNumber], kind: Kind, opposites: [News]) -> Bool {
   every n in units {
-    n < @costs.size and @has_asked(task, n) and every news in opposites { not @was_told(news, n) }
+    n < @costs.size and @has_asked(kind, n) and every news in opposites { not @was_told(news, n) }
   }
 }

@@ -67,15 +67,15 @@ pub proof fn each_instruction_has_its_cause(
   event: Event,
   after: Order,
   instructions: [Instruction],
-  task: Task,
+  kind: Kind,
   n: UnitNumber,
 ) {
   require before.matches(earlier), is_step(before, event, after, instructions)
-  require any instruction in instructions { is_for(instruction, task, n) }
+  require any instruction in instructions { is_for(instruction, kind, n) }
 
   spec history = earlier.then(event, instructions)
   spec is_wanted = not history.was_told(:cancel_requested, n)
-  claim match task {
+  claim match kind {
     :reserve => history.events.has(:authorized) and is_wanted
     :ship => history.was_told(:reserved, n) and is_wanted
     :recall => earlier.has_asked(:ship, n) and not is_wanted
@@ -87,12 +87,12 @@ pub proof fn each_instruction_has_its_cause(
   }
 
   claim not history.was_told(:lost, n)
-  claim if task is :charge | :refund { not history.has_given_up_on(n) }
-  claim if task == :release_stock { not history.was_told(:returned, n) }
+  claim if kind is :charge | :refund { not history.has_given_up_on(n) }
+  claim if kind == :release_stock { not history.was_told(:returned, n) }
 
   a_step_keeps_the_match(before, earlier, event, after, instructions)
   a_step_knows_its_credits(before, earlier, event, after, instructions)
-  only_what_is_needed_is_asked(before, event, after, instructions, task, n)
+  only_what_is_needed_is_asked(before, event, after, instructions, kind, n)
   prove has_the_news(after.units[n], n, history) and has_the_asks(after.units[n], n, history)
   prove has_the_asks(before.units[n], n, earlier) and after.units[n].is_sound()
 
@@ -286,7 +286,9 @@ pub proof fn customers_who_keep_nothing_pay_nothing(order: Order, history: Histo
 
   prove every n, unit in order.units { unit.charged() == refund_on(unit, :succeeded) } by {
     no_refund_is_open(order, history, n)
-    prove unit.is_gone() and unit.is_sound() and not unit.needs(:refund, order.hold.is_authorized())
+    prove unit.is_gone()
+      and unit.is_sound()
+      and not unit.calls_for(:refund, order.hold.is_authorized())
   }
 
   prove charges_on(order.units, :succeeded) == refunds_on(order.units, :succeeded)

@@ -99,6 +99,29 @@ pub type Instruction =
   // answer.
   | release_hold(Cents)
 
+// What an instruction asks for some units, as the backend sees it. Only claims use this.
+pub spec type Kind = reserve | ship | recall | release_stock | charge | refund
+
+pub spec fn kind_of(instruction: Instruction) -> Kind? {
+  match instruction {
+    :reserve(_) => :reserve
+    :ship(_) => :ship
+    :recall(_) => :recall
+    :release_stock(_) => :release_stock
+    :charge(_) => :charge
+    :refund(_) => :refund
+    :release_hold(_) => none
+  }
+}
+
+pub spec fn units_of(instruction: Instruction) -> [UnitNumber] {
+  match instruction {
+    :reserve(numbers) | :ship(numbers) | :recall(numbers) | :release_stock(numbers) => numbers
+    :charge(payment) | :refund(payment) => payment.units
+    :release_hold(_) => []
+  }
+}
+
 // Why an event can't be true of an order. A refused event changes nothing.
 pub type Refusal =
   | no_such_unit(UnitNumber)

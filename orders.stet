@@ -12,11 +12,13 @@ import ./history {
   Counting, History, Item, News, cents_of, cost_of, id_of, is_for, released_by, tells,
 }
 import ./hold { Hold }
-import ./messages { Event, Instruction, Payment, PaymentId, Refusal, UnitNumber }
+import ./messages {
+  Event, Instruction, Kind, Payment, PaymentId, Refusal, UnitNumber, kind_of, units_of,
+}
 import ./payments
 import ./pricing { BadOrder, Cents, Checkout, Line, Price }
 import ./shipping { Shipping }
-import ./task { Context, Task }
+import ./task { Context }
 import ./transfer { Transfer }
 import ./unit { Parcel, Recall, Stock, Unit }
 import ./view { Summary, UnitView }

@@ -92,7 +92,7 @@ pub proof fn only_what_was_charged_is_refunded(
         and not unit.needs_its_credit()
     } by {
       prove not before.is_about_credit(event, n)
-        and not unit.needs(:refund, before.hold.is_authorized())
+        and not unit.calls_for(:refund, before.hold.is_authorized())
     }
 
     dispatch.same_refunds(before.units, units)
@@ -143,7 +143,7 @@ pub proof fn a_credit_is_a_refund_of_its_own(
   spec units = heard(before.units, event)
   only_the_credit_hears(before, event, n)
   a_credit_leaves_the_rest_alone(before, event, after, instructions, n)
-  prove was.is_sound() and not was.needs(:refund, before.hold.is_authorized())
+  prove was.is_sound() and not was.calls_for(:refund, before.hold.is_authorized())
   prove units[n].needs_its_credit() == is_due and units[n].credit.cents() == cents
   a_credit_makes_nothing_else_due(before, event, n)
   only_one_unit_is_refunded(before, event, after, instructions, n)
@@ -177,10 +177,10 @@ pub proof fn a_credit_leaves_the_rest_alone(
   credits_are_nothing_to_the_hold(before.units, after.units, n)
   prove after.hold == before.hold
   prove every instruction in instructions { instruction is :refund(_) } by {
-    spec m = dispatch.units_of(instruction)[0]
+    spec m = units_of(instruction)[0]
     prove m < units.size
-      and dispatch.task_of(instruction) is some(task)
-      and units[m].needs(task, before.hold.is_authorized())
+      and kind_of(instruction) is some(kind)
+      and units[m].calls_for(kind, before.hold.is_authorized())
   }
 }
 
@@ -324,7 +324,7 @@ pub proof fn no_payment_is_issued_twice(
 
   claim every i, first in instructions {
     every j, second in instructions {
-      if i != j { dispatch.task_of(first) != dispatch.task_of(second) }
+      if i != j { kind_of(first) != kind_of(second) }
     }
   }
 
@@ -575,7 +575,5 @@ pub proof fn a_known_event_does_nothing(
   prove before.shipping.after(event) == before.shipping
   prove after.shipping == before.shipping
   prove after.hold == before.hold
-  prove every i in 0..instructions.size {
-    dispatch.units_of(instructions[i])[0] >= before.units.size
-  }
+  prove every i in 0..instructions.size { units_of(instructions[i])[0] >= before.units.size }
 }

@@ -2,7 +2,7 @@
 // to be done follows from what's known, and not from the order in which it was learned.
 
 import ./delivery { Delivery }
-import ./messages { Event, PaymentId }
+import ./messages { Event, Kind, PaymentId }
 import ./pricing { Cents }
 import ./task { Context, Task }
 import ./transfer { Transfer }
@@ -65,6 +65,11 @@ pub fn Shipping.needs(self, task: Task, delivery: Delivery) -> Bool {
     :refund => delivery == :all_gone and @charge is :succeeded(_) and @refund == :unasked
     :reserve | :ship | :recall | :release_stock => false
   }
+}
+
+// Whether an instruction of this kind has to carry the shipping.
+pub spec fn Shipping.calls_for(self, kind: Kind, delivery: Delivery) -> Bool {
+  any task: Task { task.kind() == kind and @needs(task, delivery) }
 }
 
 // Returns whether all that's due has been issued.

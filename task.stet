@@ -1,9 +1,21 @@
 // What a unit or the shipping can need another service to do.
 
 import ./delivery { Delivery }
-import ./messages { PaymentId }
+import ./messages { Kind, PaymentId }
 
 pub type Task = reserve | ship | recall | release_stock | charge | refund
+
+// The kind of instruction that asks for the task.
+pub spec fn Task.kind(self) -> Kind {
+  match self {
+    :reserve => :reserve
+    :ship => :ship
+    :recall => :recall
+    :release_stock => :release_stock
+    :charge => :charge
+    :refund => :refund
+  }
+}
 
 // What a unit or the shipping has to be told about its order, to issue its tasks.
 pub data Context {

@@ -2,7 +2,7 @@
 // follows from what's known, and not from the order in which it was learned. That's why events can
 // cross and repeat.
 
-import ./messages { Event, PaymentId, Refusal, UnitNumber }
+import ./messages { Event, Kind, PaymentId, Refusal, UnitNumber }
 import ./pricing { Cents, Price }
 import ./task { Context, Task }
 import ./transfer { Transfer }
@@ -235,6 +235,11 @@ pub fn Unit.needs(self, task: Task, is_authorized: Bool) -> Bool {
     :charge => @parcel == :shipped and not @is_back() and @charge == :unasked and @price.cost() > 0
     :refund => @needs_its_credit() or @needs_its_refund()
   }
+}
+
+// Whether an instruction of this kind has to name the unit.
+pub spec fn Unit.calls_for(self, kind: Kind, is_authorized: Bool) -> Bool {
+  any task: Task { task.kind() == kind and @needs(task, is_authorized) }
 }
 
 // An event that makes a credit due makes nothing else due, so a credit is a payment of its own.

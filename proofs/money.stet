@@ -54,9 +54,9 @@ proof fn a_unit_is_paid_by_item(history: History, n: UnitNumber, counting: Count
 }
 
 // What an item's payments come to, if it has the same part of each.
-spec fn paid_for(history: History, task: Task, item: Item, cents: Int, counting: Counting) -> Int {
+spec fn paid_for(history: History, kind: Kind, item: Item, cents: Int, counting: Counting) -> Int {
   history.instructions.sum(
-    instruction => if history.covers(instruction, task, item)
+    instruction => if history.covers(instruction, kind, item)
         and history.counts(counting, instruction) {
       cents
     } else {
@@ -103,7 +103,7 @@ proof fn no_refund_is_open(order: Order, history: History, n: UnitNumber) {
   claim unit.refund is :unasked | :succeeded(_)
   claim unit.credit is :absent | :given(_, :succeeded(_))
 
-  prove unit.is_sound() and not unit.needs(:refund, order.hold.is_authorized())
+  prove unit.is_sound() and not unit.calls_for(:refund, order.hold.is_authorized())
   unfold is_the_latest(unit.refund, :refund, :unit(n), history)
   unfold is_the_latest(unit.credit.payment(), :refund, :credit(n), history)
 }
@@ -129,31 +129,31 @@ proof fn shipping_shows_its_money(order: Order, history: History, counting: Coun
   )
 }
 
-proof fn shipping_moves_whole(history: History, task: Task, counting: Counting) {
-  require are_well_formed(history.instructions, history), task is :charge | :refund
+proof fn shipping_moves_whole(history: History, kind: Kind, counting: Counting) {
+  require are_well_formed(history.instructions, history), kind is :charge | :refund
 
-  claim history.cents_for_shipping(task, counting)
-    == paid_for(history, task, :shipping, history.shipping, counting)
+  claim history.cents_for_shipping(kind, counting)
+    == paid_for(history, kind, :shipping, history.shipping, counting)
 }
 
 proof fn only_the_latest_counts(
   transfer: Transfer,
-  task: Task,
+  kind: Kind,
   item: Item,
   cost: Int,
   history: History,
   limit: Int,
   counting: Counting,
 ) {
-  require is_the_latest(transfer, task, item, history)
+  require is_the_latest(transfer, kind, item, history)
   require has_payments_below(history, limit), have_distinct_ids(history.instructions)
 
-  claim paid_for(history, task, item, cost, counting)
+  claim paid_for(history, kind, item, cost, counting)
     == if is_counted(transfer, counting) { cost } else { 0 }
 
   // The item's earlier payments were retried, so they failed. And only one payment has this id.
   prove every instruction in history.instructions {
-    if history.covers(instruction, task, item) and history.counts(counting, instruction) {
+    if history.covers(instruction, kind, item) and history.counts(counting, instruction) {
       id_of(instruction) == transfer.id() and is_counted(transfer, counting)
     }
   }
@@ -207,38 +207,38 @@ proof fn the_units_add_up(order: Order, history: History, counting: Counting) {
   }
 }
 
-proof fn payments_add_up_by_unit(history: History, task: Task, counting: Counting) {
-  require are_well_formed(history.instructions, history), task is :charge | :refund
+proof fn payments_add_up_by_unit(history: History, kind: Kind, counting: Counting) {
+  require are_well_formed(history.instructions, history), kind is :charge | :refund
 
   spec numbers = range_list(0, history.costs.size)
-  claim history.cents(task, counting) - history.cents_for_shipping(task, counting)
-    == numbers.sum(n => history.cents_for(n, task, counting))
+  claim history.cents(kind, counting) - history.cents_for_shipping(kind, counting)
+    == numbers.sum(n => history.cents_for(n, kind, counting))
 
   prove every instruction in history.instructions {
-    whole_of(history, instruction, task, counting)
-      == numbers.sum(n => part_of(history, instruction, n, task, counting))
+    whole_of(history, instruction, kind, counting)
+      == numbers.sum(n => part_of(history, instruction, n, kind, counting))
   } by {
-    a_payment_is_its_parts(history, instruction, task, counting)
+    a_payment_is_its_parts(history, instruction, kind, counting)
   }
 
-  prove history.cents(task, counting) - history.cents_for_shipping(task, counting)
-    == history.instructions.sum(instruction => whole_of(history, instruction, task, counting))
+  prove history.cents(kind, counting) - history.cents_for_shipping(kind, counting)
+    == history.instructions.sum(instruction => whole_of(history, instruction, kind, counting))
   sum_by_rows_or_columns(
     history.instructions,
     numbers,
-    (instruction, n) => part_of(history, instruction, n, task, counting),
-    instruction => whole_of(history, instruction, task, counting),
-    n => history.cents_for(n, task, counting),
+    (instruction, n) => part_of(history, instruction, n, kind, counting),
+    instruction => whole_of(history, instruction, kind, counting),
+    n => history.cents_for(n, kind, counting),
   )
 }
 
 spec fn whole_of(
   history: History,
   instruction: Instruction,
-  task: Task,
+  kind: Kind,
   counting: Counting,
 ) -> Int {
-  if dispatch.task_of(instruction) == task and history.counts(counting, instruction) {
+  if kind_of(instruction) == kind and history.counts(counting, instruction) {
     cents_of(instruction) - history.shipping_in(instruction)
   } else {
     0
@@ -249,10 +249,10 @@ spec fn part_of(
   history: History,
   instruction: Instruction,
   n: Int,
-  task: Task,
+  kind: Kind,
   counting: Counting,
 ) -> Int {
-  if is_for(instruction, task, n) and history.counts(counting, instruction) {
+  if is_for(instruction, kind, n) and history.counts(counting, instruction) {
     history.cents_in(instruction, n)
   } else {
     0
@@ -262,15 +262,15 @@ spec fn part_of(
 proof fn a_payment_is_its_parts(
   history: History,
   instruction: Instruction,
-  task: Task,
+  kind: Kind,
   counting: Counting,
 ) {
-  require history.is_well_formed(instruction), task is :charge | :refund
+  require history.is_well_formed(instruction), kind is :charge | :refund
 
-  claim whole_of(history, instruction, task, counting)
-    == range_list(0, history.costs.size).sum(n => part_of(history, instruction, n, task, counting))
+  claim whole_of(history, instruction, kind, counting)
+    == range_list(0, history.costs.size).sum(n => part_of(history, instruction, n, kind, counting))
 
-  each_is_counted_once(dispatch.units_of(instruction), history, instruction)
+  each_is_counted_once(units_of(instruction), history, instruction)
 }
 
 spec fn cents_if_in(

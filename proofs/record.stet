@@ -63,16 +63,16 @@ spec fn have_distinct_ids(instructions: [Instruction]) -> Bool {
 }
 
 // The transfer is the item's one payment of this kind that hasn't been retried, if it has one.
-spec fn is_the_latest(transfer: Transfer, task: Task, item: Item, history: History) -> Bool {
+spec fn is_the_latest(transfer: Transfer, kind: Kind, item: Item, history: History) -> Bool {
   opaque
   (every instruction in history.instructions {
-    if history.covers(instruction, task, item) and id_of(instruction) is some(id) {
+    if history.covers(instruction, kind, item) and id_of(instruction) is some(id) {
       history.was_retried(id) or transfer.id() == id
     }
   })
     and if transfer.id() is some(id) {
       (any instruction in history.instructions {
-        history.covers(instruction, task, item) and id_of(instruction) == id
+        history.covers(instruction, kind, item) and id_of(instruction) == id
       })
         and (transfer is :succeeded(_)) == history.has_succeeded(id)
         and (transfer is :failed(_) | :written_off(_)) == history.has_failed(id)
@@ -196,12 +196,12 @@ proof fn a_step_records_the_asks(
 
   claim has_the_asks(after.units[n], n, history.then(event, instructions))
 
-  prove every task: Task {
-    history.then(event, instructions).times_asked(task, n)
-      == history.times_asked(task, n)
-        + one_if(heard(before.units, event)[n].needs(task, after.hold.is_authorized()))
+  prove every kind: Kind {
+    history.then(event, instructions).times_asked(kind, n)
+      == history.times_asked(kind, n)
+        + one_if(heard(before.units, event)[n].calls_for(kind, after.hold.is_authorized()))
   } by {
-    a_step_asks_once(before, event, after, instructions, task, n)
+    a_step_asks_once(before, event, after, instructions, kind, n)
   }
 }
 
@@ -210,15 +210,15 @@ proof fn only_what_is_needed_is_asked(
   event: Event,
   after: Order,
   instructions: [Instruction],
-  task: Task,
+  kind: Kind,
   n: UnitNumber,
 ) {
   require is_step(before, event, after, instructions)
-  require any instruction in instructions { is_for(instruction, task, n) }
+  require any instruction in instructions { is_for(instruction, kind, n) }
 
   claim n < before.units.size and n < after.units.size and {
     unit = after.units[n]
-    unit.parcel != :lost and match task {
+    unit.parcel != :lost and match kind {
       :reserve => after.hold.is_authorized() and not unit.is_unwanted
       :ship => unit.stock == :reserved and not unit.is_unwanted
       :recall => before.units[n].parcel != :unasked and unit.is_unwanted
@@ -233,7 +233,7 @@ proof fn only_what_is_needed_is_asked(
   }
 
   prove n < before.units.size
-    and heard(before.units, event)[n].needs(task, after.hold.is_authorized())
+    and heard(before.units, event)[n].calls_for(kind, after.hold.is_authorized())
 }
 
 proof fn a_step_asks_once(
@@ -241,15 +241,15 @@ proof fn a_step_asks_once(
   event: Event,
   after: Order,
   instructions: [Instruction],
-  task: Task,
+  kind: Kind,
   n: UnitNumber,
 ) {
   require is_step(before, event, after, instructions), n < before.units.size
 
-  claim instructions.count(instruction => is_for(instruction, task, n))
-    == one_if(heard(before.units, event)[n].needs(task, after.hold.is_authorized()))
+  claim instructions.count(instruction => is_for(instruction, kind, n))
+    == one_if(heard(before.units, event)[n].calls_for(kind, after.hold.is_authorized()))
 
-  at_most_one(instructions, instruction => is_for(instruction, task, n))
+  at_most_one(instructions, instruction => is_for(instruction, kind, n))
 }
 
 proof fn at_most_one(instructions: [Instruction], is_counted: fn(Instruction) -> Bool) {
@@ -275,7 +275,7 @@ proof fn a_payment_shows_its_result(order: Order, history: History, id: PaymentI
   if history.instructions.first_where(instruction => id_of(instruction) == id)
       is some(instruction) {
     prove history.is_well_formed(instruction)
-    if dispatch.units_of(instruction).first() is some(n) {
+    if units_of(instruction).first() is some(n) {
       prove n < order.units.size
       prove is_for(instruction, :charge, n) or is_for(instruction, :refund, n)
       prove history.was_retried(id)
@@ -345,7 +345,7 @@ proof fn a_step_records_the_credit(
   claim later.credit(n) == history.credit(n) or is_in_no_refund(n, history.instructions)
 
   only_a_request_sets_a_credit(history, event, instructions, n)
-  prove heard(before.units, event)[n].needs(:refund, true) or is_in_no_refund(n, instructions)
+  prove heard(before.units, event)[n].calls_for(:refund, true) or is_in_no_refund(n, instructions)
   prove if is_in_no_refund(n, history.instructions) and is_in_no_refund(n, instructions) {
     is_in_no_refund(n, later.instructions)
   }
@@ -429,7 +429,7 @@ proof fn a_credit_is_due_when_asked_for(order: Order, history: History, event: E
   claim if history.asks_for_a_credit(event) { is_due or order.knows(event) }
 
   if units.find_where(unit => unit.needs_its_credit()) is some(n) {
-    prove not order.units[n].needs(:refund, order.hold.is_authorized())
+    prove not order.units[n].calls_for(:refund, order.hold.is_authorized())
     unfold is_the_latest(order.units[n].credit.payment(), :refund, :credit(n), history)
     prove history.asks_for_a_credit(event)
   } else if event is :credit_requested(n, _) {
@@ -514,10 +514,9 @@ proof fn a_step_pays_what_is_due(
   spec later = history.then(event, instructions)
   spec units = heard(before.units, event)
   claim every instruction in instructions {
-    if instruction is :charge(payment) | :refund(payment)
-        and dispatch.task_of(instruction) is some(task) {
+    if instruction is :charge(payment) | :refund(payment) and kind_of(instruction) is some(kind) {
       every n in payment.units {
-        later.cents_in(instruction, n) == dispatch.cents_at(units, n, task)
+        later.cents_in(instruction, n) == dispatch.cents_at(units, n, kind)
           and later.cents_in(instruction, n) > 0
       }
     }
@@ -590,19 +589,19 @@ proof fn shipping_is_carried_when_due(
   spec delivery = Delivery.of(after.units)
   spec units = heard(before.units, event)
   claim every instruction in instructions {
-    if instruction is :charge(_) | :refund(_) and dispatch.task_of(instruction) is some(task) {
+    if instruction is :charge(_) | :refund(_) and kind_of(instruction) is some(kind) {
       later.shipping_in(instruction)
-        == if shipping.needs(task, delivery) { shipping.cost() } else { 0 }
+        == if shipping.calls_for(kind, delivery) { shipping.cost() } else { 0 }
     }
   } by {
-    if instruction is :charge(_) | :refund(_) and dispatch.task_of(instruction) is some(task) {
+    if instruction is :charge(_) | :refund(_) and kind_of(instruction) is some(kind) {
       a_payment_is_for_its_parts(
         later,
         instruction,
-        task,
+        kind,
         units,
         shipping,
-        shipping.needs(task, delivery),
+        shipping.calls_for(kind, delivery),
       )
     }
   }
@@ -613,15 +612,15 @@ proof fn shipping_is_carried_when_due(
 proof fn a_payment_is_for_its_parts(
   history: History,
   instruction: Instruction,
-  task: Task,
+  kind: Kind,
   units: [Unit],
   shipping: Shipping,
   has_shipping: Bool,
 ) {
   require instruction is :charge(payment) | :refund(payment)
-    and dispatch.is_exact(payment, task, units, shipping, has_shipping)
-  require every n in dispatch.units_of(instruction) {
-    history.cents_in(instruction, n) == dispatch.cents_at(units, n, task)
+    and dispatch.is_exact(payment, kind, units, shipping, has_shipping)
+  require every n in units_of(instruction) {
+    history.cents_in(instruction, n) == dispatch.cents_at(units, n, kind)
   }
 
   claim history.shipping_in(instruction) == if has_shipping { shipping.cost() } else { 0 }
@@ -761,7 +760,7 @@ proof fn a_step_records_the_shipping(
 spec fn moves(
   was: Transfer,
   now: Transfer,
-  task: Task,
+  kind: Kind,
   item: Item,
   later: History,
   event: Event,
@@ -769,7 +768,7 @@ spec fn moves(
   limit: Int,
 ) -> Bool {
   (every instruction in instructions {
-    if later.covers(instruction, task, item) {
+    if later.covers(instruction, kind, item) {
       was.after(event) == :unasked
         and id_of(instruction) is some(id)
         and now == :pending(id)
@@ -777,13 +776,13 @@ spec fn moves(
     }
   })
     and (now == was.after(event)
-      or any instruction in instructions { later.covers(instruction, task, item) })
+      or any instruction in instructions { later.covers(instruction, kind, item) })
 }
 
 proof fn a_transfer_stays_the_latest(
   was: Transfer,
   now: Transfer,
-  task: Task,
+  kind: Kind,
   item: Item,
   history: History,
   event: Event,
@@ -793,10 +792,10 @@ proof fn a_transfer_stays_the_latest(
   spec later = history.then(event, instructions)
 
   require has_payments_below(history, limit), history.allows(event)
-  require is_the_latest(was, task, item, history), read_the_same(history, later)
-  require moves(was, now, task, item, later, event, instructions, limit)
+  require is_the_latest(was, kind, item, history), read_the_same(history, later)
+  require moves(was, now, kind, item, later, event, instructions, limit)
 
-  claim is_the_latest(now, task, item, later)
+  claim is_the_latest(now, kind, item, later)
 }
 
 proof fn the_delivery_tells_the_history(order: Order, history: History) {

@@ -203,8 +203,8 @@ proof fn a_credit_makes_nothing_else_due(before: Order, event: Event, n: UnitNum
   spec units = heard(before.units, event)
   claim not units[n].needs_its_refund()
   claim every m, unit in units {
-    every task: Task {
-      (m == n and task == :refund) or not unit.needs(task, before.hold.is_authorized())
+    every kind: Kind {
+      (m == n and kind == :refund) or not unit.calls_for(kind, before.hold.is_authorized())
     }
   }
 
@@ -225,10 +225,10 @@ proof fn only_one_unit_is_refunded(
   require every instruction in instructions { instruction is :refund(_) }
   require every m, unit in units {
     not unit.needs(:charge, before.hold.is_authorized())
-      and (m == n or not unit.needs(:refund, before.hold.is_authorized()))
+      and (m == n or not unit.calls_for(:refund, before.hold.is_authorized()))
   }
 
-  claim instructions.size == one_if(units[n].needs(:refund, true))
+  claim instructions.size == one_if(units[n].calls_for(:refund, true))
   claim every instruction in instructions {
     instruction is :refund(payment)
       and payment.id == before.next_payment
@@ -238,7 +238,7 @@ proof fn only_one_unit_is_refunded(
   prove every instruction in instructions {
     instruction is :refund(payment)
       and is_only_for(payment, units, n)
-      and units[n].needs(:refund, true)
+      and units[n].calls_for(:refund, true)
   } by {
     if instruction is :refund(payment) {
       a_refund_of_one_unit(payment, units, before.shipping.after(event), n)
@@ -276,7 +276,7 @@ proof fn a_step_issues_the_refunds(
   spec now = after.units[n]
   claim unit.needs_its_refund() or now.refund == unit.refund
   claim unit.needs_its_credit() or now.credit == unit.credit
-  claim unit.needs(:refund, true)
+  claim unit.calls_for(:refund, true)
     == any instruction in instructions { is_for(instruction, :refund, n) }
   claim every instruction in instructions {
     if instruction is :refund(payment) {
@@ -306,7 +306,7 @@ proof fn a_credit_is_due_alone(before: Order, event: Event, n: UnitNumber) {
 
   prove every unit in before.units {
     not unit.needs(:charge, before.hold.is_authorized())
-      and not unit.needs(:refund, before.hold.is_authorized())
+      and not unit.calls_for(:refund, before.hold.is_authorized())
   }
 
   only_the_credit_hears(before, event, n)
