@@ -19,8 +19,8 @@ pub fn context_for(
   delivery = Delivery.of(units)
   has_charge =
     shipping.needs(:charge, delivery) or units.any(unit => unit.needs(:charge, is_authorized))
-  has_refund =
-    shipping.needs(:refund, delivery) or units.any(unit => unit.needs(:refund, is_authorized))
+  has_refund = shipping.needs(:refund, delivery)
+    or units.any(unit => unit.needs(:refund, is_authorized) or unit.needs(:credit, is_authorized))
   refund_id = if has_charge { id_after(first_id) } else { first_id }
   context = Context { is_authorized, delivery, charge_id: first_id, refund_id }
   (context, if has_refund { id_after(refund_id) } else { refund_id })
@@ -32,6 +32,7 @@ fn id_after(id: PaymentId) -> PaymentId {
 
 pub fn due_instructions(units: [Unit], shipping: Shipping, context: Context) -> List<Instruction> {
   proved require units.sum(unit => unit.price.cost()) + shipping.cost() <= Int.max_value()
+  proved require keeps_credits_apart(units, shipping, context)
   claim are_due(result, units, shipping, context)
   claim are_complete(result, units, shipping, context)
 
@@ -45,6 +46,7 @@ fn instruction_for(
   context: Context,
 ) -> Instruction? {
   proved require units.sum(unit => unit.price.cost()) + shipping.cost() <= Int.max_value()
+  proved require keeps_credits_apart(units, shipping, context)
   claim if result is some(instruction) { kind_of(instruction) == task.kind() }
   claim if shipping.needs(task, context.delivery) { result is not none }
   claim every n, unit in units {
@@ -64,7 +66,7 @@ fn instruction_for(
     :recall => :recall(numbers)
     :release_stock => :release_stock(numbers)
     :charge => :charge(payment_for(units, numbers, carried, task, context.charge_id))
-    :refund => :refund(payment_for(units, numbers, carried, task, context.refund_id))
+    :refund | :credit => :refund(payment_for(units, numbers, carried, task, context.refund_id))
   }
 }
 
@@ -75,20 +77,16 @@ fn payment_for(
   task: Task,
   id: PaymentId,
 ) -> Payment {
-  proved require every n in numbers { n < units.size }
-  proved require numbers.sum(n => cents_at(units, n, task.kind())) + shipping.cost()
-    <= Int.max_value()
+  spec kind = task.kind()
+  proved require task is :charge | :refund | :credit
+  proved require every n in numbers { n < units.size and is_read_as(task, units[n]) }
+  proved require numbers.sum(n => cents_at(units, n, kind)) + shipping.cost() <= Int.max_value()
   claim result.id == id and result.units == numbers
-  claim result.cents == numbers.sum(n => cents_at(units, n, task.kind())) + shipping.cost()
-  claim result.tax == numbers.sum(n => tax_at(units, n, task.kind())) + shipping.tax
+  claim result.cents == numbers.sum(n => cents_at(units, n, kind)) + shipping.cost()
+  claim result.tax == numbers.sum(n => tax_at(units, n, kind)) + shipping.tax
   claim result.shipping_fee == shipping.fee
 
-  proof sum_le(numbers, n => tax_at(units, n, task.kind()), n => cents_at(units, n, task.kind()))
-  prove every n in numbers { units[n].tax_due(task) == tax_at(units, n, task.kind()) }
-  prove numbers.sum(n => units[n].tax_due(task)) == numbers.sum(n => tax_at(units, n, task.kind()))
-  prove every n in numbers { units[n].cents_due(task) == cents_at(units, n, task.kind()) }
-  prove numbers.sum(n => units[n].cents_due(task))
-    == numbers.sum(n => cents_at(units, n, task.kind()))
+  proof the_parts_are_as_specified(task, units, numbers)
   Payment {
     id,
     units: numbers,

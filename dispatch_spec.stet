@@ -122,3 +122,10 @@ pub spec fn are_due(
       }
   }
 }
+
+// No refund is due while a credit is, so one event needs at most one `refund` instruction.
+pub spec fn keeps_credits_apart(units: [Unit], shipping: Shipping, context: Context) -> Bool {
+  (every unit in units { not unit.needs_its_credit() })
+    or (not shipping.needs(:refund, context.delivery)
+      and every unit in units { not unit.needs_its_refund() })
+}

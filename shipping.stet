@@ -63,7 +63,7 @@ pub fn Shipping.needs(self, task: Task, delivery: Delivery) -> Bool {
   match task {
     :charge => delivery == :some_billable and @charge == :unasked and @cost() > 0
     :refund => delivery == :all_gone and @charge is :succeeded(_) and @refund == :unasked
-    :reserve | :ship | :recall | :release_stock => false
+    :reserve | :ship | :recall | :release_stock | :credit => false
   }
 }
 

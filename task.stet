@@ -3,7 +3,7 @@
 import ./delivery { Delivery }
 import ./messages { Kind, PaymentId }
 
-pub type Task = reserve | ship | recall | release_stock | charge | refund
+pub type Task = reserve | ship | recall | release_stock | charge | refund | credit
 
 // The kind of instruction that asks for the task.
 pub spec fn Task.kind(self) -> Kind {
@@ -13,7 +13,7 @@ pub spec fn Task.kind(self) -> Kind {
     :recall => :recall
     :release_stock => :release_stock
     :charge => :charge
-    :refund => :refund
+    :refund | :credit => :refund
   }
 }
 
@@ -22,5 +22,6 @@ pub data Context {
   is_authorized: Bool,
   delivery: Delivery,
   charge_id: PaymentId,
+  // A credit uses this too, since it's never due together with a refund.
   refund_id: PaymentId,
 }

@@ -233,7 +233,8 @@ pub fn Unit.needs(self, task: Task, is_authorized: Bool) -> Bool {
     // The backend restocks a return itself.
     :release_stock => @stock == :reserved and @is_canceled() and @parcel != :returned
     :charge => @parcel == :shipped and not @is_back() and @charge == :unasked and @price.cost() > 0
-    :refund => @needs_its_credit() or @needs_its_refund()
+    :refund => @needs_its_refund()
+    :credit => @needs_its_credit()
   }
 }
 
@@ -242,24 +243,30 @@ pub spec fn Unit.calls_for(self, kind: Kind, is_authorized: Bool) -> Bool {
   any task: Task { task.kind() == kind and @needs(task, is_authorized) }
 }
 
-// An event that makes a credit due makes nothing else due, so a credit is a payment of its own.
 pub fn Unit.needs_its_credit(self) -> Bool { @credit is :given(_, :unasked) }
 
 pub fn Unit.needs_its_refund(self) -> Bool { @has_earned_a_refund() and @refund == :unasked }
 
-// Returns the unit's part of the charge or the refund that it needs.
+// Returns the unit's part of the payment for a task.
 pub fn Unit.cents_due(self, task: Task) -> Cents {
-  if task == :charge { return @price.cost() }
-  if @needs_its_credit() { @credit.cents() } else { @uncredited() }
+  match task {
+    :charge => @price.cost()
+    :refund => @uncredited()
+    :credit => @credit.cents()
+    :reserve | :ship | :recall | :release_stock => 0
+  }
 }
 
 // Returns how much of that part is tax.
 pub fn Unit.tax_due(self, task: Task) -> Cents {
   claim result <= @cents_due(task)
 
-  if task == :charge { return @price.tax }
-  credited = @price.tax_in(@credit.cents())
-  if @needs_its_credit() { credited } else { @price.tax - credited }
+  match task {
+    :charge => @price.tax
+    :refund => @price.tax - @price.tax_in(@credit.cents())
+    :credit => @price.tax_in(@credit.cents())
+    :reserve | :ship | :recall | :release_stock => 0
+  }
 }
 
 // Returns whether all that's due has been issued.
@@ -280,8 +287,8 @@ pub fn Unit.with_tasks_issued(self, context: Context) -> Unit {
   if @needs(:recall, is_authorized) { unit.recall = :pending }
   if @needs(:release_stock, is_authorized) { unit.stock = :released }
   if @needs(:charge, is_authorized) { unit.charge = :pending(context.charge_id) }
-  if @needs_its_refund() { unit.refund = :pending(context.refund_id) }
-  if @needs_its_credit() {
+  if @needs(:refund, is_authorized) { unit.refund = :pending(context.refund_id) }
+  if @needs(:credit, is_authorized) {
     unit.credit = :given(@credit.cents(), :pending(context.refund_id))
   }
 
