@@ -1,6 +1,14 @@
 // Follows each unit of a shop order, and says what to reserve, ship, recall, charge or refund.
 
-part old_rows, rules, life, proofs/step, proofs/record, proofs/money
+part price_checks
+part refusals
+part stepping
+part old_rows
+part rules
+part life
+part proofs/step
+part proofs/record
+part proofs/money
 
 // A panic would leave an order stuck on one event, so each index and sum has to be proved.
 must only panic explicitly
@@ -70,55 +78,6 @@ fn need_the_hold(units: [Unit], shipping: Shipping) -> Bool {
 
 // Returns whether the hold is open though nothing needs it. Only earlier versions left one so.
 fn Order.is_stuck(self) -> Bool { @hold == :held and not need_the_hold(@units, @shipping) }
-
-spec fn are_priced_by_line(units: [Unit]) -> Bool {
-  opaque
-  every n in 1..units.size {
-    (earlier, later) = (units[n - 1].price, units[n].price)
-    earlier.line < later.line or (earlier.line == later.line and earlier.full == later.full)
-  }
-}
-
-spec fn have_fair_shares(units: [Unit], discount: Cents) -> Bool {
-  opaque
-  whole = units.sum(unit => unit.price.full - unit.price.line_discount)
-  every unit in units { unit.price.has_fair_share(discount, whole) }
-}
-
-// Each line's discount and tax are split evenly, with spare cents to the earliest.
-spec fn have_even_parts(units: [Unit]) -> Bool {
-  every i, earlier in units {
-    every j, later in units {
-      if i < j and earlier.price.line == later.price.line { later.price.may_follow(earlier.price) }
-    }
-  }
-}
-
-// Each `load` runs this, so it only compares a unit with the one before it and its line's first.
-fn are_split_evenly(units: [Unit]) -> Bool {
-  claim if are_priced_by_line(units) { result == have_even_parts(units) }
-
-  proof if are_priced_by_line(units) { lines_are_in_order(units) }
-  var first = 0
-  for n in 1..units.size {
-    invariant 0 <= first < n
-    invariant every i in first..min(n, units.size) {
-      units[i].price.line == units[first].price.line
-    }
-
-    invariant first == 0 or units[first - 1].price.line != units[first].price.line
-    invariant if are_priced_by_line(units) { have_even_parts(units[..min(n, units.size)]) }
-
-    price = units[n].price
-    if price.line != units[first].price.line {
-      first = n
-    } else if not (price.may_follow(units[n - 1].price) and price.may_follow(units[first].price)) {
-      return false
-    }
-  }
-
-  true
-}
 
 // Reading an order tests all of those claims, so a loaded order keeps the same rules.
 Order is Json {
@@ -321,73 +280,4 @@ export fn Order.apply(edit self, event: Event) -> List<Instruction> fails Refusa
   self = Order { ..self, units: issued, shipping: issued_shipping, hold, next_payment }
   prove is_step_in(context, old self, event, self, instructions)
   instructions
-}
-
-fn Order.has_transfer(self, transfer: Transfer) -> Bool {
-  @shipping.charge == transfer
-    or @shipping.refund == transfer
-    or @units.any(
-      unit => unit.charge == transfer
-        or unit.refund == transfer
-        or unit.credit.payment() == transfer
-    )
-}
-
-fn Order.has_charge(self, id: PaymentId) -> Bool {
-  @shipping.charge.id() == id or @units.any(unit => unit.charge.id() == id)
-}
-
-fn Order.refusal(self, event: Event) -> Refusal? {
-  if event.payment() is some(id) { return @payment_refusal(id, event) }
-  for number in event.units() {
-    unit = @units.get(number) else return :no_such_unit(number)
-    if unit.refusal(number, event) is some(refusal) { return refusal }
-  }
-
-  none
-}
-
-// A unit or the shipping forgets a payment only when that has failed and is tried again. So a
-// payment that was issued, and isn't pending or successful on any of them, has failed.
-fn Order.payment_refusal(self, id: PaymentId, event: Event) -> Refusal? {
-  if id >= @next_payment { return :no_such_payment(id) }
-
-  has_succeeded = @has_transfer(:succeeded(id))
-  has_failed = not has_succeeded and not @has_transfer(:pending(id))
-  match event {
-    :payment_succeeded(_) if has_failed => :contradicts_payment_service(id)
-    :payment_failed(_) if has_succeeded => :contradicts_payment_service(id)
-    :retry_requested(_) | :written_off(_) if not has_failed => :payment_has_not_failed(id)
-    :retry_requested(_) if @has_transfer(:written_off(id)) => :payment_written_off(id)
-    :written_off(_) if not @has_charge(id) => :cannot_write_off(id)
-    else => none
-  }
-}
-
-fn units_after(units: [Unit], event: Event) -> List<Unit> {
-  proved require every n in event.units() { n < units.size }
-  claim result == heard(units, event)
-
-  if event.payment() is not none { return units.map(unit => unit.after(event)) }
-
-  named = event.units()
-  var told = copy units
-  for i, number in named {
-    invariant told.size == units.size and every n, unit in units {
-      told[n] == if named[..i].has(n) { unit.after(event) } else { unit }
-    }
-
-    told[number] = units[number].after(event)
-  }
-
-  told
-}
-
-// This reuses the list, since a second copy of a large order would make `apply` a fifth slower.
-fn with_tasks_issued(take units: List<Unit>, context: Context) -> List<Unit> {
-  claim result == units.map(unit => unit.with_tasks_issued(context))
-
-  var issued = units
-  for edit unit in issued { unit = unit.with_tasks_issued(context) }
-  issued
 }

@@ -433,16 +433,6 @@ proof fn prices_keep_their_rules(before: Order, issued: [Unit]) {
     == before.units.sum(unit => unit.price.full - unit.price.line_discount)
 }
 
-proof fn lines_are_in_order(units: [Unit]) {
-  require are_priced_by_line(units)
-
-  claim every j, later in units {
-    every i in 0..j { units[i].price.line <= later.price.line }
-  }
-
-  if units.size > 1 { lines_are_in_order(units[..units.size - 1]) }
-}
-
 // Nor does issuing a task change whether a unit is billable, written off or gone.
 proof fn what_is_gone_stays_gone(before: Order, event: Event, context: Context, issued: [Unit]) {
   require issued == heard(before.units, event).map(unit => unit.with_tasks_issued(context))
@@ -523,4 +513,14 @@ proof fn a_settled_hold_leaves_shipping_alone(
 
   claim not before.shipping.after(event).needs(:charge, Delivery.of(after.units))
   claim after.shipping.charged() == before.shipping.charged()
+}
+
+proof fn lines_are_in_order(units: [Unit]) {
+  require are_priced_by_line(units)
+
+  claim every j, later in units {
+    every i in 0..j { units[i].price.line <= later.price.line }
+  }
+
+  if units.size > 1 { lines_are_in_order(units[..units.size - 1]) }
 }

@@ -1,0 +1,54 @@
+// Says when an order's prices are ones that pricing.stet could have given. Each `load` tests that.
+
+part of orders
+
+import ./pricing
+
+spec fn are_priced_by_line(units: [Unit]) -> Bool {
+  opaque
+  every n in 1..units.size {
+    (earlier, later) = (units[n - 1].price, units[n].price)
+    earlier.line < later.line or (earlier.line == later.line and earlier.full == later.full)
+  }
+}
+
+spec fn have_fair_shares(units: [Unit], discount: pricing.Cents) -> Bool {
+  opaque
+  whole = units.sum(unit => unit.price.full - unit.price.line_discount)
+  every unit in units { unit.price.has_fair_share(discount, whole) }
+}
+
+// Each line's discount and tax are split evenly, with spare cents to the earliest.
+spec fn have_even_parts(units: [Unit]) -> Bool {
+  every i, earlier in units {
+    every j, later in units {
+      if i < j and earlier.price.line == later.price.line { later.price.may_follow(earlier.price) }
+    }
+  }
+}
+
+// Each `load` runs this, so it only compares a unit with the one before it and its line's first.
+fn are_split_evenly(units: [Unit]) -> Bool {
+  claim if are_priced_by_line(units) { result == have_even_parts(units) }
+
+  proof if are_priced_by_line(units) { lines_are_in_order(units) }
+  var first = 0
+  for n in 1..units.size {
+    invariant 0 <= first < n
+    invariant every i in first..min(n, units.size) {
+      units[i].price.line == units[first].price.line
+    }
+
+    invariant first == 0 or units[first - 1].price.line != units[first].price.line
+    invariant if are_priced_by_line(units) { have_even_parts(units[..min(n, units.size)]) }
+
+    price = units[n].price
+    if price.line != units[first].price.line {
+      first = n
+    } else if not (price.may_follow(units[n - 1].price) and price.may_follow(units[first].price)) {
+      return false
+    }
+  }
+
+  true
+}
