@@ -19,7 +19,7 @@ import ./dispatch
 import ./history {
   Counting, History, Item, News, cents_of, cost_of, id_of, is_for, released_by, tells,
 }
-import ./hold { Hold }
+import ./hold { Hold, is_stranded, need_the_hold }
 import ./messages {
   Event, Instruction, Kind, Payment, PaymentId, Refusal, UnitNumber, kind_of, units_of,
 }
@@ -63,21 +63,11 @@ pub type Order {
   claim @shipping.is_up_to_date(Delivery.of(@units))
   // The hold lasts just while it's needed, unless an earlier version left it stuck.
   claim @hold != :settled or not need_the_hold(@units, @shipping)
-  claim @hold != :held
-    or need_the_hold(@units, @shipping)
-    or @shipping.is_stranded(Delivery.of(@units))
+  claim @hold != :held or need_the_hold(@units, @shipping) or is_stranded(@units, @shipping)
   // The units and shipping in one payment agree on what it is, and on how far it has got.
   claim payments.are_consistent(@units)
   claim payments.agree_with_shipping(@units, @shipping)
   claim payments.have_separate_credits(@units, @shipping)
-
-fn need_the_hold(units: [Unit], shipping: Shipping) -> Bool {
-  units.any(unit => unit.may_still_be_charged())
-    or shipping.may_still_be_charged(Delivery.of(units))
-}
-
-// Returns whether the hold is open though nothing needs it. Only earlier versions left one so.
-fn Order.is_stuck(self) -> Bool { @hold == :held and not need_the_hold(@units, @shipping) }
 
 // Reading an order tests all of those claims, so a loaded order keeps the same rules.
 Order is Json {
@@ -266,14 +256,7 @@ export fn Order.apply(edit self, event: Event) -> List<Instruction> fails Refusa
   proof credits_still_stand_alone(self, event, context, issued, next_payment)
   proof nothing_needs_the_hold_again(self, event, context, issued)
 
-  // A stuck hold waits for its shipping to move on, so that a repeat or a credit can't release it.
-  stays_stuck = issued_shipping.is_stranded(context.delivery) and @is_stuck()
-  released = if stays_stuck {
-    0
-  } else {
-    hold.settle_if_done(issued, issued_shipping, context.delivery)
-  }
-
+  released = hold.settle_if_done(@hold.is_stuck(@units, @shipping), issued, issued_shipping)
   proof dispatch.a_release_leaves_them_complete(instructions, released, unissued, shipping, context)
   if released > 0 { instructions.push(:release_hold(released)) }
 

@@ -410,6 +410,11 @@ pub proof fn the_hold_is_released_last(
   }
 }
 
+// The hold is open though nothing needs it. This covers any such hold, whatever left it so.
+spec fn Order.has_a_stuck_hold(self) -> Bool {
+  @hold == :held and not need_the_hold(@units, @shipping)
+}
+
 // No event makes a hold stuck. One that was saved so is released just when the shipping's payment
 // is retried or written off, or the last unit is gone, and nothing more is charged.
 pub proof fn a_stuck_hold_can_be_released(
@@ -421,8 +426,8 @@ pub proof fn a_stuck_hold_can_be_released(
   require is_step(before, event, after, instructions)
 
   spec is_released = any instruction in instructions { instruction is :release_hold(_) }
-  claim after.is_stuck() == (before.is_stuck() and not is_released)
-  claim if before.is_stuck() {
+  claim after.has_a_stuck_hold() == (before.has_a_stuck_hold() and not is_released)
+  claim if before.has_a_stuck_hold() {
     before.shipping.charge is :failed(id)
       and is_released
         == (event == :retry_requested(id)
@@ -431,7 +436,7 @@ pub proof fn a_stuck_hold_can_be_released(
       and every instruction in instructions { instruction is not :charge(_) }
   }
 
-  if before.is_stuck() {
+  if before.has_a_stuck_hold() {
     a_stuck_order_charges_nothing(before, event, after, instructions)
     prove is_released == (after.hold == :settled)
   }

@@ -38,12 +38,6 @@ pub fn Shipping.may_still_be_charged(self, delivery: Delivery) -> Bool {
   }
 }
 
-// Returns whether the charge has failed, and all that's kept is written off. Such shipping needs no
-// hold, but earlier versions kept one for it.
-pub fn Shipping.is_stranded(self, delivery: Delivery) -> Bool {
-  @charge is :failed(_) and delivery == :only_written_off
-}
-
 // What the payment service has confirmed that it took, and that it paid back.
 pub fn Shipping.charged(self) -> Cents {
   if @charge is :succeeded(_) { @cost() } else { 0 }

@@ -8,7 +8,7 @@ pub spec fn Order.matches(self, history: History) -> Bool {
     and history.shipping == @shipping_cost()
     and @hold.is_authorized() == history.events.has(:authorized)
     and (@hold != :awaited) == (history.events.has(:authorized) or history.events.has(:declined))
-    and not @is_stuck()
+    and not @has_a_stuck_hold()
     and has_payments_below(history, @next_payment)
     and has_credits_below(history, @next_payment)
     and have_distinct_ids(history.instructions)

@@ -30,7 +30,8 @@ spec fn is_step_in(
     and after.shipping == shipping.with_tasks_issued(context)
     and after.discount == before.discount
     and (after.hold == hold or is_settling)
-    and after.is_stuck() == (before.is_stuck() and after.shipping.is_stranded(context.delivery))
+    and after.has_a_stuck_hold()
+      == (before.has_a_stuck_hold() and is_stranded(after.units, after.shipping))
     and context.is_authorized == hold.is_authorized()
     and context.delivery == Delivery.of(after.units)
     and dispatch.takes_ids(context, units, shipping, before.next_payment, after.next_payment)
@@ -484,7 +485,7 @@ proof fn a_stuck_order_charges_nothing(
   after: Order,
   instructions: [Instruction],
 ) {
-  require is_step(before, event, after, instructions), before.is_stuck()
+  require is_step(before, event, after, instructions), before.has_a_stuck_hold()
 
   claim every instruction in instructions { instruction is not :charge(_) }
   claim Delivery.of(after.units) is :only_written_off | :all_gone
