@@ -7,6 +7,11 @@ part old_rows
 part rules
 part life
 part proofs/step
+part proofs/prices
+part proofs/payments
+part proofs/credits
+part proofs/hold
+part proofs/repeats
 part proofs/record
 part proofs/money
 

@@ -328,10 +328,3 @@ proof fn a_step_records_the_release(
 
   prove released_by(instructions) == after.released() - before.released()
 }
-
-proof fn the_costs_add_up(units: [Unit]) {
-  spec whole = units.sum(unit => unit.price.full) - units.sum(unit => unit.price.line_discount)
-  claim units.sum(unit => unit.price.full - unit.price.line_discount) == whole
-  claim units.sum(unit => unit.price.cost())
-    == whole - units.sum(unit => unit.price.discount) + units.sum(unit => unit.price.tax)
-}
