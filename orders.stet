@@ -4,6 +4,7 @@ part price_checks
 part refusals
 part stepping
 part old_rows
+part any_order
 part rules
 part life
 part proofs/step
