@@ -83,11 +83,6 @@ pub spec fn History.was_canceled_in_time(self, n: UnitNumber) -> Bool {
   @was_told(:cancel_requested, n) and (not @has_asked(:ship, n) or @was_told(:recall_succeeded, n))
 }
 
-// The unit was scanned, and has been neither returned nor stopped.
-pub spec fn History.is_with_customer(self, n: UnitNumber) -> Bool {
-  @was_told(:shipped, n) and not @was_told(:returned, n) and not @was_told(:recall_succeeded, n)
-}
-
 pub spec fn History.is_gone(self, n: UnitNumber) -> Bool {
   @was_told(:out_of_stock, n)
     or @was_told(:lost, n)
@@ -95,6 +90,7 @@ pub spec fn History.is_gone(self, n: UnitNumber) -> Bool {
     or @was_told(:returned, n)
 }
 
+// The customer has the unit.
 pub spec fn History.is_kept(self, n: UnitNumber) -> Bool {
   @was_told(:shipped, n) and not @is_gone(n)
 }
@@ -124,7 +120,7 @@ pub spec fn History.restocks_no_unit_twice(self) -> Bool {
 pub spec fn History.status(self, n: UnitNumber) -> Status {
   if @was_told(:lost, n) { return :lost }
   if @was_told(:returned, n) { return :returned }
-  if @is_with_customer(n) { return :shipped }
+  if @is_kept(n) { return :shipped }
   if @was_told(:shipped, n) { return :intercepted }
   if @was_canceled_in_time(n) { return :canceled }
   if @has_asked(:ship, n) { return :packing }
@@ -339,7 +335,7 @@ pub spec fn History.allows(self, event: Event) -> Bool {
     :out_of_stock(units) => @may_answer(units, :reserve, [:reserved])
     :shipped(units) => @may_answer(units, :ship, [:lost])
     :returned(units) => every n in units {
-      n < @costs.size and (@is_with_customer(n) or @was_told(:returned, n))
+      n < @costs.size and (@is_kept(n) or @was_told(:returned, n))
     }
     :lost(units) => @may_answer(units, :ship, [:shipped, :returned, :recall_succeeded])
     :recall_succeeded(units) => @may_answer(units, :recall, [:recall_failed, :lost])
@@ -354,7 +350,7 @@ pub spec fn History.allows(self, event: Event) -> Bool {
 
 spec fn History.may_credit(self, n: UnitNumber, cents: Int) -> Bool {
   if @credit(n) > 0 { return cents == @credit(n) }
-  @is_with_customer(n) and cents <= @cents_for(n, :charge, :succeeded)
+  @is_kept(n) and cents <= @cents_for(n, :charge, :succeeded)
 }
 
 spec fn History.may_answer(self, units: [UnitNumber], kind: Kind, opposites: [News]) -> Bool {

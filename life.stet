@@ -80,7 +80,7 @@ pub proof fn each_instruction_has_its_cause(
     :ship => history.was_told(:reserved, n) and is_wanted
     :recall => earlier.has_asked(:ship, n) and not is_wanted
     :release_stock => history.was_told(:reserved, n) and history.was_canceled_in_time(n)
-    :charge => history.is_with_customer(n)
+    :charge => history.is_kept(n)
     :refund => history.was_told(:returned, n)
       or history.was_told(:recall_succeeded, n)
       or (earlier.asks_for_a_credit(event) and history.credit(n) > 0)
@@ -154,7 +154,7 @@ pub proof fn customers_end_up_paying_for_what_they_have(
   require order.matches(history), n < order.units.size, history.has_no_open_payment()
 
   spec paid = history.cents_for(n, :charge, :succeeded) - history.cents_for(n, :refund, :succeeded)
-  spec is_owed = history.is_with_customer(n) and not history.has_given_up_on(n)
+  spec is_owed = history.is_kept(n) and not history.has_given_up_on(n)
   claim paid == if is_owed { history.costs[n] - history.credit(n) } else { 0 }
   claim if history.was_canceled_in_time(n) { paid == 0 }
 

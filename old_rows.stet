@@ -132,7 +132,7 @@ fn OrderV1.upgraded(self) -> OrderV2 {
   spec units = from_v1(@units)
   prove from_v2(upgraded) == units
   proof sum_le(units, unit => unit.price.cost(), unit => unit.price.full)
-  prove have_even_parts(units)
+  prove pricing.are_even(prices_of(units))
   prove units.sum(unit => unit.price.full) == @units.sum(unit => unit.price.full)
   prove units.sum(unit => unit.price.discount) == @units.sum(unit => unit.price.discount)
   OrderV2 {

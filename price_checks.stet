@@ -18,18 +18,11 @@ spec fn have_fair_shares(units: [Unit], discount: pricing.Cents) -> Bool {
   every unit in units { unit.price.has_fair_share(discount, whole) }
 }
 
-// Each line's discount and tax are split evenly, with spare cents to the earliest.
-spec fn have_even_parts(units: [Unit]) -> Bool {
-  every i, earlier in units {
-    every j, later in units {
-      if i < j and earlier.price.line == later.price.line { later.price.may_follow(earlier.price) }
-    }
-  }
-}
+spec fn prices_of(units: [Unit]) -> [Price] { units.map(unit => unit.price) }
 
 // Each `load` runs this, so it only compares a unit with the one before it and its line's first.
 fn are_split_evenly(units: [Unit]) -> Bool {
-  claim if are_priced_by_line(units) { result == have_even_parts(units) }
+  claim if are_priced_by_line(units) { result == pricing.are_even(prices_of(units)) }
 
   proof if are_priced_by_line(units) { lines_are_in_order(units) }
   var first = 0
@@ -40,7 +33,9 @@ fn are_split_evenly(units: [Unit]) -> Bool {
     }
 
     invariant first == 0 or units[first - 1].price.line != units[first].price.line
-    invariant if are_priced_by_line(units) { have_even_parts(units[..min(n, units.size)]) }
+    invariant if are_priced_by_line(units) {
+      pricing.are_even(prices_of(units[..min(n, units.size)]))
+    }
 
     price = units[n].price
     if price.line != units[first].price.line {

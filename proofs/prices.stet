@@ -23,7 +23,7 @@ proof fn prices_keep_their_rules(before: Order, issued: [Unit]) {
   require issued.size == before.units.size
   require every n, unit in before.units { issued[n].price == unit.price }
 
-  claim are_priced_by_line(issued) and have_even_parts(issued)
+  claim are_priced_by_line(issued) and pricing.are_even(prices_of(issued))
   claim have_fair_shares(issued, before.discount)
 
   prove issued.sum(unit => unit.price.full - unit.price.line_discount)
