@@ -256,7 +256,8 @@ export fn Order.apply(edit self, event: Event) -> List<Instruction> fails Refusa
   issued_shipping = shipping.with_tasks_issued(context)
   proof dispatch.same_prices(unissued, issued)
   proof prices_keep_their_rules(self, issued)
-  proof what_is_gone_stays_gone(self, event, context, issued)
+  proof issuing_tasks_leaves_the_delivery_alone(self, event, context)
+  proof what_is_gone_or_written_off_stays_so(self, event, context, issued)
   proof units_stay_sound(self, event, context, issued, next_payment)
   proof payments_still_agree(self, event, context, issued, next_payment)
   proof credits_still_stand_alone(self, event, context, issued, next_payment)

@@ -134,7 +134,7 @@ pub spec fn Price.is_part_of_its_line(self, number: Int, lines: [CheckoutLine]) 
 }
 
 spec fn Price.part(self) -> Part {
-  Part { line: @line, full: @full, discount: @line_discount, tax: @tax }
+  Part { line: @line, full: @full, line_discount: @line_discount, tax: @tax }
 }
 
 spec fn Part.is_at(self, number: Int, lines: [CheckoutLine]) -> Bool {
@@ -144,7 +144,7 @@ spec fn Part.is_at(self, number: Int, lines: [CheckoutLine]) -> Bool {
 spec fn Part.is_of(self, line: CheckoutLine, position: Int) -> Bool {
   0 <= position < line.quantity
     and @full == line.price
-    and @discount == dealt(line.discount, line.quantity, position)
+    and @line_discount == dealt(line.discount, line.quantity, position)
     and @tax == dealt(line.tax, line.quantity, position)
 }
 
@@ -168,7 +168,7 @@ pub spec fn Price.has_fair_share(self, discount: Int, whole: Int) -> Bool {
 
 // One unit's part of its line. It isn't a Price yet, since its cost may only fit in an Int once the
 // order's discounts are off.
-data Part { line: Size, full: Cents, discount: Cents, tax: Cents }
+data Part { line: Size, full: Cents, line_discount: Cents, tax: Cents }
 
 // Returns a price for each unit, line by line. The order's discounts are added up before they're
 // spread, since rounding each one separately could take a cheap unit below zero.
@@ -204,7 +204,7 @@ pub fn price_units(checkout: Checkout, max_units: Size) -> List<Price> fails Bad
   if checkout.lines.find_where(line => line.is_bad()) is some(index) { fail :bad_line(index) }
 
   proof the_parts_fit(parts, checkout.lines)
-  whole = parts.sum(part => part.full - part.discount)
+  whole = parts.sum(part => part.full - part.line_discount)
   discount = checked_sum(checkout.discounts) else fail :discount_exceeds_subtotal
   if discount > whole { fail :discount_exceeds_subtotal }
 
@@ -220,15 +220,15 @@ pub fn price_units(checkout: Checkout, max_units: Size) -> List<Price> fails Bad
 
 // Gives each part its share of the order's discount.
 fn spread(discount: Cents, parts: [Part]) -> List<Price> {
-  spec whole = parts.sum(part => part.full - part.discount)
-  proved require discount <= whole, every part in parts { part.discount <= part.full }
+  spec whole = parts.sum(part => part.full - part.line_discount)
+  proved require discount <= whole, every part in parts { part.line_discount <= part.full }
   proved require whole - discount + parts.sum(part => part.tax) <= Int.max_value()
   claim result.size == parts.size and result.sum(price => price.discount) == discount
   claim every n, price in result {
     price.part() == parts[n] and price.has_fair_share(discount, whole)
   }
 
-  shares = shares_of(discount, parts.map(part => part.full - part.discount))
+  shares = shares_of(discount, parts.map(part => part.full - part.line_discount))
   proof each_cost_fits(parts, shares)
   List.filled_by(parts.size, i => parts[i].with_share(shares[i]))
 }
@@ -251,9 +251,9 @@ fn CheckoutLine.is_bad(self) -> Bool {
 }
 
 fn Part.with_share(self, share: Cents) -> Price {
-  proved require 0 <= @full - @discount - share <= Int.max_value() - @tax
+  proved require 0 <= @full - @line_discount - share <= Int.max_value() - @tax
 
-  Price { line: @line, full: @full, line_discount: @discount, discount: share, tax: @tax }
+  Price { line: @line, full: @full, line_discount: @line_discount, discount: share, tax: @tax }
 }
 
 fn split_lines(lines: [CheckoutLine], max_units: Size) -> List<Part> fails BadOrder {
@@ -288,9 +288,9 @@ fn add_parts(edit parts: List<Part>, line: CheckoutLine, index: Size) {
   }
 
   for position in 0..line.quantity {
-    discount = even_part(line.discount, line.quantity, position)
+    line_discount = even_part(line.discount, line.quantity, position)
     tax = even_part(line.tax, line.quantity, position)
-    parts.push(Part { line: index, full: line.price, discount, tax })
+    parts.push(Part { line: index, full: line.price, line_discount, tax })
   }
 }
 

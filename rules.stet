@@ -174,7 +174,7 @@ pub proof fn a_credit_leaves_the_rest_alone(
   prove before.hold.after(event) == before.hold
   prove every m, unit in units { m == n or after.units[m] == unit }
   prove without_credit(after.units[n]) == without_credit(units[n])
-  credits_are_nothing_to_the_hold(before.units, after.units, n)
+  credits_are_nothing_to_the_hold(before, after, n)
   prove after.hold == before.hold
   prove every instruction in instructions { instruction is :refund(_) } by {
     spec m = units_of(instruction)[0]

@@ -24,11 +24,11 @@ proof fn only_the_credit_hears(before: Order, event: Event, n: UnitNumber) {
   prove every m, unit in before.units { m == n or units[m] == unit }
 }
 
-proof fn credits_are_nothing_to_the_hold(a: [Unit], b: [Unit], n: UnitNumber) {
-  require n < a.size,
-    a.size == b.size,
-    a.size <= 1 << 48,
-    without_credit(a[n]) == without_credit(b[n])
+proof fn credits_are_nothing_to_the_hold(before: Order, after: Order, n: UnitNumber) {
+  spec a = before.units
+  spec b = after.units
+
+  require n < a.size, a.size == b.size, without_credit(a[n]) == without_credit(b[n])
   require every m, unit in a { m == n or b[m] == unit }
 
   claim Delivery.of(a) == Delivery.of(b)

@@ -2,20 +2,29 @@
 
 part of orders
 
-// Nor does issuing a task change whether a unit is billable, written off or gone.
-proof fn what_is_gone_stays_gone(before: Order, event: Event, context: Context, issued: [Unit]) {
-  require issued == heard(before.units, event).map(unit => unit.with_tasks_issued(context))
+proof fn issuing_tasks_leaves_the_delivery_alone(before: Order, event: Event, context: Context) {
+  spec units = heard(before.units, event)
+  spec issued = units.map(unit => unit.with_tasks_issued(context))
+  claim Delivery.of(issued) == Delivery.of(units)
 
-  claim Delivery.of(issued) == Delivery.of(heard(before.units, event))
-  claim if Delivery.of(before.units) == :all_gone { Delivery.of(issued) == :all_gone }
-  claim if Delivery.of(before.units) == :only_written_off {
-    Delivery.of(issued) is :only_written_off | :all_gone
-  }
-
-  prove every n, unit in heard(before.units, event) {
+  prove every n, unit in units {
     issued[n].is_gone() == unit.is_gone()
       and issued[n].is_billable() == unit.is_billable()
       and issued[n].is_written_off() == unit.is_written_off()
+  }
+}
+
+proof fn what_is_gone_or_written_off_stays_so(
+  before: Order,
+  event: Event,
+  context: Context,
+  issued: [Unit],
+) {
+  require issued == heard(before.units, event).map(unit => unit.with_tasks_issued(context))
+
+  claim if Delivery.of(before.units) == :all_gone { Delivery.of(issued) == :all_gone }
+  claim if Delivery.of(before.units) == :only_written_off {
+    Delivery.of(issued) is :only_written_off | :all_gone
   }
 
   prove every n, unit in before.units {
@@ -41,7 +50,7 @@ proof fn nothing_needs_the_hold_again(
     or (not shipping.may_still_be_charged(context.delivery)
       and every unit in issued { not unit.may_still_be_charged() })
 
-  what_is_gone_stays_gone(before, event, context, issued)
+  what_is_gone_or_written_off_stays_so(before, event, context, issued)
   prove every n, unit in before.units {
     unit.may_still_be_charged() or not issued[n].may_still_be_charged()
   }

@@ -14,7 +14,7 @@ proof fn parts_are_even(parts: [Part], lines: [CheckoutLine]) {
   claim every i, earlier in parts {
     every j, later in parts {
       if i < j and earlier.line == later.line {
-        0 <= earlier.discount - later.discount <= 1 and 0 <= earlier.tax - later.tax <= 1
+        0 <= earlier.line_discount - later.line_discount <= 1 and 0 <= earlier.tax - later.tax <= 1
       }
     }
   }
@@ -22,7 +22,7 @@ proof fn parts_are_even(parts: [Part], lines: [CheckoutLine]) {
   prove every n, part in parts {
     line = lines[part.line]
     position = n - lines[..part.line].sum(done => done.quantity)
-    part.discount
+    part.line_discount
         == line.discount / line.quantity
           + (if position < line.discount % line.quantity { 1 } else { 0 })
       and part.tax
@@ -48,13 +48,13 @@ spec fn CheckoutLine.if_any(self, amount: Int) -> Int {
 
 spec fn add_up_to(parts: [Part], lines: [CheckoutLine]) -> Bool {
   opaque
-  parts.sum(part => part.discount) == lines.sum(line => line.if_any(line.discount))
+  parts.sum(part => part.line_discount) == lines.sum(line => line.if_any(line.discount))
     and parts.sum(part => part.tax) == lines.sum(line => line.if_any(line.tax))
     and every index, line in lines { make_up(parts, index, line) }
 }
 
 spec fn make_up(parts: [Part], index: Int, line: CheckoutLine) -> Bool {
-  parts.sum(part => if part.line == index { part.discount } else { 0 })
+  parts.sum(part => if part.line == index { part.line_discount } else { 0 })
       == line.if_any(line.discount)
     and parts.sum(part => if part.line == index { part.tax } else { 0 }) == line.if_any(line.tax)
 }
@@ -67,7 +67,7 @@ proof fn one_more_line(parts: [Part], added: [Part], lines: [CheckoutLine], line
   claim add_up_to(parts + added, lines + [line])
 
   if line.quantity > 0 {
-    the_first_parts_add_up(added.map(part => Int(part.discount)), line.discount, line.quantity)
+    the_first_parts_add_up(added.map(part => Int(part.line_discount)), line.discount, line.quantity)
     the_first_parts_add_up(added.map(part => Int(part.tax)), line.tax, line.quantity)
   }
 
@@ -75,11 +75,11 @@ proof fn one_more_line(parts: [Part], added: [Part], lines: [CheckoutLine], line
   prove every index, each_line in lines + [line] { make_up(parts + added, index, each_line) } by {
     if index < lines.size {
       prove make_up(parts, index, each_line)
-      prove added.sum(part => if part.line == index { part.discount } else { 0 }) == 0
+      prove added.sum(part => if part.line == index { part.line_discount } else { 0 }) == 0
       prove added.sum(part => if part.line == index { part.tax } else { 0 }) == 0
     } else {
       prove make_up(added, index, line)
-      prove parts.sum(part => if part.line == index { part.discount } else { 0 }) == 0
+      prove parts.sum(part => if part.line == index { part.line_discount } else { 0 }) == 0
       prove parts.sum(part => if part.line == index { part.tax } else { 0 }) == 0
     }
   }
@@ -87,12 +87,14 @@ proof fn one_more_line(parts: [Part], added: [Part], lines: [CheckoutLine], line
 
 proof fn each_cost_fits(parts: [Part], shares: [Int]) {
   require shares.size == parts.size
-  require every n, part in parts { shares[n] <= part.full - part.discount }
+  require every n, part in parts { shares[n] <= part.full - part.line_discount }
 
   spec total =
-    parts.sum(part => part.full - part.discount) - shares.sum() + parts.sum(part => part.tax)
+    parts.sum(part => part.full - part.line_discount) - shares.sum() + parts.sum(part => part.tax)
   claim total >= 0
-  claim every n, part in parts { part.full - part.discount - shares[n] + part.tax <= total }
+  claim every n, part in parts {
+    part.full - part.line_discount - shares[n] + part.tax <= total
+  }
 
   if not parts.is_empty() {
     each_cost_fits(parts[..parts.size - 1], shares[..shares.size - 1])
@@ -103,17 +105,17 @@ proof fn the_parts_fit(parts: [Part], lines: [CheckoutLine]) {
   require add_up_to(parts, lines), every line in lines { line.is_valid() }
   require every n, part in parts { part.is_at(n, lines) }
 
-  claim every n, part in parts { part.discount <= part.full } by {
+  claim every n, part in parts { part.line_discount <= part.full } by {
     spec line = lines[part.line]
     spec position = n - lines[..part.line].sum(done => done.quantity)
     no_part_exceeds_the_price(line.discount, line.quantity, position, line.price)
   }
 
-  claim parts.sum(part => part.discount) == lines.sum(line => line.discount)
+  claim parts.sum(part => part.line_discount) == lines.sum(line => line.discount)
   claim parts.sum(part => part.tax) == lines.sum(line => line.tax)
-  claim 0 <= parts.sum(part => part.full - part.discount) <= parts.sum(part => part.full)
-  claim parts.sum(part => part.full - part.discount)
-    == parts.sum(part => part.full) - parts.sum(part => part.discount)
+  claim 0 <= parts.sum(part => part.full - part.line_discount) <= parts.sum(part => part.full)
+  claim parts.sum(part => part.full - part.line_discount)
+    == parts.sum(part => part.full) - parts.sum(part => part.line_discount)
 }
 
 proof fn prices_add_up_as_their_parts(prices: [Price], parts: [Part], lines: [CheckoutLine]) {
@@ -121,7 +123,7 @@ proof fn prices_add_up_as_their_parts(prices: [Price], parts: [Part], lines: [Ch
   require prices.size == parts.size, every n, price in prices { price.part() == parts[n] }
 
   claim prices.sum(price => price.full) == parts.sum(part => part.full)
-  claim prices.sum(price => price.line_discount) == parts.sum(part => part.discount)
+  claim prices.sum(price => price.line_discount) == parts.sum(part => part.line_discount)
   claim prices.sum(price => price.tax) == parts.sum(part => part.tax)
   claim every index, line in lines { line.is_made_up_by(prices, index) } by {
     prove make_up(parts, index, line) and line.is_valid()
