@@ -178,12 +178,8 @@ export fn Order.from_checkout(checkout: Checkout, max_units: Size) -> Order fail
 
   prices = pricing.price_units(checkout, max_units)
   units = prices.map(price => Unit.new(price))
-  prove units.map(unit => unit.price) == prices
+  proof new_units_have_their_prices(prices, units)
   proof the_costs_add_up(units)
-  prove units.sum(unit => unit.price.full) == checkout.subtotal()
-  prove units.sum(unit => unit.price.line_discount) == checkout.lines.sum(line => line.discount)
-  prove units.sum(unit => unit.price.discount) == checkout.discounts.sum()
-  prove units.sum(unit => unit.price.tax) == checkout.lines.sum(line => line.tax)
   shipping = Shipping.new(checkout.shipping_fee, checkout.shipping_tax)
   Order { units, discount: checkout.discounts.sum(), shipping, hold: :awaited, next_payment: 0 }
 }
@@ -243,28 +239,21 @@ export fn Order.apply(edit self, event: Event) -> List<Instruction> fails Refusa
 
   if @refusal(event) is some(refusal) { fail refusal }
 
-  var hold = @hold.after(event)
+  // Record the news.
   units = units_after(@units, event)
   shipping = @shipping.after(event)
-  proof dispatch.same_prices(@units, units)
+  var hold = @hold.after(event)
 
+  // Issue what that makes due.
   (context, next_payment) =
     dispatch.context_for(units, shipping, hold.is_authorized(), @next_payment)
+  proof a_step_keeps_the_order_sound(self, event, context, next_payment)
   var instructions = dispatch.due_instructions(units, shipping, context)
-  spec unissued = units
   issued = with_tasks_issued(units, context)
   issued_shipping = shipping.with_tasks_issued(context)
-  proof dispatch.same_prices(unissued, issued)
-  proof prices_keep_their_rules(self, issued)
-  proof issuing_tasks_leaves_the_delivery_alone(self, event, context)
-  proof what_is_gone_or_written_off_stays_so(self, event, context, issued)
-  proof units_stay_sound(self, event, context, issued, next_payment)
-  proof payments_still_agree(self, event, context, issued, next_payment)
-  proof credits_still_stand_alone(self, event, context, issued, next_payment)
-  proof nothing_needs_the_hold_again(self, event, context, issued)
 
+  // Let the hold go, if it's done with.
   released = hold.settle_if_done(@hold.is_stuck(@units, @shipping), issued, issued_shipping)
-  proof dispatch.a_release_leaves_them_complete(instructions, released, unissued, shipping, context)
   if released > 0 { instructions.push(:release_hold(released)) }
 
   self = Order { ..self, units: issued, shipping: issued_shipping, hold, next_payment }

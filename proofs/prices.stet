@@ -29,3 +29,13 @@ proof fn prices_keep_their_rules(before: Order, issued: [Unit]) {
   prove issued.sum(unit => unit.price.full - unit.price.line_discount)
     == before.units.sum(unit => unit.price.full - unit.price.line_discount)
 }
+
+proof fn new_units_have_their_prices(prices: [Price], units: [Unit]) {
+  require units == prices.map(price => Unit.new(price))
+
+  claim units.map(unit => unit.price) == prices
+  claim units.sum(unit => unit.price.full) == prices.sum(price => price.full)
+  claim units.sum(unit => unit.price.line_discount) == prices.sum(price => price.line_discount)
+  claim units.sum(unit => unit.price.discount) == prices.sum(price => price.discount)
+  claim units.sum(unit => unit.price.tax) == prices.sum(price => price.tax)
+}

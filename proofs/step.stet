@@ -57,7 +57,73 @@ spec fn heard(units: [Unit], event: Event) -> [Unit] {
   })
 }
 
-// `apply` has too much in view to find these quickly by itself.
+// Gathers all that `apply` needs to know of the units and the shipping that it goes on to make.
+proof fn a_step_keeps_the_order_sound(
+  before: Order,
+  event: Event,
+  context: Context,
+  next_payment: PaymentId,
+) {
+  spec units = heard(before.units, event)
+  spec shipping = before.shipping.after(event)
+  spec issued = units.map(unit => unit.with_tasks_issued(context))
+  spec issued_shipping = shipping.with_tasks_issued(context)
+
+  require before.refusal(event) is none, context.delivery == Delivery.of(units)
+  require dispatch.takes_ids(context, units, shipping, before.next_payment, next_payment)
+
+  // What `due_instructions` requires, and that a release can follow what it returns.
+  claim units.sum(unit => unit.price.cost()) == before.units.sum(unit => unit.price.cost())
+  claim dispatch.keeps_credits_apart(units, shipping, context)
+  claim every instructions: [Instruction] {
+    every cents: Cents {
+      if dispatch.are_due(instructions, units, shipping, context)
+          and dispatch.are_complete(instructions, units, shipping, context) {
+        dispatch.are_complete(instructions + [:release_hold(cents)], units, shipping, context)
+      }
+    }
+  } by {
+    if dispatch.are_due(instructions, units, shipping, context)
+        and dispatch.are_complete(instructions, units, shipping, context) {
+      dispatch.a_release_leaves_them_complete(instructions, cents, units, shipping, context)
+    }
+  }
+
+  // The claims on `Order` that take more than a glance.
+  claim issued.sum(unit => unit.price.discount) == before.discount
+  claim issued.sum(unit => unit.price.full) == before.units.sum(unit => unit.price.full)
+  claim issued.sum(unit => unit.price.cost()) == before.units.sum(unit => unit.price.cost())
+  claim are_priced_by_line(issued) and pricing.are_even(prices_of(issued))
+  claim have_fair_shares(issued, before.discount)
+  claim every unit in issued { unit.is_sound() and unit.has_only_ids_below(next_payment) }
+  claim Delivery.of(issued) == context.delivery
+  claim issued_shipping.is_sound(context.delivery)
+    and issued_shipping.has_only_ids_below(next_payment)
+  claim next_payment == 0 or any unit in issued {
+    unit.could_have_been_charged() or (unit.has_left() and before.shipping.cost() > 0)
+  }
+
+  claim next_payment > 0
+    or before.shipping.cost() == 0
+    or every unit in issued { unit.parcel != :returned }
+  claim need_the_hold(before.units, before.shipping) or not need_the_hold(issued, issued_shipping)
+  claim payments.agree(issued) and payments.agree_with_shipping(issued, issued_shipping)
+  claim payments.credits_stand_alone(issued, issued_shipping)
+
+  dispatch.same_prices(before.units, units)
+  dispatch.same_prices(units, issued)
+  prices_keep_their_rules(before, issued)
+  issuing_tasks_leaves_the_delivery_alone(before, event, context)
+  what_is_gone_or_written_off_stays_so(before, event, context, issued)
+  units_stay_sound(before, event, context, issued, next_payment)
+  payments_still_agree(before, event, context, issued, next_payment)
+  credits_still_stand_alone(before, event, context, issued, next_payment)
+  nothing_needs_the_hold_again(before, event, context, issued)
+  if units.find_where(unit => unit.needs_its_credit()) is some(n) {
+    a_credit_is_due_alone(before, event, n)
+  }
+}
+
 proof fn units_stay_sound(
   before: Order,
   event: Event,
