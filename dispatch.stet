@@ -22,7 +22,15 @@ pub fn context_for(
   has_refund = shipping.needs(:refund, delivery)
     or units.any(unit => unit.needs(:refund, is_authorized) or unit.needs(:credit, is_authorized))
   refund_id = if has_charge { id_after(first_id) } else { first_id }
-  context = Context { is_authorized, delivery, charge_id: first_id, refund_id }
+  context = Context {
+    is_authorized,
+    delivery,
+    has_charge,
+    charge_id: first_id,
+    has_refund,
+    refund_id,
+  }
+
   (context, if has_refund { id_after(refund_id) } else { refund_id })
 }
 
@@ -32,7 +40,7 @@ fn id_after(id: PaymentId) -> PaymentId {
 
 pub fn due_instructions(units: [Unit], shipping: Shipping, context: Context) -> List<Instruction> {
   proved require units.sum(unit => unit.price.cost()) + shipping.cost() <= Int.max_value()
-  proved require keeps_credits_apart(units, shipping, context)
+  proved require fits(context, units, shipping)
   claim are_due(result, units, shipping, context)
   claim are_complete(result, units, shipping, context)
 
@@ -46,7 +54,7 @@ fn instruction_for(
   context: Context,
 ) -> Instruction? {
   proved require units.sum(unit => unit.price.cost()) + shipping.cost() <= Int.max_value()
-  proved require keeps_credits_apart(units, shipping, context)
+  proved require fits(context, units, shipping)
   claim if result is some(instruction) { kind_of(instruction) == task.kind() }
   claim if shipping.needs(task, context.delivery) { result is not none }
   claim every n, unit in units {
@@ -54,6 +62,10 @@ fn instruction_for(
       result is some(instruction) and units_of(instruction).has(n)
     }
   }
+
+  // Each task takes a pass over the units, and `context_for` has already made two for payments.
+  if task == :charge and not context.has_charge { return none }
+  if task is :refund | :credit and not context.has_refund { return none }
 
   numbers = numbers_needing(units, task, context.is_authorized)
   has_shipping = shipping.needs(task, context.delivery)

@@ -62,7 +62,9 @@ pub spec fn takes_ids(
     0
   }
 
-  context.charge_id == first_id
+  context.has_charge == (charges == 1)
+    and context.has_refund == (refunds == 1)
+    and context.charge_id == first_id
     and context.refund_id == first_id + charges
     and next_id == context.refund_id + refunds
 }
@@ -123,9 +125,15 @@ pub spec fn are_due(
   }
 }
 
-// No refund is due while a credit is, so one event needs at most one `refund` instruction.
-pub spec fn keeps_credits_apart(units: [Unit], shipping: Shipping, context: Context) -> Bool {
-  (every unit in units { not unit.needs_its_credit() })
-    or (not shipping.needs(:refund, context.delivery)
-      and every unit in units { not unit.needs_its_refund() })
+// The context knows of each payment that's due. And no refund is due while a credit is, so one
+// `refund` instruction is enough.
+pub spec fn fits(context: Context, units: [Unit], shipping: Shipping) -> Bool {
+  has_charge = shipping.needs(:charge, context.delivery)
+    or any unit in units { unit.needs(:charge, context.is_authorized) }
+  has_refund = shipping.needs(:refund, context.delivery)
+    or any unit in units { unit.needs_its_refund() }
+  has_credit = any unit in units { unit.needs_its_credit() }
+  context.has_charge == has_charge
+    and context.has_refund == (has_refund or has_credit)
+    and not (has_refund and has_credit)
 }

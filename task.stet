@@ -21,7 +21,10 @@ pub spec fn Task.kind(self) -> Kind {
 pub data Context {
   is_authorized: Bool,
   delivery: Delivery,
+  // Whether any charge is due, and its id if so.
+  has_charge: Bool,
   charge_id: PaymentId,
-  // A credit uses this too, since it's never due together with a refund.
+  // The same for a refund or a credit, which are never due together.
+  has_refund: Bool,
   refund_id: PaymentId,
 }

@@ -74,7 +74,7 @@ proof fn a_step_keeps_the_order_sound(
 
   // What `due_instructions` requires, and that a release can follow what it returns.
   claim units.sum(unit => unit.price.cost()) == before.units.sum(unit => unit.price.cost())
-  claim dispatch.keeps_credits_apart(units, shipping, context)
+  claim dispatch.fits(context, units, shipping)
   claim every instructions: [Instruction] {
     every cents: Cents {
       if dispatch.are_due(instructions, units, shipping, context)
