@@ -55,8 +55,13 @@ fn instruction_for(
 ) -> Instruction? {
   proved require units.sum(unit => unit.price.cost()) + shipping.cost() <= Int.max_value()
   proved require fits(context, units, shipping)
-  claim if result is some(instruction) { kind_of(instruction) == task.kind() }
-  claim if shipping.needs(task, context.delivery) { result is not none }
+  claim if result is some(instruction) {
+    kind_of(instruction) == task.kind() and is_due(instruction, units, shipping, context)
+  }
+
+  claim (result is not none)
+    == (shipping.needs(task, context.delivery)
+      or any unit in units { unit.needs(task, context.is_authorized) })
   claim every n, unit in units {
     if unit.needs(task, context.is_authorized) {
       result is some(instruction) and units_of(instruction).has(n)
@@ -98,14 +103,16 @@ fn payment_for(
   claim result.tax == numbers.sum(n => tax_at(units, n, kind)) + shipping.tax
   claim result.shipping_fee == shipping.fee
 
-  proof the_parts_are_as_specified(task, units, numbers)
-  Payment {
-    id,
-    units: numbers,
-    cents: numbers.sum(n => units[n].cents_due(task)) + shipping.cost(),
-    tax: numbers.sum(n => units[n].tax_due(task)) + shipping.tax,
-    shipping_fee: shipping.fee,
+  var cents = shipping.cost(), tax = shipping.tax
+  for i, number in numbers {
+    invariant cents == numbers[..i].sum(n => cents_at(units, n, kind)) + shipping.cost()
+    invariant tax == numbers[..i].sum(n => tax_at(units, n, kind)) + shipping.tax and tax <= cents
+
+    cents += units[number].cents_due(task)
+    tax += units[number].tax_due(task)
   }
+
+  Payment { id, units: numbers, cents, tax, shipping_fee: shipping.fee }
 }
 
 fn numbers_needing(units: [Unit], task: Task, is_authorized: Bool) -> List<UnitNumber> {

@@ -106,23 +106,30 @@ pub spec fn are_due(
   shipping: Shipping,
   context: Context,
 ) -> Bool {
-  every instruction in instructions {
-    kind_of(instruction) is some(kind)
-      and (shipping.calls_for(kind, context.delivery) or not units_of(instruction).is_empty())
-      and (every i in 1..units_of(instruction).size {
-        units_of(instruction)[i - 1] < units_of(instruction)[i]
-      })
-      and (every n in units_of(instruction) {
-        n < units.size and units[n].calls_for(kind, context.is_authorized)
-      })
-      and match instruction {
-        :charge(payment) => payment.id == context.charge_id
-          and is_exact(payment, kind, units, shipping, shipping.calls_for(kind, context.delivery))
-        :refund(payment) => payment.id == context.refund_id
-          and is_exact(payment, kind, units, shipping, shipping.calls_for(kind, context.delivery))
-        else => true
-      }
-  }
+  every instruction in instructions { is_due(instruction, units, shipping, context) }
+}
+
+spec fn is_due(
+  instruction: Instruction,
+  units: [Unit],
+  shipping: Shipping,
+  context: Context,
+) -> Bool {
+  kind_of(instruction) is some(kind)
+    and (shipping.calls_for(kind, context.delivery) or not units_of(instruction).is_empty())
+    and (every i in 1..units_of(instruction).size {
+      units_of(instruction)[i - 1] < units_of(instruction)[i]
+    })
+    and (every n in units_of(instruction) {
+      n < units.size and units[n].calls_for(kind, context.is_authorized)
+    })
+    and match instruction {
+      :charge(payment) => payment.id == context.charge_id
+        and is_exact(payment, kind, units, shipping, shipping.calls_for(kind, context.delivery))
+      :refund(payment) => payment.id == context.refund_id
+        and is_exact(payment, kind, units, shipping, shipping.calls_for(kind, context.delivery))
+      else => true
+    }
 }
 
 // The context knows of each payment that's due. And no refund is due while a credit is, so one
@@ -136,4 +143,9 @@ pub spec fn fits(context: Context, units: [Unit], shipping: Shipping) -> Bool {
   context.has_charge == has_charge
     and context.has_refund == (has_refund or has_credit)
     and not (has_refund and has_credit)
+}
+
+// `cents_at` and `tax_at` tell a credit from a refund by looking at the unit.
+spec fn is_read_as(task: Task, unit: Unit) -> Bool {
+  task == :charge or (task == :credit) == unit.needs_its_credit()
 }

@@ -41,23 +41,3 @@ pub proof fn a_release_leaves_them_complete(
 
   claim are_complete(instructions + [:release_hold(cents)], units, shipping, context)
 }
-
-// `cents_at` and `tax_at` tell a credit from a refund by looking at the unit.
-spec fn is_read_as(task: Task, unit: Unit) -> Bool {
-  task == :charge or (task == :credit) == unit.needs_its_credit()
-}
-
-proof fn the_parts_are_as_specified(task: Task, units: [Unit], numbers: [UnitNumber]) {
-  require task is :charge | :refund | :credit
-  require every n in numbers { n < units.size and is_read_as(task, units[n]) }
-
-  spec cents = numbers.sum(n => cents_at(units, n, task.kind()))
-  spec tax = numbers.sum(n => tax_at(units, n, task.kind()))
-  claim numbers.sum(n => units[n].cents_due(task)) == cents
-  claim numbers.sum(n => units[n].tax_due(task)) == tax
-  claim tax <= cents
-
-  sum_le(numbers, n => tax_at(units, n, task.kind()), n => cents_at(units, n, task.kind()))
-  prove every n in numbers { units[n].tax_due(task) == tax_at(units, n, task.kind()) }
-  prove every n in numbers { units[n].cents_due(task) == cents_at(units, n, task.kind()) }
-}

@@ -148,5 +148,16 @@ proof fn a_payment_result_is_known(
     prove after.is_answered(id) and not after.has_transfer(:succeeded(id))
   }
 
-  if event is :written_off(id) { prove after.has_transfer(:written_off(id)) }
+  if event is :written_off(id) {
+    prove before.has_charge(id)
+      and not before.has_transfer(:pending(id))
+      and not before.has_transfer(:succeeded(id))
+    prove every n, unit in before.units {
+      if unit.charge == :failed(id) or unit.charge == :written_off(id) {
+        after.units[n].charge == :written_off(id)
+      }
+    }
+
+    prove after.has_transfer(:written_off(id))
+  }
 }
