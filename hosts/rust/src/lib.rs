@@ -97,22 +97,42 @@ fn apply_parcel(
     event_for: fn(Vec<usize>) -> Event,
     units: &[usize],
 ) -> Result<(Vec<Instruction>, Vec<Refusal>)> {
-    let refused = match order.apply(&event_for(units.to_vec())) {
+    let known_bad = match order.apply(&event_for(units.to_vec())) {
         Err(Failed(ContradictsWarehouse(unit) | NotShipped(unit))) => unit,
         answer => return Ok((answer?, vec![])),
     };
 
-    // An event that ends with the refused unit changes nothing, and its reason is for the first
-    // unit that has one. That tests a unit without recording it, or sending the whole parcel again.
-    let (mut seen, mut others, mut refusals) = (HashSet::new(), vec![], vec![]);
+    // The order names only the first unit that it refuses, so ask it about each one.
+    let (mut seen, mut accepted, mut refusals) = (HashSet::new(), vec![], vec![]);
     for &unit in units.iter().filter(|&&unit| seen.insert(unit)) {
-        match order.apply(&event_for(vec![unit, refused])).expect_err("it has a refused unit") {
-            Failed(ContradictsWarehouse(first) | NotShipped(first)) if first != unit => {
-                others.push(unit)
-            }
-            Failed(refusal @ (ContradictsWarehouse(_) | NotShipped(_))) => refusals.push(refusal),
-            error => return Err(error.into()),
+        match refusal_of(order, event_for, unit, known_bad)? {
+            Some(refusal) => refusals.push(refusal),
+            None => accepted.push(unit),
         }
     }
-    Ok((order.apply(&event_for(others))?, refusals))
+    Ok((order.apply(&event_for(accepted))?, refusals))
+}
+
+/// Asks whether one unit has to be left out of its parcel, and why, without recording anything.
+///
+/// An event with that unit alone would be recorded if it were accepted, and get a payment of its
+/// own. So this sends it in front of `known_bad`, which the order is known to refuse. That relies
+/// on three of the order's rules:
+/// - It judges each unit by itself, so `known_bad` is refused again.
+/// - A refused event changes nothing.
+/// - The refusal names the first unit that's refused, so it names `unit` only if that's bad.
+fn refusal_of(
+    order: &mut Order,
+    event_for: fn(Vec<usize>) -> Event,
+    unit: usize,
+    known_bad: usize,
+) -> Result<Option<Refusal>> {
+    let question = event_for(vec![unit, known_bad]);
+    match order.apply(&question).expect_err("known_bad is always refused") {
+        Failed(refusal @ (ContradictsWarehouse(named) | NotShipped(named))) => {
+            Ok((named == unit).then_some(refusal))
+        }
+        // After `NoSuchUnit` or `NotAsked`, the whole parcel may be for another order.
+        error => Err(error.into()),
+    }
 }
