@@ -321,6 +321,8 @@ pub proof fn no_payment_is_issued_twice(
       if first is :charge(charge) and second is :refund(refund) { charge.id != refund.id }
     }
   }
+
+  a_payment_is_needed_and_has_the_next_id(before, event, after, instructions)
 }
 
 // Nothing that the record shows as pending is left out of the instructions.
@@ -369,6 +371,11 @@ pub proof fn the_hold_is_released_last(
 
   if before.hold == :settled {
     a_settled_hold_leaves_shipping_alone(before, event, after, instructions)
+    prove every n, unit in heard(before.units, event) { not unit.needs(:charge, true) } by {
+      prove not before.units[n].may_still_be_charged()
+    }
+
+    a_payment_is_needed_and_has_the_next_id(before, event, after, instructions)
   }
 }
 

@@ -63,7 +63,11 @@ pub fn Shipping.needs(self, task: Task, delivery: Delivery) -> Bool {
 
 // Whether an instruction of this kind has to carry the shipping.
 pub spec fn Shipping.calls_for(self, kind: Kind, delivery: Delivery) -> Bool {
-  any task: Task { task.kind() == kind and @needs(task, delivery) }
+  match kind {
+    :charge => @needs(:charge, delivery)
+    :refund => @needs(:refund, delivery)
+    :reserve | :ship | :recall | :release_stock => false
+  }
 }
 
 // Returns whether all that's due has been issued.

@@ -240,7 +240,14 @@ pub fn Unit.needs(self, task: Task, is_authorized: Bool) -> Bool {
 
 // Whether an instruction of this kind has to name the unit.
 pub spec fn Unit.calls_for(self, kind: Kind, is_authorized: Bool) -> Bool {
-  any task: Task { task.kind() == kind and @needs(task, is_authorized) }
+  match kind {
+    :reserve => @needs(:reserve, is_authorized)
+    :ship => @needs(:ship, is_authorized)
+    :recall => @needs(:recall, is_authorized)
+    :release_stock => @needs(:release_stock, is_authorized)
+    :charge => @needs(:charge, is_authorized)
+    :refund => @needs(:refund, is_authorized) or @needs(:credit, is_authorized)
+  }
 }
 
 pub fn Unit.needs_its_credit(self) -> Bool { @credit is :given(_, :unasked) }

@@ -1,4 +1,5 @@
-// Shows that the units and the shipping in one payment go on agreeing about it.
+// Shows that a new payment gets a new id, and that the units and the shipping in one payment go on
+// agreeing about it.
 
 part of orders
 
@@ -46,4 +47,36 @@ proof fn payments_still_agree(
   }
 
   prove payments.agree_with_shipping(heard(before.units, event), before.shipping.after(event))
+}
+
+proof fn a_payment_is_needed_and_has_the_next_id(
+  before: Order,
+  event: Event,
+  after: Order,
+  instructions: [Instruction],
+) {
+  require is_step(before, event, after, instructions)
+
+  spec units = heard(before.units, event)
+  spec has_charge = before.shipping.after(event).needs(:charge, Delivery.of(after.units))
+    or any unit in units { unit.needs(:charge, true) }
+  spec refund_id = before.next_payment + one_if(has_charge)
+  claim after.next_payment >= refund_id
+  claim every instruction in instructions {
+    if instruction is :charge(payment) { has_charge and payment.id == before.next_payment }
+  } by {
+    if instruction is :charge(payment) and not payment.units.is_empty() {
+      prove payment.units[0] < units.size and units[payment.units[0]].needs(:charge, true)
+    }
+  }
+
+  claim every instruction in instructions {
+    if instruction is :refund(payment) {
+      payment.id == refund_id and after.next_payment > refund_id
+    }
+  } by {
+    if instruction is :refund(payment) and not payment.units.is_empty() {
+      prove payment.units[0] < units.size and units[payment.units[0]].calls_for(:refund, true)
+    }
+  }
 }

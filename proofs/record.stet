@@ -345,6 +345,14 @@ proof fn a_step_records_the_credit(
   claim later.credit(n) == history.credit(n) or is_in_no_refund(n, history.instructions)
 
   only_a_request_sets_a_credit(history, event, instructions, n)
+  spec was = before.units[n]
+  spec unit = heard(before.units, event)[n]
+  prove if event is :credit_requested(number, _) and number == n {
+    was.refusal(n, event) is none and unit == was.after(event)
+  }
+
+  prove later.credit(n) == unit.credit.cents()
+    and after.units[n].credit.cents() == unit.credit.cents()
   prove heard(before.units, event)[n].calls_for(:refund, true) or is_in_no_refund(n, instructions)
   prove if is_in_no_refund(n, history.instructions) and is_in_no_refund(n, instructions) {
     is_in_no_refund(n, later.instructions)
@@ -719,6 +727,14 @@ proof fn a_unit_moves_with_the_step(
   spec unit = heard(before.units, event)[n]
   prove unit.charge == was.charge.after(event) and unit.refund == was.refund.after(event)
   prove unit.credit.payment() == was.credit.payment().after(event)
+  a_step_asks_once(before, event, after, instructions, :charge, n)
+  prove unit.needs(:charge, true) or now.charge == unit.charge
+  prove every instruction in instructions {
+    if is_for(instruction, :charge, n) {
+      unit.needs(:charge, true) and id_of(instruction) == limit and now.charge == :pending(limit)
+    }
+  }
+
   a_step_issues_the_refunds(before, event, after, instructions, n)
   prove every instruction in instructions {
     if is_for(instruction, :refund, n) {

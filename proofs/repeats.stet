@@ -94,6 +94,19 @@ proof fn units_only_learn(before: Order, event: Event, after: Order, instruction
   claim every n, unit in before.units { unit.may_become(after.units[n], before.next_payment) }
   claim before.shipping.charge.may_become(after.shipping.charge, before.next_payment)
   claim before.shipping.refund.may_become(after.shipping.refund, before.next_payment)
+
+  spec units = heard(before.units, event)
+  prove every n, unit in before.units {
+    every earlier: Event {
+      if unit.knows(earlier) { units[n].knows(earlier) }
+    }
+  }
+
+  prove every n, unit in units {
+    every earlier: Event {
+      if unit.knows(earlier) { after.units[n].knows(earlier) }
+    }
+  }
 }
 
 proof fn nothing_is_forgotten(before: Order, after: Order) {
