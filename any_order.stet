@@ -16,8 +16,6 @@ pub proof fn the_summary_adds_up(order: Order) {
   claim seen.tax == order.units.sum(unit => unit.price.tax) + order.shipping.tax
   claim seen.shipping_fee == order.shipping.fee
   claim seen.total == seen.subtotal - seen.discounts + seen.tax + seen.shipping_fee
-
-  the_costs_add_up(order.units)
 }
 
 // A unit that the customer doesn't have, and that they paid for, is being refunded, unless its

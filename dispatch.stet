@@ -105,6 +105,7 @@ fn payment_for(
 
   var cents = shipping.cost(), tax = shipping.tax
   for i, number in numbers {
+    // Both are the sums so far, and the tax can't overflow since it's part of the cents.
     invariant cents == numbers[..i].sum(n => cents_at(units, n, kind)) + shipping.cost()
     invariant tax == numbers[..i].sum(n => tax_at(units, n, kind)) + shipping.tax and tax <= cents
 

@@ -349,6 +349,12 @@ pub proof fn what_is_pending_was_issued(
         or now.recall != :pending
         or dispatch.asks(instructions, :recall, n))
   }
+
+  prove every n, unit in heard(before.units, event) {
+    (not unit.needs(:charge, true) or dispatch.asks(instructions, :charge, n))
+      and (not unit.calls_for(:refund, true) or dispatch.asks(instructions, :refund, n))
+      and (not unit.needs(:recall, true) or dispatch.asks(instructions, :recall, n))
+  }
 }
 
 // What's released is exactly what wasn't charged, and no charge or release follows.
@@ -371,9 +377,7 @@ pub proof fn the_hold_is_released_last(
 
   if before.hold == :settled {
     a_settled_hold_leaves_shipping_alone(before, event, after, instructions)
-    prove every n, unit in heard(before.units, event) { not unit.needs(:charge, true) } by {
-      prove not before.units[n].may_still_be_charged()
-    }
+    prove every n, unit in heard(before.units, event) { not unit.needs(:charge, true) }
 
     a_payment_is_needed_and_has_the_next_id(before, event, after, instructions)
   }

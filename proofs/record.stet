@@ -344,7 +344,6 @@ proof fn a_step_records_the_credit(
   claim later.credit(n) == heard(before.units, event)[n].credit.cents()
   claim later.credit(n) == history.credit(n) or is_in_no_refund(n, history.instructions)
 
-  only_a_request_sets_a_credit(history, event, instructions, n)
   spec was = before.units[n]
   spec unit = heard(before.units, event)[n]
   prove if event is :credit_requested(number, _) and number == n {
@@ -357,20 +356,6 @@ proof fn a_step_records_the_credit(
   prove if is_in_no_refund(n, history.instructions) and is_in_no_refund(n, instructions) {
     is_in_no_refund(n, later.instructions)
   }
-}
-
-proof fn only_a_request_sets_a_credit(
-  history: History,
-  event: Event,
-  instructions: [Instruction],
-  n: UnitNumber,
-) {
-  claim history.then(event, instructions).credit(n)
-    == if event is :credit_requested(number, cents) and number == n {
-      cents
-    } else {
-      history.credit(n)
-    }
 }
 
 // What the history takes for a credit is what the order issued as one.
